@@ -1,5 +1,6 @@
 // A puff is the vapor that leaves a wick in one tick. It's flame while it burns, and smoke
 // otherwise.
+import ./air { Air }
 import ./vector { Vector }
 import ./wax { Units }
 
@@ -14,6 +15,9 @@ pub const widest_link = 16.0
 
 // A flame lights the vapor that's this close to it.
 pub const flame_reach = 13.0
+
+// Smoke has faded from sight at this age, in ticks.
+pub const oldest_age = 280
 
 pub data Puff {
   position: Vector,
@@ -35,4 +39,30 @@ pub fn Puff.is_linked_to(self, next: Puff) -> Bool {
 
 pub fn Puff.is_touched_by(self, flames: [Vector]) -> Bool {
   flames.any(flame => flame.distance_to(@position) <= flame_reach)
+}
+
+pub fn Puff.is_gone(self) -> Bool { @fuel == 0 or @age >= oldest_age }
+
+// A burning puff uses one unit of fuel in each tick, so a flame is as tall as its wick is generous.
+// Smoke keeps its fuel and takes in air, the faster the harder the wind blows.
+pub fn Puff.tick(edit self, air: Air) {
+  claim if @is_burning { old @is_burning and @fuel > 0 }
+  claim @fuel <= old @fuel
+
+  wind = air.wind_at(@position)
+  @age += 1
+  if @is_burning {
+    @fuel = max(@fuel - 1, 0)
+    @is_burning = @fuel > 0
+    @velocity = @velocity.toward(wind + Vector { y: -340.0 }, 0.085)
+  } else {
+    @air += 2 + (wind.length() / 22.0).to_int_clamped(0, 100)
+    @velocity = @velocity.toward(wind + Vector { y: -92.0 } + @wandering(air), 0.12)
+  }
+}
+
+// Smoke rises in a straight thread while it's warm, and gives way to the eddies as it cools.
+fn Puff.wandering(self, air: Air) -> Vector {
+  coolness = min(F64(@age) / 130.0, 1.0)
+  air.eddy_at(@position) * (2.0 + 34.0 * coolness * coolness)
 }

@@ -1,0 +1,113 @@
+// A candle: its wax feeds its wick, and its wick feeds its trail.
+import ./air { Air }
+import ./puff { Puff }
+import ./trail { Trail }
+import ./vector { Vector }
+import ./wax { Units, Wax }
+import ./wick { Heat, Wick, flame_heat, full_heat, least_fuel }
+
+pub const radius = 15.0
+pub const holder_height = 74.0
+pub const wick_length = 10.0
+pub const units_per_height = 3_000
+
+// How many melted units the hollow round the wick holds.
+pub const pool_size = 2_400
+
+// An ember keeps the pool liquid until it has cooled below this.
+const melting_heat = 1_500
+
+// In each tick, a wick can soak up one unit in this many from the pool.
+const soak_ratio = 30
+
+// What happened to a candle in a tick. `leap` is how far from the wick the fire began.
+pub type Change = lost_heat | lost_fuel | caught(leap: F64)
+
+pub type Candle {
+  pub readonly wax: Wax,
+  pub readonly wick: Wick,
+  pub readonly trail: Trail = Trail(),
+  // The middle of the holder's foot.
+  pub readonly foot: Vector,
+  leap: F64 = 0.0,
+}
+
+// A candle that has been burning for long enough to fill its pool.
+pub fn Candle.new(x: F64, units: Units) -> Candle {
+  var wax = Wax(units)
+  wax.melt(pool_size)
+  Candle { wax, wick: Wick.burning(), foot: Vector { x } }
+}
+
+pub fn Candle.height(self) -> F64 { F64(@wax.remaining()) / F64(units_per_height) }
+pub fn Candle.has_fire(self) -> Bool { @wick.is_lit or @trail.has_fire() }
+
+// Where the vapor comes off, which is a little way up the wick.
+pub fn Candle.source(self) -> Vector {
+  @foot - Vector { y: holder_height + @height() + wick_length * 0.3 }
+}
+
+pub fn Candle.glide(edit self, seconds: F64) { @trail.glide(seconds) }
+
+// `flames` is all the fire in the room that isn't this candle's own.
+pub fn Candle.tick(edit self, air: Air, flames: [Vector]) -> Change? {
+  claim @wax.total == old @wax.total
+  claim @wax.vapor >= old @wax.vapor and @wax.dripped >= old @wax.dripped
+
+  // A candle that ends a tick alight has heat, and has just burned wax.
+  claim if @wick.is_lit { @wick.heat >= flame_heat and @wax.vapor > old @wax.vapor }
+
+  // A wick is only ever lit by fire that has reached the very end of its trail.
+  claim if @wick.is_lit and not old @wick.is_lit { @trail.is_burning_at_source() }
+
+  // Fire never comes from nowhere.
+  claim if @has_fire() { old @has_fire() or not flames.is_empty() }
+
+  was_lit = @wick.is_lit
+  @trail.tick(air)
+  is_heated = was_lit or flames.any(flame => flame.distance_to(@source()) < 18.0)
+  @exchange_heat(air.wind_at(@source()), is_heated)
+  has_heat = @wick.is_lit
+  if is_heated or @wick.heat >= melting_heat { @melt() } else { @wax.harden(8) }
+
+  fuel = @wax.evaporate(min(@wick.thirst(), @wax.melted.ceil_div(soak_ratio)))
+  @wick.feed(fuel)
+
+  // The last of a dying flame is torn off, or it would light the smoke that follows it.
+  has_died = was_lit and not @wick.is_lit
+  if has_died { @trail.detach() }
+  @trail.feed(Puff {
+    position: @source(),
+    velocity: Vector { y: -70.0 },
+    fuel,
+    is_burning: @wick.is_lit,
+  })
+
+  if @trail.burn(flames) is some(place) { @leap = place.distance_to(@source()) }
+  if has_died {
+    return if has_heat { :lost_fuel } else { :lost_heat }
+  }
+
+  if was_lit or fuel < least_fuel or not @trail.is_burning_at_source() { return none }
+  @wick.kindle()
+  :caught(@leap)
+}
+
+fn Candle.exchange_heat(edit self, wind: Vector, is_heated: Bool) {
+  if is_heated {
+    @wick.warm(if @wick.is_lit { 90 } else { 300 })
+  }
+
+  @wick.cool(if @wick.is_lit { wind_chill(wind.length()) } else { 5 })
+}
+
+// A breeze only bends a flame. Past that, the chill grows with the square of the speed.
+fn wind_chill(speed: F64) -> Heat {
+  excess = max(speed - 220.0, 0.0)
+  (excess * excess / 330.0).to_int_clamped(0, full_heat)
+}
+
+// A hot wick melts what it uses, and a little more until the pool is full.
+fn Candle.melt(edit self) {
+  @wax.melt(@wick.thirst() + (if @wax.melted < pool_size { 14 } else { 0 }))
+}

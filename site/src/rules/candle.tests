@@ -1,0 +1,78 @@
+import ./clock { tick_seconds }
+
+// Returns all that happened to the candle.
+fn run(edit candle: Candle, edit air: Air, ticks: Int, flames: [Vector] = []) -> List<Change> {
+  var changes = List<Change>()
+  for _ in 0..ticks {
+    air.tick()
+    candle.glide(tick_seconds)
+    if candle.tick(air, flames) is some(change) { changes.push(change) }
+  }
+
+  changes
+}
+
+fn blow_past(edit air: Air, place: Vector, speed: F64) {
+  air.stir(place - Vector { x: 150.0 }, place + Vector { x: 150.0 }, Vector { x: speed })
+}
+
+// A candle that was blown out two seconds ago.
+fn smoking() -> (Candle, Air) {
+  var candle = Candle(0.0, 300_000), air = Air()
+  _ = run(edit candle, edit air, 60)
+  blow_past(edit air, candle.source(), 1_800.0)
+  expect run(edit candle, edit air, 120) == [:lost_heat]
+  (candle, air)
+}
+
+fn smoke_of_age(candle: Candle, age: Int) -> Vector {
+  (candle.trail.puffs.first_where(puff => puff.age == age) else panic("no such puff")).position
+}
+
+test "a steady flame burns 22 units in each tick, and is a chain of 22 puffs" {
+  var candle = Candle(0.0, 300_000), air = Air()
+  expect run(edit candle, edit air, 100) == []
+  expect candle.wax.vapor == 2_200
+  expect candle.trail.puffs.size == 22 and candle.trail.flames().size == 22
+}
+
+test "a candle burns to its last unit, goes out for want of fuel, and can't be lit again" {
+  var candle = Candle(0.0, 9_000), air = Air()
+  expect run(edit candle, edit air, 900) == [:lost_fuel]
+  expect candle.wax.remaining() == 0
+  expect run(edit candle, edit air, 120, flames: [candle.source()]) == []
+}
+
+test "a flame touched to fresh smoke runs down it, and takes a while to arrive" {
+  var (candle, air) = smoking()
+  expect run(edit candle, edit air, 1, flames: [smoke_of_age(candle, 70)]) == []
+  expect run(edit candle, edit air, 20) == []
+  expect run(edit candle, edit air, 20) is [:caught(leap)] and 80.0 < leap < 120.0
+  expect run(edit candle, edit air, 120) == [] and candle.wick.is_lit
+}
+
+test "old smoke is too lean to catch" {
+  var (candle, air) = smoking()
+  _ = run(edit candle, edit air, 120)
+  expect run(edit candle, edit air, 1, flames: [smoke_of_age(candle, 170)]) == []
+  expect not candle.has_fire()
+}
+
+test "fire stops where a hand has cut the smoke" {
+  var (candle, air) = smoking()
+  cut = smoke_of_age(candle, 30)
+  air.stir(cut - Vector { x: 30.0 }, cut + Vector { x: 30.0 }, Vector { x: 900.0 })
+  _ = run(edit candle, edit air, 12)
+  _ = run(edit candle, edit air, 1, flames: [smoke_of_age(candle, 92)])
+  expect candle.trail.has_fire()
+  expect run(edit candle, edit air, 120) == [] and not candle.has_fire()
+}
+
+test "a candle that's left out stops smoking, its pool sets, and a flame at its wick lights it" {
+  var (candle, air) = smoking()
+  expect run(edit candle, edit air, 1_200) == []
+  expect candle.trail.puffs.is_empty() and candle.wax.melted == 0
+  expect run(edit candle, edit air, 30, flames: [candle.source()]) is [:caught(leap)]
+    and leap < 15.0
+  expect run(edit candle, edit air, 120) == [] and candle.wick.thirst() == 22
+}

@@ -1,0 +1,70 @@
+// The chain of puffs that rises from one wick or match.
+import ./air { Air }
+import ./fire
+import ./puff { Puff }
+import ./vector { Vector }
+
+// Smoke gains one link in each tick, so fire has to be faster than that to get down it.
+const links_per_tick = 3
+
+pub type Trail {
+  // The oldest comes first. A spent puff stays until it's the oldest, so that its gap stays too.
+  pub readonly puffs: List<Puff> = [],
+  // Whether the newest puff is still attached to its source.
+  is_attached: Bool = false,
+}
+
+pub fn Trail.new() -> Trail {
+  claim not result.has_fire()
+
+  Trail {}
+}
+
+pub fn Trail.has_fire(self) -> Bool { @puffs.any(puff => puff.is_burning) }
+
+pub fn Trail.is_burning_at_source(self) -> Bool {
+  @is_attached and @puffs.last() is some(newest) and newest.is_burning
+}
+
+// Where it's burning, which is where it could light another trail.
+pub fn Trail.flames(self) -> List<Vector> {
+  claim result.is_empty() == not @has_fire()
+
+  @puffs.filter(puff => puff.is_burning).map(puff => puff.position)
+}
+
+pub fn Trail.glide(edit self, seconds: F64) {
+  claim @has_fire() == old @has_fire()
+
+  for edit puff in @puffs { puff.position += puff.velocity * seconds }
+}
+
+pub fn Trail.tick(edit self, air: Air) {
+  claim if @has_fire() { old @has_fire() }
+
+  for edit puff in @puffs { puff.tick(air) }
+  @puffs.remove_range(0, @puffs.find_where(puff => not puff.is_gone()) else @puffs.size)
+}
+
+// Adds what left the source in this tick. If that's nothing, the trail comes away from it.
+pub fn Trail.feed(edit self, puff: Puff) {
+  claim @has_fire() == (old @has_fire() or (puff.is_burning and puff.fuel > 0))
+
+  if puff.fuel > 0 { @puffs.push(Puff { ..puff, follows_on: @is_attached }) }
+  @is_attached = puff.fuel > 0
+}
+
+pub fn Trail.detach(edit self) {
+  claim identical(@puffs, old @puffs) and not @is_burning_at_source()
+
+  @is_attached = false
+}
+
+// Lets other flames light it, and moves its own fire along. Returns where they lit it, if they did.
+pub fn Trail.burn(edit self, flames: [Vector]) -> Vector? {
+  claim if @has_fire() { old @has_fire() or not flames.is_empty() }
+
+  caught_at = fire.touch(edit @puffs, flames)
+  fire.spread(edit @puffs, links_per_tick)
+  caught_at
+}

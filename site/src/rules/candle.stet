@@ -7,9 +7,9 @@ import ./wax { Units, Wax }
 import ./wick { Heat, Wick, flame_heat, full_heat, least_fuel }
 
 pub const radius = 15.0
-pub const holder_height = 74.0
+pub const holder_height = 64.0
 pub const wick_length = 10.0
-pub const units_per_height = 3_000
+pub const units_per_height = 3_500
 
 // How many melted units the hollow round the wick holds.
 pub const pool_size = 2_400

@@ -1,0 +1,71 @@
+// Paints the puffs that aren't burning. Smoke that's rich enough to catch is white, and the rest is
+// a thin blue, so people can see where a flame would work.
+import browser
+import ../rules/puff { Puff, oldest_age }
+import ../rules/vector { Vector }
+import ./brush { Pen, rgb }
+import ./ribbon
+
+// One piece of a strand spans this many puffs.
+const stride = 2
+
+pub fn paint(pen: Pen, puffs: [Puff]) {
+  pen.global_composite_operation = :lighter
+  for (start, end) in ribbon.stretches(puffs, false) {
+    for i in start..end - 1 by stride {
+      paint_piece(pen, puffs[start..end], i - start, min(i + stride, end - 1) - start)
+    }
+  }
+
+  pen.global_composite_operation = :source_over
+}
+
+// A piece is a broad veil with a brighter thread along each of its edges.
+fn paint_piece(pen: Pen, puffs: [Puff], from: Int, to: Int) {
+  puff = puffs[from]
+  (top, bottom) = (puff.position, puffs[to].position)
+  (top_side, bottom_side) = (half_width(puffs, from), half_width(puffs, to))
+  thinning = min(5.0 * F64(to - from) / (top.distance_to(bottom) + 0.1), 1.0)
+  color = rgb(120.0, 138.0, 175.0).toward(rgb(235.0, 228.0, 220.0), richness(puff))
+  pen.fill_style = color.css(opacity: opacity(puff) * thinning)
+
+  pen.begin_path()
+  add_band(pen, top, top_side, bottom, bottom_side)
+  pen.fill()
+  pen.begin_path()
+  for edge in [-0.8, 0.7] {
+    add_band(
+      pen,
+      top + top_side * edge,
+      top_side.with_length(0.6),
+      bottom + bottom_side * edge,
+      bottom_side.with_length(0.6),
+    )
+  }
+
+  pen.fill()
+}
+
+fn add_band(pen: Pen, top: Vector, top_side: Vector, bottom: Vector, bottom_side: Vector) {
+  pen.move_to(top.x - top_side.x, top.y - top_side.y)
+  for corner in [top + top_side, bottom + bottom_side, bottom - bottom_side] {
+    pen.line_to(corner.x, corner.y)
+  }
+}
+
+// Smoke widens as it ages, and twists like a ribbon, which the sine stands in for.
+fn half_width(puffs: [Puff], i: Int) -> Vector {
+  puff = puffs[i]
+  twist = 0.6 + 0.4 * (puff.position.y / 23.0 + F64(puff.age) / 40.0).sin()
+  ribbon.across(puffs, i) * (1.1 + F64(puff.age) * 0.05 * twist)
+}
+
+// This is 0 for lean smoke, and climbs quickly to 1 once it's rich.
+fn richness(puff: Puff) -> F64 {
+  if puff.is_rich() { min(0.55 + F64(puff.fuel) * 20.0 / F64(puff.air) - 0.4, 1.0) } else { 0.0 }
+}
+
+fn opacity(puff: Puff) -> F64 {
+  life_left = 1.0 - F64(puff.age) / F64(oldest_age)
+  (0.22 + 0.2 * richness(puff)) * life_left * min(F64(puff.fuel) / 5.0, 1.0)
+}

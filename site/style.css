@@ -31,6 +31,9 @@ main {
   inset: 0;
   width: 100%;
   height: 100%;
+  touch-action: none;
+  user-select: none;
+  -webkit-user-select: none;
 }
 
 /* The words float over the wall, and let the pointer through to the air behind them. */

@@ -1,11 +1,63 @@
-import test_tabs { css, open_tab, wait }
+import test_tabs { wait }
+import ./guest { above, beside, canvas, sit_down, wick }
 
 with test_tabs
 
-const canvas = css("canvas")
-
 test "five candles are burning when the page opens" {
-  tab = open_tab("/")
+  guest = sit_down()
+  expect guest.flames() == [true, true, true, true, true]
+  expect guest.description() == "A row of candles, with 5 of 5 lit"
+}
+
+test "a slow wave leans a flame, and leaves it burning" {
+  guest = sit_down()
+  (middle, tip) = (above(wick(1), 25.0), above(wick(1), 50.0))
+  expect guest.sees_flame_at(tip)
+  guest.wave(beside(middle, -60.0), beside(middle, 50.0))
+  expect not guest.sees_flame_at(tip) and guest.sees_flame_at(beside(above(wick(1), 30.0), 14.0))
+  wait(1500ms)
+  expect guest.sees_flame_at(tip)
+}
+
+test "a quick swipe blows out the candle that it crosses" {
+  guest = sit_down()
+  guest.swipe(beside(above(wick(1), 20.0), -65.0), beside(above(wick(1), 20.0), 55.0))
   wait(1s)
-  expect tab.name_of(canvas) == "A row of candles, with 5 of 5 lit"
+  expect guest.flames() == [true, false, true, true, true]
+  expect guest.description() == "A row of candles, with 4 of 5 lit"
+}
+
+test "a click pinches a flame out, and a second click changes nothing" {
+  guest = sit_down()
+  guest.click(above(wick(2), 20.0))
+  guest.click(above(wick(2), 20.0))
+  wait(500ms)
+  expect guest.flames() == [true, true, false, true, true]
+}
+
+test "a finger that's lifted and put down elsewhere blows nothing out on the way" {
+  guest = sit_down()
+  for place in [beside(wick(0), -60.0), beside(wick(3), 60.0)] {
+    guest.tab.finger_down(canvas, guest.pixel(place).x, guest.pixel(place).y)
+    wait(100ms)
+    guest.tab.finger_up()
+  }
+
+  wait(500ms)
+  expect guest.flames() == [true, true, true, true, true]
+}
+
+test "a second finger is ignored, and a touch that's interrupted pinches nothing" {
+  guest = sit_down()
+  (first, second) = (guest.pixel(wick(0)), guest.pixel(wick(3)))
+  guest.tab.finger_down(canvas, first.x, first.y)
+  guest.tab.finger_down(canvas, second.x, second.y, finger: 2)
+  guest.tab.finger_up(finger: 2)
+  guest.tab.cancel_touch()
+  wait(500ms)
+  expect guest.flames() == [true, true, true, true, true]
+  guest.tab.finger_down(canvas, second.x, second.y)
+  guest.tab.finger_up()
+  wait(500ms)
+  expect guest.flames() == [true, true, true, false, true]
 }

@@ -1,41 +1,88 @@
-// The canvas, and the loop that moves the room on and paints it.
+// The canvas, its pointer, and the loop that moves the room on and paints it.
 import browser
 import ./camera { Camera }
 import ./paint/scene
-import ./rules/room { Room }
+import ./play
+import ./rules/vector { Vector }
 
 var camera = Camera { width: 1280.0, height: 700.0 }
-var room = Room(540.0)
 
-live lit_count = @room.lit_count()
+// There's one hand, so while this pointer is down the others are ignored.
+var held_pointer: Int? = none
+
+live lit_count = play.room.lit_count()
 
 fn animate(canvas: HTMLCanvasElement) {
   pen = canvas.get_context("2d", alpha: false) else return
   var last_frame = await Window.next_frame()
   measure(canvas)
-  @room = Room(@camera.table_half_width())
+  play.set_table(@camera.table_half_width())
   loop {
     now = await Window.next_frame()
     measure(canvas)
 
     // A hidden tab gets no frames, so a long gap counts as a short one.
-    _ = @room.advance((now - last_frame).clamp(1.0, 100.0) / 1000.0)
+    play.advance((now - last_frame).clamp(1.0, 100.0) / 1000.0)
     last_frame = now
-    scene.paint(pen, @camera, @room)
+    scene.paint(pen, @camera, play.room)
   }
 }
 
 fn measure(canvas: HTMLCanvasElement) {
-  @camera = Camera {
-    width: F64(max(canvas.client_width, 1)),
-    height: F64(max(canvas.client_height, 1)),
+  (width, height) = (max(canvas.client_width, 1), max(canvas.client_height, 1))
+  @camera = Camera { width: F64(width), height: F64(height) }
+}
+
+fn is_ignored(event: PointerEvent) -> Bool { @held_pointer is some(id) and id != event.id }
+
+fn follow(event: PointerEvent) {
+  if not is_ignored(event) {
+    play.move_hand(@camera.to_room(Vector { x: event.x, y: event.y }))
+  }
+}
+
+fn press(event: PointerEvent) {
+  if is_ignored(event) or event.button != 0 { return }
+
+  // A finger comes down from above the screen, and not across from where the mouse was left.
+  if event.touch { play.leave() }
+  @held_pointer = event.id
+  follow(event)
+  play.press()
+}
+
+fn release(event: PointerEvent) {
+  if @held_pointer != event.id { return }
+  @held_pointer = none
+  play.release()
+}
+
+fn leave(event: PointerEvent) {
+  if not is_ignored(event) { let_go() }
+}
+
+fn let_go() {
+  @held_pointer = none
+  play.leave()
+}
+
+// A button or a key that's let go in another window is never reported.
+task let_go_on_blur {
+  loop {
+    await Window.wait_for(["blur"])
+    let_go()
   }
 }
 
 pub view Stage() {
   <canvas
     role="img"
-    aria-label="A row of candles, with {@lit_count} of {@room.candles.size} lit"
+    aria-label="A row of candles, with {@lit_count} of {play.room.candles.size} lit"
     on.mount={await animate(element)}
+    on.pointermove={follow(event)}
+    on.pointerdown={press(event)}
+    on.pointerup={release(event)}
+    on.pointercancel={leave(event)}
+    on.pointerleave={leave(event)}
   ></canvas>
 }

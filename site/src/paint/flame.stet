@@ -49,7 +49,7 @@ fn paint_stretch(pen: Pen, puffs: [Puff]) {
   }
 
   if has_foot {
-    blue = rgb(50.0, 90.0, 255.0)
+    blue = rgb(20.0, 105.0, 235.0)
     stops = [(0.0, blue.css(opacity: 0.6)), (0.4, blue.css(opacity: 0.0))]
     pen.fill_style = brush.gradient(pen, foot.position, shoulder, stops)
     fill_layer(pen, puffs, layers[1])

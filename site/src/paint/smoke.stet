@@ -53,19 +53,21 @@ fn add_band(pen: Pen, top: Vector, top_side: Vector, bottom: Vector, bottom_side
   }
 }
 
-// Smoke widens as it ages, and twists like a ribbon, which the sine stands in for.
+// Smoke widens as it ages, and twists like a ribbon, which the sine stands in for. A torn end
+// comes to a point.
 fn half_width(puffs: [Puff], i: Int) -> Vector {
   puff = puffs[i]
   twist = 0.6 + 0.4 * (puff.position.y / 23.0 + F64(puff.age) / 40.0).sin()
-  ribbon.across(puffs, i) * (1.1 + F64(puff.age) * 0.05 * twist)
+  taper = min(F64(min(i, puffs.size - 1 - i)) / 9.0, 1.0)
+  ribbon.across(puffs, i) * (1.0 + F64(puff.age) * 0.055 * twist * taper)
 }
 
 // This is 0 for lean smoke, and climbs quickly to 1 once it's rich.
 fn richness(puff: Puff) -> F64 {
-  if puff.is_rich() { min(0.55 + F64(puff.fuel) * 20.0 / F64(puff.air) - 0.4, 1.0) } else { 0.0 }
+  if puff.is_rich() { min(0.15 + F64(puff.fuel) * 20.0 / F64(puff.air), 1.0) } else { 0.0 }
 }
 
 fn opacity(puff: Puff) -> F64 {
   life_left = 1.0 - F64(puff.age) / F64(oldest_age)
-  (0.22 + 0.2 * richness(puff)) * life_left * min(F64(puff.fuel) / 5.0, 1.0)
+  (0.3 + 0.16 * richness(puff)) * life_left * min(F64(puff.fuel) / 5.0, 1.0)
 }

@@ -2,14 +2,14 @@
 import ./clock { tick_seconds }
 import ./vector { Vector }
 
-const gust_radius = 80.0
+const gust_radius = 88.0
 const fastest_gust = 1_800.0
 
 // A gust keeps this share of its speed from one tick to the next.
-const gust_persistence = 0.9
+const gust_persistence = 0.93
 
 // How much of a gust curls back round its own edges.
-const gust_swirl = 0.3
+const gust_swirl = 0.22
 
 pub data Gust { position: Vector, velocity: Vector, radius: F64 = gust_radius }
 

@@ -11,6 +11,9 @@ pub const holder_height = 64.0
 pub const wick_length = 10.0
 pub const units_per_height = 3_500
 
+// The wind chills a flame by how hard it blows this far above the wick.
+const flame_middle = 20.0
+
 // How many melted units the hollow round the wick holds.
 pub const pool_size = 2_400
 
@@ -30,6 +33,7 @@ pub type Candle {
   // The middle of the holder's foot.
   pub readonly foot: Vector,
   leap: F64 = 0.0,
+  is_pinched: Bool = false,
 }
 
 // A candle that has been burning for long enough to fill its pool.
@@ -44,8 +48,11 @@ pub fn Candle.has_fire(self) -> Bool { @wick.is_lit or @trail.has_fire() }
 
 // Where the vapor comes off, which is a little way up the wick.
 pub fn Candle.source(self) -> Vector {
-  @foot - Vector { y: holder_height + @height() + wick_length * 0.3 }
+  @foot - Vector { y: holder_height + @height() + wick_length * 0.7 }
 }
+
+// The fingers take the flame's heat in the next tick.
+pub fn Candle.pinch(edit self) { @is_pinched = @wick.is_lit }
 
 pub fn Candle.glide(edit self, seconds: F64) { @trail.glide(seconds) }
 
@@ -66,7 +73,7 @@ pub fn Candle.tick(edit self, air: Air, flames: [Vector]) -> Change? {
   was_lit = @wick.is_lit
   @trail.tick(air)
   is_heated = was_lit or flames.any(flame => flame.distance_to(@source()) < 18.0)
-  @exchange_heat(air.wind_at(@source()), is_heated)
+  @exchange_heat(air.wind_at(@source() - Vector { y: flame_middle }), is_heated)
   has_heat = @wick.is_lit
   if is_heated or @wick.heat >= melting_heat { @melt() } else { @wax.harden(8) }
 
@@ -99,6 +106,8 @@ fn Candle.exchange_heat(edit self, wind: Vector, is_heated: Bool) {
   }
 
   @wick.cool(if @wick.is_lit { wind_chill(wind.length()) } else { 5 })
+  if @is_pinched and @wick.is_lit { @wick.cool(full_heat) }
+  @is_pinched = false
 }
 
 // A breeze only bends a flame. Past that, the chill grows with the square of the speed.

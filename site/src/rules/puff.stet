@@ -54,7 +54,7 @@ pub fn Puff.tick(edit self, air: Air) {
   if @is_burning {
     @fuel = max(@fuel - 1, 0)
     @is_burning = @fuel > 0
-    @velocity = @velocity.toward(wind + Vector { y: -340.0 }, 0.085)
+    @velocity = @velocity.toward(wind * 2.0 + Vector { y: -340.0 }, 0.085)
   } else {
     @air += 2 + (wind.length() / 22.0).to_int_clamped(0, 100)
     @velocity = @velocity.toward(wind + Vector { y: -92.0 } + @wandering(air), 0.12)

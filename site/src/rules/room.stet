@@ -30,6 +30,18 @@ pub fn Room.new(half_width: F64) -> Room {
 pub fn Room.has_fire(self) -> Bool { @candles.any(candle => candle.has_fire()) }
 pub fn Room.lit_count(self) -> Int { @candles.count(candle => candle.wick.is_lit) }
 
+pub fn Room.stir(edit self, from: Vector, to: Vector, velocity: Vector) {
+  @air.stir(from, to, velocity)
+}
+
+// Pinches out the flame at `place`, if there is one.
+pub fn Room.pinch(edit self, place: Vector) {
+  for edit candle in @candles {
+    offset = place - candle.source()
+    if offset.x.abs() < 22.0 and -70.0 < offset.y < 12.0 { candle.pinch() }
+  }
+}
+
 // Lets time pass, and returns what happened to the candles.
 pub fn Room.advance(edit self, seconds: F64) -> List<Change> {
   var changes = List<Change>(), left = seconds

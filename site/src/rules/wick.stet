@@ -57,7 +57,9 @@ pub fn Wick.kindle(edit self) {
 // as an ember.
 pub fn Wick.thirst(self) -> Units {
   if @is_lit {
-    5 + 17 * (@heat - flame_heat) / (full_heat - flame_heat)
+    // The square makes a flame shrink well before it's in danger, which is what guttering is.
+    (spare, most) = (@heat - flame_heat, full_heat - flame_heat)
+    5 + 17 * spare * spare / (most * most)
   } else {
     min(@heat, flame_heat) / heat_per_unit_of_smoke
   }

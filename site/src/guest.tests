@@ -1,0 +1,74 @@
+// Helpers for page tests, which act and look in the room's own units.
+import test_tabs { BrowserTab, TestColor, css, open_tab, wait }
+import ./camera { Camera }
+import ./rules/vector { Vector }
+
+pub const canvas = css("canvas")
+
+pub data Guest { tab: BrowserTab, camera: Camera }
+
+// Opens the page in a window that's small enough to be quick to paint, and lets the flames grow.
+pub fn sit_down() -> Guest {
+  tab = open_tab("/")
+  tab.resize(1100, 600)
+  tab.set_frame_rate(30)
+  tab.reload()
+  wait(600ms)
+  box = tab.bounding_box(canvas)
+  Guest { tab, camera: Camera { width: box.width, height: box.height } }
+}
+
+// Roughly where each candle's wick is in the first seconds.
+pub fn wick(index: Int) -> Vector {
+  (x, y) =
+    [(-421.0, -211.0), (-292.0, -225.0), (-162.0, -217.0), (-32.0, -231.0), (97.0, -114.0)][index]
+  Vector { x, y }
+}
+
+pub fn above(place: Vector, height: F64) -> Vector { place - Vector { y: height } }
+pub fn beside(place: Vector, distance: F64) -> Vector { place + Vector { x: distance } }
+
+pub fn Guest.pixel(self, place: Vector) -> Vector { @camera.origin() + place * @camera.scale() }
+
+pub fn Guest.point_at(self, place: Vector) {
+  @tab.point_at(canvas, @pixel(place).x, @pixel(place).y)
+}
+
+// Takes the mouse there in a straight line, too slowly to blow anything out.
+pub fn Guest.wave(self, from: Vector, to: Vector) {
+  moves = (from.distance_to(to) / 15.0).ceil().to_int_clamped(1, 1_000)
+  for move in 0..=moves {
+    @point_at(from.toward(to, F64(move) / F64(moves)))
+    wait(34ms)
+  }
+}
+
+pub fn Guest.swipe(self, from: Vector, to: Vector) {
+  @point_at(from)
+  wait(100ms)
+  @point_at(to)
+  wait(500ms)
+}
+
+pub fn Guest.click(self, place: Vector) {
+  @point_at(place)
+  @tab.pointer_down()
+  @tab.pointer_up()
+  wait(100ms)
+}
+
+pub fn Guest.color_at(self, place: Vector) -> TestColor {
+  @tab.color_at(canvas, @pixel(place).x, @pixel(place).y)
+}
+
+pub fn Guest.sees_flame_at(self, place: Vector) -> Bool {
+  color = @color_at(place)
+  color.r > 245 and color.g > 150
+}
+
+// Which candles have a flame painted on them, if they stand where they began.
+pub fn Guest.flames(self) -> List<Bool> {
+  List.filled_by(5, index => @sees_flame_at(above(wick(index), 20.0)))
+}
+
+pub fn Guest.description(self) -> Text { @tab.name_of(canvas) }

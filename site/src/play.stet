@@ -1,0 +1,22 @@
+// All that the page remembers, and the ways to change it.
+import ./rules/hand { Hand }
+import ./rules/room { Room }
+import ./rules/vector { Vector }
+
+pub var room = Room(540.0)
+pub var hand = Hand()
+
+pub fn set_table(half_width: F64) {
+  @hand = Hand()
+  @room = Room(half_width)
+}
+
+pub fn advance(seconds: F64) {
+  @hand.advance(edit @room, seconds)
+  _ = @room.advance(seconds)
+}
+
+pub fn move_hand(place: Vector) { @hand.move_to(place) }
+pub fn press() { @hand.press() }
+pub fn release() { @hand.release(edit @room) }
+pub fn leave() { @hand.leave(edit @room) }

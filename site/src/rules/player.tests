@@ -1,0 +1,61 @@
+// A person at the table, for the tests of other files to act through.
+import ./candle { Change }
+import ./hand { Hand }
+import ./room { Room }
+import ./vector { Vector }
+
+pub data Player {
+  room: Room,
+  hand: Hand = Hand(),
+  changes: List<Change> = [],
+  frame_seconds: F64,
+  pointer: Vector = Vector {},
+}
+
+// The flames have had time to grow.
+pub fn Player.new(frames_per_second: Int = 60) -> Player {
+  var player = Player { room: Room(540.0), frame_seconds: 1.0 / F64(frames_per_second) }
+  player.wait(0.5)
+  player
+}
+
+fn Player.frame(edit self) {
+  @hand.advance(edit @room, @frame_seconds)
+  @changes.append(@room.advance(@frame_seconds))
+}
+
+pub fn Player.wait(edit self, seconds: F64) {
+  for _ in 0..(seconds / @frame_seconds).round().to_int_clamped(0, 100_000) { @frame() }
+}
+
+pub fn Player.jump_to(edit self, place: Vector) {
+  @hand.leave(edit @room)
+  @hand.move_to(place)
+  @pointer = place
+  @frame()
+}
+
+pub fn Player.stroke_to(edit self, place: Vector, speed: F64) {
+  while @pointer.distance_to(place) > 0.01 {
+    @pointer += (place - @pointer).limited_to(speed * @frame_seconds)
+    @hand.move_to(@pointer)
+    @frame()
+  }
+}
+
+pub fn Player.press(edit self) { @hand.press() }
+pub fn Player.release(edit self) { @hand.release(edit @room) }
+
+pub fn Player.tap(edit self, place: Vector) {
+  @jump_to(place)
+  @press()
+  @wait(0.05)
+  @release()
+}
+
+pub fn Player.wick(self, index: Int) -> Vector { @room.candles[index].source() }
+pub fn Player.lit(self) -> List<Bool> { @room.candles.map(candle => candle.wick.is_lit) }
+
+pub fn Player.flame_tip(self, index: Int) -> Vector {
+  @room.candles[index].trail.flames().first() else panic("the candle has no flame")
+}

@@ -36,6 +36,14 @@ main {
   -webkit-user-select: none;
 }
 
+.stage canvas.can-carry {
+  cursor: grab;
+}
+
+.stage canvas.carrying {
+  cursor: grabbing;
+}
+
 /* The words float over the wall, and let the pointer through to the air behind them. */
 .stage header {
   position: absolute;

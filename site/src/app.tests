@@ -61,3 +61,37 @@ test "a second finger is ignored, and a touch that's interrupted pinches nothing
   wait(500ms)
   expect guest.flames() == [true, true, true, false, true]
 }
+
+test "a match held to fresh smoke sends fire down it, to the wick" {
+  guest = sit_down()
+  guest.click(wick(1))
+  wait(1500ms)
+  guest.point_at(above(wick(1), 95.0))
+  guest.tab.pointer_down()
+
+  // On its way down, the fire is seen between the match and a wick that's still out.
+  halfway = above(wick(1), 55.0)
+  expect guest.glimpses_flame_at(halfway)
+  expect guest.description() == "A row of candles, with 4 of 5 lit"
+  guest.tab.pointer_up()
+  wait(2s)
+  expect guest.flames() == [true, true, true, true, true]
+}
+
+test "a match goes out when the touch is interrupted" {
+  guest = sit_down()
+  head = above(wick(2), 200.0)
+  guest.tab.finger_down(canvas, guest.pixel(head).x, guest.pixel(head).y)
+  wait(800ms)
+  expect guest.sees_flame_at(above(head, 14.0))
+  guest.tab.cancel_touch()
+  wait(100ms)
+  expect not guest.sees_flame_at(above(head, 14.0))
+}
+
+test "a candle is dragged along the table, and its flame goes with it" {
+  guest = sit_down()
+  guest.drag(above(wick(0), -100.0), 70.0)
+  expect guest.flames() == [false, true, true, true, true]
+  expect guest.sees_flame_at(beside(above(wick(0), 20.0), 70.0))
+}

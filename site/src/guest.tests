@@ -57,6 +57,15 @@ pub fn Guest.click(self, place: Vector) {
   wait(100ms)
 }
 
+// Drags whatever is at `place` sideways, and waits for it to settle.
+pub fn Guest.drag(self, place: Vector, distance: F64) {
+  @point_at(place)
+  @tab.pointer_down()
+  @point_at(beside(place, distance))
+  @tab.pointer_up()
+  wait(1200ms)
+}
+
 pub fn Guest.color_at(self, place: Vector) -> TestColor {
   @tab.color_at(canvas, @pixel(place).x, @pixel(place).y)
 }
@@ -64,6 +73,16 @@ pub fn Guest.color_at(self, place: Vector) -> TestColor {
 pub fn Guest.sees_flame_at(self, place: Vector) -> Bool {
   color = @color_at(place)
   color.r > 245 and color.g > 150
+}
+
+// Looks at each frame for up to a second, since a flame may be there for only a few of them.
+pub fn Guest.glimpses_flame_at(self, place: Vector) -> Bool {
+  for _ in 0..30 {
+    wait(34ms)
+    if [-3.0, 0.0, 3.0].any(x => @sees_flame_at(beside(place, x))) { return true }
+  }
+
+  false
 }
 
 // Which candles have a flame painted on them, if they stand where they began.

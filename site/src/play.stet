@@ -11,12 +11,18 @@ pub fn set_table(half_width: F64) {
   @room = Room(half_width)
 }
 
+pub fn resize_table(half_width: F64) {
+  if half_width == @room.half_width { return }
+  leave()
+  @room.resize(half_width)
+}
+
 pub fn advance(seconds: F64) {
   @hand.advance(edit @room, seconds)
   _ = @room.advance(seconds)
 }
 
 pub fn move_hand(place: Vector) { @hand.move_to(place) }
-pub fn press() { @hand.press() }
+pub fn press() { @hand.press(@room) }
 pub fn release() { @hand.release(edit @room) }
 pub fn leave() { @hand.leave(edit @room) }

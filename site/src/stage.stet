@@ -10,6 +10,8 @@ var camera = Camera { width: 1280.0, height: 700.0 }
 // There's one hand, so while this pointer is down the others are ignored.
 var held_pointer: Int? = none
 
+live is_carrying = play.hand.grip is :carrying(_, _)
+live can_carry = play.hand.position is some(place) and play.room.candle_at(place) is not none
 live lit_count = play.room.lit_count()
 
 fn animate(canvas: HTMLCanvasElement) {
@@ -20,11 +22,12 @@ fn animate(canvas: HTMLCanvasElement) {
   loop {
     now = await Window.next_frame()
     measure(canvas)
+    play.resize_table(@camera.table_half_width())
 
     // A hidden tab gets no frames, so a long gap counts as a short one.
     play.advance((now - last_frame).clamp(1.0, 100.0) / 1000.0)
     last_frame = now
-    scene.paint(pen, @camera, play.room)
+    scene.paint(pen, @camera, play.room, play.hand)
   }
 }
 
@@ -78,11 +81,14 @@ pub view Stage() {
   <canvas
     role="img"
     aria-label="A row of candles, with {@lit_count} of {play.room.candles.size} lit"
+    class.carrying={@is_carrying}
+    class.can-carry={@can_carry}
     on.mount={await animate(element)}
     on.pointermove={follow(event)}
     on.pointerdown={press(event)}
     on.pointerup={release(event)}
     on.pointercancel={leave(event)}
+    on.contextmenu={if @held_pointer is not none { event.prevent_default() }}
     on.pointerleave={leave(event)}
   ></canvas>
 }

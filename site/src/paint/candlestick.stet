@@ -18,7 +18,8 @@ const night = rgb(24.0, 27.0, 44.0)
 // `room_light` is how bright the room is, and `own_light` how bright this flame is, from 0 to 1.
 pub fn paint(pen: Pen, candle: Candle, room_light: F64, own_light: F64) {
   pen.save()
-  pen.translate(candle.foot.x, candle.foot.y)
+  pen.translate(candle.footing.position.x, candle.footing.position.y)
+  pen.rotate(candle.footing.tilt)
   top = Vector { y: -holder_height - candle.height() }
   paint_wax(pen, top, room_light, own_light)
   paint_pool(pen, candle, top, room_light, own_light)

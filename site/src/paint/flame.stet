@@ -57,7 +57,10 @@ fn paint_stretch(pen: Pen, puffs: [Puff]) {
 }
 
 fn fill_layer(pen: Pen, puffs: [Puff], layer: Layer) {
-  brush.fill_smooth(pen, ribbon.outline(puffs, puffs.map(puff => radius(puff, layer))))
+  brush.fill_smooth(
+    pen,
+    ribbon.outline(puffs, ribbon.smoothed(puffs.map(puff => radius(puff, layer)))),
+  )
 }
 
 // A puff swells as it leaves the wick, and shrinks as its fuel is used.
@@ -65,6 +68,6 @@ fn radius(puff: Puff, layer: Layer) -> F64 {
   swelling = min((F64(puff.age) + 1.2) / 9.0, 1.0).sqrt()
 
   // Smoke has had time to spread, so it flares wider than its fuel alone would make it.
-  flare = if puff.age > 45 { 1.5 } else { 1.0 }
+  flare = 1.0 + (F64(puff.age - 30) / 30.0).clamp(0.0, 0.9)
   max(F64(puff.fuel) * flare - layer.inset, 0.0).pow(0.8) * swelling * layer.width
 }

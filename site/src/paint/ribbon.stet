@@ -45,3 +45,10 @@ pub fn outline(puffs: [Puff], radii: [F64]) -> List<Vector> {
 
   corners
 }
+
+// Fuel is counted in whole units, which would leave steps in a ribbon's edge.
+pub fn smoothed(radii: [F64]) -> List<F64> {
+  List.filled_by(radii.size, i => {
+    (radii[max(i - 1, 0)] + radii[i] + radii[min(i + 1, radii.size - 1)]) / 3.0
+  })
+}

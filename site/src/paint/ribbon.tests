@@ -21,3 +21,5 @@ test "an outline goes from above the tip, down one side, under the base and up t
   expect corners.map(corner => (corner.x, corner.y))
     == [(0.0, 2.0), (-1.0, 5.0), (-3.0, 10.0), (0.0, 13.0), (3.0, 10.0), (1.0, 5.0)]
 }
+
+expect smoothed([0.0, 0.0, 3.0, 3.0]) == [0.0, 1.0, 2.0, 3.0]

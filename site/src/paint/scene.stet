@@ -1,19 +1,23 @@
 // Paints one frame, from the back of the room to the front.
 import browser
 import ../camera { Camera }
+import ../rules/hand { Hand }
 import ../rules/room { Room }
 import ./brush { Pen }
 import ./candlestick
+import ./fingertip
 import ./flame
 import ./smoke
 
-pub fn paint(pen: Pen, camera: Camera, room: Room) {
+pub fn paint(pen: Pen, camera: Camera, room: Room, hand: Hand) {
   sharpness = min(window.device_pixel_ratio, 2.0)
   fit(pen, camera, sharpness)
   pen.fill_style = "#1c0f10"
   (from, to) = (camera.top_left(), camera.bottom_right())
   pen.fill_rect(from.x, from.y, to.x - from.x, to.y - from.y)
-  for candle in room.candles {
+
+  // A candle that has been lifted passes in front of the others.
+  for candle in room.candles.sorted_by(it => it.footing.goal.y < 0.0) {
     candlestick.paint(pen, candle, 1.0, if candle.wick.is_lit { 1.0 } else { 0.0 })
   }
 
@@ -21,6 +25,9 @@ pub fn paint(pen: Pen, camera: Camera, room: Room) {
     smoke.paint(pen, candle.trail.puffs)
     flame.paint(pen, candle.trail.puffs)
   }
+
+  fingertip.paint(pen, hand)
+  flame.paint(pen, room.matchstick.trail.puffs)
 }
 
 // Gives a canvas `sharpness` pixels for each of the screen's, and has its pen use the room's units.

@@ -1,5 +1,6 @@
 // A candle: its wax feeds its wick, and its wick feeds its trail.
 import ./air { Air }
+import ./footing { Footing }
 import ./puff { Puff }
 import ./trail { Trail }
 import ./vector { Vector }
@@ -30,8 +31,7 @@ pub type Candle {
   pub readonly wax: Wax,
   pub readonly wick: Wick,
   pub readonly trail: Trail = Trail(),
-  // The middle of the holder's foot.
-  pub readonly foot: Vector,
+  pub readonly footing: Footing,
   leap: F64 = 0.0,
   is_pinched: Bool = false,
 }
@@ -40,21 +40,30 @@ pub type Candle {
 pub fn Candle.new(x: F64, units: Units) -> Candle {
   var wax = Wax(units)
   wax.melt(pool_size)
-  Candle { wax, wick: Wick.burning(), foot: Vector { x } }
+  Candle { wax, wick: Wick.burning(), footing: Footing(x) }
 }
 
 pub fn Candle.height(self) -> F64 { F64(@wax.remaining()) / F64(units_per_height) }
 pub fn Candle.has_fire(self) -> Bool { @wick.is_lit or @trail.has_fire() }
 
 // Where the vapor comes off, which is a little way up the wick.
-pub fn Candle.source(self) -> Vector {
-  @foot - Vector { y: holder_height + @height() + wick_length * 0.7 }
-}
+pub fn Candle.source(self) -> Vector { @footing.up(holder_height + @height() + wick_length * 0.7) }
 
 // The fingers take the flame's heat in the next tick.
 pub fn Candle.pinch(edit self) { @is_pinched = @wick.is_lit }
 
-pub fn Candle.glide(edit self, seconds: F64) { @trail.glide(seconds) }
+// Whether a hand at `place` would take hold of the wax or the holder.
+pub fn Candle.covers(self, place: Vector) -> Bool {
+  offset = place - @footing.position
+  offset.x.abs() <= radius + 9.0 and -holder_height - @height() + 6.0 <= offset.y <= 12.0
+}
+
+pub fn Candle.send_to(edit self, goal: Vector) { @footing.goal = goal }
+
+pub fn Candle.glide(edit self, seconds: F64) {
+  @footing.glide(seconds)
+  @trail.glide(seconds)
+}
 
 // `flames` is all the fire in the room that isn't this candle's own.
 pub fn Candle.tick(edit self, air: Air, flames: [Vector]) -> Change? {
@@ -73,7 +82,7 @@ pub fn Candle.tick(edit self, air: Air, flames: [Vector]) -> Change? {
   was_lit = @wick.is_lit
   @trail.tick(air)
   is_heated = was_lit or flames.any(flame => flame.distance_to(@source()) < 18.0)
-  @exchange_heat(air.wind_at(@source() - Vector { y: flame_middle }), is_heated)
+  @exchange_heat(@wind(air), is_heated)
   has_heat = @wick.is_lit
   if is_heated or @wick.heat >= melting_heat { @melt() } else { @wax.harden(8) }
 
@@ -85,7 +94,7 @@ pub fn Candle.tick(edit self, air: Air, flames: [Vector]) -> Change? {
   if has_died { @trail.detach() }
   @trail.feed(Puff {
     position: @source(),
-    velocity: Vector { y: -70.0 },
+    velocity: @footing.velocity * 0.75 + Vector { y: -70.0 },
     fuel,
     is_burning: @wick.is_lit,
   })
@@ -98,6 +107,11 @@ pub fn Candle.tick(edit self, air: Air, flames: [Vector]) -> Change? {
   if was_lit or fuel < least_fuel or not @trail.is_burning_at_source() { return none }
   @wick.kindle()
   :caught(@leap)
+}
+
+// The wind as the flame feels it, which includes that of being carried.
+fn Candle.wind(self, air: Air) -> Vector {
+  air.wind_at(@source() - Vector { y: flame_middle }) - @footing.velocity * 0.6
 }
 
 fn Candle.exchange_heat(edit self, wind: Vector, is_heated: Bool) {

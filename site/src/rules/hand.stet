@@ -8,7 +8,19 @@ const lag = 0.025
 // A press that wanders further than this is a sweep, and not a tap.
 const tap_slack = 14.0
 
-pub type Grip = open | pressing(start: Vector) | sweeping
+// A press that's held still for this long strikes a match.
+pub const strike_seconds = 0.28
+
+// A match is thin, and stirs this share of what a hand does, so it can reach smoke without cutting
+// it.
+const match_stir = 0.12
+
+pub type Grip =
+  | open
+  | pressing(start: Vector, seconds: F64)
+  | sweeping
+  | holding_match
+  | carrying(index: Int, to_foot: Vector)
 
 pub type Hand {
   // This is none while the hand is away from the room.
@@ -23,28 +35,58 @@ pub fn Hand.new() -> Hand { Hand {} }
 pub fn Hand.move_to(edit self, place: Vector) {
   @target = place
   if @position is none { @position = place }
-  if @grip is :pressing(start) and start.distance_to(place) > tap_slack { @grip = :sweeping }
+  if @grip is :pressing(start, _) and start.distance_to(place) > tap_slack { @grip = :sweeping }
 }
 
-pub fn Hand.press(edit self) {
-  if @position is not none and @grip is :open { @grip = :pressing(@target) }
+pub fn Hand.press(edit self, room: Room) {
+  if @position is none or @grip is not :open { return }
+  @grip = if room.candle_at(@target) is some(index) {
+    :carrying(index, room.candles[index].footing.position - @target)
+  } else {
+    :pressing(@target, 0.0)
+  }
 }
 
 pub fn Hand.release(edit self, edit room: Room) {
-  if @grip is :pressing(start) { room.pinch(start) }
+  if @grip is :pressing(start, _) { room.pinch(start) }
+  @open(edit room)
+}
+
+fn Hand.open(edit self, edit room: Room) {
+  room.put_match_away()
+  if @grip is :carrying(index, to_foot) {
+    room.carry(index, @target + to_foot)
+    room.put_down(index)
+  }
+
   @grip = :open
 }
 
 // Ends whatever the hand was doing, without finishing it. A stroke's last stretch still stirs the
 // air, since a quick swipe often ends between two frames.
 pub fn Hand.leave(edit self, edit room: Room) {
-  if @position is some(from) { room.stir(from, @target, (@target - from) / (lag * 2.0)) }
-  self = Hand {}
+  if @position is some(from) and @grip is :open | :sweeping {
+    room.stir(from, @target, (@target - from) / (lag * 2.0))
+  }
+
+  @open(edit room)
+  @position = none
 }
 
 pub fn Hand.advance(edit self, edit room: Room, seconds: F64) {
   from = @position else return
   to = from.toward(@target, 1.0 - (-seconds / lag).exp())
   @position = to
-  room.stir(from, to, (to - from) / seconds)
+  velocity = (to - from) / seconds
+  match @grip {
+    :open | :sweeping => room.stir(from, to, velocity)
+    :pressing(start, held) => {
+      @grip = if held < strike_seconds { :pressing(start, held + seconds) } else { :holding_match }
+    }
+    :holding_match => {
+      room.stir(from, to, velocity * match_stir)
+      room.hold_match(to, velocity)
+    }
+    :carrying(index, to_foot) => room.carry(index, @target + to_foot)
+  }
 }

@@ -57,3 +57,74 @@ test "a tap on a flame pinches it out, but not a tap elsewhere or one that's int
   player.wait(1.0)
   expect player.lit() == [true, false, true, true, true]
 }
+
+test "a match in the smoke of a candle that was blown out relights it from far above" {
+  var player = swipe_past_first_candle(2_000.0, 20.0, each(30, 60, 144))
+  player.wait(each(1.5, 3.5))
+  player.use_match(player.wick(0) - Vector { y: 75.0 }, 0.3)
+  player.wait(1.0)
+  expect player.changes is [:lost_heat, :caught(leap)] and leap > 55.0
+}
+
+test "a match does nothing beside the smoke, or once the smoke is stale" {
+  (delay, aside) = each((2.0, 50.0), (9.0, 0.0))
+  var player = Player()
+  player.tap(player.wick(0))
+  player.wait(delay)
+  player.use_match(player.wick(0) + Vector { x: aside, y: -75.0 }, 1.0)
+  player.wait(1.0)
+  expect player.changes == [Change.lost_heat]
+}
+
+test "a match can be carried briskly into smoke without cutting it" {
+  var player = Player()
+  player.tap(player.wick(0))
+  player.jump_to(player.wick(0) + Vector { x: 200.0, y: -160.0 })
+  player.press()
+  player.wait(1.5)
+  player.stroke_to(player.wick(0) - Vector { y: 80.0 }, 700.0)
+  player.wait(1.5)
+  expect player.lit() == [true, true, true, true, true]
+}
+
+test "a press that moves off strikes no match, and one that strikes a match pinches nothing" {
+  var player = Player()
+  player.jump_to(Vector { y: -450.0 })
+  player.press()
+  player.stroke_to(Vector { x: 50.0, y: -450.0 }, 300.0)
+  player.wait(1.0)
+  expect not player.room.matchstick.has_fire()
+  player.use_match(player.wick(0), 0.2)
+  player.wait(0.5)
+  expect player.changes == [] and not player.room.matchstick.has_fire()
+}
+
+test "a candle is carried, drops to the table beside its neighbor, and stays alight" {
+  var player = Player()
+  player.lift(0, Vector { x: -25.0, y: -200.0 }, speed: each(400.0, 9_000.0))
+  player.wait(1.5)
+  expect player.room.candles[0].footing.position.y.round() == -200.0
+  player.release()
+  player.wait(1.0)
+  expect player.places() == [0.0, -292.0, -162.0, -32.0, 97.0]
+  expect player.room.candles[0].footing.position.y.round() == 0.0
+  expect player.changes == []
+}
+
+test "a candle can't be carried off the table, and is put down if the hand is called away" {
+  var player = Player()
+  player.lift(4, Vector { x: 2_000.0, y: -2_000.0 }, speed: 2_000.0)
+  player.jump_to(Vector { y: -500.0 })
+  player.wait(1.5)
+  expect player.room.candles[4].footing.position.distance_to(Vector { x: 506.0 }) < 0.5
+}
+
+test "one candle's flame relights another down its smoke" {
+  var player = Player()
+  player.tap(player.wick(3))
+  player.lift(4, Vector { x: 60.0, y: -200.0 })
+  player.wait(0.7)
+  player.stroke_to(Vector { x: -32.0, y: -200.0 }, 300.0)
+  player.wait(1.5)
+  expect player.changes is [:lost_heat, :caught(leap)] and leap > 55.0
+}

@@ -43,7 +43,7 @@ pub fn Player.stroke_to(edit self, place: Vector, speed: F64) {
   }
 }
 
-pub fn Player.press(edit self) { @hand.press() }
+pub fn Player.press(edit self) { @hand.press(@room) }
 pub fn Player.release(edit self) { @hand.release(edit @room) }
 
 pub fn Player.tap(edit self, place: Vector) {
@@ -51,6 +51,31 @@ pub fn Player.tap(edit self, place: Vector) {
   @press()
   @wait(0.05)
   @release()
+}
+
+// Holds a match at `place` for `seconds`, once it's alight.
+pub fn Player.use_match(edit self, place: Vector, seconds: F64) {
+  @jump_to(place)
+  @press()
+  @wait(0.34 + seconds)
+  @release()
+}
+
+// Takes a candle by its holder, and keeps hold of it once its foot is at `place`.
+pub fn Player.lift(edit self, index: Int, place: Vector, speed: F64 = 400.0) {
+  @jump_to(@room.candles[index].footing.position)
+  @press()
+  @stroke_to(place, speed)
+}
+
+pub fn Player.move_candle(edit self, index: Int, x: F64) {
+  @lift(index, Vector { x })
+  @release()
+  @wait(1.0)
+}
+
+pub fn Player.places(self) -> List<F64> {
+  @room.candles.map(candle => candle.footing.position.x.round())
 }
 
 pub fn Player.wick(self, index: Int) -> Vector { @room.candles[index].source() }

@@ -2,6 +2,8 @@
 import ./air { Air }
 import ./candle { Candle, Change }
 import ./clock { tick_seconds }
+import ./footing
+import ./matchstick { Matchstick }
 import ./vector { Vector }
 import ./wax { Units }
 
@@ -15,9 +17,14 @@ const setting: List<(F64, Units)> = [
   (0.18, 150_000),
 ]
 
+// A candle stays this far from the table's ends, and can be lifted this high.
+const table_margin = 34.0
+const highest_lift = 300.0
+
 pub type Room {
   pub readonly candles: List<Candle>,
   pub readonly air: Air = Air(),
+  pub readonly matchstick: Matchstick = Matchstick(),
   // How far the table reaches to each side of x = 0.
   pub readonly half_width: F64,
   until_tick: F64 = tick_seconds,
@@ -27,12 +34,21 @@ pub fn Room.new(half_width: F64) -> Room {
   Room { candles: setting.map(((share, units)) => Candle(share * half_width, units)), half_width }
 }
 
-pub fn Room.has_fire(self) -> Bool { @candles.any(candle => candle.has_fire()) }
+pub fn Room.has_fire(self) -> Bool {
+  @matchstick.has_fire() or @candles.any(candle => candle.has_fire())
+}
+
 pub fn Room.lit_count(self) -> Int { @candles.count(candle => candle.wick.is_lit) }
 
 pub fn Room.stir(edit self, from: Vector, to: Vector, velocity: Vector) {
   @air.stir(from, to, velocity)
 }
+
+pub fn Room.hold_match(edit self, head: Vector, velocity: Vector) {
+  @matchstick.hold_at(head, velocity)
+}
+
+pub fn Room.put_match_away(edit self) { @matchstick.put_away() }
 
 // Pinches out the flame at `place`, if there is one.
 pub fn Room.pinch(edit self, place: Vector) {
@@ -40,6 +56,41 @@ pub fn Room.pinch(edit self, place: Vector) {
     offset = place - candle.source()
     if offset.x.abs() < 22.0 and -70.0 < offset.y < 12.0 { candle.pinch() }
   }
+}
+
+// The index of the nearest candle that a hand at `place` could pick up.
+pub fn Room.candle_at(self, place: Vector) -> Int? {
+  List
+    .filled_by(@candles.size, index => index)
+    .filter(index => @candles[index].covers(place))
+    .min_by(index => (@candles[index].footing.position.x - place.x).abs())
+}
+
+fn Room.reach(self) -> F64 { @half_width - table_margin }
+
+pub fn Room.carry(edit self, index: Int, foot: Vector) {
+  goal = Vector { x: foot.x.clamp(-@reach(), @reach()), y: foot.y.clamp(-highest_lift, 0.0) }
+  @candles[index].send_to(goal)
+}
+
+// Stands a candle on the table, as near to where it was being carried as there's room.
+pub fn Room.put_down(edit self, index: Int) {
+  var places = @candles.map(candle => candle.footing.goal.x.round().to_int_clamped(-9_999, 9_999))
+  wanted = places.remove(index)
+  place = footing.free_place(wanted, places, @reach().to_int_clamped(0, 9_999))
+    else panic("the table is too short for its candles")
+  @candles[index].send_to(Vector { x: F64(place) })
+}
+
+// Keeps the candles in view when the window changes its shape.
+pub fn Room.resize(edit self, half_width: F64) {
+  stretch = half_width / @half_width
+  @half_width = half_width
+  for edit candle in @candles {
+    candle.send_to(Vector { x: candle.footing.goal.x * stretch })
+  }
+
+  for index in 0..@candles.size { @put_down(index) }
 }
 
 // Lets time pass, and returns what happened to the candles.
@@ -58,11 +109,13 @@ pub fn Room.advance(edit self, seconds: F64) -> List<Change> {
 }
 
 fn Room.glide(edit self, seconds: F64) {
+  @matchstick.glide(seconds)
   for edit candle in @candles { candle.glide(seconds) }
 }
 
 fn Room.tick(edit self) -> List<Change> {
   @air.tick()
+  @matchstick.tick(@air)
   var changes = List<Change>()
   for i in 0..@candles.size {
     flames = @flames_apart_from(i)
@@ -73,7 +126,7 @@ fn Room.tick(edit self) -> List<Change> {
 }
 
 fn Room.flames_apart_from(self, index: Int) -> List<Vector> {
-  var flames = List<Vector>()
+  var flames = @matchstick.trail.flames()
   for i, candle in @candles {
     if i != index { flames.append(candle.trail.flames()) }
   }

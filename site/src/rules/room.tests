@@ -6,3 +6,17 @@ test "the candles burn at the same pace on a slow screen and a fast one" {
   expect room.lit_count() == 5
   expect room.candles.all(candle => candle.wax.vapor == 120 * 22)
 }
+
+test "a table that shrinks keeps every candle on it, and none on top of another" {
+  var room = Room(540.0)
+  room.carry(0, Vector { x: -32.0 })
+  room.put_down(0)
+  room.carry(1, Vector { x: -540.0 })
+  room.put_down(1)
+  room.resize(235.0)
+  _ = room.advance(2.0)
+  places = room.candles.map(candle => candle.footing.position.x.round()).sorted()
+  expect places[0] >= -201.0 and places[4] <= 201.0
+  for i in 1..5 { expect places[i] - places[i - 1] >= 32.0 }
+  expect room.lit_count() == 5
+}

@@ -1,0 +1,50 @@
+// A match in the hand. It burns wood, so its fuel isn't counted with the wax.
+import ./air { Air }
+import ./puff { Puff }
+import ./trail { Trail }
+import ./vector { Vector }
+
+const steady_fuel = 16
+
+// A match flares for this many ticks as it's struck.
+const flare_ticks = 16
+
+pub type Matchstick {
+  // This is none unless a match is alight.
+  pub readonly head: Vector? = none,
+  pub readonly trail: Trail = Trail(),
+  velocity: Vector = Vector {},
+  ticks_alight: Int = 0,
+}
+
+pub fn Matchstick.new() -> Matchstick { Matchstick {} }
+pub fn Matchstick.has_fire(self) -> Bool { @head is not none or @trail.has_fire() }
+
+pub fn Matchstick.hold_at(edit self, head: Vector, velocity: Vector) {
+  @head = head
+  @velocity = velocity
+}
+
+// Shakes it out at once, so that it lights nothing after it has been let go.
+pub fn Matchstick.put_away(edit self) {
+  claim not @has_fire()
+
+  self = Matchstick {}
+}
+
+pub fn Matchstick.glide(edit self, seconds: F64) { @trail.glide(seconds) }
+
+pub fn Matchstick.tick(edit self, air: Air) {
+  claim if @has_fire() { old @has_fire() }
+
+  head = @head else return
+  @trail.tick(air)
+  @trail.feed(Puff {
+    position: head,
+    velocity: @velocity * 0.6 + Vector { y: -70.0 },
+    fuel: steady_fuel + max(flare_ticks - @ticks_alight, 0) / 2,
+    is_burning: true,
+  })
+
+  @ticks_alight = min(@ticks_alight + 1, flare_ticks)
+}

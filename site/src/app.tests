@@ -95,3 +95,11 @@ test "a candle is dragged along the table, and its flame goes with it" {
   expect guest.flames() == [false, true, true, true, true]
   expect guest.sees_flame_at(beside(above(wick(0), 20.0), 70.0))
 }
+
+test "two candles that are dragged together are painted with one tall flame between them" {
+  guest = sit_down()
+  between = beside(above(wick(1), 95.0), 16.0)
+  expect not guest.glimpses_flame_at(between)
+  guest.drag(above(wick(2), -100.0), -115.0)
+  expect guest.glimpses_flame_at(between)
+}

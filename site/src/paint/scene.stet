@@ -21,13 +21,9 @@ pub fn paint(pen: Pen, camera: Camera, room: Room, hand: Hand) {
     candlestick.paint(pen, candle, 1.0, if candle.wick.is_lit { 1.0 } else { 0.0 })
   }
 
-  for candle in room.candles {
-    smoke.paint(pen, candle.trail.puffs)
-    flame.paint(pen, candle.trail.puffs)
-  }
-
+  for candle in room.candles { smoke.paint(pen, candle.trail.puffs) }
   fingertip.paint(pen, hand)
-  flame.paint(pen, room.matchstick.trail.puffs)
+  flame.paint(pen, room.trails())
 }
 
 // Gives a canvas `sharpness` pixels for each of the screen's, and has its pen use the room's units.

@@ -1,6 +1,7 @@
 // A candle: its wax feeds its wick, and its wick feeds its trail.
 import ./air { Air }
 import ./footing { Footing }
+import ./huddle { Huddle }
 import ./puff { Puff }
 import ./trail { Trail }
 import ./vector { Vector }
@@ -66,7 +67,7 @@ pub fn Candle.glide(edit self, seconds: F64) {
 }
 
 // `flames` is all the fire in the room that isn't this candle's own.
-pub fn Candle.tick(edit self, air: Air, flames: [Vector]) -> Change? {
+pub fn Candle.tick(edit self, air: Air, flames: [Vector], huddle: Huddle) -> Change? {
   claim @wax.total == old @wax.total
   claim @wax.vapor >= old @wax.vapor and @wax.dripped >= old @wax.dripped
 
@@ -80,13 +81,14 @@ pub fn Candle.tick(edit self, air: Air, flames: [Vector]) -> Change? {
   claim if @has_fire() { old @has_fire() or not flames.is_empty() }
 
   was_lit = @wick.is_lit
-  @trail.tick(air)
+  @trail.tick(air, huddle: huddle)
   is_heated = was_lit or flames.any(flame => flame.distance_to(@source()) < 18.0)
   @exchange_heat(@wind(air), is_heated)
   has_heat = @wick.is_lit
-  if is_heated or @wick.heat >= melting_heat { @melt() } else { @wax.harden(8) }
+  thirst = @thirst(huddle.vigor(@source(), air.seconds))
+  if is_heated or @wick.heat >= melting_heat { @melt(thirst) } else { @wax.harden(8) }
 
-  fuel = @wax.evaporate(min(@wick.thirst(), @wax.melted.ceil_div(soak_ratio)))
+  fuel = @wax.evaporate(min(thirst, @wax.melted.ceil_div(soak_ratio)))
   @wick.feed(fuel)
 
   // The last of a dying flame is torn off, or it would light the smoke that follows it.
@@ -130,7 +132,15 @@ fn wind_chill(speed: F64) -> Heat {
   (excess * excess / 330.0).to_int_clamped(0, full_heat)
 }
 
+fn Candle.thirst(self, vigor: F64) -> Units {
+  if @wick.is_lit {
+    (F64(@wick.thirst()) * vigor).round().to_int_clamped(0, 99)
+  } else {
+    @wick.thirst()
+  }
+}
+
 // A hot wick melts what it uses, and a little more until the pool is full.
-fn Candle.melt(edit self) {
-  @wax.melt(@wick.thirst() + (if @wax.melted < pool_size { 14 } else { 0 }))
+fn Candle.melt(edit self, thirst: Units) {
+  @wax.melt(thirst + (if @wax.melted < pool_size { 14 } else { 0 }))
 }

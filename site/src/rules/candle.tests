@@ -6,7 +6,7 @@ fn run(edit candle: Candle, edit air: Air, ticks: Int, flames: [Vector] = []) ->
   for _ in 0..ticks {
     air.tick()
     candle.glide(tick_seconds)
-    if candle.tick(air, flames) is some(change) { changes.push(change) }
+    if candle.tick(air, flames, Huddle {}) is some(change) { changes.push(change) }
   }
 
   changes
@@ -30,8 +30,9 @@ fn smoke_of_age(candle: Candle, age: Int) -> Vector {
 }
 
 test "a steady flame burns 22 units in each tick, and is a chain of 22 puffs" {
-  var candle = Candle(0.0, 300_000), air = Air()
-  expect run(edit candle, edit air, 100) == []
+  // Air that isn't ticked stays at the moment when a flame at x = 0 doesn't waver.
+  var candle = Candle(0.0, 300_000)
+  for _ in 0..100 { expect candle.tick(Air(), [], Huddle {}) is none }
   expect candle.wax.vapor == 2_200
   expect candle.trail.puffs.size == 22 and candle.trail.flames().size == 22
 }

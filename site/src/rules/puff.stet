@@ -1,6 +1,7 @@
 // A puff is the vapor that leaves a wick in one tick. It's flame while it burns, and smoke
 // otherwise.
 import ./air { Air }
+import ./huddle { Huddle }
 import ./vector { Vector }
 import ./wax { Units }
 
@@ -45,7 +46,7 @@ pub fn Puff.is_gone(self) -> Bool { @fuel == 0 or @age >= oldest_age }
 
 // A burning puff uses one unit of fuel in each tick, so a flame is as tall as its wick is generous.
 // Smoke keeps its fuel and takes in air, the faster the harder the wind blows.
-pub fn Puff.tick(edit self, air: Air) {
+pub fn Puff.tick(edit self, air: Air, huddle: Huddle) {
   claim if @is_burning { old @is_burning and @fuel > 0 }
   claim @fuel <= old @fuel
 
@@ -54,7 +55,10 @@ pub fn Puff.tick(edit self, air: Air) {
   if @is_burning {
     @fuel = max(@fuel - 1, 0)
     @is_burning = @fuel > 0
-    @velocity = @velocity.toward(wind * 2.0 + Vector { y: -340.0 }, 0.085)
+
+    // Hot gas is so light that the wind throws it about far more than it does smoke.
+    push = (wind + huddle.indraft(@position)) * 2.0
+    @velocity = @velocity.toward(push + Vector { y: -340.0 }, 0.085)
   } else {
     @air += 2 + (wind.length() / 22.0).to_int_clamped(0, 100)
     @velocity = @velocity.toward(wind + Vector { y: -92.0 } + @wandering(air), 0.12)

@@ -3,7 +3,9 @@ import ./air { Air }
 import ./candle { Candle, Change }
 import ./clock { tick_seconds }
 import ./footing
+import ./huddle { Huddle }
 import ./matchstick { Matchstick }
+import ./puff { Puff }
 import ./vector { Vector }
 import ./wax { Units }
 
@@ -39,6 +41,16 @@ pub fn Room.has_fire(self) -> Bool {
 }
 
 pub fn Room.lit_count(self) -> Int { @candles.count(candle => candle.wick.is_lit) }
+
+// The puffs of each candle, and of the match.
+pub fn Room.trails(self) -> List<List<Puff>> {
+  @candles.map(candle => candle.trail.puffs) + [@matchstick.trail.puffs]
+}
+
+// The huddle that each candle is in.
+pub fn Room.huddles(self) -> List<Huddle> {
+  huddle.find(@candles.map(candle => if candle.wick.is_lit { some(candle.source()) } else { none }))
+}
 
 pub fn Room.stir(edit self, from: Vector, to: Vector, velocity: Vector) {
   @air.stir(from, to, velocity)
@@ -117,9 +129,10 @@ fn Room.tick(edit self) -> List<Change> {
   @air.tick()
   @matchstick.tick(@air)
   var changes = List<Change>()
+  huddles = @huddles()
   for i in 0..@candles.size {
     flames = @flames_apart_from(i)
-    if @candles[i].tick(@air, flames) is some(change) { changes.push(change) }
+    if @candles[i].tick(@air, flames, huddles[i]) is some(change) { changes.push(change) }
   }
 
   changes

@@ -1,6 +1,7 @@
 // The chain of puffs that rises from one wick or match.
 import ./air { Air }
 import ./fire
+import ./huddle { Huddle }
 import ./puff { Puff }
 import ./vector { Vector }
 
@@ -39,10 +40,10 @@ pub fn Trail.glide(edit self, seconds: F64) {
   for edit puff in @puffs { puff.position += puff.velocity * seconds }
 }
 
-pub fn Trail.tick(edit self, air: Air) {
+pub fn Trail.tick(edit self, air: Air, huddle: Huddle = Huddle {}) {
   claim if @has_fire() { old @has_fire() }
 
-  for edit puff in @puffs { puff.tick(air) }
+  for edit puff in @puffs { puff.tick(air, huddle) }
   @puffs.remove_range(0, @puffs.find_where(puff => not puff.is_gone()) else @puffs.size)
 }
 

@@ -1,0 +1,42 @@
+import ./player { Player }
+
+fn sizes(places: [F64?]) -> List<Int> {
+  find(places.map(place => place.map(x => Vector { x }))).map(huddle => huddle.size)
+}
+
+test "neighbors join, and so do their neighbors, in whatever order they come" {
+  expect sizes([0.0, 48.0, 97.0]) == [2, 2, 1]
+  expect sizes([0.0, 120.0, 40.0, 300.0, 80.0]) == [4, 4, 4, 1, 4]
+  expect sizes([]) == []
+}
+
+test "a candle that's out joins nothing, and nor does one that's far lower" {
+  expect sizes([0.0, none, 64.0]) == [1, 1, 1]
+  expect find([Vector {}, Vector { x: 32.0, y: 63.0 }]) == [Huddle {}, Huddle {}]
+}
+
+fn tips_over_a_second(edit player: Player, index: Int) -> List<F64> {
+  var heights = List<F64>()
+  for _ in 0..30 {
+    player.wait(1.0 / 30.0)
+    heights.push(player.wick(index).y - player.flame_tip(index).y)
+  }
+
+  heights
+}
+
+test "two candles side by side share one tall flicker, until they're parted" {
+  var player = Player()
+  lone = tips_over_a_second(edit player, 1).max() else 0.0
+  player.move_candle(2, player.wick(1).x + 20.0)
+  shared = tips_over_a_second(edit player, 1)
+  expect shared.all(height => height > 1.2 * lone)
+  expect (shared.max() else 0.0) - (shared.min() else 0.0) > 25.0
+  for _ in 0..30 {
+    player.wait(1.0 / 30.0)
+    expect player.flame_tip(1).x.is_near(player.flame_tip(2).x, 8.0)
+  }
+
+  player.move_candle(2, -162.0)
+  expect tips_over_a_second(edit player, 1).all(height => height < 1.1 * lone)
+}

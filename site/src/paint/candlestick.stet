@@ -4,6 +4,7 @@ import ../rules/candle { Candle, holder_height, pool_size, radius, wick_length }
 import ../rules/vector { Vector }
 import ../rules/wick { flame_heat }
 import ./brush { Color, Pen, rgb }
+import ./spilled_wax
 
 const holder_shape = """
   M-25 0 C-25 7 25 7 25 0 C25-5 12-6 7-11 C3-15 3-19 4-22 C11-25 11-33 4-36 C2-40 3-44 7-46
@@ -21,8 +22,9 @@ pub fn paint(pen: Pen, candle: Candle, room_light: F64, own_light: F64) {
   pen.translate(candle.footing.position.x, candle.footing.position.y)
   pen.rotate(candle.footing.tilt)
   top = Vector { y: -holder_height - candle.height() }
-  paint_wax(pen, top, room_light, own_light)
+  paint_wax(pen, candle, top, room_light, own_light)
   paint_pool(pen, candle, top, room_light, own_light)
+  spilled_wax.paint_puddle(pen, candle, in_light(rgb(208.0, 164.0, 116.0), room_light))
   paint_holder(pen, room_light)
   if candle.wax.remaining() > 0 { paint_wick(pen, candle, top) }
   pen.restore()
@@ -32,15 +34,16 @@ pub fn paint(pen: Pen, candle: Candle, room_light: F64, own_light: F64) {
 fn in_light(color: Color, light: F64) -> Color { night.toward(color, 0.16 + 0.84 * light) }
 
 // Wax is a little clear, so a flame shines down into the top of it.
-fn paint_wax(pen: Pen, top: Vector, room_light: F64, own_light: F64) {
+fn paint_wax(pen: Pen, candle: Candle, top: Vector, room_light: F64, own_light: F64) {
   ivory = in_light(rgb(208.0, 164.0, 116.0), room_light)
-  pen.fill_style = brush.gradient(pen, top, top + Vector { y: 130.0 }, [
+  body = brush.gradient(pen, top, top + Vector { y: 130.0 }, [
     (0.0, ivory.toward(rgb(255.0, 226.0, 150.0), own_light).css()),
     (0.16, ivory.toward(rgb(255.0, 178.0, 88.0), own_light * 0.85).css()),
     (0.45, ivory.toward(rgb(222.0, 150.0, 90.0), own_light * 0.4).css()),
     (1.0, ivory.toward(night, 0.22).css()),
   ])
-  height = -holder_height - top.y + 4.0
+  height = candle.height() + 4.0
+  pen.fill_style = body
   pen.fill_rect(-radius, top.y, 2.0 * radius, height)
   pen.fill_style = brush.gradient(pen, Vector { x: -radius }, Vector { x: radius }, [
     (0.0, "rgb(50 16 8 / 0.5)"),
@@ -49,6 +52,8 @@ fn paint_wax(pen: Pen, top: Vector, room_light: F64, own_light: F64) {
     (1.0, "rgb(50 16 8 / 0.6)"),
   ])
   pen.fill_rect(-radius, top.y, 2.0 * radius, height)
+  pen.fill_style = body
+  spilled_wax.paint_runnels(pen, candle)
 }
 
 // The pool is as wide as it's full.

@@ -43,24 +43,24 @@ fn paint_halo(pen: Pen, puffs: [Puff]) {
 // Vapor needs a moment to start glowing yellow, so a flame on a wick is blue and clear at its foot.
 fn has_foot(puffs: [Puff]) -> Bool { puffs.size > 3 and puffs[puffs.size - 1].age == 0 }
 
-fn fade_from_foot(pen: Pen, puffs: [Puff], color: Color, opacities: [(F64, F64)]) {
+fn fade_from_foot(pen: Pen, puffs: [Puff], stops: [(F64, Text)]) {
   (foot, shoulder) = (puffs[puffs.size - 1], puffs[max(puffs.size - 9, 0)])
-  stops = opacities.map(((share, opacity)) => (share, color.css(opacity: opacity)))
   pen.fill_style = brush.gradient(pen, foot.position, shoulder.position, stops)
 }
 
 fn paint_blue_foot(pen: Pen, puffs: [Puff]) {
   if not has_foot(puffs) { return }
-  fade_from_foot(pen, puffs, rgb(70.0, 125.0, 255.0), [(0.0, 0.6), (0.45, 0.0)])
+  fade_from_foot(pen, puffs, [(0.0, "rgb(70 125 255 / 0.6)"), (0.45, "rgb(70 125 255 / 0)")])
   fill_ribbon(pen, puffs, layers[1])
 }
 
 fn paint_layer(pen: Pen, puffs: [Puff], layer: Layer) {
   if has_foot(puffs) {
-    fade_from_foot(pen, puffs, layer.color, [
-      (0.0, 0.0),
-      (0.4, 0.25 * layer.opacity),
-      (1.0, layer.opacity),
+    amber = layer.color.toward(rgb(255.0, 150.0, 50.0), 0.7)
+    fade_from_foot(pen, puffs, [
+      (0.0, amber.css(opacity: 0.0)),
+      (0.4, amber.css(opacity: 0.3 * layer.opacity)),
+      (1.0, layer.color.css(opacity: layer.opacity)),
     ])
   } else {
     pen.fill_style = layer.color.css(opacity: layer.opacity)
@@ -70,7 +70,10 @@ fn paint_layer(pen: Pen, puffs: [Puff], layer: Layer) {
 }
 
 fn fill_ribbon(pen: Pen, puffs: [Puff], layer: Layer) {
-  radii = ribbon.smoothed(puffs.map(puff => radius(puff, layer)))
+  // A big flame has thicker layers, or it would be nearly all heart.
+  thickness = max(F64(puffs.map(puff => puff.fuel).max() else 0) / 17.0, 1.0)
+  thickened = Layer { ..layer, inset: layer.inset * thickness }
+  radii = ribbon.smoothed(puffs.map(puff => radius(puff, thickened)))
   brush.fill_smooth(pen, ribbon.outline(puffs, radii))
 }
 

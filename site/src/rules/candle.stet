@@ -1,5 +1,6 @@
 // A candle: its wax feeds its wick, and its wick feeds its trail.
 import ./air { Air }
+import ./drips { Drips }
 import ./footing { Footing }
 import ./huddle { Huddle }
 import ./puff { Puff }
@@ -19,6 +20,9 @@ const flame_middle = 20.0
 // How many melted units the hollow round the wick holds.
 pub const pool_size = 2_400
 
+// Wax goes over the rim in drops of this many units.
+pub const drop_size = 500
+
 // An ember keeps the pool liquid until it has cooled below this.
 const melting_heat = 1_500
 
@@ -32,10 +36,13 @@ pub type Candle {
   pub readonly wax: Wax,
   pub readonly wick: Wick,
   pub readonly trail: Trail = Trail(),
+  pub readonly drips: Drips = Drips(),
   pub readonly footing: Footing,
   leap: F64 = 0.0,
   is_pinched: Bool = false,
 }
+  // Every unit that has dripped is in one of the runnels.
+  claim @drips.units() == @wax.dripped
 
 // A candle that has been burning for long enough to fill its pool.
 pub fn Candle.new(x: F64, units: Units) -> Candle {
@@ -63,6 +70,7 @@ pub fn Candle.send_to(edit self, goal: Vector) { @footing.goal = goal }
 
 pub fn Candle.glide(edit self, seconds: F64) {
   @footing.glide(seconds)
+  @drips.glide(seconds)
   @trail.glide(seconds)
 }
 
@@ -83,10 +91,12 @@ pub fn Candle.tick(edit self, air: Air, flames: [Vector], huddle: Huddle) -> Cha
   was_lit = @wick.is_lit
   @trail.tick(air, huddle: huddle)
   is_heated = was_lit or flames.any(flame => flame.distance_to(@source()) < 18.0)
-  @exchange_heat(@wind(air), is_heated)
+  wind = @wind(air)
+  @exchange_heat(wind, is_heated)
   has_heat = @wick.is_lit
   thirst = @thirst(huddle.vigor(@source(), air.seconds))
-  if is_heated or @wick.heat >= melting_heat { @melt(thirst) } else { @wax.harden(8) }
+  if is_heated or @wick.heat >= melting_heat { @melt(thirst, wind) } else { @wax.harden(8) }
+  @overflow(wind)
 
   fuel = @wax.evaporate(min(thirst, @wax.melted.ceil_div(soak_ratio)))
   @wick.feed(fuel)
@@ -140,7 +150,21 @@ fn Candle.thirst(self, vigor: F64) -> Units {
   }
 }
 
-// A hot wick melts what it uses, and a little more until the pool is full.
-fn Candle.melt(edit self, thirst: Units) {
-  @wax.melt(thirst + (if @wax.melted < pool_size { 14 } else { 0 }))
+// A hot wick melts what it uses, and fills the pool. A flame goes on melting a trickle after that,
+// and much more when it's blown against the rim.
+fn Candle.melt(edit self, thirst: Units, wind: Vector) {
+  filling = if @wax.melted < pool_size { 14 } else { 0 }
+  excess = if @wick.is_lit { 1 + (wind.x.abs() / 18.0).to_int_clamped(0, 30) } else { 0 }
+  @wax.melt(thirst + filling + excess)
+}
+
+// A tilted candle's hollow holds less, so carrying one quickly spills it.
+fn Candle.overflow(edit self, wind: Vector) {
+  lost_room = (@footing.tilt.abs() * 3.0 * F64(pool_size)).to_int_clamped(0, pool_size)
+  if @wax.melted < pool_size - lost_room + drop_size { return }
+
+  // The count of vapor is as good as a throw of dice, and keeps the room repeatable.
+  (rim, luck) = (@height(), @wax.vapor / 7)
+  units = @wax.drip(drop_size)
+  @drips.add(units, rim, wind.x / 40.0, luck)
 }

@@ -77,3 +77,23 @@ test "a candle that's left out stops smoking, its pool sets, and a flame at its 
     and leap < 15.0
   expect run(edit candle, edit air, 120) == [] and candle.wick.thirst() == 22
 }
+
+test "a candle in still air drips now and then, and one in a breeze drips down its far side" {
+  var still = Candle(0.0, 300_000), windy = Candle(0.0, 300_000), calm = Air(), breeze = Air()
+  _ = run(edit still, edit calm, 600)
+  expect still.wax.dripped == 500
+  for _ in 0..60 {
+    blow_past(edit breeze, windy.source(), 200.0)
+    _ = run(edit windy, edit breeze, 10)
+  }
+
+  expect windy.wax.dripped >= 5_000
+  expect windy.drips.runnels.all(runnel => runnel.side > 0.5 or runnel.units == 0)
+}
+
+test "a full pool spills when its candle is rushed along the table" {
+  var candle = Candle(0.0, 300_000), air = Air()
+  candle.send_to(Vector { x: 400.0 })
+  _ = run(edit candle, edit air, 40)
+  expect candle.wax.dripped >= 1_500
+}

@@ -1,5 +1,6 @@
 import test_tabs { wait }
 import ./guest { above, beside, canvas, sit_down, wick }
+import ./rules/vector { Vector }
 
 with test_tabs
 
@@ -102,4 +103,14 @@ test "two candles that are dragged together are painted with one tall flame betw
   expect not guest.glimpses_flame_at(between)
   guest.drag(above(wick(2), -100.0), -115.0)
   expect guest.glimpses_flame_at(between)
+}
+
+test "the wall is warm by candlelight, and blue once the last flame is out" {
+  guest = sit_down()
+  wall = Vector { x: -100.0, y: -420.0 }
+  expect guest.color_at(wall).r > 2 * guest.color_at(wall).b
+  for index in 0..5 { guest.click(above(wick(index), 20.0)) }
+  wait(800ms)
+  expect guest.description() == "A row of candles, with 0 of 5 lit"
+  expect guest.color_at(wall).r < guest.color_at(wall).b
 }

@@ -11,7 +11,7 @@ pub data Guest { tab: BrowserTab, camera: Camera }
 pub fn sit_down() -> Guest {
   tab = open_tab("/")
   tab.resize(1100, 600)
-  tab.set_frame_rate(30)
+  tab.set_frame_rate(20)
   tab.reload()
   wait(600ms)
   box = tab.bounding_box(canvas)
@@ -70,15 +70,16 @@ pub fn Guest.color_at(self, place: Vector) -> TestColor {
   @tab.color_at(canvas, @pixel(place).x, @pixel(place).y)
 }
 
+// Flame is bright and yellow, where smoke can be as bright but is white.
 pub fn Guest.sees_flame_at(self, place: Vector) -> Bool {
   color = @color_at(place)
-  color.r > 245 and color.g > 150
+  color.r > 245 and color.g > 150 and color.g - color.b > 20
 }
 
 // Looks at each frame for up to a second, since a flame may be there for only a few of them.
 pub fn Guest.glimpses_flame_at(self, place: Vector) -> Bool {
-  for _ in 0..30 {
-    wait(34ms)
+  for _ in 0..20 {
+    wait(50ms)
     if [-3.0, 0.0, 3.0].any(x => @sees_flame_at(beside(place, x))) { return true }
   }
 

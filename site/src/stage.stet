@@ -15,7 +15,7 @@ live can_carry = play.hand.position is some(place) and play.room.candle_at(place
 live lit_count = play.room.lit_count()
 
 fn animate(canvas: HTMLCanvasElement) {
-  pen = canvas.get_context("2d", alpha: false) else return
+  var easel = scene.Easel.of(canvas) else return
   var last_frame = await Window.next_frame()
   measure(canvas)
   play.set_table(@camera.table_half_width())
@@ -27,7 +27,7 @@ fn animate(canvas: HTMLCanvasElement) {
     // A hidden tab gets no frames, so a long gap counts as a short one.
     play.advance((now - last_frame).clamp(1.0, 100.0) / 1000.0)
     last_frame = now
-    scene.paint(pen, @camera, play.room, play.hand)
+    easel.paint(@camera, play.room, play.hand, play.lighting)
   }
 }
 

@@ -17,6 +17,14 @@ pub fn Color.toward(self, other: Color, share: F64) -> Color {
   }
 }
 
+pub const night = rgb(10.0, 14.0, 30.0)
+
+// This color as it looks in light of some brightness, from 0 to 1.
+pub fn Color.lit(self, brightness: F64) -> Color {
+  moonlit = Color { red: @red * 0.14, green: @green * 0.22, blue: @blue * 0.46 + 8.0 }
+  moonlit.toward(self, brightness)
+}
+
 pub fn Color.css(self, opacity: F64 = 1.0) -> Text {
   "rgb({@red.round()} {@green.round()} {@blue.round()} / {opacity.round_to(3)})"
 }

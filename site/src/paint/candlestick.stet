@@ -3,7 +3,7 @@ import browser
 import ../rules/candle { Candle, holder_height, pool_size, radius, wick_length }
 import ../rules/vector { Vector }
 import ../rules/wick { flame_heat }
-import ./brush { Color, Pen, rgb }
+import ./brush { Pen, night, rgb }
 import ./spilled_wax
 
 const holder_shape = """
@@ -14,8 +14,6 @@ const holder_shape = """
 
 const holder_lines = "M-24-52 C-12-48 12-48 24-52 M-9-29 C-4-27 4-27 9-29 M-21-2 C-12 3 12 3 21-2"
 
-const night = rgb(24.0, 27.0, 44.0)
-
 // `room_light` is how bright the room is, and `own_light` how bright this flame is, from 0 to 1.
 pub fn paint(pen: Pen, candle: Candle, room_light: F64, own_light: F64) {
   pen.save()
@@ -24,18 +22,15 @@ pub fn paint(pen: Pen, candle: Candle, room_light: F64, own_light: F64) {
   top = Vector { y: -holder_height - candle.height() }
   paint_wax(pen, candle, top, room_light, own_light)
   paint_pool(pen, candle, top, room_light, own_light)
-  spilled_wax.paint_puddle(pen, candle, in_light(rgb(208.0, 164.0, 116.0), room_light))
+  spilled_wax.paint_puddle(pen, candle, rgb(208.0, 164.0, 116.0).lit(room_light))
   paint_holder(pen, room_light)
   if candle.wax.remaining() > 0 { paint_wick(pen, candle, top) }
   pen.restore()
 }
 
-// A color as it looks in a room that's this bright.
-fn in_light(color: Color, light: F64) -> Color { night.toward(color, 0.16 + 0.84 * light) }
-
 // Wax is a little clear, so a flame shines down into the top of it.
 fn paint_wax(pen: Pen, candle: Candle, top: Vector, room_light: F64, own_light: F64) {
-  ivory = in_light(rgb(208.0, 164.0, 116.0), room_light)
+  ivory = rgb(208.0, 164.0, 116.0).lit(room_light)
   body = brush.gradient(pen, top, top + Vector { y: 130.0 }, [
     (0.0, ivory.toward(rgb(255.0, 226.0, 150.0), own_light).css()),
     (0.16, ivory.toward(rgb(255.0, 178.0, 88.0), own_light * 0.85).css()),
@@ -58,7 +53,7 @@ fn paint_wax(pen: Pen, candle: Candle, top: Vector, room_light: F64, own_light: 
 
 // The pool is as wide as it's full.
 fn paint_pool(pen: Pen, candle: Candle, top: Vector, room_light: F64, own_light: F64) {
-  rim = in_light(rgb(226.0, 186.0, 136.0), room_light).toward(rgb(255.0, 232.0, 170.0), own_light)
+  rim = rgb(226.0, 186.0, 136.0).lit(room_light).toward(rgb(255.0, 232.0, 170.0), own_light)
   pen.fill_style = rim.css()
   brush.fill_oval(pen, top, radius, 3.6)
   fullness = min(F64(candle.wax.melted) / F64(pool_size), 1.0).sqrt()
@@ -67,9 +62,9 @@ fn paint_pool(pen: Pen, candle: Candle, top: Vector, room_light: F64, own_light:
 }
 
 fn paint_holder(pen: Pen, room_light: F64) {
-  shine = in_light(rgb(255.0, 214.0, 130.0), room_light)
-  brass = in_light(rgb(150.0, 96.0, 34.0), room_light)
-  tarnish = in_light(rgb(52.0, 28.0, 12.0), room_light)
+  shine = rgb(255.0, 214.0, 130.0).lit(room_light)
+  brass = rgb(150.0, 96.0, 34.0).lit(room_light)
+  tarnish = rgb(52.0, 28.0, 12.0).lit(room_light)
   pen.fill_style = brush.gradient(pen, Vector { x: -25.0 }, Vector { x: 25.0 }, [
     (0.0, tarnish.css()),
     (0.32, brass.css()),

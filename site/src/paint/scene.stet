@@ -2,28 +2,77 @@
 import browser
 import ../camera { Camera }
 import ../rules/hand { Hand }
+import ../rules/lighting { Lighting }
 import ../rules/room { Room }
+import ../rules/vector { Vector }
+import ./backdrop
 import ./brush { Pen }
 import ./candlestick
 import ./fingertip
 import ./flame
 import ./smoke
+import ./tableware
+import ./wall_light
 
-pub fn paint(pen: Pen, camera: Camera, room: Room, hand: Hand) {
+// Light is painted at this share of the screen's size, which is quick and gives it soft edges.
+const light_sharpness = 0.34
+
+// The page's own canvas, and those that are painted out of sight and copied to it.
+pub type Easel { screen: Pen, backdrop: Pen, light: Pen, backdrop_for: Camera? = none }
+
+pub fn Easel.of(canvas: HTMLCanvasElement) -> Easel? {
+  Easel {
+    screen: try canvas.get_context("2d", alpha: false),
+    backdrop: try spare_pen(),
+    light: try spare_pen(),
+  }
+}
+
+fn spare_pen() -> Pen? { document.create_element("canvas").get_context("2d") }
+
+pub fn Easel.paint(edit self, camera: Camera, room: Room, hand: Hand, lighting: Lighting) {
   sharpness = min(window.device_pixel_ratio, 2.0)
-  fit(pen, camera, sharpness)
-  pen.fill_style = "#1c0f10"
-  (from, to) = (camera.top_left(), camera.bottom_right())
-  pen.fill_rect(from.x, from.y, to.x - from.x, to.y - from.y)
-
-  // A candle that has been lifted passes in front of the others.
-  for candle in room.candles.sorted_by(it => it.footing.goal.y < 0.0) {
-    candlestick.paint(pen, candle, 1.0, if candle.wick.is_lit { 1.0 } else { 0.0 })
+  fit(@screen, camera, sharpness)
+  if @backdrop_for != camera or @backdrop.canvas.width != @screen.canvas.width {
+    fit(@backdrop, camera, sharpness)
+    backdrop.paint(@backdrop, camera)
+    @backdrop_for = camera
   }
 
-  for candle in room.candles { smoke.paint(pen, candle.trail.puffs) }
-  fingertip.paint(pen, hand)
-  flame.paint(pen, room.trails())
+  fit(@light, camera, light_sharpness)
+  wall_light.paint(@light, camera, lighting)
+  @cover_screen(@backdrop, :source_over)
+  @cover_screen(@light, :multiply)
+
+  tableware.paint(@screen, lighting)
+  paint_candles(@screen, room, lighting)
+  for candle in room.candles { smoke.paint(@screen, candle.trail.puffs) }
+  fingertip.paint(@screen, hand)
+  flame.paint(@screen, room.trails())
+}
+
+fn Easel.cover_screen(self, layer: Pen, blend: GlobalCompositeOperation) {
+  @screen.save()
+  @screen.reset_transform()
+  @screen.global_composite_operation = blend
+  @screen.draw_image(layer.canvas, 0, 0, @screen.canvas.width, @screen.canvas.height)
+  @screen.restore()
+}
+
+fn paint_candles(pen: Pen, room: Room, lighting: Lighting) {
+  for candle in room.candles {
+    foot = candle.footing.position
+    tableware.paint_footprint(pen, Vector { x: foot.x }, 25.0, lift: max(-foot.y, 0.0))
+  }
+
+  // A candle that has been lifted passes in front of the others.
+  for is_lifted in [false, true] {
+    for i, candle in room.candles {
+      if (candle.footing.goal.y < 0.0) != is_lifted { continue }
+      own_light = if candle.wick.is_lit { min(lighting.lights[i].strength, 1.0) } else { 0.0 }
+      candlestick.paint(pen, candle, lighting.brightness_at(candle.source()), own_light)
+    }
+  }
 }
 
 // Gives a canvas `sharpness` pixels for each of the screen's, and has its pen use the room's units.
@@ -32,6 +81,7 @@ fn fit(pen: Pen, camera: Camera, sharpness: F64) {
   height = (camera.height * sharpness).ceil().to_int_clamped(1, 8192)
   if pen.canvas.width != width { pen.canvas.width = width }
   if pen.canvas.height != height { pen.canvas.height = height }
-  (scale, origin) = (camera.scale() * sharpness, camera.origin() * sharpness)
-  pen.set_transform(scale, 0, 0, scale, origin.x, origin.y)
+  pen.set_transform(F64(width) / camera.width, 0, 0, F64(height) / camera.height, 0, 0)
+  pen.translate(camera.origin().x, camera.origin().y)
+  pen.scale(camera.scale(), camera.scale())
 }

@@ -1,0 +1,38 @@
+// Paints the light that falls on the backdrop, which is then multiplied into it.
+import browser
+import ../camera { Camera }
+import ../rules/lighting { Lighting }
+import ../rules/vector { Vector }
+import ./backdrop { table_back }
+import ./brush { Pen, rgb }
+
+pub fn paint(pen: Pen, camera: Camera, lighting: Lighting) {
+  (from, to) = (camera.top_left(), camera.bottom_right())
+  pen.fill_style = "black"
+  pen.fill_rect(from.x, from.y, to.x - from.x + 9.0, to.y - from.y + 9.0)
+  pen.global_composite_operation = :screen
+  for light in lighting.shining() {
+    // The wall is well behind the candles, so their light has spread out by the time it gets there.
+    center = light.position + Vector { x: 0.3 * camera.table_half_width(), y: -40.0 }
+    brush.glow(pen, center, 1_150.0, rgb(255.0, 170.0, 84.0), min(0.25 * light.strength, 1.0))
+  }
+
+  paint_moonlight(pen, camera, 1.0 - lighting.brightness_at(Vector { y: -250.0 }))
+  pen.global_composite_operation = :lighter
+  pen.fill_style = "rgb(15 22 48)"
+  pen.fill_rect(from.x, from.y, to.x - from.x + 9.0, to.y - from.y + 9.0)
+  pen.global_composite_operation = :source_over
+}
+
+// The moon comes through a window's six panes. Eyes only notice it as the candles go out.
+fn paint_moonlight(pen: Pen, camera: Camera, darkness: F64) {
+  pen.save()
+  pen.translate(0.6 * camera.table_half_width(), table_back - 60.0)
+  pen.transform(1, -0.09, 0.1, 1, 0, 0)
+  pen.fill_style = rgb(56.0, 112.0, 210.0).css(opacity: 0.62 * darkness * darkness)
+  for x in [-215.0, 6.0] {
+    for y in [-450.0, -298.0, -146.0] { pen.fill_rect(x, y, 209, 140) }
+  }
+
+  pen.restore()
+}

@@ -114,3 +114,11 @@ test "the wall is warm by candlelight, and blue once the last flame is out" {
   expect guest.description() == "A row of candles, with 0 of 5 lit"
   expect guest.color_at(wall).r < guest.color_at(wall).b
 }
+
+test "the villain's shadow is on the wall, and goes with him when he's dragged" {
+  guest = sit_down()
+  (hat, wall) = (Vector { x: 345.0, y: -440.0 }, Vector { x: 150.0, y: -440.0 })
+  expect guest.color_at(hat).r * 2 < guest.color_at(wall).r
+  guest.drag(Vector { x: 238.0, y: -150.0 }, -150.0)
+  expect guest.color_at(hat).r > guest.color_at(wall).r * 2
+}

@@ -10,8 +10,8 @@ var camera = Camera { width: 1280.0, height: 700.0 }
 // There's one hand, so while this pointer is down the others are ignored.
 var held_pointer: Int? = none
 
-live is_carrying = play.hand.grip is :carrying(_, _)
-live can_carry = play.hand.position is some(place) and play.room.candle_at(place) is not none
+live is_carrying = play.hand.is_holding_something()
+live can_carry = play.hand.could_hold_something(play.room)
 live lit_count = play.room.lit_count()
 
 fn animate(canvas: HTMLCanvasElement) {

@@ -11,7 +11,8 @@ const ring_radius = 13.0
 pub fn paint(pen: Pen, hand: Hand) {
   place = hand.position else return
   match hand.grip {
-    :open | :sweeping | :carrying(_, _) => stroke_ring(pen, place, 1.0, 1.2, 0.4)
+    :open | :sweeping | :carrying(_, _) | :sliding_villain(_) =>
+      stroke_ring(pen, place, 1.0, 1.2, 0.4)
     :pressing(_, seconds) => {
       stroke_ring(pen, place, 1.0, 1.2, 0.4)
       stroke_ring(pen, place, seconds / strike_seconds, 3.0, 0.9)

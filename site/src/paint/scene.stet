@@ -10,21 +10,29 @@ import ./brush { Pen }
 import ./candlestick
 import ./fingertip
 import ./flame
+import ./puppet
 import ./smoke
 import ./tableware
 import ./wall_light
 
 // Light is painted at this share of the screen's size, which is quick and gives it soft edges.
-const light_sharpness = 0.34
+const light_sharpness = 0.4
 
 // The page's own canvas, and those that are painted out of sight and copied to it.
-pub type Easel { screen: Pen, backdrop: Pen, light: Pen, backdrop_for: Camera? = none }
+pub type Easel {
+  screen: Pen,
+  backdrop: Pen,
+  light: Pen,
+  silhouette: Pen,
+  backdrop_for: Camera? = none,
+}
 
 pub fn Easel.of(canvas: HTMLCanvasElement) -> Easel? {
   Easel {
     screen: try canvas.get_context("2d", alpha: false),
     backdrop: try spare_pen(),
     light: try spare_pen(),
+    silhouette: try spare_pen(),
   }
 }
 
@@ -40,11 +48,14 @@ pub fn Easel.paint(edit self, camera: Camera, room: Room, hand: Hand, lighting: 
   }
 
   fit(@light, camera, light_sharpness)
-  wall_light.paint(@light, camera, lighting)
+  puppet.paint_silhouette(@silhouette, room.villain, room.air.seconds)
+  wall_light.paint(@light, camera, lighting, room.villain, @silhouette)
   @cover_screen(@backdrop, :source_over)
   @cover_screen(@light, :multiply)
 
   tableware.paint(@screen, lighting)
+  villain_light = lighting.brightness_at(room.villain.feet() - Vector { y: 120.0 })
+  puppet.paint(@screen, room.villain, villain_light.sqrt(), room.air.seconds)
   paint_candles(@screen, room, lighting)
   for candle in room.candles { smoke.paint(@screen, candle.trail.puffs) }
   fingertip.paint(@screen, hand)

@@ -1,23 +1,39 @@
 // Paints the light that falls on the backdrop, which is then multiplied into it.
 import browser
 import ../camera { Camera }
-import ../rules/lighting { Lighting }
+import ../rules/lighting { Light, Lighting }
 import ../rules/vector { Vector }
+import ../rules/villain { Villain }
 import ./backdrop { table_back }
 import ./brush { Pen, rgb }
+import ./puppet
 
-pub fn paint(pen: Pen, camera: Camera, lighting: Lighting) {
+// The moon gives him a shadow even when every candle is out.
+const moon = Light { position: Vector { x: -100.0, y: -200.0 }, strength: 0.12 }
+
+pub fn paint(pen: Pen, camera: Camera, lighting: Lighting, villain: Villain, silhouette: Pen) {
   (from, to) = (camera.top_left(), camera.bottom_right())
   pen.fill_style = "black"
   pen.fill_rect(from.x, from.y, to.x - from.x + 9.0, to.y - from.y + 9.0)
   pen.global_composite_operation = :screen
   for light in lighting.shining() {
     // The wall is well behind the candles, so their light has spread out by the time it gets there.
-    center = light.position + Vector { x: 0.3 * camera.table_half_width(), y: -40.0 }
-    brush.glow(pen, center, 1_150.0, rgb(255.0, 170.0, 84.0), min(0.25 * light.strength, 1.0))
+    center = light.position + Vector { x: 0.62 * camera.table_half_width(), y: -40.0 }
+    brush.glow(pen, center, 1_150.0, rgb(255.0, 170.0, 84.0), min(0.3 * light.strength, 1.0))
   }
 
   paint_moonlight(pen, camera, 1.0 - lighting.brightness_at(Vector { y: -250.0 }))
+  pen.global_composite_operation = :source_over
+  pen.save()
+  pen.begin_path()
+  pen.rect(from.x, from.y, to.x - from.x + 9.0, table_back - from.y)
+  pen.clip()
+  for shadow in villain.shadows(lighting.shining() + [moon]) {
+    puppet.paint_shadow(pen, silhouette, shadow)
+  }
+
+  pen.restore()
+
   pen.global_composite_operation = :lighter
   pen.fill_style = "rgb(15 22 48)"
   pen.fill_rect(from.x, from.y, to.x - from.x + 9.0, to.y - from.y + 9.0)

@@ -67,7 +67,9 @@ pub fn Air.wind_at(self, place: Vector) -> Vector {
 }
 
 fn Air.draft_at(self, x: F64) -> F64 {
-  7.0 * (0.9 * @seconds + x / 170.0).sin() + 5.0 * (2.3 * @seconds - x / 90.0).sin()
+  7.0 * (0.9 * @seconds + x / 170.0).sin()
+    + 5.0 * (2.3 * @seconds - x / 90.0).sin()
+    + 6.0 * (11.0 * @seconds + x / 50.0).sin() * (0.7 * @seconds).sin()
 }
 
 // The small eddies that fold smoke into curls. They're three waves that rise along with it, each

@@ -21,6 +21,7 @@ pub type Grip =
   | sweeping
   | holding_match
   | carrying(index: Int, to_foot: Vector)
+  | sliding_villain(to_stick: F64)
 
 pub type Hand {
   // This is none while the hand is away from the room.
@@ -42,9 +43,18 @@ pub fn Hand.press(edit self, room: Room) {
   if @position is none or @grip is not :open { return }
   @grip = if room.candle_at(@target) is some(index) {
     :carrying(index, room.candles[index].footing.position - @target)
+  } else if room.villain.covers(@target) {
+    :sliding_villain(room.villain.x - @target.x)
   } else {
     :pressing(@target, 0.0)
   }
+}
+
+pub fn Hand.is_holding_something(self) -> Bool { @grip is :carrying(_, _) | :sliding_villain(_) }
+
+pub fn Hand.could_hold_something(self, room: Room) -> Bool {
+  place = @position else return false
+  @grip is :open and (room.candle_at(place) is not none or room.villain.covers(place))
 }
 
 pub fn Hand.release(edit self, edit room: Room) {
@@ -59,6 +69,7 @@ fn Hand.open(edit self, edit room: Room) {
     room.put_down(index)
   }
 
+  if @grip is :sliding_villain(to_stick) { room.move_villain(@target.x + to_stick) }
   @grip = :open
 }
 
@@ -88,5 +99,6 @@ pub fn Hand.advance(edit self, edit room: Room, seconds: F64) {
       room.hold_match(to, velocity)
     }
     :carrying(index, to_foot) => room.carry(index, @target + to_foot)
+    :sliding_villain(to_stick) => room.move_villain(to.x + to_stick)
   }
 }

@@ -7,6 +7,7 @@ import ./huddle { Huddle }
 import ./matchstick { Matchstick }
 import ./puff { Puff }
 import ./vector { Vector }
+import ./villain { Villain }
 import ./wax { Units }
 
 // Each candle's place, as a share of the way from the table's middle to its end, and its wax. The
@@ -27,13 +28,15 @@ pub type Room {
   pub readonly candles: List<Candle>,
   pub readonly air: Air = Air(),
   pub readonly matchstick: Matchstick = Matchstick(),
+  pub readonly villain: Villain,
   // How far the table reaches to each side of x = 0.
   pub readonly half_width: F64,
   until_tick: F64 = tick_seconds,
 }
 
 pub fn Room.new(half_width: F64) -> Room {
-  Room { candles: setting.map(((share, units)) => Candle(share * half_width, units)), half_width }
+  candles = setting.map(((share, units)) => Candle(share * half_width, units))
+  Room { candles, villain: Villain(0.44 * half_width), half_width }
 }
 
 pub fn Room.has_fire(self) -> Bool {
@@ -48,9 +51,11 @@ pub fn Room.trails(self) -> List<List<Puff>> {
 }
 
 // The huddle that each candle is in.
-pub fn Room.huddles(self) -> List<Huddle> {
+fn Room.huddles(self) -> List<Huddle> {
   huddle.find(@candles.map(candle => if candle.wick.is_lit { some(candle.source()) } else { none }))
 }
+
+pub fn Room.largest_huddle(self) -> Int { @huddles().map(it => it.size).max() else 0 }
 
 pub fn Room.stir(edit self, from: Vector, to: Vector, velocity: Vector) {
   @air.stir(from, to, velocity)
@@ -94,10 +99,13 @@ pub fn Room.put_down(edit self, index: Int) {
   @candles[index].send_to(Vector { x: F64(place) })
 }
 
+pub fn Room.move_villain(edit self, x: F64) { @villain.move_to(x.clamp(-@reach(), @reach())) }
+
 // Keeps the candles in view when the window changes its shape.
 pub fn Room.resize(edit self, half_width: F64) {
   stretch = half_width / @half_width
   @half_width = half_width
+  @move_villain(@villain.x * stretch)
   for edit candle in @candles {
     candle.send_to(Vector { x: candle.footing.goal.x * stretch })
   }
@@ -135,6 +143,9 @@ fn Room.tick(edit self) -> List<Change> {
     if @candles[i].tick(@air, flames, huddles[i]) is some(change) { changes.push(change) }
   }
 
+  if changes.any(change => change is :caught(_)) { @villain.startle() }
+  dark_share = 1.0 - F64(@lit_count()) / F64(@candles.size)
+  @villain.advance(tick_seconds, @air, dark_share, @largest_huddle())
   changes
 }
 

@@ -1,0 +1,61 @@
+// The paper villain, who stands on a stick behind the candles. He hates the light.
+import ./air { Air }
+import ./lighting { Light }
+import ./vector { Vector }
+
+// His feet are this far above the table, and his hat this far above his feet.
+pub const stick_height = 44.0
+pub const height = 225.0
+
+pub type Villain {
+  pub readonly x: F64,
+  // How many radians the wind has bent him over.
+  pub readonly sway: F64 = 0.0,
+  // These go from 0 to 1. He cowers before a tall flame, and gloats as the candles go out.
+  pub readonly fright: F64 = 0.0,
+  pub readonly glee: F64 = 0.0,
+  sway_speed: F64 = 0.0,
+}
+
+pub fn Villain.new(x: F64) -> Villain { Villain { x } }
+pub fn Villain.move_to(edit self, x: F64) { @x = x }
+pub fn Villain.startle(edit self) { @fright = 1.0 }
+
+pub fn Villain.feet(self) -> Vector { Vector { x: @x, y: -stick_height } }
+
+pub fn Villain.covers(self, place: Vector) -> Bool {
+  (place.x - @x).abs() < 42.0 and -stick_height - height < place.y < 0.0
+}
+
+// `dark_share` is the share of the candles that are out.
+pub fn Villain.advance(edit self, seconds: F64, air: Air, dark_share: F64, largest_huddle: Int) {
+  // His stick is a spring.
+  wind = air.wind_at(@feet() - Vector { y: height * 0.6 }).x.clamp(-900.0, 900.0)
+  @sway_speed += (wind * 0.018 - 70.0 * @sway - 3.5 * @sway_speed) * seconds
+  @sway += @sway_speed * seconds
+
+  dread = (F64(largest_huddle - 1) * 0.42).clamp(0.0, 1.0)
+  @fright += (dread - @fright) * 1.3 * seconds
+  @glee += (dark_share * (1.0 - @fright) - @glee) * 2.5 * seconds
+}
+
+// Where the feet of his shadow fall on the wall, how large it is, and how much of the light it
+// takes.
+pub data Shadow { feet: Vector, size: F64, darkness: F64 }
+
+// Each light throws its own shadow, away from itself. True ones would be spread all over the wall,
+// so these are drawn together until they overlap, and a flame's lean counts for more than it
+// should.
+pub fn Villain.shadows(self, lights: [Light]) -> List<Shadow> {
+  total = lights.sum(light => light.strength)
+  var middle = Vector {}
+  for light in lights { middle += light.position * (light.strength / total) }
+  lights.map(light => {
+    away = @feet() - Vector { y: height / 2.0 } - middle.toward(light.position, 0.04)
+    Shadow {
+      feet: Vector { x: @x + away.x * 0.28 - light.lean.x * 1.5, y: away.y * 0.3 - 36.0 },
+      size: 1.85 + 110.0 / (away.length() + 170.0) + 0.003 * (light.lean.y + 30.0),
+      darkness: 1.0 - 0.14.pow(light.strength / total),
+    }
+  })
+}

@@ -1,0 +1,46 @@
+import ./player { Player }
+
+fn shadow_from(light: Light) -> Shadow { Villain(200.0).shadows([light])[0] }
+
+test "his shadow falls away from the light, swings against its lean, and grows as it nears" {
+  far = Light { position: Vector { x: -300.0, y: -200.0 }, strength: 1.0 }
+  expect shadow_from(far).feet.x > 300.0
+  expect shadow_from(Light { ..far, position: Vector { x: 500.0, y: -200.0 } }).feet.x < 150.0
+  expect shadow_from(Light { ..far, lean: Vector { x: 20.0 } }).feet.x
+    < shadow_from(far).feet.x - 20.0
+  expect shadow_from(Light { ..far, position: Vector { x: 150.0, y: -200.0 } }).size
+    > shadow_from(far).size
+  expect Villain(200.0).shadows([]) == []
+}
+
+test "he gloats as candles go out, and cowers before a shared flame" {
+  var player = Player()
+  for index in [0, 4] { player.tap(player.wick(index)) }
+  player.wait(3.0)
+  expect player.room.villain.glee.is_near(0.4, 0.01) and player.room.villain.fright == 0.0
+  player.move_candle(1, -180.0)
+  player.move_candle(3, -140.0)
+  player.wait(3.0)
+  expect player.room.villain.fright > 0.8 and player.room.villain.glee < 0.1
+}
+
+test "a swipe sets him swaying, and he comes to rest" {
+  var player = Player()
+  player.jump_to(Vector { x: 150.0, y: -190.0 })
+  player.stroke_to(Vector { x: 350.0, y: -190.0 }, 3_000.0)
+  player.wait(0.2)
+  expect 0.05 < player.room.villain.sway < 0.5
+  player.wait(4.0)
+  expect player.room.villain.sway.abs() < 0.01
+}
+
+test "he can be slid along the table, but not off it" {
+  var player = Player()
+  player.jump_to(player.room.villain.feet() + Vector { x: 10.0, y: -100.0 })
+  player.press()
+  player.stroke_to(Vector { x: 410.0, y: -300.0 }, 500.0)
+  player.wait(0.5)
+  expect player.room.villain.x.round() == 400.0
+  player.stroke_to(Vector { x: 2_000.0 }, 3_000.0)
+  expect player.room.villain.x == 506.0
+}

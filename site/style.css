@@ -6,7 +6,7 @@
   --font-sans: "Iowan Old Style", "Palatino Linotype", Palatino, Georgia, serif;
   --font-heading: var(--font-sans);
   --cream: #f3dfbd;
-  --night: #0d0809;
+  --night: #070304;
 }
 
 body {
@@ -57,4 +57,12 @@ h1 {
   font-size: clamp(1.25rem, 2.6vw, 2rem);
   font-style: italic;
   font-weight: 400;
+}
+
+main > footer {
+  display: grid;
+  grid-template-columns: 20rem;
+  align-items: center;
+  gap: 0.7rem 2rem;
+  padding: 0.6rem 1.5rem 0.9rem;
 }

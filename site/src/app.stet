@@ -1,4 +1,5 @@
 import ./stage { Stage }
+import ./wax_count { WaxCount }
 
 view Page() {
   <main class="dark">
@@ -6,5 +7,6 @@ view Page() {
       <Stage/>
       <header><h1>"Teasing the Candles"</h1></header>
     </div>
+    <footer><WaxCount/></footer>
   </main>
 }

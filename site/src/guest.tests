@@ -10,7 +10,7 @@ pub data Guest { tab: BrowserTab, camera: Camera }
 // Opens the page in a window that's small enough to be quick to paint, and lets the flames grow.
 pub fn sit_down() -> Guest {
   tab = open_tab("/")
-  tab.resize(1100, 600)
+  tab.resize(1100, 660)
   tab.set_frame_rate(20)
   tab.reload()
   wait(600ms)

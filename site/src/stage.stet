@@ -15,7 +15,7 @@ live can_carry = play.hand.could_hold_something(play.room)
 live lit_count = play.room.lit_count()
 
 fn animate(canvas: HTMLCanvasElement) {
-  var easel = scene.Easel.of(canvas) else return
+  easel = scene.Easel.of(canvas) else return
   var last_frame = await Window.next_frame()
   measure(canvas)
   play.set_table(@camera.table_half_width())

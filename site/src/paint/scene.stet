@@ -19,13 +19,7 @@ import ./wall_light
 const light_sharpness = 0.4
 
 // The page's own canvas, and those that are painted out of sight and copied to it.
-pub type Easel {
-  screen: Pen,
-  backdrop: Pen,
-  light: Pen,
-  silhouette: Pen,
-  backdrop_for: Camera? = none,
-}
+pub type Easel { screen: Pen, backdrop: Pen, light: Pen, silhouette: Pen }
 
 pub fn Easel.of(canvas: HTMLCanvasElement) -> Easel? {
   Easel {
@@ -36,15 +30,21 @@ pub fn Easel.of(canvas: HTMLCanvasElement) -> Easel? {
   }
 }
 
-fn spare_pen() -> Pen? { document.create_element("canvas").get_context("2d") }
+// It starts with no width, so that it's never taken to be ready.
+fn spare_pen() -> Pen? {
+  canvas = document.create_element("canvas")
+  canvas.width = 0
+  canvas.get_context("2d")
+}
 
-pub fn Easel.paint(edit self, camera: Camera, room: Room, hand: Hand, lighting: Lighting) {
+fn size_of(pen: Pen) -> (Int, Int) { (pen.canvas.width, pen.canvas.height) }
+
+pub fn Easel.paint(self, camera: Camera, room: Room, hand: Hand, lighting: Lighting) {
   sharpness = min(window.device_pixel_ratio, 2.0)
   fit(@screen, camera, sharpness)
-  if @backdrop_for != camera or @backdrop.canvas.width != @screen.canvas.width {
+  if size_of(@backdrop) != size_of(@screen) {
     fit(@backdrop, camera, sharpness)
     backdrop.paint(@backdrop, camera)
-    @backdrop_for = camera
   }
 
   fit(@light, camera, light_sharpness)

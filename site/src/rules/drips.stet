@@ -31,7 +31,7 @@ pub fn Drips.new() -> Drips {
   }
 }
 
-pub fn Drips.units(self) -> Int { @runnels.sum(runnel => runnel.units) }
+pub spec fn Drips.units(self) -> Int { @runnels.sum(runnel => runnel.units) }
 
 // Starts a drop at the rim. It goes over the side that the flame leans to, if it leans at all, and
 // runs a little further than the drop before it did.

@@ -33,6 +33,8 @@ pub type Room {
   pub readonly half_width: F64,
   until_tick: F64 = tick_seconds,
 }
+  // No wax is ever made or lost.
+  claim @candles.sum(candle => candle.wax.total) == 2_250_000
 
 pub fn Room.new(half_width: F64) -> Room {
   candles = setting.map(((share, units)) => Candle(share * half_width, units))
@@ -115,8 +117,13 @@ pub fn Room.resize(edit self, half_width: F64) {
 
 // Lets time pass, and returns what happened to the candles.
 pub fn Room.advance(edit self, seconds: F64) -> List<Change> {
+  // A room with no fire in it stays dark, until someone strikes a match.
+  claim if @has_fire() { old @has_fire() }
+
   var changes = List<Change>(), left = seconds
   while left >= @until_tick {
+    invariant if @has_fire() { old @has_fire() }
+
     @glide(@until_tick)
     left -= @until_tick
     @until_tick = tick_seconds
@@ -129,16 +136,22 @@ pub fn Room.advance(edit self, seconds: F64) -> List<Change> {
 }
 
 fn Room.glide(edit self, seconds: F64) {
+  claim if @has_fire() { old @has_fire() }
+
   @matchstick.glide(seconds)
   for edit candle in @candles { candle.glide(seconds) }
 }
 
 fn Room.tick(edit self) -> List<Change> {
+  claim if @has_fire() { old @has_fire() }
+
   @air.tick()
   @matchstick.tick(@air)
   var changes = List<Change>()
   huddles = @huddles()
   for i in 0..@candles.size {
+    invariant if @has_fire() { old @has_fire() }
+
     flames = @flames_apart_from(i)
     if @candles[i].tick(@air, flames, huddles[i]) is some(change) { changes.push(change) }
   }
@@ -150,6 +163,8 @@ fn Room.tick(edit self) -> List<Change> {
 }
 
 fn Room.flames_apart_from(self, index: Int) -> List<Vector> {
+  claim result.is_empty() or @has_fire()
+
   var flames = @matchstick.trail.flames()
   for i, candle in @candles {
     if i != index { flames.append(candle.trail.flames()) }

@@ -65,6 +65,17 @@ pub fn Trail.detach(edit self) {
 pub fn Trail.burn(edit self, flames: [Vector]) -> Vector? {
   claim if @has_fire() { old @has_fire() or not flames.is_empty() }
 
+  // Whatever burns now has an unbroken, rich path to a puff that was burning or that a flame
+  // touched.
+  claim every i, puff in @puffs {
+    if puff.is_burning {
+      any source, was in old @puffs {
+        (was.is_burning or (was.is_rich() and was.is_touched_by(flames)))
+          and fire.has_path(old @puffs, source, i)
+      }
+    }
+  }
+
   caught_at = fire.touch(edit @puffs, flames)
   fire.spread(edit @puffs, links_per_tick)
   caught_at

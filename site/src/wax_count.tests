@@ -1,0 +1,29 @@
+import test_tabs { css, wait }
+import ./guest { Guest, above, sit_down, wick }
+
+with test_tabs
+
+fn figure(guest: Guest, name: Str) -> Int {
+  text = guest.tab.texts(css("dl > div")).first_where(it => it.starts_with(name)) else ""
+  text.replace(name, "").replace(",", "").trim().to_int() else panic("that isn't a number")
+}
+
+fn figures(guest: Guest) -> List<Int> {
+  ["Solid wax", "Melted", "Dripped", "Vapor"].map(name => figure(guest, name))
+}
+
+test "five flames turn 6,600 units a second to vapor, and the figures add up to the same total" {
+  set_time_limit(120s)
+  guest = sit_down()
+  before = figures(guest)
+  wait(2s)
+  [solid, melted, dripped, vapor] = figures(guest) else panic("there are four figures")
+  expect before.sum() == 2_250_000 and solid + melted + dripped + vapor == 2_250_000
+  expect 12_800 < vapor - before[3] < 13_600
+  expect 12_000 <= melted < 14_500 and dripped == 0
+
+  // Carrying a candle quickly spills whole drops.
+  guest.drag(above(wick(0), -100.0), 800.0)
+  expect figure(guest, "Dripped") >= 1_500 and figure(guest, "Dripped") % 500 == 0
+  expect figures(guest).sum() == 2_250_000
+}

@@ -19,6 +19,7 @@ main {
   grid-template: minmax(0, 1fr) auto / minmax(0, 1fr);
   height: 100dvh;
   padding: 0;
+  background: var(--night);
   color: var(--cream);
 }
 
@@ -49,6 +50,7 @@ main {
   position: absolute;
   inset: 0 0 auto;
   padding: 1.1rem 1.5rem;
+  text-shadow: 0 1px 6px rgb(0 0 0 / 0.7);
   pointer-events: none;
 }
 
@@ -61,8 +63,19 @@ h1 {
 
 main > footer {
   display: grid;
-  grid-template-columns: 20rem;
+  grid-template-columns: 1fr 20rem;
   align-items: center;
   gap: 0.7rem 2rem;
   padding: 0.6rem 1.5rem 0.9rem;
+}
+
+@media (max-width: 40rem) {
+  .stage header {
+    padding: 0.8rem 1rem;
+  }
+
+  main > footer {
+    grid-template-columns: minmax(0, 1fr);
+    padding-inline: 1rem;
+  }
 }

@@ -1,3 +1,4 @@
+import ./coaching { Hint, Retort, TrickList }
 import ./stage { Stage }
 import ./wax_count { WaxCount }
 
@@ -5,8 +6,9 @@ view Page() {
   <main class="dark">
     <div class="stage">
       <Stage/>
-      <header><h1>"Teasing the Candles"</h1></header>
+      <header><h1>"Teasing the Candles"</h1><Hint/></header>
+      <Retort/>
     </div>
-    <footer><WaxCount/></footer>
+    <footer><TrickList/><WaxCount/></footer>
   </main>
 }

@@ -2,15 +2,22 @@
 import ./rules/hand { Hand }
 import ./rules/lighting { Lighting }
 import ./rules/room { Room }
+import ./rules/tricks { Progress, Trick }
 import ./rules/vector { Vector }
 
 pub var room = Room(540.0)
 pub var hand = Hand()
 pub var lighting = Lighting()
+pub var progress = Progress()
+pub var asked_about: Trick? = none
+pub var retort: Text? = none
+
+pub live is_out_of_wax = @room.candles.all(candle => candle.wax.remaining() == 0)
 
 pub fn set_table(half_width: F64) {
   @hand = Hand()
   @room = Room(half_width)
+  @progress.forget_flames()
 }
 
 pub fn resize_table(half_width: F64) {
@@ -21,7 +28,11 @@ pub fn resize_table(half_width: F64) {
 
 pub fn advance(seconds: F64) {
   @hand.advance(edit @room, seconds)
-  _ = @room.advance(seconds)
+  changes = @room.advance(seconds)
+  for trick in @progress.watch(@room, changes) {
+    say(trick.retort)
+    if @asked_about == trick { @asked_about = none }
+  }
 
   // For someone who has asked for less motion, the wall's light and shadows follow only slowly.
   lag = if Window.matches_media("(prefers-reduced-motion: reduce)") { 0.9 } else { 0.04 }
@@ -32,3 +43,14 @@ pub fn move_hand(place: Vector) { @hand.move_to(place) }
 pub fn press() { @hand.press(@room) }
 pub fn release() { @hand.release(edit @room) }
 pub fn leave() { @hand.leave(edit @room) }
+
+// Asking a second time goes back to the usual order of hints.
+pub fn ask_about(trick: Trick) { @asked_about = if @asked_about == trick { none } else { trick } }
+
+action say(words: Text) {
+  restart if running
+
+  @retort = words
+  await sleep(5s)
+  @retort = none
+}

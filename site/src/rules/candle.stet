@@ -30,7 +30,7 @@ const melting_heat = 1_500
 const soak_ratio = 30
 
 // What happened to a candle in a tick. `leap` is how far from the wick the fire began.
-pub type Change = lost_heat | lost_fuel | caught(leap: F64)
+pub type Change = blown_out | pinched | lost_fuel | caught(leap: F64)
 
 pub type Candle {
   pub readonly wax: Wax,
@@ -88,7 +88,7 @@ pub fn Candle.tick(edit self, air: Air, flames: [Vector], huddle: Huddle) -> Cha
   // Fire never comes from nowhere.
   claim if @has_fire() { old @has_fire() or not flames.is_empty() }
 
-  was_lit = @wick.is_lit
+  (was_lit, was_pinched) = (@wick.is_lit, @is_pinched)
   @trail.tick(air, huddle: huddle)
   is_heated = was_lit or flames.any(flame => flame.distance_to(@source()) < 18.0)
   wind = @wind(air)
@@ -112,13 +112,17 @@ pub fn Candle.tick(edit self, air: Air, flames: [Vector], huddle: Huddle) -> Cha
   })
 
   if @trail.burn(flames) is some(place) { @leap = place.distance_to(@source()) }
-  if has_died {
-    return if has_heat { :lost_fuel } else { :lost_heat }
-  }
+  if has_died { return cause_of_death(has_heat, was_pinched) }
 
   if was_lit or fuel < least_fuel or not @trail.is_burning_at_source() { return none }
   @wick.kindle()
   :caught(@leap)
+}
+
+table cause_of_death(had_heat: Bool, was_pinched: Bool) -> Change {
+  true  | _     => :lost_fuel
+  false | true  => :pinched
+  false | false => :blown_out
 }
 
 // The wind as the flame feels it, which includes that of being carried.

@@ -21,7 +21,7 @@ fn smoking() -> (Candle, Air) {
   var candle = Candle(0.0, 300_000), air = Air()
   _ = run(edit candle, edit air, 60)
   blow_past(edit air, candle.source(), 1_800.0)
-  expect run(edit candle, edit air, 120) == [:lost_heat]
+  expect run(edit candle, edit air, 120) == [:blown_out]
   (candle, air)
 }
 

@@ -30,7 +30,7 @@ test "a quick swipe blows out the candle that it crosses, and no other" {
   var player = swipe_past_first_candle(each(1_600.0, 6_000.0), each(0.0, 25.0), each(30, 60, 144))
   player.wait(2.0)
   expect player.lit() == [false, true, true, true, true]
-  expect player.changes == [Change.lost_heat]
+  expect player.changes == [Change.blown_out]
 }
 
 test "a quick swipe well above the flames blows nothing out" {
@@ -63,7 +63,7 @@ test "a match in the smoke of a candle that was blown out relights it from far a
   player.wait(each(1.5, 3.5))
   player.use_match(player.wick(0) - Vector { y: 75.0 }, 0.3)
   player.wait(1.0)
-  expect player.changes is [:lost_heat, :caught(leap)] and leap > 55.0
+  expect player.changes is [:blown_out, :caught(leap)] and leap > 55.0
 }
 
 test "a match does nothing beside the smoke, or once the smoke is stale" {
@@ -73,7 +73,7 @@ test "a match does nothing beside the smoke, or once the smoke is stale" {
   player.wait(delay)
   player.use_match(player.wick(0) + Vector { x: aside, y: -75.0 }, 1.0)
   player.wait(1.0)
-  expect player.changes == [Change.lost_heat]
+  expect player.changes == [Change.pinched]
 }
 
 test "a match can be carried briskly into smoke without cutting it" {
@@ -126,5 +126,5 @@ test "one candle's flame relights another down its smoke" {
   player.wait(0.7)
   player.stroke_to(Vector { x: -32.0, y: -200.0 }, 300.0)
   player.wait(1.5)
-  expect player.changes is [:lost_heat, :caught(leap)] and leap > 55.0
+  expect player.changes is [:pinched, :caught(leap)] and leap > 55.0
 }

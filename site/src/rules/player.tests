@@ -2,12 +2,14 @@
 import ./candle { Change }
 import ./hand { Hand }
 import ./room { Room }
+import ./tricks { Progress }
 import ./vector { Vector }
 
 pub data Player {
   room: Room,
   hand: Hand = Hand(),
   changes: List<Change> = [],
+  progress: Progress = Progress(),
   frame_seconds: F64,
   pointer: Vector = Vector {},
 }
@@ -21,7 +23,9 @@ pub fn Player.new(frames_per_second: Int = 60) -> Player {
 
 fn Player.frame(edit self) {
   @hand.advance(edit @room, @frame_seconds)
-  @changes.append(@room.advance(@frame_seconds))
+  changes = @room.advance(@frame_seconds)
+  _ = @progress.watch(@room, changes)
+  @changes.append(changes)
 }
 
 pub fn Player.wait(edit self, seconds: F64) {

@@ -1,0 +1,33 @@
+import test_tabs { css, role, wait }
+import ./guest { Guest, above, beside, sit_down, wick }
+
+with test_tabs
+
+fn hint(guest: Guest) -> Text { guest.tab.texts(css(".hint")).join("") }
+fn done(guest: Guest) -> List<Text> { guest.tab.texts(css(".tricks .done")) }
+
+test "doing what the hint says ticks the trick off, draws a retort, and brings the next hint" {
+  set_time_limit(120s)
+  guest = sit_down()
+  expect hint(guest) == "Wave slowly through a flame." and done(guest) == []
+  guest.wave(beside(above(wick(1), 20.0), -60.0), beside(above(wick(1), 20.0), 50.0))
+  expect done(guest) == ["Lean"]
+  expect guest.tab.has_text(css(".retort"), "You're making my shadow seasick.")
+  expect hint(guest).starts_with("Wave a little faster")
+  guest.tab.set_frame_rate(4)
+  wait(6s)
+  expect guest.tab.count(css(".retort q")) == 0
+}
+
+test "a trick that's asked about keeps its hint until it's done" {
+  set_time_limit(120s)
+  guest = sit_down()
+  guest.tab.click(role(:button, "Merge"))
+  expect hint(guest) == "Drag one tall candle up against another."
+  guest.drag(above(wick(2), -100.0), -115.0)
+  expect done(guest) == ["Merge"] and hint(guest) == "Wave slowly through a flame."
+  guest.tab.click(role(:button, "Merge, done"))
+  expect hint(guest) == "Drag one tall candle up against another."
+  guest.tab.click(role(:button, "Merge, done"))
+  expect hint(guest) == "Wave slowly through a flame."
+}

@@ -1,0 +1,75 @@
+// The things there are to try, and which of them someone has done.
+import ./candle { Change }
+import ./room { Room }
+import ./wick { Wick, full_heat }
+
+pub table Trick | title: Str          | hint: Str                                  | retort: Str {
+  lean          | "Lean"              | "Wave slowly through a flame."             | "Stop that. You're making my shadow seasick."
+  gutter        | "Gutter"            | "Wave a little faster, until a flame shrinks and fights back." | "Yes… yes… oh, bother."
+  blow_out      | "Blow out"          | "Swipe quickly through a flame."           | "One down. Do go on."
+  relight       | "Relight the smoke" | "Tap a flame out. Then press and hold on the white smoke, well above the wick, to strike a match." | "Down the smoke? That's cheating!"
+  merge         | "Merge"             | "Drag one tall candle up against another." | "Keep that thing away. I'm made of paper!"
+  darkness      | "Darkness"          | "Put out every flame. Press and hold on a wick to light it again." | "Darkness! The table is mine at last!"
+}
+
+// Fire that comes this far has plainly come down the smoke.
+const least_leap = 30.0
+
+const leaning_wind = 55.0
+const guttering_heat = 9_000
+
+// A flame has guttered once it has been steady, been chilled, and become steady again.
+type Health = unsettled | steady | chilled
+
+pub type Progress { pub readonly done: List<Trick> = [], healths: List<Health> = [] }
+
+pub fn Progress.new() -> Progress { Progress {} }
+pub fn Progress.next(self) -> Trick? { Trick.all.first_where(trick => not @done.has(trick)) }
+
+// Looks at the room after `changes`, and returns the tricks that have just been done for the first
+// time.
+pub fn Progress.watch(edit self, room: Room, changes: [Change]) -> List<Trick> {
+  has_guttered = @watch_healths(room)
+  var fresh = List<Trick>()
+  for trick in Trick.all {
+    is_seen = match trick {
+      :lean => is_leaning(room)
+      :gutter => has_guttered
+      :blow_out => changes.has(:blown_out)
+      :relight => changes.any(change => change is :caught(leap) and leap >= least_leap)
+      :merge => room.largest_huddle() >= 2
+      :darkness => room.lit_count() == 0
+    }
+
+    if is_seen and not @done.has(trick) { fresh.push(trick) }
+  }
+
+  @done.extend(fresh)
+  fresh
+}
+
+// New candles haven't guttered, whatever the old ones were in the middle of.
+pub fn Progress.forget_flames(edit self) { @healths.clear() }
+
+fn is_leaning(room: Room) -> Bool {
+  room.candles.any(it => it.wick.is_lit and room.air.wind_at(it.source()).x.abs() > leaning_wind)
+}
+
+// Returns whether a flame has just recovered.
+fn Progress.watch_healths(edit self, room: Room) -> Bool {
+  while @healths.size < room.candles.size { @healths.push(:unsettled) }
+  var has_recovered = false
+  for i, candle in room.candles {
+    health = next_health(@healths[i], candle.wick)
+    if @healths[i] == :chilled and health == :steady { has_recovered = true }
+    @healths[i] = health
+  }
+
+  has_recovered
+}
+
+fn next_health(health: Health, wick: Wick) -> Health {
+  if not wick.is_lit { return :unsettled }
+  if wick.heat == full_heat { return :steady }
+  if health == :steady and wick.heat < guttering_heat { :chilled } else { health }
+}

@@ -1,0 +1,44 @@
+import ./player { Player }
+import ./vector { Vector }
+
+fn tricks_from_a_stroke(speed: F64) -> List<Trick> {
+  var player = Player()
+  middle = player.wick(0) - Vector { y: 20.0 }
+  player.jump_to(middle - Vector { x: 200.0 })
+  player.stroke_to(middle + Vector { x: 55.0 }, speed)
+  player.wait(2.0)
+  player.progress.done
+}
+
+test "the faster the stroke, the more it does" {
+  expect tricks_from_a_stroke(60.0) == []
+  expect tricks_from_a_stroke(300.0) == [:lean]
+  expect tricks_from_a_stroke(950.0) == [:lean, :gutter]
+  expect tricks_from_a_stroke(2_000.0) == [:lean, :blow_out]
+}
+
+test "a pinch isn't a blow, and lighting the wick itself isn't relighting the smoke" {
+  var player = Player()
+  player.tap(player.wick(0))
+  player.wait(2.0)
+  player.use_match(player.wick(0), 0.3)
+  player.wait(2.0)
+  expect player.lit()[0] and player.progress.done == []
+  player.tap(player.wick(0))
+  player.wait(2.0)
+  player.use_match(player.wick(0) - Vector { y: 70.0 }, 0.3)
+  player.wait(2.0)
+  expect player.progress.done == [:relight] and player.progress.next() == :lean
+}
+
+test "merging takes two flames, and darkness takes all five" {
+  var player = Player()
+  player.move_candle(0, -300.0)
+  expect player.progress.done == [:merge]
+  for index in 2..5 { player.tap(player.wick(index)) }
+  player.wait(1.0)
+  expect player.progress.done == [:merge]
+  player.tap(player.wick(0).toward(player.wick(1), 0.5) - Vector { y: 30.0 })
+  player.wait(3.0)
+  expect player.progress.done == [:merge, :darkness] and player.room.lit_count() == 0
+}

@@ -20,7 +20,7 @@ const glass_shine = "M-17-103 C-21-90-21-76-15-66 M-1-46 L-1-14 M-15 1 Q-8 3-1 3
 
 pub fn paint(pen: Pen, lighting: Lighting) {
   for light in lighting.shining() { paint_reflection(pen, light.position.x, light.strength) }
-  paint_bottle(pen, Vector { x: -512.0, y: -20.0 }, lighting)
+  paint_bottle(pen, Vector { x: -492.0, y: -20.0 }, lighting)
   paint_glass(pen, Vector { x: 480.0, y: 6.0 }, lighting)
 }
 

@@ -68,6 +68,13 @@ pub fn Candle.covers(self, place: Vector) -> Bool {
 
 pub fn Candle.send_to(edit self, goal: Vector) { @footing.goal = goal }
 
+// Moves it and its smoke at once, so that nothing spills or gutters.
+pub fn Candle.shift(edit self, offset: Vector) {
+  @footing.position += offset
+  @footing.goal += offset
+  @trail.shift(offset)
+}
+
 pub fn Candle.glide(edit self, seconds: F64) {
   @footing.glide(seconds)
   @drips.glide(seconds)

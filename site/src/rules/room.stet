@@ -109,7 +109,7 @@ pub fn Room.resize(edit self, half_width: F64) {
   @half_width = half_width
   @move_villain(@villain.x * stretch)
   for edit candle in @candles {
-    candle.send_to(Vector { x: candle.footing.goal.x * stretch })
+    candle.shift(Vector { x: candle.footing.goal.x * (stretch - 1.0) })
   }
 
   for index in 0..@candles.size { @put_down(index) }

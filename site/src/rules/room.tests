@@ -21,3 +21,10 @@ test "a table that shrinks keeps every candle on it, and none on top of another"
   for i in 1..5 { expect places[i] - places[i - 1] >= 32.0 }
   expect room.lit_count() == 5
 }
+
+test "turning a phone spills no wax and chills no flame" {
+  var room = Room(540.0)
+  room.resize(235.0)
+  expect room.advance(0.3) == []
+  expect room.candles.all(candle => candle.wax.dripped == 0 and candle.wick.heat > 9_900)
+}

@@ -40,6 +40,10 @@ pub fn Trail.glide(edit self, seconds: F64) {
   for edit puff in @puffs { puff.position += puff.velocity * seconds }
 }
 
+pub fn Trail.shift(edit self, offset: Vector) {
+  for edit puff in @puffs { puff.position += offset }
+}
+
 pub fn Trail.tick(edit self, air: Air, huddle: Huddle = Huddle {}) {
   claim if @has_fire() { old @has_fire() }
 

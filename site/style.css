@@ -49,6 +49,10 @@ main {
 .stage header {
   position: absolute;
   inset: 0 0 auto;
+  display: flex;
+  align-items: start;
+  justify-content: space-between;
+  gap: 1rem;
   padding: 1.1rem 1.5rem;
   text-shadow: 0 1px 6px rgb(0 0 0 / 0.7);
   pointer-events: none;
@@ -61,6 +65,26 @@ h1 {
   font-weight: 400;
 }
 
+.toolbar {
+  display: flex;
+  gap: 0.15rem;
+  padding: 0.2rem;
+  border-radius: 2rem;
+  background: rgb(10 4 4 / 0.45);
+  pointer-events: auto;
+}
+
+.toolbar button {
+  border-radius: 50%;
+  font-size: 1.1rem;
+  color: var(--cream);
+}
+
+.toolbar button[aria-pressed="true"] {
+  background: #ffb552;
+  color: var(--night);
+}
+
 main > footer {
   display: grid;
   grid-template-columns: 1fr 20rem;
@@ -71,7 +95,11 @@ main > footer {
 
 @media (max-width: 40rem) {
   .stage header {
-    padding: 0.8rem 1rem;
+    padding: 0.8rem 0.7rem 0 1rem;
+  }
+
+  .toolbar {
+    flex-direction: column;
   }
 
   main > footer {

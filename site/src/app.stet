@@ -1,12 +1,19 @@
+import widgets/shortcuts
 import ./coaching { Hint, Retort, TrickList }
 import ./stage { Stage }
+import ./toolbar { Toolbar }
 import ./wax_count { WaxCount }
 
+var listener = shortcuts.Listener()
+
 view Page() {
-  <main class="dark">
+  <main
+    class="dark"
+    on.keydown={if @listener.press(event, toolbar.commands) is some(command) { toolbar.run(command) }}
+  >
     <div class="stage">
       <Stage/>
-      <header><h1>"Teasing the Candles"</h1><Hint/></header>
+      <header><div><h1>"Teasing the Candles"</h1><Hint/></div><Toolbar/></header>
       <Retort/>
     </div>
     <footer><TrickList/><WaxCount/></footer>

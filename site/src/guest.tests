@@ -92,3 +92,9 @@ pub fn Guest.flames(self) -> List<Bool> {
 }
 
 pub fn Guest.description(self) -> Text { @tab.name_of(canvas) }
+
+// The figure that the page gives for one state of the wax.
+pub fn Guest.wax(self, name: Str) -> Int {
+  text = @tab.texts(css(".wax dl > div")).first_where(it => it.starts_with(name)) else ""
+  text.replace(name, "").replace(",", "").trim().to_int() else panic("that isn't a number")
+}

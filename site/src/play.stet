@@ -11,6 +11,8 @@ pub var lighting = Lighting()
 pub var progress = Progress()
 pub var asked_about: Trick? = none
 pub var retort: Text? = none
+pub var is_slow = false
+pub var shows_workings = false
 
 pub live is_out_of_wax = @room.candles.all(candle => candle.wax.remaining() == 0)
 
@@ -27,8 +29,9 @@ pub fn resize_table(half_width: F64) {
 }
 
 pub fn advance(seconds: F64) {
+  // The hand keeps its own pace in slow motion, so a gesture does what it always does.
   @hand.advance(edit @room, seconds)
-  changes = @room.advance(seconds)
+  changes = @room.advance(if @is_slow { seconds / 4.0 } else { seconds })
   for trick in @progress.watch(@room, changes) {
     say(trick.retort)
     if @asked_about == trick { @asked_about = none }
@@ -38,6 +41,9 @@ pub fn advance(seconds: F64) {
   lag = if Window.matches_media("(prefers-reduced-motion: reduce)") { 0.9 } else { 0.04 }
   @lighting.follow(@room.trails(), 1.0 - (-seconds / lag).exp())
 }
+
+pub fn toggle_slow_motion() { @is_slow = not @is_slow }
+pub fn toggle_workings() { @shows_workings = not @shows_workings }
 
 pub fn move_hand(place: Vector) { @hand.move_to(place) }
 pub fn press() { @hand.press(@room) }

@@ -27,7 +27,7 @@ fn animate(canvas: HTMLCanvasElement) {
     // A hidden tab gets no frames, so a long gap counts as a short one.
     play.advance((now - last_frame).clamp(1.0, 100.0) / 1000.0)
     last_frame = now
-    easel.paint(@camera, play.room, play.hand, play.lighting)
+    easel.paint(@camera, play.room, play.hand, play.lighting, play.shows_workings)
   }
 }
 

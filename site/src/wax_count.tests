@@ -1,15 +1,10 @@
-import test_tabs { css, wait }
+import test_tabs { wait }
 import ./guest { Guest, above, sit_down, wick }
 
 with test_tabs
 
-fn figure(guest: Guest, name: Str) -> Int {
-  text = guest.tab.texts(css("dl > div")).first_where(it => it.starts_with(name)) else ""
-  text.replace(name, "").replace(",", "").trim().to_int() else panic("that isn't a number")
-}
-
 fn figures(guest: Guest) -> List<Int> {
-  ["Solid wax", "Melted", "Dripped", "Vapor"].map(name => figure(guest, name))
+  ["Solid wax", "Melted", "Dripped", "Vapor"].map(name => guest.wax(name))
 }
 
 test "five flames turn 6,600 units a second to vapor, and the figures add up to the same total" {
@@ -24,6 +19,6 @@ test "five flames turn 6,600 units a second to vapor, and the figures add up to 
 
   // Carrying a candle quickly spills whole drops.
   guest.drag(above(wick(0), -100.0), 800.0)
-  expect figure(guest, "Dripped") >= 1_500 and figure(guest, "Dripped") % 500 == 0
+  expect guest.wax("Dripped") >= 1_500 and guest.wax("Dripped") % 500 == 0
   expect figures(guest).sum() == 2_250_000
 }

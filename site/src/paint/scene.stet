@@ -14,6 +14,7 @@ import ./puppet
 import ./smoke
 import ./tableware
 import ./wall_light
+import ./workings
 
 // Light is painted at this share of the screen's size, which is quick and gives it soft edges.
 const light_sharpness = 0.4
@@ -39,7 +40,7 @@ fn spare_pen() -> Pen? {
 
 fn size_of(pen: Pen) -> (Int, Int) { (pen.canvas.width, pen.canvas.height) }
 
-pub fn Easel.paint(self, camera: Camera, room: Room, hand: Hand, lighting: Lighting) {
+pub fn Easel.paint(self, camera: Camera, room: Room, hand: Hand, lighting: Lighting, shows_workings: Bool) {
   sharpness = min(window.device_pixel_ratio, 2.0)
   fit(@screen, camera, sharpness)
   if size_of(@backdrop) != size_of(@screen) {
@@ -57,9 +58,14 @@ pub fn Easel.paint(self, camera: Camera, room: Room, hand: Hand, lighting: Light
   villain_light = lighting.brightness_at(room.villain.feet() - Vector { y: 120.0 })
   puppet.paint(@screen, room.villain, villain_light.sqrt(), room.air.seconds)
   paint_candles(@screen, room, lighting)
-  for candle in room.candles { smoke.paint(@screen, candle.trail.puffs) }
   fingertip.paint(@screen, hand)
-  flame.paint(@screen, room.trails())
+  if shows_workings {
+    workings.paint_wind(@screen, room.air, camera)
+    for puffs in room.trails() { workings.paint_puffs(@screen, puffs) }
+  } else {
+    for candle in room.candles { smoke.paint(@screen, candle.trail.puffs) }
+    flame.paint(@screen, room.trails())
+  }
 }
 
 fn Easel.cover_screen(self, layer: Pen, blend: GlobalCompositeOperation) {

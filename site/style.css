@@ -37,6 +37,11 @@ main {
   -webkit-user-select: none;
 }
 
+.stage canvas:focus-visible {
+  outline: 1px solid rgb(255 207 138 / 0.45);
+  outline-offset: -3px;
+}
+
 .stage canvas.can-carry {
   cursor: grab;
 }
@@ -83,6 +88,19 @@ h1 {
 .toolbar button[aria-pressed="true"] {
   background: #ffb552;
   color: var(--night);
+}
+
+dialog.help {
+  font-size: 1rem;
+  color: var(--cream);
+}
+
+dialog.help h2 {
+  outline: none;
+}
+
+dialog.help b {
+  color: #ffcf8a;
 }
 
 main > footer {

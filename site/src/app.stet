@@ -1,5 +1,7 @@
 import widgets/shortcuts
 import ./coaching { Hint, Retort, TrickList }
+import ./help { Help }
+import ./keyboard
 import ./stage { Stage }
 import ./toolbar { Toolbar }
 import ./wax_count { WaxCount }
@@ -9,7 +11,11 @@ var listener = shortcuts.Listener()
 view Page() {
   <main
     class="dark"
-    on.keydown={if @listener.press(event, toolbar.commands) is some(command) { toolbar.run(command) }}
+    on.keydown={
+      if @listener.press(event, toolbar.commands) is some(command) { toolbar.run(command) }
+      keyboard.key_down(event)
+    }
+    on.keyup={keyboard.key_up(event)}
   >
     <div class="stage">
       <Stage/>
@@ -17,5 +23,6 @@ view Page() {
       <Retort/>
     </div>
     <footer><TrickList/><WaxCount/></footer>
+    if toolbar.shows_help { <Help on.close={toolbar.close_help()}/> }
   </main>
 }

@@ -22,6 +22,11 @@ pub fn Camera.to_room(self, pixel: Vector) -> Vector { (pixel - @origin()) / @sc
 pub fn Camera.top_left(self) -> Vector { @to_room(Vector {}) }
 pub fn Camera.bottom_right(self) -> Vector { @to_room(Vector { x: @width, y: @height }) }
 
+pub fn Camera.kept_in_view(self, place: Vector) -> Vector {
+  (from, to) = (@top_left(), @bottom_right())
+  Vector { x: place.x.clamp(from.x, to.x), y: place.y.clamp(from.y, to.y) }
+}
+
 // A very wide window shows more of the wall, but the candles stay within easy reach.
 pub fn Camera.table_half_width(self) -> F64 { min(@bottom_right().x, 540.0) }
 

@@ -1,6 +1,7 @@
 // The canvas, its pointer, and the loop that moves the room on and paints it.
 import browser
 import ./camera { Camera }
+import ./keyboard
 import ./paint/scene
 import ./play
 import ./rules/vector { Vector }
@@ -25,8 +26,10 @@ fn animate(canvas: HTMLCanvasElement) {
     play.resize_table(@camera.table_half_width())
 
     // A hidden tab gets no frames, so a long gap counts as a short one.
-    play.advance((now - last_frame).clamp(1.0, 100.0) / 1000.0)
+    seconds = (now - last_frame).clamp(1.0, 100.0) / 1000.0
     last_frame = now
+    keyboard.steer(seconds, @camera)
+    play.advance(seconds)
     easel.paint(@camera, play.room, play.hand, play.lighting, play.shows_workings)
   }
 }
@@ -64,7 +67,8 @@ fn leave(event: PointerEvent) {
   if not is_ignored(event) { let_go() }
 }
 
-fn let_go() {
+pub fn let_go() {
+  keyboard.let_go()
   @held_pointer = none
   play.leave()
 }
@@ -79,11 +83,16 @@ task let_go_on_blur {
 
 pub view Stage() {
   <canvas
-    role="img"
+    id="room"
+    role="application"
+    tabindex="0"
     aria-label="A row of candles, with {@lit_count} of {play.room.candles.size} lit"
     class.carrying={@is_carrying}
     class.can-carry={@can_carry}
     on.mount={await animate(element)}
+    on.keydown={keyboard.space_down(event)}
+    on.keyup={if event.key == " " and @held_pointer is none { play.release() }}
+    on.blur={if @held_pointer is none { play.leave() }}
     on.pointermove={follow(event)}
     on.pointerdown={press(event)}
     on.pointerup={release(event)}

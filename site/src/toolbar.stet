@@ -3,20 +3,30 @@ import icons { Icon }
 import widgets/shortcuts
 import widgets/tooltips
 import ./play
+import ./stage
 
-pub type Command = fresh_candles | slow_motion | workings
+pub type Command = fresh_candles | slow_motion | workings | help
 
 pub const commands: List<shortcuts.Command<Command>> = [
   shortcuts.Command { id: Command.fresh_candles, label: "Fresh candles", keys: "f" },
   shortcuts.Command { id: Command.slow_motion, label: "Slow motion", keys: "s" },
   shortcuts.Command { id: Command.workings, label: "Show the puffs and the air", keys: "p" },
+  shortcuts.Command { id: Command.help, label: "How to play", keys: "?" },
 ]
+
+pub var shows_help = false
+
+pub fn close_help() { @shows_help = false }
 
 pub fn run(command: Command) {
   match command {
     :fresh_candles => play.set_table(play.room.half_width)
     :slow_motion => play.toggle_slow_motion()
     :workings => play.toggle_workings()
+    :help => {
+      stage.let_go()
+      @shows_help = true
+    }
   }
 }
 
@@ -25,6 +35,7 @@ pub view Toolbar() {
     <Tool command={:fresh_candles}><Icon name={icons.rotate_ccw}/></Tool>
     <Tool command={:slow_motion} is_on={play.is_slow}><Icon name={icons.snail}/></Tool>
     <Tool command={:workings} is_on={play.shows_workings}><Icon name={icons.wind}/></Tool>
+    <Tool command={:help}><Icon name={icons.circle_help}/></Tool>
   </div>
   <tooltips.Tooltips/>
 }

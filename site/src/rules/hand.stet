@@ -32,6 +32,9 @@ pub type Hand {
 
 pub fn Hand.new() -> Hand { Hand {} }
 
+// Where the hand is heading, if it's in the room.
+pub fn Hand.aim(self) -> Vector? { @position.map(_ => @target) }
+
 // A hand that has been away arrives without crossing the room, so it stirs nothing.
 pub fn Hand.move_to(edit self, place: Vector) {
   @target = place

@@ -1,0 +1,52 @@
+import test_tabs { role, wait }
+import ./guest { Guest, above, sit_down, wick }
+import ./rules/vector { Vector }
+
+with test_tabs
+
+fn hold(guest: Guest, key: Str, time: Duration) {
+  guest.tab.key_down(key)
+  wait(time)
+  guest.tab.key_up(key)
+  wait(200ms)
+}
+
+test "the arrows and Space pinch a flame out and light it again, even after a button was used" {
+  set_time_limit(120s)
+  guest = sit_down()
+  guest.tab.click(role(:button, "Lean"))
+  hold(guest, "left", 200ms)
+  guest.tab.press("space")
+  wait(1s)
+  expect guest.flames() == [true, true, true, false, true]
+  hold(guest, "space", 1s)
+  wait(1s)
+  expect guest.flames() == [true, true, true, true, true]
+}
+
+test "Shift and an arrow sweep out the tall candles" {
+  set_time_limit(120s)
+  guest = sit_down()
+  guest.tab.key_down("shift")
+  hold(guest, "left", 500ms)
+  wait(1s)
+  expect guest.flames() == [false, false, false, false, true]
+}
+
+test "opening the help lets go of a match, and closing it returns to the table" {
+  set_time_limit(120s)
+  guest = sit_down()
+  hold(guest, "up", 50ms)
+  guest.point_at(Vector { x: -100.0, y: -400.0 })
+  guest.tab.key_down("space")
+  wait(800ms)
+  expect guest.sees_flame_at(Vector { x: -100.0, y: -414.0 })
+  guest.tab.press("?")
+  expect guest.tab.is_visible(role(:dialog, "How to play"))
+  guest.tab.key_up("space")
+  guest.tab.click("Back to the table")
+  wait(100ms)
+  expect not guest.sees_flame_at(Vector { x: -100.0, y: -414.0 })
+  guest.click(above(wick(0), 20.0))
+  expect guest.description() == "A row of candles, with 4 of 5 lit"
+}

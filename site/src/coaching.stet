@@ -3,18 +3,10 @@ import icons { Icon }
 import ./play
 import ./rules/tricks { Trick }
 
-// The hint is for the first trick that's still to do, unless someone has asked about another.
-live shown = if play.asked_about is none { play.progress.next() } else { play.asked_about }
+live shown = play.progress.suggestion(play.room, play.asked_about)
 
 pub view Hint() {
-  live hint = if play.is_out_of_wax {
-    "The wax is all gone. Bring out fresh candles."
-  } else {
-    @shown?.hint
-      else "That's every trick. Try four in a huddle, or carry one flame to another's smoke."
-  }
-
-  <p class="hint" aria-live="polite">{@hint}</p>
+  <p class="hint" aria-live="polite">{play.progress.hint(play.room, play.asked_about)}</p>
 }
 
 pub view TrickList() {

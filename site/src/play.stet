@@ -14,8 +14,6 @@ pub var retort: Text? = none
 pub var is_slow = false
 pub var shows_workings = false
 
-pub live is_out_of_wax = @room.candles.all(candle => candle.wax.remaining() == 0)
-
 pub fn set_table(half_width: F64) {
   @hand = Hand()
   @room = Room(half_width)

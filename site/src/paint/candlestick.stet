@@ -40,11 +40,12 @@ fn paint_wax(pen: Pen, candle: Candle, top: Vector, room_light: F64, own_light: 
   height = candle.height() + 4.0
   pen.fill_style = body
   pen.fill_rect(-radius, top.y, 2.0 * radius, height)
+  shade = night.toward(rgb(50.0, 16.0, 8.0), room_light)
   pen.fill_style = brush.gradient(pen, Vector { x: -radius }, Vector { x: radius }, [
-    (0.0, "rgb(50 16 8 / 0.5)"),
-    (0.3, "rgb(50 16 8 / 0)"),
-    (0.55, "rgb(50 16 8 / 0.04)"),
-    (1.0, "rgb(50 16 8 / 0.6)"),
+    (0.0, shade.css(opacity: 0.5)),
+    (0.3, shade.css(opacity: 0.0)),
+    (0.55, shade.css(opacity: 0.04)),
+    (1.0, shade.css(opacity: 0.6)),
   ])
   pen.fill_rect(-radius, top.y, 2.0 * radius, height)
   pen.fill_style = body

@@ -26,7 +26,7 @@ fn paint_piece(pen: Pen, puffs: [Puff], from: Int, to: Int) {
   (top, bottom) = (puff.position, puffs[to].position)
   (top_side, bottom_side) = (half_width(puffs, from), half_width(puffs, to))
   thinning = min(5.0 * F64(to - from) / (top.distance_to(bottom) + 0.1), 1.0)
-  color = rgb(84.0, 122.0, 175.0).toward(rgb(180.0, 205.0, 220.0), richness(puff))
+  color = rgb(84.0, 122.0, 175.0).toward(rgb(205.0, 208.0, 218.0), richness(puff))
   pen.fill_style = color.css(opacity: opacity(puff) * thinning)
 
   pen.begin_path()

@@ -40,14 +40,14 @@ pub fn paint(pen: Pen, camera: Camera, lighting: Lighting, villain: Villain, sil
   pen.global_composite_operation = :source_over
 }
 
-// The moon comes through a window's six panes. Eyes only notice it as the candles go out.
+// The moon comes through a window's four panes. Eyes only notice it as the candles go out.
 fn paint_moonlight(pen: Pen, camera: Camera, darkness: F64) {
   pen.save()
-  pen.translate(0.6 * camera.table_half_width(), table_back - 60.0)
+  pen.translate(0.68 * camera.table_half_width(), table_back - 70.0)
   pen.transform(1, -0.09, 0.1, 1, 0, 0)
-  pen.fill_style = rgb(56.0, 112.0, 210.0).css(opacity: 0.62 * darkness * darkness)
+  pen.fill_style = rgb(56.0, 112.0, 210.0).css(opacity: 0.8 * darkness * darkness)
   for x in [-215.0, 6.0] {
-    for y in [-450.0, -298.0, -146.0] { pen.fill_rect(x, y, 209, 140) }
+    for y in [-440.0, -205.0] { pen.fill_rect(x, y, 212, 226) }
   }
 
   pen.restore()

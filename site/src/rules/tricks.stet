@@ -3,13 +3,13 @@ import ./candle { Change }
 import ./room { Room }
 import ./wick { Wick, full_heat }
 
-pub table Trick | title: Str          | hint: Str                                  | retort: Str {
-  lean          | "Lean"              | "Wave slowly through a flame."             | "Stop that. You're making my shadow seasick."
+pub table Trick | title: Str          | hint: Str                                     | retort: Str {
+  lean          | "Lean"              | "Wave slowly through a flame."                | "Stop that. You're making my shadow seasick."
   gutter        | "Gutter"            | "Wave a little faster, until a flame shrinks and fights back." | "Yes… yes… oh, bother."
-  blow_out      | "Blow out"          | "Swipe quickly through a flame."           | "One down. Do go on."
+  blow_out      | "Blow out"          | "Swipe quickly through a flame."              | "One down. Do go on."
   relight       | "Relight the smoke" | "Tap a flame out. Then press and hold on the white smoke, well above the wick, to strike a match." | "Down the smoke? That's cheating!"
-  merge         | "Merge"             | "Drag one tall candle up against another." | "Keep that thing away. I'm made of paper!"
-  darkness      | "Darkness"          | "Put out every flame. Press and hold on a wick to light it again." | "Darkness! The table is mine at last!"
+  merge         | "Merge"             | "Drag one tall candle up against another."    | "Keep that thing away. I'm made of paper!"
+  darkness      | "Darkness"          | "Put out every flame, and see who's pleased." | "Darkness! The table is mine at last!"
 }
 
 // Fire that comes this far has plainly come down the smoke.
@@ -24,7 +24,25 @@ type Health = unsettled | steady | chilled
 pub type Progress { pub readonly done: List<Trick> = [], healths: List<Health> = [] }
 
 pub fn Progress.new() -> Progress { Progress {} }
-pub fn Progress.next(self) -> Trick? { Trick.all.first_where(trick => not @done.has(trick)) }
+
+// The trick that someone has asked about, or else the first that's still to do, if there's a flame
+// to do it with.
+pub fn Progress.suggestion(self, room: Room, asked_about: Trick?) -> Trick? {
+  if asked_about is not none { return asked_about }
+  if room.lit_count() == 0 { return none }
+  Trick.all.first_where(trick => not @done.has(trick))
+}
+
+pub fn Progress.hint(self, room: Room, asked_about: Trick?) -> Str {
+  if @suggestion(room, asked_about) is some(trick) { return trick.hint }
+  if room.lit_count() > 0 {
+    "That's every trick. Try four in a huddle, or carry one flame to another's smoke."
+  } else if room.candles.any(candle => candle.wax.remaining() > 0) {
+    "Press and hold to strike a match. Touch it to the white smoke, or to a wick."
+  } else {
+    "The wax is all gone. Press the round arrow for fresh candles."
+  }
+}
 
 // Looks at the room after `changes`, and returns the tricks that have just been done for the first
 // time.

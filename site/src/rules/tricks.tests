@@ -28,7 +28,8 @@ test "a pinch isn't a blow, and lighting the wick itself isn't relighting the sm
   player.wait(2.0)
   player.use_match(player.wick(0) - Vector { y: 70.0 }, 0.3)
   player.wait(2.0)
-  expect player.progress.done == [:relight] and player.progress.next() == :lean
+  expect player.progress.done == [:relight]
+  expect player.progress.suggestion(player.room, none) == :lean
 }
 
 test "merging takes two flames, and darkness takes all five" {
@@ -41,4 +42,18 @@ test "merging takes two flames, and darkness takes all five" {
   player.tap(player.wick(0).toward(player.wick(1), 0.5) - Vector { y: 30.0 })
   player.wait(3.0)
   expect player.progress.done == [:merge, :darkness] and player.room.lit_count() == 0
+}
+
+test "in the dark the hint says how to get a light, and at the end how to get more wax" {
+  set_time_limit(120s)
+  var player = Player(frames_per_second: 20)
+  for index in 0..5 { player.tap(player.wick(index)) }
+  player.wait(0.2)
+  expect player.progress.hint(player.room, none).starts_with("Press and hold to strike a match.")
+  expect player.progress.hint(player.room, :merge) == Trick.merge.hint
+
+  player = Player(frames_per_second: 20)
+  player.wait(480.0)
+  expect player.changes == List.filled(5, Change.lost_fuel)
+  expect player.progress.hint(player.room, none).starts_with("The wax is all gone.")
 }

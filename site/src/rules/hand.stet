@@ -46,7 +46,7 @@ pub fn Hand.press(edit self, room: Room) {
   if @position is none or @grip is not :open { return }
   @grip = if room.candle_at(@target) is some(index) {
     :carrying(index, room.candles[index].footing.position - @target)
-  } else if room.villain.covers(@target) {
+  } else if room.has_villain_at(@target) {
     :sliding_villain(room.villain.x - @target.x)
   } else {
     :pressing(@target, 0.0)
@@ -57,7 +57,7 @@ pub fn Hand.is_holding_something(self) -> Bool { @grip is :carrying(_, _) | :sli
 
 pub fn Hand.could_hold_something(self, room: Room) -> Bool {
   place = @position else return false
-  @grip is :open and (room.candle_at(place) is not none or room.villain.covers(place))
+  @grip is :open and (room.candle_at(place) is not none or room.has_villain_at(place))
 }
 
 pub fn Hand.release(edit self, edit room: Room) {

@@ -24,6 +24,9 @@ const setting: List<(F64, Units)> = [
 const table_margin = 34.0
 const highest_lift = 300.0
 
+// A tap this far to the side of a flame still pinches it.
+const pinch_width = 22.0
+
 pub type Room {
   pub readonly candles: List<Candle>,
   pub readonly air: Air = Air(),
@@ -73,7 +76,7 @@ pub fn Room.put_match_away(edit self) { @matchstick.put_away() }
 pub fn Room.pinch(edit self, place: Vector) {
   for edit candle in @candles {
     offset = place - candle.source()
-    if offset.x.abs() < 22.0 and -70.0 < offset.y < 12.0 { candle.pinch() }
+    if offset.x.abs() < pinch_width and -70.0 < offset.y < 12.0 { candle.pinch() }
   }
 }
 
@@ -83,6 +86,11 @@ pub fn Room.candle_at(self, place: Vector) -> Int? {
     .filled_by(@candles.size, index => index)
     .filter(index => @candles[index].covers(place))
     .min_by(index => (@candles[index].footing.position.x - place.x).abs())
+}
+
+// A flame or a wick that stands in front of him is what a hand there is after.
+pub fn Room.has_villain_at(self, place: Vector) -> Bool {
+  @villain.covers(place) and not @candles.any(it => (it.source().x - place.x).abs() < pinch_width)
 }
 
 fn Room.reach(self) -> F64 { @half_width - table_margin }

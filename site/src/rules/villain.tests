@@ -44,3 +44,12 @@ test "he can be slid along the table, but not off it" {
   player.stroke_to(Vector { x: 2_000.0 }, 3_000.0)
   expect player.room.villain.x == 506.0
 }
+
+test "a candle that stands in front of him can still be pinched out and lit" {
+  var player = Player()
+  player.move_candle(4, player.room.villain.x)
+  player.tap(player.wick(4))
+  player.wait(1.0)
+  player.use_match(player.wick(4), 0.5)
+  expect player.changes is [:pinched, :caught(_)]
+}

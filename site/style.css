@@ -125,3 +125,20 @@ main > footer {
     padding-inline: 1rem;
   }
 }
+
+/* A phone on its side has no height to spare, so the tricks keep to one row that scrolls. */
+@media (max-height: 30rem) {
+  .stage header {
+    padding-block: 0.4rem;
+  }
+
+  .toolbar {
+    flex-direction: row;
+  }
+
+  main > footer {
+    grid-template-columns: minmax(0, 1fr) 17rem;
+    gap: 1rem;
+    padding-block: 0.2rem 0.3rem;
+  }
+}

@@ -1,16 +1,18 @@
-import test_tabs { wait }
+import test_tabs { css, open_tab, wait }
 import ./guest { above, beside, canvas, sit_down, wick }
 import ./rules/vector { Vector }
 
 with test_tabs
 
 test "five candles are burning when the page opens" {
+  set_time_limit(120s)
   guest = sit_down()
   expect guest.flames() == [true, true, true, true, true]
   expect guest.description() == "A row of candles, with 5 of 5 lit"
 }
 
 test "a slow wave leans a flame, and leaves it burning" {
+  set_time_limit(120s)
   guest = sit_down()
   (middle, tip) = (above(wick(1), 25.0), above(wick(1), 50.0))
   expect guest.sees_flame_at(tip)
@@ -21,6 +23,7 @@ test "a slow wave leans a flame, and leaves it burning" {
 }
 
 test "a quick swipe blows out the candle that it crosses" {
+  set_time_limit(120s)
   guest = sit_down()
   guest.swipe(beside(above(wick(1), 20.0), -65.0), beside(above(wick(1), 20.0), 55.0))
   wait(1s)
@@ -29,6 +32,7 @@ test "a quick swipe blows out the candle that it crosses" {
 }
 
 test "a click pinches a flame out, and a second click changes nothing" {
+  set_time_limit(120s)
   guest = sit_down()
   guest.click(above(wick(2), 20.0))
   guest.click(above(wick(2), 20.0))
@@ -37,6 +41,7 @@ test "a click pinches a flame out, and a second click changes nothing" {
 }
 
 test "a finger that's lifted and put down elsewhere blows nothing out on the way" {
+  set_time_limit(120s)
   guest = sit_down()
   for place in [beside(wick(0), -60.0), beside(wick(3), 60.0)] {
     guest.tab.finger_down(canvas, guest.pixel(place).x, guest.pixel(place).y)
@@ -49,6 +54,7 @@ test "a finger that's lifted and put down elsewhere blows nothing out on the way
 }
 
 test "a second finger is ignored, and a touch that's interrupted pinches nothing" {
+  set_time_limit(120s)
   guest = sit_down()
   (first, second) = (guest.pixel(wick(0)), guest.pixel(wick(3)))
   guest.tab.finger_down(canvas, first.x, first.y)
@@ -64,6 +70,7 @@ test "a second finger is ignored, and a touch that's interrupted pinches nothing
 }
 
 test "a match held to fresh smoke sends fire down it, to the wick" {
+  set_time_limit(120s)
   guest = sit_down()
   guest.click(wick(1))
   wait(1500ms)
@@ -80,6 +87,7 @@ test "a match held to fresh smoke sends fire down it, to the wick" {
 }
 
 test "a match goes out when the touch is interrupted" {
+  set_time_limit(120s)
   guest = sit_down()
   head = above(wick(2), 200.0)
   guest.tab.finger_down(canvas, guest.pixel(head).x, guest.pixel(head).y)
@@ -91,6 +99,7 @@ test "a match goes out when the touch is interrupted" {
 }
 
 test "a candle is dragged along the table, and its flame goes with it" {
+  set_time_limit(120s)
   guest = sit_down()
   guest.drag(above(wick(0), -100.0), 70.0)
   expect guest.flames() == [false, true, true, true, true]
@@ -98,6 +107,7 @@ test "a candle is dragged along the table, and its flame goes with it" {
 }
 
 test "two candles that are dragged together are painted with one tall flame between them" {
+  set_time_limit(120s)
   guest = sit_down()
   between = beside(above(wick(1), 95.0), 16.0)
   expect not guest.glimpses_flame_at(between)
@@ -106,6 +116,7 @@ test "two candles that are dragged together are painted with one tall flame betw
 }
 
 test "the wall is warm by candlelight, and blue once the last flame is out" {
+  set_time_limit(120s)
   guest = sit_down()
   wall = Vector { x: -100.0, y: -420.0 }
   expect guest.color_at(wall).r > 2 * guest.color_at(wall).b
@@ -116,9 +127,30 @@ test "the wall is warm by candlelight, and blue once the last flame is out" {
 }
 
 test "the villain's shadow is on the wall, and goes with him when he's dragged" {
+  set_time_limit(120s)
   guest = sit_down()
   (hat, wall) = (Vector { x: 345.0, y: -440.0 }, Vector { x: 150.0, y: -440.0 })
   expect guest.color_at(hat).r * 2 < guest.color_at(wall).r
   guest.drag(Vector { x: 238.0, y: -150.0 }, -150.0)
   expect guest.color_at(hat).r > guest.color_at(wall).r * 2
+}
+
+test "the page fits a phone either way up, and leaves most of it to the candles" {
+  set_time_limit(120s)
+  (width, height) = each((360, 640), (740, 340))
+  tab = open_tab("/")
+  tab.resize(width, height)
+  wait(200ms)
+  expect not tab.overflows_horizontally(css("html"))
+  expect tab.bounding_box(canvas).height > 0.72 * F64(height)
+  footer = tab.bounding_box(css("main > footer"))
+  expect footer.y + footer.height <= F64(height) + 0.5
+}
+
+test "the page stands up to random clicks and keys" {
+  set_time_limit(180s)
+  tab = open_tab("/")
+  tab.resize(480, 400)
+  tab.set_frame_rate(4)
+  tab.run_random_steps(25)
 }

@@ -77,3 +77,11 @@
     font-size: 0.875rem;
   }
 }
+
+@media (max-height: 30rem) {
+  .tricks {
+    flex-wrap: nowrap;
+    justify-content: start;
+    overflow-x: auto;
+  }
+}

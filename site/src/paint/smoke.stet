@@ -3,11 +3,11 @@
 import browser
 import ../rules/puff { Puff, oldest_age }
 import ../rules/vector { Vector }
-import ./brush { Pen, rgb }
+import ./brush { Pen }
 import ./ribbon
 
 // One piece of a strand spans this many puffs.
-const stride = 2
+const stride = 3
 
 pub fn paint(pen: Pen, puffs: [Puff]) {
   pen.global_composite_operation = :lighter
@@ -17,6 +17,7 @@ pub fn paint(pen: Pen, puffs: [Puff]) {
     }
   }
 
+  pen.global_alpha = 1
   pen.global_composite_operation = :source_over
 }
 
@@ -26,8 +27,8 @@ fn paint_piece(pen: Pen, puffs: [Puff], from: Int, to: Int) {
   (top, bottom) = (puff.position, puffs[to].position)
   (top_side, bottom_side) = (half_width(puffs, from), half_width(puffs, to))
   thinning = min(5.0 * F64(to - from) / (top.distance_to(bottom) + 0.1), 1.0)
-  color = rgb(84.0, 122.0, 175.0).toward(rgb(205.0, 208.0, 218.0), richness(puff))
-  pen.fill_style = color.css(opacity: opacity(puff) * thinning)
+  pen.fill_style = if puff.is_rich() { "#c4c8d4" } else { "#5c80b4" }
+  pen.global_alpha = opacity(puff) * thinning
 
   pen.begin_path()
   add_band(pen, top, top_side, bottom, bottom_side)
@@ -62,12 +63,7 @@ fn half_width(puffs: [Puff], i: Int) -> Vector {
   ribbon.across(puffs, i) * (1.0 + F64(puff.age) * 0.055 * twist * taper)
 }
 
-// This is 0 for lean smoke, and climbs quickly to 1 once it's rich.
-fn richness(puff: Puff) -> F64 {
-  if puff.is_rich() { min(0.15 + F64(puff.fuel) * 20.0 / F64(puff.air), 1.0) } else { 0.0 }
-}
-
 fn opacity(puff: Puff) -> F64 {
   life_left = 1.0 - F64(puff.age) / F64(oldest_age)
-  (0.3 + 0.16 * richness(puff)) * life_left * min(F64(puff.fuel) / 5.0, 1.0)
+  0.38 * life_left * min(F64(puff.fuel) / 5.0, 1.0)
 }

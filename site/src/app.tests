@@ -1,5 +1,5 @@
 import test_tabs { css, open_tab, wait }
-import ./guest { above, beside, canvas, sit_down, wick }
+import ./guest { Guest, above, beside, canvas, sit_down, wick }
 import ./rules/vector { Vector }
 
 with test_tabs
@@ -153,4 +153,49 @@ test "the page stands up to random clicks and keys" {
   tab.resize(480, 400)
   tab.set_frame_rate(4)
   tab.run_random_steps(25)
+}
+
+// How much a row of pixels across the edge of the shadow's hat changes over a second.
+fn tremble(guest: Guest) -> Int {
+  var totals = List<Int>()
+  for _ in 0..5 {
+    wait(200ms)
+    totals.push(
+      List.filled_by(6, i => guest.color_at(Vector { x: 275.0 + 7.0 * F64(i), y: -440.0 }).r).sum()
+    )
+  }
+
+  (totals.max() else 0) - (totals.min() else 0)
+}
+
+test "the shadow trembles when nobody moves, and hardly does for someone who wants less motion" {
+  set_time_limit(120s)
+  guest = sit_down()
+  usual = tremble(guest)
+  guest.tab.set_reduced_motion(true)
+  wait(1s)
+  expect usual > 20 and tremble(guest) < usual / 2
+}
+
+test "smoke is painted white while it would burn, and blue above that" {
+  set_time_limit(120s)
+  guest = sit_down()
+  for index in 0..5 { guest.click(above(wick(index), 20.0)) }
+  wait(4s)
+  (fresh, stale) =
+    (guest.palest_beside(above(wick(1), 50.0)), guest.palest_beside(above(wick(1), 240.0)))
+  expect fresh.r > 60 and fresh.b * 10 < fresh.r * 13
+  expect stale.b > 35 and stale.b * 10 > stale.r * 15
+}
+
+test "a candle is painted shorter as it burns" {
+  set_time_limit(120s)
+  guest = sit_down()
+
+  // The stub starts 43 units tall on a holder of 64, and loses about 0.4 in a second.
+  (upper, lower) = (Vector { x: 106.0, y: -102.0 }, Vector { x: 106.0, y: -90.0 })
+  expect guest.color_at(upper).g > 150
+  guest.tab.set_frame_rate(10)
+  wait(24s)
+  expect guest.color_at(upper).g < 120 and guest.color_at(lower).g > 150
 }

@@ -70,6 +70,12 @@ pub fn Guest.color_at(self, place: Vector) -> TestColor {
   @tab.color_at(canvas, @pixel(place).x, @pixel(place).y)
 }
 
+// The palest pixel in a row through `place`, since smoke wanders from side to side.
+pub fn Guest.palest_beside(self, place: Vector) -> TestColor {
+  colors = List.filled_by(30, i => @color_at(beside(place, F64(3 * i - 45))))
+  colors.max_by(color => color.b) else panic("the row isn't empty")
+}
+
 // Flame is bright and yellow, where smoke can be as bright but is white.
 pub fn Guest.sees_flame_at(self, place: Vector) -> Bool {
   color = @color_at(place)

@@ -9,7 +9,10 @@ pub view Help(on.close) {
     <ul>
       <li><b>"Wave"</b> " through a flame to lean it, or swipe quickly to blow it out."</li>
       <li><b>"Tap"</b> " a flame to pinch it out."</li>
-      <li><b>"Press and hold"</b> " in the air to strike a match. Touch it to white smoke, or to a wick."</li>
+      <li>
+        <b>"Press and hold"</b>
+        " in the air to strike a match. Touch it to white smoke, or to a wick."
+      </li>
       <li><b>"Drag"</b> " a candle to carry it, or the villain to move his shadow."</li>
     </ul>
     <p>

@@ -13,6 +13,7 @@ pub var asked_about: Trick? = none
 pub var retort: Text? = none
 pub var is_slow = false
 pub var shows_workings = false
+pub var wants_less_motion = false
 
 pub fn set_table(half_width: F64) {
   @hand = Hand()
@@ -36,7 +37,8 @@ pub fn advance(seconds: F64) {
   }
 
   // For someone who has asked for less motion, the wall's light and shadows follow only slowly.
-  lag = if Window.matches_media("(prefers-reduced-motion: reduce)") { 0.9 } else { 0.04 }
+  @wants_less_motion = Window.matches_media("(prefers-reduced-motion: reduce)")
+  lag = if @wants_less_motion { 0.9 } else { 0.04 }
   @lighting.follow(@room.trails(), 1.0 - (-seconds / lag).exp())
 }
 
@@ -49,7 +51,9 @@ pub fn release() { @hand.release(edit @room) }
 pub fn leave() { @hand.leave(edit @room) }
 
 // Asking a second time goes back to the usual order of hints.
-pub fn ask_about(trick: Trick) { @asked_about = if @asked_about == trick { none } else { trick } }
+pub fn ask_about(trick: Trick) {
+  @asked_about = if @asked_about == trick { none } else { trick }
+}
 
 action say(words: Text) {
   restart if running

@@ -30,7 +30,12 @@ fn animate(canvas: HTMLCanvasElement) {
     last_frame = now
     keyboard.steer(seconds, @camera)
     play.advance(seconds)
-    easel.paint(@camera, play.room, play.hand, play.lighting, play.shows_workings)
+    options = scene.Options {
+      shows_workings: play.shows_workings,
+      wants_less_motion: play.wants_less_motion,
+    }
+
+    easel.paint(@camera, play.room, play.hand, play.lighting, options)
   }
 }
 

@@ -19,6 +19,8 @@ import ./workings
 // Light is painted at this share of the screen's size, which is quick and gives it soft edges.
 const light_sharpness = 0.4
 
+pub data Options { shows_workings: Bool, wants_less_motion: Bool }
+
 // The page's own canvas, and those that are painted out of sight and copied to it.
 pub type Easel { screen: Pen, backdrop: Pen, light: Pen, silhouette: Pen }
 
@@ -40,7 +42,14 @@ fn spare_pen() -> Pen? {
 
 fn size_of(pen: Pen) -> (Int, Int) { (pen.canvas.width, pen.canvas.height) }
 
-pub fn Easel.paint(self, camera: Camera, room: Room, hand: Hand, lighting: Lighting, shows_workings: Bool) {
+pub fn Easel.paint(
+  self,
+  camera: Camera,
+  room: Room,
+  hand: Hand,
+  lighting: Lighting,
+  options: Options,
+) {
   sharpness = min(window.device_pixel_ratio, 2.0)
   fit(@screen, camera, sharpness)
   if size_of(@backdrop) != size_of(@screen) {
@@ -48,18 +57,20 @@ pub fn Easel.paint(self, camera: Camera, room: Room, hand: Hand, lighting: Light
     backdrop.paint(@backdrop, camera)
   }
 
+  // The villain fidgets, shivers and chuckles by this clock, so stopping it holds him still.
+  seconds = if options.wants_less_motion { 0.0 } else { room.air.seconds }
   fit(@light, camera, light_sharpness)
-  puppet.paint_silhouette(@silhouette, room.villain, room.air.seconds)
+  puppet.paint_silhouette(@silhouette, room.villain, seconds)
   wall_light.paint(@light, camera, lighting, room.villain, @silhouette)
   @cover_screen(@backdrop, :source_over)
   @cover_screen(@light, :multiply)
 
   tableware.paint(@screen, lighting)
   villain_light = lighting.brightness_at(room.villain.feet() - Vector { y: 120.0 })
-  puppet.paint(@screen, room.villain, villain_light.sqrt(), room.air.seconds)
+  puppet.paint(@screen, room.villain, villain_light.sqrt(), seconds)
   paint_candles(@screen, room, lighting)
   fingertip.paint(@screen, hand)
-  if shows_workings {
+  if options.shows_workings {
     workings.paint_wind(@screen, room.air, camera)
     for puffs in room.trails() { workings.paint_puffs(@screen, puffs) }
   } else {

@@ -3,7 +3,7 @@ import ./air { Air }
 import ./drips { Drips }
 import ./footing { Footing }
 import ./huddle { Huddle }
-import ./puff { Puff }
+import ./puff { Puff, first_air }
 import ./trail { Trail }
 import ./vector { Vector }
 import ./wax { Units, Wax }
@@ -16,6 +16,9 @@ pub const units_per_height = 3_500
 
 // The wind chills a flame by how hard it blows this far above the wick.
 const flame_middle = 20.0
+
+// Another flame warms a wick that's this close to it.
+const warming_reach = 18.0
 
 // How many melted units the hollow round the wick holds.
 pub const pool_size = 2_400
@@ -87,7 +90,9 @@ pub fn Candle.tick(edit self, air: Air, flames: [Vector], huddle: Huddle) -> Cha
   claim @wax.vapor >= old @wax.vapor and @wax.dripped >= old @wax.dripped
 
   // A candle that ends a tick alight has heat, and has just burned wax.
-  claim if @wick.is_lit { @wick.heat >= flame_heat and @wax.vapor > old @wax.vapor }
+  claim if @wick.is_lit {
+    @wick.heat >= flame_heat and @wax.vapor >= old @wax.vapor + least_fuel
+  }
 
   // A wick is only ever lit by fire that has reached the very end of its trail.
   claim if @wick.is_lit and not old @wick.is_lit { @trail.is_burning_at_source() }
@@ -97,7 +102,7 @@ pub fn Candle.tick(edit self, air: Air, flames: [Vector], huddle: Huddle) -> Cha
 
   (was_lit, was_pinched) = (@wick.is_lit, @is_pinched)
   @trail.tick(air, huddle: huddle)
-  is_heated = was_lit or flames.any(flame => flame.distance_to(@source()) < 18.0)
+  is_heated = was_lit or flames.any(flame => flame.distance_to(@source()) < warming_reach)
   wind = @wind(air)
   @exchange_heat(wind, is_heated)
   has_heat = @wick.is_lit
@@ -111,19 +116,26 @@ pub fn Candle.tick(edit self, air: Air, flames: [Vector], huddle: Huddle) -> Cha
   // The last of a dying flame is torn off, or it would light the smoke that follows it.
   has_died = was_lit and not @wick.is_lit
   if has_died { @trail.detach() }
-  @trail.feed(Puff {
-    position: @source(),
-    velocity: @footing.velocity * 0.75 + Vector { y: -70.0 },
-    fuel,
-    is_burning: @wick.is_lit,
-  })
-
+  @trail.feed(@new_puff(fuel, wind))
   if @trail.burn(flames) is some(place) { @leap = place.distance_to(@source()) }
   if has_died { return cause_of_death(has_heat, was_pinched) }
 
   if was_lit or fuel < least_fuel or not @trail.is_burning_at_source() { return none }
   @wick.kindle()
   :caught(@leap)
+}
+
+// A gale thins an ember's vapor as it leaves, so a wick can't catch while it's still being blown
+// on.
+fn Candle.new_puff(self, fuel: Units, wind: Vector) -> Puff {
+  gale = if @wick.is_lit { 0 } else { (2.0 * (wind.length() - 200.0)).to_int_clamped(0, 1_000) }
+  Puff {
+    position: @source(),
+    velocity: @footing.velocity * 0.75 + Vector { y: -70.0 },
+    fuel,
+    air: first_air + gale,
+    is_burning: @wick.is_lit,
+  }
 }
 
 table cause_of_death(had_heat: Bool, was_pinched: Bool) -> Change {

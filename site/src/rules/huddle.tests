@@ -40,3 +40,14 @@ test "two candles side by side share one tall flicker, until they're parted" {
   player.move_candle(2, -162.0)
   expect tips_over_a_second(edit player, 1).all(height => height < 1.1 * lone)
 }
+
+test "one quick swipe blows out a whole huddle, and its tatters don't light it again" {
+  var player = Player()
+  player.move_candle(0, -300.0)
+  player.move_candle(2, -280.0)
+  expect player.room.largest_huddle() == 3
+  player.jump_to(player.wick(1) + Vector { x: -200.0, y: -15.0 })
+  player.stroke_to(player.wick(1) + Vector { x: 120.0, y: -15.0 }, each(1_800.0, 5_000.0))
+  player.wait(3.0)
+  expect player.lit() == [false, false, false, true, true]
+}

@@ -3,13 +3,22 @@ import ./candle { Change }
 import ./room { Room }
 import ./wick { Wick, full_heat }
 
-pub table Trick | title: Str          | hint: Str                                     | retort: Str {
-  lean          | "Lean"              | "Wave slowly through a flame."                | "Stop that. You're making my shadow seasick."
-  gutter        | "Gutter"            | "Wave a little faster, until a flame shrinks and fights back." | "Yes… yes… oh, bother."
-  blow_out      | "Blow out"          | "Swipe quickly through a flame."              | "One down. Do go on."
-  relight       | "Relight the smoke" | "Tap a flame out. Then press and hold on the white smoke, well above the wick, to strike a match." | "Down the smoke? That's cheating!"
-  merge         | "Merge"             | "Drag one tall candle up against another."    | "Keep that thing away. I'm made of paper!"
-  darkness      | "Darkness"          | "Put out every flame, and see who's pleased." | "Darkness! The table is mine at last!"
+pub table Trick | title: Str          | retort: Str {
+  lean          | "Lean"              | "Stop that. You're making my shadow seasick."
+  gutter        | "Gutter"            | "Yes… yes… oh, bother."
+  blow_out      | "Blow out"          | "Oh, well blown. Do go on."
+  relight       | "Relight the smoke" | "Down the smoke? That's cheating!"
+  merge         | "Merge"             | "Keep that thing away. I'm made of paper!"
+  darkness      | "Darkness"          | "Darkness! The table is mine at last!"
+}
+
+table how_to(trick: Trick) -> Str {
+  :lean     => "Wave slowly through a flame."
+  :gutter   => "Wave a little faster, until a flame shrinks and fights back."
+  :blow_out => "Swipe quickly through a flame."
+  :relight  => "Tap a flame out, then press and hold high on its white smoke to strike a match."
+  :merge    => "Drag one tall candle up against another."
+  :darkness => "Put out every flame, and see who's pleased."
 }
 
 // Fire that comes this far has plainly come down the smoke.
@@ -34,7 +43,7 @@ pub fn Progress.suggestion(self, room: Room, asked_about: Trick?) -> Trick? {
 }
 
 pub fn Progress.hint(self, room: Room, asked_about: Trick?) -> Str {
-  if @suggestion(room, asked_about) is some(trick) { return trick.hint }
+  if @suggestion(room, asked_about) is some(trick) { return how_to(trick) }
   if room.lit_count() > 0 {
     "That's every trick. Try four in a huddle, or carry one flame to another's smoke."
   } else if room.candles.any(candle => candle.wax.remaining() > 0) {

@@ -50,7 +50,7 @@ test "in the dark the hint says how to get a light, and at the end how to get mo
   for index in 0..5 { player.tap(player.wick(index)) }
   player.wait(0.2)
   expect player.progress.hint(player.room, none).starts_with("Press and hold to strike a match.")
-  expect player.progress.hint(player.room, :merge) == Trick.merge.hint
+  expect player.progress.hint(player.room, :merge) == "Drag one tall candle up against another."
 
   player = Player(frames_per_second: 20)
   player.wait(480.0)

@@ -199,3 +199,13 @@ test "a candle is painted shorter as it burns" {
   wait(24s)
   expect guest.color_at(upper).g < 120 and guest.color_at(lower).g > 150
 }
+
+test "wax that's spilled is painted running down the candle's trailing side" {
+  set_time_limit(120s)
+  guest = sit_down()
+  guest.drag(above(wick(0), -100.0), 440.0)
+  wait(1s)
+  below_rim = Vector { x: 19.0, y: -192.0 }
+  expect guest.color_at(beside(below_rim, -16.0)).g > 150
+  expect guest.color_at(beside(below_rim, 17.0)).g < 120
+}

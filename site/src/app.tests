@@ -14,7 +14,7 @@ test "five candles are burning when the page opens" {
 test "a slow wave leans a flame, and leaves it burning" {
   set_time_limit(120s)
   guest = sit_down()
-  (middle, tip) = (above(wick(1), 25.0), above(wick(1), 50.0))
+  (middle, tip) = (above(wick(1), 25.0), above(wick(1), 40.0))
   expect guest.sees_flame_at(tip)
   guest.wave(beside(middle, -60.0), beside(middle, 50.0))
   expect not guest.sees_flame_at(tip) and guest.sees_flame_at(beside(above(wick(1), 30.0), 14.0))
@@ -155,17 +155,17 @@ test "the page stands up to random clicks and keys" {
   tab.run_random_steps(25)
 }
 
-// How much a row of pixels across the edge of the shadow's hat changes over a second.
+// How much a row of pixels across the edge of the shadow's hat changes from one look to the next.
 fn tremble(guest: Guest) -> Int {
   var totals = List<Int>()
-  for _ in 0..5 {
-    wait(200ms)
+  for _ in 0..9 {
+    wait(150ms)
     totals.push(
       List.filled_by(6, i => guest.color_at(Vector { x: 275.0 + 7.0 * F64(i), y: -440.0 }).r).sum()
     )
   }
 
-  (totals.max() else 0) - (totals.min() else 0)
+  List.filled_by(totals.size - 1, i => (totals[i + 1] - totals[i]).abs()).sum()
 }
 
 test "the shadow trembles when nobody moves, and hardly does for someone who wants less motion" {
@@ -174,7 +174,7 @@ test "the shadow trembles when nobody moves, and hardly does for someone who wan
   usual = tremble(guest)
   guest.tab.set_reduced_motion(true)
   wait(1s)
-  expect usual > 20 and tremble(guest) < usual / 2
+  expect usual > 50 and tremble(guest) < usual / 2
 }
 
 test "smoke is painted white while it would burn, and blue above that" {

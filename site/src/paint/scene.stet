@@ -57,17 +57,22 @@ pub fn Easel.paint(
     backdrop.paint(@backdrop, camera)
   }
 
-  // The villain fidgets, shivers and chuckles by this clock, so stopping it holds him still.
-  seconds = if options.wants_less_motion { 0.0 } else { room.air.seconds }
+  // The villain fidgets, shivers and chuckles by the clock, so stopping that holds him still.
+  (villain, seconds) = if options.wants_less_motion {
+    (room.villain.upright(), 0.0)
+  } else {
+    (room.villain, room.air.seconds)
+  }
+
   fit(@light, camera, light_sharpness)
-  puppet.paint_silhouette(@silhouette, room.villain, seconds)
-  wall_light.paint(@light, camera, lighting, room.villain, @silhouette)
+  puppet.paint_silhouette(@silhouette, villain, seconds)
+  wall_light.paint(@light, camera, lighting, villain, @silhouette)
   @cover_screen(@backdrop, :source_over)
   @cover_screen(@light, :multiply)
 
   tableware.paint(@screen, lighting)
-  villain_light = lighting.brightness_at(room.villain.feet() - Vector { y: 120.0 })
-  puppet.paint(@screen, room.villain, villain_light.sqrt(), seconds)
+  villain_light = lighting.brightness_at(villain.feet() - Vector { y: 120.0 })
+  puppet.paint(@screen, villain, villain_light.sqrt(), seconds)
   paint_candles(@screen, room, lighting)
   fingertip.paint(@screen, hand)
   if options.shows_workings {

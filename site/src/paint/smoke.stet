@@ -10,7 +10,6 @@ import ./ribbon
 const stride = 3
 
 pub fn paint(pen: Pen, puffs: [Puff]) {
-  pen.global_composite_operation = :lighter
   for (start, end) in ribbon.stretches(puffs, false) {
     for i in start..end - 1 by stride {
       paint_piece(pen, puffs[start..end], i - start, min(i + stride, end - 1) - start)
@@ -18,7 +17,6 @@ pub fn paint(pen: Pen, puffs: [Puff]) {
   }
 
   pen.global_alpha = 1
-  pen.global_composite_operation = :source_over
 }
 
 // A piece is a broad veil with a brighter thread along each of its edges.
@@ -27,7 +25,7 @@ fn paint_piece(pen: Pen, puffs: [Puff], from: Int, to: Int) {
   (top, bottom) = (puff.position, puffs[to].position)
   (top_side, bottom_side) = (half_width(puffs, from), half_width(puffs, to))
   thinning = min(5.0 * F64(to - from) / (top.distance_to(bottom) + 0.1), 1.0)
-  pen.fill_style = if puff.is_rich() { "#c4c8d4" } else { "#5c80b4" }
+  pen.fill_style = if puff.is_rich() { "#eeeef4" } else { "#7fa0dc" }
   pen.global_alpha = opacity(puff) * thinning
 
   pen.begin_path()
@@ -65,5 +63,5 @@ fn half_width(puffs: [Puff], i: Int) -> Vector {
 
 fn opacity(puff: Puff) -> F64 {
   life_left = 1.0 - F64(puff.age) / F64(oldest_age)
-  0.38 * life_left * min(F64(puff.fuel) / 5.0, 1.0)
+  0.42 * life_left * min(F64(puff.fuel) / 5.0, 1.0)
 }

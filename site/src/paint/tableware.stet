@@ -26,10 +26,10 @@ pub fn paint(pen: Pen, lighting: Lighting) {
 
 fn paint_reflection(pen: Pen, x: F64, strength: F64) {
   pen.save()
-  pen.global_composite_operation = :lighter
+  pen.global_composite_operation = :screen
   pen.translate(x, 10)
   pen.scale(1, 0.33)
-  brush.glow(pen, Vector {}, 130.0, rgb(255.0, 140.0, 56.0), min(0.24 * strength, 0.5))
+  brush.glow(pen, Vector {}, 130.0, rgb(255.0, 140.0, 56.0), min(0.24 * strength, 0.26))
   pen.restore()
 }
 

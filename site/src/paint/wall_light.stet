@@ -16,10 +16,26 @@ pub fn paint(pen: Pen, camera: Camera, lighting: Lighting, villain: Villain, sil
   pen.fill_style = "black"
   pen.fill_rect(from.x, from.y, to.x - from.x + 9.0, to.y - from.y + 9.0)
   pen.global_composite_operation = :screen
+
+  // Eyes adjust, so one flame isn't lost in the gloom and a blaze doesn't wash the wall out.
+  exposure = 0.66 / max(lighting.shining().sum(light => light.strength), 1.5).sqrt()
   for light in lighting.shining() {
-    // The wall is well behind the candles, so their light has spread out by the time it gets there.
+    // Most of the light is thrown toward the villain's side of the wall, to set off his shadow.
     center = light.position + Vector { x: 0.62 * camera.table_half_width(), y: -40.0 }
-    brush.glow(pen, center, 1_150.0, rgb(255.0, 170.0, 84.0), min(0.3 * light.strength, 1.0))
+    brush.glow(
+      pen,
+      center,
+      1_150.0,
+      rgb(255.0, 170.0, 84.0),
+      min(0.85 * exposure * light.strength, 1.0),
+    )
+    brush.glow(
+      pen,
+      light.position,
+      480.0,
+      rgb(255.0, 150.0, 70.0),
+      min(0.4 * exposure * light.strength, 1.0),
+    )
   }
 
   paint_moonlight(pen, camera, 1.0 - lighting.brightness_at(Vector { y: -250.0 }))

@@ -66,10 +66,11 @@ pub fn Air.wind_at(self, place: Vector) -> Vector {
   wind
 }
 
+// The last part is a quick quiver that all the flames share, which keeps the shadow trembling.
 fn Air.draft_at(self, x: F64) -> F64 {
   7.0 * (0.9 * @seconds + x / 170.0).sin()
     + 5.0 * (2.3 * @seconds - x / 90.0).sin()
-    + 6.0 * (11.0 * @seconds + x / 50.0).sin() * (0.7 * @seconds).sin()
+    + (9.0 + 4.0 * (0.7 * @seconds).sin()) * (13.0 * @seconds + x / 400.0).sin()
 }
 
 // The small eddies that fold smoke into curls. They're three waves that rise along with it, each

@@ -21,6 +21,7 @@ pub fn Villain.new(x: F64) -> Villain { Villain { x } }
 pub fn Villain.move_to(edit self, x: F64) { @x = x }
 pub fn Villain.startle(edit self) { @fright = 1.0 }
 
+pub fn Villain.upright(self) -> Villain { Villain { ..self, sway: 0.0 } }
 pub fn Villain.feet(self) -> Vector { Vector { x: @x, y: -stick_height } }
 
 pub fn Villain.covers(self, place: Vector) -> Bool {
@@ -48,13 +49,18 @@ pub data Shadow { feet: Vector, size: F64, darkness: F64 }
 // should.
 pub fn Villain.shadows(self, lights: [Light]) -> List<Shadow> {
   total = lights.sum(light => light.strength)
-  var middle = Vector {}
-  for light in lights { middle += light.position * (light.strength / total) }
+  var middle = Vector {}, shared_lean = Vector {}
+  for light in lights {
+    middle += light.position * (light.strength / total)
+    shared_lean += light.lean * (light.strength / total)
+  }
+
   lights.map(light => {
     away = @feet() - Vector { y: height / 2.0 } - middle.toward(light.position, 0.04)
+    lean = shared_lean.toward(light.lean, 0.1)
     Shadow {
-      feet: Vector { x: @x + away.x * 0.28 - light.lean.x * 1.5, y: away.y * 0.3 - 36.0 },
-      size: 1.85 + 110.0 / (away.length() + 170.0) + 0.003 * (light.lean.y + 30.0),
+      feet: Vector { x: @x + away.x * 0.28 - lean.x * 2.6, y: away.y * 0.3 - 36.0 },
+      size: 1.85 + 110.0 / (away.length() + 170.0) + 0.002 * (lean.y + 30.0),
       darkness: 1.0 - 0.14.pow(light.strength / total),
     }
   })

@@ -53,3 +53,15 @@ test "a candle that stands in front of him can still be pinched out and lit" {
   player.use_match(player.wick(4), 0.5)
   expect player.changes is [:pinched, :caught(_)]
 }
+
+test "flames that lean into one another throw one sharp shadow" {
+  left = Light {
+    position: Vector { x: -220.0, y: -280.0 },
+    lean: Vector { x: 20.0 },
+    strength: 2.0,
+  }
+
+  right = Light { ..left, position: Vector { x: -180.0, y: -280.0 }, lean: Vector { x: -20.0 } }
+  shadows = Villain(200.0).shadows([left, right])
+  expect shadows[0].feet.distance_to(shadows[1].feet) < 12.0
+}

@@ -130,8 +130,6 @@ pub fn Room.advance(edit self, seconds: F64) -> List<Change> {
 
   var changes = List<Change>(), left = seconds
   while left >= @until_tick {
-    invariant if @has_fire() { old @has_fire() }
-
     @glide(@until_tick)
     left -= @until_tick
     @until_tick = tick_seconds

@@ -1,5 +1,5 @@
 import test_tabs { role, wait }
-import ./guest { above, sit_down, wick }
+import ./guest { above, beside, sit_down, wick }
 
 with test_tabs
 
@@ -13,7 +13,7 @@ test "fresh candles replace ones that are out, moved or still in the hand" {
   wait(500ms)
   expect guest.flames() == [false, true, true, false, true]
   guest.tab.press("f")
-  guest.point_at(above(wick(0), 90.0))
+  guest.point_at(beside(above(wick(0), 150.0), 70.0))
   guest.tab.pointer_up()
   wait(700ms)
   expect guest.flames() == [true, true, true, true, true]

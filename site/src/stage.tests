@@ -1,0 +1,64 @@
+import test_tabs { wait }
+import ./guest { Guest, above, beside, canvas, sit_down, wick }
+
+with test_tabs
+
+// A tab that's hidden loses the focus. No key or button is reported as let go.
+fn look_away(guest: Guest) {
+  guest.tab.hide()
+  wait(100ms)
+  guest.tab.show()
+  wait(100ms)
+}
+
+test "losing the focus puts out a match, whether the mouse or Space holds it" {
+  set_time_limit(120s)
+  guest = sit_down()
+  head = above(wick(2), 200.0)
+  guest.tab.focus(canvas)
+  guest.point_at(head)
+  if each(true, false) { guest.tab.pointer_down() } else { guest.tab.key_down("space") }
+  wait(800ms)
+  expect guest.sees_flame_at(above(head, 14.0))
+  look_away(guest)
+  expect not guest.glimpses_flame_at(above(head, 14.0))
+}
+
+test "losing the focus lets go of an arrow, which would otherwise sweep out the tall candles" {
+  set_time_limit(120s)
+  (is_interrupted, lit) = each((true, 5), (false, 1))
+  guest = sit_down()
+  guest.tab.key_down("shift")
+  guest.tab.key_down("left")
+  if is_interrupted { look_away(guest) }
+  wait(1s)
+  expect guest.description() == "A row of candles, with {lit} of 5 lit"
+}
+
+test "losing the focus puts a candle down, and it doesn't follow the mouse afterward" {
+  set_time_limit(120s)
+  guest = sit_down()
+  grip = above(wick(0), -100.0)
+  guest.point_at(grip)
+  guest.tab.pointer_down()
+  guest.point_at(above(beside(grip, 60.0), 120.0))
+  wait(1s)
+  expect guest.sees_flame_at(above(beside(wick(0), 60.0), 140.0))
+  look_away(guest)
+  guest.point_at(grip)
+  wait(1500ms)
+  expect guest.sees_flame_at(above(beside(wick(0), 60.0), 20.0))
+}
+
+test "a click that loses the focus pinches nothing, and doesn't lock a finger out" {
+  set_time_limit(120s)
+  guest = sit_down()
+  guest.point_at(wick(0))
+  guest.tab.pointer_down()
+  look_away(guest)
+  guest.tab.finger_down(canvas, guest.pixel(wick(3)).x, guest.pixel(wick(3)).y)
+  guest.tab.finger_up()
+  guest.tab.pointer_up()
+  wait(500ms)
+  expect guest.flames() == [true, true, true, false, true]
+}

@@ -31,7 +31,11 @@ pub data Puff {
   follows_on: Bool = true,
 }
 
-pub fn Puff.is_rich(self) -> Bool { @fuel > 0 and @fuel >= @air.ceil_div(leanest_mix) }
+pub fn Puff.is_rich(self) -> Bool {
+  claim result == (@fuel > 0 and @air <= 50 * @fuel)
+
+  @fuel > 0 and @fuel >= @air.ceil_div(leanest_mix)
+}
 
 // Whether the trail is unbroken between this puff and the one that left the wick after it.
 pub fn Puff.is_linked_to(self, next: Puff) -> Bool {
@@ -44,11 +48,26 @@ pub fn Puff.is_touched_by(self, flames: [Vector]) -> Bool {
 
 pub fn Puff.is_gone(self) -> Bool { @fuel == 0 or @age >= oldest_age }
 
+// Whether this is what `was` becomes in a tick, leaving aside whether it burns.
+pub spec fn Puff.is_aged_from(self, was: Puff) -> Bool {
+  @age == was.age + 1
+    and @fuel == was.fuel_after_tick()
+    and (if was.is_burning { @air == was.air } else { @air > was.air })
+    and identical(@position, was.position)
+    and @follows_on == was.follows_on
+}
+
+pub spec fn Puff.fuel_after_tick(self) -> Int { if @is_burning { max(@fuel - 1, 0) } else { @fuel } }
+pub spec fn Puff.burns_on(self) -> Bool { @is_burning and @fuel_after_tick() > 0 }
+pub spec fn Puff.is_gone_after_tick(self) -> Bool { @fuel_after_tick() == 0 or @age + 1 >= oldest_age }
+
 // A burning puff uses one unit of fuel in each tick, so a flame is as tall as its wick is generous.
 // Smoke keeps its fuel and takes in air, the faster the harder the wind blows.
 pub fn Puff.tick(edit self, air: Air, huddle: Huddle) {
-  claim if @is_burning { old @is_burning and @fuel > 0 }
-  claim @fuel <= old @fuel
+  claim @is_aged_from(old self) and @is_burning == old @burns_on()
+
+  // Lean vapor never turns rich again.
+  claim if @is_rich() { old @is_rich() }
 
   wind = air.wind_at(@position)
   @age += 1

@@ -44,8 +44,20 @@ pub fn Trail.shift(edit self, offset: Vector) {
   for edit puff in @puffs { puff.position += offset }
 }
 
+// The puffs that the next tick keeps: the oldest one that won't be gone, and all that follow it.
+pub spec fn Trail.lasting(self) -> [Puff] {
+  @puffs[(@puffs.find_where(puff => not puff.is_gone_after_tick()) else @puffs.size)..]
+}
+
 pub fn Trail.tick(edit self, air: Air, huddle: Huddle = Huddle {}) {
   claim if @has_fire() { old @has_fire() }
+  claim @is_attached == old @is_attached
+
+  // The puffs that go are the oldest, so no two that were apart become neighbors.
+  claim @puffs.size == old @lasting().size
+  claim every i, was in old @lasting() {
+    @puffs[i].is_aged_from(was) and @puffs[i].is_burning == was.burns_on()
+  }
 
   for edit puff in @puffs { puff.tick(air, huddle) }
   @puffs.remove_range(0, @puffs.find_where(puff => not puff.is_gone()) else @puffs.size)

@@ -66,17 +66,21 @@ pub spec fn has_path(puffs: [Puff], source: Int, target: Int) -> Bool {
   }) and (every k in target..source { puffs[k].is_linked_to(puffs[k + 1]) and puffs[k].is_rich() })
 }
 
+// Whether fire at puff `source` gets to puff `target` in at most `links` links.
+pub spec fn reaches(puffs: [Puff], source: Int, target: Int, links: Int) -> Bool {
+  source - links <= target <= source + links and has_path(puffs, source, target)
+}
+
 // Moves the fire on by `links` links.
 pub fn spread(edit puffs: [Puff], links: Size) {
   claim every i, was in old puffs {
     identical(puffs[i], Puff { ..was, is_burning: puffs[i].is_burning })
   }
 
-  // Fire never jumps a gap or crosses lean vapor, however far it's allowed to go.
+  // Fire never jumps a gap or crosses lean vapor, and nothing else stops it.
   claim every i, puff in puffs {
-    if puff.is_burning {
-      any source, was in old puffs { was.is_burning and has_path(old puffs, source, i) }
-    }
+    puff.is_burning
+      == any source, was in old puffs { was.is_burning and reaches(old puffs, source, i, links) }
   }
 
   for _ in 0..links { spread_once(edit puffs) }

@@ -57,9 +57,15 @@ pub spec fn Puff.is_aged_from(self, was: Puff) -> Bool {
     and @follows_on == was.follows_on
 }
 
-pub spec fn Puff.fuel_after_tick(self) -> Int { if @is_burning { max(@fuel - 1, 0) } else { @fuel } }
+pub spec fn Puff.fuel_after_tick(self) -> Int {
+  if @is_burning { max(@fuel - 1, 0) } else { @fuel }
+}
+
 pub spec fn Puff.burns_on(self) -> Bool { @is_burning and @fuel_after_tick() > 0 }
-pub spec fn Puff.is_gone_after_tick(self) -> Bool { @fuel_after_tick() == 0 or @age + 1 >= oldest_age }
+
+pub spec fn Puff.is_gone_after_tick(self) -> Bool {
+  @fuel_after_tick() == 0 or @age + 1 >= oldest_age
+}
 
 // A burning puff uses one unit of fuel in each tick, so a flame is as tall as its wick is generous.
 // Smoke keeps its fuel and takes in air, the faster the harder the wind blows.

@@ -30,6 +30,15 @@ pub fn Trail.is_burning_at_source(self) -> Bool {
 // Where it's burning, which is where it could light another trail.
 pub fn Trail.flames(self) -> List<Vector> {
   claim result.is_empty() == not @has_fire()
+  claim every place in result {
+    any puff in @puffs { puff.is_burning and identical(puff.position, place) }
+  }
+
+  claim every puff in @puffs {
+    if puff.is_burning {
+      any place in result { identical(puff.position, place) }
+    }
+  }
 
   @puffs.filter(puff => puff.is_burning).map(puff => puff.position)
 }
@@ -81,14 +90,17 @@ pub fn Trail.detach(edit self) {
 pub fn Trail.burn(edit self, flames: [Vector]) -> Vector? {
   claim if @has_fire() { old @has_fire() or not flames.is_empty() }
 
-  // Whatever burns now has an unbroken, rich path to a puff that was burning or that a flame
-  // touched.
+  claim @is_attached == old @is_attached and @puffs.size == old @puffs.size
+  claim every i, was in old @puffs {
+    identical(@puffs[i], Puff { ..was, is_burning: @puffs[i].is_burning })
+  }
+
+  // A puff burns now just if a short, unbroken, rich path joins it to one that was burning or that
+  // a flame touched.
   claim every i, puff in @puffs {
-    if puff.is_burning {
-      any source, was in old @puffs {
-        (was.is_burning or (was.is_rich() and was.is_touched_by(flames)))
-          and fire.has_path(old @puffs, source, i)
-      }
+    puff.is_burning == any source, was in old @puffs {
+      (was.is_burning or (was.is_rich() and was.is_touched_by(flames)))
+        and fire.reaches(@puffs, source, i, links_per_tick)
     }
   }
 

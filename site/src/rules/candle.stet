@@ -3,6 +3,7 @@ import ./air { Air }
 import ./drips { Drips }
 import ./footing { Footing }
 import ./huddle { Huddle }
+import ./laws
 import ./puff { Puff, first_air }
 import ./trail { Trail }
 import ./vector { Vector }
@@ -23,6 +24,9 @@ const warming_reach = 18.0
 // How many melted units the hollow round the wick holds.
 pub const pool_size = 2_400
 
+// However far a candle tilts, its hollow holds this much.
+const least_pool = 240
+
 // Wax goes over the rim in drops of this many units.
 pub const drop_size = 500
 
@@ -42,10 +46,12 @@ pub type Candle {
   pub readonly drips: Drips = Drips(),
   pub readonly footing: Footing,
   leap: F64 = 0.0,
-  is_pinched: Bool = false,
+  pub readonly is_pinched: Bool = false,
 }
   // Every unit that has dripped is in one of the runnels.
   claim @drips.units() == @wax.dripped
+  // A flame's pool never runs dry while there's wax to melt.
+  claim if @wick.is_lit { @wax.melted >= soak_ratio - 1 or @wax.solid == 0 }
 
 // A candle that has been burning for long enough to fill its pool.
 pub fn Candle.new(x: F64, units: Units) -> Candle {
@@ -88,6 +94,21 @@ pub fn Candle.glide(edit self, seconds: F64) {
 pub fn Candle.tick(edit self, air: Air, flames: [Vector], huddle: Huddle) -> Change? {
   claim @wax.total == old @wax.total
   claim @wax.vapor >= old @wax.vapor and @wax.dripped >= old @wax.dripped
+
+  claim laws.keeps_flame_law(old self, self, air)
+
+  // Each change is reported, with its true cause.
+  claim match result {
+    none => @wick.is_lit == old @wick.is_lit
+    some(:caught(_)) => @wick.is_lit and not old @wick.is_lit
+    some(cause) => old @wick.is_lit
+      and not @wick.is_lit
+      and (cause is :pinched) == old @is_pinched
+      and (cause is :lost_fuel) == (laws.heat_left(old self, air) >= flame_heat)
+  }
+
+  // A pinch lasts for one tick.
+  claim not @is_pinched
 
   // A candle that ends a tick alight has heat, and has just burned wax.
   claim if @wick.is_lit {
@@ -149,6 +170,9 @@ fn Candle.wind(self, air: Air) -> Vector {
   air.wind_at(@source() - Vector { y: flame_middle }) - @footing.velocity * 0.6
 }
 
+// How much heat the wind would take from a flame in a tick.
+pub spec fn Candle.chill(self, air: Air) -> Heat { wind_chill(@wind(air).length()) }
+
 fn Candle.exchange_heat(edit self, wind: Vector, is_heated: Bool) {
   if is_heated {
     @wick.warm(if @wick.is_lit { 90 } else { 300 })
@@ -161,13 +185,16 @@ fn Candle.exchange_heat(edit self, wind: Vector, is_heated: Bool) {
 
 // A breeze only bends a flame. Past that, the chill grows with the square of the speed.
 fn wind_chill(speed: F64) -> Heat {
+  claim if speed <= 220.0 { result == 0 }
+
   excess = max(speed - 220.0, 0.0)
   (excess * excess / 330.0).to_int_clamped(0, full_heat)
 }
 
+// A flicker changes a flame's size, but never starves it.
 fn Candle.thirst(self, vigor: F64) -> Units {
   if @wick.is_lit {
-    (F64(@wick.thirst()) * vigor).round().to_int_clamped(0, 99)
+    (F64(@wick.thirst()) * vigor).round().to_int_clamped(least_fuel, 99)
   } else {
     @wick.thirst()
   }
@@ -183,7 +210,7 @@ fn Candle.melt(edit self, thirst: Units, wind: Vector) {
 
 // A tilted candle's hollow holds less, so carrying one quickly spills it.
 fn Candle.overflow(edit self, wind: Vector) {
-  lost_room = (@footing.tilt.abs() * 3.0 * F64(pool_size)).to_int_clamped(0, pool_size)
+  lost_room = (@footing.tilt.abs() * 3.0 * F64(pool_size)).to_int_clamped(0, pool_size - least_pool)
   if @wax.melted < pool_size - lost_room + drop_size { return }
 
   // The count of vapor is as good as a throw of dice, and keeps the room repeatable.

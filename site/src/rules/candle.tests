@@ -44,6 +44,19 @@ test "a candle burns to its last unit, goes out for want of fuel, and can't be l
   expect run(edit candle, edit air, 120, flames: [candle.source()]) == []
 }
 
+test "31 units feed a flame for one more tick, and 30 don't" {
+  var enough = Candle(0.0, 31), too_little = Candle(0.0, 30), air = Air()
+  expect run(edit enough, edit air, 1) == [] and run(edit enough, edit air, 1) == [:lost_fuel]
+  expect run(edit too_little, edit air, 1) == [:lost_fuel]
+}
+
+test "a flame outlasts a spill at any tilt" {
+  var candle = Candle(0.0, 300_000)
+  candle.footing.tilt = 1.0
+  for _ in 0..600 { expect candle.tick(Air(), [], Huddle {}) is none }
+  expect candle.wax.dripped >= 2_000
+}
+
 test "a flame touched to fresh smoke runs down it, and takes a while to arrive" {
   var (candle, air) = smoking()
   expect run(edit candle, edit air, 1, flames: [smoke_of_age(candle, 70)]) == []

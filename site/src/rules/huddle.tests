@@ -1,4 +1,5 @@
 import ./player { Player }
+import ./room { Room }
 
 fn sizes(places: [F64?]) -> List<Int> {
   find(places.map(place => place.map(x => Vector { x }))).map(huddle => huddle.size)
@@ -50,4 +51,19 @@ test "one quick swipe blows out a whole huddle, and its tatters don't light it a
   player.stroke_to(player.wick(1) + Vector { x: 120.0, y: -15.0 }, each(1_800.0, 5_000.0))
   player.wait(3.0)
   expect player.lit() == [false, false, false, true, true]
+}
+
+test "a huddle of any size burns on, at full heat" {
+  set_time_limit(120s)
+  size = each(2..=5)
+  var room = Room(540.0)
+
+  // The stub is too low to join the others, unless it's held up.
+  for i in 0..size {
+    room.carry(i, Vector { x: -480.0 + 32.0 * F64(i), y: if i == 4 { -110.0 } else { 0.0 } })
+  }
+
+  expect room.advance(10.0) == []
+  expect room.largest_huddle() == size
+  expect room.candles.all(candle => candle.wick.heat == 10_000)
 }

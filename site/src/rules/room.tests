@@ -31,6 +31,18 @@ test "turning a phone spills no wax and chills no flame" {
   expect room.candles.all(candle => candle.wax.dripped == 0 and candle.wick.heat > 9_900)
 }
 
+test "candles that are left alone are never chilled, and each burns to its last unit" {
+  set_time_limit(180s)
+  var room = Room(540.0), changes = List<Change>()
+  for _ in 0..460 {
+    changes.append(room.advance(1.0))
+    expect room.candles.all(candle => candle.wick.heat == 10_000 or candle.wax.remaining() <= 30)
+  }
+
+  expect changes == List.filled(5, Change.lost_fuel)
+  expect room.candles.all(candle => candle.wax.remaining() == 0) and not room.has_fire()
+}
+
 type Across = Int where -700 <= it <= 700
 type Up = Int where -60 <= it <= 600
 type Pace = Int where 1 <= it <= 8

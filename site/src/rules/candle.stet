@@ -50,6 +50,8 @@ pub type Candle {
 }
   // Every unit that has dripped is in one of the runnels.
   claim @drips.units() == @wax.dripped
+  // There's never more fuel in the air than has left the wick.
+  claim @trail.fuel() <= @wax.vapor
   // A flame's pool never runs dry while there's wax to melt.
   claim if @wick.is_lit { @wax.melted >= soak_ratio - 1 or @wax.solid == 0 }
 
@@ -96,6 +98,7 @@ pub fn Candle.tick(edit self, air: Air, flames: [Vector], huddle: Huddle) -> Cha
   claim @wax.vapor >= old @wax.vapor and @wax.dripped >= old @wax.dripped
 
   claim laws.keeps_flame_law(old self, self, air)
+  claim laws.keeps_vapor_law(old self, self)
 
   // Each change is reported, with its true cause.
   claim match result {
@@ -127,11 +130,7 @@ pub fn Candle.tick(edit self, air: Air, flames: [Vector], huddle: Huddle) -> Cha
   wind = @wind(air)
   @exchange_heat(wind, is_heated)
   has_heat = @wick.is_lit
-  thirst = @thirst(huddle.vigor(@source(), air.seconds))
-  if is_heated or @wick.heat >= melting_heat { @melt(thirst, wind) } else { @wax.harden(8) }
-  @overflow(wind)
-
-  fuel = @wax.evaporate(min(thirst, @wax.melted.ceil_div(soak_ratio)))
+  fuel = @draw_fuel(huddle.vigor(@source(), air.seconds), wind, is_heated)
   @wick.feed(fuel)
 
   // The last of a dying flame is torn off, or it would light the smoke that follows it.
@@ -144,6 +143,23 @@ pub fn Candle.tick(edit self, air: Air, flames: [Vector], huddle: Huddle) -> Cha
   if was_lit or fuel < least_fuel or not @trail.is_burning_at_source() { return none }
   @wick.kindle()
   :caught(@leap)
+}
+
+// Melts, spills and soaks up a tick's wax. Returns how many units left the wick as vapor.
+fn Candle.draw_fuel(edit self, vigor: F64, wind: Vector, is_heated: Bool) -> Units {
+  claim identical(self, Candle { ..old self, wax: @wax, drips: @drips })
+  claim @wax.total == old @wax.total and @wax.dripped >= old @wax.dripped
+  claim @wax.vapor == old @wax.vapor + result
+  claim if @wick.is_lit {
+    (result >= least_fuel) == (old @wax.remaining() > soak_ratio)
+  }
+
+  claim if result >= least_fuel { @wax.melted >= soak_ratio - 1 }
+
+  thirst = @thirst(vigor)
+  if is_heated or @wick.heat >= melting_heat { @melt(thirst, wind) } else { @wax.harden(8) }
+  @overflow(wind)
+  @wax.evaporate(min(thirst, @wax.melted.ceil_div(soak_ratio)))
 }
 
 // A gale thins an ember's vapor as it leaves, so a wick can't catch while it's still being blown

@@ -65,6 +65,16 @@ test "a flame touched to fresh smoke runs down it, and takes a while to arrive" 
   expect run(edit candle, edit air, 120) == [] and candle.wick.is_lit
 }
 
+test "an ember's smoke holds all the wax that has left the wick since the flame died" {
+  var candle = Candle(0.0, 300_000), air = Air()
+  _ = run(edit candle, edit air, 60)
+  burned = candle.wax.vapor
+  candle.pinch()
+  expect run(edit candle, edit air, 50) == [:pinched]
+  expect candle.wax.vapor - burned == 400
+  expect candle.trail.puffs.map(puff => puff.fuel) == List.filled(50, 8)
+}
+
 test "old smoke is too lean to catch" {
   var (candle, air) = smoking()
   _ = run(edit candle, edit air, 120)

@@ -25,3 +25,22 @@ pub spec fn keeps_flame_law(was: Candle, now: Candle, air: Air) -> Bool {
   if heat_left(was, air) < flame_heat or was.wax.remaining() <= dregs { return not now.wick.is_lit }
   now.wick.is_lit and now.wick.heat == heat_left(was, air)
 }
+
+// The trail's old puffs have aged, and lean ones are still lean. If any wax left the wick, there's
+// one new puff, whose fuel is that wax.
+pub spec fn keeps_vapor_law(was: Candle, now: Candle) -> Bool {
+  (lasting, puffs, made) = (was.trail.lasting(), now.trail.puffs, vapor_made(was, now))
+  has_died = was.wick.is_lit and not now.wick.is_lit
+
+  puffs.size == lasting.size + (if made > 0 { 1 } else { 0 })
+    and now.trail.is_attached == (made > 0)
+    and (every i, puff in lasting {
+      puffs[i].is_aged_from(puff) and (puff.is_rich() or not puffs[i].is_rich())
+    })
+    and (every puff in puffs[lasting.size..] {
+      puff.fuel == made
+        and puff.age == 0
+        and identical(puff.position, now.source())
+        and puff.follows_on == (was.trail.is_attached and not has_died)
+    })
+}

@@ -12,7 +12,7 @@ pub type Trail {
   // The oldest comes first. A spent puff stays until it's the oldest, so that its gap stays too.
   pub readonly puffs: List<Puff> = [],
   // Whether the newest puff is still attached to its source.
-  is_attached: Bool = false,
+  pub readonly is_attached: Bool = false,
 }
 
 pub fn Trail.new() -> Trail {
@@ -22,6 +22,8 @@ pub fn Trail.new() -> Trail {
 }
 
 pub fn Trail.has_fire(self) -> Bool { @puffs.any(puff => puff.is_burning) }
+
+pub spec fn Trail.fuel(self) -> Int { @puffs.sum(puff => puff.fuel) }
 
 pub fn Trail.is_burning_at_source(self) -> Bool {
   @is_attached and @puffs.last() is some(newest) and newest.is_burning

@@ -99,6 +99,8 @@ pub fn Candle.tick(edit self, air: Air, flames: [Vector], huddle: Huddle) -> Cha
 
   claim laws.keeps_flame_law(old self, self, air)
   claim laws.keeps_vapor_law(old self, self)
+  claim laws.keeps_fire_law(old self, self, flames)
+  claim laws.keeps_lighting_law(old self, self)
 
   // Each change is reported, with its true cause.
   claim match result {
@@ -130,14 +132,28 @@ pub fn Candle.tick(edit self, air: Air, flames: [Vector], huddle: Huddle) -> Cha
   wind = @wind(air)
   @exchange_heat(wind, is_heated)
   has_heat = @wick.is_lit
+  prove if was_lit { has_heat == (laws.heat_left(old self, air) >= flame_heat) }
   fuel = @draw_fuel(huddle.vigor(@source(), air.seconds), wind, is_heated)
   @wick.feed(fuel)
+  prove laws.keeps_flame_law(old self, self, air)
 
   // The last of a dying flame is torn off, or it would light the smoke that follows it.
   has_died = was_lit and not @wick.is_lit
   if has_died { @trail.detach() }
   @trail.feed(@new_puff(fuel, wind))
+
+  prove laws.keeps_vapor_law(old self, self)
+  prove every i, puff in @trail.puffs { puff.is_burning == laws.burns_already(old self, self, i) }
+  spec unburnt = @trail.puffs
   if @trail.burn(flames) is some(place) { @leap = place.distance_to(@source()) }
+  prove laws.keeps_vapor_law(old self, self)
+  prove every i, puff in @trail.puffs {
+    (unburnt[i].is_burning or (unburnt[i].is_rich() and unburnt[i].is_within_reach(flames)))
+      == (laws.burns_already(old self, self, i)
+        or (puff.is_rich() and puff.is_within_reach(flames)))
+  }
+
+  prove laws.keeps_fire_law(old self, self, flames)
   if has_died { return cause_of_death(has_heat, was_pinched) }
 
   if was_lit or fuel < least_fuel or not @trail.is_burning_at_source() { return none }

@@ -83,5 +83,16 @@ pub fn spread(edit puffs: [Puff], links: Size) {
       == any source, was in old puffs { was.is_burning and reaches(old puffs, source, i, links) }
   }
 
-  for _ in 0..links { spread_once(edit puffs) }
+  for done in 0..links {
+    invariant every i, was in old puffs {
+      identical(puffs[i], Puff { ..was, is_burning: puffs[i].is_burning })
+    }
+
+    invariant every i, puff in puffs {
+      puff.is_burning
+        == any source, was in old puffs { was.is_burning and reaches(old puffs, source, i, done) }
+    }
+
+    spread_once(edit puffs)
+  }
 }

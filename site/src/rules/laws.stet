@@ -3,7 +3,10 @@
 // after it.
 import ./air { Air }
 import ./candle { Candle }
-import ./wick { flame_heat, full_heat }
+import ./fire
+import ./trail { links_per_tick }
+import ./vector { Vector }
+import ./wick { flame_heat, full_heat, least_fuel }
 
 // A flame gives its own wick this much heat in a tick.
 const own_heat = 90
@@ -43,4 +46,30 @@ pub spec fn keeps_vapor_law(was: Candle, now: Candle) -> Bool {
         and identical(puff.position, now.source())
         and puff.follows_on == (was.trail.is_attached and not has_died)
     })
+}
+
+// Whether puff i burns before any fire spreads: it burns on from the last tick, or a flame made it.
+pub spec fn burns_already(was: Candle, now: Candle, i: Int) -> Bool {
+  require i >= 0
+
+  lasting = was.trail.lasting()
+  if i < lasting.size { lasting[i].burns_on() } else { was.wick.is_lit and now.wick.is_lit }
+}
+
+// Fire travels along every unbroken trail of rich vapor, and nowhere else. It starts from a puff
+// that burns already, or from a rich one that one of `flames` touches.
+pub spec fn keeps_fire_law(was: Candle, now: Candle, flames: [Vector]) -> Bool {
+  puffs = now.trail.puffs
+  every i, puff in puffs {
+    puff.is_burning == any source, start in puffs {
+      (burns_already(was, now, source) or (start.is_rich() and start.is_within_reach(flames)))
+        and fire.reaches(puffs, source, i, links_per_tick)
+    }
+  }
+}
+
+// A wick that's out lights just when the vapor that's leaving it burns, and is enough for a flame.
+pub spec fn keeps_lighting_law(was: Candle, now: Candle) -> Bool {
+  is_reached = now.trail.puffs.last() is some(newest) and newest.is_burning
+  was.wick.is_lit or now.wick.is_lit == (is_reached and vapor_made(was, now) >= least_fuel)
 }

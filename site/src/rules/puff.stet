@@ -39,10 +39,18 @@ pub fn Puff.is_rich(self) -> Bool {
 
 // Whether the trail is unbroken between this puff and the one that left the wick after it.
 pub fn Puff.is_linked_to(self, next: Puff) -> Bool {
+  claim result == (next.follows_on and @position.distance_to(next.position) <= 16.0)
+
   next.follows_on and @position.distance_to(next.position) <= widest_link
 }
 
+pub spec fn Puff.is_within_reach(self, flames: [Vector]) -> Bool {
+  any flame in flames { flame.distance_to(@position) <= 13.0 }
+}
+
 pub fn Puff.is_touched_by(self, flames: [Vector]) -> Bool {
+  claim result == @is_within_reach(flames)
+
   flames.any(flame => flame.distance_to(@position) <= flame_reach)
 }
 

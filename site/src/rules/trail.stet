@@ -6,7 +6,7 @@ import ./puff { Puff }
 import ./vector { Vector }
 
 // Smoke gains one link in each tick, so fire has to be faster than that to get down it.
-const links_per_tick = 3
+pub const links_per_tick = 3
 
 pub type Trail {
   // The oldest comes first. A spent puff stays until it's the oldest, so that its gap stays too.
@@ -101,7 +101,7 @@ pub fn Trail.burn(edit self, flames: [Vector]) -> Vector? {
   // a flame touched.
   claim every i, puff in @puffs {
     puff.is_burning == any source, was in old @puffs {
-      (was.is_burning or (was.is_rich() and was.is_touched_by(flames)))
+      (was.is_burning or (was.is_rich() and was.is_within_reach(flames)))
         and fire.reaches(@puffs, source, i, links_per_tick)
     }
   }

@@ -101,6 +101,7 @@ pub fn Candle.tick(edit self, air: Air, flames: [Vector], huddle: Huddle) -> Cha
   claim laws.keeps_vapor_law(old self, self)
   claim laws.keeps_fire_law(old self, self, flames)
   claim laws.keeps_lighting_law(old self, self)
+  claim laws.keeps_laws(old self, self, air, flames)
 
   // Each change is reported, with its true cause.
   claim match result {

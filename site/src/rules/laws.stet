@@ -4,6 +4,7 @@
 import ./air { Air }
 import ./candle { Candle }
 import ./fire
+import ./room { Room }
 import ./trail { links_per_tick }
 import ./vector { Vector }
 import ./wick { flame_heat, full_heat, least_fuel }
@@ -72,4 +73,36 @@ pub spec fn keeps_fire_law(was: Candle, now: Candle, flames: [Vector]) -> Bool {
 pub spec fn keeps_lighting_law(was: Candle, now: Candle) -> Bool {
   is_reached = now.trail.puffs.last() is some(newest) and newest.is_burning
   was.wick.is_lit or now.wick.is_lit == (is_reached and vapor_made(was, now) >= least_fuel)
+}
+
+pub spec fn keeps_laws(was: Candle, now: Candle, air: Air, flames: [Vector]) -> Bool {
+  opaque
+
+  now.wax.total == was.wax.total
+    and now.wax.vapor >= was.wax.vapor
+    and now.wax.dripped >= was.wax.dripped
+    and keeps_flame_law(was, now, air)
+    and keeps_vapor_law(was, now)
+    and keeps_fire_law(was, now, flames)
+    and keeps_lighting_law(was, now)
+}
+
+pub spec fn flames_of(candles: [Candle]) -> [Vector] {
+  candles.flat_map(candle => candle.trail.burning_places())
+}
+
+// The fire that can touch a candle's smoke: the match's, and each other candle's. They take their
+// ticks in order, so those before it have had theirs.
+pub spec fn flames_around(was: Room, now: Room, index: Int) -> [Vector] {
+  require 0 <= index < was.candles.size, index < now.candles.size
+
+  now.matchstick.trail.burning_places()
+    + flames_of(now.candles[..index])
+    + flames_of(was.candles[index + 1..])
+}
+
+pub spec fn is_tick(was: Room, now: Room) -> Bool {
+  now.candles.size == was.candles.size and every i, candle in was.candles {
+    keeps_laws(candle, now.candles[i], now.air, flames_around(was, now, i))
+  }
 }

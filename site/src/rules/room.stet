@@ -4,6 +4,7 @@ import ./candle { Candle, Change }
 import ./clock { tick_seconds }
 import ./footing
 import ./huddle { Huddle }
+import ./laws
 import ./matchstick { Matchstick }
 import ./puff { Puff }
 import ./vector { Vector }
@@ -150,6 +151,7 @@ fn Room.glide(edit self, seconds: F64) {
 
 fn Room.tick(edit self) -> List<Change> {
   claim if @has_fire() { old @has_fire() }
+  claim laws.is_tick(old self, self)
 
   @air.tick()
   @matchstick.tick(@air)
@@ -157,6 +159,10 @@ fn Room.tick(edit self) -> List<Change> {
   huddles = @huddles()
   for i in 0..@candles.size {
     invariant if @has_fire() { old @has_fire() }
+    invariant @candles.size == old @candles.size and identical(@candles[i..], (old @candles)[i..])
+    invariant every k in 0..i {
+      laws.keeps_laws((old @candles)[k], @candles[k], @air, laws.flames_around(old self, self, k))
+    }
 
     flames = @flames_apart_from(i)
     if @candles[i].tick(@air, flames, huddles[i]) is some(change) { changes.push(change) }
@@ -169,10 +175,19 @@ fn Room.tick(edit self) -> List<Change> {
 }
 
 fn Room.flames_apart_from(self, index: Int) -> List<Vector> {
+  require 0 <= index < @candles.size
   claim result.is_empty() or @has_fire()
+  claim identical(result, laws.flames_around(self, self, index))
 
   var flames = @matchstick.trail.flames()
   for i, candle in @candles {
+    invariant identical(
+      flames,
+      @matchstick.trail.burning_places()
+        + laws.flames_of(@candles[..min(i, index)])
+        + laws.flames_of(@candles[index + 1..max(i, index + 1)]),
+    )
+
     if i != index { flames.append(candle.trail.flames()) }
   }
 

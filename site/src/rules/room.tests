@@ -43,6 +43,21 @@ test "candles that are left alone are never chilled, and each burns to its last 
   expect room.candles.all(candle => candle.wax.remaining() == 0) and not room.has_fire()
 }
 
+test "smoke doesn't light the smoke that it mingles with, while other candles burn" {
+  var player = Player()
+  player.tap(player.wick(0))
+  player.tap(player.wick(1))
+  player.wait(0.5)
+  player.lift(1, Vector { x: player.wick(0).x, y: -60.0 })
+  player.wait(1.0)
+
+  (lower, upper) = (player.room.candles[0].trail.puffs, player.room.candles[1].trail.puffs)
+  places = upper.map(puff => puff.position)
+  expect lower.any(puff => puff.is_rich() and puff.is_touched_by(places))
+  expect player.changes == [Change.pinched, :pinched]
+  expect player.room.candles[..2].all(candle => not candle.has_fire())
+}
+
 type Across = Int where -700 <= it <= 700
 type Up = Int where -60 <= it <= 600
 type Pace = Int where 1 <= it <= 8

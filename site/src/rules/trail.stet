@@ -29,18 +29,18 @@ pub fn Trail.is_burning_at_source(self) -> Bool {
   @is_attached and @puffs.last() is some(newest) and newest.is_burning
 }
 
-// Where it's burning, which is where it could light another trail.
-pub fn Trail.flames(self) -> List<Vector> {
-  claim result.is_empty() == not @has_fire()
+pub spec fn Trail.burning_places(self) -> [Vector] {
   claim every place in result {
     any puff in @puffs { puff.is_burning and identical(puff.position, place) }
   }
 
-  claim every puff in @puffs {
-    if puff.is_burning {
-      any place in result { identical(puff.position, place) }
-    }
-  }
+  @puffs.flat_map(puff => if puff.is_burning { [puff.position] } else { [] })
+}
+
+// Where it's burning, which is where it could light another trail.
+pub fn Trail.flames(self) -> List<Vector> {
+  claim result.is_empty() == not @has_fire()
+  claim identical(result, @burning_places())
 
   @puffs.filter(puff => puff.is_burning).map(puff => puff.position)
 }

@@ -102,7 +102,46 @@ pub spec fn flames_around(was: Room, now: Room, index: Int) -> [Vector] {
 }
 
 pub spec fn is_tick(was: Room, now: Room) -> Bool {
-  now.candles.size == was.candles.size and every i, candle in was.candles {
-    keeps_laws(candle, now.candles[i], now.air, flames_around(was, now, i))
+  identical(now.matchstick.head, was.matchstick.head)
+    and now.candles.size == was.candles.size
+    and every i, candle in was.candles {
+      keeps_laws(candle, now.candles[i], now.air, flames_around(was, now, i))
+    }
+}
+
+// Between ticks things only move, so no wax changes its state, and nothing lights or goes out.
+pub spec fn has_only_moved(was: Candle, now: Candle) -> Bool {
+  identical(now.wax, was.wax)
+    and identical(now.wick, was.wick)
+    and now.trail.is_moved_from(was.trail)
+}
+
+pub spec fn have_only_moved(was: [Candle], now: [Candle]) -> Bool {
+  now.size == was.size and every i, candle in was {
+    has_only_moved(candle, now[i]) and now[i].is_pinched == candle.is_pinched
   }
+}
+
+pub spec fn is_motion(was: Room, now: Room) -> Bool {
+  have_only_moved(was.candles, now.candles)
+    and identical(now.matchstick.head, was.matchstick.head)
+    and now.matchstick.trail.is_moved_from(was.matchstick.trail)
+}
+
+pub spec data History { rooms: [Room] }
+
+pub spec fn History.then(self, room: Room) -> History { History { rooms: @rooms + [room] } }
+
+// Whether the rooms lead from `was` to `now` by nothing but ticks and motion.
+pub spec fn History.leads(self, was: Room, now: Room) -> Bool {
+  @rooms.size > 0
+    and identical(@rooms[0], was)
+    and identical(@rooms[@rooms.size - 1], now)
+    and every i in 1..@rooms.size { is_step(@rooms[i - 1], @rooms[i]) }
+}
+
+pub spec fn is_step(was: Room, now: Room) -> Bool {
+  opaque
+
+  is_tick(was, now) or is_motion(was, now)
 }

@@ -16,6 +16,8 @@ pub type Matchstick {
   velocity: Vector = Vector {},
   ticks_alight: Int = 0,
 }
+  // A match that isn't held has no flame.
+  claim if @head is none { @trail.puffs.is_empty() }
 
 pub fn Matchstick.new() -> Matchstick { Matchstick {} }
 pub fn Matchstick.has_fire(self) -> Bool { @head is not none or @trail.has_fire() }

@@ -129,21 +129,31 @@ pub fn Room.advance(edit self, seconds: F64) -> List<Change> {
   // A room with no fire in it stays dark, until someone strikes a match.
   claim if @has_fire() { old @has_fire() }
 
+  // However long it is, all that happens is motion, and ticks that keep the laws.
+  claim any history: laws.History { history.leads(old self, self) }
+
   var changes = List<Change>(), left = seconds
+  spec var history = laws.History { rooms: [self] }
   while left >= @until_tick {
+    invariant history.leads(old self, self)
+
     @glide(@until_tick)
     left -= @until_tick
     @until_tick = tick_seconds
+    spec history = history.then(self)
     changes.append(@tick())
+    spec history = history.then(self)
   }
 
   @glide(left)
   @until_tick -= left
+  prove history.then(self).leads(old self, self)
   changes
 }
 
 fn Room.glide(edit self, seconds: F64) {
   claim if @has_fire() { old @has_fire() }
+  claim laws.is_motion(old self, self)
 
   @matchstick.glide(seconds)
   for edit candle in @candles { candle.glide(seconds) }

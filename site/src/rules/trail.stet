@@ -45,6 +45,13 @@ pub fn Trail.flames(self) -> List<Vector> {
   @puffs.filter(puff => puff.is_burning).map(puff => puff.position)
 }
 
+// Whether this is `was`, apart from where its puffs are.
+pub spec fn Trail.is_moved_from(self, was: Trail) -> Bool {
+  @is_attached == was.is_attached and @puffs.size == was.puffs.size and every i, puff in was.puffs {
+    identical(@puffs[i], Puff { ..puff, position: @puffs[i].position })
+  }
+}
+
 pub fn Trail.glide(edit self, seconds: F64) {
   claim @has_fire() == old @has_fire()
 

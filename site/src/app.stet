@@ -2,9 +2,28 @@ import widgets/shortcuts
 import ./coaching { Hint, Retort, TrickList }
 import ./help { Help }
 import ./keyboard
+import ./rules/room { Room }
+import ./rules/trail { Trail }
+import ./rules/wax { Wax }
+import ./rules/wick { Wick }
 import ./stage { Stage }
 import ./toolbar { Toolbar }
 import ./wax_count { WaxCount }
+
+// Wax, heat and fire change only as time passes, whatever handlers or tasks are added later. Only a
+// fresh table brings new wax and lit wicks.
+claim never uses Wax.new except [Room.new]
+claim never uses Wax.melt except [Room.new, Room.advance]
+claim never uses Wax.harden except [Room.advance]
+claim never uses Wax.drip except [Room.advance]
+claim never uses Wax.evaporate except [Room.advance]
+claim never uses Wick.burning except [Room.new]
+claim never uses Wick.warm except [Room.advance]
+claim never uses Wick.cool except [Room.advance]
+claim never uses Wick.feed except [Room.advance]
+claim never uses Wick.kindle except [Room.advance]
+claim never uses Trail.feed except [Room.advance]
+claim never uses Trail.burn except [Room.advance]
 
 var listener = shortcuts.Listener()
 

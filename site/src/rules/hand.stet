@@ -1,4 +1,5 @@
 // The player's hand, which follows a pointer and acts on the room.
+import ./laws
 import ./room { Room }
 import ./vector { Vector }
 
@@ -61,6 +62,10 @@ pub fn Hand.could_hold_something(self, room: Room) -> Bool {
 }
 
 pub fn Hand.release(edit self, edit room: Room) {
+  claim laws.are_only_moved_or_pinched(old room.candles, room.candles)
+  claim old @grip is :pressing(_, _) or laws.have_only_moved(old room.candles, room.candles)
+  claim @grip is :open and not room.matchstick.has_fire()
+
   if @grip is :pressing(start, _) { room.pinch(start) }
   @open(edit room)
 }
@@ -79,6 +84,9 @@ fn Hand.open(edit self, edit room: Room) {
 // Ends whatever the hand was doing, without finishing it. A stroke's last stretch still stirs the
 // air, since a quick swipe often ends between two frames.
 pub fn Hand.leave(edit self, edit room: Room) {
+  claim laws.have_only_moved(old room.candles, room.candles)
+  claim @grip is :open and @position is none and not room.matchstick.has_fire()
+
   if @position is some(from) and @grip is :open | :sweeping {
     room.stir(from, @target, (@target - from) / (lag * 2.0))
   }
@@ -88,6 +96,12 @@ pub fn Hand.leave(edit self, edit room: Room) {
 }
 
 pub fn Hand.advance(edit self, edit room: Room, seconds: F64) {
+  claim laws.have_only_moved(old room.candles, room.candles)
+
+  // A match is the only fire that a hand can make, and only a press that's held strikes one.
+  claim old @grip is :holding_match or identical(room.matchstick, old room.matchstick)
+  claim if @grip is :holding_match { old @grip is :holding_match | :pressing(_, _) }
+
   from = @position else return
   to = from.toward(@target, 1.0 - (-seconds / lag).exp())
   @position = to

@@ -116,10 +116,14 @@ pub spec fn has_only_moved(was: Candle, now: Candle) -> Bool {
     and now.trail.is_moved_from(was.trail)
 }
 
+// A pinch is only noted, and takes the flame's heat in the next tick.
+pub spec fn are_only_moved_or_pinched(was: [Candle], now: [Candle]) -> Bool {
+  now.size == was.size and every i, candle in was { has_only_moved(candle, now[i]) }
+}
+
 pub spec fn have_only_moved(was: [Candle], now: [Candle]) -> Bool {
-  now.size == was.size and every i, candle in was {
-    has_only_moved(candle, now[i]) and now[i].is_pinched == candle.is_pinched
-  }
+  are_only_moved_or_pinched(was, now)
+    and every i, candle in was { now[i].is_pinched == candle.is_pinched }
 }
 
 pub spec fn is_motion(was: Room, now: Room) -> Bool {

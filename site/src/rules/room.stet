@@ -75,6 +75,8 @@ pub fn Room.put_match_away(edit self) { @matchstick.put_away() }
 
 // Pinches out the flame at `place`, if there is one.
 pub fn Room.pinch(edit self, place: Vector) {
+  claim laws.are_only_moved_or_pinched(old @candles, @candles)
+
   for edit candle in @candles {
     offset = place - candle.source()
     if offset.x.abs() < pinch_width and -70.0 < offset.y < 12.0 { candle.pinch() }
@@ -114,6 +116,8 @@ pub fn Room.move_villain(edit self, x: F64) { @villain.move_to(x.clamp(-@reach()
 
 // Keeps the candles in view when the window changes its shape.
 pub fn Room.resize(edit self, half_width: F64) {
+  claim laws.is_motion(old self, self)
+
   stretch = half_width / @half_width
   @half_width = half_width
   @move_villain(@villain.x * stretch)

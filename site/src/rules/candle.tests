@@ -114,6 +114,13 @@ test "a candle in still air drips now and then, and one in a breeze drips down i
   expect windy.drips.runnels.all(runnel => runnel.side > 0.5 or runnel.units == 0)
 }
 
+test "a flame gutters when it's rushed along the table, and then recovers" {
+  var candle = Candle(0.0, 300_000), air = Air()
+  candle.send_to(Vector { x: 600.0 })
+  expect run(edit candle, edit air, 40) == [] and candle.wick.thirst() < 14
+  expect run(edit candle, edit air, 120) == [] and candle.wick.thirst() == 22
+}
+
 test "a full pool spills when its candle is rushed along the table" {
   var candle = Candle(0.0, 300_000), air = Air()
   candle.send_to(Vector { x: 400.0 })

@@ -114,6 +114,7 @@ test "a candle is carried, drops to the table beside its neighbor, and stays ali
 test "a candle can't be carried off the table, and is put down if the hand is called away" {
   var player = Player()
   player.lift(4, Vector { x: 2_000.0, y: -2_000.0 }, speed: 2_000.0)
+  expect player.room.candles[4].footing.position.y.round() == -300.0
   player.jump_to(Vector { y: -500.0 })
   player.wait(1.5)
   expect player.room.candles[4].footing.position.distance_to(Vector { x: 506.0 }) < 0.5

@@ -67,3 +67,23 @@ test "a huddle of any size burns on, at full heat" {
   expect room.largest_huddle() == size
   expect room.candles.all(candle => candle.wick.heat == 10_000)
 }
+
+test "a flame beside a candle that's out has nothing to share" {
+  var player = Player()
+  player.tap(player.wick(1))
+  player.wait(9.0)
+  player.move_candle(2, player.wick(1).x + 20.0)
+  expect player.places()[1..3] == [-292.0, -260.0]
+  expect player.lit() == [true, false, true, true, true] and player.room.largest_huddle() == 1
+}
+
+test "a shared flame pulses two or three times in a second, and never faster" {
+  huddle = Huddle { size: each(2..=5) }
+  vigors = List.filled_by(601, tick => huddle.vigor(Vector {}, F64(tick) / 60.0))
+  var peaks = 0
+  for i in 1..600 {
+    if vigors[i - 1] < vigors[i] and vigors[i] >= vigors[i + 1] { peaks += 1 }
+  }
+
+  expect 20 <= peaks < 30
+}

@@ -31,6 +31,28 @@ test "turning a phone spills no wax and chills no flame" {
   expect room.candles.all(candle => candle.wax.dripped == 0 and candle.wick.heat > 9_900)
 }
 
+test "turning a phone takes a candle's smoke along with it" {
+  var player = Player()
+  player.tap(player.wick(0))
+  player.wait(2.0)
+  player.room.resize(235.0)
+  player.use_match(player.wick(0) - Vector { y: 75.0 }, 0.3)
+  player.wait(1.0)
+  expect player.changes is [:pinched, :caught(leap)] and leap > 55.0
+}
+
+fn is_pinched_from(x: F64, y: F64) -> Bool {
+  var room = Room(540.0)
+  room.pinch(room.candles[2].source() + Vector { x, y })
+  room.advance(0.1) == [:pinched]
+}
+
+test "a pinch has to be on the flame, or very near it" {
+  expect is_pinched_from(each(-21.0, 21.0), each(-69.0, 11.0))
+  expect not is_pinched_from(-23.0, 0.0) and not is_pinched_from(23.0, 0.0)
+  expect not is_pinched_from(0.0, -71.0) and not is_pinched_from(0.0, 13.0)
+}
+
 test "candles that are left alone are never chilled, and each burns to its last unit" {
   set_time_limit(180s)
   var room = Room(540.0), changes = List<Change>()

@@ -18,3 +18,6 @@ pub fn Vector.with_length(self, length: F64) -> Vector {
 }
 
 pub fn Vector.limited_to(self, length: F64) -> Vector { @with_length(min(@length(), length)) }
+
+// The claims about links and touches measure with this too, so they wouldn't notice a slip in it.
+expect Vector { x: 1.0, y: 2.0 }.distance_to(Vector { x: -2.0, y: 6.0 }) == 5.0

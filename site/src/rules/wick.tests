@@ -29,6 +29,13 @@ test "a chilled flame draws less wax, so it's shorter" {
   expect wick.thirst() == 5
 }
 
+test "a wick that has just caught has heat to spare" {
+  var wick = Wick.cold()
+  wick.kindle()
+  wick.cool(1_500)
+  expect wick.is_lit
+}
+
 test "a hot wick stays out until it's kindled" {
   var wick = Wick.cold()
   wick.warm(full_heat)

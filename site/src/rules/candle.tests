@@ -101,6 +101,16 @@ test "a candle that's left out stops smoking, its pool sets, and a flame at its 
   expect run(edit candle, edit air, 120) == [] and candle.wick.thirst() == 22
 }
 
+test "a pool stays liquid under an ember, and then sets by 8 units in each tick" {
+  var (candle, air) = smoking()
+  _ = run(edit candle, edit air, 300)
+  expect candle.wax.melted >= 2_300
+  _ = run(edit candle, edit air, 120)
+  solid = candle.wax.solid
+  _ = run(edit candle, edit air, 10)
+  expect candle.wax.solid == solid + 80
+}
+
 test "a candle in still air drips now and then, and one in a breeze drips down its far side" {
   var still = Candle(0.0, 300_000), windy = Candle(0.0, 300_000), calm = Air(), breeze = Air()
   _ = run(edit still, edit calm, 600)

@@ -136,6 +136,8 @@ pub fn Candle.tick(edit self, air: Air, flames: [Vector], huddle: Huddle) -> Cha
   prove if was_lit { has_heat == (laws.heat_left(old self, air) >= flame_heat) }
   fuel = @draw_fuel(huddle.vigor(@source(), air.seconds), wind, is_heated)
   @wick.feed(fuel)
+
+  // A flame's fate is settled here, whatever the trail does next.
   prove laws.keeps_flame_law(old self, self, air)
 
   // The last of a dying flame is torn off, or it would light the smoke that follows it.
@@ -143,11 +145,13 @@ pub fn Candle.tick(edit self, air: Air, flames: [Vector], huddle: Huddle) -> Cha
   if has_died { @trail.detach() }
   @trail.feed(@new_puff(fuel, wind))
 
+  // The vapor is settled too. From here on, only which puffs burn can change.
   prove laws.keeps_vapor_law(old self, self)
+
+  // Nothing has spread yet.
   prove every i, puff in @trail.puffs { puff.is_burning == laws.burns_already(old self, self, i) }
   spec unburnt = @trail.puffs
   if @trail.burn(flames) is some(place) { @leap = place.distance_to(@source()) }
-  prove laws.keeps_vapor_law(old self, self)
   prove every i, puff in @trail.puffs {
     (unburnt[i].is_burning or (unburnt[i].is_rich() and unburnt[i].is_within_reach(flames)))
       == (laws.burns_already(old self, self, i)

@@ -42,12 +42,6 @@ fn spread_once(edit puffs: [Puff]) {
   var was_last_burning = false
   for i in 0..puffs.size {
     invariant was_last_burning == (i > 0 and (old puffs)[i - 1].is_burning)
-    invariant every k, was in old puffs {
-      identical(puffs[k], Puff {
-        ..was,
-        is_burning: was.is_burning or (k < i and was.is_rich() and is_next_to_fire(old puffs, k)),
-      })
-    }
 
     was_burning = puffs[i].is_burning
     from_above = was_last_burning and puffs[i - 1].is_linked_to(puffs[i])

@@ -1,6 +1,6 @@
-// The brief's rules, as they apply to a candle's whole tick. Nothing here runs: the claims of
-// candle.stet and room.stet name it. `was` is a candle before a tick, and `now` is the same one
-// after it.
+// The brief's rules, as they apply to a whole candle and to the room. Nothing here runs: the claims
+// of candle.stet, room.stet and hand.stet name it. `was` is a thing before a change, and `now` is
+// the same one after it. Keep these apart from the code that they judge, however alike they look.
 import ./air { Air }
 import ./candle { Candle }
 import ./fire
@@ -75,6 +75,7 @@ pub spec fn keeps_lighting_law(was: Candle, now: Candle) -> Bool {
   was.wick.is_lit or now.wick.is_lit == (is_reached and vapor_made(was, now) >= least_fuel)
 }
 
+// All that a tick owes a candle. Wax that has burned or dripped never comes back.
 pub spec fn keeps_laws(was: Candle, now: Candle, air: Air, flames: [Vector]) -> Bool {
   opaque
 
@@ -101,6 +102,7 @@ pub spec fn flames_around(was: Room, now: Room, index: Int) -> [Vector] {
     + flames_of(was.candles[index + 1..])
 }
 
+// A tick keeps every candle's laws, and strikes no match.
 pub spec fn is_tick(was: Room, now: Room) -> Bool {
   identical(now.matchstick.head, was.matchstick.head)
     and now.candles.size == was.candles.size

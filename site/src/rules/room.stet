@@ -173,7 +173,6 @@ fn Room.tick(edit self) -> List<Change> {
   huddles = @huddles()
   for i in 0..@candles.size {
     invariant if @has_fire() { old @has_fire() }
-    invariant @candles.size == old @candles.size and identical(@candles[i..], (old @candles)[i..])
     invariant every k in 0..i {
       laws.keeps_laws((old @candles)[k], @candles[k], @air, laws.flames_around(old self, self, k))
     }

@@ -2,6 +2,9 @@ import widgets/shortcuts
 import ./coaching { Hint, Retort, TrickList }
 import ./help { Help }
 import ./keyboard
+import ./rules/candle { Candle }
+import ./rules/hand { Hand }
+import ./rules/matchstick { Matchstick }
 import ./rules/room { Room }
 import ./rules/trail { Trail }
 import ./rules/wax { Wax }
@@ -18,12 +21,17 @@ claim never uses Wax.harden except [Room.advance]
 claim never uses Wax.drip except [Room.advance]
 claim never uses Wax.evaporate except [Room.advance]
 claim never uses Wick.burning except [Room.new]
+claim never uses Wick.cold
 claim never uses Wick.warm except [Room.advance]
 claim never uses Wick.cool except [Room.advance]
 claim never uses Wick.feed except [Room.advance]
 claim never uses Wick.kindle except [Room.advance]
 claim never uses Trail.feed except [Room.advance]
 claim never uses Trail.burn except [Room.advance]
+
+// Only the hand pinches a flame or strikes a match.
+claim never uses Candle.pinch except [Hand.release]
+claim never uses Matchstick.hold_at except [Hand.advance]
 
 var listener = shortcuts.Listener()
 

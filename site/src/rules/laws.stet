@@ -5,9 +5,13 @@ import ./air { Air }
 import ./candle { Candle }
 import ./fire
 import ./room { Room }
-import ./trail { links_per_tick }
 import ./vector { Vector }
-import ./wick { flame_heat, full_heat, least_fuel }
+
+// These limits are written out again, so that a slip in the code's own can't move them too.
+const full_heat = 10_000
+const flame_heat = 4_000
+const least_fuel = 2
+const links_per_tick = 3
 
 // A flame gives its own wick this much heat in a tick.
 const own_heat = 90

@@ -6,7 +6,7 @@ import ./puff { Puff }
 import ./vector { Vector }
 
 // Smoke gains one link in each tick, so fire has to be faster than that to get down it.
-pub const links_per_tick = 3
+const links_per_tick = 3
 
 pub type Trail {
   // The oldest comes first. A spent puff stays until it's the oldest, so that its gap stays too.

@@ -21,19 +21,29 @@ It's written in Stet, whose pages are experimental. It has only been tried in Ch
 
 ## The rules
 
+Wax, heat and fire change in ticks, 60 to a second. It's proved that any stretch of time is made of nothing but ticks that keep the rules below, and motion that changes no wax, heat or fire. It's proved too that a hand can only move things, stir the air, pinch a flame and strike a match. The compiler checks that no handler melts or burns wax, or heats, cools or lights a wick, except by letting time pass or by bringing fresh candles. That the ticks come at the right rate is only tested.
+
 **Wax is counted in whole units, each solid, melted, dripped or gone as vapor.**
-- Proved: each candle's four counts are never negative and add up to what it began with, and the table always holds 2,250,000 units. Only melted wax drips or evaporates. The four totals that are worked out for the page are the sums over the candles.
-- Only tested: how fast wax melts, drips and burns, and that the page shows each total under the right name.
+- Proved: each candle's four counts are never negative and add up to what it began with, and the table always holds 2,250,000 units. Only melted wax drips or evaporates, and it never comes back. The wax that leaves a wick in a tick makes one new puff there, with just that much fuel, and a trail never holds more fuel than has left its wick. The four totals that are worked out for the page are the sums over the candles.
+- Only tested: how fast wax melts, sets, drips and burns, and that the page shows each total under the right name.
 
 **Fire travels only along an unbroken trail of vapor that is rich enough to burn.**
-- Proved: when fire spreads, each puff that burns afterward is joined by unbroken links and rich puffs to one that was already burning, or to a rich one that a flame touched. Each step of it does light every rich, linked neighbor. A wick that's out lights only when the end of its own trail is burning. A room with no fire and no match in it stays dark as time passes.
-- Only tested: the limits themselves. A puff is rich with at most 50 parts of air to a unit of fuel, a link breaks past 16 units of distance or at a pause in the smoke, and a flame reaches 13. So is how smoke drifts and thins, and that it's painted white while it's rich.
+- Proved: in a tick, a candle's fire starts from a puff that's still burning, from a new one that its flame gave off, or from a rich one that's touched by a burning puff of the match or of another candle. A puff burns afterward exactly when it's such a start, or is joined to one by at most three unbroken links and rich puffs. A wick that's out lights exactly when the puff that's leaving it burns, and has at least two units. A room with no fire and no match in it stays dark as time passes.
+- Proved: a puff is rich when it has fuel, and at most 50 parts of air to a unit. A link breaks past 16 units of distance, at a pause in the smoke, or where a flame died. A flame reaches 13. Lean smoke never turns rich again, and a spent puff keeps its place until it's the oldest, so its gap stays.
+- Only tested: where the puffs are, which includes how smoke drifts and that the match's flame is at its head, and the formula for a distance. So is how much air smoke starts with and takes in, and that it's painted white while it's rich.
 
 **A flame goes out when its wick loses heat or fuel.**
-- Proved: a lit wick always has the heat that a flame needs, and a candle that's alight after a tick burned at least two units in it. Cooling or feeding a wick puts it out exactly when it falls short of those.
-- Only tested: which strokes of the hand take that much heat, and that a candle burns to its last unit.
+- Proved: a flame goes out in a tick exactly when it was pinched, when the wind leaves its wick too cool, or when its candle has 30 units of wax or fewer. Nothing else takes its heat, and no huddle, flicker or spill can starve it. A candle's tick reports each lighting, and each death with its true cause. A lit wick always has the heat that a flame needs, and a candle that's alight after a tick burned at least two units in it.
+- Proved: a wind of up to 220 units a second takes no heat, and only the end of a press that hasn't yet become a sweep, a drag or a match can pinch.
+- Only tested: what wind a flame feels, and how much heat a stronger one takes. So it's only tested that a swipe blows a candle out, and that one left alone burns to its last unit. So is which flame a tap lands on.
 
-It's also proved that the place found for a candle that's put down is on the table and clear of the others. Everything else is only tested, including the air, the shared flicker, the gestures, the tricks and the picture.
+**A hand that's called away lets go.**
+- Proved: it then holds nothing, its match is out, and it has pinched nothing.
+- Only tested: that the page calls it away, and lets go of the keys, when the window loses the focus. The tests do that by hiding the tab.
+
+It's also proved that a place that's found for a candle is on the table and clear of the others. That the nearest one is found, and that the candle goes there, is only tested. So is everything else, including the air, the shared flicker, the gestures, the tricks and the picture.
+
+The proofs are about calls that return, and don't rule out a panic. Indexes and sums that the compiler can't prove safe are checked at run time, as is there being room for a candle that's put down.
 
 ## Choices that the brief left open
 
@@ -44,7 +54,8 @@ It's also proved that the place found for a candle that's put down is on the tab
 
 ## The code
 
-- site/src/rules/ is the simulation, and has no vars, views or canvas. Begin with wax.stet, fire.stet and wick.stet, which hold the three rules, and then candle.stet and room.stet.
+- site/src/rules/ is the simulation, and has no vars, views or canvas. Begin with wax.stet, fire.stet and wick.stet, which hold the three rules, and then candle.stet and room.stet. laws.stet says what's proved of a whole candle and of the room, and never runs.
+- proofs/found/ has the proofs that took a long search. `stet prove` writes it.
 - site/src/paint/ paints a room, starting from scene.stet.
 - site/src/play.stet holds the state, and stage.stet has the frame loop and the pointer.
 

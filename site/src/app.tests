@@ -69,6 +69,22 @@ test "a second finger is ignored, and a touch that's interrupted pinches nothing
   expect guest.flames() == [true, true, true, false, true]
 }
 
+test "two fingers that stay down after the first has lifted blow out nothing between them" {
+  set_time_limit(120s)
+  guest = sit_down()
+  first = guest.pixel(Vector { x: 400.0, y: -100.0 })
+  (left, right) = (guest.pixel(beside(wick(0), -70.0)), guest.pixel(beside(wick(3), 70.0)))
+  guest.tab.finger_down(canvas, first.x, first.y)
+  guest.tab.finger_down(canvas, left.x, left.y, finger: 2)
+  guest.tab.finger_down(canvas, right.x, right.y, finger: 3)
+  guest.tab.finger_up()
+  guest.tab.finger_move(canvas, left.x, left.y - 20.0, finger: 2)
+  wait(200ms)
+  guest.tab.finger_move(canvas, right.x, right.y - 20.0, finger: 3)
+  wait(1s)
+  expect guest.description() == "A row of candles, with 5 of 5 lit"
+}
+
 test "a match held to fresh smoke sends fire down it, to the wick" {
   set_time_limit(120s)
   guest = sit_down()

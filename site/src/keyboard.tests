@@ -50,3 +50,12 @@ test "opening the help lets go of a match, and closing it returns to the table" 
   guest.click(above(wick(0), 20.0))
   expect guest.description() == "A row of candles, with 4 of 5 lit"
 }
+
+test "a mouse that takes over from the arrows blows out nothing that lies between them" {
+  set_time_limit(120s)
+  guest = sit_down()
+  hold(guest, "right", 100ms)
+  guest.point_at(Vector { x: -500.0, y: -240.0 })
+  wait(1s)
+  expect guest.description() == "A row of candles, with 5 of 5 lit"
+}

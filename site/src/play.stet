@@ -1,5 +1,5 @@
 // All that the page remembers, and the ways to change it.
-import ./rules/hand { Hand }
+import ./rules/hand { Guide, Hand }
 import ./rules/lighting { Lighting }
 import ./rules/room { Room }
 import ./rules/tricks { Progress, Trick }
@@ -45,7 +45,7 @@ pub fn advance(seconds: F64) {
 pub fn toggle_slow_motion() { @is_slow = not @is_slow }
 pub fn toggle_workings() { @shows_workings = not @shows_workings }
 
-pub fn move_hand(place: Vector) { @hand.move_to(place) }
+pub fn move_hand(place: Vector, guide: Guide) { @hand.move_to(place, guide) }
 pub fn press() { @hand.press(@room) }
 pub fn release() { @hand.release(edit @room) }
 pub fn leave() { @hand.leave(edit @room) }

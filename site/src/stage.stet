@@ -48,7 +48,7 @@ fn is_ignored(event: PointerEvent) -> Bool { @held_pointer is some(id) and id !=
 
 fn follow(event: PointerEvent) {
   if not is_ignored(event) {
-    play.move_hand(@camera.to_room(Vector { x: event.x, y: event.y }))
+    play.move_hand(@camera.to_room(Vector { x: event.x, y: event.y }), :pointer(event.id))
   }
 }
 

@@ -24,11 +24,15 @@ pub type Grip =
   | carrying(index: Int, to_foot: Vector)
   | sliding_villain(to_stick: F64)
 
+// What's moving the hand. A pointer says where it is, and the keys move it on from wherever it was.
+pub type Guide = keys | pointer(id: Int)
+
 pub type Hand {
   // This is none while the hand is away from the room.
   pub readonly position: Vector? = none,
   pub readonly grip: Grip = :open,
   target: Vector = Vector {},
+  guide: Guide = :keys,
 }
 
 pub fn Hand.new() -> Hand { Hand {} }
@@ -36,9 +40,15 @@ pub fn Hand.new() -> Hand { Hand {} }
 // Where the hand is heading, if it's in the room.
 pub fn Hand.aim(self) -> Vector? { @position.map(_ => @target) }
 
-// A hand that has been away arrives without crossing the room, so it stirs nothing.
-pub fn Hand.move_to(edit self, place: Vector) {
+pub fn Hand.move_to(edit self, place: Vector, guide: Guide) {
+  claim identical(@target, place) and @guide == guide
+
+  // The hand only crosses the room, and stirs the air, along a stroke that one guide made.
+  spec is_one_stroke = old @position is not none and (guide is :keys or guide == old @guide)
+  claim identical(@position, if is_one_stroke { old @position } else { some(place) })
+
   @target = place
+  @guide = guide
   if @position is none { @position = place }
   if @grip is :pressing(start, _) and start.distance_to(place) > tap_slack { @grip = :sweeping }
 }

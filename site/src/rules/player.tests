@@ -34,7 +34,7 @@ pub fn Player.wait(edit self, seconds: F64) {
 
 pub fn Player.jump_to(edit self, place: Vector) {
   @hand.leave(edit @room)
-  @hand.move_to(place)
+  @hand.move_to(place, :pointer(1))
   @pointer = place
   @frame()
 }
@@ -42,7 +42,7 @@ pub fn Player.jump_to(edit self, place: Vector) {
 pub fn Player.stroke_to(edit self, place: Vector, speed: F64) {
   while @pointer.distance_to(place) > 0.01 {
     @pointer += (place - @pointer).limited_to(speed * @frame_seconds)
-    @hand.move_to(@pointer)
+    @hand.move_to(@pointer, :pointer(1))
     @frame()
   }
 }

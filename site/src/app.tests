@@ -53,6 +53,18 @@ test "a finger that's lifted and put down elsewhere blows nothing out on the way
   expect guest.flames() == [true, true, true, true, true]
 }
 
+test "a finger that comes down far from the mouse blows nothing out on the way" {
+  set_time_limit(120s)
+  guest = sit_down()
+  guest.point_at(beside(wick(0), -60.0))
+  wait(100ms)
+  place = guest.pixel(beside(wick(3), 60.0))
+  guest.tab.finger_down(canvas, place.x, place.y)
+  guest.tab.finger_up()
+  wait(500ms)
+  expect guest.description() == "A row of candles, with 5 of 5 lit"
+}
+
 test "a second finger is ignored, and a touch that's interrupted pinches nothing" {
   set_time_limit(120s)
   guest = sit_down()

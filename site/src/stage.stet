@@ -54,9 +54,6 @@ fn follow(event: PointerEvent) {
 
 fn press(event: PointerEvent) {
   if is_ignored(event) or event.button != 0 { return }
-
-  // A finger comes down from above the screen, and not across from where the mouse was left.
-  if event.touch { play.leave() }
   @held_pointer = event.id
   follow(event)
   play.press()

@@ -47,9 +47,10 @@ pub fn Hand.move_to(edit self, place: Vector, guide: Guide) {
   spec is_one_stroke = old @position is not none and (guide is :keys or guide == old @guide)
   claim identical(@position, if is_one_stroke { old @position } else { some(place) })
 
+  is_new_pointer = guide is :pointer(_) and guide != @guide
+  if @position is none or is_new_pointer { @position = place }
   @target = place
   @guide = guide
-  if @position is none { @position = place }
   if @grip is :pressing(start, _) and start.distance_to(place) > tap_slack { @grip = :sweeping }
 }
 

@@ -41,6 +41,30 @@ test "turning a phone takes a candle's smoke along with it" {
   expect player.changes is [:pinched, :caught(leap)] and leap > 55.0
 }
 
+test "a window that's slowly narrowed merges no flames, and the row comes back as it's widened" {
+  var player = Player()
+  for step in 1..=610 {
+    player.room.resize(235.0 + F64((step - 305).abs()))
+    player.wait(player.frame_seconds)
+  }
+
+  expect player.progress.done == []
+  expect player.places() == [-421.0, -292.0, -162.0, -32.0, 97.0]
+}
+
+test "a huddle is still a huddle after a phone is turned, and turned back" {
+  var player = Player()
+  player.move_candle(1, -389.0)
+  player.move_candle(2, -357.0)
+  for half_width in [235.0, 540.0] {
+    player.room.resize(half_width)
+    player.wait(1.0)
+    expect player.room.largest_huddle() == 3
+  }
+
+  expect player.places() == [-421.0, -389.0, -357.0, -32.0, 97.0]
+}
+
 fn is_pinched_from(x: F64, y: F64) -> Bool {
   var room = Room(540.0)
   room.pinch(room.candles[2].source() + Vector { x, y })

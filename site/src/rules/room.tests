@@ -156,3 +156,47 @@ test "after any gestures, the candles stand apart on the table, and the air sett
     expect puffs.size <= 280 and puffs.all(puff => puff.position.length() < 5_000.0)
   }
 }
+
+// The candles from left to right, each with the size of its huddle.
+fn row_of(room: Room) -> List<(Int, Int)> {
+  List
+    .filled_by(5, index => (index, room.huddles()[index].size))
+    .sorted_by(((index, _)) => room.candles[index].footing.position.x)
+}
+
+fn places_in(room: Room) -> List<F64> {
+  room.candles.map(candle => candle.footing.position.x.round())
+}
+
+type HalfWidth = Int where 235 <= it <= 540
+
+test "resizing keeps the candles' order and huddles, and going back restores every place" (
+  first: HalfWidth,
+  moves: [(Which, Across); 4],
+  others: List<HalfWidth>,
+  villain_x: Across,
+) {
+  set_time_limit(180s)
+  var room = Room(F64(first))
+  room.move_villain(F64(villain_x))
+  for (index, x) in moves {
+    room.carry(index, Vector { x: F64(x) })
+    room.put_down(index)
+  }
+
+  // Without ticks, no flame goes out on the way.
+  for _ in 0..300 { room.glide(tick_seconds) }
+  arranged = copy room
+  for half_width in others {
+    room.resize(F64(half_width))
+    for _ in 0..60 { room.glide(tick_seconds) }
+    expect row_of(room) == row_of(arranged)
+    places = places_in(room).sorted()
+    expect -room.reach() <= places[0] and places[4] <= room.reach()
+    for i in 1..5 { expect places[i] - places[i - 1] >= 32.0 }
+  }
+
+  room.resize(F64(first))
+  expect places_in(room) == places_in(arranged)
+  expect room.villain.x.is_near(arranged.villain.x, 0.001)
+}

@@ -30,6 +30,9 @@ pub fn Footing.up(self, distance: F64) -> Vector {
   @position + Vector { x: @tilt.sin(), y: -@tilt.cos() } * distance
 }
 
+// Candles stand on whole units.
+pub fn nearest_place(x: F64) -> Int { x.round().to_int_clamped(-9_999, 9_999) }
+
 // Two candles can't stand closer than this, middle to middle.
 pub const closest = 32
 

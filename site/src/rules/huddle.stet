@@ -3,7 +3,7 @@ import math { tau }
 import ./vector { Vector }
 
 // Two flames join if their wicks are within this much of each other, across and up.
-const joining_width = 48.0
+pub const joining_width = 48
 const joining_height = 62.0
 
 // A shared flame pulses this many times in a second. It's kept under three, since faster flashing
@@ -13,8 +13,9 @@ const flicker_rate = 2.8
 // The flame that a wick is part of. `middle` is the average of its wicks' places.
 pub data Huddle { size: Int = 1, middle: Vector = Vector {} }
 
+// A candle comes to rest a hair from its place, so the width is rounded.
 fn are_close(a: Vector, b: Vector) -> Bool {
-  (a.x - b.x).abs() <= joining_width and (a.y - b.y).abs() <= joining_height
+  (a.x - b.x).abs().round() <= F64(joining_width) and (a.y - b.y).abs() <= joining_height
 }
 
 // Takes the place of each wick that's lit, or none for one that's out. A neighbor's neighbor is in

@@ -7,6 +7,7 @@ import ./huddle { Huddle }
 import ./laws
 import ./matchstick { Matchstick }
 import ./puff { Puff }
+import ./seating { Seating }
 import ./vector { Vector }
 import ./villain { Villain }
 import ./wax { Units }
@@ -35,14 +36,20 @@ pub type Room {
   pub readonly villain: Villain,
   // How far the table reaches to each side of x = 0.
   pub readonly half_width: F64,
+  seating: Seating,
   until_tick: F64 = tick_seconds,
 }
   // No wax is ever made or lost.
   claim @candles.sum(candle => candle.wax.total) == 2_250_000
 
 pub fn Room.new(half_width: F64) -> Room {
-  candles = setting.map(((share, units)) => Candle(share * half_width, units))
-  Room { candles, villain: Villain(0.44 * half_width), half_width }
+  candles = setting.map(((share, units)) => Candle((share * half_width).round(), units))
+  seating = Seating { places: places_of(candles), half_width }
+  Room { candles, villain: Villain(0.44 * half_width), half_width, seating }
+}
+
+fn places_of(candles: [Candle]) -> List<Int> {
+  candles.map(candle => footing.nearest_place(candle.footing.goal.x))
 }
 
 pub fn Room.has_fire(self) -> Bool {
@@ -105,11 +112,12 @@ pub fn Room.carry(edit self, index: Int, foot: Vector) {
 
 // Stands a candle on the table, as near to where it was being carried as there's room.
 pub fn Room.put_down(edit self, index: Int) {
-  var places = @candles.map(candle => candle.footing.goal.x.round().to_int_clamped(-9_999, 9_999))
+  var places = places_of(@candles)
   wanted = places.remove(index)
   place = footing.free_place(wanted, places, @reach().to_int_clamped(0, 9_999))
     else panic("the table is too short for its candles")
   @candles[index].send_to(Vector { x: F64(place) })
+  @seating = Seating { places: places_of(@candles), half_width: @half_width }
 }
 
 pub fn Room.move_villain(edit self, x: F64) { @villain.move_to(x.clamp(-@reach(), @reach())) }
@@ -118,14 +126,13 @@ pub fn Room.move_villain(edit self, x: F64) { @villain.move_to(x.clamp(-@reach()
 pub fn Room.resize(edit self, half_width: F64) {
   claim laws.is_motion(old self, self)
 
-  stretch = half_width / @half_width
+  villain_share = @villain.x / @reach()
   @half_width = half_width
-  @move_villain(@villain.x * stretch)
-  for edit candle in @candles {
-    candle.shift(Vector { x: candle.footing.goal.x * (stretch - 1.0) })
+  @move_villain(villain_share * @reach())
+  places = @seating.places_on(half_width, @reach().to_int_clamped(0, 9_999))
+  for i in 0..@candles.size {
+    @candles[i].shift(Vector { x: F64(places[i]) - @candles[i].footing.goal.x })
   }
-
-  for index in 0..@candles.size { @put_down(index) }
 }
 
 // Lets time pass, and returns what happened to the candles.

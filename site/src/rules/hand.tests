@@ -58,6 +58,14 @@ test "a tap on a flame pinches it out, but not a tap elsewhere or one that's int
   expect player.lit() == [true, false, true, true, true]
 }
 
+test "a tap high on a shared flame pinches it out" {
+  var player = Player()
+  player.move_candle(2, -260.0)
+  player.tap(player.wick(1) + Vector { x: 16.0, y: -85.0 })
+  player.wait(2.0)
+  expect player.lit() == [true, false, false, true, true]
+}
+
 test "a match in the smoke of a candle that was blown out relights it from far above" {
   var player = swipe_past_first_candle(2_000.0, 20.0, each(30, 60, 144))
   player.wait(each(1.5, 3.5))

@@ -66,6 +66,38 @@ test "a tap high on a shared flame pinches it out" {
   expect player.lit() == [true, false, false, true, true]
 }
 
+type Crowd = Int where 1 <= it <= 4
+type Gap = Int where 32 <= it <= 48
+type Breeze = Int where -400 <= it <= 400
+type Aside = Int where -100 <= it <= 100
+type Percent = Int where 0 <= it <= 99
+
+test "a tap anywhere along a flame pinches it, however it leans and wherever the villain is" (
+  crowd: Crowd,
+  gap: Gap,
+  breeze: Breeze,
+  villain_aside: Aside,
+  along: Percent,
+) {
+  set_time_limit(180s)
+  var player = Player(frames_per_second: 20)
+  for i in 1..crowd { player.move_candle(i, -421.0 + F64(i * gap)) }
+  middle = player.wick(0) - Vector { y: 30.0 }
+  player.room.move_villain(middle.x + F64(villain_aside))
+  player.room.stir(middle - Vector { x: 90.0 }, middle + Vector { x: 90.0 }, Vector {
+    x: F64(breeze),
+  })
+
+  player.wait(0.2)
+
+  flame = player.room.candles[0].trail.flames()
+  player.hand.move_to(flame[flame.size * along / 100], :pointer(2))
+  player.press()
+  player.release()
+  player.wait(0.1)
+  expect player.changes.has(:pinched) and not player.lit()[0]
+}
+
 test "a match in the smoke of a candle that was blown out relights it from far above" {
   var player = swipe_past_first_candle(2_000.0, 20.0, each(30, 60, 144))
   player.wait(each(1.5, 3.5))

@@ -84,6 +84,13 @@ pub fn Room.put_match_away(edit self) { @matchstick.put_away() }
 pub fn Room.pinch(edit self, place: Vector) {
   claim laws.are_only_moved_or_pinched(old @candles, @candles)
 
+  // A finger that touches any part of a flame pinches it.
+  claim every i, was in old @candles {
+    if was.wick.is_lit and (any puff in was.trail.puffs {
+      puff.is_burning and puff.position.distance_to(place) <= 16.0
+    }) { @candles[i].is_pinched }
+  }
+
   for edit candle in @candles {
     offset = place - candle.source()
     if offset.x.abs() < pinch_width and -70.0 < offset.y < 12.0 { candle.pinch() }

@@ -21,6 +21,9 @@ const flame_middle = 20.0
 // Another flame warms a wick that's this close to it.
 const warming_reach = 18.0
 
+// A finger that's this close to a burning puff is on the flame.
+const finger_reach = 16.0
+
 // How many melted units the hollow round the wick holds.
 pub const pool_size = 2_400
 
@@ -70,6 +73,13 @@ pub fn Candle.source(self) -> Vector { @footing.up(holder_height + @height() + w
 
 // The fingers take the flame's heat in the next tick.
 pub fn Candle.pinch(edit self) { @is_pinched = @wick.is_lit }
+
+pub fn Candle.has_flame_at(self, place: Vector) -> Bool {
+  @wick.is_lit
+    and @trail.puffs.any(
+      puff => puff.is_burning and puff.position.distance_to(place) <= finger_reach
+    )
+}
 
 // Whether a hand at `place` would take hold of the wax or the holder.
 pub fn Candle.covers(self, place: Vector) -> Bool {

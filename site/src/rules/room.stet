@@ -26,7 +26,7 @@ const setting: List<(F64, Units)> = [
 const table_margin = 34.0
 const highest_lift = 300.0
 
-// A tap this far to the side of a flame still pinches it.
+// A tap this far to the side of a wick still pinches its flame.
 const pinch_width = 22.0
 
 pub type Room {
@@ -86,14 +86,18 @@ pub fn Room.pinch(edit self, place: Vector) {
 
   // A finger that touches any part of a flame pinches it.
   claim every i, was in old @candles {
-    if was.wick.is_lit and (any puff in was.trail.puffs {
-      puff.is_burning and puff.position.distance_to(place) <= 16.0
-    }) { @candles[i].is_pinched }
+    if was.wick.is_lit
+        and (any puff in was.trail.puffs {
+          puff.is_burning and puff.position.distance_to(place) <= 16.0
+        }) {
+      @candles[i].is_pinched
+    }
   }
 
   for edit candle in @candles {
     offset = place - candle.source()
-    if offset.x.abs() < pinch_width and -70.0 < offset.y < 12.0 { candle.pinch() }
+    is_near_wick = offset.x.abs() < pinch_width and -70.0 < offset.y < 12.0
+    if is_near_wick or candle.has_flame_at(place) { candle.pinch() }
   }
 }
 
@@ -107,7 +111,10 @@ pub fn Room.candle_at(self, place: Vector) -> Int? {
 
 // A flame or a wick that stands in front of him is what a hand there is after.
 pub fn Room.has_villain_at(self, place: Vector) -> Bool {
-  @villain.covers(place) and not @candles.any(it => (it.source().x - place.x).abs() < pinch_width)
+  @villain.covers(place)
+    and not @candles.any(
+      it => (it.source().x - place.x).abs() < pinch_width or it.has_flame_at(place)
+    )
 }
 
 fn Room.reach(self) -> F64 { @half_width - table_margin }

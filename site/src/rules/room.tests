@@ -104,6 +104,14 @@ test "smoke doesn't light the smoke that it mingles with, while other candles bu
   expect player.room.candles[..2].all(candle => not candle.has_fire())
 }
 
+test "a flame's tip can be pinched, but not the air above it" {
+  var player = Player()
+  player.tap(player.flame_tip(0) - Vector { y: 25.0 })
+  player.tap(player.flame_tip(1) - Vector { y: 8.0 })
+  player.wait(0.5)
+  expect player.lit() == [true, false, true, true, true]
+}
+
 type Across = Int where -700 <= it <= 700
 type Up = Int where -60 <= it <= 600
 type Pace = Int where 1 <= it <= 8

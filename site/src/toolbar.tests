@@ -45,3 +45,12 @@ test "the puffs are shown in place of the flames, which go on burning" {
   wait(200ms)
   expect guest.color_at(above(wick(1), 25.0)).b > 150
 }
+
+test "slow motion stays on when its key is held a little long" {
+  set_time_limit(120s)
+  guest = sit_down()
+  guest.tab.key_down("s")
+  guest.tab.key_repeat("s")
+  guest.tab.key_up("s")
+  expect guest.tab.attribute(role(:button, "Slow motion"), "aria-pressed") == "true"
+}

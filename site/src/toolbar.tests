@@ -1,4 +1,4 @@
-import test_tabs { role, wait }
+import test_tabs { css, role, wait }
 import ./guest { above, beside, sit_down, wick }
 
 with test_tabs
@@ -53,4 +53,19 @@ test "slow motion stays on when its key is held a little long" {
   guest.tab.key_repeat("s")
   guest.tab.key_up("s")
   expect guest.tab.attribute(role(:button, "Slow motion"), "aria-pressed") == "true"
+}
+
+test "a command runs once, however long its key is held" {
+  set_time_limit(120s)
+  key = commands[each(0..commands.size)].keys
+  guest = sit_down()
+  guest.tab.key_down(key)
+  wait(1s)
+  (switched_on, dialogs) = (css(`.toolbar [aria-pressed="true"]`), role(:dialog))
+  before = (guest.tab.count(switched_on), guest.tab.count(dialogs))
+  vapor = guest.wax("Vapor")
+  guest.tab.key_repeat(key)
+  wait(300ms)
+  expect (guest.tab.count(switched_on), guest.tab.count(dialogs)) == before
+  expect guest.wax("Vapor") > vapor
 }

@@ -39,7 +39,7 @@ view Page() {
   <main
     class="dark"
     on.keydown={
-      if @listener.press(event, toolbar.commands) is some(command) { toolbar.run(command) }
+      if @listener.press(event, toolbar.commands) is some(command) and not event.repeat { toolbar.run(command) }
       keyboard.key_down(event)
     }
     on.keyup={keyboard.key_up(event)}

@@ -28,6 +28,8 @@ claim never uses Wick.feed except [Room.advance]
 claim never uses Wick.kindle except [Room.advance]
 claim never uses Trail.feed except [Room.advance]
 claim never uses Trail.burn except [Room.advance]
+claim never uses Trail.tick except [Room.advance]
+claim never uses Trail.detach except [Room.advance]
 
 // Only the hand pinches a flame or strikes a match.
 claim never uses Candle.pinch except [Hand.release]
@@ -39,7 +41,9 @@ view Page() {
   <main
     class="dark"
     on.keydown={
-      if @listener.press(event, toolbar.commands) is some(command) and not event.repeat { toolbar.run(command) }
+      if @listener.press(event, toolbar.commands) is some(command) and not event.repeat {
+        toolbar.run(command)
+      }
       keyboard.key_down(event)
     }
     on.keyup={keyboard.key_up(event)}

@@ -143,6 +143,8 @@ pub fn Candle.tick(edit self, air: Air, flames: [Vector], huddle: Huddle) -> Cha
   wind = @wind(air)
   @exchange_heat(wind, is_heated)
   has_heat = @wick.is_lit
+
+  // This is what tells a lack of heat from a lack of fuel.
   prove if was_lit { has_heat == (laws.heat_left(old self, air) >= flame_heat) }
   fuel = @draw_fuel(huddle.vigor(@source(), air.seconds), wind, is_heated)
   @wick.feed(fuel)
@@ -168,6 +170,7 @@ pub fn Candle.tick(edit self, air: Air, flames: [Vector], huddle: Huddle) -> Cha
         or (puff.is_rich() and puff.is_within_reach(flames)))
   }
 
+  // The fire is settled too, and lighting the wick won't change it.
   prove laws.keeps_fire_law(old self, self, flames)
   if has_died { return cause_of_death(has_heat, was_pinched) }
 

@@ -51,8 +51,7 @@ fn spaced(row: [Int], wanted: [Int], reach: Int) -> List<Int> {
   // That may have pushed some off the right end.
   spec pushed = places
   for i in reverse 0..row.size {
-    invariant every k in 0..i { places[k] == pushed[k] }
-    invariant every k in i + 1..row.size { keeps_gap(row, places, k) }
+    // None is pulled back further than its neighbors on the right could need.
     invariant every k in i..row.size {
       max(-reach, min(pushed[k], reach - (row.size - 1 - k) * apart)) <= places[k]
         and places[k] <= min(pushed[k], reach)

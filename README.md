@@ -19,6 +19,12 @@ With a keyboard, the arrows move your finger, Shift makes it a swipe, and Space 
 
 It's written in Stet, whose pages are experimental. It has only been tried in Chromium without a GPU, and with simulated touch.
 
+## Questions for the owner
+
+- Should the stub share a flame with a tall candle beside it? The brief says that close candles do, but here their wicks also have to be at about the same height, so those two burn apart.
+- Should the villain be easier to pick up from behind a candle? A press anywhere above a wick goes to its flame or its smoke, even on his hat. Behind three close candles he can't be dragged until one is moved.
+- Should the list of tricks show in a window as small as 320 by 200, which is a laptop at 400% zoom? It's squeezed out there, and a row of its own would take height from the candles.
+
 ## The rules
 
 Wax, heat and fire change in ticks, 60 to a second. It's proved that any stretch of time is made of nothing but ticks that keep the rules below, and motion that changes no wax, heat or fire. It's proved too that a hand can only move things, stir the air, pinch a flame and strike a match. The compiler checks that no handler melts or burns wax, or heats, cools or lights a wick, except by letting time pass or by bringing fresh candles. That the ticks come at the right rate is only tested.
@@ -34,21 +40,31 @@ Wax, heat and fire change in ticks, 60 to a second. It's proved that any stretch
 
 **A flame goes out when its wick loses heat or fuel.**
 - Proved: a flame goes out in a tick exactly when it was pinched, when the wind leaves its wick too cool, or when its candle has 30 units of wax or fewer. Nothing else takes its heat, and no huddle, flicker or spill can starve it. A candle's tick reports each lighting, and each death with its true cause. A lit wick always has the heat that a flame needs, and a candle that's alight after a tick burned at least two units in it.
-- Proved: a wind of up to 220 units a second takes no heat, and only the end of a press that hasn't yet become a sweep, a drag or a match can pinch.
-- Only tested: what wind a flame feels, and how much heat a stronger one takes. So it's only tested that a swipe blows a candle out, and that one left alone burns to its last unit. So is which flame a tap lands on.
+- Proved: a wind of up to 220 units a second takes no heat, and only the end of a press that hasn't yet become a sweep, a drag or a match can pinch. A pinch takes every flame that comes within 16 units of it.
+- Only tested: what wind a flame feels, and how much heat a stronger one takes. So it's only tested that a swipe blows a candle out, and that one left alone burns to its last unit. It's also only tested that a tap makes a pinch, and that it spares the flames further off.
 
 **A hand that's called away lets go.**
 - Proved: it then holds nothing, its match is out, and it has pinched nothing.
 - Only tested: that the page calls it away, and lets go of the keys, when the window loses the focus. The tests do that by hiding the tab.
 
-It's also proved that a place that's found for a candle is on the table and clear of the others. That the nearest one is found, and that the candle goes there, is only tested. So is everything else, including the air, the shared flicker, the gestures, the tricks and the picture.
+**Changing from the keys to the mouse, or from one finger to another, blows nothing out.**
+- Proved: when a different pointer takes over, the hand is there at once, without crossing the room.
+- Only tested: that the page tells the pointers apart, and that a hand that crosses nothing stirs nothing.
 
-The proofs are about calls that return, and don't rule out a panic. Indexes and sums that the compiler can't prove safe are checked at run time, as is there being room for a candle that's put down.
+**Candles stay on the table, and resizing the window doesn't rearrange them.**
+- Proved: a place that's found for a candle that's put down is on the table and clear of the others. The places that are worked out for a resized row are on the table and in the same order. Neighbors that are close enough to share a flame keep their distance, and no others come that close.
+- Only tested: that the nearest free place is found, that each candle goes to its place, and that going back to the old size restores them all, if none was moved meanwhile.
+
+Everything else is only tested, including the air, the shared flicker, the gestures, the tricks and the picture.
+
+The proofs are about calls that return, and don't rule out a panic. Indexes and sums that the compiler can't prove safe are checked at run time, as is there being room on the table for the candles.
 
 ## Choices that the brief left open
 
 - A flame that dies leaves an ember, whose smoke is rich for some seconds. After that the match has to touch the wick.
 - Fire crosses from one trail to another only by touch. The match burns wood, so it isn't in the count of wax.
+- A tap low on a shared flame pinches the wicks that are near it, and one higher up pinches all whose flames meet there.
+- Carrying a candle makes it gutter, and shaking it to and fro blows it out.
 - Melted wax sets again when a candle cools. Wax that has dripped is never burned.
 - The shadows are stagecraft. Each flame throws one, but they're drawn nearer together than true ones would be.
 

@@ -2,7 +2,7 @@
 import ./vector { Vector }
 
 // The foot closes its distance to the goal at this rate, and never goes faster than `top_speed`, so
-// carrying a candle makes it gutter but doesn't blow it out.
+// one trip along the table makes a candle gutter but doesn't blow it out.
 const eagerness = 13.0
 const top_speed = 760.0
 

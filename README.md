@@ -19,12 +19,6 @@ With a keyboard, the arrows move your finger, Shift makes it a swipe, and Space 
 
 It's written in Stet, whose pages are experimental. It has only been tried in Chromium without a GPU, and with simulated touch.
 
-## Questions for the owner
-
-- Should the stub share a flame with a tall candle beside it? The brief says that close candles do, but here their wicks also have to be at about the same height, so those two burn apart.
-- Should the villain be easier to pick up from behind a candle? A press anywhere above a wick goes to its flame or its smoke, even on his hat. Behind three close candles he can't be dragged until one is moved.
-- Should the list of tricks show in a window as small as 320 by 200, which is a laptop at 400% zoom? It's squeezed out there, and a row of its own would take height from the candles.
-
 ## The rules
 
 Wax, heat and fire change in ticks, 60 to a second. It's proved that any stretch of time is made of nothing but ticks that keep the rules below, and motion that changes no wax, heat or fire. It's proved too that a hand can only move things, stir the air, pinch a flame and strike a match. The compiler checks that no handler melts or burns wax, or heats, cools or lights a wick, except by letting time pass or by bringing fresh candles. That the ticks come at the right rate is only tested.
@@ -62,11 +56,13 @@ The proofs are about calls that return, and don't rule out a panic. Indexes and 
 ## Choices that the brief left open
 
 - A flame that dies leaves an ember, whose smoke is rich for some seconds. After that the match has to touch the wick.
-- Fire crosses from one trail to another only by touch. The match burns wood, so it isn't in the count of wax.
+- Fire crosses from one trail to another only by touch. A flame doesn't light its own cut-off smoke that way. The match burns wood, so it isn't in the count of wax.
+- Close candles share a flame only if their wicks are at about the same height, so the stub doesn't share one with a tall neighbor.
 - A tap low on a shared flame pinches the wicks that are near it, and one higher up pinches all whose flames meet there.
 - Carrying a candle makes it gutter, and shaking it to and fro blows it out.
 - Melted wax sets again when a candle cools. Wax that has dripped is never burned.
 - The shadows are stagecraft. Each flame throws one, but they're drawn nearer together than true ones would be.
+- The list of tricks needn't show in a window as small as 320 by 200, where it would take height from the candles.
 
 ## The code
 

@@ -1,5 +1,6 @@
 import test_tabs { css, role, wait }
-import ./guest { Guest, above, beside, sit_down, wick }
+import ./guest { Guest, above, beside, canvas, sit_down, wick }
+import ./rules/vector { Vector }
 
 with test_tabs
 
@@ -30,4 +31,31 @@ test "a trick that's asked about keeps its hint until it's done" {
   expect hint(guest) == "Drag one tall candle up against another."
   guest.tab.click(role(:button, "Merge, done"))
   expect hint(guest) == "Wave slowly through a flame."
+}
+
+test "on a phone, a flick of a finger blows a candle out, and nothing relights it" {
+  set_time_limit(120s)
+  guest = sit_down(width: 390, height: 800)
+  flame = Vector { x: -127.0, y: -245.0 }
+  (x, y) = (guest.pixel(flame).x, guest.pixel(flame).y)
+
+  // The room's draft blows one way at first, and then the other.
+  wait(each(0ms, 1500ms))
+  guest.tab.set_frame_rate(60)
+  wait(100ms)
+  guest.tab.finger_down(canvas, x - 45.0, y)
+  for across in [-15.0, 15.0, 45.0] {
+    guest.tab.finger_move(canvas, x + across, y)
+    wait(50ms / 3)
+  }
+
+  guest.tab.finger_up()
+  guest.tab.set_frame_rate(20)
+  for delay in [300ms, 3s] {
+    wait(delay)
+    expect not guest.sees_flame_at(flame)
+    expect guest.description() == "A row of candles, with 4 of 5 lit"
+  }
+
+  expect done(guest) == ["Lean", "Blow out"]
 }

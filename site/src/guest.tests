@@ -8,9 +8,9 @@ pub const canvas = css("canvas")
 pub data Guest { tab: BrowserTab, camera: Camera }
 
 // Opens the page in a window that's small enough to be quick to paint, and lets the flames grow.
-pub fn sit_down() -> Guest {
+pub fn sit_down(width: Int = 1100, height: Int = 660) -> Guest {
   tab = open_tab("/")
-  tab.resize(1100, 660)
+  tab.resize(width, height)
   tab.set_frame_rate(20)
   tab.reload()
   wait(600ms)

@@ -33,6 +33,47 @@ test "a quick swipe blows out the candle that it crosses, and no other" {
   expect player.changes == [Change.blown_out]
 }
 
+test "on a phone's table, a candle that a flick blows out stays out" {
+  set_time_limit(180s)
+  (index, direction) = (each(0..5), each(-1.0, 1.0))
+  (length, speed) = (each(100.0, 140.0, 200.0), each(1_800.0, 2_500.0))
+  var player = Player(half_width: 235.0)
+  player.flick(player.wick(index) - Vector { y: 20.0 }, direction * length, speed)
+  player.wait(10.0)
+  expect player.changes.all(change => change is :blown_out)
+  expect not player.progress.done.has(:relight)
+  if length == 200.0 { expect not player.lit()[index] }
+}
+
+test "on a phone's table, the stub's smoke doesn't wander into the tall flame beside it" {
+  var player = Player(half_width: 235.0)
+  player.wait(2.0)
+  player.flick(player.wick(4) - Vector { y: 20.0 }, 200.0, 2_500.0)
+  player.wait(10.0)
+  expect player.changes == [Change.blown_out]
+}
+
+test "blowing out a second candle doesn't relight the first" {
+  var player = Player()
+  for index in [2, 1] {
+    player.flick(player.wick(index) - Vector { y: 20.0 }, 140.0, 2_500.0)
+    player.wait(2.0)
+  }
+
+  expect player.changes == [Change.blown_out, :blown_out]
+}
+
+test "on a phone's table, a match lights the white smoke of a candle that was blown out" {
+  var player = Player(half_width: 235.0)
+  player.flick(player.wick(1) - Vector { y: 20.0 }, 100.0, 1_800.0)
+  player.wait(2.0)
+  expect player.lit() == [true, false, true, true, true]
+  player.use_match(player.wick(1) - Vector { y: 50.0 }, 0.3)
+  player.wait(1.0)
+  expect player.changes is [:blown_out, :caught(_)] and player.progress.done.has(:relight)
+  expect player.room.lit_count() == 5
+}
+
 test "a quick swipe well above the flames blows nothing out" {
   var player = swipe_past_first_candle(6_000.0, 120.0, 60)
   player.wait(2.0)

@@ -15,8 +15,8 @@ pub data Player {
 }
 
 // The flames have had time to grow.
-pub fn Player.new(frames_per_second: Int = 60) -> Player {
-  var player = Player { room: Room(540.0), frame_seconds: 1.0 / F64(frames_per_second) }
+pub fn Player.new(frames_per_second: Int = 60, half_width: F64 = 540.0) -> Player {
+  var player = Player { room: Room(half_width), frame_seconds: 1.0 / F64(frames_per_second) }
   player.wait(0.5)
   player
 }
@@ -45,6 +45,14 @@ pub fn Player.stroke_to(edit self, place: Vector, speed: F64) {
     @hand.move_to(@pointer, :pointer(1))
     @frame()
   }
+}
+
+// Makes a level stroke that's centered on `middle`, and takes the hand away. A negative `length`
+// goes to the left.
+pub fn Player.flick(edit self, middle: Vector, length: F64, speed: F64) {
+  @jump_to(middle - Vector { x: length / 2.0 })
+  @stroke_to(middle + Vector { x: length / 2.0 }, speed)
+  @hand.leave(edit @room)
 }
 
 pub fn Player.press(edit self) { @hand.press(@room) }

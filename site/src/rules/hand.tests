@@ -210,3 +210,74 @@ test "one candle's flame relights another down its smoke" {
   player.wait(1.5)
   expect player.changes is [:pinched, :caught(leap)] and leap > 55.0
 }
+
+type HalfWidth = Int where 235 <= it <= 540
+type Which = Int where 0 <= it <= 4
+type Tenths = Int where 0 <= it <= 40
+type Length = Int where 100 <= it <= 600
+type Speed = Int where 1_500 <= it <= 8_000
+type Height = Int where -20 <= it <= 80
+
+// It's aimed `aside` from a wick and `height` above it, after a pause.
+data Swipe {
+  pause: Tenths,
+  index: Which,
+  aside: Aside,
+  height: Height,
+  length: Length,
+  goes_left: Bool,
+  speed: Speed,
+}
+
+fn make_swipe(edit player: Player, swipe: Swipe) {
+  player.wait(0.1 * F64(swipe.pause))
+  middle = player.wick(swipe.index) + Vector { x: F64(swipe.aside), y: F64(-swipe.height) }
+  player.flick(
+    middle,
+    F64(if swipe.goes_left { -swipe.length } else { swipe.length }),
+    F64(swipe.speed),
+  )
+}
+
+test "on a fresh table of any size, no run of level swipes lights a candle" (
+  half_width: HalfWidth,
+  swipes: [Swipe; 4],
+) {
+  set_time_limit(180s)
+
+  // The candles stand closest on the narrowest table, so every run is tried there too.
+  for width in [F64(half_width), 235.0] {
+    var player = Player(half_width: width)
+    for swipe in swipes { make_swipe(edit player, swipe) }
+    player.wait(7.0)
+    expect player.changes.all(change => change is :blown_out)
+  }
+}
+
+test "on the narrowest table, no smoke finds a flame by itself, whatever the draft is doing" {
+  set_time_limit(180s)
+  var room = Room(235.0)
+  for _ in 0..90 {
+    _ = room.advance(1.0)
+    for index in [1, 4] {
+      var smoking = copy room
+      smoking.pinch(room.candles[index].source())
+      expect smoking.advance(4.0) == [:pinched]
+    }
+  }
+}
+
+test "on a table of any size, a match lights the smoke two seconds after any swipe" (
+  half_width: HalfWidth,
+  swipe: Swipe,
+) {
+  set_time_limit(180s)
+  var player = Player(half_width: F64(half_width))
+  make_swipe(edit player, swipe)
+  player.wait(2.0)
+  if player.lit().find(false) is some(index) {
+    player.use_match(player.wick(index) - Vector { y: 50.0 }, 0.3)
+    player.wait(1.0)
+    expect player.lit()[index]
+  }
+}

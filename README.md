@@ -37,6 +37,9 @@ Wax, heat and fire change in ticks, 60 to a second. It's proved that any stretch
 - Proved: a wind of up to 220 units a second takes no heat, and only the end of a press that hasn't yet become a sweep, a drag or a match can pinch. A pinch takes every flame that comes within 16 units of it.
 - Only tested: what wind a flame feels, and how much heat a stronger one takes. So it's only tested that a swipe blows a candle out, and that one left alone burns to its last unit. It's also only tested that a tap makes a pinch, and that it spares the flames further off.
 
+**On a table that hasn't been rearranged, a candle that's blown out with a level swipe stays out until it's lit.**
+- Only tested, on drawn tables and runs of swipes. The rule for fire makes no exception for a neighbor's flame, so this rests on where the smoke is rich.
+
 **A hand that's called away lets go.**
 - Proved: it then holds nothing, its match is out, and it has pinched nothing.
 - Only tested: that the page calls it away, and lets go of the keys, when the window loses the focus. The tests do that by hiding the tab.
@@ -56,6 +59,7 @@ The proofs are about calls that return, and don't rule out a panic. Indexes and 
 ## Choices that the brief left open
 
 - A flame that dies leaves an ember, whose smoke is rich for some seconds. After that the match has to touch the wick.
+- Smoke turns lean once it's more than 28 units to the side of its wick, whether it was blown there or its candle was carried off. An ember also gives lean smoke while a gust could throw another flame into it, and for 0.4 seconds after. A match on the white smoke above that stretch has to wait for fresh smoke to rise.
 - Fire crosses from one trail to another only by touch. A flame doesn't light its own cut-off smoke that way. The match burns wood, so it isn't in the count of wax.
 - Close candles share a flame only if their wicks are at about the same height, so the stub doesn't share one with a tall neighbor.
 - A tap low on a shared flame pinches the wicks that are near it, and one higher up pinches all whose flames meet there.

@@ -4,7 +4,7 @@ import ./drips { Drips }
 import ./footing { Footing }
 import ./huddle { Huddle }
 import ./laws
-import ./puff { Puff, first_air }
+import ./puff { Puff, first_air, spoiling_air }
 import ./trail { Trail }
 import ./vector { Vector }
 import ./wax { Units, Wax }
@@ -23,6 +23,14 @@ const warming_reach = 18.0
 
 // A finger that's this close to a burning puff is on the flame.
 const finger_reach = 16.0
+
+// A wind that's faster than this can throw a flame into a neighbor's smoke, though no further than
+// it blows in `throw_seconds`.
+const throwing_wind = 110.0
+const throw_seconds = 0.5
+
+// A lone flame that's been thrown has burned away after this many ticks.
+const settling_ticks = 24
 
 // How many melted units the hollow round the wick holds.
 pub const pool_size = 2_400
@@ -49,6 +57,8 @@ pub type Candle {
   pub readonly drips: Drips = Drips(),
   pub readonly footing: Footing,
   leap: F64 = 0.0,
+  // For this many more ticks, the air is too unsettled for an ember to give rich smoke.
+  unsettled_ticks: Int = 0,
   pub readonly is_pinched: Bool = false,
 }
   // Every unit that has dripped is in one of the runnels.
@@ -138,7 +148,7 @@ pub fn Candle.tick(edit self, air: Air, flames: [Vector], huddle: Huddle) -> Cha
   claim if @has_fire() { old @has_fire() or not flames.is_empty() }
 
   (was_lit, was_pinched) = (@wick.is_lit, @is_pinched)
-  @trail.tick(air, huddle: huddle)
+  @trail.tick(air, huddle: huddle, wick: @source())
   is_heated = was_lit or flames.any(flame => flame.distance_to(@source()) < warming_reach)
   wind = @wind(air)
   @exchange_heat(wind, is_heated)
@@ -155,6 +165,12 @@ pub fn Candle.tick(edit self, air: Air, flames: [Vector], huddle: Huddle) -> Cha
   // The last of a dying flame is torn off, or it would light the smoke that follows it.
   has_died = was_lit and not @wick.is_lit
   if has_died { @trail.detach() }
+  @unsettled_ticks = if @is_unsettled_by(air, flames) {
+    settling_ticks
+  } else {
+    max(@unsettled_ticks - 1, 0)
+  }
+
   @trail.feed(@new_puff(fuel, wind))
 
   // The vapor is settled too. From here on, only which puffs burn can change.
@@ -196,15 +212,29 @@ fn Candle.draw_fuel(edit self, vigor: F64, wind: Vector, is_heated: Bool) -> Uni
   @wax.evaporate(min(thirst, @wax.melted.ceil_div(soak_ratio)))
 }
 
+// Whether this is an ember, and a wind could throw one of `flames` into its smoke.
+fn Candle.is_unsettled_by(self, air: Air, flames: [Vector]) -> Bool {
+  not @wick.is_lit and flames.any(flame => {
+    speed = air.wind_at(flame).length()
+    speed > throwing_wind and (flame.x - @source().x).abs() < speed * throw_seconds
+  })
+}
+
 // A gale thins an ember's vapor as it leaves, so a wick can't catch while it's still being blown
-// on.
+// on. So does unsettled air, and fire that's thrown into the older smoke stops at that lean
+// stretch.
+fn Candle.thinning(self, wind: Vector) -> Int {
+  if @wick.is_lit { return 0 }
+  if @unsettled_ticks > 0 { return spoiling_air }
+  (2.0 * (wind.length() - 200.0)).to_int_clamped(0, spoiling_air)
+}
+
 fn Candle.new_puff(self, fuel: Units, wind: Vector) -> Puff {
-  gale = if @wick.is_lit { 0 } else { (2.0 * (wind.length() - 200.0)).to_int_clamped(0, 1_000) }
   Puff {
     position: @source(),
     velocity: @footing.velocity * 0.75 + Vector { y: -70.0 },
     fuel,
-    air: first_air + gale,
+    air: first_air + @thinning(wind),
     is_burning: @wick.is_lit,
   }
 }

@@ -267,6 +267,18 @@ test "on the narrowest table, no smoke finds a flame by itself, whatever the dra
   }
 }
 
+test "smoke that's left alone is rich for its first two seconds, whatever the draft is doing" {
+  set_time_limit(180s)
+  var room = Room(540.0)
+  for _ in 0..90 {
+    _ = room.advance(1.0)
+    var smoking = copy room
+    smoking.pinch(room.candles[1].source())
+    _ = smoking.advance(2.0)
+    expect smoking.candles[1].trail.puffs.all(puff => puff.is_rich())
+  }
+}
+
 test "on a table of any size, a match lights the smoke two seconds after any swipe" (
   half_width: HalfWidth,
   swipe: Swipe,

@@ -17,6 +17,13 @@ pub const widest_link = 16.0
 // A flame lights the vapor that's this close to it.
 pub const flame_reach = 13.0
 
+// Smoke that's further than this to the side of its wick has been pulled too thin to burn. That's
+// half the space between candles on the narrowest table, so rich smoke can't get to the next flame.
+const widest_stray = 28.0
+
+// This much more air leaves any ember's smoke too lean to burn.
+pub const spoiling_air = 1_000
+
 // Smoke has faded from sight at this age, in ticks.
 pub const oldest_age = 280
 
@@ -77,7 +84,7 @@ pub spec fn Puff.is_gone_after_tick(self) -> Bool {
 
 // A burning puff uses one unit of fuel in each tick, so a flame is as tall as its wick is generous.
 // Smoke keeps its fuel and takes in air, the faster the harder the wind blows.
-pub fn Puff.tick(edit self, air: Air, huddle: Huddle) {
+pub fn Puff.tick(edit self, air: Air, huddle: Huddle, wick: Vector? = none) {
   claim @is_aged_from(old self) and @is_burning == old @burns_on()
 
   // Lean vapor never turns rich again.
@@ -94,12 +101,14 @@ pub fn Puff.tick(edit self, air: Air, huddle: Huddle) {
     @velocity = @velocity.toward(push + Vector { y: -340.0 }, 0.085)
   } else {
     @air += 2 + (wind.length() / 22.0).to_int_clamped(0, 100)
+    if wick is some(place) and (@position.x - place.x).abs() > widest_stray { @air += spoiling_air }
     @velocity = @velocity.toward(wind + Vector { y: -92.0 } + @wandering(air), 0.12)
   }
 }
 
-// Smoke rises in a straight thread while it's warm, and gives way to the eddies as it cools.
+// Smoke rises in a straight thread while it's warm, and gives way to the eddies as it cools. That's
+// late enough for it to stay above its wick while it's rich, unless it's blown aside.
 fn Puff.wandering(self, air: Air) -> Vector {
-  coolness = min(F64(@age) / 130.0, 1.0)
+  coolness = min(F64(@age) / 200.0, 1.0)
   air.eddy_at(@position) * (2.0 + 34.0 * coolness * coolness)
 }

@@ -67,7 +67,7 @@ pub spec fn Trail.lasting(self) -> [Puff] {
   @puffs[(@puffs.find_where(puff => not puff.is_gone_after_tick()) else @puffs.size)..]
 }
 
-pub fn Trail.tick(edit self, air: Air, huddle: Huddle = Huddle {}) {
+pub fn Trail.tick(edit self, air: Air, huddle: Huddle = Huddle {}, wick: Vector? = none) {
   claim if @has_fire() { old @has_fire() }
   claim @is_attached == old @is_attached
 
@@ -77,7 +77,7 @@ pub fn Trail.tick(edit self, air: Air, huddle: Huddle = Huddle {}) {
     @puffs[i].is_aged_from(was) and @puffs[i].is_burning == was.burns_on()
   }
 
-  for edit puff in @puffs { puff.tick(air, huddle) }
+  for edit puff in @puffs { puff.tick(air, huddle, wick: wick) }
   @puffs.remove_range(0, @puffs.find_where(puff => not puff.is_gone()) else @puffs.size)
 }
 

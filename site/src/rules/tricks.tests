@@ -17,6 +17,23 @@ test "the faster the stroke, the more it does" {
   expect tricks_from_a_stroke(2_000.0) == [:lean, :blow_out]
 }
 
+test "a slow wave there and back leans a flame, whenever it begins, and nothing gutters" {
+  var player = Player()
+  player.wait(0.7 * F64(each(0..10)))
+  middle = player.wick(1) - Vector { y: 30.0 }
+  player.jump_to(middle - Vector { x: 70.0 })
+  for aside in [70.0, -70.0] { player.stroke_to(middle + Vector { x: aside }, 150.0) }
+  expect player.room.candles.all(candle => candle.wick.heat == 10_000)
+  player.wait(2.0)
+  expect player.progress.done == [:lean]
+}
+
+test "nothing is ticked on a table that's left alone for a minute" {
+  var player = Player(half_width: each(235.0, 540.0))
+  player.wait(60.0)
+  expect player.progress.done == []
+}
+
 test "a pinch isn't a blow, and lighting the wick itself isn't relighting the smoke" {
   var player = Player()
   player.tap(player.wick(0))

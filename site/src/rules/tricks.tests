@@ -74,3 +74,45 @@ test "in the dark the hint says how to get a light, and at the end how to get mo
   expect player.changes == List.filled(5, Change.lost_fuel)
   expect player.progress.hint(player.room, none).starts_with("The wax is all gone.")
 }
+
+type HalfWidth = Int where 235 <= it <= 540
+type Which = Int where 0 <= it <= 4
+type Tenths = Int where 0 <= it <= 70
+type Percent = Int where 0 <= it <= 100
+type Slant = Int where -40 <= it <= 40
+type Speed = Int where 150 <= it <= 9_000
+type FrameRate = Int where 10 <= it <= 240
+
+test "a wave across any part of a flame, at 150 or more, ticks Lean" (
+  half_width: HalfWidth,
+  index: Which,
+  pause: Tenths,
+  along: Percent,
+  slant: Slant,
+  goes_left: Bool,
+  drawn_speed: Speed,
+  frames_per_second: FrameRate,
+) {
+  set_time_limit(180s)
+  for speed in [150.0, F64(drawn_speed)] {
+    var player = Player(frames_per_second: frames_per_second, half_width: F64(half_width))
+    player.wait(0.1 * F64(pause))
+    middle = player.wick(index).toward(player.flame_tip(index), F64(along) / 100.0)
+    half = Vector { x: if goes_left { -40.0 } else { 40.0 }, y: F64(slant) }
+    player.jump_to(middle - half)
+    player.stroke_to(middle + half, speed)
+    player.wait(0.3)
+    expect player.progress.done.has(:lean)
+  }
+}
+
+type Crowd = Int where 2 <= it <= 4
+type Gap = Int where 32 <= it <= 48
+
+test "flames that lean in to each other never tick Lean" (crowd: Crowd, gap: Gap) {
+  set_time_limit(180s)
+  var player = Player(frames_per_second: 20)
+  for i in 1..crowd { player.move_candle(i, -421.0 + F64(i * gap)) }
+  player.wait(8.0)
+  expect player.room.largest_huddle() == crowd and not player.progress.done.has(:lean)
+}

@@ -52,7 +52,12 @@ pub fn Air.tick(edit self) {
 }
 
 pub fn Air.wind_at(self, place: Vector) -> Vector {
-  var wind = Vector { x: @draft_at(place.x) }
+  Vector { x: @draft_at(place.x) } + @stirring_at(place)
+}
+
+// The part of the wind that a hand has made.
+pub fn Air.stirring_at(self, place: Vector) -> Vector {
+  var wind = Vector {}
   for gust in @gusts {
     offset = (place - gust.position) / gust.radius
     nearness = 1.0 - offset.dot(offset)

@@ -24,7 +24,9 @@ table how_to(trick: Trick) -> Str {
 // Fire that comes this far has plainly come down the smoke.
 const least_leap = 30.0
 
-const leaning_wind = 55.0
+// A wave at 150 units a second stirs the air more than this, wherever it crosses a flame.
+const leaning_wind = 25.0
+
 const guttering_heat = 9_000
 
 // A flame has guttered once it has been steady, been chilled, and become steady again.
@@ -60,7 +62,7 @@ pub fn Progress.watch(edit self, room: Room, changes: [Change]) -> List<Trick> {
   var fresh = List<Trick>()
   for trick in Trick.all {
     is_seen = match trick {
-      :lean => is_leaning(room)
+      :lean => is_leaning(room, changes)
       :gutter => has_guttered
       :blow_out => changes.has(:blown_out)
       :relight => changes.any(change => change is :caught(leap) and leap >= least_leap)
@@ -78,8 +80,13 @@ pub fn Progress.watch(edit self, room: Room, changes: [Change]) -> List<Trick> {
 // New candles haven't guttered, whatever the old ones were in the middle of.
 pub fn Progress.forget_flames(edit self) { @healths.clear() }
 
-fn is_leaning(room: Room) -> Bool {
-  room.candles.any(it => it.wick.is_lit and room.air.wind_at(it.source()).x.abs() > leaning_wind)
+// Only a hand's wind counts, and not the draft or a huddle's pull. A swipe can bend a flame and
+// blow it out within one frame.
+fn is_leaning(room: Room, changes: [Change]) -> Bool {
+  room.candles.any(candle => {
+    (candle.wick.is_lit or changes.has(:blown_out))
+      and candle.trail.flames().any(place => room.air.stirring_at(place).x.abs() > leaning_wind)
+  })
 }
 
 // Returns whether a flame has just recovered.

@@ -1,3 +1,4 @@
+import ./candle { Change }
 import ./player { Player }
 
 fn shadow_from(light: Light) -> Shadow { Villain(200.0).shadows([light])[0] }
@@ -52,6 +53,49 @@ test "a candle that stands in front of him can still be pinched out and lit" {
   player.wait(1.0)
   player.use_match(player.wick(4), 0.5)
   expect player.changes is [:pinched, :caught(_)]
+}
+
+fn behind_the_stub() -> Player {
+  var player = Player()
+  player.room.move_villain(97.0)
+  player
+}
+
+// Presses at `place`, and drags 200 to the right.
+fn drag_from(edit player: Player, place: Vector) {
+  player.jump_to(place)
+  player.press()
+  player.stroke_to(place + Vector { x: 200.0 }, 500.0)
+  player.release()
+  player.wait(1.0)
+}
+
+test "he's picked up by his hat, above the flame that he stands behind" {
+  var player = behind_the_stub()
+  drag_from(edit player, Vector { x: 97.0, y: -250.0 })
+  expect player.room.villain.x == 297.0 and player.room.lit_count() == 5
+}
+
+test "he's picked up by his hand, his mustache or his cape" {
+  (x, y) = each((-76.0, -142.0), (-52.0, -175.0), (60.0, -112.0))
+  var player = Player()
+  player.room.move_villain(250.0)
+  drag_from(edit player, Vector { x: 250.0 + x, y })
+  expect player.room.villain.x == 450.0
+}
+
+test "a tap on the flame in front of him pinches it, and a press on its smoke strikes a match" {
+  var player = behind_the_stub()
+  player.tap(player.wick(4) - Vector { y: 30.0 })
+  player.wait(2.0)
+  expect player.changes == [Change.pinched] and player.room.villain.x == 97.0
+  player.jump_to(player.wick(4) - Vector { y: 90.0 })
+  player.press()
+  player.wait(0.6)
+  expect player.room.matchstick.has_fire()
+  player.release()
+  player.wait(1.0)
+  expect player.room.lit_count() == 5 and player.room.villain.x == 97.0
 }
 
 test "flames that lean into one another throw one sharp shadow" {

@@ -1,5 +1,6 @@
 import test_tabs { css, open_tab, wait }
 import ./guest { Guest, above, beside, canvas, sit_down, wick }
+import ./rules/room { Room }
 import ./rules/vector { Vector }
 
 with test_tabs
@@ -161,6 +162,26 @@ test "the villain's shadow is on the wall, and goes with him when he's dragged" 
   expect guest.color_at(hat).r * 2 < guest.color_at(wall).r
   guest.drag(Vector { x: 238.0, y: -150.0 }, -150.0)
   expect guest.color_at(hat).r > guest.color_at(wall).r * 2
+}
+
+test "wherever the villain's paper is painted, a press is on him" {
+  set_time_limit(120s)
+  guest = sit_down()
+  villain = Room(540.0).villain
+  var painted = 0
+  for x in -96..=96 by 12 {
+    for y in -250..=-50 by 10 {
+      place = Vector { x: villain.x + F64(x), y: F64(y) }
+      color = guest.color_at(place)
+      is_cape = color.r > 100 and color.r > 4 * color.g
+      if is_cape or color.g > 130 {
+        expect villain.covers(place)
+        painted += 1
+      }
+    }
+  }
+
+  expect painted > 50
 }
 
 test "the page fits a phone either way up, and leaves most of it to the candles" {

@@ -1,5 +1,7 @@
 import ./candle { Change }
+import ./hand { Hand }
 import ./player { Player }
+import ./room { Room }
 
 fn shadow_from(light: Light) -> Shadow { Villain(200.0).shadows([light])[0] }
 
@@ -108,4 +110,60 @@ test "flames that lean into one another throw one sharp shadow" {
   right = Light { ..left, position: Vector { x: -180.0, y: -280.0 }, lean: Vector { x: -20.0 } }
   shadows = Villain(200.0).shadows([left, right])
   expect shadows[0].feet.distance_to(shadows[1].feet) < 12.0
+}
+
+type Which = Int where 0 <= it <= 4
+type Aside = Int where -60 <= it <= 60
+type Across = Int where -41 <= it <= 41
+type Tenths = Int where 0 <= it <= 120
+
+fn is_pinching(room: Room, place: Vector) -> Bool {
+  var tapped = copy room
+  tapped.pinch(place)
+  tapped.candles.any(candle => candle.is_pinched)
+}
+
+fn is_near_white_smoke(room: Room, place: Vector) -> Bool {
+  room.candles.any(candle => {
+    candle.trail.puffs.any(
+      puff => puff.is_rich() and not puff.is_burning and puff.position.distance_to(place) <= 22.0
+    )
+  })
+}
+
+test "a press on him takes him, unless it's after a candle, a flame, a wick or white smoke" (
+  index: Which,
+  aside: Aside,
+  across: Across,
+  out_for: Tenths?,
+) {
+  set_time_limit(180s)
+  var player = Player(frames_per_second: 20)
+  player.room.move_villain(player.wick(index).x + F64(aside))
+  if out_for is some(tenths) {
+    player.tap(player.wick(index))
+    player.wait(0.1 + 0.1 * F64(tenths))
+  }
+
+  room = player.room
+  for height in 1..269 {
+    place = Vector { x: room.villain.x + F64(across), y: F64(-height) }
+    var hand = Hand()
+    hand.move_to(place, :keys)
+    hand.press(room)
+    is_taken = hand.grip is :sliding_villain(_)
+
+    // A flame wavers, so a tap between 80 and 101 above its wick only sometimes pinches it.
+    (side, up) = ((place.x - player.wick(index).x).abs(), player.wick(index).y - place.y)
+    is_by_dead_wick = out_for is not none and side < 22.0 and -12.0 < up < 101.0
+    would_pinch = is_by_dead_wick and (up < 70.0 or (side < 3.0 and up < 80.0))
+    if room.candle_at(place) is not none
+        or is_pinching(room, place)
+        or would_pinch
+        or is_near_white_smoke(room, place) {
+      expect not is_taken
+    } else if not is_by_dead_wick {
+      expect is_taken
+    }
+  }
 }

@@ -64,6 +64,7 @@ The proofs are about calls that return, and don't rule out a panic. Indexes and 
 - Close candles share a flame only if their wicks are at about the same height, so the stub doesn't share one with a tall neighbor.
 - A tap low on a shared flame pinches the wicks that are near it, and one higher up pinches all whose flames meet there.
 - A wave across a flame at 150 units a second or more ticks "Lean". Only wind that a hand has made counts, so the draft and a huddle's pull never do.
+- A press on the villain takes him, unless it's on a candle, or where a tap pinches a flame or would if that wick were lit, or within 22 units of white smoke, where holding still strikes a match. If that leaves none of him, move a candle first.
 - Carrying a candle makes it gutter, and shaking it to and fro blows it out.
 - Melted wax sets again when a candle cools. Wax that has dripped is never burned.
 - The shadows are stagecraft. Each flame throws one, but they're drawn nearer together than true ones would be.

@@ -24,6 +24,15 @@ const warming_reach = 18.0
 // A finger that's this close to a burning puff is on the flame.
 const finger_reach = 16.0
 
+// A tap this far to the side of a wick still pinches its flame.
+const pinch_width = 22.0
+
+// A lone flame is about this tall.
+const flame_height = 72.0
+
+// A press that's this close to white smoke is meant to strike a match.
+const smoke_reach = 22.0
+
 // A wind that's faster than this can throw a flame into a neighbor's smoke, though no further than
 // it blows in `throw_seconds`.
 const throwing_wind = 110.0
@@ -84,11 +93,24 @@ pub fn Candle.source(self) -> Vector { @footing.up(holder_height + @height() + w
 // The fingers take the flame's heat in the next tick.
 pub fn Candle.pinch(edit self) { @is_pinched = @wick.is_lit }
 
-pub fn Candle.has_flame_at(self, place: Vector) -> Bool {
-  @wick.is_lit
-    and @trail.puffs.any(
-      puff => puff.is_burning and puff.position.distance_to(place) <= finger_reach
-    )
+// Whether a tap at `place` pinches its flame, or would if it were lit.
+pub fn Candle.is_within_pinch(self, place: Vector) -> Bool {
+  offset = place - @source()
+  if offset.x.abs() < pinch_width and -70.0 < offset.y < 12.0 { return true }
+  if @wick.is_lit { return @has_flame_at(place) }
+  offset.distance_to(Vector { y: -flame_height }) <= finger_reach
+}
+
+fn Candle.has_flame_at(self, place: Vector) -> Bool {
+  @trail.puffs.any(puff => puff.is_burning and puff.position.distance_to(place) <= finger_reach)
+}
+
+pub fn Candle.has_white_smoke_at(self, place: Vector) -> Bool {
+  @trail.puffs.any(
+    puff => puff.is_rich()
+      and not puff.is_burning
+      and puff.position.distance_to(place) <= smoke_reach
+  )
 }
 
 // Whether a hand at `place` would take hold of the wax or the holder.

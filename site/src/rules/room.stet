@@ -26,9 +26,6 @@ const setting: List<(F64, Units)> = [
 const table_margin = 34.0
 const highest_lift = 300.0
 
-// A tap this far to the side of a wick still pinches its flame.
-const pinch_width = 22.0
-
 pub type Room {
   pub readonly candles: List<Candle>,
   pub readonly air: Air = Air(),
@@ -95,9 +92,7 @@ pub fn Room.pinch(edit self, place: Vector) {
   }
 
   for edit candle in @candles {
-    offset = place - candle.source()
-    is_near_wick = offset.x.abs() < pinch_width and -70.0 < offset.y < 12.0
-    if is_near_wick or candle.has_flame_at(place) { candle.pinch() }
+    if candle.is_within_pinch(place) { candle.pinch() }
   }
 }
 
@@ -109,12 +104,10 @@ pub fn Room.candle_at(self, place: Vector) -> Int? {
     .min_by(index => (@candles[index].footing.position.x - place.x).abs())
 }
 
-// A flame or a wick that stands in front of him is what a hand there is after.
+// A flame, a wick or white smoke that's in front of him is what a hand there is after.
 pub fn Room.has_villain_at(self, place: Vector) -> Bool {
   @villain.covers(place)
-    and not @candles.any(
-      it => (it.source().x - place.x).abs() < pinch_width or it.has_flame_at(place)
-    )
+    and not @candles.any(it => it.is_within_pinch(place) or it.has_white_smoke_at(place))
 }
 
 fn Room.reach(self) -> F64 { @half_width - table_margin }

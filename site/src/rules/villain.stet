@@ -24,8 +24,12 @@ pub fn Villain.startle(edit self) { @fright = 1.0 }
 pub fn Villain.upright(self) -> Villain { Villain { ..self, sway: 0.0 } }
 pub fn Villain.feet(self) -> Vector { Vector { x: @x, y: -stick_height } }
 
+// He's taken to be three boxes: his body on its stick, his arm and mustache, and his cape.
 pub fn Villain.covers(self, place: Vector) -> Bool {
-  (place.x - @x).abs() < 42.0 and -stick_height - height < place.y < 0.0
+  (across, up) = (place.x - @x, -place.y)
+  (across.abs() < 42.0 and 0.0 < up < stick_height + height)
+    or (-86.0 < across < 0.0 and 115.0 < up < 190.0)
+    or (0.0 < across < 79.0 and 78.0 < up < 150.0)
 }
 
 // `dark_share` is the share of the candles that are out.

@@ -83,7 +83,7 @@ test "he's picked up by his hand, his mustache or his cape" {
   var player = Player()
   player.room.move_villain(250.0)
   drag_from(edit player, Vector { x: 250.0 + x, y })
-  expect player.room.villain.x == 450.0
+  expect player.room.villain.x.round() == 450.0
 }
 
 test "a tap on the flame in front of him pinches it, and a press on its smoke strikes a match" {

@@ -184,6 +184,26 @@ test "wherever the villain's paper is painted, a press is on him" {
   expect painted > 50
 }
 
+test "on a phone the villain stands clear of the stub, and his shadow's hat, face and hand show" {
+  set_time_limit(120s)
+  guest = sit_down(width: 390, height: 800)
+  expect guest.sees_flame_at(Vector { x: 42.0, y: -138.0 })
+
+  // No paper is painted in a strip down each side of that flame.
+  for x in [24.0, 60.0] {
+    for y in -190..=-115 by 3 { expect guest.color_at(Vector { x, y: F64(y) }).g < 150 }
+  }
+
+  is_in_shadow = [(150.0, -430.0), (120.0, -335.0), (5.0, -255.0)].map(
+    ((x, y)) => guest.color_at(Vector { x, y }).r < 60
+  )
+
+  expect is_in_shadow == [true, true, true]
+
+  // The wall is lit all the way down the screen's edge, beside the hat and the face.
+  for y in -490..=-380 by 5 { expect guest.color_at(Vector { x: 230.0, y: F64(y) }).r > 60 }
+}
+
 test "the page fits a phone either way up, and leaves most of it to the candles" {
   set_time_limit(120s)
   (width, height) = each((360, 640), (740, 340))

@@ -1,5 +1,6 @@
 import ./candle { Change }
 import ./hand { Hand }
+import ./lighting { Lighting }
 import ./player { Player }
 import ./room { Room }
 
@@ -164,6 +165,33 @@ test "a press on him takes him, unless it's after a candle, a flame, a wick or w
       expect not is_taken
     } else if not is_by_dead_wick {
       expect is_taken
+    }
+  }
+}
+
+type HalfWidth = Int where 235 <= it <= 540
+
+test "on a fresh table of any size, he's clear of every flame, and his shadow is in view" (
+  first: HalfWidth,
+  half_width: HalfWidth,
+) {
+  set_time_limit(180s)
+  var room = Room(F64(first)), lighting = Lighting()
+  room.resize(F64(half_width))
+  for _ in 0..40 {
+    _ = room.advance(0.25)
+    for candle in room.candles {
+      // A flame is painted up to 16 units to each side of its puffs.
+      expect candle.trail.flames().all(place => not room.villain.covers(place + Vector { x: 16.0 }))
+    }
+
+    // As he's cut, his hand is 96 to the left of his feet, his brim 27 to the right, and his hat
+    // 228 above them. The screen shows at least 548 above the table.
+    lighting.follow(room.trails(), 1.0)
+    for shadow in room.villain.shadows(lighting.shining()) {
+      expect shadow.feet.x - 96.0 * shadow.size > -room.half_width
+      expect shadow.feet.x + 27.0 * shadow.size < room.half_width
+      expect shadow.feet.y - 228.0 * shadow.size > -548.0
     }
   }
 }

@@ -67,7 +67,8 @@ The proofs are about calls that return, and don't rule out a panic. Indexes and 
 - A press on the villain takes him, unless it's on a candle, or where a tap pinches a flame or would if that wick were lit, or within 22 units of white smoke, where holding still strikes a match. If that leaves none of him, move a candle first.
 - Carrying a candle makes it gutter, and shaking it to and fro blows it out.
 - Melted wax sets again when a candle cools. Wax that has dripped is never burned.
-- The shadows are stagecraft. Each flame throws one, but they're drawn nearer together than true ones would be.
+- The villain stands clear of every flame on a fresh table of any size. Once he's been moved, he keeps his share of the table when it's resized.
+- The shadows are stagecraft. Each flame throws one, but they're drawn nearer together than true ones would be, and on a narrow table further left, so that his hat, face and hand show.
 - The list of tricks needn't show in a window as small as 320 by 200, where it would take height from the candles.
 
 ## The code

@@ -194,14 +194,17 @@ test "on a phone the villain stands clear of the stub, and his shadow's hat, fac
     for y in -190..=-115 by 3 { expect guest.color_at(Vector { x, y: F64(y) }).g < 150 }
   }
 
-  is_in_shadow = [(150.0, -430.0), (120.0, -335.0), (5.0, -255.0)].map(
-    ((x, y)) => guest.color_at(Vector { x, y }).r < 60
-  )
+  // The hat, the nose and the hand are each far darker than the wall beside them.
+  for (x, y, wall_x, wall_y) in [
+    (150.0, -450.0, 60.0, -450.0),
+    (85.0, -360.0, 20.0, -390.0),
+    (12.0, -272.0, 40.0, -295.0),
+  ] {
+    expect guest.color_at(Vector { x, y }).r * 2 < guest.color_at(Vector { x: wall_x, y: wall_y }).r
+  }
 
-  expect is_in_shadow == [true, true, true]
-
-  // The wall is lit all the way down the screen's edge, beside the hat and the face.
-  for y in -490..=-380 by 5 { expect guest.color_at(Vector { x: 230.0, y: F64(y) }).r > 60 }
+  // The wall is lit all the way down the screen's edge, beside the hat.
+  for y in -490..=-420 by 5 { expect guest.color_at(Vector { x: 230.0, y: F64(y) }).r > 60 }
 }
 
 test "the page fits a phone either way up, and leaves most of it to the candles" {

@@ -12,14 +12,21 @@ import ./vector { Vector }
 import ./villain { Villain }
 import ./wax { Units }
 
-// Each candle's place, as a share of the way from the table's middle to its end, and its wax. The
-// stub is there so that people see one burn out without a long wait.
+// The stub and the villain begin this share of the way from the table's middle to its end.
+const stub_share = 0.18
+const villain_share = 0.44
+
+// His hand is clear of the stub's flame when he stands this far from it.
+const villain_clearance = 110.0
+
+// Each candle's place, as such a share, and its wax. The stub is there so that people see one burn
+// out without a long wait.
 const setting: List<(F64, Units)> = [
   (-0.78, 490_000),
   (-0.54, 540_000),
   (-0.3, 510_000),
   (-0.06, 560_000),
-  (0.18, 150_000),
+  (stub_share, 150_000),
 ]
 
 // A candle stays this far from the table's ends, and can be lifted this high.
@@ -34,6 +41,8 @@ pub type Room {
   // How far the table reaches to each side of x = 0.
   pub readonly half_width: F64,
   seating: Seating,
+  // Where someone last left the villain, as a share of the table's reach.
+  villain_left_at: F64? = none,
   until_tick: F64 = tick_seconds,
 }
   // No wax is ever made or lost.
@@ -42,7 +51,18 @@ pub type Room {
 pub fn Room.new(half_width: F64) -> Room {
   candles = setting.map(((share, units)) => Candle((share * half_width).round(), units))
   seating = Seating { places: places_of(candles), half_width }
-  Room { candles, villain: Villain(0.44 * half_width), half_width, seating }
+  var room = Room { candles, villain: Villain(0.0), half_width, seating }
+  room.place_villain()
+  room
+}
+
+// On a narrow table he begins further out, to be clear of the stub. His shadow doesn't go with him,
+// or it would leave the screen.
+fn Room.place_villain(edit self) {
+  usual = villain_share * @half_width
+  start = max(usual, stub_share * @half_width + villain_clearance)
+  @villain.move_to(if @villain_left_at is some(share) { share * @reach() } else { start })
+  @villain.set_shadow_back(start - usual)
 }
 
 fn places_of(candles: [Candle]) -> List<Int> {
@@ -127,15 +147,17 @@ pub fn Room.put_down(edit self, index: Int) {
   @seating = Seating { places: places_of(@candles), half_width: @half_width }
 }
 
-pub fn Room.move_villain(edit self, x: F64) { @villain.move_to(x.clamp(-@reach(), @reach())) }
+pub fn Room.move_villain(edit self, x: F64) {
+  @villain.move_to(x.clamp(-@reach(), @reach()))
+  @villain_left_at = @villain.x / @reach()
+}
 
 // Keeps the candles in view when the window changes its shape.
 pub fn Room.resize(edit self, half_width: F64) {
   claim laws.is_motion(old self, self)
 
-  villain_share = @villain.x / @reach()
   @half_width = half_width
-  @move_villain(villain_share * @reach())
+  @place_villain()
   places = @seating.places_on(half_width, @reach().to_int_clamped(0, 9_999))
   for i in 0..@candles.size {
     @candles[i].shift(Vector { x: F64(places[i]) - @candles[i].footing.goal.x })

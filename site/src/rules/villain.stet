@@ -15,10 +15,13 @@ pub type Villain {
   pub readonly fright: F64 = 0.0,
   pub readonly glee: F64 = 0.0,
   sway_speed: F64 = 0.0,
+  // His shadow is thrown as if he stood this much further to the left.
+  shadow_setback: F64 = 0.0,
 }
 
 pub fn Villain.new(x: F64) -> Villain { Villain { x } }
 pub fn Villain.move_to(edit self, x: F64) { @x = x }
+pub fn Villain.set_shadow_back(edit self, distance: F64) { @shadow_setback = distance }
 pub fn Villain.startle(edit self) { @fright = 1.0 }
 
 pub fn Villain.upright(self) -> Villain { Villain { ..self, sway: 0.0 } }
@@ -59,11 +62,12 @@ pub fn Villain.shadows(self, lights: [Light]) -> List<Shadow> {
     shared_lean += light.lean * (light.strength / total)
   }
 
+  feet = @feet() - Vector { x: @shadow_setback }
   lights.map(light => {
-    away = @feet() - Vector { y: height / 2.0 } - middle.toward(light.position, 0.04)
+    away = feet - Vector { y: height / 2.0 } - middle.toward(light.position, 0.04)
     lean = shared_lean.toward(light.lean, 0.1)
     Shadow {
-      feet: Vector { x: @x + away.x * 0.28 - lean.x * 2.6, y: away.y * 0.3 - 36.0 },
+      feet: Vector { x: feet.x + away.x * 0.28 - lean.x * 2.6, y: away.y * 0.3 - 36.0 },
       size: 1.85 + 110.0 / (away.length() + 170.0) + 0.002 * (lean.y + 30.0),
       darkness: 1.0 - 0.14.pow(light.strength / total),
     }

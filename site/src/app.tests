@@ -260,6 +260,24 @@ test "smoke is painted white while it would burn, and blue above that" {
   expect stale.b > 35 and stale.b * 10 > stale.r * 15
 }
 
+test "old smoke is soft, with no edge or corner anywhere across it" {
+  set_time_limit(120s)
+  guest = sit_down()
+  guest.click(above(wick(1), 20.0))
+  wait(4s)
+
+  // Candlelight leaves little blue on the wall, so that color shows where the smoke is.
+  for height in [250.0, 275.0, 300.0] {
+    row = List.filled_by(
+      101,
+      i => guest.color_at(beside(above(wick(1), height), F64(2 * i - 100))).b,
+    )
+    contrast = (row.max() else 0) - (row.min() else 0)
+    steepest = List.filled_by(100, i => (row[i + 1] - row[i]).abs()).max() else 0
+    expect contrast >= 12 and steepest * 3 <= contrast
+  }
+}
+
 test "a candle is painted shorter as it burns" {
   set_time_limit(120s)
   guest = sit_down()

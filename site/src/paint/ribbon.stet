@@ -20,6 +20,18 @@ pub fn stretches(puffs: [Puff], is_burning: Bool) -> List<(Int, Int)> {
   found
 }
 
+// The parts of one stretch of smoke that are rich enough to burn, in the same form.
+pub fn rich_stretches(puffs: [Puff]) -> List<(Int, Int)> {
+  var found = List<(Int, Int)>(), start = 0
+  for i in 0..=puffs.size {
+    if i < puffs.size and puffs[i].is_rich() { continue }
+    if start < i { found.push((start, i)) }
+    start = i + 1
+  }
+
+  found
+}
+
 // The direction across a stretch at one of its puffs, with a length of 1.
 pub fn across(puffs: [Puff], i: Int) -> Vector {
   along = puffs[min(i + 2, puffs.size - 1)].position - puffs[max(i - 2, 0)].position

@@ -16,6 +16,11 @@ test "a ribbon ends at a gap, at a spent puff, and where smoke turns to flame" {
   expect stretches(puffs, true) == [(5, 7)]
 }
 
+test "white smoke ends at even one lean puff" {
+  puffs = [1, 5, 5, 1, 5, 5].map(fuel => puff_at(0.0, fuel: fuel))
+  expect rich_stretches(puffs) == [(1, 3), (4, 6)]
+}
+
 test "an outline goes from above the tip, down one side, under the base and up the other" {
   corners = outline([puff_at(0.0), puff_at(5.0), puff_at(10.0)], [0.0, 1.0, 3.0])
   expect corners.map(corner => (corner.x, corner.y))

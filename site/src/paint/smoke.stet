@@ -1,22 +1,49 @@
-// Paints the puffs that aren't burning. Smoke that's rich enough to catch is white, and the rest is
-// a thin blue, so people can see where a flame would work.
+// Paints the puffs that aren't burning. Smoke that's rich enough to catch is a white ribbon, and the
+// rest is a soft blue haze, so people can see where a flame would work.
 import browser
 import ../rules/puff { Puff, oldest_age }
 import ../rules/vector { Vector }
-import ./brush { Pen }
+import ./brush { Pen, rgb }
 import ./ribbon
 
-// One piece of a strand spans this many puffs.
+// One piece of a strand spans this many puffs, which is about this long in still air.
 const stride = 3
+const usual_length = 4.6
 
 pub fn paint(pen: Pen, puffs: [Puff]) {
+  haze = brush.soft_spot(pen, Vector {}, 1.0, rgb(127.0, 160.0, 220.0), 1.0)
   for (start, end) in ribbon.stretches(puffs, false) {
-    for i in start..end - 1 by stride {
-      paint_piece(pen, puffs[start..end], i - start, min(i + stride, end - 1) - start)
+    strand = puffs[start..end]
+    pen.fill_style = haze
+    for i in 0..strand.size by stride {
+      if not strand[i].is_rich() { paint_haze(pen, strand, i) }
+    }
+
+    pen.fill_style = "#eeeef4"
+    for (first, after) in ribbon.rich_stretches(strand) {
+      for i in first..after - 1 by stride {
+        paint_piece(pen, strand[first..after], i - first, min(i + stride, after - 1) - first)
+      }
     }
   }
 
   pen.global_alpha = 1
+}
+
+// Old smoke is wider than its curls, so a ribbon would fold into corners. It's painted as dabs that
+// have no edge, each drawn out along the strand until it blends with the next.
+fn paint_haze(pen: Pen, puffs: [Puff], i: Int) {
+  puff = puffs[i]
+  radius = 5.0 + F64(puff.age) * 0.075
+  spacing = puff.position.distance_to(puffs[min(i + stride, puffs.size - 1)].position)
+  length = max(radius, 3.0 * spacing)
+  direction = ribbon.across(puffs, i)
+  (across, along) = (direction * radius, direction.turned() * length)
+  pen.global_alpha = min(2.6 * opacity(puff) * usual_length / length, 1.0)
+  pen.save()
+  pen.transform(across.x, across.y, along.x, along.y, puff.position.x, puff.position.y)
+  pen.fill_rect(-1, -1, 2, 2)
+  pen.restore()
 }
 
 // A piece is a broad veil with a brighter thread along each of its edges.
@@ -25,7 +52,6 @@ fn paint_piece(pen: Pen, puffs: [Puff], from: Int, to: Int) {
   (top, bottom) = (puff.position, puffs[to].position)
   (top_side, bottom_side) = (half_width(puffs, from), half_width(puffs, to))
   thinning = min(5.0 * F64(to - from) / (top.distance_to(bottom) + 0.1), 1.0)
-  pen.fill_style = if puff.is_rich() { "#eeeef4" } else { "#7fa0dc" }
   pen.global_alpha = opacity(puff) * thinning
 
   pen.begin_path()

@@ -49,8 +49,8 @@ Wax, heat and fire change in ticks, 60 to a second. It's proved that any stretch
 - Only tested: that the page tells the pointers apart, and that a hand that crosses nothing stirs nothing.
 
 **Candles stay on the table, and resizing the window doesn't rearrange them.**
-- Proved: a place that's found for a candle that's put down is on the table and clear of the others. The places that are worked out for a resized row are on the table and in the same order. Neighbors that are close enough to share a flame keep their distance, and no others come that close.
-- Only tested: that the nearest free place is found, that each candle goes to its place, and that going back to the old size restores them all, if none was moved meanwhile.
+- Proved: a place that's found for a candle that's put down is on the table and clear of the others. The places that are worked out for a resized row are on the table and in the same order. Neighbors that are close enough to share a flame keep their distance, and no others come that close. Putting a candle down records the row and the table's size at that moment.
+- Only tested: that the nearest free place is found, that each candle goes to its place, and that going back to the old size restores them all, whatever size it was when one was last moved.
 
 Everything else is only tested, including the air, the shared flicker, the gestures, the tricks and the picture.
 

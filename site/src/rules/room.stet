@@ -139,6 +139,9 @@ pub fn Room.carry(edit self, index: Int, foot: Vector) {
 
 // Stands a candle on the table, as near to where it was being carried as there's room.
 pub fn Room.put_down(edit self, index: Int) {
+  // Later tables are laid from the row as it now stands, on the table as it now is.
+  claim @seating.places == places_of(@candles) and identical(@seating.half_width, @half_width)
+
   var places = places_of(@candles)
   wanted = places.remove(index)
   place = footing.free_place(wanted, places, @reach().to_int_clamped(0, 9_999))

@@ -65,6 +65,17 @@ test "a huddle is still a huddle after a phone is turned, and turned back" {
   expect player.places() == [-421.0, -389.0, -357.0, -32.0, 97.0]
 }
 
+test "a candle that's moved after a phone is turned keeps its place through two more turns" {
+  var player = Player()
+  player.room.resize(235.0)
+  player.move_candle(4, 150.0)
+  expect player.places() == [-183.0, -127.0, -71.0, -14.0, 150.0]
+  player.room.resize(540.0)
+  expect player.places()[4] == 345.0
+  player.room.resize(235.0)
+  expect player.places() == [-183.0, -127.0, -71.0, -14.0, 150.0]
+}
+
 fn is_pinched_from(x: F64, y: F64) -> Bool {
   var room = Room(540.0)
   room.pinch(room.candles[2].source() + Vector { x, y })
@@ -180,14 +191,15 @@ type HalfWidth = Int where 235 <= it <= 540
 
 test "resizing keeps the candles' order and huddles, and going back restores every place" (
   first: HalfWidth,
-  moves: [(Which, Across); 4],
+  moves: [(HalfWidth?, Which, Across); 4],
   others: List<HalfWidth>,
   villain_x: Across,
 ) {
   set_time_limit(180s)
   var room = Room(F64(first))
   room.move_villain(F64(villain_x))
-  for (index, x) in moves {
+  for (resized_to, index, x) in moves {
+    if resized_to is some(half_width) { room.resize(F64(half_width)) }
     room.carry(index, Vector { x: F64(x) })
     room.put_down(index)
   }
@@ -204,7 +216,7 @@ test "resizing keeps the candles' order and huddles, and going back restores eve
     for i in 1..5 { expect places[i] - places[i - 1] >= 32.0 }
   }
 
-  room.resize(F64(first))
+  room.resize(arranged.half_width)
   expect places_in(room) == places_in(arranged)
   expect room.villain.x.is_near(arranged.villain.x, 0.001)
 }

@@ -37,7 +37,13 @@ pub fn gradient(pen: Pen, from: Vector, to: Vector, stops: [(F64, Text)]) -> Can
 }
 
 // A round patch of color that's strongest in the middle, and has no edge to be seen.
-pub fn soft_spot(pen: Pen, center: Vector, radius: F64, color: Color, opacity: F64) -> CanvasGradient {
+pub fn soft_spot(
+  pen: Pen,
+  center: Vector,
+  radius: F64,
+  color: Color,
+  opacity: F64,
+) -> CanvasGradient {
   blend = pen.create_radial_gradient(center.x, center.y, 0, center.x, center.y, radius)
   for (share, strength) in [(0.0, 1.0), (0.15, 0.72), (0.35, 0.36), (0.65, 0.1), (1.0, 0.0)] {
     blend.add_color_stop(share, color.css(opacity: opacity * strength))

@@ -1,5 +1,5 @@
-// Paints the puffs that aren't burning. Smoke that's rich enough to catch is a white ribbon, and the
-// rest is a soft blue haze, so people can see where a flame would work.
+// Paints the puffs that aren't burning. Smoke that's rich enough to catch is a white ribbon, and
+// the rest is a soft blue haze, so people can see where a flame would work.
 import browser
 import ../rules/puff { Puff, oldest_age }
 import ../rules/vector { Vector }

@@ -10,7 +10,7 @@ A row of candles that can't burn you, on a 2D canvas. Each flame is a chain of h
 | Drag a candle | You carry it. Flames that stand close share one tall flicker, and one flame can light another's smoke. |
 | Drag the villain | His shadow moves. |
 
-With a keyboard, the arrows move your finger, Shift makes it a swipe, and Space presses. F brings fresh candles, S is slow motion, P shows the puffs and the air, and ? is the help. The stub lasts under two minutes and the tall candles about seven. Nothing is saved. If your device asks for less motion, the shadow and the light on the wall are steadied.
+With a keyboard, the arrows move your finger, Shift makes it a swipe, and Space presses. D challenges the villain, F brings fresh candles, S is slow motion, P shows the puffs and the air, and ? is the help. The stub lasts under two minutes and the tall candles about seven. Only your best score in a duel is saved. If your device asks for less motion, the shadow and the light on the wall are steadied.
 
     stet run --watch    # serves it at http://127.0.0.1:8080
     stet test           # the page's tests need Chromium
@@ -18,6 +18,19 @@ With a keyboard, the arrows move your finger, Shift makes it a swipe, and Space 
     stet release        # writes the site to site/dist
 
 It's written in Stet, whose pages are experimental. It has only been tried in Chromium without a GPU, and with simulated touch.
+
+## The duel
+
+"Challenge the villain", or D, begins a duel on a fresh table. He blows candles out, and you relight them until midnight, which is 90 seconds away. Fresh candles abandon it.
+
+- **His attack.** He chooses the lit candle that he's gone longest without blowing at: on a tie the nearest, then the leftmost. He walks up beside it, draws breath, blows, and gloats for 2 seconds. His aim is fixed once he starts drawing breath, and he chooses again if the candle goes out first. He can't be dragged.
+- **His pace.** He walks 120 units a second and draws breath for 1.5 seconds. From second 30 that's 180 and 1, and from second 60 it's 240 and 0.6. A breath at a shared flame takes twice as long.
+- **Matches.** You get five, and each burns for 3 seconds at most. After that, carry a flame.
+- **Scorching.** A match or a carried flame that stays on his paper for half a second leaves a mark. He loses his breath and cowers for 4 seconds, and can't be scorched again until he has next blown.
+- **Score.** If the candle that he blew at is blown out within a second, you earn a point if its next lighting comes down the smoke, from 30 units or more.
+- **The end.** You lose once every wick has been out for 3 seconds. At midnight you win if any is lit, and lose if none is. Your best is your highest score in a win that had no slow motion.
+
+Its times are the room's, so slow motion slows them. The help or a hidden tab pauses it, candles and all. No trick is ticked during a duel or its result.
 
 ## The rules
 
@@ -51,6 +64,12 @@ Wax, heat and fire change in ticks, 60 to a second. It's proved that any stretch
 **Candles stay on the table, and resizing the window doesn't rearrange them.**
 - Proved: a place that's found for a candle that's put down is on the table and clear of the others. The places that are worked out for a resized row are on the table and in the same order. Neighbors that are close enough to share a flame keep their distance, and no others come that close. Putting a candle down records the row and the table's size at that moment.
 - Only tested: that the nearest free place is found, that each candle goes to its place, and that going back to the old size restores them all, whatever size it was when one was last moved.
+
+**In a duel, the villain only moves and stirs the air.** The rules above hold as they do outside one.
+
+**Each of his breaths earns one point at most, and nothing else earns any.**
+
+**In a duel, matches struck and matches left always make five.**
 
 Everything else is only tested, including the air, the shared flicker, the gestures, the tricks and the picture.
 

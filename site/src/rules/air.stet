@@ -1,4 +1,4 @@
-// The air in the room: a faint draft, and the gusts that a hand leaves behind it.
+// The air in the room: a faint draft, and the gusts that a hand or a breath leaves behind.
 import ./clock { tick_seconds }
 import ./vector { Vector }
 
@@ -10,6 +10,14 @@ const gust_persistence = 0.93
 
 // How much of a gust curls back round its own edges.
 const gust_swirl = 0.22
+
+// A breath is narrow, to fit between the candles of the shortest table.
+const breath_radius = 42.0
+
+// A gust drifts as far as it's fast. So a breath is several slow ones on top of each other, which
+// are strong enough together to blow a flame out, and stop short of the next.
+const breath_gusts = 7
+const breath_gust_speed = 220.0
 
 pub data Gust { position: Vector, velocity: Vector, radius: F64 = gust_radius }
 
@@ -29,6 +37,12 @@ pub fn Air.stir(edit self, from: Vector, to: Vector, velocity: Vector) {
       velocity: velocity.limited_to(fastest_gust) * min(length / F64(count) / gust_radius, 0.5),
     })
   }
+}
+
+// A breath from `mouth` arrives at `aim`.
+pub fn Air.blow(edit self, mouth: Vector, aim: Vector) {
+  velocity = (aim - mouth).with_length(breath_gust_speed)
+  @gusts.grow_by(breath_gusts, Gust { position: aim, velocity, radius: breath_radius })
 }
 
 // Small moves pile into one gust, or a fast screen would make hundreds.
@@ -55,7 +69,7 @@ pub fn Air.wind_at(self, place: Vector) -> Vector {
   Vector { x: @draft_at(place.x) } + @stirring_at(place)
 }
 
-// The part of the wind that a hand has made.
+// The part of the wind that a hand or a breath has made.
 pub fn Air.stirring_at(self, place: Vector) -> Vector {
   var wind = Vector {}
   for gust in @gusts {

@@ -90,6 +90,9 @@ pub fn Candle.has_fire(self) -> Bool { @wick.is_lit or @trail.has_fire() }
 // Where the vapor comes off, which is a little way up the wick.
 pub fn Candle.source(self) -> Vector { @footing.up(holder_height + @height() + wick_length * 0.7) }
 
+// Where a wind does its flame the most harm.
+pub fn Candle.heart(self) -> Vector { @source() - Vector { y: flame_middle } }
+
 // The fingers take the flame's heat in the next tick.
 pub fn Candle.pinch(edit self) { @is_pinched = @wick.is_lit }
 
@@ -269,7 +272,7 @@ table cause_of_death(had_heat: Bool, was_pinched: Bool) -> Change {
 
 // The wind as the flame feels it, which includes that of being carried.
 fn Candle.wind(self, air: Air) -> Vector {
-  air.wind_at(@source() - Vector { y: flame_middle }) - @footing.velocity * 0.6
+  air.wind_at(@heart()) - @footing.velocity * 0.6
 }
 
 // How much heat the wind would take from a flame in a tick.

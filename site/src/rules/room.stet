@@ -91,6 +91,8 @@ pub fn Room.stir(edit self, from: Vector, to: Vector, velocity: Vector) {
   @air.stir(from, to, velocity)
 }
 
+pub fn Room.blow(edit self, mouth: Vector, aim: Vector) { @air.blow(mouth, aim) }
+
 pub fn Room.hold_match(edit self, head: Vector, velocity: Vector) {
   @matchstick.hold_at(head, velocity)
 }

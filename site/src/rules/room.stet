@@ -9,7 +9,7 @@ import ./matchstick { Matchstick }
 import ./puff { Puff }
 import ./seating { Seating }
 import ./vector { Vector }
-import ./villain { Villain }
+import ./villain { Manner, Villain }
 import ./wax { Units }
 
 // The stub and the villain begin this share of the way from the table's middle to its end.
@@ -85,6 +85,7 @@ fn Room.huddles(self) -> List<Huddle> {
   huddle.find(@candles.map(candle => if candle.wick.is_lit { some(candle.source()) } else { none }))
 }
 
+pub fn Room.has_shared_flame(self, index: Int) -> Bool { @huddles()[index].size >= 2 }
 pub fn Room.largest_huddle(self) -> Int { @huddles().map(it => it.size).max() else 0 }
 
 pub fn Room.stir(edit self, from: Vector, to: Vector, velocity: Vector) {
@@ -132,7 +133,7 @@ pub fn Room.has_villain_at(self, place: Vector) -> Bool {
     and not @candles.any(it => it.is_within_pinch(place) or it.has_white_smoke_at(place))
 }
 
-fn Room.reach(self) -> F64 { @half_width - table_margin }
+pub fn Room.reach(self) -> F64 { @half_width - table_margin }
 
 pub fn Room.carry(edit self, index: Int, foot: Vector) {
   goal = Vector { x: foot.x.clamp(-@reach(), @reach()), y: foot.y.clamp(-highest_lift, 0.0) }
@@ -155,6 +156,10 @@ pub fn Room.put_down(edit self, index: Int) {
 pub fn Room.move_villain(edit self, x: F64) {
   @villain.move_to(x.clamp(-@reach(), @reach()))
   @villain_left_at = @villain.x / @reach()
+}
+
+pub fn Room.direct_villain(edit self, manner: Manner, aim: Vector? = none) {
+  @villain.act(manner, aim)
 }
 
 // Keeps the candles in view when the window changes its shape.

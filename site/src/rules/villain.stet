@@ -7,8 +7,24 @@ import ./vector { Vector }
 pub const stick_height = 44.0
 pub const height = 225.0
 
+// His mouth is this far in front of his feet, and this far above them.
+const mouth_ahead = 24.0
+const mouth_height = 130.0
+
+// His stick is long enough to bring his mouth up to the tallest candle's flame.
+const highest_rise = 80.0
+
+pub type Manner = idle | walking | drawing_breath(share: F64) | gloating
+
 pub type Villain {
   pub readonly x: F64,
+  // This is -1 while he faces left, and 1 while he faces right.
+  pub readonly facing: F64 = -1.0,
+  // How much higher than usual he is on his stick.
+  pub readonly rise: F64 = 0.0,
+  pub readonly manner: Manner = :idle,
+  // What he's after, if anything. He faces it, and rises toward its height.
+  pub readonly aim: Vector? = none,
   // How many radians the wind has bent him over.
   pub readonly sway: F64 = 0.0,
   // These go from 0 to 1. He cowers before a tall flame, and gloats as the candles go out.
@@ -24,12 +40,22 @@ pub fn Villain.move_to(edit self, x: F64) { @x = x }
 pub fn Villain.set_shadow_back(edit self, distance: F64) { @shadow_setback = distance }
 pub fn Villain.startle(edit self) { @fright = 1.0 }
 
+pub fn Villain.act(edit self, manner: Manner, aim: Vector?) {
+  @manner = manner
+  @aim = aim
+  if aim is some(place) { @facing = if place.x > @x { 1.0 } else { -1.0 } }
+}
+
 pub fn Villain.upright(self) -> Villain { Villain { ..self, sway: 0.0 } }
-pub fn Villain.feet(self) -> Vector { Vector { x: @x, y: -stick_height } }
+pub fn Villain.feet(self) -> Vector { Vector { x: @x, y: -stick_height - @rise } }
+
+pub fn Villain.mouth(self) -> Vector {
+  @feet() + Vector { x: @facing * mouth_ahead, y: -mouth_height }
+}
 
 // He's taken to be three boxes: his body on its stick, his arm and mustache, and his cape.
 pub fn Villain.covers(self, place: Vector) -> Bool {
-  (across, up) = (place.x - @x, -place.y)
+  (across, up) = (@facing * (@x - place.x), -place.y - @rise)
   (across.abs() < 42.0 and 0.0 < up < stick_height + height)
     or (-86.0 < across < 0.0 and 115.0 < up < 190.0)
     or (0.0 < across < 79.0 and 78.0 < up < 150.0)
@@ -42,9 +68,13 @@ pub fn Villain.advance(edit self, seconds: F64, air: Air, dark_share: F64, large
   @sway_speed += (wind * 0.018 - 70.0 * @sway - 3.5 * @sway_speed) * seconds
   @sway += @sway_speed * seconds
 
+  wanted_rise = if @aim is some(place) { -place.y - stick_height - mouth_height } else { 0.0 }
+  @rise += (wanted_rise.clamp(0.0, highest_rise) - @rise) * 6.0 * seconds
+
   dread = (F64(largest_huddle - 1) * 0.42).clamp(0.0, 1.0)
   @fright += (dread - @fright) * 1.3 * seconds
-  @glee += (dark_share * (1.0 - @fright) - @glee) * 2.5 * seconds
+  delight = if @manner is :gloating { 1.0 } else { dark_share }
+  @glee += (delight * (1.0 - @fright) - @glee) * 2.5 * seconds
 }
 
 // Where the feet of his shadow fall on the wall, how large it is, and how much of the light it

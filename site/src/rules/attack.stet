@@ -1,0 +1,107 @@
+// What the villain does in a duel: he chooses a candle, walks up to it, draws breath, and blows.
+import ./clock { tick_seconds, ticks_per_second }
+import ./footing
+import ./room { Room }
+import ./vector { Vector }
+
+// He blows from this far away, which keeps his hand out of the flame and its smoke.
+const standoff = 100.0
+
+const gloating_ticks = 2 * ticks_per_second
+
+data Pace { units_per_second: F64, breath_ticks: Int }
+
+table pace_at(second: Int) -> Pace {
+  0..30  => Pace { units_per_second: 120.0, breath_ticks: 90 }
+  30..60 => Pace { units_per_second: 180.0, breath_ticks: 60 }
+  else   => Pace { units_per_second: 240.0, breath_ticks: 36 }
+}
+
+// `target` is a candle's index. The other numbers are ticks of the duel's clock.
+pub type Phase =
+  | choosing
+  | walking(target: Int)
+  | drawing_breath(target: Int, aim: Vector, from: Int, until: Int)
+  | gloating(aim: Vector, until: Int)
+
+pub type Attack {
+  pub readonly phase: Phase = :choosing,
+  // The tick at which he last blew at each candle, or 0 if he never has.
+  blown_at: List<Int>,
+}
+
+pub fn Attack.new(candle_count: Size) -> Attack {
+  Attack { blown_at: List.filled(candle_count, 0) }
+}
+
+// Takes his turn in tick `now`. Returns the candle that he blew at, if he blew.
+pub fn Attack.tick(edit self, edit room: Room, now: Int) -> Int? {
+  if @needs_target(room, now) {
+    @phase = if @choice(room) is some(target) { :walking(target) } else { :choosing }
+  }
+
+  var blown: Int? = none
+  match @phase {
+    :walking(target) => @approach(edit room, target, now)
+    :drawing_breath(target, aim, _, until) if now >= until => {
+      room.blow(room.villain.mouth(), aim)
+      @blown_at[target] = now
+      @phase = :gloating(aim, now + gloating_ticks)
+      blown = target
+    }
+    else => {}
+  }
+
+  @show(edit room, now)
+  blown
+}
+
+fn Attack.needs_target(self, room: Room, now: Int) -> Bool {
+  match @phase {
+    :choosing => true
+    :walking(target) | :drawing_breath(target, _, _, _) => not room.candles[target].wick.is_lit
+    :gloating(_, until) => now >= until
+  }
+}
+
+// The lit candle that he's gone longest without blowing at, then the nearest, then the leftmost.
+fn Attack.choice(self, room: Room) -> Int? {
+  here = footing.nearest_place(room.villain.x)
+  List
+    .filled_by(room.candles.size, index => index)
+    .filter(index => room.candles[index].wick.is_lit)
+    .min_by(index => {
+      x = footing.nearest_place(room.candles[index].footing.position.x)
+      (@blown_at[index], (x - here).abs(), x)
+    })
+}
+
+// Takes a step toward his place beside the candle, and starts drawing breath if he's there.
+fn Attack.approach(edit self, edit room: Room, target: Int, now: Int) {
+  pace = pace_at(now / ticks_per_second)
+  aim = room.candles[target].heart()
+  (place, stride) = (place_beside(room, aim), pace.units_per_second * tick_seconds)
+  room.move_villain(room.villain.x + (place - room.villain.x).clamp(-stride, stride))
+
+  // A candle that's being carried could otherwise slip past him between two ticks.
+  slack = 0.5 + room.candles[target].footing.velocity.length() * tick_seconds
+  if (place - room.villain.x).abs() > slack { return }
+  length = pace.breath_ticks * (if room.has_shared_flame(target) { 2 } else { 1 })
+  @phase = :drawing_breath(target, aim, now, now + length)
+}
+
+// He keeps to the side that he's on, unless the table ends there.
+fn place_beside(room: Room, aim: Vector) -> F64 {
+  offset = if room.villain.x < aim.x { -standoff } else { standoff }
+  if (aim.x + offset).abs() <= room.reach() { aim.x + offset } else { aim.x - offset }
+}
+
+fn Attack.show(self, edit room: Room, now: Int) {
+  match @phase {
+    :choosing => room.direct_villain(:idle)
+    :walking(target) => room.direct_villain(:walking, aim: room.candles[target].heart())
+    :drawing_breath(_, aim, from, until) =>
+      room.direct_villain(:drawing_breath(F64(now - from) / F64(until - from)), aim: aim)
+    :gloating(aim, _) => room.direct_villain(:gloating, aim: aim)
+  }
+}

@@ -1,4 +1,5 @@
 // All that the page remembers, and the ways to change it.
+import ./rules/clock
 import ./rules/hand { Guide, Hand }
 import ./rules/lighting { Lighting }
 import ./rules/room { Room }
@@ -30,7 +31,7 @@ pub fn resize_table(half_width: F64) {
 pub fn advance(seconds: F64) {
   // The hand keeps its own pace in slow motion, so a gesture does what it always does.
   @hand.advance(edit @room, seconds)
-  changes = @room.advance(if @is_slow { seconds / 4.0 } else { seconds })
+  changes = @room.advance(clock.room_seconds(seconds, @is_slow))
   for trick in @progress.watch(@room, changes) {
     say(trick.retort)
     if @asked_about == trick { @asked_about = none }

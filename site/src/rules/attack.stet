@@ -22,7 +22,7 @@ pub type Phase =
   | choosing
   | walking(target: Int)
   | drawing_breath(target: Int, aim: Vector, from: Int, until: Int)
-  | gloating(aim: Vector, until: Int)
+  | gloating(until: Int)
 
 pub type Attack {
   pub readonly phase: Phase = :choosing,
@@ -46,7 +46,7 @@ pub fn Attack.tick(edit self, edit room: Room, now: Int) -> Int? {
     :drawing_breath(target, aim, _, until) if now >= until => {
       room.blow(room.villain.mouth(), aim)
       @blown_at[target] = now
-      @phase = :gloating(aim, now + gloating_ticks)
+      @phase = :gloating(now + gloating_ticks)
       blown = target
     }
     else => {}
@@ -56,11 +56,32 @@ pub fn Attack.tick(edit self, edit room: Room, now: Int) -> Int? {
   blown
 }
 
+pub fn Attack.stop(edit self, edit room: Room) {
+  @phase = :choosing
+  room.direct_villain(:idle)
+}
+
+// Resizes the table under him. A breath that he's drawing stays aimed at the same flame, or as far
+// from it as the flame had been snatched, in proportion.
+pub fn Attack.resize(edit self, edit room: Room, half_width: F64, now: Int) {
+  :drawing_breath(target, aim, from, until) = @phase else {
+    room.resize(half_width)
+    return
+  }
+
+  miss = (aim.x - room.candles[target].heart().x) * half_width / room.half_width
+  room.resize(half_width)
+  moved = Vector { ..aim, x: room.candles[target].heart().x + miss }
+  room.move_villain(place_beside(room, moved))
+  @phase = :drawing_breath(target, moved, from, until)
+  @show(edit room, now)
+}
+
 fn Attack.needs_target(self, room: Room, now: Int) -> Bool {
   match @phase {
     :choosing => true
     :walking(target) | :drawing_breath(target, _, _, _) => not room.candles[target].wick.is_lit
-    :gloating(_, until) => now >= until
+    :gloating(until) => now >= until
   }
 }
 
@@ -102,6 +123,6 @@ fn Attack.show(self, edit room: Room, now: Int) {
     :walking(target) => room.direct_villain(:walking, aim: room.candles[target].heart())
     :drawing_breath(_, aim, from, until) =>
       room.direct_villain(:drawing_breath(F64(now - from) / F64(until - from)), aim: aim)
-    :gloating(aim, _) => room.direct_villain(:gloating, aim: aim)
+    :gloating(_) => room.direct_villain(:gloating)
   }
 }

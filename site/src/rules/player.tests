@@ -1,5 +1,6 @@
 // A person at the table, for the tests of other files to act through.
 import ./candle { Change }
+import ./duel { Duel }
 import ./hand { Hand }
 import ./room { Room }
 import ./tricks { Progress }
@@ -10,6 +11,8 @@ pub data Player {
   hand: Hand = Hand(),
   changes: List<Change> = [],
   progress: Progress = Progress(),
+  duel: Duel? = none,
+  is_slow: Bool = false,
   frame_seconds: F64,
   pointer: Vector = Vector {},
 }
@@ -21,7 +24,21 @@ pub fn Player.new(frames_per_second: Int = 60, half_width: F64 = 540.0) -> Playe
   player
 }
 
-fn Player.frame(edit self) {
+// A duel has just begun.
+pub fn Player.dueling(frames_per_second: Int = 60, half_width: F64 = 540.0) -> Player {
+  var room = Room(half_width)
+  duel = Duel.begin(edit room)
+  Player { room, duel, frame_seconds: 1.0 / F64(frames_per_second) }
+}
+
+pub fn Player.game(self) -> Duel { @duel else panic("there's no duel") }
+
+pub fn Player.frame(edit self) {
+  if edit @duel is some(duel) {
+    @changes.append(duel.advance(edit @room, edit @hand, @frame_seconds, @is_slow))
+    return
+  }
+
   @hand.advance(edit @room, @frame_seconds)
   changes = @room.advance(@frame_seconds)
   _ = @progress.watch(@room, changes)
@@ -30,6 +47,41 @@ fn Player.frame(edit self) {
 
 pub fn Player.wait(edit self, seconds: F64) {
   for _ in 0..(seconds / @frame_seconds).round().to_int_clamped(0, 100_000) { @frame() }
+}
+
+// Waits until the villain starts drawing breath, and returns the candle that he's after.
+pub fn Player.wait_for_breath(edit self) -> Int {
+  while @game().ending is none {
+    if @game().attack.phase is :drawing_breath(target, _, _, _) { return target }
+    @frame()
+  }
+
+  panic("the duel is over")
+}
+
+// Waits until he blows, and returns the candle that he blew at.
+pub fn Player.wait_for_blow(edit self) -> Int {
+  target = @wait_for_breath()
+  while @game().attack.phase is :drawing_breath(_, _, _, _) { @frame() }
+  target
+}
+
+// Keeps the first candle alight until this second of the duel, by carrying it round and round, clear
+// of the others' smoke. It's still in the hand afterward.
+pub fn Player.dodge_until(edit self, second: F64) {
+  @jump_to(@room.candles[0].footing.position)
+  @press()
+  middle = Vector { x: @room.half_width - 135.0, y: -240.0 }
+  while @game().ending is none and F64(@game().ticks) < second * 60.0 {
+    angle = 1.6 * @room.air.seconds
+    @hand.move_to(middle + Vector { x: 100.0 * angle.cos(), y: 60.0 * angle.sin() }, :pointer(1))
+    @frame()
+  }
+}
+
+pub fn Player.resize(edit self, half_width: F64) {
+  @hand.leave(edit @room)
+  if edit @duel is some(duel) { duel.resize(edit @room, half_width) } else { @room.resize(half_width) }
 }
 
 pub fn Player.jump_to(edit self, place: Vector) {

@@ -43,7 +43,7 @@ pub type Room {
   seating: Seating,
   // Where someone last left the villain, as a share of the table's reach.
   villain_left_at: F64? = none,
-  until_tick: F64 = tick_seconds,
+  pub readonly until_tick: F64 = tick_seconds,
 }
   // No wax is ever made or lost.
   claim @candles.sum(candle => candle.wax.total) == 2_250_000
@@ -127,9 +127,11 @@ pub fn Room.candle_at(self, place: Vector) -> Int? {
     .min_by(index => (@candles[index].footing.position.x - place.x).abs())
 }
 
-// A flame, a wick or white smoke that's in front of him is what a hand there is after.
+// Whether a hand at `place` could take him. A flame, a wick or white smoke that's in front of him is
+// what a hand there is after.
 pub fn Room.has_villain_at(self, place: Vector) -> Bool {
-  @villain.covers(place)
+  not @villain.is_dueling
+    and @villain.covers(place)
     and not @candles.any(it => it.is_within_pinch(place) or it.has_white_smoke_at(place))
 }
 
@@ -157,6 +159,8 @@ pub fn Room.move_villain(edit self, x: F64) {
   @villain.move_to(x.clamp(-@reach(), @reach()))
   @villain_left_at = @villain.x / @reach()
 }
+
+pub fn Room.challenge_villain(edit self) { @villain.challenge() }
 
 pub fn Room.direct_villain(edit self, manner: Manner, aim: Vector? = none) {
   @villain.act(manner, aim)

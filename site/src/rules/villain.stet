@@ -18,6 +18,7 @@ pub type Manner = idle | walking | drawing_breath(share: F64) | gloating
 
 pub type Villain {
   pub readonly x: F64,
+  pub readonly is_dueling: Bool = false,
   // This is -1 while he faces left, and 1 while he faces right.
   pub readonly facing: F64 = -1.0,
   // How much higher than usual he is on his stick.
@@ -38,12 +39,15 @@ pub type Villain {
 pub fn Villain.new(x: F64) -> Villain { Villain { x } }
 pub fn Villain.move_to(edit self, x: F64) { @x = x }
 pub fn Villain.set_shadow_back(edit self, distance: F64) { @shadow_setback = distance }
+pub fn Villain.challenge(edit self) { @is_dueling = true }
 pub fn Villain.startle(edit self) { @fright = 1.0 }
 
 pub fn Villain.act(edit self, manner: Manner, aim: Vector?) {
   @manner = manner
   @aim = aim
-  if aim is some(place) { @facing = if place.x > @x { 1.0 } else { -1.0 } }
+  if aim is some(place) {
+    @facing = if place.x > @x { 1.0 } else { -1.0 }
+  }
 }
 
 pub fn Villain.upright(self) -> Villain { Villain { ..self, sway: 0.0 } }

@@ -1,0 +1,69 @@
+// A duel with the villain, which lasts until midnight or until the room has been dark too long.
+import ./attack { Attack }
+import ./candle { Change }
+import ./clock { ticks_per_second }
+import ./hand { Hand }
+import ./room { Room }
+
+const midnight = 90 * ticks_per_second
+const longest_darkness = 3 * ticks_per_second
+
+pub type Ending = won | lost_to_darkness | lost_at_midnight
+
+pub type Duel {
+  // The clock counts the room's ticks, and stops at the end.
+  pub readonly ticks: Int = 0,
+  pub readonly attack: Attack,
+  pub readonly ending: Ending? = none,
+  // The tick in which the last flame went out, if none has been lit since.
+  dark_since: Int? = none,
+}
+
+// `room` should be a fresh table.
+pub fn Duel.begin(edit room: Room) -> Duel {
+  room.challenge_villain()
+  Duel { attack: Attack(room.candles.size) }
+}
+
+pub fn Duel.seconds_left(self) -> Int { (midnight - @ticks).ceil_div(ticks_per_second) }
+
+pub fn Duel.resize(edit self, edit room: Room, half_width: F64) {
+  @attack.resize(edit room, half_width, @ticks)
+}
+
+// Lets a frame pass for the hand, the room and the duel, and returns what happened to the candles.
+pub fn Duel.advance(
+  edit self,
+  edit room: Room,
+  edit hand: Hand,
+  seconds: F64,
+  is_slow: Bool,
+) -> List<Change> {
+  hand.advance(edit room, seconds)
+
+  // The duel looks at the room after each tick, so the frame rate makes no difference to it.
+  var changes = List<Change>(), left = clock.room_seconds(seconds, is_slow)
+  while left >= room.until_tick {
+    step = room.until_tick
+    left -= step
+    changes.append(room.advance(step))
+    @tick(edit room)
+  }
+
+  changes.append(room.advance(left))
+  changes
+}
+
+fn Duel.tick(edit self, edit room: Room) {
+  if @ending is not none { return }
+  @ticks += 1
+  @dark_since = if room.lit_count() > 0 { none } else { @dark_since else @ticks }
+  @ending = @verdict()
+  if @ending is none { _ = @attack.tick(edit room, @ticks) } else { @attack.stop(edit room) }
+}
+
+fn Duel.verdict(self) -> Ending? {
+  if @dark_since is some(tick) and @ticks - tick >= longest_darkness { return :lost_to_darkness }
+  if @ticks < midnight { return none }
+  if @dark_since is none { :won } else { :lost_at_midnight }
+}

@@ -1,0 +1,112 @@
+import ./ledger { Ledger }
+import ./player { Player }
+import ./vector { Vector }
+
+test "left alone, he blows out the row from the stub on, and wins 3 seconds after the last" {
+  var player = Player.dueling(half_width: each(235.0, 540.0))
+  for index in reverse 0..5 {
+    expect player.wait_for_blow() == index
+    while player.lit()[index] { player.frame() }
+    expect player.lit() == List.filled_by(5, i => i < index)
+  }
+
+  went_out = player.game().ticks
+  player.wait(5.0)
+  duel = player.game()
+  expect duel.ending == :lost_to_darkness and duel.ticks == went_out + 180 and duel.ticks < 30 * 60
+  expect player.changes == List.filled(5, Change.blown_out)
+  wax = Ledger.of(player.room.candles)
+  expect wax.solid + wax.melted + wax.dripped + wax.vapor == 2_250_000
+}
+
+test "a duel ends at the same tick on any screen, and takes four times as long in slow motion" {
+  var usual = Player.dueling()
+  usual.wait(30.0)
+  var player = Player.dueling(frames_per_second: each(10, 144))
+  player.is_slow = true
+  player.wait(8.1)
+  expect player.game().seconds_left() == 88
+  player.is_slow = false
+  player.wait(30.0)
+  expect player.game().ending == :lost_to_darkness and player.game().ticks == usual.game().ticks
+}
+
+test "a candle that's snatched up as he draws breath stays lit, and he goes on to the next" {
+  var player = Player.dueling(half_width: each(235.0, 540.0))
+  expect player.wait_for_breath() == 4
+  place = player.room.candles[4].heart()
+  player.lift(4, Vector { x: place.x, y: -200.0 })
+  expect player.wait_for_blow() == 4
+  expect player.room.air.wind_at(place).length() > 1_000.0
+  expect player.wait_for_breath() == 3 and player.changes == []
+}
+
+test "he can't be dragged, and a press on him strikes a match" {
+  var player = Player.dueling()
+  _ = player.wait_for_breath()
+  (chest, x) = (player.room.villain.feet() - Vector { y: 100.0 }, player.room.villain.x)
+  player.jump_to(chest)
+  expect not player.hand.could_hold_something(player.room)
+  player.press()
+  player.wait(0.4)
+  expect player.room.matchstick.has_fire()
+  player.stroke_to(chest + Vector { x: 200.0 }, 600.0)
+  expect player.room.villain.x == x
+}
+
+fn pinch_all(edit player: Player) {
+  for index in 0..5 { player.room.pinch(player.wick(index)) }
+  player.frame()
+}
+
+test "a light after 2.5 seconds of darkness saves the duel, and the next has its full 3 seconds" {
+  var player = Player.dueling()
+  pinch_all(edit player)
+  player.wait(2.2)
+  player.use_match(player.wick(0), 0.1)
+  expect player.room.lit_count() == 1 and player.game().ticks > 150
+  player.wait(1.0)
+  pinch_all(edit player)
+  player.wait(2.95)
+  expect player.game().ending is none
+  player.wait(0.1)
+  expect player.game().ending == :lost_to_darkness
+}
+
+test "if the last flame goes out at second 88, the duel is lost at 90" {
+  set_time_limit(120s)
+  var player = Player.dueling()
+  player.dodge_until(88.0)
+  pinch_all(edit player)
+  player.wait(1.9)
+  expect player.game().ending is none and player.game().seconds_left() == 1
+  player.wait(3.0)
+  expect player.game().ending == :lost_at_midnight and player.game().ticks == 90 * 60
+}
+
+test "one wick that's lit at midnight wins, he stops, and nothing changes the result" {
+  set_time_limit(120s)
+  var player = Player.dueling(half_width: each(235.0, 540.0))
+  player.dodge_until(90.0)
+  (duel, x) = (player.game(), player.room.villain.x)
+  expect duel.ending == :won and duel.seconds_left() == 0 and player.room.lit_count() == 1
+  player.wait(6.0)
+  expect player.room.lit_count() == 1 and player.room.villain.x == x
+  pinch_all(edit player)
+  player.wait(4.0)
+  expect player.game() == duel
+}
+
+test "a phone that's turned as he draws breath keeps the time, and he still blows out that flame" {
+  (from, to) = each((235.0, 540.0), (540.0, 235.0))
+  var player = Player.dueling(half_width: from)
+  earlier = each(0..5)
+  for _ in 0..earlier { _ = player.wait_for_blow() }
+  target = player.wait_for_breath()
+  ticks = player.game().ticks
+  player.resize(to)
+  expect player.game().ticks == ticks
+  expect (player.room.villain.x - player.wick(target).x).abs().is_near(100.0, 0.01)
+  player.wait(1.7)
+  expect player.lit() == List.filled_by(5, index => index < target)
+}

@@ -4,6 +4,7 @@ import ./candle { Change }
 import ./clock { ticks_per_second }
 import ./hand { Hand }
 import ./room { Room }
+import ./score { Score }
 
 const midnight = 90 * ticks_per_second
 const longest_darkness = 3 * ticks_per_second
@@ -14,6 +15,7 @@ pub type Duel {
   // The clock counts the room's ticks, and stops at the end.
   pub readonly ticks: Int = 0,
   pub readonly attack: Attack,
+  pub readonly score: Score,
   pub readonly ending: Ending? = none,
   // The tick in which the last flame went out, if none has been lit since.
   dark_since: Int? = none,
@@ -22,7 +24,7 @@ pub type Duel {
 // `room` should be a fresh table.
 pub fn Duel.begin(edit room: Room) -> Duel {
   room.challenge_villain()
-  Duel { attack: Attack(room.candles.size) }
+  Duel { attack: Attack(room.candles.size), score: Score(room.candles.size) }
 }
 
 pub fn Duel.seconds_left(self) -> Int { (midnight - @ticks).ceil_div(ticks_per_second) }
@@ -57,9 +59,15 @@ pub fn Duel.advance(
 fn Duel.tick(edit self, edit room: Room) {
   if @ending is not none { return }
   @ticks += 1
+  for (candle, change) in room.news { @score.note_change(candle, change, @ticks) }
   @dark_since = if room.lit_count() > 0 { none } else { @dark_since else @ticks }
   @ending = @verdict()
-  if @ending is none { _ = @attack.tick(edit room, @ticks) } else { @attack.stop(edit room) }
+  if @ending is not none {
+    @attack.stop(edit room)
+    return
+  }
+
+  if @attack.tick(edit room, @ticks) is some(candle) { @score.note_breath(candle, @ticks) }
 }
 
 fn Duel.verdict(self) -> Ending? {

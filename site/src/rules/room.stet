@@ -40,6 +40,8 @@ pub type Room {
   pub readonly villain: Villain,
   // How far the table reaches to each side of x = 0.
   pub readonly half_width: F64,
+  // What happened in the latest tick, and the index of the candle that it happened to.
+  pub readonly news: List<(Int, Change)> = [],
   seating: Seating,
   // Where someone last left the villain, as a share of the table's reach.
   villain_left_at: F64? = none,
@@ -219,7 +221,7 @@ fn Room.tick(edit self) -> List<Change> {
 
   @air.tick()
   @matchstick.tick(@air)
-  var changes = List<Change>()
+  @news.clear()
   huddles = @huddles()
   for i in 0..@candles.size {
     invariant if @has_fire() { old @has_fire() }
@@ -228,9 +230,10 @@ fn Room.tick(edit self) -> List<Change> {
     }
 
     flames = @flames_apart_from(i)
-    if @candles[i].tick(@air, flames, huddles[i]) is some(change) { changes.push(change) }
+    if @candles[i].tick(@air, flames, huddles[i]) is some(change) { @news.push((i, change)) }
   }
 
+  changes = @news.map(((_, change)) => change)
   if changes.any(change => change is :caught(_)) { @villain.startle() }
   dark_share = 1.0 - F64(@lit_count()) / F64(@candles.size)
   @villain.advance(tick_seconds, @air, dark_share, @largest_huddle())

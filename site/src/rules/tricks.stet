@@ -24,6 +24,8 @@ table how_to(trick: Trick) -> Str {
 // Fire that comes this far has plainly come down the smoke.
 const least_leap = 30.0
 
+pub fn is_relight(change: Change) -> Bool { change is :caught(leap) and leap >= least_leap }
+
 // A wave at 150 units a second stirs the air more than this, wherever it crosses a flame.
 const leaning_wind = 25.0
 
@@ -65,7 +67,7 @@ pub fn Progress.watch(edit self, room: Room, changes: [Change]) -> List<Trick> {
       :lean => is_leaning(room, changes)
       :gutter => has_guttered
       :blow_out => changes.has(:blown_out)
-      :relight => changes.any(change => change is :caught(leap) and leap >= least_leap)
+      :relight => changes.any(is_relight)
       :merge => room.largest_huddle() >= 2
       :darkness => room.lit_count() == 0
     }

@@ -1,0 +1,104 @@
+import ./player { Player }
+import ./vector { Vector }
+
+// He blows at the candle numbered 2 in tick 100, and then these things happen to one candle.
+fn total_after(candle: Int, changes: [(Change, Int)]) -> Int {
+  var score = Score(5)
+  score.note_breath(2, 100)
+  for (change, tick) in changes { score.note_change(candle, change, tick) }
+  score.total()
+}
+
+test "a point takes his own candle, blown out within a second, and then lit from 30 away" {
+  expect total_after(2, [(:blown_out, 160), (:caught(30.0), 900)]) == 1
+  expect total_after(2, [(:blown_out, 161), (:caught(30.0), 900)]) == 0
+  expect total_after(2, [(:blown_out, 102), (:caught(29.9), 900)]) == 0
+  expect total_after(3, [(:blown_out, 102), (:caught(50.0), 900)]) == 0
+  expect total_after(2, [(each(Change.pinched, :lost_fuel), 102), (:caught(50.0), 900)]) == 0
+}
+
+test "only the next lighting counts, even if the candle is blown out again within the second" {
+  (first_leap, total) = each((50.0, 1), (5.0, 0))
+  again = [
+    (Change.blown_out, 102),
+    (:caught(first_leap), 130),
+    (:blown_out, 150),
+    (:caught(50.0), 300),
+  ]
+  expect total_after(2, again) == total
+}
+
+// Has a match alight 50 above a wick, `delay` seconds from now.
+fn light_smoke(edit player: Player, index: Int, delay: F64) {
+  player.wait(delay - 0.33)
+  player.use_match(player.wick(index) - Vector { y: 50.0 }, 0.2)
+  player.wait(0.4)
+}
+
+test "relighting the smoke that he left earns a point, and relighting it after a pinch doesn't" {
+  var player = Player.dueling(half_width: each(235.0, 540.0))
+  expect player.wait_for_blow() == 4
+  light_smoke(edit player, 4, 1.5)
+  expect player.lit()[4] and player.game().score.total() == 1
+  expect player.game().score.points[0].candle == 4
+  player.tap(player.wick(4))
+  _ = player.wait_for_blow()
+  light_smoke(edit player, 4, 1.5)
+  expect player.changes.last() is some(change) and tricks.is_relight(change)
+  expect player.lit()[4] and player.game().score.total() == 1
+}
+
+test "lighting the wick itself, 10 seconds after his breath, earns nothing" {
+  var player = Player.dueling()
+  expect player.wait_for_blow() == 4
+  player.wait(10.0)
+  player.use_match(player.wick(4), 0.6)
+  expect player.lit()[4] and player.game().score.total() == 0
+}
+
+// Lights each wick that's out, from the wick itself, and leaves the hand and the duel out of it.
+fn light_the_row(edit player: Player) {
+  for index in 0..5 {
+    player.room.hold_match(player.wick(index), Vector {})
+    _ = player.room.advance(0.6)
+    player.room.put_match_away()
+  }
+}
+
+test "after second 60, a match 50 above any wick, 1.5 seconds after his breath, earns its point" {
+  set_time_limit(180s)
+  var late = Player.dueling(half_width: each(235.0, 540.0))
+  late.dodge_until(60.0)
+  late.stroke_to(Vector { x: (-0.78 * late.room.half_width).round() }, 400.0)
+  late.release()
+  light_the_row(edit late)
+  expect late.room.lit_count() == 5 and late.room.largest_huddle() == 1
+
+  var targets = Set<Int>()
+  while late.room.lit_count() > 0 {
+    target = late.wait_for_blow()
+    late.wait(0.1)
+    if late.lit()[target] { continue }
+    var player = copy late
+    light_smoke(edit player, target, 1.4)
+    expect player.lit()[target] and player.game().score.total() == late.game().score.total() + 1
+    targets.add(target)
+  }
+
+  expect targets.size == 5
+}
+
+test "a candle that he blew out earns nothing once midnight has come" {
+  set_time_limit(120s)
+  var player = Player.dueling()
+  player.dodge_until(86.0)
+  player.wait(0.5)
+  while player.lit()[0] { player.frame() }
+  expect player.game().score.is_at_stake[0]
+  while player.game().ending is none { player.frame() }
+  duel = player.game()
+  player.room.hold_match(player.wick(0) - Vector { y: 50.0 }, Vector {})
+  player.wait(1.0)
+  expect player.changes.last() is some(change) and tricks.is_relight(change)
+  expect player.game() == duel
+}

@@ -3,6 +3,7 @@ import ./attack { Attack }
 import ./candle { Change }
 import ./clock { ticks_per_second }
 import ./hand { Hand }
+import ./matchbox { Matchbox }
 import ./room { Room }
 import ./score { Score }
 
@@ -16,6 +17,7 @@ pub type Duel {
   pub readonly ticks: Int = 0,
   pub readonly attack: Attack,
   pub readonly score: Score,
+  pub readonly matchbox: Matchbox = Matchbox(),
   pub readonly ending: Ending? = none,
   // The tick in which the last flame went out, if none has been lit since.
   dark_since: Int? = none,
@@ -41,7 +43,7 @@ pub fn Duel.advance(
   seconds: F64,
   is_slow: Bool,
 ) -> List<Change> {
-  hand.advance(edit room, seconds)
+  @move_hand(edit room, edit hand, seconds)
 
   // The duel looks at the room after each tick, so the frame rate makes no difference to it.
   var changes = List<Change>(), left = clock.room_seconds(seconds, is_slow)
@@ -49,11 +51,19 @@ pub fn Duel.advance(
     step = room.until_tick
     left -= step
     changes.append(room.advance(step))
+    @matchbox.tick()
+    if @matchbox.has_burnt_out() { hand.drop_match(edit room) }
     @tick(edit room)
   }
 
   changes.append(room.advance(left))
   changes
+}
+
+fn Duel.move_hand(edit self, edit room: Room, edit hand: Hand, seconds: F64) {
+  had_match = hand.grip is :holding_match
+  hand.advance(edit room, seconds, can_strike: @matchbox.left > 0)
+  if hand.grip is :holding_match and not had_match { @matchbox.strike() }
 }
 
 fn Duel.tick(edit self, edit room: Room) {

@@ -106,7 +106,13 @@ pub fn Hand.leave(edit self, edit room: Room) {
   @position = none
 }
 
-pub fn Hand.advance(edit self, edit room: Room, seconds: F64) {
+// The press goes on, but does no more than an open hand would.
+pub fn Hand.drop_match(edit self, edit room: Room) {
+  room.put_match_away()
+  if @grip is :holding_match { @grip = :sweeping }
+}
+
+pub fn Hand.advance(edit self, edit room: Room, seconds: F64, can_strike: Bool = true) {
   claim laws.have_only_moved(old room.candles, room.candles)
 
   // A match is the only fire that a hand can make, and only a press that's held strikes one.
@@ -120,7 +126,13 @@ pub fn Hand.advance(edit self, edit room: Room, seconds: F64) {
   match @grip {
     :open | :sweeping => room.stir(from, to, velocity)
     :pressing(start, held) => {
-      @grip = if held < strike_seconds { :pressing(start, held + seconds) } else { :holding_match }
+      @grip = if held < strike_seconds {
+        :pressing(start, held + seconds)
+      } else if can_strike {
+        :holding_match
+      } else {
+        :sweeping
+      }
     }
     :holding_match => {
       room.stir(from, to, velocity * match_stir)

@@ -40,7 +40,7 @@ test "relighting the smoke that he left earns a point, and relighting it after a
   expect player.wait_for_blow() == 4
   light_smoke(edit player, 4, 1.5)
   expect player.lit()[4] and player.game().score.total() == 1
-  expect player.game().score.points[0].candle == 4
+  expect player.game().score.points[0].candle == 4 and player.game().matchbox.left == 4
   player.tap(player.wick(4))
   _ = player.wait_for_blow()
   light_smoke(edit player, 4, 1.5)
@@ -92,13 +92,12 @@ test "a candle that he blew out earns nothing once midnight has come" {
   set_time_limit(120s)
   var player = Player.dueling()
   player.dodge_until(86.0)
-  player.wait(0.5)
+  player.release()
   while player.lit()[0] { player.frame() }
   expect player.game().score.is_at_stake[0]
   while player.game().ending is none { player.frame() }
-  duel = player.game()
-  player.room.hold_match(player.wick(0) - Vector { y: 50.0 }, Vector {})
-  player.wait(1.0)
+  score = player.game().score
+  light_smoke(edit player, 0, 1.0)
   expect player.changes.last() is some(change) and tricks.is_relight(change)
-  expect player.game() == duel
+  expect player.game().score == score and player.game().ending == :lost_at_midnight
 }

@@ -8,6 +8,8 @@ import ./vector { Vector }
 const standoff = 100.0
 
 const gloating_ticks = 2 * ticks_per_second
+const scorching_ticks = ticks_per_second / 2
+const cowering_ticks = 4 * ticks_per_second
 
 data Pace { units_per_second: F64, breath_ticks: Int }
 
@@ -23,19 +25,26 @@ pub type Phase =
   | walking(target: Int)
   | drawing_breath(target: Int, aim: Vector, from: Int, until: Int)
   | gloating(until: Int)
+  | cowering(until: Int)
 
 pub type Attack {
   pub readonly phase: Phase = :choosing,
   // The tick at which he last blew at each candle, or 0 if he never has.
   blown_at: List<Int>,
+  // Once he's been scorched, he's safe until he has next blown.
+  is_safe: Bool = false,
+  // For how many ticks running a flame has been on his paper, while he wasn't safe.
+  singed_ticks: Int = 0,
 }
 
 pub fn Attack.new(candle_count: Size) -> Attack {
   Attack { blown_at: List.filled(candle_count, 0) }
 }
 
-// Takes his turn in tick `now`. Returns the candle that he blew at, if he blew.
-pub fn Attack.tick(edit self, edit room: Room, now: Int) -> Int? {
+// Takes his turn in tick `now`, while the hand holds `flames`. Returns the candle that he blew at,
+// if he blew.
+pub fn Attack.tick(edit self, edit room: Room, now: Int, flames: [Vector]) -> Int? {
+  @feel(edit room, now, flames)
   if @needs_target(room, now) {
     @phase = if @choice(room) is some(target) { :walking(target) } else { :choosing }
   }
@@ -46,6 +55,7 @@ pub fn Attack.tick(edit self, edit room: Room, now: Int) -> Int? {
     :drawing_breath(target, aim, _, until) if now >= until => {
       room.blow(room.villain.mouth(), aim)
       @blown_at[target] = now
+      @is_safe = false
       @phase = :gloating(now + gloating_ticks)
       blown = target
     }
@@ -77,11 +87,21 @@ pub fn Attack.resize(edit self, edit room: Room, half_width: F64, now: Int) {
   @show(edit room, now)
 }
 
+fn Attack.feel(edit self, edit room: Room, now: Int, flames: [Vector]) {
+  touch = if @is_safe { none } else { flames.last_where(place => room.villain.has_paper_at(place)) }
+  @singed_ticks = if touch is none { 0 } else { @singed_ticks + 1 }
+  if touch is some(place) and @singed_ticks >= scorching_ticks {
+    room.scorch_villain(place)
+    @is_safe = true
+    @phase = :cowering(now + cowering_ticks)
+  }
+}
+
 fn Attack.needs_target(self, room: Room, now: Int) -> Bool {
   match @phase {
     :choosing => true
     :walking(target) | :drawing_breath(target, _, _, _) => not room.candles[target].wick.is_lit
-    :gloating(until) => now >= until
+    :gloating(until) | :cowering(until) => now >= until
   }
 }
 
@@ -124,5 +144,6 @@ fn Attack.show(self, edit room: Room, now: Int) {
     :drawing_breath(_, aim, from, until) =>
       room.direct_villain(:drawing_breath(F64(now - from) / F64(until - from)), aim: aim)
     :gloating(_) => room.direct_villain(:gloating)
+    :cowering(_) => room.direct_villain(:cowering)
   }
 }

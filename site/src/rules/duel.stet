@@ -53,7 +53,7 @@ pub fn Duel.advance(
     changes.append(room.advance(step))
     @matchbox.tick()
     if @matchbox.has_burnt_out() { hand.drop_match(edit room) }
-    @tick(edit room)
+    @tick(edit room, hand)
   }
 
   changes.append(room.advance(left))
@@ -66,7 +66,7 @@ fn Duel.move_hand(edit self, edit room: Room, edit hand: Hand, seconds: F64) {
   if hand.grip is :holding_match and not had_match { @matchbox.strike() }
 }
 
-fn Duel.tick(edit self, edit room: Room) {
+fn Duel.tick(edit self, edit room: Room, hand: Hand) {
   if @ending is not none { return }
   @ticks += 1
   for (candle, change) in room.news { @score.note_change(candle, change, @ticks) }
@@ -77,7 +77,8 @@ fn Duel.tick(edit self, edit room: Room) {
     return
   }
 
-  if @attack.tick(edit room, @ticks) is some(candle) { @score.note_breath(candle, @ticks) }
+  flames = hand.flames(room)
+  if @attack.tick(edit room, @ticks, flames) is some(candle) { @score.note_breath(candle, @ticks) }
 }
 
 fn Duel.verdict(self) -> Ending? {

@@ -16,6 +16,7 @@ test "left alone, he blows out the row from the stub on, and wins 3 seconds afte
   expect duel.ending == :lost_to_darkness and duel.ticks == went_out + 180 and duel.ticks < 30 * 60
   expect player.changes == List.filled(5, Change.blown_out)
   expect duel.score.total() == 0 and duel.score.breaths == 5 and duel.matchbox.left == 5
+  expect player.room.villain.marks.is_empty()
   wax = Ledger.of(player.room.candles)
   expect wax.solid + wax.melted + wax.dripped + wax.vapor == 2_250_000
 }

@@ -72,6 +72,15 @@ pub fn Hand.could_hold_something(self, room: Room) -> Bool {
   @grip is :open and (room.candle_at(place) is not none or room.has_villain_at(place))
 }
 
+// The burning puffs of the match or the candle that it holds, from the flame's tip to its foot.
+pub fn Hand.flames(self, room: Room) -> List<Vector> {
+  match @grip {
+    :holding_match => room.matchstick.trail.flames()
+    :carrying(index, _) if room.candles[index].wick.is_lit => room.candles[index].trail.flames()
+    else => []
+  }
+}
+
 pub fn Hand.release(edit self, edit room: Room) {
   claim laws.are_only_moved_or_pinched(old room.candles, room.candles)
   claim old @grip is :pressing(_, _) or laws.have_only_moved(old room.candles, room.candles)

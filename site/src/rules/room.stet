@@ -163,6 +163,7 @@ pub fn Room.move_villain(edit self, x: F64) {
 }
 
 pub fn Room.challenge_villain(edit self) { @villain.challenge() }
+pub fn Room.scorch_villain(edit self, place: Vector) { @villain.scorch(place) }
 
 pub fn Room.direct_villain(edit self, manner: Manner, aim: Vector? = none) {
   @villain.act(manner, aim)

@@ -82,6 +82,7 @@ test "after second 60, a match 50 above any wick, 1.5 seconds after his breath, 
     var player = copy late
     light_smoke(edit player, target, 1.4)
     expect player.lit()[target] and player.game().score.total() == late.game().score.total() + 1
+    expect player.room.villain.marks == late.room.villain.marks
     targets.add(target)
   }
 

@@ -7,6 +7,9 @@ import ./vector { Vector }
 pub const stick_height = 44.0
 pub const height = 225.0
 
+// He's painted a little smaller than that, since he stands behind the candles.
+const paper_height = 200.0
+
 // His mouth is this far in front of his feet, and this far above them.
 const mouth_ahead = 24.0
 const mouth_height = 130.0
@@ -14,7 +17,7 @@ const mouth_height = 130.0
 // His stick is long enough to bring his mouth up to the tallest candle's flame.
 const highest_rise = 80.0
 
-pub type Manner = idle | walking | drawing_breath(share: F64) | gloating
+pub type Manner = idle | walking | drawing_breath(share: F64) | gloating | cowering
 
 pub type Villain {
   pub readonly x: F64,
@@ -26,6 +29,8 @@ pub type Villain {
   pub readonly manner: Manner = :idle,
   // What he's after, if anything. He faces it, and rises toward its height.
   pub readonly aim: Vector? = none,
+  // Where he's been scorched, measured from his feet as if he faced left.
+  pub readonly marks: List<Vector> = [],
   // How many radians the wind has bent him over.
   pub readonly sway: F64 = 0.0,
   // These go from 0 to 1. He cowers before a tall flame, and gloats as the candles go out.
@@ -65,6 +70,16 @@ pub fn Villain.covers(self, place: Vector) -> Bool {
     or (0.0 < across < 79.0 and 78.0 < up < 150.0)
 }
 
+// His paper is all of that, from his feet to the top of his hat as it's painted.
+pub fn Villain.has_paper_at(self, place: Vector) -> Bool {
+  @covers(place) and 0.0 < @feet().y - place.y < paper_height
+}
+
+pub fn Villain.scorch(edit self, place: Vector) {
+  @marks.push(Vector { x: @facing * (@x - place.x), y: place.y - @feet().y })
+  @startle()
+}
+
 // `dark_share` is the share of the candles that are out.
 pub fn Villain.advance(edit self, seconds: F64, air: Air, dark_share: F64, largest_huddle: Int) {
   // His stick is a spring.
@@ -75,7 +90,7 @@ pub fn Villain.advance(edit self, seconds: F64, air: Air, dark_share: F64, large
   wanted_rise = if @aim is some(place) { -place.y - stick_height - mouth_height } else { 0.0 }
   @rise += (wanted_rise.clamp(0.0, highest_rise) - @rise) * 6.0 * seconds
 
-  dread = (F64(largest_huddle - 1) * 0.42).clamp(0.0, 1.0)
+  dread = if @manner is :cowering { 1.0 } else { (F64(largest_huddle - 1) * 0.42).clamp(0.0, 1.0) }
   @fright += (dread - @fright) * 1.3 * seconds
   delight = if @manner is :gloating { 1.0 } else { dark_share }
   @glee += (delight * (1.0 - @fright) - @glee) * 2.5 * seconds

@@ -85,6 +85,20 @@ h1 {
   color: var(--cream);
 }
 
+@media (width > 40rem) {
+  .toolbar button:has(span) {
+    width: auto;
+    aspect-ratio: auto;
+    padding-inline: 0.6rem;
+    border-radius: 2rem;
+  }
+}
+
+.toolbar span {
+  font-size: 0.95rem;
+  white-space: nowrap;
+}
+
 .toolbar button[aria-pressed="true"] {
   background: #ffb552;
   color: var(--night);

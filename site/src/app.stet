@@ -2,6 +2,7 @@ import widgets/shortcuts
 import ./coaching { Hint, Retort, TrickList }
 import ./help { Help }
 import ./keyboard
+import ./play
 import ./rules/candle { Candle }
 import ./rules/hand { Hand }
 import ./rules/matchstick { Matchstick }
@@ -9,6 +10,7 @@ import ./rules/room { Room }
 import ./rules/trail { Trail }
 import ./rules/wax { Wax }
 import ./rules/wick { Wick }
+import ./scoreboard { Result, Scoreboard }
 import ./stage { Stage }
 import ./toolbar { Toolbar }
 import ./wax_count { WaxCount }
@@ -51,9 +53,13 @@ view Page() {
     <div class="stage">
       <Stage/>
       <header><div><h1>"Teasing the Candles"</h1><Hint/></div><Toolbar/></header>
+      <Result/>
       <Retort/>
     </div>
-    <footer><TrickList/><WaxCount/></footer>
+    <footer>
+      if play.duel is none { <TrickList/> } else { <Scoreboard/> }
+      <WaxCount/>
+    </footer>
     if toolbar.shows_help { <Help on.close={toolbar.close_help()}/> }
   </main>
 }

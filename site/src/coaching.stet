@@ -5,8 +5,16 @@ import ./rules/tricks { Trick }
 
 live shown = play.progress.suggestion(play.room, play.asked_about)
 
+live advice: Text = if play.duel is some(duel) {
+  duel.hint()
+} else {
+  play.progress.hint(play.room, play.asked_about)
+}
+
+live retort: Text? = if play.duel?.ending is some(ending) { ending.retort } else { play.retort }
+
 pub view Hint() {
-  <p class="hint" aria-live="polite">{play.progress.hint(play.room, play.asked_about)}</p>
+  <p class="hint" aria-live="polite">{@advice}</p>
 }
 
 pub view TrickList() {
@@ -31,6 +39,6 @@ pub view TrickList() {
 
 pub view Retort() {
   <p class="retort" role="status">
-    if play.retort is some(words) { <q key={words}>{words}</q> }
+    if @retort is some(words) { <q key={words}>{words}</q> }
   </p>
 }

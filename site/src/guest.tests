@@ -99,6 +99,9 @@ pub fn Guest.flames(self) -> List<Bool> {
 
 pub fn Guest.description(self) -> Text { @tab.name_of(canvas) }
 
+// The time left, the score and the matches.
+pub fn Guest.scoreboard(self) -> List<Text> { @tab.texts(css(".scoreboard dd")) }
+
 // The figure that the page gives for one state of the wax.
 pub fn Guest.wax(self, name: Str) -> Int {
   text = @tab.texts(css(".wax dl > div")).first_where(it => it.starts_with(name)) else ""

@@ -1,5 +1,6 @@
 // All that the page remembers, and the ways to change it.
 import ./rules/clock
+import ./rules/duel { Duel }
 import ./rules/hand { Guide, Hand }
 import ./rules/lighting { Lighting }
 import ./rules/room { Room }
@@ -8,6 +9,9 @@ import ./rules/vector { Vector }
 
 pub var room = Room(540.0)
 pub var hand = Hand()
+
+// A duel stays here after it has ended, for as long as its result is shown.
+pub var duel: Duel? = none
 pub var lighting = Lighting()
 pub var progress = Progress()
 pub var asked_about: Trick? = none
@@ -19,16 +23,40 @@ pub var wants_less_motion = false
 pub fn set_table(half_width: F64) {
   @hand = Hand()
   @room = Room(half_width)
+  @duel = none
   @progress.forget_flames()
+}
+
+pub fn begin_duel() {
+  set_table(@room.half_width)
+  @duel = Duel.begin(edit @room)
+  @retort = none
 }
 
 pub fn resize_table(half_width: F64) {
   if half_width == @room.half_width { return }
   leave()
-  @room.resize(half_width)
+  if edit @duel is some(duel) {
+    duel.resize(edit @room, half_width)
+  } else {
+    @room.resize(half_width)
+  }
 }
 
 pub fn advance(seconds: F64) {
+  if edit @duel is some(duel) {
+    _ = duel.advance(edit @room, edit @hand, seconds, @is_slow)
+  } else {
+    practice(seconds)
+  }
+
+  // For someone who has asked for less motion, the wall's light and shadows follow only slowly.
+  @wants_less_motion = Window.matches_media("(prefers-reduced-motion: reduce)")
+  lag = if @wants_less_motion { 0.9 } else { 0.04 }
+  @lighting.follow(@room.trails(), 1.0 - (-seconds / lag).exp())
+}
+
+fn practice(seconds: F64) {
   // The hand keeps its own pace in slow motion, so a gesture does what it always does.
   @hand.advance(edit @room, seconds)
   changes = @room.advance(clock.room_seconds(seconds, @is_slow))
@@ -36,11 +64,6 @@ pub fn advance(seconds: F64) {
     say(trick.retort)
     if @asked_about == trick { @asked_about = none }
   }
-
-  // For someone who has asked for less motion, the wall's light and shadows follow only slowly.
-  @wants_less_motion = Window.matches_media("(prefers-reduced-motion: reduce)")
-  lag = if @wants_less_motion { 0.9 } else { 0.04 }
-  @lighting.follow(@room.trails(), 1.0 - (-seconds / lag).exp())
 }
 
 pub fn toggle_slow_motion() { @is_slow = not @is_slow }

@@ -5,9 +5,10 @@ import widgets/tooltips
 import ./play
 import ./stage
 
-pub type Command = fresh_candles | slow_motion | workings | help
+pub type Command = duel | fresh_candles | slow_motion | workings | help
 
 pub const commands: List<shortcuts.Command<Command>> = [
+  shortcuts.Command { id: Command.duel, label: "Challenge the villain", keys: "d" },
   shortcuts.Command { id: Command.fresh_candles, label: "Fresh candles", keys: "f" },
   shortcuts.Command { id: Command.slow_motion, label: "Slow motion", keys: "s" },
   shortcuts.Command { id: Command.workings, label: "Show the puffs and the air", keys: "p" },
@@ -20,6 +21,12 @@ pub fn close_help() { @shows_help = false }
 
 pub fn run(command: Command) {
   match command {
+    :duel => {
+      play.begin_duel()
+
+      // Space would otherwise press the button again, and not strike a match.
+      Window.focus("room")
+    }
     :fresh_candles => play.set_table(play.room.half_width)
     :slow_motion => play.toggle_slow_motion()
     :workings => play.toggle_workings()
@@ -32,6 +39,10 @@ pub fn run(command: Command) {
 
 pub view Toolbar() {
   <div class="toolbar" role="group" aria-label="Controls">
+    <Tool command={:duel}>
+      <Icon name={icons.swords}/>
+      <span class="wide-only">"Challenge the villain"</span>
+    </Tool>
     <Tool command={:fresh_candles}><Icon name={icons.rotate_ccw}/></Tool>
     <Tool command={:slow_motion} is_on={play.is_slow}><Icon name={icons.snail}/></Tool>
     <Tool command={:workings} is_on={play.shows_workings}><Icon name={icons.wind}/></Tool>

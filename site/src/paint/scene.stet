@@ -61,7 +61,7 @@ pub fn Easel.paint(
   (villain, seconds) = if options.wants_less_motion {
     (room.villain.upright(), 0.0)
   } else {
-    (room.villain, room.air.seconds)
+    (copy room.villain, room.air.seconds)
   }
 
   fit(@light, camera, light_sharpness)

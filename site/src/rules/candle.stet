@@ -271,9 +271,7 @@ table cause_of_death(had_heat: Bool, was_pinched: Bool) -> Change {
 }
 
 // The wind as the flame feels it, which includes that of being carried.
-fn Candle.wind(self, air: Air) -> Vector {
-  air.wind_at(@heart()) - @footing.velocity * 0.6
-}
+fn Candle.wind(self, air: Air) -> Vector { air.wind_at(@heart()) - @footing.velocity * 0.6 }
 
 // How much heat the wind would take from a flame in a tick.
 pub spec fn Candle.chill(self, air: Air) -> Heat { wind_chill(@wind(air).length()) }

@@ -10,7 +10,11 @@ import ./score { Score }
 const midnight = 90 * ticks_per_second
 const longest_darkness = 3 * ticks_per_second
 
-pub type Ending = won | lost_to_darkness | lost_at_midnight
+pub table Ending   | result: Str                       | retort: Str {
+  won              | "You win: a flame saw midnight"   | "Curses! Foiled by a candle."
+  lost_to_darkness | "You lose: the dark came early"   | "Lights out, and not even midnight. Ha!"
+  lost_at_midnight | "You lose: it's dark at midnight" | "Twelve o'clock, and not a glimmer. Delicious."
+}
 
 pub type Duel {
   // The clock counts the room's ticks, and stops at the end.
@@ -30,6 +34,16 @@ pub fn Duel.begin(edit room: Room) -> Duel {
 }
 
 pub fn Duel.seconds_left(self) -> Int { (midnight - @ticks).ceil_div(ticks_per_second) }
+
+pub fn Duel.hint(self) -> Str {
+  if @ending is not none {
+    "The duel is over."
+  } else if @matchbox.left == 0 {
+    "No matches left. Carry a flame to the white smoke."
+  } else {
+    "Keep a flame alive until midnight. Relight his smoke to score."
+  }
+}
 
 pub fn Duel.resize(edit self, edit room: Room, half_width: F64) {
   @attack.resize(edit room, half_width, @ticks)

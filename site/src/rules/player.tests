@@ -66,8 +66,8 @@ pub fn Player.wait_for_blow(edit self) -> Int {
   target
 }
 
-// Keeps the first candle alight until this second of the duel, by carrying it round and round, clear
-// of the others' smoke. It's still in the hand afterward.
+// Keeps the first candle alight until this second of the duel, by carrying it round and round,
+// clear of the others' smoke. It's still in the hand afterward.
 pub fn Player.dodge_until(edit self, second: F64) {
   @jump_to(@room.candles[0].footing.position)
   @press()
@@ -81,7 +81,11 @@ pub fn Player.dodge_until(edit self, second: F64) {
 
 pub fn Player.resize(edit self, half_width: F64) {
   @hand.leave(edit @room)
-  if edit @duel is some(duel) { duel.resize(edit @room, half_width) } else { @room.resize(half_width) }
+  if edit @duel is some(duel) {
+    duel.resize(edit @room, half_width)
+  } else {
+    @room.resize(half_width)
+  }
 }
 
 pub fn Player.jump_to(edit self, place: Vector) {

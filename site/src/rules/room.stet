@@ -129,8 +129,8 @@ pub fn Room.candle_at(self, place: Vector) -> Int? {
     .min_by(index => (@candles[index].footing.position.x - place.x).abs())
 }
 
-// Whether a hand at `place` could take him. A flame, a wick or white smoke that's in front of him is
-// what a hand there is after.
+// Whether a hand at `place` could take him. A flame, a wick or white smoke that's in front of him
+// is what a hand there is after.
 pub fn Room.has_villain_at(self, place: Vector) -> Bool {
   not @villain.is_dueling
     and @villain.covers(place)

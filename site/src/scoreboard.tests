@@ -1,0 +1,114 @@
+import test_tabs { css, role, wait }
+import ./guest { Guest, above, beside, canvas, sit_down, wick }
+import ./rules/vector { Vector }
+
+with test_tabs
+
+fn hint(guest: Guest) -> Text { guest.tab.texts(css(".hint")).join("") }
+
+// Whether all of it is in the window, with nothing scrolled.
+fn is_in_view(guest: Guest, target: Str, width: Int, height: Int) -> Bool {
+  boxes = guest.tab.bounding_boxes(target)
+  not boxes.is_empty() and boxes.all(box => {
+    box.x >= 0.0
+      and box.y >= 0.0
+      and box.x + box.width <= F64(width)
+      and box.y + box.height <= F64(height)
+  })
+}
+
+test "a duel that's left alone is lost, ticks no trick, and can be read in a window of any shape" {
+  set_time_limit(240s)
+  (width, height) = each((1100, 660), (390, 800), (800, 360))
+  guest = sit_down(width: width, height: height)
+  guest.tab.set_frame_rate(10)
+  guest.tab.click(role(:button, "Challenge the villain"))
+  expect guest.scoreboard() == ["1:30", "0", "5"] and guest.tab.count(css(".tricks")) == 0
+  expect guest.tab.texts(css(".scoreboard dt")) == ["Time left", "Score", "Matches"]
+  expect is_in_view(guest, css(".scoreboard div"), width, height)
+  wait(2500ms)
+  expect guest.scoreboard()[0] == "1:28" and guest.tab.count(css(".result")) == 0
+  expect guest.description() == "A row of candles, with 4 of 5 lit"
+
+  wait(22s)
+  expect guest.tab.texts(css(".result h2")) == ["You lose: the dark came early"]
+  expect guest.tab.texts(css(".retort")) == ["Lights out, and not even midnight. Ha!"]
+  expect is_in_view(guest, css(".result, .result button"), width, height)
+  expect not guest.tab.overflows_horizontally(css("html"))
+  expect ["Solid wax", "Melted", "Dripped", "Vapor"].sum(name => guest.wax(name)) == 2_250_000
+
+  guest.tab.click("Back to the table")
+  wait(200ms)
+  expect guest.description() == "A row of candles, with 5 of 5 lit"
+  expect guest.tab.count(css(".tricks li")) == 6 and guest.tab.count(css(".tricks .done")) == 0
+  expect guest.tab.count(css(".result, .scoreboard, .retort q")) == 0
+}
+
+test "the keyboard alone can earn a point, see the duel out, and play again" {
+  set_time_limit(240s)
+  guest = sit_down()
+  guest.tab.press_in(role(:button, "Challenge the villain"), "enter")
+
+  // The finger comes in at (20, -245), and these take it to the stub's smoke.
+  for (key, time) in [("right", 300ms), ("down", 300ms)] {
+    guest.tab.key_down(key)
+    wait(time)
+    guest.tab.key_up(key)
+    wait(100ms)
+  }
+
+  wait(2300ms)
+  guest.tab.key_down("space")
+  wait(1s)
+  guest.tab.key_up("space")
+  expect guest.scoreboard() == ["1:26", "1", "4"]
+
+  guest.tab.set_frame_rate(10)
+  wait(28s)
+  guest.tab.press("space")
+  expect guest.tab.texts(css(".result dd"))[0] == "1"
+  guest.tab.press("tab")
+  expect guest.tab.is_focused("Again")
+  guest.tab.press("enter")
+  wait(200ms)
+  expect guest.scoreboard() == ["1:30", "0", "5"] and guest.tab.count(css(".result")) == 0
+  expect guest.description() == "A row of candles, with 5 of 5 lit" and guest.tab.is_focused(canvas)
+}
+
+test "a finger earns a point and uses up the matches, and turning the phone keeps it all" {
+  set_time_limit(240s)
+  guest = sit_down(width: 390, height: 800)
+  guest.tab.tap(role(:button, "Challenge the villain"))
+  wait(2700ms)
+  for place in [Vector { x: 42.0, y: -164.0 }] + List.filled(4, Vector { y: -480.0 }) {
+    expect hint(guest).starts_with("Keep a flame alive")
+    guest.tab.finger_down(canvas, guest.pixel(place).x, guest.pixel(place).y)
+    wait(700ms)
+    guest.tab.finger_up()
+  }
+
+  expect hint(guest) == "No matches left. Carry a flame to the white smoke."
+  expect guest.scoreboard() == ["1:24", "1", "0"]
+  guest.tab.resize(800, 360)
+  wait(200ms)
+  expect guest.scoreboard() == ["1:24", "1", "0"]
+}
+
+test "fresh candles abandon a duel, and bring back the tricks as they were" {
+  set_time_limit(240s)
+  guest = sit_down()
+  guest.wave(beside(above(wick(1), 20.0), -60.0), beside(above(wick(1), 20.0), 50.0))
+  guest.tab.click(role(:button, "Merge"))
+  guest.tab.press("d")
+  expect guest.tab.count(css(".retort q")) == 0
+  guest.drag(above(wick(2), -100.0), -115.0)
+  wait(1s)
+  guest.tab.press("f")
+  wait(300ms)
+  expect guest.tab.texts(css(".tricks .done")) == ["Lean"] and guest.tab.count(css(".result")) == 0
+  expect hint(guest) == "Drag one tall candle up against another."
+  guest.point_at(Vector { x: 238.0, y: -150.0 })
+  guest.tab.pointer_down()
+  wait(100ms)
+  expect guest.tab.count(css("canvas.carrying")) == 1
+}

@@ -112,3 +112,44 @@ test "fresh candles abandon a duel, and bring back the tricks as they were" {
   wait(100ms)
   expect guest.tab.count(css("canvas.carrying")) == 1
 }
+
+// The scoreboard, the wax, and a row of pixels through the villain's chest.
+fn glance(guest: Guest) -> (List<Text>, List<Text>, List<Int>) {
+  row = List.filled_by(12, i => guest.color_at(Vector { x: 120.0 + 12.0 * F64(i), y: -150.0 }).g)
+  (guest.scoreboard(), guest.tab.texts(css(".wax dd")), row)
+}
+
+test "the help explains the duel and pauses it, candles and all" {
+  set_time_limit(240s)
+  guest = sit_down()
+  guest.tab.press("d")
+  wait(200ms)
+  guest.tab.press("?")
+  expect guest.tab.has_text(role(:dialog), "Challenge the villain, with the swords or D")
+  before = glance(guest)
+  guest.tab.set_frame_rate(4)
+  wait(10s)
+  expect glance(guest) == before
+  guest.tab.set_frame_rate(20)
+  guest.tab.press("escape")
+  wait(1s)
+  after = glance(guest)
+  expect after.0[0] == "1:29" and after.1 != before.1 and after.2 != before.2
+}
+
+test "a hidden tab pauses the duel, and slow motion slows its clock" {
+  set_time_limit(240s)
+  guest = sit_down()
+  guest.tab.press("d")
+  wait(1200ms)
+  vapor = guest.wax("Vapor")
+  guest.tab.hide()
+  wait(60s)
+  guest.tab.show()
+  wait(100ms)
+  expect guest.scoreboard()[0] == "1:29" and guest.wax("Vapor") - vapor < 3_000
+  expect guest.description() == "A row of candles, with 5 of 5 lit"
+  guest.tab.press("s")
+  wait(4s)
+  expect guest.scoreboard()[0] == "1:28"
+}

@@ -5,11 +5,15 @@ import ./keyboard
 import ./paint/scene
 import ./play
 import ./rules/vector { Vector }
+import ./toolbar
 
 var camera = Camera { width: 1280.0, height: 700.0 }
 
 // There's one hand, so while this pointer is down the others are ignored.
 var held_pointer: Int? = none
+
+// Outside a duel, the candles go on burning behind the help.
+pub live is_paused = play.duel is not none and toolbar.shows_help
 
 live is_carrying = play.hand.is_holding_something()
 live can_carry = play.hand.could_hold_something(play.room)
@@ -28,8 +32,11 @@ fn animate(canvas: HTMLCanvasElement) {
     // A hidden tab gets no frames, so a long gap counts as a short one.
     seconds = (now - last_frame).clamp(1.0, 100.0) / 1000.0
     last_frame = now
-    keyboard.steer(seconds, @camera)
-    play.advance(seconds)
+    if not @is_paused {
+      keyboard.steer(seconds, @camera)
+      play.advance(seconds)
+    }
+
     options = scene.Options {
       shows_workings: play.shows_workings,
       wants_less_motion: play.wants_less_motion,

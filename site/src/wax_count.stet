@@ -1,11 +1,15 @@
 // Shows how many units of wax are in each state.
 import ./play
 import ./rules/ledger { Ledger }
+import ./stage
 
 var counts = Ledger.of([])
 
 // Figures that changed in every frame couldn't be read.
 task take_count {
+  // Otherwise they'd catch up with the room a moment after it had stopped.
+  restart on stage.is_paused
+
   loop {
     @counts = Ledger.of(play.room.candles)
     await sleep(250ms)

@@ -46,15 +46,18 @@ pub fn Progress.suggestion(self, room: Room, asked_about: Trick?) -> Trick? {
   Trick.all.first_where(trick => not @done.has(trick))
 }
 
-pub fn Progress.hint(self, room: Room, asked_about: Trick?) -> Str {
+pub fn Progress.hint(self, room: Room, asked_about: Trick?) -> Text {
   if @suggestion(room, asked_about) is some(trick) { return how_to(trick) }
-  if room.lit_count() > 0 {
-    "That's every trick. Try four in a huddle, or carry one flame to another's smoke."
-  } else if room.candles.any(candle => candle.wax.remaining() > 0) {
+  offer = "challenge the villain: press the swords, or D."
+  if room.lit_count() > 0 { return "That's every trick. Now {offer}" }
+  way_out = if room.candles.any(candle => candle.wax.remaining() > 0) {
     "Press and hold to strike a match. Touch it to the white smoke, or to a wick."
   } else {
     "The wax is all gone. Press the round arrow for fresh candles."
   }
+
+  // The last trick usually leaves the room dark.
+  if Trick.all.all(trick => @done.has(trick)) { "{way_out} Or {offer}" } else { way_out }
 }
 
 // Looks at the room after `changes`, and returns the tricks that have just been done for the first

@@ -67,6 +67,7 @@ test "in the dark the hint says how to get a light, and at the end how to get mo
   for index in 0..5 { player.tap(player.wick(index)) }
   player.wait(0.2)
   expect player.progress.hint(player.room, none).starts_with("Press and hold to strike a match.")
+  expect not player.progress.hint(player.room, none).contains("challenge the villain")
   expect player.progress.hint(player.room, :merge) == "Drag one tall candle up against another."
 
   player = Player(frames_per_second: 20)
@@ -115,4 +116,17 @@ test "flames that lean in to each other never tick Lean" (crowd: Crowd, gap: Gap
   for i in 1..crowd { player.move_candle(i, -421.0 + F64(i * gap)) }
   player.wait(8.0)
   expect player.room.largest_huddle() == crowd and not player.progress.done.has(:lean)
+}
+
+test "once every trick is done, the hint offers the duel, even in the dark that the last one left" {
+  var player = Player()
+  player.progress = Progress { done: Trick.all.filter(trick => trick != :darkness) }
+  expect player.progress.hint(player.room, none).starts_with("Put out every flame")
+  for index in 0..5 { player.tap(player.wick(index)) }
+  player.wait(0.2)
+  for room in [player.room, Room(540.0)] {
+    expect player.progress.hint(room, none).contains("challenge the villain")
+  }
+
+  expect player.progress.hint(player.room, :lean) == "Wave slowly through a flame."
 }

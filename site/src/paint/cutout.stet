@@ -1,5 +1,5 @@
-// The pieces of paper that the villain is cut from, and how they're posed. He faces left, and is
-// measured from his feet.
+// The pieces of paper that the villain is cut from, and how they're posed. As he's cut he faces
+// left, and is measured from his feet.
 import browser
 import ../rules/vector { Vector }
 import ../rules/villain { Villain }
@@ -52,6 +52,7 @@ pub fn Piece.outline(self) -> Str {
 
 pub const shoulder = Vector { x: -1.0, y: -123.0 }
 pub const hip = Vector { x: 6.0, y: -86.0 }
+pub const cheek = Vector { x: -12.0, y: -151.0 }
 const neck = Vector { x: 0.0, y: -138.0 }
 const hat_brim = Vector { x: 20.0, y: -182.0 }
 
@@ -60,15 +61,30 @@ pub fn pose(pen: Pen, piece: Piece, villain: Villain, seconds: F64) {
   (fright, glee) = (villain.fright, villain.glee)
   shiver = fright * 0.022 * (31.0 * seconds).sin()
   chuckle = glee * glee * 0.06 * (13.0 * seconds).sin() * max((1.3 * seconds).sin(), 0.0)
-  pen.rotate(villain.sway)
+  waddle = if villain.manner is :walking { 0.06 * (16.0 * seconds).sin() } else { 0.0 }
+  pen.rotate(villain.sway + waddle)
+  pen.scale(-villain.facing, 1)
   if piece == :legs { return }
 
-  turn_about(pen, hip, 0.24 * fright - 0.16 * glee + shiver + 0.015 * (0.9 * seconds).sin())
+  // He leans back and swells as he draws breath, and lunges as he blows.
+  full = villain.fullness()
+  heave = if villain.manner is :blowing(_) { -0.2 * full } else { 0.14 * full }
+  turn_about(pen, hip, 0.24 * fright - 0.16 * glee + heave + shiver + 0.015 * (0.9 * seconds).sin())
   match piece {
-    :cape => turn_about(pen, shoulder, -2.2 * villain.sway - 0.3 * glee + 0.12 * fright)
-    :arm => turn_about(pen, shoulder, 0.55 * fright + 0.42 * glee + 0.07 * (1.4 * seconds).sin())
+    :cape =>
+      turn_about(pen, shoulder, 2.2 * villain.facing * villain.sway - 0.3 * glee + 0.12 * fright)
+    :arm => turn_about(
+      pen,
+      shoulder,
+      0.55 * fright + 0.42 * glee - 0.5 * full + 0.07 * (1.4 * seconds).sin(),
+    )
     :head | :mustache | :hat => turn_about(pen, neck, 0.1 * fright + 0.22 * glee + chuckle)
-    :legs | :coat => {}
+    :coat => {
+      pen.translate(hip.x + 14.0, 0)
+      pen.scale(1.0 + 0.5 * full, 1)
+      pen.translate(-hip.x - 14.0, 0)
+    }
+    :legs => {}
   }
 
   if piece == :hat {

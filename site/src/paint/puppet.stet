@@ -27,10 +27,19 @@ pub fn paint(pen: Pen, villain: Villain, light: F64, seconds: F64) {
     pen.fill_style = piece.color.lit(light).css()
     pen.fill(shape, :evenodd)
     pen.stroke(shape)
+    if piece == :head { paint_cheek(pen, villain.fullness(), light) }
     if piece == :arm { paint_pin(pen, cutout.shoulder, light) }
     if piece == :coat { paint_pin(pen, cutout.hip, light) }
     pen.restore()
   }
+}
+
+fn paint_cheek(pen: Pen, fullness: F64, light: F64) {
+  if fullness == 0.0 { return }
+  pen.fill_style =
+    rgb(250.0, 226.0, 182.0).toward(rgb(244.0, 140.0, 120.0), fullness).lit(light).css()
+  brush.fill_oval(pen, cutout.cheek, 6.0 + 9.0 * fullness, 5.0 + 7.0 * fullness)
+  pen.stroke()
 }
 
 fn paint_pin(pen: Pen, place: Vector, light: F64) {
@@ -46,7 +55,7 @@ fn paint_stand(pen: Pen, villain: Villain, light: F64) {
   pen.save()
   pen.translate(villain.feet().x, villain.feet().y)
   pen.fill_style = rgb(170.0, 126.0, 76.0).lit(light).css()
-  pen.fill_rect(-1.2, 0, 2.4, 12)
+  pen.fill_rect(-1.2, 0, 2.4, 12.0 + villain.rise)
   pen.rotate(villain.sway)
   pen.fill_rect(-1.2, -80, 2.4, 81)
   pen.restore()

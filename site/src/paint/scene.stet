@@ -6,6 +6,7 @@ import ../rules/lighting { Lighting }
 import ../rules/room { Room }
 import ../rules/vector { Vector }
 import ./backdrop
+import ./breath
 import ./brush { Pen }
 import ./candlestick
 import ./fingertip
@@ -74,6 +75,7 @@ pub fn Easel.paint(
   villain_light = lighting.brightness_at(villain.feet() - Vector { y: 120.0 })
   puppet.paint(@screen, villain, villain_light.sqrt(), seconds)
   paint_candles(@screen, room, lighting)
+  breath.paint(@screen, villain)
   fingertip.paint(@screen, hand)
   if options.shows_workings {
     workings.paint_wind(@screen, room.air, camera)

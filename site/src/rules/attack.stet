@@ -8,6 +8,10 @@ import ./vector { Vector }
 const standoff = 100.0
 
 const gloating_ticks = 2 * ticks_per_second
+
+// He's seen to blow for the first of those.
+const blowing_ticks = 24
+
 const scorching_ticks = ticks_per_second / 2
 const cowering_ticks = 4 * ticks_per_second
 
@@ -24,7 +28,7 @@ pub type Phase =
   | choosing
   | walking(target: Int)
   | drawing_breath(target: Int, aim: Vector, from: Int, until: Int)
-  | gloating(until: Int)
+  | gloating(aim: Vector, until: Int)
   | cowering(until: Int)
 
 pub type Attack {
@@ -56,7 +60,7 @@ pub fn Attack.tick(edit self, edit room: Room, now: Int, flames: [Vector]) -> In
       room.blow(room.villain.mouth(), aim)
       @blown_at[target] = now
       @is_safe = false
-      @phase = :gloating(now + gloating_ticks)
+      @phase = :gloating(aim, now + gloating_ticks)
       blown = target
     }
     else => {}
@@ -101,7 +105,7 @@ fn Attack.needs_target(self, room: Room, now: Int) -> Bool {
   match @phase {
     :choosing => true
     :walking(target) | :drawing_breath(target, _, _, _) => not room.candles[target].wick.is_lit
-    :gloating(until) | :cowering(until) => now >= until
+    :gloating(_, until) | :cowering(until) => now >= until
   }
 }
 
@@ -143,7 +147,14 @@ fn Attack.show(self, edit room: Room, now: Int) {
     :walking(target) => room.direct_villain(:walking, aim: room.candles[target].heart())
     :drawing_breath(_, aim, from, until) =>
       room.direct_villain(:drawing_breath(F64(now - from) / F64(until - from)), aim: aim)
-    :gloating(_) => room.direct_villain(:gloating)
+    :gloating(aim, until) => {
+      share = F64(gloating_ticks - (until - now)) / F64(blowing_ticks)
+      if share < 1.0 {
+        room.direct_villain(:blowing(share), aim: aim)
+      } else {
+        room.direct_villain(:gloating)
+      }
+    }
     :cowering(_) => room.direct_villain(:cowering)
   }
 }

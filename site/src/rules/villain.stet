@@ -17,7 +17,14 @@ const mouth_height = 130.0
 // His stick is long enough to bring his mouth up to the tallest candle's flame.
 const highest_rise = 80.0
 
-pub type Manner = idle | walking | drawing_breath(share: F64) | gloating | cowering
+// `share` is how much of it he has done.
+pub type Manner =
+  | idle
+  | walking
+  | drawing_breath(share: F64)
+  | blowing(share: F64)
+  | gloating
+  | cowering
 
 pub type Villain {
   pub readonly x: F64,
@@ -57,6 +64,15 @@ pub fn Villain.act(edit self, manner: Manner, aim: Vector?) {
 
 pub fn Villain.upright(self) -> Villain { Villain { ..self, sway: 0.0 } }
 pub fn Villain.feet(self) -> Vector { Vector { x: @x, y: -stick_height - @rise } }
+
+// How full of air he is, from 0 to 1.
+pub fn Villain.fullness(self) -> F64 {
+  match @manner {
+    :drawing_breath(share) => share.sqrt()
+    :blowing(share) => 1.0 - share
+    else => 0.0
+  }
+}
 
 pub fn Villain.mouth(self) -> Vector {
   @feet() + Vector { x: @facing * mouth_ahead, y: -mouth_height }

@@ -42,7 +42,7 @@ fn animate(canvas: HTMLCanvasElement) {
       wants_less_motion: play.wants_less_motion,
     }
 
-    easel.paint(@camera, play.room, play.hand, play.lighting, options)
+    easel.paint(@camera, play.room, play.hand, play.duel, play.lighting, options)
   }
 }
 

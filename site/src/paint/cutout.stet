@@ -56,6 +56,38 @@ pub const cheek = Vector { x: -12.0, y: -151.0 }
 const neck = Vector { x: 0.0, y: -138.0 }
 const hat_brim = Vector { x: 20.0, y: -182.0 }
 
+// Places on his hat, face, chest, waist, hand, arm, collar, cape and legs that are solid paper.
+const solid_places = [
+  (-8.0, -212.0),
+  (-6.0, -192.0),
+  (-8.0, -164.0),
+  (2.0, -116.0),
+  (8.0, -90.0),
+  (-70.0, -114.0),
+  (-36.0, -101.0),
+  (26.0, -138.0),
+  (36.0, -104.0),
+  (54.0, -72.0),
+  (-14.0, -60.0),
+  (14.0, -42.0),
+]
+
+// A flame may only have grazed him, so each mark goes to the nearest solid place that's still
+// clean, for as long as there is one.
+pub fn burn_places(marks: [Vector]) -> List<Vector> {
+  var clean = solid_places.map(((x, y)) => Vector { x, y }), burnt = List<Vector>()
+  for mark in marks {
+    place = clean.min_by(it => it.distance_to(mark)) else mark
+    clean.retain(it => it != place)
+    burnt.push(place)
+  }
+
+  burnt
+}
+
+expect burn_places([Vector { y: -120.0 }; 2])
+  == [Vector { x: 2.0, y: -116.0 }, Vector { x: 8.0, y: -90.0 }]
+
 // Turns the pen so that a piece's outline lands where he's holding it.
 pub fn pose(pen: Pen, piece: Piece, villain: Villain, seconds: F64) {
   (fright, glee) = (villain.fright, villain.glee)

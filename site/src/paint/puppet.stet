@@ -18,6 +18,7 @@ pub fn paint(pen: Pen, villain: Villain, light: F64, seconds: F64) {
   pen.stroke_style = "rgb(30 12 8 / 0.7)"
   pen.line_width = 1.1
   pen.line_join = :round
+  burns = cutout.burn_places(villain.marks.map(mark => mark / distance_scale))
   for piece in Piece.all {
     pen.save()
     pen.translate(villain.feet().x, villain.feet().y)
@@ -30,8 +31,16 @@ pub fn paint(pen: Pen, villain: Villain, light: F64, seconds: F64) {
     if piece == :head { paint_cheek(pen, villain.fullness(), light) }
     if piece == :arm { paint_pin(pen, cutout.shoulder, light) }
     if piece == :coat { paint_pin(pen, cutout.hip, light) }
+    if not burns.is_empty() { pen.clip(shape, :evenodd) }
+    for place in burns { paint_burn(pen, place, light) }
     pen.restore()
   }
+}
+
+fn paint_burn(pen: Pen, place: Vector, light: F64) {
+  brush.glow(pen, place, 30.0, rgb(96.0, 40.0, 8.0).lit(light), 1.0)
+  pen.fill_style = rgb(28.0, 12.0, 8.0).lit(light).css(opacity: 0.9)
+  brush.fill_oval(pen, place, 7.0, 9.0)
 }
 
 fn paint_cheek(pen: Pen, fullness: F64, light: F64) {

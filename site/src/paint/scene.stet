@@ -1,6 +1,7 @@
 // Paints one frame, from the back of the room to the front.
 import browser
 import ../camera { Camera }
+import ../rules/duel { Duel }
 import ../rules/hand { Hand }
 import ../rules/lighting { Lighting }
 import ../rules/room { Room }
@@ -11,6 +12,7 @@ import ./brush { Pen }
 import ./candlestick
 import ./fingertip
 import ./flame
+import ./points
 import ./puppet
 import ./smoke
 import ./tableware
@@ -48,6 +50,7 @@ pub fn Easel.paint(
   camera: Camera,
   room: Room,
   hand: Hand,
+  duel: Duel?,
   lighting: Lighting,
   options: Options,
 ) {
@@ -84,6 +87,8 @@ pub fn Easel.paint(
     for candle in room.candles { smoke.paint(@screen, candle.trail.puffs) }
     flame.paint(@screen, room.trails())
   }
+
+  if duel is some(game) { points.paint(@screen, game, room) }
 }
 
 fn Easel.cover_screen(self, layer: Pen, blend: GlobalCompositeOperation) {

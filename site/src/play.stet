@@ -1,4 +1,6 @@
 // All that the page remembers, and the ways to change it.
+import storage
+import ./rules/best { Best }
 import ./rules/clock
 import ./rules/duel { Duel }
 import ./rules/hand { Guide, Hand }
@@ -19,6 +21,10 @@ pub var retort: Text? = none
 pub var is_slow = false
 pub var shows_workings = false
 pub var wants_less_motion = false
+
+live saved = storage.slot("best", Best {}, shows_notice: false)
+pub live best = @saved.value.score
+pub live is_best_unsaved = @saved.has_failed
 
 pub fn set_table(half_width: F64) {
   @hand = Hand()
@@ -45,7 +51,9 @@ pub fn resize_table(half_width: F64) {
 
 pub fn advance(seconds: F64) {
   if edit @duel is some(duel) {
+    was_on = duel.ending is none
     _ = duel.advance(edit @room, edit @hand, seconds, @is_slow)
+    if was_on and duel.counts_for_best() { save_best(copy duel) }
   } else {
     practice(seconds)
   }
@@ -55,6 +63,8 @@ pub fn advance(seconds: F64) {
   lag = if @wants_less_motion { 0.9 } else { 0.04 }
   @lighting.follow(@room.trails(), 1.0 - (-seconds / lag).exp())
 }
+
+fn save_best(won: Duel) { @saved.change(it => it = it.after(won)) }
 
 fn practice(seconds: F64) {
   // The hand keeps its own pace in slow motion, so a gesture does what it always does.

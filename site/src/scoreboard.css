@@ -49,6 +49,11 @@ dd {
   font-weight: 400;
 }
 
+.result p {
+  margin: 0;
+  font-size: 0.9rem;
+}
+
 .choices {
   display: flex;
   gap: 0.6rem;
@@ -66,5 +71,21 @@ dd {
     flex-direction: column;
     align-items: center;
     gap: 0;
+  }
+}
+
+@media (max-width: 40rem) and (max-height: 30rem) {
+  .scoreboard {
+    gap: 0.5rem;
+    min-height: 0;
+  }
+
+  .scoreboard dt {
+    font-size: 0.85rem;
+    line-height: 1.25;
+  }
+
+  .scoreboard dd {
+    font-size: 1.2rem;
   }
 }

@@ -6,6 +6,7 @@ live seconds_left = play.duel?.seconds_left() else 0
 live score = play.duel?.score.total() else 0
 live matches_left = play.duel?.matchbox.left else 0
 live ending = play.duel?.ending
+live had_slow_motion = play.duel?.had_slow_motion else false
 
 pub view Scoreboard() {
   <dl class="scoreboard" aria-label="The duel">
@@ -31,7 +32,18 @@ pub view Result() {
     <h2 id="result-title">{shown.result}</h2>
     <dl>
       <div><dt>"Score"</dt><dd>{@score}</dd></div>
+      <div>
+        <dt>"Your best"</dt>
+        <dd>
+          if play.best is some(best) { {best} } else { "none yet" }
+        </dd>
+      </div>
     </dl>
+    if shown == :won and @had_slow_motion {
+      <p>"A win with slow motion can't be your best."</p>
+    } else if play.is_best_unsaved {
+      <p>"This browser wouldn't save your best."</p>
+    }
     <div class="choices">
       <button class="primary" on.click={toolbar.run(:duel)}>"Again"</button>
       <button on.click={go_back()}>"Back to the table"</button>

@@ -33,6 +33,8 @@ test "a duel that's left alone is lost, ticks no trick, and can be read in a win
   wait(22s)
   expect guest.tab.texts(css(".result h2")) == ["You lose: the dark came early"]
   expect guest.tab.texts(css(".retort")) == ["Lights out, and not even midnight. Ha!"]
+  expect guest.tab.texts(css(".result dl div")) == ["Score 0", "Your best none yet"]
+  expect guest.tab.stored_keys(:local) == []
   expect is_in_view(guest, css(".result, .result button"), width, height)
   expect not guest.tab.overflows_horizontally(css("html"))
   expect ["Solid wax", "Melted", "Dripped", "Vapor"].sum(name => guest.wax(name)) == 2_250_000

@@ -23,6 +23,7 @@ pub type Duel {
   pub readonly score: Score,
   pub readonly matchbox: Matchbox = Matchbox(),
   pub readonly ending: Ending? = none,
+  pub readonly had_slow_motion: Bool = false,
   // The tick in which the last flame went out, if none has been lit since.
   dark_since: Int? = none,
 }
@@ -34,6 +35,8 @@ pub fn Duel.begin(edit room: Room) -> Duel {
 }
 
 pub fn Duel.seconds_left(self) -> Int { (midnight - @ticks).ceil_div(ticks_per_second) }
+
+pub fn Duel.counts_for_best(self) -> Bool { @ending == :won and not @had_slow_motion }
 
 pub fn Duel.hint(self) -> Str {
   if @ending is not none {
@@ -57,6 +60,7 @@ pub fn Duel.advance(
   seconds: F64,
   is_slow: Bool,
 ) -> List<Change> {
+  if is_slow and @ending is none { @had_slow_motion = true }
   @move_hand(edit room, edit hand, seconds)
 
   // The duel looks at the room after each tick, so the frame rate makes no difference to it.

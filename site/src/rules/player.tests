@@ -72,6 +72,7 @@ pub fn Player.dodge_until(edit self, second: F64) {
   @jump_to(@room.candles[0].footing.position)
   @press()
   middle = Vector { x: @room.half_width - 135.0, y: -240.0 }
+  @stroke_to(middle, 450.0)
   while @game().ending is none and F64(@game().ticks) < second * 60.0 {
     angle = 1.6 * @room.air.seconds
     @hand.move_to(middle + Vector { x: 100.0 * angle.cos(), y: 60.0 * angle.sin() }, :pointer(1))

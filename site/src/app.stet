@@ -3,10 +3,14 @@ import ./coaching { Hint, Retort, TrickList }
 import ./help { Help }
 import ./keyboard
 import ./play
+import ./rules/air { Air }
 import ./rules/candle { Candle }
+import ./rules/duel { Duel }
 import ./rules/hand { Hand }
+import ./rules/matchbox { Matchbox }
 import ./rules/matchstick { Matchstick }
 import ./rules/room { Room }
+import ./rules/score { Score }
 import ./rules/trail { Trail }
 import ./rules/wax { Wax }
 import ./rules/wick { Wick }
@@ -36,6 +40,12 @@ claim never uses Trail.detach except [Room.advance]
 // Only the hand pinches a flame or strikes a match.
 claim never uses Candle.pinch except [Hand.release]
 claim never uses Matchstick.hold_at except [Hand.advance]
+
+// Nothing but a duel's own clock has the villain blow, or changes its score or its matches.
+claim never uses Air.blow except [Duel.advance]
+claim never uses Score.note_breath except [Duel.advance]
+claim never uses Score.note_change except [Duel.advance]
+claim never uses Matchbox.strike except [Duel.advance]
 
 var listener = shortcuts.Listener()
 

@@ -1,6 +1,7 @@
 // What the villain does in a duel: he chooses a candle, walks up to it, draws breath, and blows.
 import ./clock { tick_seconds, ticks_per_second }
 import ./footing
+import ./laws
 import ./room { Room }
 import ./vector { Vector }
 
@@ -48,6 +49,25 @@ pub fn Attack.new(candle_count: Size) -> Attack {
 // Takes his turn in tick `now`, while the hand holds `flames`. Returns the candle that he blew at,
 // if he blew.
 pub fn Attack.tick(edit self, edit room: Room, now: Int, flames: [Vector]) -> Int? {
+  // He only moves and stirs the air, and stirs it only by blowing.
+  claim identical(room.candles, old room.candles)
+    and identical(room.matchstick, old room.matchstick)
+  claim result is not none or identical(room.air, old room.air)
+
+  // He blows only at the end of a breath, at the candle that he drew it for, while that's lit.
+  claim if result is some(blown) {
+    old @phase is :drawing_breath(target, _, _, until)
+      and blown == target
+      and now >= until
+      and room.candles[target].wick.is_lit
+      and @phase is :gloating(_, _)
+  }
+
+  // Once he's been scorched, he gets no other mark until he has blown.
+  claim room.villain.marks.size
+    == old room.villain.marks.size + (if @is_safe and not old @is_safe { 1 } else { 0 })
+  claim if old @is_safe and result is none { @is_safe }
+
   @feel(edit room, now, flames)
   if @needs_target(room, now) {
     @phase = if @choice(room) is some(target) { :walking(target) } else { :choosing }
@@ -78,6 +98,8 @@ pub fn Attack.stop(edit self, edit room: Room) {
 // Resizes the table under him. A breath that he's drawing stays aimed at the same flame, or as far
 // from it as the flame had been snatched, in proportion.
 pub fn Attack.resize(edit self, edit room: Room, half_width: F64, now: Int) {
+  claim laws.is_motion(old room, room)
+
   :drawing_breath(target, aim, from, until) = @phase else {
     room.resize(half_width)
     return
@@ -111,6 +133,13 @@ fn Attack.needs_target(self, room: Room, now: Int) -> Bool {
 
 // The lit candle that he's gone longest without blowing at, then the nearest, then the leftmost.
 fn Attack.choice(self, room: Room) -> Int? {
+  claim (result is none) == every candle in room.candles { not candle.wick.is_lit }
+  claim if result is some(chosen) {
+    room.candles[chosen].wick.is_lit and every i, candle in room.candles {
+      not candle.wick.is_lit or @blown_at[chosen] <= @blown_at[i]
+    }
+  }
+
   here = footing.nearest_place(room.villain.x)
   List
     .filled_by(room.candles.size, index => index)

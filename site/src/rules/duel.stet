@@ -3,6 +3,7 @@ import ./attack { Attack }
 import ./candle { Change }
 import ./clock { ticks_per_second }
 import ./hand { Hand }
+import ./laws
 import ./matchbox { Matchbox }
 import ./room { Room }
 import ./score { Score }
@@ -27,6 +28,9 @@ pub type Duel {
   // The tick in which the last flame went out, if none has been lit since.
   dark_since: Int? = none,
 }
+  // It's over by 90 seconds, and is never won sooner.
+  claim if @ending is none { @ticks < 5_400 } else { @ticks <= 5_400 }
+  claim if @ending == :won { @ticks == 5_400 }
 
 // `room` should be a fresh table.
 pub fn Duel.begin(edit room: Room) -> Duel {
@@ -60,12 +64,30 @@ pub fn Duel.advance(
   seconds: F64,
   is_slow: Bool,
 ) -> List<Change> {
+  // Nothing that happens after the end changes the result or the score.
+  claim if old @ending is not none {
+    @ending == old @ending
+      and identical(@score, old @score)
+      and @had_slow_motion == old @had_slow_motion
+  }
+
+  claim if old @ending is none { @had_slow_motion == (old @had_slow_motion or is_slow) }
+
+  // A hand that comes to hold a match has taken it from the box.
+  claim if hand.grip is :holding_match and old hand.grip is not :holding_match {
+    @matchbox.left == old @matchbox.left - 1
+  }
+
   if is_slow and @ending is none { @had_slow_motion = true }
   @move_hand(edit room, edit hand, seconds)
 
   // The duel looks at the room after each tick, so the frame rate makes no difference to it.
   var changes = List<Change>(), left = clock.room_seconds(seconds, is_slow)
   while left >= room.until_tick {
+    invariant if old @ending is not none {
+      @ending == old @ending and identical(@score, old @score)
+    }
+
     step = room.until_tick
     left -= step
     changes.append(room.advance(step))
@@ -79,17 +101,40 @@ pub fn Duel.advance(
 }
 
 fn Duel.move_hand(edit self, edit room: Room, edit hand: Hand, seconds: F64) {
+  claim laws.have_only_moved(old room.candles, room.candles)
+  claim @matchbox.struck - old @matchbox.struck
+    == (if hand.grip is :holding_match and old hand.grip is not :holding_match { 1 } else { 0 })
+
   had_match = hand.grip is :holding_match
   hand.advance(edit room, seconds, can_strike: @matchbox.left > 0)
   if hand.grip is :holding_match and not had_match { @matchbox.strike() }
 }
 
 fn Duel.tick(edit self, edit room: Room, hand: Hand) {
+  // The duel's own turn touches no candle and no match.
+  claim identical(room.candles, old room.candles)
+    and identical(room.matchstick, old room.matchstick)
+
+  // A breath is counted only as he finishes drawing one, and blows.
+  claim @score.breaths == old @score.breaths
+    or (@score.breaths == old @score.breaths + 1
+      and old @attack.phase is :drawing_breath(_, _, _, _)
+      and @attack.phase is :gloating(_, _))
+
+  // While a wick is lit the duel isn't lost, and it's won at midnight. It's never won in the dark.
+  claim if old @ending is none {
+    if room.lit_count() > 0 {
+      @ending == (if @ticks == 5_400 { some(Ending.won) } else { none })
+    } else {
+      @ending != :won
+    }
+  }
+
   if @ending is not none { return }
   @ticks += 1
   for (candle, change) in room.news { @score.note_change(candle, change, @ticks) }
   @dark_since = if room.lit_count() > 0 { none } else { @dark_since else @ticks }
-  @ending = @verdict()
+  @ending = verdict(@ticks, @dark_since)
   if @ending is not none {
     @attack.stop(edit room)
     return
@@ -99,8 +144,8 @@ fn Duel.tick(edit self, edit room: Room, hand: Hand) {
   if @attack.tick(edit room, @ticks, flames) is some(candle) { @score.note_breath(candle, @ticks) }
 }
 
-fn Duel.verdict(self) -> Ending? {
-  if @dark_since is some(tick) and @ticks - tick >= longest_darkness { return :lost_to_darkness }
-  if @ticks < midnight { return none }
-  if @dark_since is none { :won } else { :lost_at_midnight }
+fn verdict(now: Int, dark_since: Int?) -> Ending? {
+  if dark_since is some(tick) and now - tick >= longest_darkness { return :lost_to_darkness }
+  if now < midnight { return none }
+  if dark_since is none { :won } else { :lost_at_midnight }
 }

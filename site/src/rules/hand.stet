@@ -55,6 +55,8 @@ pub fn Hand.move_to(edit self, place: Vector, guide: Guide) {
 }
 
 pub fn Hand.press(edit self, room: Room) {
+  claim if room.villain.is_dueling and old @grip is :open { @grip is not :sliding_villain(_) }
+
   if @position is none or @grip is not :open { return }
   @grip = if room.candle_at(@target) is some(index) {
     :carrying(index, room.candles[index].footing.position - @target)
@@ -117,6 +119,9 @@ pub fn Hand.leave(edit self, edit room: Room) {
 
 // The press goes on, but does no more than an open hand would.
 pub fn Hand.drop_match(edit self, edit room: Room) {
+  claim identical(room.candles, old room.candles)
+  claim @grip is not :holding_match and not room.matchstick.has_fire()
+
   room.put_match_away()
   if @grip is :holding_match { @grip = :sweeping }
 }
@@ -127,6 +132,7 @@ pub fn Hand.advance(edit self, edit room: Room, seconds: F64, can_strike: Bool =
   // A match is the only fire that a hand can make, and only a press that's held strikes one.
   claim old @grip is :holding_match or identical(room.matchstick, old room.matchstick)
   claim if @grip is :holding_match { old @grip is :holding_match | :pressing(_, _) }
+  claim if @grip is :holding_match { can_strike or old @grip is :holding_match }
 
   from = @position else return
   to = from.toward(@target, 1.0 - (-seconds / lag).exp())

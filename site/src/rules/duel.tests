@@ -1,5 +1,6 @@
 import ./ledger { Ledger }
 import ./player { Player }
+import ./tricks
 import ./vector { Vector }
 
 test "left alone, he blows out the row from the stub on, and wins 3 seconds after the last" {
@@ -111,4 +112,64 @@ test "a phone that's turned as he draws breath keeps the time, and he still blow
   expect (player.room.villain.x - player.wick(target).x).abs().is_near(100.0, 0.01)
   player.wait(1.7)
   expect player.lit() == List.filled_by(5, index => index < target)
+}
+
+type Which = Int where 0 <= it <= 4
+type Tenths = Int where 0 <= it <= 25
+type Height = Int where 0 <= it <= 90
+type HalfWidth = Int where 235 <= it <= 540
+
+type Move =
+  | wait_for_his_blow
+  | pause(Tenths)
+  | hold_match(Which, Height, Tenths)
+  | light_his_smoke
+  | singe(Tenths)
+  | pinch(Which)
+  | swipe(Which)
+  | stand_beside(Which, Which)
+  | resize(HalfWidth)
+
+fn make(edit player: Player, move: Move) {
+  match move {
+    :wait_for_his_blow => {
+      breaths = player.game().score.breaths
+      while player.game().ending is none and player.game().score.breaths == breaths {
+        player.frame()
+      }
+    }
+    :pause(tenths) => player.wait(0.1 * F64(tenths))
+    :hold_match(index, height, tenths) =>
+      player.use_match(player.wick(index) - Vector { y: F64(height) }, 0.15 * F64(tenths))
+    :light_his_smoke => {
+      player.wait(1.0)
+      player.use_match(player.wick(player.lit().find(false) else 0) - Vector { y: 50.0 }, 0.4)
+    }
+    :singe(tenths) =>
+      player.use_match(player.room.villain.feet() - Vector { y: 100.0 }, 0.1 * F64(tenths))
+    :pinch(index) => player.tap(player.wick(index))
+    :swipe(index) => player.flick(player.wick(index) - Vector { y: 20.0 }, 140.0, 2_500.0)
+    :stand_beside(index, other) => player.move_candle(index, player.wick(other).x)
+    :resize(half_width) => player.resize(F64(half_width))
+  }
+}
+
+test "whatever the player does, points stay within his breaths, and he stays on the table" (
+  half_width: HalfWidth,
+  moves: [Move; 12],
+) {
+  set_time_limit(180s)
+  var player = Player.dueling(frames_per_second: 20, half_width: F64(half_width))
+  for move in moves {
+    make(edit player, move)
+    (duel, villain) = (player.game(), player.room.villain)
+    expect duel.score.total() <= duel.score.breaths
+    expect duel.score.total() <= player.changes.count(tricks.is_relight)
+    expect duel.score.total() <= player.changes.count(change => change is :blown_out)
+
+    // No breath can follow another by less than 2.6 seconds.
+    expect duel.score.breaths <= 1 + duel.ticks / 156
+    expect villain.marks.size <= 1 + duel.score.breaths
+    expect villain.x.abs() <= player.room.reach()
+  }
 }

@@ -65,11 +65,22 @@ Wax, heat and fire change in ticks, 60 to a second. It's proved that any stretch
 - Proved: a place that's found for a candle that's put down is on the table and clear of the others. The places that are worked out for a resized row are on the table and in the same order. Neighbors that are close enough to share a flame keep their distance, and no others come that close. Putting a candle down records the row and the table's size at that moment.
 - Only tested: that the nearest free place is found, that each candle goes to its place, and that going back to the old size restores them all, whatever size it was when one was last moved.
 
-**In a duel, the villain only moves and stirs the air.** The rules above hold as they do outside one.
+**In a duel, the villain only moves and stirs the air.**
+- Proved: his turn, and the duel's own, change nothing about any candle or the match, and he stirs the air only when he blows. Time passes by the same code as outside a duel, so the rules above hold there too.
+- Proved: he chooses a lit candle whenever there is one, and none that's lit has gone longer without a breath. He blows only when a breath has run its length, and its candle is lit. Once he's scorched he gets no other mark until he has blown. A press never takes hold of him.
+- Only tested: how he breaks a tie, his paces and times, his aim, and what scorches him. So is that on an undisturbed row his breath blows out one flame, which stays out, and whose smoke burns 1.5 seconds later.
 
 **Each of his breaths earns one point at most, and nothing else earns any.**
+- Proved: the points, together with those that could still be earned, never outnumber the breaths, and a breath is counted only as he blows. A candle comes to be at stake just when it's reported blown out within a second of his breath at it, once for each breath, and stays so until it's next lit. That lighting earns a point just when it's from 30 units or more.
+- Only tested: that the score is told of each change to the right candle, and how far the fire came.
 
 **In a duel, matches struck and matches left always make five.**
+- Proved: they do, and neither is negative. A hand that comes to hold a match has taken one from the box, and no other move of the hand takes one.
+- Only tested: that a match goes out after 3 seconds, and that a held press pinches nothing once they're gone.
+
+**A duel's result stands.**
+- Proved: a duel is over by its 5,400th tick. It's won then if a wick is lit, and at no other time, and it's never lost while one is lit. After the end, time changes neither the result nor the score. The best changes just for a higher score, or a first one, in a win that had no slow motion.
+- Only tested: the 3 seconds of darkness, the pauses, and saving and showing the best.
 
 Everything else is only tested, including the air, the shared flicker, the gestures, the tricks and the picture.
 
@@ -83,18 +94,24 @@ The proofs are about calls that return, and don't rule out a panic. Indexes and 
 - Close candles share a flame only if their wicks are at about the same height, so the stub doesn't share one with a tall neighbor.
 - A tap low on a shared flame pinches the wicks that are near it, and one higher up pinches all whose flames meet there.
 - A wave across a flame at 150 units a second or more ticks "Lean". Only wind that a hand has made counts, so the draft and a huddle's pull never do.
-- A press on the villain takes him, unless it's on a candle, or where a tap pinches a flame or would if that wick were lit, or within 22 units of white smoke, where holding still strikes a match. If that leaves none of him, move a candle first.
+- Outside a duel, a press on the villain takes him, unless it's on a candle, or where a tap pinches a flame or would if that wick were lit, or within 22 units of white smoke, where holding still strikes a match. If that leaves none of him, move a candle first.
 - Carrying a candle makes it gutter, and shaking it to and fro blows it out.
 - Melted wax sets again when a candle cools. Wax that has dripped is never burned.
 - The villain stands clear of every flame on a fresh table of any size. Once he's been moved, he keeps his share of the table when it's resized.
 - The shadows are stagecraft. Each flame throws one, but they're drawn nearer together than true ones would be, and on a narrow table further left, so that his hat, face and hand show.
+- In a duel he stands 100 units from his candle, on the side that he's already on unless the table ends there, and rises on his stick to the height of its flame. A ring marks his aim. His breath lands on that spot, so a candle that stands between them doesn't shield it.
+- A candle is carried for as long as a press holds it. His paper is taken to be three boxes round his body, arm and cape, and any part of a flame counts. The half second starts afresh once he has blown.
+- A candle that's blown out within a second of his breath at it is worth its point whoever made the wind, and whichever flame lights its smoke.
+- A win with no points sets a best of 0. Slow motion that's left on from before a duel counts against it. While the result is shown, the room goes on, with the matches that were left.
+- If the window is resized as he draws breath, he and his aim move with the candle.
 - The list of tricks needn't show in a window as small as 320 by 200, where it would take height from the candles.
 
 ## The code
 
-- site/src/rules/ is the simulation, and has no vars, views or canvas. Begin with wax.stet, fire.stet and wick.stet, which hold the three rules, and then candle.stet and room.stet. laws.stet says what's proved of a whole candle and of the room, and never runs.
+- site/src/rules/ is the simulation, and has no vars, views or canvas. Begin with wax.stet, fire.stet and wick.stet, which hold the three rules, and then candle.stet and room.stet. laws.stet says what's proved of a whole candle and of the room, and never runs. duel.stet runs a duel, with attack.stet, score.stet and matchbox.stet.
 - proofs/found/ has the proofs that took a long search. `stet prove` writes it.
+- saved/ records the layout of the best score. `stet accept` writes it.
 - site/src/paint/ paints a room, starting from scene.stet.
 - site/src/play.stet holds the state, and stage.stet has the frame loop and the pointer.
 
-The page uses Stet's look, icons, dialog, tooltips and shortcuts. It leaves out toasts, since the villain's lines are subtitles in the scene and not notices to dismiss. The wax is four labeled figures, so there's no table.
+The page uses Stet's look, icons, dialog, tooltips and shortcuts. It leaves out toasts, since the villain's lines are subtitles in the scene and not notices to dismiss. The wax and the duel's score are labeled figures, so there's no table. A duel's result isn't a dialog, since that would keep D and F from the page, and a press that was meant for a candle at midnight would dismiss it.

@@ -67,8 +67,8 @@ Wax, heat and fire change in ticks, 60 to a second. It's proved that any stretch
 
 **In a duel, the villain only moves and stirs the air.**
 - Proved: his turn, and the duel's own, change nothing about any candle or the match, and he stirs the air only when he blows. Time passes by the same code as outside a duel, so the rules above hold there too.
-- Proved: he chooses a lit candle whenever there is one, and none that's lit has gone longer without a breath. He blows only when a breath has run its length, and its candle is lit. Once he's scorched he gets no other mark until he has blown. A press never takes hold of him.
-- Only tested: how he breaks a tie, his paces and times, his aim, and what scorches him. So is that on an undisturbed row his breath blows out one flame, which stays out, and whose smoke burns 1.5 seconds later.
+- Proved: when he chooses, it's a lit candle if there is one, and none that's lit has gone longer without a breath. He blows only when a breath has run its length, and its candle is lit. Once he's scorched he gets no other mark until he has blown.
+- Only tested: when he chooses, how he breaks a tie, his paces and times, his aim, what scorches him, and that he can't be dragged. So is that on an undisturbed row his breath blows out one flame, which stays out, and whose smoke burns 1.5 seconds later.
 
 **Each of his breaths earns one point at most, and nothing else earns any.**
 - Proved: the points, together with those that could still be earned, never outnumber the breaths, and a breath is counted only as he blows. A candle comes to be at stake just when it's reported blown out within a second of his breath at it, once for each breath, and stays so until it's next lit. That lighting earns a point just when it's from 30 units or more.

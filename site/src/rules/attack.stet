@@ -63,6 +63,10 @@ pub fn Attack.tick(edit self, edit room: Room, now: Int, flames: [Vector]) -> In
       and @phase is :gloating(_, _)
   }
 
+  claim every i, was in old @blown_at {
+    @blown_at[i] == (if result == i { now } else { was })
+  }
+
   // Once he's been scorched, he gets no other mark until he has blown.
   claim room.villain.marks.size
     == old room.villain.marks.size + (if @is_safe and not old @is_safe { 1 } else { 0 })

@@ -46,6 +46,7 @@ pub fn Score.note_change(edit self, candle: Int, change: Change, tick: Int) {
     and old @unspent is some(breath)
     and breath.candle == candle
     and tick <= breath.tick + 60
+  claim @unspent == (if is_his_doing { none } else { old @unspent })
   claim every i, was in old @is_at_stake {
     @is_at_stake[i]
       == (if i == candle { is_his_doing or (was and change is not :caught(_)) } else { was })

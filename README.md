@@ -7,6 +7,7 @@ A row of candles that can't burn you, on a 2D canvas. Each flame is a chain of h
 | Wave through a flame | It leans. Wave faster and it gutters, or swipe and it blows out. |
 | Tap a flame | It's pinched out, and smokes. |
 | Press and hold in the air | You strike a match. Touch it to white smoke, and fire runs down to the wick. |
+| Hold a match close to a wick that's out | The match dips to the wick, and lights it. |
 | Drag a candle | You carry it. Flames that stand close share one tall flicker, and one flame can light another's smoke. |
 | Drag the villain | His shadow moves. |
 
@@ -18,6 +19,16 @@ With a keyboard, the arrows move your finger, Shift makes it a swipe, and Space 
     stet release        # writes the site to site/dist
 
 It's written in Stet, whose pages are experimental. It has only been tried in Chromium without a GPU, and with simulated touch.
+
+## A match that's close to a wick
+
+A burning match that's held with your finger within 30 units of a wick that's out lights it within a second, cold or smoking, in a duel or outside one. The times are the room's.
+
+- If two wicks are that close, the nearer lights first, or the leftmost on a tie. The other follows within another second.
+- A match that's that close for less than a fifth of a second is only passing. Like one that's further off, it lights just what its flame touches.
+- Letting go, moving away or a match burning out ends the attempt.
+- This never lights a wick that's more than 30 units from your finger. It doesn't tick "Relight the smoke", and earns no point.
+- A candle that has burned away can't be lit, since a flame needs fuel, and the match takes no notice of it.
 
 ## The duel
 
@@ -88,7 +99,7 @@ The proofs are about calls that return, and don't rule out a panic. Indexes and 
 
 ## Choices that the brief left open
 
-- A flame that dies leaves an ember, whose smoke is rich for some seconds. After that the match has to touch the wick.
+- A flame that dies leaves an ember, whose smoke is rich for some seconds. After that the match has to be held close to the wick.
 - Smoke turns lean once it's more than 28 units to the side of its wick, whether it was blown there or its candle was carried off. An ember also gives lean smoke while a gust could throw another flame into it, and for 0.4 seconds after. A match on the white smoke above that stretch has to wait for fresh smoke to rise.
 - Fire crosses from one trail to another only by touch. A flame doesn't light its own cut-off smoke that way. The match burns wood, so it isn't in the count of wax.
 - Close candles share a flame only if their wicks are at about the same height, so the stub doesn't share one with a tall neighbor.

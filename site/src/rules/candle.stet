@@ -1,5 +1,6 @@
 // A candle: its wax feeds its wick, and its wick feeds its trail.
 import ./air { Air }
+import ./dip { Contact }
 import ./drips { Drips }
 import ./footing { Footing }
 import ./huddle { Huddle }
@@ -56,7 +57,8 @@ const melting_heat = 1_500
 // In each tick, a wick can soak up one unit in this many from the pool.
 const soak_ratio = 30
 
-// What happened to a candle in a tick. `leap` is how far from the wick the fire began.
+// What happened to a candle in a tick. `leap` is how far from the wick the fire began, or 0 if it
+// began while a match was held close.
 pub type Change = blown_out | pinched | lost_fuel | caught(leap: F64)
 
 pub type Candle {
@@ -89,6 +91,9 @@ pub fn Candle.has_fire(self) -> Bool { @wick.is_lit or @trail.has_fire() }
 
 // Where the vapor comes off, which is a little way up the wick.
 pub fn Candle.source(self) -> Vector { @footing.up(holder_height + @height() + wick_length * 0.7) }
+
+// Whether it's out, and has the wax to feed a flame.
+pub fn Candle.can_be_lit(self) -> Bool { not @wick.is_lit and @wax.remaining() > soak_ratio }
 
 // Where a wind does its flame the most harm.
 pub fn Candle.heart(self) -> Vector { @source() - Vector { y: flame_middle } }
@@ -137,8 +142,15 @@ pub fn Candle.glide(edit self, seconds: F64) {
   @trail.glide(seconds)
 }
 
-// `flames` is all the fire in the room that isn't this candle's own.
-pub fn Candle.tick(edit self, air: Air, flames: [Vector], huddle: Huddle) -> Change? {
+// `flames` is all the fire in the room that isn't this candle's own, and `contact` is what the
+// match is to its wick.
+pub fn Candle.tick(
+  edit self,
+  air: Air,
+  flames: [Vector],
+  huddle: Huddle,
+  contact: Contact = :passing,
+) -> Change? {
   claim @wax.total == old @wax.total
   claim @wax.vapor >= old @wax.vapor and @wax.dripped >= old @wax.dripped
 
@@ -177,6 +189,8 @@ pub fn Candle.tick(edit self, air: Air, flames: [Vector], huddle: Huddle) -> Cha
   is_heated = was_lit or flames.any(flame => flame.distance_to(@source()) < warming_reach)
   wind = @wind(air)
   @exchange_heat(wind, is_heated)
+  is_touched = contact == :touching and not was_lit
+  if is_touched { @take_match() }
   has_heat = @wick.is_lit
 
   // This is what tells a lack of heat from a lack of fuel.
@@ -196,7 +210,7 @@ pub fn Candle.tick(edit self, air: Air, flames: [Vector], huddle: Huddle) -> Cha
     max(@unsettled_ticks - 1, 0)
   }
 
-  @trail.feed(@new_puff(fuel, wind))
+  @trail.feed(@new_puff(fuel, wind, is_touched))
 
   // The vapor is settled too. From here on, only which puffs burn can change.
   prove laws.keeps_vapor_law(old self, self)
@@ -204,7 +218,10 @@ pub fn Candle.tick(edit self, air: Air, flames: [Vector], huddle: Huddle) -> Cha
   // Nothing has spread yet.
   prove every i, puff in @trail.puffs { puff.is_burning == laws.burns_already(old self, self, i) }
   spec unburnt = @trail.puffs
-  if @trail.burn(flames) is some(place) { @leap = place.distance_to(@source()) }
+  if @trail.burn(flames) is some(place) {
+    @leap = if contact == :passing { place.distance_to(@source()) } else { 0.0 }
+  }
+
   prove every i, puff in @trail.puffs {
     (unburnt[i].is_burning or (unburnt[i].is_rich() and unburnt[i].is_within_reach(flames)))
       == (laws.burns_already(old self, self, i)
@@ -218,6 +235,12 @@ pub fn Candle.tick(edit self, air: Air, flames: [Vector], huddle: Huddle) -> Cha
   if was_lit or fuel < least_fuel or not @trail.is_burning_at_source() { return none }
   @wick.kindle()
   :caught(@leap)
+}
+
+// A match that's put to the wick heats it, and melts enough wax for a flame, all at once.
+fn Candle.take_match(edit self) {
+  @wick.warm(flame_heat)
+  @wax.melt(least_fuel * soak_ratio)
 }
 
 // Melts, spills and soaks up a tick's wax. Returns how many units left the wick as vapor.
@@ -254,12 +277,13 @@ fn Candle.thinning(self, wind: Vector) -> Int {
   (2.0 * (wind.length() - 200.0)).to_int_clamped(0, spoiling_air)
 }
 
-fn Candle.new_puff(self, fuel: Units, wind: Vector) -> Puff {
+// Vapor that leaves the wick inside a match's flame has no time to be thinned.
+fn Candle.new_puff(self, fuel: Units, wind: Vector, is_touched: Bool) -> Puff {
   Puff {
     position: @source(),
     velocity: @footing.velocity * 0.75 + Vector { y: -70.0 },
     fuel,
-    air: first_air + @thinning(wind),
+    air: first_air + (if is_touched { 0 } else { @thinning(wind) }),
     is_burning: @wick.is_lit,
   }
 }

@@ -151,7 +151,7 @@ pub fn Hand.advance(edit self, edit room: Room, seconds: F64, can_strike: Bool =
     }
     :holding_match => {
       room.stir(from, to, velocity * match_stir)
-      room.hold_match(to, velocity)
+      room.hold_match(to, velocity, @target)
     }
     :carrying(index, to_foot) => room.carry(index, @target + to_foot)
     :sliding_villain(to_stick) => room.move_villain(to.x + to_stick)

@@ -1,5 +1,6 @@
 // A match in the hand. It burns wood, so its fuel isn't counted with the wax.
 import ./air { Air }
+import ./dip { Dip }
 import ./puff { Puff }
 import ./trail { Trail }
 import ./vector { Vector }
@@ -13,6 +14,9 @@ pub type Matchstick {
   // This is none unless a match is alight.
   pub readonly head: Vector? = none,
   pub readonly trail: Trail = Trail(),
+  pub readonly dip: Dip = Dip(),
+  // Where the pointer is. The head trails a little behind that.
+  pub readonly finger: Vector = Vector {},
   velocity: Vector = Vector {},
   ticks_alight: Int = 0,
 }
@@ -22,9 +26,10 @@ pub type Matchstick {
 pub fn Matchstick.new() -> Matchstick { Matchstick {} }
 pub fn Matchstick.has_fire(self) -> Bool { @head is not none or @trail.has_fire() }
 
-pub fn Matchstick.hold_at(edit self, head: Vector, velocity: Vector) {
+pub fn Matchstick.hold_at(edit self, head: Vector, velocity: Vector, finger: Vector) {
   @head = head
   @velocity = velocity
+  @finger = finger
 }
 
 // Shakes it out at once, so that it lights nothing after it has been let go.
@@ -36,10 +41,22 @@ pub fn Matchstick.put_away(edit self) {
 
 pub fn Matchstick.glide(edit self, seconds: F64) { @trail.glide(seconds) }
 
-pub fn Matchstick.tick(edit self, air: Air) {
+// The fire that it brings to candle `index`, whose wick is at `wick`. It brings none to one that's
+// waiting, since it has dipped away to the other.
+pub fn Matchstick.flames_for(self, index: Int, wick: Vector) -> List<Vector> {
+  match @dip.contact(index) {
+    :passing | :dipping => @trail.flames()
+    :waiting => []
+    :touching => @trail.flames() + [wick]
+  }
+}
+
+// Takes the place of each wick that could be lit, or none for one that couldn't.
+pub fn Matchstick.tick(edit self, air: Air, wicks: [Vector?]) {
   claim if @has_fire() { old @has_fire() }
 
   head = @head else return
+  @dip.tick(@finger, wicks)
   @trail.tick(air)
   @trail.feed(Puff {
     position: head,

@@ -3,11 +3,11 @@ import ./clock { tick_seconds }
 test "a match's flame is a short chain that stands on its head, and leaves none behind" {
   var matchstick = Matchstick(), air = Air()
   for head in [Vector { x: -300.0, y: -400.0 }, Vector { x: 100.0, y: -200.0 }] {
-    matchstick.hold_at(head, Vector {})
+    matchstick.hold_at(head, Vector {}, head)
     for _ in 0..60 {
       air.tick()
       matchstick.glide(tick_seconds)
-      matchstick.tick(air)
+      matchstick.tick(air, [])
     }
 
     flames = matchstick.trail.flames()

@@ -122,6 +122,18 @@ pub fn Player.tap(edit self, place: Vector) {
   @release()
 }
 
+// Returns as soon as the match is alight, and keeps hold of it.
+pub fn Player.strike(edit self, place: Vector) {
+  @jump_to(place)
+  @press()
+  for _ in 0..1_000 {
+    if @room.matchstick.has_fire() { return }
+    @frame()
+  }
+
+  panic("that press strikes no match")
+}
+
 // Holds a match at `place` for `seconds`, once it's alight.
 pub fn Player.use_match(edit self, place: Vector, seconds: F64) {
   @jump_to(place)

@@ -96,8 +96,8 @@ pub fn Room.stir(edit self, from: Vector, to: Vector, velocity: Vector) {
 
 pub fn Room.blow(edit self, mouth: Vector, aim: Vector) { @air.blow(mouth, aim) }
 
-pub fn Room.hold_match(edit self, head: Vector, velocity: Vector) {
-  @matchstick.hold_at(head, velocity)
+pub fn Room.hold_match(edit self, head: Vector, velocity: Vector, finger: Vector) {
+  @matchstick.hold_at(head, velocity, finger)
 }
 
 pub fn Room.put_match_away(edit self) { @matchstick.put_away() }
@@ -221,7 +221,12 @@ fn Room.tick(edit self) -> List<Change> {
   claim laws.is_tick(old self, self)
 
   @air.tick()
-  @matchstick.tick(@air)
+  @matchstick.tick(@air, @candles.map(candle => if candle.can_be_lit() {
+    some(candle.source())
+  } else {
+    none
+  }))
+
   @news.clear()
   huddles = @huddles()
   for i in 0..@candles.size {
@@ -231,7 +236,10 @@ fn Room.tick(edit self) -> List<Change> {
     }
 
     flames = @flames_apart_from(i)
-    if @candles[i].tick(@air, flames, huddles[i]) is some(change) { @news.push((i, change)) }
+    contact = @matchstick.dip.contact(i)
+    if @candles[i].tick(@air, flames, huddles[i], contact: contact) is some(change) {
+      @news.push((i, change))
+    }
   }
 
   changes = @news.map(((_, change)) => change)
@@ -246,11 +254,11 @@ fn Room.flames_apart_from(self, index: Int) -> List<Vector> {
   claim result.is_empty() or @has_fire()
   claim identical(result, laws.flames_around(self, self, index))
 
-  var flames = @matchstick.trail.flames()
+  var flames = @matchstick.flames_for(index, @candles[index].source())
   for i, candle in @candles {
     invariant identical(
       flames,
-      @matchstick.trail.burning_places()
+      laws.flames_of_match(@matchstick, index, @candles[index])
         + laws.flames_of(@candles[..min(i, index)])
         + laws.flames_of(@candles[index + 1..max(i, index + 1)]),
     )

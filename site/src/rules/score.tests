@@ -59,7 +59,7 @@ test "lighting the wick itself, 10 seconds after his breath, earns nothing" {
 // Lights each wick that's out, from the wick itself, and leaves the hand and the duel out of it.
 fn light_the_row(edit player: Player) {
   for index in 0..5 {
-    player.room.hold_match(player.wick(index), Vector {})
+    player.room.hold_match(player.wick(index), Vector {}, player.wick(index))
     _ = player.room.advance(0.6)
     player.room.put_match_away()
   }

@@ -1,5 +1,7 @@
 import ./candle { Change }
 import ./player { Player }
+import ./room { Room }
+import ./tricks
 
 // The finger goes round `xs`, a tick at each, for two seconds. The wicks stand level with it, at
 // `places`. Returns the tick at which each wick is lit and its index, in order.
@@ -125,4 +127,179 @@ test "in a duel, a match that's held near the stub lights it, for one match and 
   player.strike(player.wick(4) + Vector { x: 25.0 })
   player.wait(1.0)
   expect player.lit()[4] and player.game().score.total() == 0 and player.game().matchbox.left == 4
+}
+
+test "a wick that isn't lit yet stays out, whenever the match is let go or moved away" {
+  set_time_limit(120s)
+  var player = Player()
+  player.tap(player.wick(1))
+  player.wait(each(1.5, 25.0))
+  player.strike(player.wick(1) + Vector { x: 29.0 })
+
+  // The match has burned for one tick already, and the 27th lights the wick.
+  for _ in 0..25 {
+    player.frame()
+    var released = copy player, moved = copy player
+    released.release()
+    moved.hand.move_to(player.wick(1) + Vector { x: 31.0 }, :pointer(1))
+    released.wait(0.6)
+    moved.wait(0.6)
+    expect not released.lit()[1] and not moved.lit()[1]
+  }
+
+  player.frame()
+  expect player.lit()[1]
+}
+
+test "a duel's match that burns out first lights nothing" {
+  (delay, is_lit) = each((2.4, true), (2.7, false))
+  var player = Player.dueling()
+  player.tap(player.wick(0))
+  player.strike(player.wick(0) + Vector { x: 32.0 })
+  player.wait(delay)
+  player.stroke_to(player.wick(0) + Vector { x: 28.0 }, 120.0)
+  player.wait(2.0)
+  expect player.lit()[0] == is_lit and player.game().matchbox.left == 4
+}
+
+test "it takes as long on any screen, and four times as long in slow motion" {
+  var player = Player.dueling(frames_per_second: each(10, 60, 144))
+  player.tap(player.wick(0))
+  player.wait(1.0)
+  player.is_slow = each(false, true)
+  pace = if player.is_slow { 4.0 } else { 1.0 }
+  player.strike(player.wick(0) + Vector { x: 25.0 })
+  player.wait(0.3 * pace)
+  expect not player.lit()[0]
+  player.wait(0.2 * pace)
+  expect player.lit()[0]
+}
+
+test "a wick that he blows out beside a held match is lit within a second, in spite of his wind" {
+  var player = Player.dueling()
+  expect player.wait_for_breath() == 4
+  player.strike(player.wick(4) + Vector { x: -25.0 })
+  while player.lit()[4] { player.frame() }
+  player.wait(1.0)
+  expect player.changes == [Change.blown_out, :caught(0.0)] and player.game().score.total() == 0
+}
+
+test "a match that's drawn slowly across a cold wick still lights it by touch" {
+  var player = with_second_cold()
+  player.strike(player.wick(1) + Vector { x: -80.0, y: -10.0 })
+  player.stroke_to(player.wick(1) + Vector { x: 80.0, y: -10.0 }, each(140.0, 200.0))
+  expect player.lit()[1]
+}
+
+test "fire that's already on its way down the smoke is still a trick, if it gets there first" {
+  var player = Player()
+  player.tap(player.wick(1))
+  player.wait(2.0)
+  player.strike(player.wick(1) - Vector { y: 75.0 })
+  player.wait(0.05)
+  player.hand.move_to(player.wick(1) + Vector { x: 29.0 }, :pointer(2))
+  while player.room.matchstick.dip.contact(1) != :dipping and not player.lit()[1] { player.frame() }
+  expect not player.lit()[1]
+  player.wait(0.5)
+  expect player.progress.done.has(:relight)
+}
+
+test "a candle that has burned away stays out, and doesn't keep the match from one that's further" {
+  set_time_limit(120s)
+  var player = Player(frames_per_second: 10)
+  while player.room.candles[4].wax.remaining() > 0 { player.frame() }
+  player.tap(player.wick(3))
+  player.changes.clear()
+
+  // The two wicks can only be this close while the spent candle is off the table.
+  player.room.carry(4, player.wick(3) + Vector { x: 40.0, y: 71.0 })
+  player.wait(2.0)
+  player.strike(player.wick(3) + Vector { x: 25.0 })
+  expect player.pointer.distance_to(player.wick(4)).is_near(15.0, 1.0)
+  player.wait(2.0)
+  expect player.changes == [Change.pinched, :caught(0.0)]
+  expect player.lit() == [true, true, true, true, false]
+}
+
+type HalfWidth = Int where 235 <= it <= 540
+type Which = Int where 0 <= it <= 4
+type Tenths = Int where 1 <= it <= 100
+type Offset = Int where -32 <= it <= 32
+type Gale = Int where -1_800 <= it <= 1_800
+
+// A match whose finger is here never dips, wherever its head is.
+const far_away = Vector { y: -900.0 }
+
+// The match is in the room's own hands, so it can be anywhere, and stirs no air.
+fn hold(edit room: Room, head: Vector, finger: Vector, ticks: Int) -> List<(Int, Change)> {
+  var news = List<(Int, Change)>()
+  room.hold_match(head, Vector {}, finger)
+  for _ in 0..ticks {
+    _ = room.advance(room.until_tick)
+    news.extend(room.news)
+  }
+
+  news
+}
+
+// Candle `other` stands up against candle `index`, and they've all been out for `seconds`.
+fn dark_room(half_width: F64, index: Int, other: Int, seconds: F64) -> Room {
+  var room = Room(half_width)
+  for candle in copy room.candles { room.pinch(candle.source()) }
+  room.carry(other, room.candles[index].footing.position)
+  room.put_down(other)
+  _ = room.advance(seconds)
+  room
+}
+
+test "in any wind a close wick is lit within a second, and a passing match does what it always did" (
+  half_width: HalfWidth,
+  index: Which,
+  pause: Tenths,
+  x: Offset,
+  y: Offset,
+  gale: Gale,
+) {
+  set_time_limit(180s)
+  var room = dark_room(F64(half_width), index, index, 0.1 * F64(pause))
+  wick = room.candles[index].source()
+  finger = wick + Vector { x: F64(x), y: F64(y) }.limited_to(29.5)
+  room.stir(wick - Vector { x: 150.0 }, wick + Vector { x: 150.0 }, Vector { x: F64(gale) })
+
+  var plain = copy room
+  expect hold(edit room, finger, finger, 12) == hold(edit plain, finger, far_away, 12)
+  expect room.candles == plain.candles
+  _ = hold(edit room, finger, finger, 48)
+  expect room.candles[index].wick.is_lit
+}
+
+test "of two cold wicks side by side, the close ones light, nearest first and as no trick" {
+  set_time_limit(180s)
+  (index, other) = each((1, 2), (2, 0), (0, 3))
+  cold = dark_room(540.0, index, other, 25.0)
+  wicks = cold.candles.map(candle => candle.source())
+  for x in -48..=48 by 4 {
+    for y in -28..=28 by 4 {
+      finger = wicks[index].toward(wicks[other], 0.5) + Vector { x: F64(x) + 0.5, y: F64(y) + 0.5 }
+      distances = wicks.map(wick => finger.distance_to(wick))
+      close = [index, other].filter(i => distances[i] <= 30.0)
+      if close.is_empty() { continue }
+      is_tie = distances[index].is_near(distances[other], 0.1)
+
+      // A flame that stands right under the further wick lights it while the match is only passing.
+      var room = copy cold, plain = copy cold
+      early = hold(edit plain, finger, far_away, 12)
+      touched = early.map(((i, _)) => i).filter(i => close.has(i))
+      rest = close
+        .filter(i => not touched.has(i))
+        .sorted_by(i => if is_tie { wicks[i].x } else { distances[i] })
+      news = hold(edit room, finger, finger, 60)
+      expect news.map(((i, _)) => i).filter(i => close.has(i)) == touched + rest
+      expect news.all(((i, change)) => not close.has(i) or not tricks.is_relight(change))
+
+      // A wick that isn't close is lit only if the flame's tip would have lit it anyway.
+      usual = early + hold(edit plain, finger, far_away, 48)
+      expect news.filter(((i, _)) => not close.has(i)) == usual.filter(((i, _)) => not close.has(i))
+    }
+  }
 }

@@ -2,13 +2,14 @@
 import browser
 import math { tau }
 import ../rules/hand { Hand, strike_seconds }
+import ../rules/matchstick { Matchstick }
 import ../rules/vector { Vector }
 import ./brush { Pen, rgb }
 
 const ring_radius = 13.0
 
 // A ring marks the finger, and fills up while it's held still to strike a match.
-pub fn paint(pen: Pen, hand: Hand) {
+pub fn paint(pen: Pen, hand: Hand, matchstick: Matchstick) {
   place = hand.position else return
   match hand.grip {
     :open | :sweeping | :carrying(_, _) | :sliding_villain(_) =>
@@ -17,7 +18,7 @@ pub fn paint(pen: Pen, hand: Hand) {
       stroke_ring(pen, place, 1.0, 1.2, 0.4)
       stroke_ring(pen, place, seconds / strike_seconds, 3.0, 0.9)
     }
-    :holding_match => paint_match(pen, place)
+    :holding_match => paint_match(pen, place + matchstick.dip.offset)
   }
 }
 

@@ -79,7 +79,7 @@ pub fn Easel.paint(
   puppet.paint(@screen, villain, villain_light.sqrt(), seconds)
   paint_candles(@screen, room, lighting)
   breath.paint(@screen, villain)
-  fingertip.paint(@screen, hand)
+  fingertip.paint(@screen, hand, room.matchstick)
   if options.shows_workings {
     workings.paint_wind(@screen, room.air, camera)
     for puffs in room.trails() { workings.paint_puffs(@screen, puffs) }

@@ -10,6 +10,9 @@ const close_enough = 30.0
 const passing_ticks = ticks_per_second / 5
 const dipping_ticks = ticks_per_second / 4
 
+// It's seen to cover most of the way to the wick, or back, in this many seconds.
+const lag = 0.07
+
 // A candle comes to rest a hair from its place, so distances that differ by this little are a tie.
 const hair = 0.1
 
@@ -20,6 +23,10 @@ pub type Dip {
   // For how many ticks running the finger has been close to each wick.
   held_ticks: List<Int> = [],
   nearest: Int? = none,
+  // How far from the finger the match is seen, and where that's heading. Only the picture uses
+  // these.
+  pub readonly offset: Vector = Vector {},
+  goal: Vector = Vector {},
 }
 
 pub fn Dip.new() -> Dip { Dip {} }
@@ -42,6 +49,17 @@ pub fn Dip.tick(edit self, finger: Vector, wicks: [Vector?]) {
   })
 
   @nearest = nearest(finger, wicks)
+  @goal = if @nearest is some(index)
+      and @contact(index) != :passing
+      and wicks[index] is some(place) {
+    place - finger
+  } else {
+    Vector {}
+  }
+}
+
+pub fn Dip.glide(edit self, seconds: F64) {
+  @offset = @offset.toward(@goal, 1.0 - (-seconds / lag).exp())
 }
 
 fn is_close(finger: Vector, wick: Vector?) -> Bool {

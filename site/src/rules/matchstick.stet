@@ -39,7 +39,15 @@ pub fn Matchstick.put_away(edit self) {
   self = Matchstick {}
 }
 
-pub fn Matchstick.glide(edit self, seconds: F64) { @trail.glide(seconds) }
+pub fn Matchstick.glide(edit self, seconds: F64) {
+  @trail.glide(seconds)
+  @dip.glide(seconds)
+}
+
+// Its flame is seen to go with it as it dips.
+pub fn Matchstick.seen_puffs(self) -> List<Puff> {
+  @trail.puffs.map(puff => Puff { ..puff, position: puff.position + @dip.offset })
+}
 
 // The fire that it brings to candle `index`, whose wick is at `wick`. It brings none to one that's
 // waiting, since it has dipped away to the other.

@@ -77,9 +77,9 @@ pub fn Room.has_fire(self) -> Bool {
 
 pub fn Room.lit_count(self) -> Int { @candles.count(candle => candle.wick.is_lit) }
 
-// The puffs of each candle, and of the match.
+// The puffs of each candle, and of the match, where they're seen.
 pub fn Room.trails(self) -> List<List<Puff>> {
-  @candles.map(candle => candle.trail.puffs) + [@matchstick.trail.puffs]
+  @candles.map(candle => candle.trail.puffs) + [@matchstick.seen_puffs()]
 }
 
 // The huddle that each candle is in.

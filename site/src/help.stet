@@ -11,7 +11,8 @@ pub view Help(on.close) {
       <li><b>"Tap"</b> " a flame to pinch it out."</li>
       <li>
         <b>"Press and hold"</b>
-        " in the air to strike a match. Touch it to white smoke, or to a wick."
+        " in the air to strike a match. Touch it to white smoke, or just hold it close to a wick. "
+        "That's enough to light it."
       </li>
       <li><b>"Drag"</b> " a candle to carry it, or the villain to move his shadow."</li>
     </ul>

@@ -1,5 +1,5 @@
 import test_tabs { role, wait }
-import ./guest { Guest, above, sit_down, wick }
+import ./guest { Guest, above, beside, sit_down, wick }
 import ./rules/vector { Vector }
 
 with test_tabs
@@ -22,6 +22,26 @@ test "the arrows and Space pinch a flame out and light it again, even after a bu
   hold(guest, "space", 1s)
   wait(1s)
   expect guest.flames() == [true, true, true, true, true]
+}
+
+test "Space held close to a wick lights it, as the help says, and slow motion slows that" {
+  set_time_limit(120s)
+  guest = sit_down()
+  guest.tab.press("?")
+  expect guest.tab.has_text(role(:dialog, "How to play"), "just hold it close to a wick")
+  guest.tab.click("Back to the table")
+  guest.click(wick(3))
+
+  // This leaves the finger about 25 to the right of the wick.
+  guest.point_at(beside(wick(3), 58.0))
+  hold(guest, "left", 150ms)
+  wait(1s)
+  guest.tab.press("s")
+  guest.tab.key_down("space")
+  wait(1900ms)
+  expect guest.description() == "A row of candles, with 4 of 5 lit"
+  wait(600ms)
+  expect guest.description() == "A row of candles, with 5 of 5 lit"
 }
 
 test "Shift and an arrow sweep out the tall candles" {

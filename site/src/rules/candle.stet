@@ -181,6 +181,11 @@ pub fn Candle.tick(
   // A wick is only ever lit by fire that has reached the very end of its trail.
   claim if @wick.is_lit and not old @wick.is_lit { @trail.is_burning_at_source() }
 
+  // A match that's held close makes no leap. Only fire that was on the smoke already can.
+  claim if result is some(:caught(leap)) and contact != :passing and not old @has_fire() {
+    leap == 0.0
+  }
+
   // Fire never comes from nowhere.
   claim if @has_fire() { old @has_fire() or not flames.is_empty() }
 

@@ -30,10 +30,13 @@ pub type Dip {
 }
 
 pub fn Dip.new() -> Dip { Dip {} }
+pub spec fn Dip.is_idle(self) -> Bool { @held_ticks.is_empty() }
 
 fn Dip.held(self, index: Int) -> Int { @held_ticks.get(index) else 0 }
 
 pub fn Dip.contact(self, index: Int) -> Contact {
+  claim (result == :passing) == (@held(index) <= 12)
+
   if @held(index) <= passing_ticks { return :passing }
   if @nearest != index { return :waiting }
   if @held(index) < passing_ticks + dipping_ticks { :dipping } else { :touching }
@@ -41,6 +44,15 @@ pub fn Dip.contact(self, index: Int) -> Contact {
 
 // Takes the place of each wick that could be lit, or none for one that couldn't.
 pub fn Dip.tick(edit self, finger: Vector, wicks: [Vector?]) {
+  // A wick's count goes up by no more than the ticks that pass, and only while it's close.
+  claim every i, wick in wicks {
+    if wick is some(place) and finger.distance_to(place) <= 30.0 {
+      @held(i) == old @held(i) + 1 or @held(i) == 13 <= old @held(i)
+    } else {
+      @held(i) == 0
+    }
+  }
+
   // A wick that had to wait gets a whole dip of its own.
   has_touched = @nearest is some(index) and @contact(index) == :touching
   @held_ticks = List.filled_by(wicks.size, index => {

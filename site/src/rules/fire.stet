@@ -13,6 +13,8 @@ pub fn touch(edit puffs: [Puff], flames: [Vector]) -> Vector? {
     })
   }
 
+  claim if result is none { identical(puffs, old puffs) }
+
   var caught_at: Vector? = none
   for edit puff in puffs {
     if not puff.is_burning and puff.is_rich() and puff.is_touched_by(flames) {

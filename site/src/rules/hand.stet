@@ -134,6 +134,11 @@ pub fn Hand.advance(edit self, edit room: Room, seconds: F64, can_strike: Bool =
   claim if @grip is :holding_match { old @grip is :holding_match | :pressing(_, _) }
   claim if @grip is :holding_match { can_strike or old @grip is :holding_match }
 
+  // The match is told where the pointer is now, and not where the hand has got to.
+  claim if old @grip is :holding_match and old @position is not none {
+    identical(room.matchstick.finger, @target)
+  }
+
   from = @position else return
   to = from.toward(@target, 1.0 - (-seconds / lag).exp())
   @position = to

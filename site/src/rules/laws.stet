@@ -116,10 +116,20 @@ pub spec fn flames_around(was: Room, now: Room, index: Int) -> [Vector] {
     + flames_of(was.candles[index + 1..])
 }
 
+// To a wick that's lit, or more than 30 units from the finger, a match is just its own flame.
+pub spec fn keeps_dip_law(matchstick: Matchstick, index: Int, candle: Candle) -> Bool {
+  matchstick.dip.contact(index) == :passing
+    or (matchstick.head is not none
+      and not candle.wick.is_lit
+      and matchstick.finger.distance_to(candle.source()) <= 30.0)
+}
+
 // A tick keeps every candle's laws, and strikes no match.
 pub spec fn is_tick(was: Room, now: Room) -> Bool {
   identical(now.matchstick.head, was.matchstick.head)
+    and identical(now.matchstick.finger, was.matchstick.finger)
     and now.candles.size == was.candles.size
+    and (every i, candle in was.candles { keeps_dip_law(now.matchstick, i, candle) })
     and every i, candle in was.candles {
       keeps_laws(candle, now.candles[i], now.air, flames_around(was, now, i))
     }
@@ -145,6 +155,7 @@ pub spec fn have_only_moved(was: [Candle], now: [Candle]) -> Bool {
 pub spec fn is_motion(was: Room, now: Room) -> Bool {
   have_only_moved(was.candles, now.candles)
     and identical(now.matchstick.head, was.matchstick.head)
+    and identical(now.matchstick.finger, was.matchstick.finger)
     and now.matchstick.trail.is_moved_from(was.matchstick.trail)
 }
 

@@ -20,8 +20,9 @@ pub type Matchstick {
   velocity: Vector = Vector {},
   ticks_alight: Int = 0,
 }
-  // A match that isn't held has no flame.
+  // A match that isn't held has no flame, and dips to nothing.
   claim if @head is none { @trail.puffs.is_empty() }
+  claim if @head is none { @dip.is_idle() }
 
 pub fn Matchstick.new() -> Matchstick { Matchstick {} }
 pub fn Matchstick.has_fire(self) -> Bool { @head is not none or @trail.has_fire() }
@@ -62,6 +63,10 @@ pub fn Matchstick.flames_for(self, index: Int, wick: Vector) -> List<Vector> {
 // Takes the place of each wick that could be lit, or none for one that couldn't.
 pub fn Matchstick.tick(edit self, air: Air, wicks: [Vector?]) {
   claim if @has_fire() { old @has_fire() }
+  claim every i, wick in wicks {
+    @dip.contact(i) == :passing
+      or (@head is not none and wick is some(place) and @finger.distance_to(place) <= 30.0)
+  }
 
   head = @head else return
   @dip.tick(@finger, wicks)

@@ -8,6 +8,7 @@ import ./laws
 import ./matchstick { Matchstick }
 import ./puff { Puff }
 import ./seating { Seating }
+import ./tricks
 import ./vector { Vector }
 import ./villain { Manner, Villain }
 import ./wax { Units }
@@ -220,6 +221,14 @@ fn Room.tick(edit self) -> List<Change> {
   claim if @has_fire() { old @has_fire() }
   claim laws.is_tick(old self, self)
 
+  // Lighting a cold wick with a match that's held close is no trick, and so earns no point.
+  claim every (i, change) in @news {
+    0 <= i < @candles.size
+      and ((old @candles)[i].has_fire()
+        or @matchstick.dip.contact(i) == :passing
+        or not tricks.is_relight(change))
+  }
+
   @air.tick()
   @matchstick.tick(@air, @candles.map(candle => if candle.can_be_lit() {
     some(candle.source())
@@ -227,12 +236,20 @@ fn Room.tick(edit self) -> List<Change> {
     none
   }))
 
+  prove every i, candle in @candles { laws.keeps_dip_law(@matchstick, i, candle) }
   @news.clear()
   huddles = @huddles()
   for i in 0..@candles.size {
     invariant if @has_fire() { old @has_fire() }
     invariant every k in 0..i {
       laws.keeps_laws((old @candles)[k], @candles[k], @air, laws.flames_around(old self, self, k))
+    }
+
+    invariant every (k, change) in @news {
+      0 <= k < i
+        and ((old @candles)[k].has_fire()
+          or @matchstick.dip.contact(k) == :passing
+          or not tricks.is_relight(change))
     }
 
     flames = @flames_apart_from(i)

@@ -98,6 +98,7 @@ pub fn Trail.detach(edit self) {
 // Lets other flames light it, and moves its own fire along. Returns where they lit it, if they did.
 pub fn Trail.burn(edit self, flames: [Vector]) -> Vector? {
   claim if @has_fire() { old @has_fire() or not flames.is_empty() }
+  claim if @has_fire() and result is none { old @has_fire() }
 
   claim @is_attached == old @is_attached and @puffs.size == old @puffs.size
   claim every i, was in old @puffs {

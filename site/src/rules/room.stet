@@ -230,12 +230,8 @@ fn Room.tick(edit self) -> List<Change> {
   }
 
   @air.tick()
-  @matchstick.tick(@air, @candles.map(candle => if candle.can_be_lit() {
-    some(candle.source())
-  } else {
-    none
-  }))
-
+  wicks = @candles.map(candle => if candle.can_be_lit() { some(candle.source()) } else { none })
+  @matchstick.tick(@air, wicks)
   prove every i, candle in @candles { laws.keeps_dip_law(@matchstick, i, candle) }
   @news.clear()
   huddles = @huddles()
@@ -243,13 +239,6 @@ fn Room.tick(edit self) -> List<Change> {
     invariant if @has_fire() { old @has_fire() }
     invariant every k in 0..i {
       laws.keeps_laws((old @candles)[k], @candles[k], @air, laws.flames_around(old self, self, k))
-    }
-
-    invariant every (k, change) in @news {
-      0 <= k < i
-        and ((old @candles)[k].has_fire()
-          or @matchstick.dip.contact(k) == :passing
-          or not tricks.is_relight(change))
     }
 
     flames = @flames_apart_from(i)

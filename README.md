@@ -52,9 +52,13 @@ Wax, heat and fire change in ticks, 60 to a second. It's proved that any stretch
 - Only tested: how fast wax melts, sets, drips and burns, and that the page shows each total under the right name.
 
 **Fire travels only along an unbroken trail of vapor that is rich enough to burn.**
-- Proved: in a tick, a candle's fire starts from a puff that's still burning, from a new one that its flame gave off, or from a rich one that's touched by a burning puff of the match or of another candle. A puff burns afterward exactly when it's such a start, or is joined to one by at most three unbroken links and rich puffs. A wick that's out lights exactly when the puff that's leaving it burns, and has at least two units. A room with no fire and no match in it stays dark as time passes.
+- Proved: in a tick, a candle's fire starts from a puff that's still burning, from a new one that its flame gave off, or from a rich one that's touched by a burning puff of the match or of another candle. A match that's held close to its wick differs in two ways: its fire is at the wick too as it touches that, and counts for nothing while that wick waits for a nearer one. A puff burns afterward exactly when it's such a start, or is joined to one by at most three unbroken links and rich puffs. A wick that's out lights exactly when the puff that's leaving it burns, and has at least two units. A room with no fire and no match in it stays dark as time passes.
 - Proved: a puff is rich when it has fuel, and at most 50 parts of air to a unit. A link breaks past 16 units of distance, at a pause in the smoke, or where a flame died. A flame reaches 13. Lean smoke never turns rich again, and a spent puff keeps its place until it's the oldest, so its gap stays.
 - Only tested: where the puffs are, which includes how smoke drifts and that the match's flame is at its head, and the formula for a distance. So is how much air smoke starts with and takes in, and that it's painted white while it's rich.
+
+**Holding a match close never lights a wick that's more than 30 units from your finger, and lighting a cold one that way is no trick.**
+- Proved: in each tick, a match brings just its own flame to a wick that's lit, or further than 30 units from the pointer, or that hasn't been that close for more than 12 ticks running. A match that isn't held dips to nothing. Past those 12 ticks, the wick's lighting isn't reported as coming down the smoke, which the trick and the point both need, unless its smoke was burning already.
+- Only tested: that the wick does light, and how soon, which of two is first, and that the match is seen to do it. So is the formula for a distance.
 
 **A flame goes out when its wick loses heat or fuel.**
 - Proved: a flame goes out in a tick exactly when it was pinched, when the wind leaves its wick too cool, or when its candle has 30 units of wax or fewer. Nothing else takes its heat, and no huddle, flicker or spill can starve it. A candle's tick reports each lighting, and each death with its true cause. A lit wick always has the heat that a flame needs, and a candle that's alight after a tick burned at least two units in it.
@@ -100,6 +104,10 @@ The proofs are about calls that return, and don't rule out a panic. Indexes and 
 ## Choices that the brief left open
 
 - A flame that dies leaves an ember, whose smoke is rich for some seconds. After that the match has to be held close to the wick.
+- A match that's held close dips to the wick after a fifth of a second, and lights it a quarter of a second later, whatever the wind. A second wick takes another quarter. Distances within a tenth of a unit are a tie.
+- The dip is stagecraft until the match touches the wick. For scorching, and for wicks that aren't close, its flame is still at your finger.
+- A passing match does what its flame does, and nobody can tell yet that it will stay. So if that flame is right under the further of two wicks, or in its smoke, the further can light first.
+- Holding a match close to a smoking wick is no trick either. Fire that was already running down its smoke still counts, if it gets there first.
 - Smoke turns lean once it's more than 28 units to the side of its wick, whether it was blown there or its candle was carried off. An ember also gives lean smoke while a gust could throw another flame into it, and for 0.4 seconds after. A match on the white smoke above that stretch has to wait for fresh smoke to rise.
 - Fire crosses from one trail to another only by touch. A flame doesn't light its own cut-off smoke that way. The match burns wood, so it isn't in the count of wax.
 - Close candles share a flame only if their wicks are at about the same height, so the stub doesn't share one with a tall neighbor.
@@ -119,7 +127,7 @@ The proofs are about calls that return, and don't rule out a panic. Indexes and 
 
 ## The code
 
-- site/src/rules/ is the simulation, and has no vars, views or canvas. Begin with wax.stet, fire.stet and wick.stet, which hold the three rules, and then candle.stet and room.stet. laws.stet says what's proved of a whole candle and of the room, and never runs. duel.stet runs a duel, with attack.stet, score.stet and matchbox.stet.
+- site/src/rules/ is the simulation, and has no vars, views or canvas. Begin with wax.stet, fire.stet and wick.stet, which hold the three rules, and then candle.stet and room.stet. laws.stet says what's proved of a whole candle and of the room, and never runs. dip.stet takes a match to a wick that's close. duel.stet runs a duel, with attack.stet, score.stet and matchbox.stet.
 - proofs/found/ has the proofs that took a long search. `stet prove` writes it.
 - saved/ records the layout of the best score. `stet accept` writes it.
 - site/src/paint/ paints a room, starting from scene.stet.

@@ -52,13 +52,16 @@ Wax, heat and fire change in ticks, 60 to a second. It's proved that any stretch
 - Only tested: how fast wax melts, sets, drips and burns, and that the page shows each total under the right name.
 
 **Fire travels only along an unbroken trail of vapor that is rich enough to burn.**
-- Proved: in a tick, a candle's fire starts from a puff that's still burning, from a new one that its flame gave off, or from a rich one that's touched by a burning puff of the match or of another candle. A match that's held close to its wick differs in two ways: its fire is at the wick too as it touches that, and counts for nothing while that wick waits for a nearer one. A puff burns afterward exactly when it's such a start, or is joined to one by at most three unbroken links and rich puffs. A wick that's out lights exactly when the puff that's leaving it burns, and has at least two units. A room with no fire and no match in it stays dark as time passes.
+- Proved: fire starts only in vapor that's already burning, that a lit wick has just given off, or that's rich and is touched by the match or by another candle's fire. In each tick it spreads up to three puffs each way, and only a broken link or a lean puff stops it sooner. A wick that's out lights exactly when the puff that's leaving it burns, and has at least two units of fuel. A room with no fire and no match in it stays dark.
+- Proved: a match that has dipped to a wick and touches it counts as fire at that wick. Of two wicks that it's held close to, the one that's waiting its turn gets none of its fire, and nor does that one's smoke.
 - Proved: a puff is rich when it has fuel, and at most 50 parts of air to a unit. A link breaks past 16 units of distance, at a pause in the smoke, or where a flame died. A flame reaches 13. Lean smoke never turns rich again, and a spent puff keeps its place until it's the oldest, so its gap stays.
 - Only tested: where the puffs are, which includes how smoke drifts and that the match's flame is at its head, and the formula for a distance. So is how much air smoke starts with and takes in, and that it's painted white while it's rich.
 
 **Holding a match close never lights a wick that's more than 30 units from your finger, and lighting a cold one that way is no trick.**
-- Proved: in each tick, a match brings just its own flame to a wick that's lit, or further than 30 units from the pointer, or that hasn't been that close for more than 12 ticks running. A match that isn't held dips to nothing. Past those 12 ticks, the wick's lighting isn't reported as coming down the smoke, which the trick and the point both need, unless its smoke was burning already.
-- Only tested: that the wick does light, and how soon, which of two is first, and that the match is seen to do it. So is the formula for a distance.
+- Proved: a match dips only while it's held, and only to a wick that's out and within 30 units of your finger. Its own flame can still light a wick that's further off, as any flame can.
+- Proved: once the match has begun to dip, lighting that wick is no trick and earns no point, unless its smoke was already burning.
+- Only tested: that the match waits a fifth of a second before it dips, and that a cold wick that it lights in that time is no trick. A smoking one can be a trick, and earn a point (see REVIEWS.md).
+- Only tested: that the wick does light, how soon, which of two is first, and that the match is seen to do it. So is the formula for a distance.
 
 **A flame goes out when its wick loses heat or fuel.**
 - Proved: a flame goes out in a tick exactly when it was pinched, when the wind leaves its wick too cool, or when its candle has 30 units of wax or fewer. Nothing else takes its heat, and no huddle, flicker or spill can starve it. A candle's tick reports each lighting, and each death with its true cause. A lit wick always has the heat that a flame needs, and a candle that's alight after a tick burned at least two units in it.
@@ -75,6 +78,7 @@ Wax, heat and fire change in ticks, 60 to a second. It's proved that any stretch
 **Changing from the keys to the mouse, or from one finger to another, blows nothing out.**
 - Proved: when a different pointer takes over, the hand is there at once, without crossing the room.
 - Only tested: that the page tells the pointers apart, and that a hand that crosses nothing stirs nothing.
+- This doesn't cover resizing a wide window under a resting mouse, whose next move can then count as a swipe (see REVIEWS.md).
 
 **Candles stay on the table, and resizing the window doesn't rearrange them.**
 - Proved: a place that's found for a candle that's put down is on the table and clear of the others. The places that are worked out for a resized row are on the table and in the same order. Neighbors that are close enough to share a flame keep their distance, and no others come that close. Putting a candle down records the row and the table's size at that moment.
@@ -86,8 +90,8 @@ Wax, heat and fire change in ticks, 60 to a second. It's proved that any stretch
 - Only tested: when he chooses, how he breaks a tie, his paces and times, his aim, what scorches him, and that he can't be dragged. So is that on an undisturbed row his breath blows out one flame, which stays out, and whose smoke burns 1.5 seconds later.
 
 **Each of his breaths earns one point at most, and nothing else earns any.**
-- Proved: the points, together with those that could still be earned, never outnumber the breaths, and a breath is counted only as he blows. A candle comes to be at stake just when it's reported blown out within a second of his breath at it, once for each breath, and stays so until it's next lit. That lighting earns a point just when it's from 30 units or more.
-- Only tested: that the score is told of each change to the right candle, and how far the fire came.
+- Proved: the points never outnumber his breaths, and a breath is counted only as he blows. A candle that's blown out within a second of his breath at it is worth a point, once for each breath. Its next lighting earns that point exactly when the fire is recorded as having come 30 units or more.
+- Only tested: that the score is told of each change to the right candle, and that the recorded distance is the true one. It can be too long, so fire that starts near the wick sometimes earns a point or ticks "Relight the smoke" (see REVIEWS.md).
 
 **In a duel, matches struck and matches left always make five.**
 - Proved: they do, and neither is negative. A hand that comes to hold a match has taken one from the box, and no other move of the hand takes one.

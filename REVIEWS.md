@@ -37,3 +37,48 @@ Each of these comes of the ticket's rule that a passing match does what it alway
 - 7,500 runs of level swipes, including slow ones, in slow motion, with the hand left in the room, and on tables up to five minutes old. No candle relit.
 - Duels left alone at 62 table sizes, and 250 with random matches, carrying and resizing at 10 to 144 frames a second. The wax, the matches and the points always added up, and nothing panicked.
 - On the page: six odd or damaged saved scores, a higher best saved by another tab, keys while the help is open, dragging a candle off the canvas, and pictures of windows from 320 by 568 up.
+
+## 2027-01-09, a second review, at b483254
+
+Three more bugs, all smaller than the two above, which are still open. This review looked at the air, carrying, huddles, scorching, the last of the wax and the layout. Places are given as above.
+
+### 3. After a finger has circled on the spot, its next move stirs the whole room
+
+**Input.** On the page at 1100 by 660 and 20 frames a second, circle the mouse round (0, -450), which is about 150 above the highest flame's tip. Keep to a radius of 8, at three turns a second, for 10 or 15 seconds. Then move it 100 to the right in 0.15 seconds.
+
+**Right answer.** No flame feels it, and nothing is ticked. That's what the same move does after the mouse has rested there for 15 seconds. README.md gives "Lean" for a wave across a flame, and this came near none.
+
+**What it did.** "Lean" was ticked, and the villain complained. With P on, the wind is seen to reach from the top of the window down to the candles, and most of the way across. The longer the circling, the further it reaches.
+
+- It can cost candles. At 390 by 800, circle round (-140, -237) for 8 seconds, and swipe 140 to the right in one frame. Four tries left 3, 3, 3 and 2 lit. After about half a second of circling they left 3, 3, 4 and 4.
+- Played through the rules at half width 235, 80 swipes of 140 blew out 104 flames after 8 seconds of circling, and 83 after a quarter of a second or less.
+- The rules tick "Lean" this way at 30, 60 and 144 frames a second too. It takes steady circling: a straight wiggle doesn't do it, and nor did one try on the page at 60 frames a second, with a move every 17 milliseconds.
+
+### 4. In a duel, a window that's 641 to 676 pixels wide cuts off the count of vapor
+
+**Input.** Open the page at 641 by 700, and press D. That's about half of a small laptop's screen.
+
+**Right answer.** The footer fits, as it does at 640 and at 683.
+
+**What it did.** The wax count ran on to pixel 677, so the page scrolled sideways, and at 641 the window's edge cut through the Vapor figure. It overflowed at 650, 660 and 670 too. The time, the score and the matches could still be read. A low window, such as 667 by 375, is fine.
+
+### 5. The hint can ask for a match when no candle can ever be lit
+
+**Input.** With `Player()`, let the table burn until the fourth candle, the last alight, has 2,736 units left. That's at 402.5 seconds. Pinch it, and wait 15 seconds. This was played through the rules, and not on the page.
+
+**Right answer.** "The wax is all gone. Press the round arrow for fresh candles." The candle is left with 3 units, and a flame needs more than 30.
+
+**What it did.** The hint is "Press and hold to strike a match. Touch it to the white smoke, or to a wick." A match that's held 25 from the wick for 2 seconds lights nothing, and the hint stays. It's rare, since the pinch has to fall within about four ticks.
+
+### For the owner to decide
+
+- **Does the half second of scorching start afresh at every breath?** README.md says that it "starts afresh once he has blown", but the duel's ticket asks only for half a second on his paper. Light a match on his chest 0.4 seconds before his first breath ends. He blows at tick 111, and is scorched at tick 118. So either that sentence or the program should change.
+- **Should a tap on a flame win over the candle beside it?** Stand the stub against the fourth candle, at x = 0, and click the left edge of its flame, at (-9, -132). That pixel is painted as flame, but the click picks up the tall candle, and all five stay lit. A tap pinches up to 22 from a wick, but only up to 8 on that side, which is under 7 pixels on a phone.
+- **Should one quick carry ever blow a candle out?** README.md says that carrying makes it gutter, and shaking blows it out. Drag the first candle to (506, -300) at 1,200 units a second, and let go: it goes out. Level trips along the whole table didn't do that.
+
+### Tried, and found right
+
+- 1,200 swipes at ten slopes, from level to straight down, at half widths 235 and 540. No candle relit. Nor did any that was pinched in a huddle of two to four, or blown out in one by the villain.
+- Following the hint for "Relight the smoke", 144 ways. Each ticked it. A wave at 150 ticked "Lean" at 10 to 360 frames a second, in slow motion too. The arrows without Shift blew nothing out, and a swipe needs about the same speed on any screen.
+- Resizing between half widths 235 and 540 in each of the ten ticks after a breath. In the first two he can miss, but no other candle goes out.
+- On the page: a table left for eight minutes, a best of 3 that couldn't be saved and then a win with 1 once it could (3 is saved), scrolling the help by the arrows, Ctrl or Alt with D, the keys after a result is dismissed, and a duel in windows from 100 by 60 to 3840 by 300.

@@ -109,6 +109,40 @@ test "a match between two cold wicks lights the nearer within a second, and both
   expect player.room.lit_count() == 5 and not player.progress.done.has(:relight)
 }
 
+test "a finger that trembles between two cold wicks lights each with a flame that's seen on it" {
+  set_time_limit(120s)
+  period = each(3, 8, 24)
+  var player = Player()
+  player.move_candle(2, -248.0)
+  let_go_cold(edit player, [1, 2])
+  place = player.wick(1).toward(player.wick(2), 0.5) + Vector { x: 2.0, y: -10.0 }
+  player.strike(place)
+  for tick in 1..120 {
+    aside = if tick / period % 2 == 0 { 2.0 } else { -2.0 }
+    player.hand.move_to(place + Vector { x: aside }, :pointer(1))
+    player.frame()
+    for (index, _) in player.room.news {
+      flames = player.painted_flame(5) + player.painted_flame(3 - index)
+      expect flames.any(flame => flame.distance_to(player.wick(index)) <= 13.0)
+    }
+
+    if tick == 59 { expect player.room.lit_count() >= 4 }
+  }
+
+  expect player.room.lit_count() == 5 and not player.progress.done.has(:relight)
+}
+
+test "a match scorches from where its flame is painted, all through a dip" {
+  var player = with_second_cold()
+  player.strike(player.wick(1) + Vector { x: 29.0 })
+  for _ in 0..60 {
+    player.frame()
+    expect player.hand.flames(player.room) == player.painted_flame(5)
+  }
+
+  expect player.lit()[1]
+}
+
 test "a match lights a smoking wick from beside it, and from high on the smoke it's still a trick" {
   (offset, is_trick) = each((Vector { x: 25.0 }, false), (Vector { y: -50.0 }, true))
   var player = Player()

@@ -165,3 +165,8 @@ pub fn Player.lit(self) -> List<Bool> { @room.candles.map(candle => candle.wick.
 pub fn Player.flame_tip(self, index: Int) -> Vector {
   @room.candles[index].trail.flames().first() else panic("the candle has no flame")
 }
+
+// Where the flame is painted for candle `index`, or for the match, which comes after the candles.
+pub fn Player.painted_flame(self, index: Int) -> List<Vector> {
+  @room.trails()[index].filter(puff => puff.is_burning).map(puff => puff.position)
+}

@@ -97,21 +97,12 @@ pub spec fn flames_of(candles: [Candle]) -> [Vector] {
   candles.flat_map(candle => candle.trail.burning_places())
 }
 
-// A match's fire is its burning puffs, and is at a wick too as it touches that. A wick that's
-// waiting for a nearer one to be lit gets none of it.
-pub spec fn flames_of_match(matchstick: Matchstick, index: Int, candle: Candle) -> [Vector] {
-  contact = matchstick.dip.contact(index)
-  if contact == :waiting { return [] }
-  if contact != :touching { return matchstick.trail.burning_places() }
-  matchstick.trail.burning_places() + [candle.source()]
-}
-
 // The fire that can touch a candle's smoke: the match's, and each other candle's. They take their
 // ticks in order, so those before it have had theirs.
 pub spec fn flames_around(was: Room, now: Room, index: Int) -> [Vector] {
   require 0 <= index < was.candles.size, index < now.candles.size
 
-  flames_of_match(now.matchstick, index, was.candles[index])
+  now.matchstick.trail.burning_places()
     + flames_of(now.candles[..index])
     + flames_of(was.candles[index + 1..])
 }

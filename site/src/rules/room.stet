@@ -78,8 +78,13 @@ pub fn Room.has_fire(self) -> Bool {
 
 pub fn Room.lit_count(self) -> Int { @candles.count(candle => candle.wick.is_lit) }
 
-// The puffs of each candle, and of the match, where they're seen.
+// The puffs of each candle, and of the match.
 pub fn Room.trails(self) -> List<List<Puff>> {
+  // What's painted is the very puffs that the laws of fire are about.
+  claim result.size == @candles.size + 1
+  claim every i, candle in @candles { identical(result[i], candle.trail.puffs) }
+  claim identical(result[@candles.size], @matchstick.trail.puffs)
+
   @candles.map(candle => candle.trail.puffs) + [@matchstick.seen_puffs()]
 }
 
@@ -264,7 +269,7 @@ fn Room.flames_apart_from(self, index: Int) -> List<Vector> {
   for i, candle in @candles {
     invariant identical(
       flames,
-      laws.flames_of_match(@matchstick, index, @candles[index])
+      @matchstick.trail.burning_places()
         + laws.flames_of(@candles[..min(i, index)])
         + laws.flames_of(@candles[index + 1..max(i, index + 1)]),
     )

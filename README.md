@@ -24,10 +24,11 @@ It's written in Stet, whose pages are experimental. It has only been tried in Ch
 
 A burning match that's held with your finger within 30 units of a wick that's out lights it within a second, cold or smoking, in a duel or outside one. The times are the room's.
 
-- If two wicks are that close, the nearer lights first, or the leftmost on a tie. The other follows within another second.
+- If two wicks are that close, the nearer lights first, or the leftmost on a tie. The other follows within another second. If the nearer one changes during a dip, the match keeps to the one that it began with.
 - A match that's that close for less than a fifth of a second is only passing. Like one that's further off, it lights just what its flame touches.
 - Letting go, moving away or a match burning out ends the attempt.
-- This never lights a wick that's more than 30 units from your finger. It doesn't tick "Relight the smoke", and earns no point.
+- The match dips to the wick, and lights and scorches from wherever its flame is painted. It never dips to a wick that's more than 30 units from your finger.
+- This doesn't tick "Relight the smoke", and earns no point.
 - A candle that has burned away can't be lit, since a flame needs fuel, and the match takes no notice of it.
 
 ## The duel
@@ -52,16 +53,16 @@ Wax, heat and fire change in ticks, 60 to a second. It's proved that any stretch
 - Only tested: how fast wax melts, sets, drips and burns, and that the page shows each total under the right name.
 
 **Fire travels only along an unbroken trail of vapor that is rich enough to burn.**
-- Proved: fire starts only in vapor that's already burning, that a lit wick has just given off, or that's rich and is touched by the match or by another candle's fire. In each tick it spreads up to three puffs each way, and only a broken link or a lean puff stops it sooner. A wick that's out lights exactly when the puff that's leaving it burns, and has at least two units of fuel. A room with no fire and no match in it stays dark.
-- Proved: a match that has dipped to a wick and touches it counts as fire at that wick. Of two wicks that it's held close to, the one that's waiting its turn gets none of its fire, and nor does that one's smoke.
+- Proved: fire starts only in vapor that's already burning, that a lit wick has just given off, or that's rich and is touched by a burning puff of the match or of another candle. Every such touch starts it, whatever the match is doing. In each tick it spreads up to three puffs each way, and only a broken link or a lean puff stops it sooner. A wick that's out lights exactly when the puff that's leaving it burns, and has at least two units of fuel. A room with no fire and no match in it stays dark.
+- Proved: the puffs that the room gives to be painted are those very puffs, in the same places. Painting them is only tested.
 - Proved: a puff is rich when it has fuel, and at most 50 parts of air to a unit. A link breaks past 16 units of distance, at a pause in the smoke, or where a flame died. A flame reaches 13. Lean smoke never turns rich again, and a spent puff keeps its place until it's the oldest, so its gap stays.
 - Only tested: where the puffs are, which includes how smoke drifts and that the match's flame is at its head, and the formula for a distance. So is how much air smoke starts with and takes in, and that it's painted white while it's rich.
 
-**Holding a match close never lights a wick that's more than 30 units from your finger, and lighting a cold one that way is no trick.**
-- Proved: a match dips only while it's held, and only to a wick that's out and within 30 units of your finger. Its own flame can still light a wick that's further off, as any flame can.
+**A match never dips to a wick that's more than 30 units from your finger, and lighting a cold one that way is no trick.**
+- Proved: a dip only ever counts for a wick that's out and within 30 units of your finger, while the match is held.
 - Proved: once the match has begun to dip, lighting that wick is no trick and earns no point, unless its smoke was already burning.
 - Only tested: that the match waits a fifth of a second before it dips, and that a cold wick that it lights in that time is no trick. A smoking one can be a trick, and earn a point (see REVIEWS.md).
-- Only tested: that the wick does light, how soon, which of two is first, and that the match is seen to do it. So is the formula for a distance.
+- Only tested: that the wick does light, how soon, which of two is first, and where the match goes as it dips. So is the formula for a distance.
 
 **A flame goes out when its wick loses heat or fuel.**
 - Proved: a flame goes out in a tick exactly when it was pinched, when the wind leaves its wick too cool, or when its candle has 30 units of wax or fewer. Nothing else takes its heat, and no huddle, flicker or spill can starve it. A candle's tick reports each lighting, and each death with its true cause. A lit wick always has the heat that a flame needs, and a candle that's alight after a tick burned at least two units in it.
@@ -108,8 +109,8 @@ The proofs are about calls that return, and don't rule out a panic. Indexes and 
 ## Choices that the brief left open
 
 - A flame that dies leaves an ember, whose smoke is rich for some seconds. After that the match has to be held close to the wick.
-- A match that's held close dips to the wick after a fifth of a second, and lights it a quarter of a second later, whatever the wind. A second wick takes another quarter. Distances within a tenth of a unit are a tie.
-- The dip is stagecraft until the match touches the wick. For scorching, and for wicks that aren't close, its flame is still at your finger.
+- A match that's held close dips to the wick after a fifth of a second, and takes a quarter of a second to get right to it. Its flame usually lights the wick on the way. Once it's there, it heats the wick at once and shields its vapor, so no wind stops it. A second wick takes another quarter. Distances within a tenth of a unit are a tie.
+- A match that's moved away in the middle of a dip is back at your finger at once, so that it doesn't light the wick on its way. Smoke that it has already lit burns on.
 - A passing match does what its flame does, and nobody can tell yet that it will stay. So if that flame is right under the further of two wicks, or in its smoke, the further can light first.
 - Holding a match close to a smoking wick is no trick either. Fire that was already running down its smoke still counts, if it gets there first.
 - Smoke turns lean once it's more than 28 units to the side of its wick, whether it was blown there or its candle was carried off. An ember also gives lean smoke while a gust could throw another flame into it, and for 0.4 seconds after. A match on the white smoke above that stretch has to wait for fresh smoke to rise.

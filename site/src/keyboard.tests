@@ -38,9 +38,9 @@ test "Space held close to a wick lights it, as the help says, and slow motion sl
   wait(1s)
   guest.tab.press("s")
   guest.tab.key_down("space")
-  wait(1900ms)
+  wait(1100ms)
   expect guest.description() == "A row of candles, with 4 of 5 lit"
-  wait(600ms)
+  wait(1400ms)
   expect guest.description() == "A row of candles, with 5 of 5 lit"
 }
 

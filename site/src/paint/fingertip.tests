@@ -15,9 +15,9 @@ test "on a phone, a finger 15 pixels above a cold wick is seen to dip its match 
   guest.tab.finger_down(canvas, guest.pixel(place).x, guest.pixel(place).y - 15.0)
   wait(500ms)
   expect not guest.sees_flame_at(above(place, 14.0))
+  expect guest.description() == "A row of candles, with 4 of 5 lit"
   wait(250ms)
   expect guest.sees_flame_at(above(place, 14.0))
-  expect guest.description() == "A row of candles, with 4 of 5 lit"
   wait(750ms)
   expect guest.description() == "A row of candles, with 5 of 5 lit"
   expect guest.tab.texts(css(".tricks .done")) == []
@@ -36,10 +36,10 @@ test "a match goes over to the wick with its flame, and comes back to the mouse"
   guest.tab.pointer_down()
   wait(500ms)
   expect guest.color_at(stick).g > 150
+  expect guest.description() == "A row of candles, with 4 of 5 lit"
   wait(250ms)
   expect guest.sees_flame_at(above(wick(1), 14.0)) and not guest.sees_flame_at(above(finger, 14.0))
   expect guest.color_at(stick).g < 120 and guest.color_at(beside(stick, -27.0)).g > 150
-  expect guest.description() == "A row of candles, with 4 of 5 lit"
   wait(600ms)
   expect guest.sees_flame_at(above(finger, 14.0)) and guest.color_at(stick).g > 150
   expect guest.description() == "A row of candles, with 5 of 5 lit"

@@ -1,36 +1,38 @@
-// A match that's held close to a wick that's out dips to it, and lights it. The lighting takes just
-// one tick, so an attempt that ends sooner leaves nothing behind.
+// A match that's held close to a wick that's out dips to it. Its flame goes with it, and lights the
+// wick as any flame would.
 import ./clock { ticks_per_second }
 import ./vector { Vector }
 
 // A finger is close to a wick that's no further away than this.
 const close_enough = 30.0
 
-// A match is only passing for this many ticks, and then takes this many more to light the wick.
+// A match is only passing for this many ticks, and then takes this many more to get right to the
+// wick.
 const passing_ticks = ticks_per_second / 5
 const dipping_ticks = ticks_per_second / 4
 
-// It's seen to cover most of the way to the wick, or back, in this many seconds.
+// It covers most of the way to the wick, or back, in this many seconds.
 const lag = 0.07
 
 // A candle comes to rest a hair from its place, so distances that differ by this little are a tie.
 const hair = 0.1
 
-// What a match is to one wick. A wick that's `waiting` is close, but another is nearer.
+// What a match is to one wick. A wick that's `waiting` is close, but it's another's turn.
 pub type Contact = passing | waiting | dipping | touching
+
+// The wick that a match is dipping to, and for how many ticks it has been.
+data Target { index: Int, place: Vector, ticks: Int = 0 }
 
 pub type Dip {
   // For how many ticks running the finger has been close to each wick.
   held_ticks: List<Int> = [],
-  nearest: Int? = none,
-  // How far from the finger the match is seen, and where that's heading. Only the picture uses
-  // these.
+  target: Target? = none,
+  // How far the match's head is from where the hand alone would have it.
   pub readonly offset: Vector = Vector {},
-  goal: Vector = Vector {},
 }
 
 pub fn Dip.new() -> Dip { Dip {} }
-pub spec fn Dip.is_idle(self) -> Bool { @held_ticks.is_empty() }
+pub spec fn Dip.is_idle(self) -> Bool { @held_ticks.is_empty() and @target is none }
 
 fn Dip.held(self, index: Int) -> Int { @held_ticks.get(index) else 0 }
 
@@ -38,40 +40,64 @@ pub fn Dip.contact(self, index: Int) -> Contact {
   claim (result == :passing) == (@held(index) <= 12)
 
   if @held(index) <= passing_ticks { return :passing }
-  if @nearest != index { return :waiting }
-  if @held(index) < passing_ticks + dipping_ticks { :dipping } else { :touching }
+  target = @target else return :waiting
+  if target.index != index { return :waiting }
+  if target.ticks < dipping_ticks { :dipping } else { :touching }
 }
 
 // Takes the place of each wick that could be lit, or none for one that couldn't.
 pub fn Dip.tick(edit self, finger: Vector, wicks: [Vector?]) {
-  // A wick's count goes up by no more than the ticks that pass, and only while it's close.
+  // A wick's count goes up by one in a tick, and only while it's close.
   claim every i, wick in wicks {
     if wick is some(place) and finger.distance_to(place) <= 30.0 {
-      @held(i) == old @held(i) + 1 or @held(i) == 13 <= old @held(i)
+      @held(i) == old @held(i) + 1
     } else {
       @held(i) == 0
     }
   }
 
-  // A wick that had to wait gets a whole dip of its own.
-  has_touched = @nearest is some(index) and @contact(index) == :touching
   @held_ticks = List.filled_by(wicks.size, index => {
-    held = if has_touched { min(@held(index), passing_ticks) } else { @held(index) }
-    if is_close(finger, wicks[index]) { held + 1 } else { 0 }
+    if is_close(finger, wicks[index]) { @held(index) + 1 } else { 0 }
   })
 
-  @nearest = nearest(finger, wicks)
-  @goal = if @nearest is some(index)
-      and @contact(index) != :passing
-      and wicks[index] is some(place) {
-    place - finger
+  @review_target(finger, wicks)
+  if @target is none
+      and nearest(finger, wicks) is some(next)
+      and @held(next.index) > passing_ticks {
+    @target = next
+  }
+
+  if edit @target is some(target) { target.ticks += 1 }
+}
+
+// A dip keeps to its wick even if another becomes nearer, or a trembling finger would reach
+// neither.
+fn Dip.review_target(edit self, finger: Vector, wicks: [Vector?]) {
+  target = @target else return
+  place = wicks[target.index] else {
+    // A flame lights a wick from some way off, but the match still goes all the way.
+    if target.ticks >= dipping_ticks or not is_close(finger, target.place) { @target = none }
+    return
+  }
+
+  if is_close(finger, place) {
+    @target = Target { ..target, place }
   } else {
-    Vector {}
+    // It's snatched back, so that it doesn't light a wick that the finger has left.
+    @target = none
+    @offset = Vector {}
   }
 }
 
-pub fn Dip.glide(edit self, seconds: F64) {
-  @offset = @offset.toward(@goal, 1.0 - (-seconds / lag).exp())
+// A match that's dipping keeps its course, though the hand moves by `step`.
+pub fn Dip.steady(edit self, step: Vector) {
+  if @target is not none { @offset -= step }
+}
+
+// `head` is where the hand alone would have the match's head.
+pub fn Dip.glide(edit self, seconds: F64, head: Vector) {
+  goal = if @target is some(target) { target.place - head } else { Vector {} }
+  @offset = @offset.toward(goal, 1.0 - (-seconds / lag).exp())
 }
 
 fn is_close(finger: Vector, wick: Vector?) -> Bool {
@@ -79,7 +105,7 @@ fn is_close(finger: Vector, wick: Vector?) -> Bool {
 }
 
 // The nearest wick that's close, or the leftmost on a tie.
-fn nearest(finger: Vector, wicks: [Vector?]) -> Int? {
+fn nearest(finger: Vector, wicks: [Vector?]) -> Target? {
   var close = List<(Int, Vector)>()
   for index, wick in wicks {
     if wick is some(place) and is_close(finger, wick) { close.push((index, place)) }
@@ -87,5 +113,5 @@ fn nearest(finger: Vector, wicks: [Vector?]) -> Int? {
 
   least = try close.map(((_, place)) => finger.distance_to(place)).min()
   close.retain(((_, place)) => finger.distance_to(place) <= least + hair)
-  close.min_by(((_, place)) => place.x).map(((index, _)) => index)
+  close.min_by(((_, place)) => place.x).map(((index, place)) => Target { index, place })
 }

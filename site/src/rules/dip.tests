@@ -53,9 +53,9 @@ test "a finger that trembles between two wicks lights them just as soon" {
   expect lightings([-20.0, 20.0], [1.0, -1.0]) == [(27, 1), (42, 0)]
 }
 
-test "a finger that comes to rest nearer to a second wick lights that one first" {
-  expect lightings([-20.0, 20.0], List.filled(20, -15.0) + List.filled(100, 5.0))
-    == [(47, 1), (62, 0)]
+test "a finger that comes to rest nearer to a second wick lights that first, unless a dip has begun" {
+  (ticks, order) = each((12, [(39, 1), (54, 0)]), (13, [(27, 0), (42, 1)]))
+  expect lightings([-20.0, 20.0], List.filled(ticks, -15.0) + List.filled(120, 5.0)) == order
 }
 
 fn let_go_cold(edit player: Player, indexes: [Int]) {
@@ -170,23 +170,24 @@ test "a wick that isn't lit yet stays out, whenever the match is let go or moved
   player.wait(each(1.5, 25.0))
   player.strike(player.wick(1) + Vector { x: 29.0 })
 
-  // The match has burned for one tick already, and the 27th lights the wick.
-  for _ in 0..25 {
-    player.frame()
+  // The match has burned for one tick already, and has begun to dip by the 13th.
+  var ticks = 1
+  while not player.room.candles[1].has_fire() {
     var released = copy player, moved = copy player
     released.release()
     moved.hand.move_to(player.wick(1) + Vector { x: 31.0 }, :pointer(1))
     released.wait(0.6)
     moved.wait(0.6)
     expect not released.lit()[1] and not moved.lit()[1]
+    player.frame()
+    ticks += 1
   }
 
-  player.frame()
-  expect player.lit()[1]
+  expect 15 < ticks <= 27 and player.lit()[1]
 }
 
 test "a duel's match that burns out first lights nothing" {
-  (delay, is_lit) = each((2.4, true), (2.7, false))
+  (delay, is_lit) = each((2.4, true), (2.75, false))
   var player = Player.dueling()
   player.tap(player.wick(0))
   player.strike(player.wick(0) + Vector { x: 32.0 })
@@ -203,9 +204,9 @@ test "it takes as long on any screen, and four times as long in slow motion" {
   player.is_slow = each(false, true)
   pace = if player.is_slow { 4.0 } else { 1.0 }
   player.strike(player.wick(0) + Vector { x: 25.0 })
-  player.wait(0.3 * pace)
+  player.wait(0.1 * pace)
   expect not player.lit()[0]
-  player.wait(0.2 * pace)
+  player.wait(0.4 * pace)
   expect player.lit()[0]
 }
 
@@ -230,7 +231,7 @@ test "fire that's already on its way down the smoke is still a trick, if it gets
   player.tap(player.wick(1))
   player.wait(2.0)
   player.strike(player.wick(1) - Vector { y: 75.0 })
-  player.wait(0.05)
+  player.wait(0.1)
   player.hand.move_to(player.wick(1) + Vector { x: 29.0 }, :pointer(2))
   while player.room.matchstick.dip.contact(1) != :dipping and not player.lit()[1] { player.frame() }
   expect not player.lit()[1]
@@ -332,8 +333,42 @@ test "of two cold wicks side by side, the close ones light, nearest first and as
       expect news.all(((i, change)) => not close.has(i) or not tricks.is_relight(change))
 
       // A wick that isn't close is lit only if the flame's tip would have lit it anyway.
-      usual = early + hold(edit plain, finger, far_away, 48)
-      expect news.filter(((i, _)) => not close.has(i)) == usual.filter(((i, _)) => not close.has(i))
+      usual = (early + hold(edit plain, finger, far_away, 48)).map(((i, _)) => i)
+      expect news.all(((i, _)) => close.has(i) or usual.has(i))
     }
   }
+}
+
+type Gap = Int where 32 <= it <= 56
+type Turns = Int where 0 <= it <= 10
+
+test "however the finger circles, wicks that it stays close to are lit in time" (
+  gap: Gap,
+  x: Offset,
+  y: Offset,
+  turns: Turns,
+  pause: Tenths,
+  is_pair: Bool,
+) {
+  set_time_limit(180s)
+  var player = Player()
+  player.move_candle(2, -292.0 + F64(gap))
+  out: List<Int> = if is_pair { [1, 2] } else { [0] }
+  for index in out { player.room.pinch(player.wick(index)) }
+  player.wait(0.25 * F64(pause))
+
+  // The circle is as wide as it can be.
+  (first, last) = (player.wick(out[0]), player.wick(out[out.size - 1]))
+  slack = 29.5 - first.distance_to(last) / 2.0
+  aside = Vector { x: F64(x), y: F64(y) }.limited_to(slack)
+  (middle, radius) = (first.toward(last, 0.5) + aside, slack - aside.length())
+  player.strike(first.toward(last, 0.5) - Vector { y: slack })
+  for tick in 1..120 {
+    angle = 6.28 * F64(turns * tick) / 60.0
+    player.hand.move_to(middle + Vector { x: angle.cos(), y: angle.sin() } * radius, :pointer(1))
+    player.frame()
+    if tick == 59 { expect out.any(index => player.lit()[index]) }
+  }
+
+  expect player.room.lit_count() == 5
 }

@@ -107,7 +107,7 @@ pub spec fn flames_around(was: Room, now: Room, index: Int) -> [Vector] {
     + flames_of(was.candles[index + 1..])
 }
 
-// To a wick that's lit, or more than 30 units from the finger, a match is just its own flame.
+// A match is only passing a wick that's lit, or more than 30 units from the finger.
 pub spec fn keeps_dip_law(matchstick: Matchstick, index: Int, candle: Candle) -> Bool {
   matchstick.dip.contact(index) == :passing
     or (matchstick.head is not none

@@ -11,7 +11,7 @@ const steady_fuel = 16
 const flare_ticks = 16
 
 pub type Matchstick {
-  // This is none unless a match is alight.
+  // Where the hand has its head, apart from any dip. This is none unless a match is alight.
   pub readonly head: Vector? = none,
   pub readonly trail: Trail = Trail(),
   pub readonly dip: Dip = Dip(),
@@ -28,6 +28,7 @@ pub fn Matchstick.new() -> Matchstick { Matchstick {} }
 pub fn Matchstick.has_fire(self) -> Bool { @head is not none or @trail.has_fire() }
 
 pub fn Matchstick.hold_at(edit self, head: Vector, velocity: Vector, finger: Vector) {
+  if @head is some(was) { @dip.steady(head - was) }
   @head = head
   @velocity = velocity
   @finger = finger
@@ -40,24 +41,13 @@ pub fn Matchstick.put_away(edit self) {
   self = Matchstick {}
 }
 
+// Its flame goes with it as it dips.
 pub fn Matchstick.glide(edit self, seconds: F64) {
+  head = @head else return
+  offset = @dip.offset
+  @dip.glide(seconds, head)
+  @trail.shift(@dip.offset - offset)
   @trail.glide(seconds)
-  @dip.glide(seconds)
-}
-
-// Its flame is seen to go with it as it dips.
-pub fn Matchstick.seen_puffs(self) -> List<Puff> {
-  @trail.puffs.map(puff => Puff { ..puff, position: puff.position + @dip.offset })
-}
-
-// The fire that it brings to candle `index`, whose wick is at `wick`. It brings none to one that's
-// waiting, since it has dipped away to the other.
-pub fn Matchstick.flames_for(self, index: Int, wick: Vector) -> List<Vector> {
-  match @dip.contact(index) {
-    :passing | :dipping => @trail.flames()
-    :waiting => []
-    :touching => @trail.flames() + [wick]
-  }
 }
 
 // Takes the place of each wick that could be lit, or none for one that couldn't.
@@ -69,10 +59,12 @@ pub fn Matchstick.tick(edit self, air: Air, wicks: [Vector?]) {
   }
 
   head = @head else return
+  offset = @dip.offset
   @dip.tick(@finger, wicks)
+  @trail.shift(@dip.offset - offset)
   @trail.tick(air)
   @trail.feed(Puff {
-    position: head,
+    position: head + @dip.offset,
     velocity: @velocity * 0.6 + Vector { y: -70.0 },
     fuel: steady_fuel + max(flare_ticks - @ticks_alight, 0) / 2,
     is_burning: true,

@@ -85,7 +85,7 @@ pub fn Room.trails(self) -> List<List<Puff>> {
   claim every i, candle in @candles { identical(result[i], candle.trail.puffs) }
   claim identical(result[@candles.size], @matchstick.trail.puffs)
 
-  @candles.map(candle => candle.trail.puffs) + [@matchstick.seen_puffs()]
+  @candles.map(candle => candle.trail.puffs) + [@matchstick.trail.puffs]
 }
 
 // The huddle that each candle is in.
@@ -265,7 +265,7 @@ fn Room.flames_apart_from(self, index: Int) -> List<Vector> {
   claim result.is_empty() or @has_fire()
   claim identical(result, laws.flames_around(self, self, index))
 
-  var flames = @matchstick.flames_for(index, @candles[index].source())
+  var flames = @matchstick.trail.flames()
   for i, candle in @candles {
     invariant identical(
       flames,

@@ -142,6 +142,14 @@ pub fn Player.use_match(edit self, place: Vector, seconds: F64) {
   @release()
 }
 
+// Strikes a match below and to the left of a wick, and brings it up to 20 from it.
+pub fn Player.bring_match_beside(edit self, index: Int) {
+  @strike(@wick(index) + Vector { x: -70.0, y: 50.0 })
+  @wait(0.3)
+  @stroke_to(@wick(index) - Vector { x: 20.0 }, 700.0)
+  @wait(1.0)
+}
+
 // Takes a candle by its holder, and keeps hold of it once its foot is at `place`.
 pub fn Player.lift(edit self, index: Int, place: Vector, speed: F64 = 400.0) {
   @jump_to(@room.candles[index].footing.position)

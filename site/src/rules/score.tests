@@ -56,6 +56,28 @@ test "lighting the wick itself, 10 seconds after his breath, earns nothing" {
   expect player.lit()[4] and player.game().score.total() == 0
 }
 
+fn after_he_blows_out_the_stub(seconds: F64) -> Player {
+  var player = Player.dueling()
+  expect player.wait_for_blow() == 4
+  player.wait(seconds)
+  expect not player.lit()[4]
+  player
+}
+
+test "a match that's brought up beside the smoking stub lights it, and earns nothing" {
+  var player = after_he_blows_out_the_stub(each(0.5, 1.0, 1.5))
+  player.bring_match_beside(4)
+  expect player.lit()[4] and player.game().score.total() == 0
+}
+
+test "a match that's struck close to the smoking stub earns nothing, and one high above it does" {
+  (seconds, x, y, total) =
+    each((0.5, -14.0, 2.0, 0), (1.25, -14.0, -14.0, 0), (1.0, 0.0, -50.0, 1), (1.0, 0.0, -80.0, 1))
+  var player = after_he_blows_out_the_stub(seconds)
+  player.use_match(player.wick(4) + Vector { x, y }, 1.0)
+  expect player.lit()[4] and player.game().score.total() == total
+}
+
 // Lights each wick that's out, from the wick itself, and leaves the hand and the duel out of it.
 fn light_the_row(edit player: Player) {
   for index in 0..5 {

@@ -49,6 +49,14 @@ test "a pinch isn't a blow, and lighting the wick itself isn't relighting the sm
   expect player.progress.suggestion(player.room, none) == :lean
 }
 
+test "a match that's brought up beside a smoking wick isn't relighting the smoke" {
+  var player = Player()
+  player.tap(player.wick(1))
+  player.wait(each(0.5, 1.0, 1.5))
+  player.bring_match_beside(1)
+  expect player.lit()[1] and not player.progress.done.has(:relight)
+}
+
 test "merging takes two flames, and darkness takes all five" {
   var player = Player()
   player.move_candle(0, -300.0)

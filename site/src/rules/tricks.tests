@@ -138,3 +138,53 @@ test "once every trick is done, the hint offers the duel, even in the dark that 
 
   expect player.progress.hint(player.room, :lean) == "Wave slowly through a flame."
 }
+
+type Aside = Int where -40 <= it <= 40
+type Height = Int where -30 <= it <= 90
+type Ticks = Int where 1 <= it <= 20
+
+// Where the finger is in each tick, as it goes from one place to the next and then rests.
+fn route(wick: Vector, stops: [(Aside, Height, Ticks)]) -> List<Vector> {
+  var places = List<Vector>()
+  for (x, height, ticks) in stops {
+    to = wick + Vector { x: F64(x), y: F64(-height) }
+    from = places.last() else to
+    places.append(List.filled_by(ticks, i => from.toward(to, F64(i + 1) / F64(ticks))))
+  }
+
+  places + List.filled(60, places[places.size - 1])
+}
+
+test "wherever a match goes, a lighting counts just if its fire caught 30 away with no finger close" (
+  pause: Tenths,
+  routes: [[(Aside, Height, Ticks); 3]; 8],
+) {
+  set_time_limit(180s)
+  var smoking = Room(540.0)
+  smoking.pinch(smoking.candles[1].source())
+  _ = smoking.advance(0.3 + 0.05 * F64(pause))
+  for stops in routes {
+    // Fire can't pass another fire, so the one that gets to the wick is the one that began in the
+    // newest smoke. A puff is known by the tick in which it left the wick.
+    var room = copy smoking, burnt = Set<Int>(), newest_start = -1_000, counts = false
+    for tick, finger in route(room.candles[1].source(), stops) {
+      room.hold_match(finger, Vector {}, finger)
+      changes = room.advance(room.until_tick)
+      wick = room.candles[1].source()
+      for puff in room.candles[1].trail.puffs {
+        born = tick - puff.age
+        if not puff.is_burning or burnt.has(born) { continue }
+        burnt.add(born)
+        if born > newest_start and puff.is_touched_by(room.matchstick.trail.flames()) {
+          newest_start = born
+          counts = puff.position.distance_to(wick) >= 30.0 and finger.distance_to(wick) > 30.0
+        }
+      }
+
+      if room.candles[1].wick.is_lit {
+        expect changes.any(is_relight) == counts
+        break
+      }
+    }
+  }
+}

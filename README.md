@@ -28,7 +28,7 @@ A burning match that's held with your finger within 30 units of a wick that's ou
 - A match that's that close for less than a fifth of a second is only passing. Like one that's further off, it lights just what its flame touches.
 - Letting go, moving away or a match burning out ends the attempt.
 - The match dips to the wick, and lights and scorches from wherever its flame is painted. It never dips to a wick that's more than 30 units from your finger.
-- This doesn't tick "Relight the smoke", and earns no point.
+- Fire that a match starts while your finger is within 30 units of a wick never ticks "Relight the smoke" there, and earns no point, even in that first fifth of a second.
 - A candle that has burned away can't be lit, since a flame needs fuel, and the match takes no notice of it.
 
 ## The duel
@@ -39,7 +39,7 @@ A burning match that's held with your finger within 30 units of a wick that's ou
 - **His pace.** He walks 120 units a second and draws breath for 1.5 seconds. From second 30 that's 180 and 1, and from second 60 it's 240 and 0.6. A breath at a shared flame takes twice as long.
 - **Matches.** You get five, and each burns for 3 seconds at most. After that, carry a flame.
 - **Scorching.** A match or a carried flame that stays on his paper for half a second leaves a mark. He loses his breath and cowers for 4 seconds, and can't be scorched again until he has next blown.
-- **Score.** If the candle that he blew at is blown out within a second, you earn a point if its next lighting comes down the smoke, from 30 units or more.
+- **Score.** If the candle that he blew at is blown out within a second, you earn a point if it's next lit by fire that caught its smoke 30 units or more from the wick.
 - **The end.** You lose once every wick has been out for 3 seconds. At midnight you win if any is lit, and lose if none is. Your best is your highest score in a win that had no slow motion.
 
 Its times are the room's, so slow motion slows them. The help or a hidden tab pauses it, candles and all. No trick is ticked during a duel or its result.
@@ -58,11 +58,13 @@ Wax, heat and fire change in ticks, 60 to a second. It's proved that any stretch
 - Proved: a puff is rich when it has fuel, and at most 50 parts of air to a unit. A link breaks past 16 units of distance, at a pause in the smoke, or where a flame died. A flame reaches 13. Lean smoke never turns rich again, and a spent puff keeps its place until it's the oldest, so its gap stays.
 - Only tested: where the puffs are, which includes how smoke drifts and that the match's flame is at its head, and the formula for a distance. So is how much air smoke starts with and takes in, and that it's painted white while it's rich.
 
-**A match never dips to a wick that's more than 30 units from your finger, and lighting a cold one that way is no trick.**
+**A match never dips to a wick that's more than 30 units from your finger.**
 - Proved: a dip only ever counts for a wick that's out and within 30 units of your finger, while the match is held.
-- Proved: once the match has begun to dip, lighting that wick is no trick and earns no point, unless its smoke was already burning.
-- Only tested: that the match waits a fifth of a second before it dips, and that a cold wick that it lights in that time is no trick. A smoking one can be a trick, and earn a point (see REVIEWS.md).
-- Only tested: that the wick does light, how soon, which of two is first, and where the match goes as it dips. So is the formula for a distance.
+- Only tested: that it waits a fifth of a second, that the wick does light, how soon, which of two is first, and where the match goes as it dips. So is the formula for a distance.
+
+**A point, or "Relight the smoke", comes only from fire that ran 30 units or more down the smoke.**
+- Proved: each fire carries the distance from the wick at which it caught, and a fire that catches elsewhere can't change that. A lighting is reported with the distance of the fire that got to the wick. The distance is 0 if the wick was out, and a match was held with your finger within 30 units of it, as that fire caught.
+- Only tested: that the trick is ticked for 30 or more, and the formula for a distance. The rule for points is below.
 
 **A flame goes out when its wick loses heat or fuel.**
 - Proved: a flame goes out in a tick exactly when it was pinched, when the wind leaves its wick too cool, or when its candle has 30 units of wax or fewer. Nothing else takes its heat, and no huddle, flicker or spill can starve it. A candle's tick reports each lighting, and each death with its true cause. A lit wick always has the heat that a flame needs, and a candle that's alight after a tick burned at least two units in it.
@@ -91,8 +93,8 @@ Wax, heat and fire change in ticks, 60 to a second. It's proved that any stretch
 - Only tested: when he chooses, how he breaks a tie, his paces and times, his aim, what scorches him, and that he can't be dragged. So is that on an undisturbed row his breath blows out one flame, which stays out, and whose smoke burns 1.5 seconds later.
 
 **Each of his breaths earns one point at most, and nothing else earns any.**
-- Proved: the points never outnumber his breaths, and a breath is counted only as he blows. A candle that's blown out within a second of his breath at it is worth a point, once for each breath. Its next lighting earns that point exactly when the fire is recorded as having come 30 units or more.
-- Only tested: that the score is told of each change to the right candle, and that the recorded distance is the true one. It can be too long, so fire that starts near the wick sometimes earns a point or ticks "Relight the smoke" (see REVIEWS.md).
+- Proved: the points never outnumber his breaths, and a breath is counted only as he blows. A candle that's blown out within a second of his breath at it is worth a point, once for each breath. Its next lighting earns that point exactly when it's reported as having come 30 units or more.
+- Only tested: that the score is told of each change to the right candle.
 
 **In a duel, matches struck and matches left always make five.**
 - Proved: they do, and neither is negative. A hand that comes to hold a match has taken one from the box, and no other move of the hand takes one.
@@ -112,7 +114,7 @@ The proofs are about calls that return, and don't rule out a panic. Indexes and 
 - A match that's held close dips to the wick after a fifth of a second, and takes a quarter of a second to get right to it. Its flame usually lights the wick on the way. Once it's there, it heats the wick at once and shields its vapor, so no wind stops it. A second wick takes another quarter. Distances within a tenth of a unit are a tie.
 - A match that's moved away in the middle of a dip is back at your finger at once, so that it doesn't light the wick on its way. Smoke that it has already lit burns on.
 - A passing match does what its flame does, and nobody can tell yet that it will stay. So if that flame is right under the further of two wicks, or in its smoke, the further can light first.
-- Holding a match close to a smoking wick is no trick either. Fire that was already running down its smoke still counts, if it gets there first.
+- While a match is held close to a wick, no fire that catches its smoke counts, even if a neighbor's flame starts it. Fire that was already running down the smoke still counts, if it gets there first.
 - Smoke turns lean once it's more than 28 units to the side of its wick, whether it was blown there or its candle was carried off. An ember also gives lean smoke while a gust could throw another flame into it, and for 0.4 seconds after. A match on the white smoke above that stretch has to wait for fresh smoke to rise.
 - Fire crosses from one trail to another only by touch. A flame doesn't light its own cut-off smoke that way. The match burns wood, so it isn't in the count of wax.
 - Close candles share a flame only if their wicks are at about the same height, so the stub doesn't share one with a tall neighbor.

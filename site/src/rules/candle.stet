@@ -2,6 +2,7 @@
 import ./air { Air }
 import ./dip { Contact }
 import ./drips { Drips }
+import ./fire
 import ./footing { Footing }
 import ./huddle { Huddle }
 import ./laws
@@ -57,8 +58,8 @@ const melting_heat = 1_500
 // In each tick, a wick can soak up one unit in this many from the pool.
 const soak_ratio = 30
 
-// What happened to a candle in a tick. `leap` is how far from the wick the fire began, or 0 if it
-// began while a match was held close.
+// What happened to a candle in a tick. `leap` is how far from the wick the fire that lit it began,
+// or 0 if that began while a match was held close.
 pub type Change = blown_out | pinched | lost_fuel | caught(leap: F64)
 
 pub type Candle {
@@ -67,7 +68,6 @@ pub type Candle {
   pub readonly trail: Trail = Trail(),
   pub readonly drips: Drips = Drips(),
   pub readonly footing: Footing,
-  leap: F64 = 0.0,
   // For this many more ticks, the air is too unsettled for an ember to give rich smoke.
   unsettled_ticks: Int = 0,
   pub readonly is_pinched: Bool = false,
@@ -149,7 +149,7 @@ pub fn Candle.tick(
   air: Air,
   flames: [Vector],
   huddle: Huddle,
-  contact: Contact = :passing,
+  contact: Contact = :far,
 ) -> Change? {
   claim @wax.total == old @wax.total
   claim @wax.vapor >= old @wax.vapor and @wax.dripped >= old @wax.dripped
@@ -158,7 +158,8 @@ pub fn Candle.tick(
   claim laws.keeps_vapor_law(old self, self)
   claim laws.keeps_fire_law(old self, self, flames)
   claim laws.keeps_lighting_law(old self, self)
-  claim laws.keeps_laws(old self, self, air, flames)
+  claim laws.keeps_leap_law(old self, self, flames, contact != :far)
+  claim laws.keeps_laws(old self, self, air, flames, contact != :far)
 
   // Each change is reported, with its true cause.
   claim match result {
@@ -179,12 +180,11 @@ pub fn Candle.tick(
   }
 
   // A wick is only ever lit by fire that has reached the very end of its trail.
-  claim if @wick.is_lit and not old @wick.is_lit { @trail.is_burning_at_source() }
+  claim if @wick.is_lit and not old @wick.is_lit { @trail.leap_at_source() is not none }
+  claim if result is some(:caught(leap)) { laws.has_leap_at_wick(self, leap) }
 
   // A match that's held close makes no leap. Only fire that was on the smoke already can.
-  claim if result is some(:caught(leap)) and contact != :passing and not old @has_fire() {
-    leap == 0.0
-  }
+  claim if result is some(:caught(leap)) and contact != :far and not old @has_fire() { leap == 0.0 }
 
   // Fire never comes from nowhere.
   claim if @has_fire() { old @has_fire() or not flames.is_empty() }
@@ -223,23 +223,28 @@ pub fn Candle.tick(
   // Nothing has spread yet.
   prove every i, puff in @trail.puffs { puff.is_burning == laws.burns_already(old self, self, i) }
   spec unburnt = @trail.puffs
-  if @trail.burn(flames) is some(place) {
-    @leap = if contact == :passing { place.distance_to(@source()) } else { 0.0 }
+  wick = if contact == :far { some(@source()) } else { none }
+  @trail.burn(flames, wick)
+  prove every i, puff in unburnt {
+    puff.starts_fire(flames) == laws.is_start(old self, self, flames, i)
   }
 
-  prove every i, puff in @trail.puffs {
-    (unburnt[i].is_burning or (unburnt[i].is_rich() and unburnt[i].is_within_reach(flames)))
-      == (laws.burns_already(old self, self, i)
-        or (puff.is_rich() and puff.is_within_reach(flames)))
+  prove every i, puff in unburnt {
+    identical(
+      if puff.is_burning { puff.leap } else { fire.leap_from(puff, wick) },
+      laws.leap_at_start(old self, self, contact != :far, i),
+    )
   }
 
   // The fire is settled too, and lighting the wick won't change it.
   prove laws.keeps_fire_law(old self, self, flames)
+  prove laws.keeps_leap_law(old self, self, flames, contact != :far)
   if has_died { return cause_of_death(has_heat, was_pinched) }
 
-  if was_lit or fuel < least_fuel or not @trail.is_burning_at_source() { return none }
+  if was_lit or fuel < least_fuel { return none }
+  leap = try @trail.leap_at_source()
   @wick.kindle()
-  :caught(@leap)
+  :caught(leap)
 }
 
 // A match that's put to the wick heats it, and melts enough wax for a flame, all at once.

@@ -17,8 +17,9 @@ const lag = 0.07
 // A candle comes to rest a hair from its place, so distances that differ by this little are a tie.
 const hair = 0.1
 
-// What a match is to one wick. A wick that's `waiting` is close, but it's another's turn.
-pub type Contact = passing | waiting | dipping | touching
+// What a match is to one wick that's out. In all but the first, the finger is close to it. A wick
+// is `waiting` while it's another's turn.
+pub type Contact = far | passing | waiting | dipping | touching
 
 // The wick that a match is dipping to, and for how many ticks it has been.
 data Target { index: Int, place: Vector, ticks: Int = 0 }
@@ -30,6 +31,7 @@ pub type Dip {
   // How far the match's head is from where the hand alone would have it.
   pub readonly offset: Vector = Vector {},
 }
+  claim every ticks in @held_ticks { ticks >= 0 }
 
 pub fn Dip.new() -> Dip { Dip {} }
 pub spec fn Dip.is_idle(self) -> Bool { @held_ticks.is_empty() and @target is none }
@@ -37,8 +39,10 @@ pub spec fn Dip.is_idle(self) -> Bool { @held_ticks.is_empty() and @target is no
 fn Dip.held(self, index: Int) -> Int { @held_ticks.get(index) else 0 }
 
 pub fn Dip.contact(self, index: Int) -> Contact {
-  claim (result == :passing) == (@held(index) <= 12)
+  claim (result == :far) == (@held(index) == 0)
+  claim (result == :passing) == (0 < @held(index) <= 12)
 
+  if @held(index) == 0 { return :far }
   if @held(index) <= passing_ticks { return :passing }
   target = @target else return :waiting
   if target.index != index { return :waiting }

@@ -1,7 +1,10 @@
 import ./candle { Change }
 import ./player { Player }
+import ./puff { Puff }
 import ./room { Room }
 import ./tricks
+import ./wax { Wax }
+import ./wick { Wick }
 
 // The finger goes round `xs`, a tick at each, for two seconds. The wicks stand level with it, at
 // `places`. Returns the tick at which each wick is lit and its index, in order.
@@ -31,9 +34,9 @@ test "a match is only passing for a fifth of a second" {
     dip.tick(Vector {}, [Vector { x: 20.0 }, Vector { x: -25.0 }, Vector { y: 31.0 }, none])
     expect List.filled_by(4, index => dip.contact(index))
       == if tick <= 12 {
-        List.filled(4, Contact.passing)
+        [Contact.passing, :passing, :far, :far]
       } else {
-        [Contact.dipping, :waiting, :passing, :passing]
+        [Contact.dipping, :waiting, :far, :far]
       }
   }
 }
@@ -277,6 +280,15 @@ fn hold(edit room: Room, head: Vector, finger: Vector, ticks: Int) -> List<(Int,
   news
 }
 
+fn wicks_in(news: [(Int, Change)]) -> List<Int> { news.map(((index, _)) => index) }
+
+// All that fire can change in each candle, apart from what it would count for.
+fn without_leaps(room: Room) -> List<(Wax, Wick, List<Puff>)> {
+  room.candles.map(candle => {
+    (candle.wax, candle.wick, candle.trail.puffs.map(puff => Puff { ..puff, leap: 0.0 }))
+  })
+}
+
 // Candle `other` stands up against candle `index`, and they've all been out for `seconds`.
 fn dark_room(half_width: F64, index: Int, other: Int, seconds: F64) -> Room {
   var room = Room(half_width)
@@ -302,8 +314,9 @@ test "in any wind a close wick is lit within a second, and a passing match does 
   room.stir(wick - Vector { x: 150.0 }, wick + Vector { x: 150.0 }, Vector { x: F64(gale) })
 
   var plain = copy room
-  expect hold(edit room, finger, finger, 12) == hold(edit plain, finger, far_away, 12)
-  expect room.candles == plain.candles
+  expect wicks_in(hold(edit room, finger, finger, 12))
+    == wicks_in(hold(edit plain, finger, far_away, 12))
+  expect without_leaps(room) == without_leaps(plain)
   _ = hold(edit room, finger, finger, 48)
   expect room.candles[index].wick.is_lit
 }
@@ -324,16 +337,16 @@ test "of two cold wicks side by side, the close ones light, nearest first and as
       // A flame that stands right under the further wick lights it while the match is only passing.
       var room = copy cold, plain = copy cold
       early = hold(edit plain, finger, far_away, 12)
-      touched = early.map(((i, _)) => i).filter(i => close.has(i))
+      touched = wicks_in(early).filter(i => close.has(i))
       rest = close
         .filter(i => not touched.has(i))
         .sorted_by(i => if is_tie { wicks[i].x } else { distances[i] })
       news = hold(edit room, finger, finger, 60)
-      expect news.map(((i, _)) => i).filter(i => close.has(i)) == touched + rest
+      expect wicks_in(news).filter(i => close.has(i)) == touched + rest
       expect news.all(((i, change)) => not close.has(i) or not tricks.is_relight(change))
 
       // A wick that isn't close is lit only if the flame's tip would have lit it anyway.
-      usual = (early + hold(edit plain, finger, far_away, 48)).map(((i, _)) => i)
+      usual = wicks_in(early + hold(edit plain, finger, far_away, 48))
       expect news.all(((i, _)) => close.has(i) or usual.has(i))
     }
   }

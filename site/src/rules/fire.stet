@@ -3,27 +3,27 @@
 import ./puff { Puff }
 import ./vector { Vector }
 
-// Lights the rich vapor that one of `flames` touches. Returns the place of the newest puff that
-// caught, which is where the fire starts its run to the wick.
-pub fn touch(edit puffs: [Puff], flames: [Vector]) -> Vector? {
+// The leap of a fire that begins at this puff. `wick` is none if the fire is to make no leap.
+pub fn leap_from(puff: Puff, wick: Vector?) -> F64 {
+  if wick is some(place) { puff.position.distance_to(place) } else { 0.0 }
+}
+
+// Lights the rich vapor that one of `flames` touches.
+pub fn touch(edit puffs: [Puff], flames: [Vector], wick: Vector?) {
   claim every i, was in old puffs {
-    identical(puffs[i], Puff {
-      ..was,
-      is_burning: was.is_burning or (was.is_rich() and was.is_touched_by(flames)),
-    })
-  }
-
-  claim if result is none { identical(puffs, old puffs) }
-
-  var caught_at: Vector? = none
-  for edit puff in puffs {
-    if not puff.is_burning and puff.is_rich() and puff.is_touched_by(flames) {
-      puff.is_burning = true
-      caught_at = puff.position
+    if not was.is_burning and was.is_rich() and was.is_touched_by(flames) {
+      identical(puffs[i], Puff { ..was, is_burning: true, leap: leap_from(was, wick) })
+    } else {
+      identical(puffs[i], was)
     }
   }
 
-  caught_at
+  for edit puff in puffs {
+    if not puff.is_burning and puff.is_rich() and puff.is_touched_by(flames) {
+      puff.is_burning = true
+      puff.leap = leap_from(puff, wick)
+    }
+  }
 }
 
 spec fn is_next_to_fire(puffs: [Puff], i: Int) -> Bool {
@@ -37,8 +37,11 @@ fn spread_once(edit puffs: [Puff]) {
     identical(puffs[i], Puff {
       ..was,
       is_burning: was.is_burning or (was.is_rich() and is_next_to_fire(old puffs, i)),
+      leap: puffs[i].leap,
     })
   }
+
+  claim keeps_leaps(old puffs, puffs, 1)
 
   // A puff that has only just caught mustn't pass the fire on until the next call.
   var was_last_burning = false
@@ -49,7 +52,11 @@ fn spread_once(edit puffs: [Puff]) {
     from_above = was_last_burning and puffs[i - 1].is_linked_to(puffs[i])
     from_below =
       i + 1 < puffs.size and puffs[i + 1].is_burning and puffs[i].is_linked_to(puffs[i + 1])
-    if (from_above or from_below) and puffs[i].is_rich() { puffs[i].is_burning = true }
+    if not was_burning and (from_above or from_below) and puffs[i].is_rich() {
+      puffs[i].is_burning = true
+      puffs[i].leap = puffs[if from_below { i + 1 } else { i - 1 }].leap
+    }
+
     was_last_burning = was_burning
   }
 }
@@ -67,10 +74,27 @@ pub spec fn reaches(puffs: [Puff], source: Int, target: Int, links: Int) -> Bool
   source - links <= target <= source + links and has_path(puffs, source, target)
 }
 
+// Whether puff `k` is on the way from puff `source` to puff `target`, or is that target.
+pub spec fn is_on_way(k: Int, source: Int, target: Int) -> Bool {
+  source < k <= target or target <= k < source
+}
+
+// Each burning puff has the leap of a fire that got to it without passing another.
+spec fn keeps_leaps(before: [Puff], after: [Puff], links: Int) -> Bool {
+  every i, puff in after {
+    not puff.is_burning or any source, was in before {
+      was.is_burning
+        and reaches(before, source, i, links)
+        and identical(puff.leap, was.leap)
+        and every k, other in before { not (other.is_burning and is_on_way(k, source, i)) }
+    }
+  }
+}
+
 // Moves the fire on by `links` links.
 pub fn spread(edit puffs: [Puff], links: Size) {
   claim every i, was in old puffs {
-    identical(puffs[i], Puff { ..was, is_burning: puffs[i].is_burning })
+    identical(puffs[i], Puff { ..was, is_burning: puffs[i].is_burning, leap: puffs[i].leap })
   }
 
   // Fire never jumps a gap or crosses lean vapor, and nothing else stops it.
@@ -79,9 +103,12 @@ pub fn spread(edit puffs: [Puff], links: Size) {
       == any source, was in old puffs { was.is_burning and reaches(old puffs, source, i, links) }
   }
 
+  claim keeps_leaps(old puffs, puffs, links)
+
   for done in 0..links {
+    invariant keeps_leaps(old puffs, puffs, done)
     invariant every i, was in old puffs {
-      identical(puffs[i], Puff { ..was, is_burning: puffs[i].is_burning })
+      identical(puffs[i], Puff { ..was, is_burning: puffs[i].is_burning, leap: puffs[i].leap })
     }
 
     invariant every i, puff in puffs {

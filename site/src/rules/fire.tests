@@ -55,7 +55,18 @@ test "vapor doesn't light itself" {
 test "a flame lights just the rich vapor that it touches" {
   // The puffs are at 16, 32, 48, 64 and 80.
   var puffs = trail_of("ooo.o")
-  expect touch(edit puffs, [Vector { x: 13.5, y: 16.0 }, Vector { y: 64.0 }]) is none
-  expect touch(edit puffs, [Vector { y: 40.0 }]) == Vector { y: 48.0 }
+  touch(edit puffs, [Vector { x: 13.5, y: 16.0 }, Vector { y: 64.0 }], Vector { y: 80.0 })
+  expect picture_of(puffs) == "ooo.o"
+  touch(edit puffs, [Vector { y: 40.0 }], Vector { y: 80.0 })
   expect picture_of(puffs) == "o**.o"
+  expect puffs.map(puff => puff.leap) == [0.0, 48.0, 32.0, 0.0, 0.0]
+}
+
+test "each fire keeps its own leap, whatever catches behind it" {
+  var puffs = trail_of("oooooo")
+  touch(edit puffs, [Vector { y: 64.0 }], none)
+  touch(edit puffs, [Vector { y: 16.0 }], Vector { y: 96.0 })
+  spread(edit puffs, 3)
+  expect picture_of(puffs) == "******"
+  expect puffs.map(puff => puff.leap) == [80.0, 80.0, 0.0, 0.0, 0.0, 0.0]
 }

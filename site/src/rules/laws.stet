@@ -62,16 +62,60 @@ pub spec fn burns_already(was: Candle, now: Candle, i: Int) -> Bool {
   if i < lasting.size { lasting[i].burns_on() } else { was.wick.is_lit and now.wick.is_lit }
 }
 
-// Fire travels along every unbroken trail of rich vapor, and nowhere else. It starts from a puff
-// that burns already, or from a rich one that one of `flames` touches.
+// Fire starts from a puff that burns already, or from a rich one that one of `flames` touches.
+pub spec fn is_start(was: Candle, now: Candle, flames: [Vector], i: Int) -> Bool {
+  require 0 <= i < now.trail.puffs.size
+
+  puff = now.trail.puffs[i]
+  burns_already(was, now, i) or (puff.is_rich() and puff.is_within_reach(flames))
+}
+
+// From there it travels along every unbroken trail of rich vapor, and nowhere else.
 pub spec fn keeps_fire_law(was: Candle, now: Candle, flames: [Vector]) -> Bool {
   puffs = now.trail.puffs
   every i, puff in puffs {
-    puff.is_burning == any source, start in puffs {
-      (burns_already(was, now, source) or (start.is_rich() and start.is_within_reach(flames)))
-        and fire.reaches(puffs, source, i, links_per_tick)
+    puff.is_burning == any source, _ in puffs {
+      is_start(was, now, flames, source) and fire.reaches(puffs, source, i, links_per_tick)
     }
   }
+}
+
+// A puff that burns on keeps its leap, and the wick's own flame has none. A fire that has just
+// caught has its distance from the wick, unless a match is held close to that.
+pub spec fn leap_at_start(was: Candle, now: Candle, is_match_close: Bool, i: Int) -> F64 {
+  require 0 <= i < now.trail.puffs.size
+
+  lasting = was.trail.lasting()
+  if burns_already(was, now, i) {
+    return if i < lasting.size { lasting[i].leap } else { 0.0 }
+  }
+
+  if is_match_close { 0.0 } else { now.trail.puffs[i].position.distance_to(now.source()) }
+}
+
+// A fire takes its leap along with it, and never past the start of another.
+pub spec fn keeps_leap_law(
+  was: Candle,
+  now: Candle,
+  flames: [Vector],
+  is_match_close: Bool,
+) -> Bool {
+  puffs = now.trail.puffs
+  every i, puff in puffs {
+    not puff.is_burning or any source, _ in puffs {
+      is_start(was, now, flames, source)
+        and fire.reaches(puffs, source, i, links_per_tick)
+        and identical(puff.leap, leap_at_start(was, now, is_match_close, source))
+        and every k, _ in puffs {
+          not (is_start(was, now, flames, k) and fire.is_on_way(k, source, i))
+        }
+    }
+  }
+}
+
+// Whether this is the leap of the fire that's at the candle's wick.
+pub spec fn has_leap_at_wick(candle: Candle, leap: F64) -> Bool {
+  candle.trail.puffs.last() is some(newest) and newest.is_burning and identical(newest.leap, leap)
 }
 
 // A wick that's out lights just when the vapor that's leaving it burns, and is enough for a flame.
@@ -81,7 +125,13 @@ pub spec fn keeps_lighting_law(was: Candle, now: Candle) -> Bool {
 }
 
 // All that a tick owes a candle. Wax that has burned or dripped never comes back.
-pub spec fn keeps_laws(was: Candle, now: Candle, air: Air, flames: [Vector]) -> Bool {
+pub spec fn keeps_laws(
+  was: Candle,
+  now: Candle,
+  air: Air,
+  flames: [Vector],
+  is_match_close: Bool,
+) -> Bool {
   opaque
 
   now.wax.total == was.wax.total
@@ -90,6 +140,7 @@ pub spec fn keeps_laws(was: Candle, now: Candle, air: Air, flames: [Vector]) -> 
     and keeps_flame_law(was, now, air)
     and keeps_vapor_law(was, now)
     and keeps_fire_law(was, now, flames)
+    and keeps_leap_law(was, now, flames, is_match_close)
     and keeps_lighting_law(was, now)
 }
 
@@ -107,12 +158,17 @@ pub spec fn flames_around(was: Room, now: Room, index: Int) -> [Vector] {
     + flames_of(was.candles[index + 1..])
 }
 
-// A match is only passing a wick that's lit, or more than 30 units from the finger.
+// Whether a match is alight, with the finger within 30 units of a wick that could be lit.
+pub spec fn is_close(matchstick: Matchstick, candle: Candle) -> Bool {
+  matchstick.head is not none
+    and not candle.wick.is_lit
+    and candle.wax.remaining() > dregs
+    and matchstick.finger.distance_to(candle.source()) <= 30.0
+}
+
+// To any other wick, a match is just its own flame.
 pub spec fn keeps_dip_law(matchstick: Matchstick, index: Int, candle: Candle) -> Bool {
-  matchstick.dip.contact(index) == :passing
-    or (matchstick.head is not none
-      and not candle.wick.is_lit
-      and matchstick.finger.distance_to(candle.source()) <= 30.0)
+  (matchstick.dip.contact(index) != :far) == is_close(matchstick, candle)
 }
 
 // A tick keeps every candle's laws, and strikes no match.
@@ -122,7 +178,13 @@ pub spec fn is_tick(was: Room, now: Room) -> Bool {
     and now.candles.size == was.candles.size
     and (every i, candle in was.candles { keeps_dip_law(now.matchstick, i, candle) })
     and every i, candle in was.candles {
-      keeps_laws(candle, now.candles[i], now.air, flames_around(was, now, i))
+      keeps_laws(
+        candle,
+        now.candles[i],
+        now.air,
+        flames_around(was, now, i),
+        is_close(now.matchstick, candle),
+      )
     }
 }
 

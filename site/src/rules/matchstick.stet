@@ -54,8 +54,8 @@ pub fn Matchstick.glide(edit self, seconds: F64) {
 pub fn Matchstick.tick(edit self, air: Air, wicks: [Vector?]) {
   claim if @has_fire() { old @has_fire() }
   claim every i, wick in wicks {
-    @dip.contact(i) == :passing
-      or (@head is not none and wick is some(place) and @finger.distance_to(place) <= 30.0)
+    (@dip.contact(i) != :far)
+      == (@head is not none and wick is some(place) and @finger.distance_to(place) <= 30.0)
   }
 
   head = @head else return

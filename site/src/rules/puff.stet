@@ -34,6 +34,8 @@ pub data Puff {
   air: Int = first_air,
   age: Int = 0,
   is_burning: Bool = false,
+  // How far from the wick the fire that's burning it caught the smoke, or 0 if that's no trick.
+  leap: F64 = 0.0,
   // False if the wick paused, or its flame was torn off, just before this puff left it.
   follows_on: Bool = true,
 }
@@ -53,6 +55,10 @@ pub fn Puff.is_linked_to(self, next: Puff) -> Bool {
 
 pub spec fn Puff.is_within_reach(self, flames: [Vector]) -> Bool {
   any flame in flames { flame.distance_to(@position) <= 13.0 }
+}
+
+pub spec fn Puff.starts_fire(self, flames: [Vector]) -> Bool {
+  @is_burning or (@is_rich() and @is_within_reach(flames))
 }
 
 pub fn Puff.is_touched_by(self, flames: [Vector]) -> Bool {
@@ -86,6 +92,7 @@ pub spec fn Puff.is_gone_after_tick(self) -> Bool {
 // Smoke keeps its fuel and takes in air, the faster the harder the wind blows.
 pub fn Puff.tick(edit self, air: Air, huddle: Huddle, wick: Vector? = none) {
   claim @is_aged_from(old self) and @is_burning == old @burns_on()
+  claim identical(@leap, old @leap)
 
   // Lean vapor never turns rich again.
   claim if @is_rich() { old @is_rich() }

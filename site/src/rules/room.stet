@@ -226,11 +226,17 @@ fn Room.tick(edit self) -> List<Change> {
   claim if @has_fire() { old @has_fire() }
   claim laws.is_tick(old self, self)
 
+  // A lighting is reported with the leap of the fire that has got to that wick.
+  claim every (i, change) in @news {
+    0 <= i < @candles.size
+      and if change is :caught(leap) { laws.has_leap_at_wick(@candles[i], leap) }
+  }
+
   // Lighting a cold wick with a match that's held close is no trick, and so earns no point.
   claim every (i, change) in @news {
     0 <= i < @candles.size
       and ((old @candles)[i].has_fire()
-        or @matchstick.dip.contact(i) == :passing
+        or not laws.is_close(@matchstick, (old @candles)[i])
         or not tricks.is_relight(change))
   }
 
@@ -243,7 +249,13 @@ fn Room.tick(edit self) -> List<Change> {
   for i in 0..@candles.size {
     invariant if @has_fire() { old @has_fire() }
     invariant every k in 0..i {
-      laws.keeps_laws((old @candles)[k], @candles[k], @air, laws.flames_around(old self, self, k))
+      laws.keeps_laws(
+        (old @candles)[k],
+        @candles[k],
+        @air,
+        laws.flames_around(old self, self, k),
+        laws.is_close(@matchstick, (old @candles)[k]),
+      )
     }
 
     flames = @flames_apart_from(i)

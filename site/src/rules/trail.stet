@@ -25,8 +25,13 @@ pub fn Trail.has_fire(self) -> Bool { @puffs.any(puff => puff.is_burning) }
 
 pub spec fn Trail.fuel(self) -> Int { @puffs.sum(puff => puff.fuel) }
 
-pub fn Trail.is_burning_at_source(self) -> Bool {
-  @is_attached and @puffs.last() is some(newest) and newest.is_burning
+// The leap of the fire that's burning at its source, if one is.
+pub fn Trail.leap_at_source(self) -> F64? {
+  if @is_attached and @puffs.last() is some(newest) and newest.is_burning {
+    newest.leap
+  } else {
+    none
+  }
 }
 
 pub spec fn Trail.burning_places(self) -> [Vector] {
@@ -74,7 +79,9 @@ pub fn Trail.tick(edit self, air: Air, huddle: Huddle = Huddle {}, wick: Vector?
   // The puffs that go are the oldest, so no two that were apart become neighbors.
   claim @puffs.size == old @lasting().size
   claim every i, was in old @lasting() {
-    @puffs[i].is_aged_from(was) and @puffs[i].is_burning == was.burns_on()
+    @puffs[i].is_aged_from(was)
+      and @puffs[i].is_burning == was.burns_on()
+      and identical(@puffs[i].leap, was.leap)
   }
 
   for edit puff in @puffs { puff.tick(air, huddle, wick: wick) }
@@ -90,31 +97,41 @@ pub fn Trail.feed(edit self, puff: Puff) {
 }
 
 pub fn Trail.detach(edit self) {
-  claim identical(@puffs, old @puffs) and not @is_burning_at_source()
+  claim identical(@puffs, old @puffs) and @leap_at_source() is none
 
   @is_attached = false
 }
 
-// Lets other flames light it, and moves its own fire along. Returns where they lit it, if they did.
-pub fn Trail.burn(edit self, flames: [Vector]) -> Vector? {
+// Lets other flames light it, and moves its own fire along. The leap of a new fire is measured to
+// `wick`, and is 0 if that's none.
+pub fn Trail.burn(edit self, flames: [Vector], wick: Vector?) {
   claim if @has_fire() { old @has_fire() or not flames.is_empty() }
-  claim if @has_fire() and result is none { old @has_fire() }
 
   claim @is_attached == old @is_attached and @puffs.size == old @puffs.size
   claim every i, was in old @puffs {
-    identical(@puffs[i], Puff { ..was, is_burning: @puffs[i].is_burning })
+    identical(@puffs[i], Puff { ..was, is_burning: @puffs[i].is_burning, leap: @puffs[i].leap })
   }
 
   // A puff burns now just if a short, unbroken, rich path joins it to one that was burning or that
   // a flame touched.
   claim every i, puff in @puffs {
     puff.is_burning == any source, was in old @puffs {
-      (was.is_burning or (was.is_rich() and was.is_within_reach(flames)))
-        and fire.reaches(@puffs, source, i, links_per_tick)
+      was.starts_fire(flames) and fire.reaches(@puffs, source, i, links_per_tick)
     }
   }
 
-  caught_at = fire.touch(edit @puffs, flames)
+  // It has the leap of that one, and no other fire began on the way.
+  claim every i, puff in @puffs {
+    not puff.is_burning or any source, was in old @puffs {
+      was.starts_fire(flames)
+        and fire.reaches(@puffs, source, i, links_per_tick)
+        and identical(puff.leap, if was.is_burning { was.leap } else { fire.leap_from(was, wick) })
+        and every k, other in old @puffs {
+          not (other.starts_fire(flames) and fire.is_on_way(k, source, i))
+        }
+    }
+  }
+
+  fire.touch(edit @puffs, flames, wick)
   fire.spread(edit @puffs, links_per_tick)
-  caught_at
 }

@@ -17,6 +17,6 @@ test "a spent puff stays until it's the oldest, and fire can't cross it" {
 
   // The rich puffs are close enough to be linked, if nothing lay between them.
   expect trail.puffs[0].is_linked_to(trail.puffs[2])
-  _ = trail.burn([Vector { y: -6.0 }])
+  trail.burn([Vector { y: -6.0 }], none)
   expect burning(trail) == [true, false, false, false]
 }

@@ -14,8 +14,18 @@ pub fn sit_down(width: Int = 1100, height: Int = 660) -> Guest {
   tab.set_frame_rate(20)
   tab.reload()
   wait(600ms)
+  guest_at(tab)
+}
+
+fn guest_at(tab: BrowserTab) -> Guest {
   box = tab.bounding_box(canvas)
   Guest { tab, camera: Camera { width: box.width, height: box.height } }
+}
+
+// Returns the guest who sees the resized window.
+pub fn Guest.resize(self, width: Int, height: Int) -> Guest {
+  @tab.resize(width, height)
+  guest_at(@tab)
 }
 
 // Roughly where each candle's wick is in the first seconds.

@@ -1,4 +1,4 @@
-import test_tabs { wait }
+import test_tabs { css, wait }
 import ./guest { Guest, above, beside, canvas, sit_down, wick }
 
 with test_tabs
@@ -61,4 +61,41 @@ test "a click that loses the focus pinches nothing, and doesn't lock a finger ou
   guest.tab.pointer_up()
   wait(500ms)
   expect guest.flames() == [true, true, true, false, true]
+}
+
+fn is_undisturbed(guest: Guest) -> Bool {
+  guest.description() == "A row of candles, with 5 of 5 lit"
+    and guest.tab.count(css(".tricks .done")) == 0
+}
+
+test "a mouse that rests while a wide window is resized stirs nothing as it next moves" {
+  set_time_limit(240s)
+  (from, to, x, y) =
+    each(((1200, 660), (1920, 1080), 758.0, 441.0), ((1920, 1080), (1200, 660), 370.0, 367.0))
+  guest = sit_down(width: from.0, height: from.1)
+  guest.tab.point_at(canvas, x, y)
+  wait(300ms)
+  guest.tab.resize(to.0, to.1)
+
+  // The move can come before the next frame.
+  if each(true, false) { wait(200ms) }
+  guest.tab.point_at(canvas, x + 1.0, y)
+  wait(1s)
+  expect is_undisturbed(guest)
+}
+
+test "a candle that's held as a wide window grows is let go where it stood" {
+  set_time_limit(240s)
+  guest = sit_down(width: 1200, height: 660)
+  grip = guest.pixel(above(wick(2), -100.0))
+  guest.tab.point_at(canvas, grip.x, grip.y)
+  guest.tab.pointer_down()
+  wait(300ms)
+  expect guest.tab.count(css("canvas.carrying")) == 1
+  grown = guest.resize(1920, 1080)
+  if each(true, false) { wait(200ms) }
+  guest.tab.point_at(canvas, grip.x + 1.0, grip.y)
+  wait(1s)
+  expect guest.tab.count(css("canvas.carrying")) == 0
+  expect is_undisturbed(grown) and grown.flames() == [true, true, true, true, true]
 }

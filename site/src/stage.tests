@@ -99,3 +99,29 @@ test "a candle that's held as a wide window grows is let go where it stood" {
   expect guest.tab.count(css("canvas.carrying")) == 0
   expect is_undisturbed(grown) and grown.flames() == [true, true, true, true, true]
 }
+
+// Some of these differ only in width or in height, and the last three all have the longest table.
+const windows = [(400, 520), (400, 640), (700, 520), (700, 330), (900, 330), (900, 480)]
+
+test "between any two shapes of window, a resize lets go, and the next move disturbs nothing" {
+  set_time_limit(240s)
+  (holds, is_prompt) = (each(false, true), each(false, true))
+  var guest = sit_down(width: 400, height: 520)
+  for from in windows {
+    for to in windows.filter(other => other != from) {
+      guest = guest.resize(from.0, from.1)
+
+      // The hand is called away, so that it doesn't cross the room to get there.
+      look_away(guest)
+      guest.tab.point_at(canvas, 180.0, 180.0)
+      if holds { guest.tab.pointer_down() }
+      wait(400ms)
+      guest = guest.resize(to.0, to.1)
+      if not is_prompt { wait(100ms) }
+      guest.tab.point_at(canvas, 181.0, 180.0)
+      wait(200ms)
+      expect is_undisturbed(guest) and guest.tab.count(css("canvas.carrying")) == 0
+      if holds { guest.tab.pointer_up() }
+    }
+  }
+}

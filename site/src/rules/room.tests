@@ -262,3 +262,40 @@ test "on a row of any size, a breath blows out one flame, which stays out, and w
     expect player.changes.all(change => change is :blown_out)
   }
 }
+
+type Ticks = Int where 0 <= it <= 12
+
+test "a swipe that missed every flame isn't brought down on one by a resize" (
+  from: HalfWidth,
+  to: HalfWidth,
+  x: Across,
+  up: Up,
+  delay: Ticks,
+) {
+  var player = Player(half_width: F64(from))
+  player.jump_to(Vector { x: F64(x), y: F64(-up) })
+  player.stroke_to(Vector { x: F64(x) + 60.0, y: F64(-up) }, 3_000.0)
+  player.wait(F64(delay) * tick_seconds)
+  var resized = copy player
+  resized.resize(F64(to))
+  player.wait(1.0)
+  resized.wait(1.0)
+  if player.progress.done.is_empty() {
+    expect resized.changes == [] and resized.progress.done == []
+  }
+}
+
+test "a breath blows out its own flame and no other, however soon the table is resized" (
+  from: HalfWidth,
+  to: HalfWidth,
+  index: Which,
+  delay: Ticks,
+) {
+  var player = Player(half_width: F64(from))
+  aim = player.room.candles[index].heart()
+  player.room.blow(aim + Vector { x: 80.0 }, aim)
+  player.wait(F64(delay) * tick_seconds)
+  player.resize(F64(to))
+  player.wait(1.0)
+  expect player.lit() == List.filled_by(5, i => i != index)
+}

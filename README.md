@@ -81,7 +81,10 @@ Wax, heat and fire change in ticks, 60 to a second. It's proved that any stretch
 **Changing from the keys to the mouse, or from one finger to another, blows nothing out.**
 - Proved: when a different pointer takes over, the hand is there at once, without crossing the room.
 - Only tested: that the page tells the pointers apart, and that a hand that crosses nothing stirs nothing.
-- This doesn't cover resizing a wide window under a resting mouse, whose next move can then count as a swipe (see REVIEWS.md).
+
+**Resizing the window lets go of what you hold, and neither it nor the mouse's next small move puts a flame out or ticks a trick.**
+- Proved: a hand that's taken away for a resize holds nothing, has pinched nothing, and hasn't stirred the air. Shifting the candles changes no wax, heat or fire, and leaves no wind but the villain's breath.
+- Only tested: that the page takes the hand away for every change of size, even if the mouse moves before the next frame, and that his breath goes with its candle.
 
 **Candles stay on the table, and resizing the window doesn't rearrange them.**
 - Proved: a place that's found for a candle that's put down is on the table and clear of the others. The places that are worked out for a resized row are on the table and in the same order. Neighbors that are close enough to share a flame keep their distance, and no others come that close. Putting a candle down records the row and the table's size at that moment.
@@ -129,7 +132,7 @@ The proofs are about calls that return, and don't rule out a panic. Indexes and 
 - A candle is carried for as long as a press holds it. His paper is taken to be three boxes round his body, arm and cape, and any part of a flame counts. The half second starts afresh once he has blown.
 - A candle that's blown out within a second of his breath at it is worth its point whoever made the wind, and whichever flame lights its smoke.
 - A win with no points sets a best of 0. Slow motion that's left on from before a duel counts against it. While the result is shown, the room goes on, with the matches that were left.
-- If the window is resized as he draws breath, he and his aim move with the candle.
+- If the window is resized as he draws breath, he and his aim move with the candle, and so does a breath that he has just blown. A resize that changes the table's length stills the air that you had stirred. A candle that's let go by a resize drops as it would from your hand.
 - The list of tricks needn't show in a window as small as 320 by 200, where it would take height from the candles.
 
 ## The code

@@ -39,9 +39,10 @@ pub fn begin_duel() {
   @retort = none
 }
 
-pub fn resize_table(half_width: F64) {
+// The window has changed its size, though the table may keep its length.
+pub fn resize(half_width: F64) {
+  @hand.vanish(edit @room)
   if half_width == @room.half_width { return }
-  leave()
   if edit @duel is some(duel) {
     duel.resize(edit @room, half_width)
   } else {

@@ -7,6 +7,7 @@ import ./play
 import ./rules/vector { Vector }
 import ./toolbar
 
+var mounted: HTMLCanvasElement? = none
 var camera = Camera { width: 1280.0, height: 700.0 }
 
 // There's one hand, so while this pointer is down the others are ignored.
@@ -21,13 +22,13 @@ live lit_count = play.room.lit_count()
 
 fn animate(canvas: HTMLCanvasElement) {
   easel = scene.Easel.of(canvas) else return
+  @mounted = canvas
   var last_frame = await Window.next_frame()
-  measure(canvas)
+  measure()
   play.set_table(@camera.table_half_width())
   loop {
     now = await Window.next_frame()
-    measure(canvas)
-    play.resize_table(@camera.table_half_width())
+    measure()
 
     // A hidden tab gets no frames, so a long gap counts as a short one.
     seconds = (now - last_frame).clamp(1.0, 100.0) / 1000.0
@@ -46,14 +47,21 @@ fn animate(canvas: HTMLCanvasElement) {
   }
 }
 
-fn measure(canvas: HTMLCanvasElement) {
+// Once the canvas has another size, each pixel is another place in the room.
+fn measure() {
+  canvas = @mounted else return
   (width, height) = (max(canvas.client_width, 1), max(canvas.client_height, 1))
-  @camera = Camera { width: F64(width), height: F64(height) }
+  measured = Camera { width: F64(width), height: F64(height) }
+  if measured == @camera { return }
+  @camera = measured
+  play.resize(measured.table_half_width())
 }
 
 fn is_ignored(event: PointerEvent) -> Bool { @held_pointer is some(id) and id != event.id }
 
 fn follow(event: PointerEvent) {
+  // A move can come between a resize and the next frame.
+  measure()
   if not is_ignored(event) {
     play.move_hand(@camera.to_room(Vector { x: event.x, y: event.y }), :pointer(event.id))
   }

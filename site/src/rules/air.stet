@@ -19,7 +19,12 @@ const breath_radius = 42.0
 const breath_gusts = 7
 const breath_gust_speed = 220.0
 
-pub data Gust { position: Vector, velocity: Vector, radius: F64 = gust_radius }
+pub data Gust {
+  position: Vector,
+  velocity: Vector,
+  radius: F64 = gust_radius,
+  is_breath: Bool = false,
+}
 
 pub type Air { pub readonly gusts: List<Gust> = [], pub readonly seconds: F64 = 0.0 }
 
@@ -42,7 +47,22 @@ pub fn Air.stir(edit self, from: Vector, to: Vector, velocity: Vector) {
 // A breath from `mouth` arrives at `aim`.
 pub fn Air.blow(edit self, mouth: Vector, aim: Vector) {
   velocity = (aim - mouth).with_length(breath_gust_speed)
-  @gusts.grow_by(breath_gusts, Gust { position: aim, velocity, radius: breath_radius })
+  @gusts.grow_by(breath_gusts, Gust {
+    position: aim,
+    velocity,
+    radius: breath_radius,
+    is_breath: true,
+  })
+}
+
+// The candles are about to be shifted, and a breath at `place` goes with its own by
+// `shift_at(place)`. A hand's wind is stilled, since it's wide enough to come down on flames that
+// it had missed.
+pub fn Air.make_way(edit self, shift_at: fn(Vector) -> Vector) {
+  claim every gust in @gusts { gust.is_breath }
+
+  @gusts.retain(gust => gust.is_breath)
+  for edit gust in @gusts { gust.position += shift_at(gust.position) }
 }
 
 // Small moves pile into one gust, or a fast screen would make hundreds.

@@ -113,6 +113,14 @@ pub fn Hand.leave(edit self, edit room: Room) {
     room.stir(from, @target, (@target - from) / (lag * 2.0))
   }
 
+  @vanish(edit room)
+}
+
+// Leaves without stirring the air.
+pub fn Hand.vanish(edit self, edit room: Room) {
+  claim laws.have_only_moved(old room.candles, room.candles) and identical(room.air, old room.air)
+  claim @grip is :open and @position is none and not room.matchstick.has_fire()
+
   @open(edit room)
   @position = none
 }

@@ -81,7 +81,8 @@ pub fn Player.dodge_until(edit self, second: F64) {
 }
 
 pub fn Player.resize(edit self, half_width: F64) {
-  @hand.leave(edit @room)
+  @hand.vanish(edit @room)
+  if half_width == @room.half_width { return }
   if edit @duel is some(duel) {
     duel.resize(edit @room, half_width)
   } else {

@@ -46,6 +46,17 @@ test "a duel that's left alone is lost, ticks no trick, and can be read in a win
   expect guest.tab.count(css(".result, .scoreboard, .retort q")) == 0
 }
 
+test "a duel's footer fits a window that's half of a small laptop's screen" {
+  set_time_limit(120s)
+  width = each(320, 640, 641, 660, 676, 683)
+  guest = sit_down(width: width, height: 700)
+  guest.tab.press("d")
+  wait(300ms)
+  expect not guest.tab.overflows_horizontally(css("html"))
+  expect guest.tab.count(css("footer dd")) == 7
+  expect is_in_view(guest, css("footer dt, footer dd, .wax-bar"), width, 700)
+}
+
 test "the keyboard alone can earn a point, see the duel out, and play again" {
   set_time_limit(240s)
   guest = sit_down()

@@ -57,6 +57,24 @@ test "a duel's footer fits a window that's half of a small laptop's screen" {
   expect is_in_view(guest, css("footer dt, footer dd, .wax-bar"), width, 700)
 }
 
+test "at any width from 320, the footer's figures are in the window, and clear of each other" {
+  set_time_limit(240s)
+  (height, is_duel) = (each(400, 700), each(true, false))
+  guest = sit_down(width: 320, height: height)
+  if is_duel { guest.tab.press("d") }
+  figures = css("footer dt, footer dd, .wax-bar")
+
+  // The layout changes just past a multiple of 32 pixels, where it has the least room.
+  for width in [320] + List.filled_by(16, i => 321 + 32 * i) {
+    guest.tab.resize(width, height)
+    expect not guest.tab.overflows_horizontally(css("html"))
+    expect is_in_view(guest, figures, width, height)
+    boxes = guest.tab.bounding_boxes(figures)
+    expect boxes.size == (if is_duel { 15 } else { 9 })
+    for i, box in boxes { expect not boxes[..i].any(other => other.overlaps(box)) }
+  }
+}
+
 test "the keyboard alone can earn a point, see the duel out, and play again" {
   set_time_limit(240s)
   guest = sit_down()

@@ -133,7 +133,7 @@ The proofs are about calls that return, and don't rule out a panic. Indexes and 
 - A candle that's blown out within a second of his breath at it is worth its point whoever made the wind, and whichever flame lights its smoke.
 - A win with no points sets a best of 0. Slow motion that's left on from before a duel counts against it. While the result is shown, the room goes on, with the matches that were left.
 - If the window is resized as he draws breath, he and his aim move with the candle, and so does a breath that he has just blown. A resize that changes the table's length stills the air that you had stirred. A candle that's let go by a resize drops as it would from your hand.
-- The list of tricks needn't show in a window as small as 320 by 200, where it would take height from the candles.
+- The list of tricks needn't show in a window as small as 320 by 200, where it would take height from the candles. A duel's figures and the wax fit at every width from 320 up.
 
 ## The code
 

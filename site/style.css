@@ -156,3 +156,11 @@ main > footer {
     padding-block: 0.2rem 0.3rem;
   }
 }
+
+/* The tricks can scroll out of sight, but a duel's figures can't, so they get a row of their own. */
+@media (max-width: 30rem) and (max-height: 30rem) {
+  main > footer:has(.scoreboard) {
+    grid-template-columns: minmax(0, 1fr);
+    gap: 0.2rem;
+  }
+}

@@ -59,14 +59,8 @@ dd {
   gap: 0.6rem;
 }
 
-/* This is as tall as the two rows of tricks that it replaces, so the table doesn't jump. */
-@media (max-width: 40rem) {
-  .scoreboard {
-    justify-content: space-around;
-    align-items: center;
-    min-height: 4.2rem;
-  }
-
+/* A single line wouldn't fit beside the wax. */
+@media (max-width: 48rem) {
   .scoreboard div {
     flex-direction: column;
     align-items: center;
@@ -74,8 +68,18 @@ dd {
   }
 }
 
-@media (max-width: 40rem) and (max-height: 30rem) {
+/* This is as tall as the two rows of tricks that it replaces, so the table doesn't jump. */
+@media (max-width: 40rem) {
   .scoreboard {
+    justify-content: space-around;
+    align-items: center;
+    min-height: 4.2rem;
+  }
+}
+
+@media (max-width: 48rem) and (max-height: 30rem) {
+  .scoreboard {
+    justify-content: space-around;
     gap: 0.5rem;
     min-height: 0;
   }
@@ -87,5 +91,14 @@ dd {
 
   .scoreboard dd {
     font-size: 1.2rem;
+  }
+}
+
+/* Here it's above the wax, and has the width for one line. */
+@media (max-width: 30rem) and (max-height: 30rem) {
+  .scoreboard div {
+    flex-direction: row;
+    align-items: baseline;
+    gap: 0.4rem;
   }
 }

@@ -45,6 +45,14 @@ test "on a phone's table, a candle that a flick blows out stays out" {
   if length == 200.0 { expect not player.lit()[index] }
 }
 
+test "on a phone's table, a swipe takes one flame, whether or not the finger has circled first" {
+  var player = Player(frames_per_second: 144, half_width: 235.0)
+  player.circle(Vector { x: -140.0, y: -237.0 }, each(0.0, 8.0, 10.0))
+  player.stroke_to(player.pointer + Vector { x: 140.0 }, 2_800.0)
+  player.wait(1.0)
+  expect player.changes == [Change.blown_out]
+}
+
 test "on a phone's table, the stub's smoke doesn't wander into the tall flame beside it" {
   var player = Player(half_width: 235.0)
   player.wait(2.0)

@@ -1,4 +1,5 @@
 // A person at the table, for the tests of other files to act through.
+import math { tau }
 import ./candle { Change }
 import ./duel { Duel }
 import ./hand { Hand }
@@ -100,6 +101,17 @@ pub fn Player.jump_to(edit self, place: Vector) {
 pub fn Player.stroke_to(edit self, place: Vector, speed: F64) {
   while @pointer.distance_to(place) > 0.01 {
     @pointer += (place - @pointer).limited_to(speed * @frame_seconds)
+    @hand.move_to(@pointer, :pointer(1))
+    @frame()
+  }
+}
+
+// Circles round `middle`, from its right.
+pub fn Player.circle(edit self, middle: Vector, seconds: F64, radius: F64 = 8.0, turns_a_second: F64 = 3.0) {
+  @jump_to(middle + Vector { x: radius })
+  for frame in 1..=(seconds / @frame_seconds).round().to_int_clamped(0, 100_000) {
+    angle = tau * turns_a_second * F64(frame) * @frame_seconds
+    @pointer = middle + Vector { x: angle.cos(), y: angle.sin() } * radius
     @hand.move_to(@pointer, :pointer(1))
     @frame()
   }

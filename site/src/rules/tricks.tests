@@ -28,6 +28,15 @@ test "a slow wave there and back leans a flame, whenever it begins, and nothing 
   expect player.progress.done == [:lean]
 }
 
+test "a move that's well above the flames ticks nothing, though the finger has circled first" {
+  set_time_limit(120s)
+  var player = Player(frames_per_second: each(20, 30, 60, 144))
+  player.circle(Vector { y: -450.0 }, each(10.0, 15.0))
+  player.stroke_to(player.pointer + Vector { x: 100.0 }, 100.0 / 0.15)
+  player.wait(2.0)
+  expect player.progress.done == [] and player.room.lit_count() == 5
+}
+
 test "nothing is ticked on a table that's left alone for a minute" {
   var player = Player(half_width: each(235.0, 540.0))
   player.wait(60.0)

@@ -34,6 +34,11 @@ pub fn Air.new() -> Air { Air {} }
 // stretch of its path gets a gust in proportion to its length, so the frame rate makes no
 // difference.
 pub fn Air.stir(edit self, from: Vector, to: Vector, velocity: Vector) {
+  // Whatever was in the air before, a move's wind starts out reaching 92 units at most.
+  claim every i, gust in @gusts {
+    gust.radius <= 92.0 or (i < old @gusts.size and identical(gust, (old @gusts)[i]))
+  }
+
   length = from.distance_to(to)
   count = (length / (gust_radius / 2.0)).ceil().to_int_clamped(0, 40)
   for i in 0..count {

@@ -86,6 +86,10 @@ Wax, heat and fire change in ticks, 60 to a second. It's proved that any stretch
 - Proved: a hand that's taken away for a resize holds nothing, has pinched nothing, and hasn't stirred the air. Shifting the candles changes no wax, heat or fire, and leaves no wind but the villain's breath.
 - Only tested: that the page takes the hand away for every change of size, even if the mouse moves before the next frame, and that his breath goes with its candle.
 
+**A move reaches no further for your having lingered first.**
+- Proved: whatever was in the air before, the wind that a move makes starts out in gusts whose radius is 92 units at most.
+- Only tested: how far that wind then drifts and spreads, against the same move from rest.
+
 **Candles stay on the table, and resizing the window doesn't rearrange them.**
 - Proved: a place that's found for a candle that's put down is on the table and clear of the others. The places that are worked out for a resized row are on the table and in the same order. Neighbors that are close enough to share a flame keep their distance, and no others come that close. Putting a candle down records the row and the table's size at that moment.
 - Only tested: that the nearest free place is found, that each candle goes to its place, and that going back to the old size restores them all, whatever size it was when one was last moved.

@@ -5,6 +5,9 @@ import ./vector { Vector }
 const gust_radius = 88.0
 const fastest_gust = 1_800.0
 
+// A gust spreads as it ages, and takes no more moves once it's wider than this.
+const widest_pile = gust_radius + 4.0
+
 // A gust keeps this share of its speed from one tick to the next.
 const gust_persistence = 0.93
 
@@ -72,7 +75,10 @@ pub fn Air.make_way(edit self, shift_at: fn(Vector) -> Vector) {
 
 // Small moves pile into one gust, or a fast screen would make hundreds.
 fn Air.add(edit self, gust: Gust) {
-  if @gusts.last() is some(last) and last.position.distance_to(gust.position) < gust_radius / 5.0 {
+  if @gusts.last() is some(last)
+      and not last.is_breath
+      and last.radius <= widest_pile
+      and last.position.distance_to(gust.position) < gust_radius / 5.0 {
     @gusts[@gusts.size - 1].velocity += gust.velocity
   } else {
     @gusts.push(gust)

@@ -107,7 +107,13 @@ pub fn Player.stroke_to(edit self, place: Vector, speed: F64) {
 }
 
 // Circles round `middle`, from its right.
-pub fn Player.circle(edit self, middle: Vector, seconds: F64, radius: F64 = 8.0, turns_a_second: F64 = 3.0) {
+pub fn Player.circle(
+  edit self,
+  middle: Vector,
+  seconds: F64,
+  radius: F64 = 8.0,
+  turns_a_second: F64 = 3.0,
+) {
   @jump_to(middle + Vector { x: radius })
   for frame in 1..=(seconds / @frame_seconds).round().to_int_clamped(0, 100_000) {
     angle = tau * turns_a_second * F64(frame) * @frame_seconds

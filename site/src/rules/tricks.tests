@@ -93,6 +93,32 @@ test "in the dark the hint says how to get a light, and at the end how to get mo
   expect player.progress.hint(player.room, none).starts_with("The wax is all gone.")
 }
 
+// The fourth candle, which is the last alight, was pinched 15 seconds ago with this much wax.
+fn after_pinching_the_last(units: Int) -> Player {
+  var player = Player()
+  while player.room.candles[3].wax.remaining() > units { _ = player.room.advance(1.0 / 60.0) }
+  expect player.lit() == [false, false, false, true, false]
+  player.room.pinch(player.wick(3))
+  player.wait(15.0)
+  player
+}
+
+test "the hint doesn't ask for a match when the last candle is left with too little for a flame" {
+  set_time_limit(120s)
+  player = after_pinching_the_last(2_736)
+  expect player.room.candles[3].wax.remaining() == 3
+  expect player.progress.hint(player.room, none)
+    == "The wax is all gone. Press the round arrow for fresh candles."
+}
+
+test "the hint asks for a match while the last candle has the wax for one to light it" {
+  set_time_limit(120s)
+  var player = after_pinching_the_last(10_000)
+  expect player.progress.hint(player.room, none).starts_with("Press and hold to strike a match.")
+  player.use_match(player.wick(3) + Vector { x: 25.0 }, 1.0)
+  expect player.lit()[3]
+}
+
 type HalfWidth = Int where 235 <= it <= 540
 type Which = Int where 0 <= it <= 4
 type Tenths = Int where 0 <= it <= 70

@@ -111,6 +111,10 @@ Wax, heat and fire change in ticks, 60 to a second. It's proved that any stretch
 - Proved: a duel is over by its 5,400th tick. It's won then if a wick is lit, and at no other time, and it's never lost while one is lit. After the end, time changes neither the result nor the score. The best changes just for a higher score, or a first one, in a win that had no slow motion.
 - Only tested: the 3 seconds of darkness, the pauses, and saving and showing the best.
 
+**In the dark, the hint says that the wax is all gone just when no candle has enough for a flame.**
+- Proved: outside a duel, and unless you've asked about a trick, it says so exactly when every candle has 30 units or fewer, and asks for a match otherwise.
+- Only tested: that the page shows the hint.
+
 Everything else is only tested, including the air, the shared flicker, the gestures, the tricks and the picture.
 
 The proofs are about calls that return, and don't rule out a panic. Indexes and sums that the compiler can't prove safe are checked at run time, as is there being room on the table for the candles.

@@ -47,16 +47,19 @@ pub fn Progress.suggestion(self, room: Room, asked_about: Trick?) -> Trick? {
 }
 
 pub fn Progress.hint(self, room: Room, asked_about: Trick?) -> Text {
-  // In the dark, it says that the wax is gone just when no candle has the 31 units for a flame.
+  // In the dark, it asks for a match just when a candle has the 31 units for a flame.
   claim if asked_about is none and room.lit_count() == 0 {
-    result.starts_with("The wax is all gone. Press the round arrow for fresh candles.")
-      == every candle in room.candles { candle.wax.remaining() <= 30 }
+    if room.candles.any(candle => candle.wax.remaining() > 30) {
+      result.starts_with("Press and hold to strike a match.")
+    } else {
+      result.starts_with("The wax is all gone. Press the round arrow for fresh candles.")
+    }
   }
 
   if @suggestion(room, asked_about) is some(trick) { return how_to(trick) }
   offer = "challenge the villain: press the swords, or D."
   if room.lit_count() > 0 { return "That's every trick. Now {offer}" }
-  way_out = if room.candles.any(candle => candle.wax.remaining() > 0) {
+  way_out = if room.candles.any(candle => candle.can_be_lit()) {
     "Press and hold to strike a match. Touch it to the white smoke, or to a wick."
   } else {
     "The wax is all gone. Press the round arrow for fresh candles."

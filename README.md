@@ -124,7 +124,7 @@ The proofs are about calls that return, and don't rule out a panic. Indexes and 
 - A flame that dies leaves an ember, whose smoke is rich for some seconds. After that the match has to be held close to the wick.
 - A match that's held close dips to the wick after a fifth of a second, and takes a quarter of a second to get right to it. Its flame usually lights the wick on the way. Once it's there, it heats the wick at once and shields its vapor, so no wind stops it. A second wick takes another quarter. Distances within a tenth of a unit are a tie.
 - A match that's moved away in the middle of a dip is back at your finger at once, so that it doesn't light the wick on its way. Smoke that it has already lit burns on.
-- A passing match does what its flame does, and nobody can tell yet that it will stay. So if that flame is right under the further of two wicks, or in its smoke, the further can light first.
+- A match's flame lights whatever it touches, even a wick that's over 30 units from your finger, or the further of two.
 - While a match is held close to a wick, no fire that catches its smoke counts, even if a neighbor's flame starts it. Fire that was already running down the smoke still counts, if it gets there first.
 - Smoke turns lean once it's more than 28 units to the side of its wick, whether it was blown there or its candle was carried off. An ember also gives lean smoke while a gust could throw another flame into it, and for 0.4 seconds after. A match on the white smoke above that stretch has to wait for fresh smoke to rise.
 - Fire crosses from one trail to another only by touch. A flame doesn't light its own cut-off smoke that way. The match burns wood, so it isn't in the count of wax.
@@ -132,12 +132,14 @@ The proofs are about calls that return, and don't rule out a panic. Indexes and 
 - A tap low on a shared flame pinches the wicks that are near it, and one higher up pinches all whose flames meet there.
 - A wave across a flame at 150 units a second or more ticks "Lean". Only wind that a hand has made counts, so the draft and a huddle's pull never do.
 - Outside a duel, a press on the villain takes him, unless it's on a candle, or where a tap pinches a flame or would if that wick were lit, or within 22 units of white smoke, where holding still strikes a match. If that leaves none of him, move a candle first.
-- Carrying a candle makes it gutter, and shaking it to and fro blows it out.
+- A press on a candle picks it up, even at the edge of a neighbor's flame.
+- Carrying a candle makes it gutter. Shaking it to and fro blows it out, and so can one long, quick carry.
 - Melted wax sets again when a candle cools. Wax that has dripped is never burned.
 - The villain stands clear of every flame on a fresh table of any size. Once he's been moved, he keeps his share of the table when it's resized.
 - The shadows are stagecraft. Each flame throws one, but they're drawn nearer together than true ones would be, and on a narrow table further left, so that his hat, face and hand show.
 - In a duel he stands 100 units from his candle, on the side that he's already on unless the table ends there, and rises on his stick to the height of its flame. A ring marks his aim. His breath lands on that spot, so a candle that stands between them doesn't shield it.
-- A candle is carried for as long as a press holds it. His paper is taken to be three boxes round his body, arm and cape, and any part of a flame counts. The half second starts afresh once he has blown.
+- A candle is carried for as long as a press holds it. His paper is taken to be three boxes round his body, arm and cape, and any part of a flame counts.
+- Scorching takes half a second on his paper, and a breath doesn't restart that. Only time while he can't be scorched doesn't count.
 - A candle that's blown out within a second of his breath at it is worth its point whoever made the wind, and whichever flame lights its smoke.
 - A win with no points sets a best of 0. Slow motion that's left on from before a duel counts against it. While the result is shown, the room goes on, with the matches that were left.
 - If the window is resized as he draws breath, he and his aim move with the candle, and so does a breath that he has just blown. A resize that changes the table's length stills the air that you had stirred. A candle that's let go by a resize drops as it would from your hand.

@@ -163,6 +163,16 @@ test "a match on his chest scorches him in half a second, and not again until he
   expect marks(player) == 2 and player.game().attack.phase is :cowering(_)
 }
 
+test "a breath doesn't restart the half second that scorches him" {
+  var player = Player.dueling()
+  _ = player.wait_for_breath()
+  player.wait(0.8)
+  player.strike(chest(player))
+  began = player.game().ticks
+  while marks(player) == 0 { player.frame() }
+  expect player.game().score.breaths == 1 and player.game().ticks == began + 29
+}
+
 test "touches that are each shorter than half a second don't add up" {
   var player = Player.dueling()
   _ = player.wait_for_breath()

@@ -352,6 +352,14 @@ test "of two cold wicks side by side, the close ones light, nearest first and as
   }
 }
 
+test "a match's flame lights the wick that it's under first, though that's over 30 from the finger" {
+  var room = dark_room(540.0, 0, 3, 25.0)
+  (near, far) = (room.candles[0].source(), room.candles[3].source())
+  finger = near + Vector { x: 0.75 * (far.x - near.x), y: 12.0 }
+  expect finger.distance_to(near) < 30.0 and finger.distance_to(far) > 30.0
+  expect wicks_in(hold(edit room, finger, finger, 60)) == [3, 0]
+}
+
 type Gap = Int where 32 <= it <= 56
 type Turns = Int where 0 <= it <= 10
 

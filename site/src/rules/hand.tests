@@ -200,6 +200,25 @@ test "a candle is carried, drops to the table beside its neighbor, and stays ali
   expect player.changes == []
 }
 
+test "a press on a candle picks it up, even at the edge of a neighbor's flame" {
+  var player = Player()
+  player.move_candle(4, 0.0)
+  place = Vector { x: -9.0, y: -132.0 }
+  expect player.room.candles[4].is_within_pinch(place)
+  player.jump_to(place)
+  player.press()
+  expect player.hand.grip is :carrying(3, _)
+}
+
+test "one long, quick carry can blow a candle out" {
+  var player = Player()
+  player.lift(0, Vector { x: 506.0, y: -300.0 }, speed: 1_200.0)
+  player.wait(0.4)
+  player.release()
+  player.wait(2.0)
+  expect player.changes == [Change.blown_out]
+}
+
 test "a candle can't be carried off the table, and is put down if the hand is called away" {
   var player = Player()
   player.lift(4, Vector { x: 2_000.0, y: -2_000.0 }, speed: 2_000.0)

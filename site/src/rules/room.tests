@@ -299,3 +299,24 @@ test "a breath blows out its own flame and no other, however soon the table is r
   player.wait(1.0)
   expect player.lit() == List.filled_by(5, i => i != index)
 }
+
+type Lift = Int where 0 <= it <= 300
+
+test "a candle that's held at any height is set down by a resize, and no trick is ticked" (
+  from: HalfWidth,
+  to: HalfWidth,
+  index: Which,
+  lift: Lift,
+) {
+  set_time_limit(180s)
+  var player = Player(frames_per_second: 20, half_width: F64(from))
+  var untouched = copy player
+  player.lift(index, player.room.candles[index].footing.position - Vector { y: F64(lift) })
+  player.wait(0.5)
+  player.resize(F64(to))
+  untouched.resize(F64(to))
+  player.wait(2.0)
+  expect player.changes == [] and player.progress.done == []
+  expect player.places() == untouched.places()
+  expect player.room.candles[index].footing.position.y.abs() < 0.1
+}

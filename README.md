@@ -59,11 +59,11 @@ Wax, heat and fire change in ticks, 60 to a second. It's proved that any stretch
 - Only tested: where the puffs are, which includes how smoke drifts and that the match's flame is at its head, and the formula for a distance. So is how much air smoke starts with and takes in, and that it's painted white while it's rich.
 
 **A match never dips to a wick that's more than 30 units from your finger.**
-- Proved: a dip only ever counts for a wick that's out and within 30 units of your finger, while the match is held.
-- Only tested: that it waits a fifth of a second, that the wick does light, how soon, which of two is first, and where the match goes as it dips. So is the formula for a distance.
+- Proved: a wick is only ever marked as being dipped to while the match is held, the wick is out, and your finger is within 30 units of it.
+- Only tested: that it waits a fifth of a second, that the wick does light, how soon, which of two is first, and that the match moves just to the wick that's marked. So is the formula for a distance.
 
 **A point, or "Relight the smoke", comes only from fire that ran 30 units or more down the smoke.**
-- Proved: each fire carries the distance from the wick at which it caught, and a fire that catches elsewhere can't change that. A lighting is reported with the distance of the fire that got to the wick. The distance is 0 if the wick was out, and a match was held with your finger within 30 units of it, as that fire caught.
+- Proved: each fire carries the distance from the wick at which it caught, and a fire that catches elsewhere can't change that. A lighting is reported with the distance of the fire that got to the wick. The distance is 0 if, as that fire caught, a match was held with your finger within 30 units of that wick, and the wick could be lit.
 - Only tested: that the trick is ticked for 30 or more, and the formula for a distance. The rule for points is below.
 
 **A flame goes out when its wick loses heat or fuel.**
@@ -84,7 +84,7 @@ Wax, heat and fire change in ticks, 60 to a second. It's proved that any stretch
 
 **Resizing the window lets go of what you hold, and neither it nor the mouse's next small move puts a flame out or ticks a trick.**
 - Proved: a hand that's taken away for a resize holds nothing, has pinched nothing, and hasn't stirred the air. Shifting the candles changes no wax, heat or fire, and leaves no wind but the villain's breath.
-- Only tested: that the page takes the hand away for every change of size, even if the mouse moves before the next frame, and that his breath goes with its candle.
+- Only tested: that the page takes the hand away for every change of size, even if the mouse moves before the next frame, that a held candle lands without guttering, and that his breath goes with its candle.
 
 **A move reaches no further for your having lingered first.**
 - Proved: whatever was in the air before, the wind that a move makes starts out in gusts whose radius is 92 units at most.
@@ -142,7 +142,8 @@ The proofs are about calls that return, and don't rule out a panic. Indexes and 
 - Scorching takes half a second on his paper, and a breath doesn't restart that. Only time while he can't be scorched doesn't count.
 - A candle that's blown out within a second of his breath at it is worth its point whoever made the wind, and whichever flame lights its smoke.
 - A win with no points sets a best of 0. Slow motion that's left on from before a duel counts against it. While the result is shown, the room goes on, with the matches that were left.
-- If the window is resized as he draws breath, he and his aim move with the candle, and so does a breath that he has just blown. A resize that changes the table's length stills the air that you had stirred. A candle that's let go by a resize drops as it would from your hand.
+- If the window is resized as he draws breath, he and his aim move with the candle, and so does a breath that he has just blown.
+- A resize that changes the table's length stills the air that you had stirred. A candle that you held through any resize stands at once where letting go would have put it. If you had brought it up against another, they merge as they would have.
 - The list of tricks needn't show in a window as small as 320 by 200, where it would take height from the candles. A duel's figures and the wax fit at every width from 320 up.
 
 ## The code

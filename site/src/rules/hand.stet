@@ -113,15 +113,18 @@ pub fn Hand.leave(edit self, edit room: Room) {
     room.stir(from, @target, (@target - from) / (lag * 2.0))
   }
 
-  @vanish(edit room)
+  @open(edit room)
+  @position = none
 }
 
-// Leaves without stirring the air.
+// Leaves without disturbing a flame. It stirs no air, and a candle that it held doesn't fall.
 pub fn Hand.vanish(edit self, edit room: Room) {
   claim laws.have_only_moved(old room.candles, room.candles) and identical(room.air, old room.air)
   claim @grip is :open and @position is none and not room.matchstick.has_fire()
 
+  grip = @grip
   @open(edit room)
+  if grip is :carrying(index, _) { room.land(index) }
   @position = none
 }
 

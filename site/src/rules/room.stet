@@ -163,6 +163,14 @@ pub fn Room.put_down(edit self, index: Int) {
   @seating = Seating { places: places_of(@candles), half_width: @half_width }
 }
 
+// Has a candle that was put down stand in its place at once.
+pub fn Room.land(edit self, index: Int) {
+  edit candle = @candles[index]
+  goal = candle.footing.goal
+  candle.shift(goal - candle.footing.position)
+  candle.send_to(goal)
+}
+
 pub fn Room.move_villain(edit self, x: F64) {
   @villain.move_to(x.clamp(-@reach(), @reach()))
   @villain_left_at = @villain.x / @reach()

@@ -100,6 +100,18 @@ test "a candle that's held as a wide window grows is let go where it stood" {
   expect is_undisturbed(grown) and grown.flames() == [true, true, true, true, true]
 }
 
+test "a resize lets go of an arrow, which would otherwise sweep in again at the flames' height" {
+  set_time_limit(120s)
+  guest = sit_down()
+  guest.point_at(above(wick(0), 200.0))
+  guest.tab.key_down("shift")
+  guest.tab.key_down("left")
+  wait(200ms)
+  guest.tab.resize(each(1000, 1300), 660)
+  wait(1s)
+  expect is_undisturbed(guest)
+}
+
 // Some of these differ only in width or in height, and the last three all have the longest table.
 const windows = [(400, 520), (400, 640), (700, 520), (700, 330), (900, 330), (900, 480)]
 

@@ -84,7 +84,7 @@ Wax, heat and fire change in ticks, 60 to a second. It's proved that any stretch
 
 **Resizing the window lets go of what you hold, and neither it nor the mouse's next small move puts a flame out or ticks a trick.**
 - Proved: a hand that's taken away for a resize holds nothing, has pinched nothing, and hasn't stirred the air. Shifting the candles changes no wax, heat or fire, and leaves no wind but the villain's breath.
-- Only tested: that the page takes the hand away for every change of size, even if the mouse moves before the next frame, that a held candle lands without guttering, and that his breath goes with its candle.
+- Only tested: that the page takes the hand away and lets go of the arrows for every change of size, even if the mouse moves before the next frame, that a held candle lands without guttering, and that his breath goes with its candle.
 
 **A move reaches no further for your having lingered first.**
 - Proved: whatever was in the air before, the wind that a move makes starts out in gusts whose radius is 92 units at most.

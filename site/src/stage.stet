@@ -54,6 +54,9 @@ fn measure() {
   measured = Camera { width: F64(width), height: F64(height) }
   if measured == @camera { return }
   @camera = measured
+
+  // An arrow that was moving the hand would bring it straight back, among the flames.
+  if play.hand.position is not none { keyboard.let_go() }
   play.resize(measured.table_half_width())
 }
 

@@ -144,6 +144,23 @@ test "fresh candles abandon a duel, and bring back the tricks as they were" {
   expect guest.tab.count(css("canvas.carrying")) == 1
 }
 
+test "a new duel forgets the score and the press, but keeps slow motion" {
+  set_time_limit(240s)
+  guest = sit_down()
+  guest.tab.press("d")
+  wait(3s)
+  guest.point_at(above(wick(4), 50.0))
+  guest.tab.pointer_down()
+  wait(1s)
+  expect guest.scoreboard() == ["1:26", "1", "4"]
+  guest.tab.press("s")
+  guest.tab.press("d")
+  wait(2s)
+  expect guest.scoreboard() == ["1:30", "0", "5"]
+  expect guest.description() == "A row of candles, with 5 of 5 lit"
+  expect guest.tab.attribute(role(:button, "Slow motion"), "aria-pressed") == "true"
+}
+
 // The scoreboard, the wax, and a row of pixels through the villain's chest.
 fn glance(guest: Guest) -> (List<Text>, List<Text>, List<Int>) {
   row = List.filled_by(12, i => guest.color_at(Vector { x: 120.0 + 12.0 * F64(i), y: -150.0 }).g)

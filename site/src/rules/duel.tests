@@ -22,6 +22,19 @@ test "left alone, he blows out the row from the stub on, and wins 3 seconds afte
   expect wax.solid + wax.melted + wax.dripped + wax.vapor == 2_250_000
 }
 
+test "left alone, a duel's flames go out and it's lost at just these ticks" {
+  (half_width, deaths, end) =
+    each((540.0, [113, 387, 661, 935, 1_209], 1_389), (235.0, [97, 334, 572, 809, 1_046], 1_226))
+  var player = Player.dueling(half_width: half_width), ticks = List<Int>()
+  while player.game().ending is none {
+    player.frame()
+    if player.room.lit_count() < 5 - ticks.size { ticks.push(player.game().ticks) }
+  }
+
+  expect ticks == deaths
+  expect player.game().ending == :lost_to_darkness and player.game().ticks == end
+}
+
 test "a duel ends at the same tick on any screen, and takes four times as long in slow motion" {
   var usual = Player.dueling()
   usual.wait(30.0)

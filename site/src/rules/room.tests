@@ -1,3 +1,4 @@
+import ./ledger { Ledger }
 import ./player { Player }
 
 test "the candles burn at the same pace on a slow screen and a fast one" {
@@ -8,6 +9,16 @@ test "the candles burn at the same pace on a slow screen and a fast one" {
   for _ in 0..120 { _ = ticked.tick() }
   expect room.lit_count() == 5
   expect room.candles.map(candle => candle.wax) == ticked.candles.map(candle => candle.wax)
+}
+
+test "a table that's left alone for 3,600 ticks has just this much wax in each state" {
+  (half_width, expected) = each(
+    (540.0, Ledger { solid: 1_822_269, melted: 14_203, dripped: 17_500, vapor: 396_028 }),
+    (235.0, Ledger { solid: 1_822_338, melted: 14_216, dripped: 17_500, vapor: 395_946 }),
+  )
+  var room = Room(half_width)
+  for _ in 0..3_600 { _ = room.advance(tick_seconds) }
+  expect Ledger.of(room.candles) == expected
 }
 
 test "a table that shrinks keeps every candle on it, and none on top of another" {
@@ -319,4 +330,46 @@ test "a candle that's held at any height is set down by a resize, and no trick i
   expect player.changes == [] and player.progress.done == []
   expect player.places() == untouched.places()
   expect player.room.candles[index].footing.position.y.abs() < 0.1
+}
+
+test "a jump through a flame blows it out if the pointer then leaves, and not if there's a resize" {
+  var player = Player()
+  start = player.wick(1) + Vector { x: -60.0, y: -20.0 }
+  player.jump_to(start)
+  player.hand.move_to(start + Vector { x: 120.0 }, :pointer(1))
+
+  var left = copy player, resized = copy player
+  left.hand.leave(edit left.room)
+  left.wait(2.0)
+  expect left.lit() == [true, false, true, true, true] and left.progress.done == [:lean, :blow_out]
+  resized.resize(each(540.0, 235.0))
+  resized.wait(2.0)
+  expect resized.room.lit_count() == 5 and resized.progress.done == []
+}
+
+test "a candle that's held above a neighbor merges with it when a resize lets go" {
+  (half_width, places) = each(
+    (540.0, [-421.0, -292.0, -260.0, -32.0, 97.0]),
+    (235.0, [-183.0, -127.0, -95.0, -14.0, 42.0]),
+  )
+  var player = Player()
+  player.lift(2, Vector { x: -162.0, y: -200.0 })
+  player.stroke_to(Vector { x: -280.0, y: -200.0 }, 400.0)
+  player.wait(1.0)
+  expect player.progress.done == []
+  player.resize(half_width)
+  player.wait(2.0)
+  expect player.places() == places and player.room.lit_count() == 5
+  expect player.progress.done == [:merge]
+}
+
+test "a resize puts out a duel's match, and the press that goes on strikes no other" {
+  var player = Player.dueling()
+  player.strike(Vector { y: -450.0 })
+  player.wait(0.5)
+  player.resize(each(540.0, 235.0))
+  expect not player.room.matchstick.has_fire()
+  player.hand.move_to(Vector { x: 1.0, y: -450.0 }, :pointer(1))
+  player.wait(2.0)
+  expect not player.room.matchstick.has_fire() and player.game().matchbox.left == 4
 }

@@ -78,6 +78,15 @@ test "a match that's struck close to the smoking stub earns nothing, and one hig
   expect player.lit()[4] and player.game().score.total() == total
 }
 
+test "a match that's brought down the stub's smoke earns a point, unless it outruns the fire" {
+  (speed, total) = each((100.0, 1), (800.0, 0))
+  var player = after_he_blows_out_the_stub(1.0)
+  player.strike(player.wick(4) - Vector { y: 90.0 })
+  player.stroke_to(player.wick(4) - Vector { y: 20.0 }, speed)
+  player.wait(1.0)
+  expect player.lit()[4] and player.game().score.total() == total
+}
+
 // Lights each wick that's out, from the wick itself, and leaves the hand and the duel out of it.
 fn light_the_row(edit player: Player) {
   for index in 0..5 {

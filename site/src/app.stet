@@ -67,7 +67,7 @@ view Page() {
       <Retort/>
     </div>
     <footer>
-      if play.duel is none { <TrickList/> } else { <Scoreboard/> }
+      if play.game.duel is none { <TrickList/> } else { <Scoreboard/> }
       <WaxCount/>
     </footer>
     if toolbar.shows_help { <Help on.close={toolbar.close_help()}/> }

@@ -3,15 +3,19 @@ import icons { Icon }
 import ./play
 import ./rules/tricks { Trick }
 
-live shown = play.progress.suggestion(play.room, play.asked_about)
+live shown = play.game.progress.suggestion(play.game.room, play.asked_about)
 
-live advice: Text = if play.duel is some(duel) {
+live advice: Text = if play.game.duel is some(duel) {
   duel.hint()
 } else {
-  play.progress.hint(play.room, play.asked_about)
+  play.game.progress.hint(play.game.room, play.asked_about)
 }
 
-live retort: Text? = if play.duel?.ending is some(ending) { ending.retort } else { play.retort }
+live retort: Text? = if play.game.duel?.ending is some(ending) {
+  ending.retort
+} else {
+  play.retort
+}
 
 pub view Hint() {
   <p class="hint" aria-live="polite">{@advice}</p>
@@ -20,7 +24,7 @@ pub view Hint() {
 pub view TrickList() {
   <ul class="tricks" aria-label="Tricks to try">
     for trick in Trick.all {
-      is_done = play.progress.done.has(trick)
+      is_done = play.game.progress.done.has(trick)
       <li>
         <button
           class="plain"

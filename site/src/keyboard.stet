@@ -44,7 +44,7 @@ pub fn space_down(event: KeyEvent) {
   if event.key != " " { return }
   event.prevent_default()
   if event.repeat { return }
-  play.move_hand(play.hand.aim() else entrance, :keys)
+  play.move_hand(play.game.hand.aim() else entrance, :keys)
   play.press()
 }
 
@@ -60,5 +60,5 @@ pub fn steer(seconds: F64, camera: Camera) {
   for key in @arrows { heading += direction(key) else Vector {} }
   @speed = min(@speed + acceleration * seconds, top_speed)
   step = heading.with_length((if @is_swiping { swipe_speed } else { @speed }) * seconds)
-  play.move_hand(camera.kept_in_view((play.hand.aim() else entrance) + step), :keys)
+  play.move_hand(camera.kept_in_view((play.game.hand.aim() else entrance) + step), :keys)
 }

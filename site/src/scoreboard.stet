@@ -2,11 +2,11 @@
 import ./play
 import ./toolbar
 
-live seconds_left = play.duel?.seconds_left() else 0
-live score = play.duel?.score.total() else 0
-live matches_left = play.duel?.matchbox.left else 0
-live ending = play.duel?.ending
-live had_slow_motion = play.duel?.had_slow_motion else false
+live seconds_left = play.game.duel?.seconds_left() else 0
+live score = play.game.duel?.score.total() else 0
+live matches_left = play.game.duel?.matchbox.left else 0
+live ending = play.game.duel?.ending
+live had_slow_motion = play.game.duel?.had_slow_motion else false
 
 pub view Scoreboard() {
   <dl class="scoreboard" aria-label="The duel">

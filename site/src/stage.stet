@@ -14,11 +14,11 @@ var camera = Camera { width: 1280.0, height: 700.0 }
 var held_pointer: Int? = none
 
 // Outside a duel, the candles go on burning behind the help.
-pub live is_paused = play.duel is not none and toolbar.shows_help
+pub live is_paused = play.game.duel is not none and toolbar.shows_help
 
-live is_carrying = play.hand.is_holding_something()
-live can_carry = play.hand.could_hold_something(play.room)
-live lit_count = play.room.lit_count()
+live is_carrying = play.game.hand.is_holding_something()
+live can_carry = play.game.hand.could_hold_something(play.game.room)
+live lit_count = play.game.room.lit_count()
 
 fn animate(canvas: HTMLCanvasElement) {
   easel = scene.Easel.of(canvas) else return
@@ -43,7 +43,7 @@ fn animate(canvas: HTMLCanvasElement) {
       wants_less_motion: play.wants_less_motion,
     }
 
-    easel.paint(@camera, play.room, play.hand, play.duel, play.lighting, options)
+    easel.paint(@camera, play.game.room, play.game.hand, play.game.duel, play.lighting, options)
   }
 }
 
@@ -56,7 +56,7 @@ fn measure() {
   @camera = measured
 
   // An arrow that was moving the hand would bring it straight back, among the flames.
-  if play.hand.position is not none { keyboard.let_go() }
+  if play.game.hand.position is not none { keyboard.let_go() }
   play.resize(measured.table_half_width())
 }
 
@@ -106,7 +106,7 @@ pub view Stage() {
     id="room"
     role="application"
     tabindex="0"
-    aria-label="A row of candles, with {@lit_count} of {play.room.candles.size} lit"
+    aria-label="A row of candles, with {@lit_count} of {play.game.room.candles.size} lit"
     class.carrying={@is_carrying}
     class.can-carry={@can_carry}
     on.mount={await animate(element)}

@@ -27,7 +27,7 @@ pub fn run(command: Command) {
       // Space would otherwise press the button again, and not strike a match.
       Window.focus("room")
     }
-    :fresh_candles => play.set_table(play.room.half_width)
+    :fresh_candles => play.set_table(play.game.room.half_width)
     :slow_motion => play.toggle_slow_motion()
     :workings => play.toggle_workings()
     :help => {
@@ -44,7 +44,7 @@ pub view Toolbar() {
       <span class="wide-only">"Challenge the villain"</span>
     </Tool>
     <Tool command={:fresh_candles}><Icon name={icons.rotate_ccw}/></Tool>
-    <Tool command={:slow_motion} is_on={play.is_slow}><Icon name={icons.snail}/></Tool>
+    <Tool command={:slow_motion} is_on={play.game.is_slow}><Icon name={icons.snail}/></Tool>
     <Tool command={:workings} is_on={play.shows_workings}><Icon name={icons.wind}/></Tool>
     <Tool command={:help}><Icon name={icons.circle_help}/></Tool>
   </div>

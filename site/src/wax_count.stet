@@ -11,7 +11,7 @@ task take_count {
   restart on stage.is_paused
 
   loop {
-    @counts = Ledger.of(play.room.candles)
+    @counts = Ledger.of(play.game.room.candles)
     await sleep(250ms)
   }
 }

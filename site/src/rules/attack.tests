@@ -135,32 +135,32 @@ test "from anywhere on a table of any size, he blows out each candle with one br
   }
 }
 
-fn chest(player: Player) -> Vector { player.room.villain.feet() - Vector { y: 100.0 } }
-fn marks(player: Player) -> Int { player.room.villain.marks.size }
+fn chest(player: Player) -> Vector { player.room().villain.feet() - Vector { y: 100.0 } }
+fn marks(player: Player) -> Int { player.room().villain.marks.size }
 
 test "a match on his chest scorches him in half a second, and not again until he has blown" {
   var player = Player.dueling(half_width: each(235.0, 540.0))
   _ = player.wait_for_breath()
   player.jump_to(chest(player))
   player.press()
-  while not player.room.matchstick.has_fire() { player.frame() }
+  while not player.room().matchstick.has_fire() { player.frame() }
   player.wait(0.45)
   expect marks(player) == 0
   while marks(player) == 0 { player.frame() }
-  scorched_at = player.game().ticks
-  expect player.room.villain.marks[0].distance_to(Vector { y: -100.0 }) < 1.0
+  scorched_at = player.duel().ticks
+  expect player.room().villain.marks[0].distance_to(Vector { y: -100.0 }) < 1.0
   player.release()
 
   player.use_match(chest(player), 2.0)
-  expect marks(player) == 1 and player.room.villain.fright > 0.9
-  while player.game().attack.phase is :cowering(_) { player.frame() }
-  expect player.game().ticks == scorched_at + 240 and player.changes == []
+  expect marks(player) == 1 and player.room().villain.fright > 0.9
+  while player.duel().attack.phase is :cowering(_) { player.frame() }
+  expect player.duel().ticks == scorched_at + 240 and player.changes == []
 
   expect player.wait_for_breath() == 4
   player.use_match(chest(player), 0.8)
   expect marks(player) == 1 and player.wait_for_blow() == 4
   player.use_match(chest(player), 0.55)
-  expect marks(player) == 2 and player.game().attack.phase is :cowering(_)
+  expect marks(player) == 2 and player.duel().attack.phase is :cowering(_)
 }
 
 test "a breath doesn't restart the half second that scorches him" {
@@ -168,46 +168,49 @@ test "a breath doesn't restart the half second that scorches him" {
   _ = player.wait_for_breath()
   player.wait(0.8)
   player.strike(chest(player))
-  began = player.game().ticks
+  began = player.duel().ticks
   while marks(player) == 0 { player.frame() }
-  expect player.game().score.breaths == 1 and player.game().ticks == began + 29
+  expect player.duel().score.breaths == 1 and player.duel().ticks == began + 29
 }
 
 test "touches that are each shorter than half a second don't add up" {
   var player = Player.dueling()
   _ = player.wait_for_breath()
   for _ in 0..4 { player.use_match(chest(player), 0.35) }
-  expect marks(player) == 0 and player.game().matchbox.struck == 4
+  expect marks(player) == 0 and player.duel().matchbox.struck == 4
 }
 
 test "a match beside him or over his hat doesn't scorch him" {
   var player = Player.dueling()
   _ = player.wait_for_breath()
   offset = each(Vector { y: -210.0 }, Vector { x: 60.0, y: -130.0 }, Vector { x: -60.0, y: 10.0 })
-  player.use_match(player.room.villain.feet() + offset, 1.0)
-  expect marks(player) == 0 and player.game().matchbox.struck == 1
+  player.use_match(player.room().villain.feet() + offset, 1.0)
+  expect marks(player) == 0 and player.duel().matchbox.struck == 1
 }
 
 test "a carried flame scorches him, and the same flame doesn't once it's standing there" {
   var player = Player.dueling()
   _ = player.wait_for_breath()
-  player.lift(4, Vector { x: player.room.villain.x })
+  player.lift(4, Vector { x: player.room().villain.x })
   is_held = each(true, false)
   if not is_held { player.release() }
   player.wait(1.0)
-  expect player.room.candles[4].trail.flames().all(place => player.room.villain.has_paper_at(place))
+  expect player.room().candles[4].trail
+    .flames()
+    .all(place => player.room().villain.has_paper_at(place))
   expect marks(player) == (if is_held { 1 } else { 0 })
 }
 
 test "his paper turns round and rises with him" {
   var player = Player.dueling()
-  player.room.move_villain(-500.0)
-  player.room.pinch(player.wick(0))
+  player.room().move_villain(-500.0)
+  player.room().pinch(player.wick(0))
   player.frame()
   expect player.wait_for_breath() == 1
-  villain = player.room.villain
-  expect villain.facing == 1.0 and villain.mouth().y.is_near(player.room.candles[1].heart().y, 5.0)
+  villain = player.room().villain
+  expect villain.facing == 1.0
+    and villain.mouth().y.is_near(player.room().candles[1].heart().y, 5.0)
   player.use_match(villain.feet() + Vector { x: 60.0, y: -125.0 }, 0.55)
-  expect player.room.villain.marks is [mark]
+  expect player.room().villain.marks is [mark]
     and mark.distance_to(Vector { x: -60.0, y: -125.0 }) < 5.0
 }

@@ -3,7 +3,7 @@ import ./vector { Vector }
 
 // Carries the stub's flame to 50 above a wick, and stands the stub where it was.
 fn use_stub(edit player: Player, index: Int) {
-  home = player.room.candles[4].footing.position
+  home = player.room().candles[4].footing.position
   foot = home + player.wick(index) - Vector { y: 50.0 } - player.wick(4)
   player.lift(4, Vector { ..home, y: foot.y })
   player.wait(0.7)
@@ -28,22 +28,22 @@ fn score(points: Int) -> Player {
   }
 
   player.wait(0.5)
-  expect player.game().score.total() == points
+  expect player.duel().score.total() == points
   player
 }
 
 fn win(points: Int, slow_seconds: F64 = 0.0) -> Duel {
   var player = score(points)
-  player.is_slow = true
+  player.game.is_slow = true
   player.wait(slow_seconds)
-  player.is_slow = false
+  player.game.is_slow = false
   player.dodge_until(90.0)
 
   // Slow motion does no harm once it's over.
-  player.is_slow = true
+  player.game.is_slow = true
   player.wait(0.1)
-  expect player.game().ending == :won and player.game().score.total() == points
-  player.game()
+  expect player.duel().ending == :won and player.duel().score.total() == points
+  player.duel()
 }
 
 test "the best is the highest score in a win that had no slow motion" {
@@ -55,10 +55,10 @@ test "the best is the highest score in a win that had no slow motion" {
   expect best.after(win(4)).score == 4
   expect Best {}.after(win(0)).score == 0
 
-  expect best.after(score(6).game()) == best
+  expect best.after(score(6).duel()) == best
 
   var player = score(5)
   player.wait(40.0)
-  expect player.game().ending == :lost_to_darkness and best.after(player.game()) == best
-  expect Best {}.after(player.game()).score is none
+  expect player.duel().ending == :lost_to_darkness and best.after(player.duel()) == best
+  expect Best {}.after(player.duel()).score is none
 }

@@ -80,8 +80,8 @@ test "a match that's held near a cold wick lights it within a second, and ticks 
     var player = copy cold
     player.strike(player.wick(1) + Vector { x, y })
     player.wait(1.0)
-    expect player.room.lit_count() == 5 and player.changes == [Change.caught(0.0)]
-    expect not player.progress.done.has(:relight)
+    expect player.room().lit_count() == 5 and player.changes == [Change.caught(0.0)]
+    expect not player.tricks().has(:relight)
   }
 }
 
@@ -109,7 +109,7 @@ test "a match between two cold wicks lights the nearer within a second, and both
 
   expect player.lit() == [true, false, true, true, true]
   player.wait(1.0)
-  expect player.room.lit_count() == 5 and not player.progress.done.has(:relight)
+  expect player.room().lit_count() == 5 and not player.tricks().has(:relight)
 }
 
 test "a finger that trembles between two cold wicks lights each with a flame that's seen on it" {
@@ -122,17 +122,17 @@ test "a finger that trembles between two cold wicks lights each with a flame tha
   player.strike(place)
   for tick in 1..120 {
     aside = if tick / period % 2 == 0 { 2.0 } else { -2.0 }
-    player.hand.move_to(place + Vector { x: aside }, :pointer(1))
+    player.game.move_hand(place + Vector { x: aside }, :pointer(1))
     player.frame()
-    for (index, _) in player.room.news {
+    for (index, _) in player.room().news {
       flames = player.painted_flame(5) + player.painted_flame(3 - index)
       expect flames.any(flame => flame.distance_to(player.wick(index)) <= 13.0)
     }
 
-    if tick == 59 { expect player.room.lit_count() >= 4 }
+    if tick == 59 { expect player.room().lit_count() >= 4 }
   }
 
-  expect player.room.lit_count() == 5 and not player.progress.done.has(:relight)
+  expect player.room().lit_count() == 5 and not player.tricks().has(:relight)
 }
 
 test "a match scorches from where its flame is painted, all through a dip" {
@@ -140,7 +140,7 @@ test "a match scorches from where its flame is painted, all through a dip" {
   player.strike(player.wick(1) + Vector { x: 29.0 })
   for _ in 0..60 {
     player.frame()
-    expect player.hand.flames(player.room) == player.painted_flame(5)
+    expect player.game.hand.flames(player.room()) == player.painted_flame(5)
   }
 
   expect player.lit()[1]
@@ -153,17 +153,17 @@ test "a match lights a smoking wick from beside it, and from high on the smoke i
   player.wait(1.5)
   player.strike(player.wick(1) + offset)
   player.wait(1.0)
-  expect player.room.lit_count() == 5 and player.progress.done.has(:relight) == is_trick
+  expect player.room().lit_count() == 5 and player.tricks().has(:relight) == is_trick
 }
 
 test "in a duel, a match that's held near the stub lights it, for one match and no point" {
   var player = Player.dueling()
   expect player.wait_for_blow() == 4
   player.wait(12.0)
-  expect not player.lit()[4] and player.game().score.is_at_stake[4]
+  expect not player.lit()[4] and player.duel().score.is_at_stake[4]
   player.strike(player.wick(4) + Vector { x: 25.0 })
   player.wait(1.0)
-  expect player.lit()[4] and player.game().score.total() == 0 and player.game().matchbox.left == 4
+  expect player.lit()[4] and player.duel().score.total() == 0 and player.duel().matchbox.left == 4
 }
 
 test "a wick that isn't lit yet stays out, whenever the match is let go or moved away" {
@@ -175,10 +175,10 @@ test "a wick that isn't lit yet stays out, whenever the match is let go or moved
 
   // The match has burned for one tick already, and has begun to dip by the 13th.
   var ticks = 1
-  while not player.room.candles[1].has_fire() {
+  while not player.room().candles[1].has_fire() {
     var released = copy player, moved = copy player
     released.release()
-    moved.hand.move_to(player.wick(1) + Vector { x: 31.0 }, :pointer(1))
+    moved.game.move_hand(player.wick(1) + Vector { x: 31.0 }, :pointer(1))
     released.wait(0.6)
     moved.wait(0.6)
     expect not released.lit()[1] and not moved.lit()[1]
@@ -197,15 +197,15 @@ test "a duel's match that burns out first lights nothing" {
   player.wait(delay)
   player.stroke_to(player.wick(0) + Vector { x: 28.0 }, 120.0)
   player.wait(2.0)
-  expect player.lit()[0] == is_lit and player.game().matchbox.left == 4
+  expect player.lit()[0] == is_lit and player.duel().matchbox.left == 4
 }
 
 test "it takes as long on any screen, and four times as long in slow motion" {
   var player = Player.dueling(frames_per_second: each(10, 60, 144))
   player.tap(player.wick(0))
   player.wait(1.0)
-  player.is_slow = each(false, true)
-  pace = if player.is_slow { 4.0 } else { 1.0 }
+  player.game.is_slow = each(false, true)
+  pace = if player.game.is_slow { 4.0 } else { 1.0 }
   player.strike(player.wick(0) + Vector { x: 25.0 })
   player.wait(0.1 * pace)
   expect not player.lit()[0]
@@ -219,7 +219,7 @@ test "a wick that he blows out beside a held match is lit within a second, in sp
   player.strike(player.wick(4) + Vector { x: -25.0 })
   while player.lit()[4] { player.frame() }
   player.wait(1.0)
-  expect player.changes == [Change.blown_out, :caught(0.0)] and player.game().score.total() == 0
+  expect player.changes == [Change.blown_out, :caught(0.0)] and player.duel().score.total() == 0
 }
 
 test "a match that's drawn slowly across a cold wick still lights it by touch" {
@@ -235,22 +235,25 @@ test "fire that's already on its way down the smoke is still a trick, if it gets
   player.wait(2.0)
   player.strike(player.wick(1) - Vector { y: 75.0 })
   player.wait(0.1)
-  player.hand.move_to(player.wick(1) + Vector { x: 29.0 }, :pointer(2))
-  while player.room.matchstick.dip.contact(1) != :dipping and not player.lit()[1] { player.frame() }
+  player.game.move_hand(player.wick(1) + Vector { x: 29.0 }, :pointer(2))
+  while player.room().matchstick.dip.contact(1) != :dipping and not player.lit()[1] {
+    player.frame()
+  }
+
   expect not player.lit()[1]
   player.wait(0.5)
-  expect player.progress.done.has(:relight)
+  expect player.tricks().has(:relight)
 }
 
 test "a candle that has burned away stays out, and doesn't keep the match from one that's further" {
   set_time_limit(120s)
   var player = Player(frames_per_second: 10)
-  while player.room.candles[4].wax.remaining() > 0 { player.frame() }
+  while player.room().candles[4].wax.remaining() > 0 { player.frame() }
   player.tap(player.wick(3))
   player.changes.clear()
 
   // The two wicks can only be this close while the spent candle is off the table.
-  player.room.carry(4, player.wick(3) + Vector { x: 40.0, y: 71.0 })
+  player.room().carry(4, player.wick(3) + Vector { x: 40.0, y: 71.0 })
   player.wait(2.0)
   player.strike(player.wick(3) + Vector { x: 25.0 })
   expect player.pointer.distance_to(player.wick(4)).is_near(15.0, 1.0)
@@ -375,7 +378,7 @@ test "however the finger circles, wicks that it stays close to are lit in time" 
   var player = Player()
   player.move_candle(2, -292.0 + F64(gap))
   out: List<Int> = if is_pair { [1, 2] } else { [0] }
-  for index in out { player.room.pinch(player.wick(index)) }
+  for index in out { player.room().pinch(player.wick(index)) }
   player.wait(0.25 * F64(pause))
 
   // The circle is as wide as it can be.
@@ -386,10 +389,10 @@ test "however the finger circles, wicks that it stays close to are lit in time" 
   player.strike(first.toward(last, 0.5) - Vector { y: slack })
   for tick in 1..120 {
     angle = 6.28 * F64(turns * tick) / 60.0
-    player.hand.move_to(middle + Vector { x: angle.cos(), y: angle.sin() } * radius, :pointer(1))
+    player.game.move_hand(middle + Vector { x: angle.cos(), y: angle.sin() } * radius, :pointer(1))
     player.frame()
     if tick == 59 { expect out.any(index => player.lit()[index]) }
   }
 
-  expect player.room.lit_count() == 5
+  expect player.room().lit_count() == 5
 }

@@ -21,9 +21,9 @@ test "a slow wave leans a flame the way that it goes, and the flame stands up ag
 test "a brisk wave makes a flame gutter, and it recovers" {
   var player = swipe_past_first_candle(950.0, 10.0, each(30, 60, 144))
   player.wait(0.1)
-  expect player.room.candles[0].wick.thirst() < 16
+  expect player.room().candles[0].wick.thirst() < 16
   player.wait(2.0)
-  expect player.room.candles[0].wick.thirst() == 22 and player.changes == []
+  expect player.room().candles[0].wick.thirst() == 22 and player.changes == []
 }
 
 test "a quick swipe blows out the candle that it crosses, and no other" {
@@ -41,7 +41,7 @@ test "on a phone's table, a candle that a flick blows out stays out" {
   player.flick(player.wick(index) - Vector { y: 20.0 }, direction * length, speed)
   player.wait(10.0)
   expect player.changes.all(change => change is :blown_out)
-  expect not player.progress.done.has(:relight)
+  expect not player.tricks().has(:relight)
   if length == 200.0 { expect not player.lit()[index] }
 }
 
@@ -78,8 +78,8 @@ test "on a phone's table, a match lights the white smoke of a candle that was bl
   expect player.lit() == [true, false, true, true, true]
   player.use_match(player.wick(1) - Vector { y: 50.0 }, 0.3)
   player.wait(1.0)
-  expect player.changes is [:blown_out, :caught(_)] and player.progress.done.has(:relight)
-  expect player.room.lit_count() == 5
+  expect player.changes is [:blown_out, :caught(_)] and player.tricks().has(:relight)
+  expect player.room().lit_count() == 5
 }
 
 test "a quick swipe well above the flames blows nothing out" {
@@ -92,7 +92,7 @@ test "a hand that leaves and comes back on the other side hasn't crossed the fla
   var player = Player()
   player.jump_to(player.wick(0) - Vector { x: 100.0 })
   player.jump_to(player.wick(3) + Vector { x: 100.0 })
-  expect player.room.air.gusts.is_empty()
+  expect player.room().air.gusts.is_empty()
 }
 
 test "a tap on a flame pinches it out, but not a tap elsewhere or one that's interrupted" {
@@ -132,15 +132,14 @@ test "a tap anywhere along a flame pinches it, however it leans and wherever the
   var player = Player(frames_per_second: 20)
   for i in 1..crowd { player.move_candle(i, -421.0 + F64(i * gap)) }
   middle = player.wick(0) - Vector { y: 30.0 }
-  player.room.move_villain(middle.x + F64(villain_aside))
-  player.room.stir(middle - Vector { x: 90.0 }, middle + Vector { x: 90.0 }, Vector {
-    x: F64(breeze),
-  })
+  player.room().move_villain(middle.x + F64(villain_aside))
+  player.room()
+    .stir(middle - Vector { x: 90.0 }, middle + Vector { x: 90.0 }, Vector { x: F64(breeze) })
 
   player.wait(0.2)
 
-  flame = player.room.candles[0].trail.flames()
-  player.hand.move_to(flame[flame.size * along / 100], :pointer(2))
+  flame = player.room().candles[0].trail.flames()
+  player.game.move_hand(flame[flame.size * along / 100], :pointer(2))
   player.press()
   player.release()
   player.wait(0.1)
@@ -182,21 +181,21 @@ test "a press that moves off strikes no match, and one that strikes a match pinc
   player.press()
   player.stroke_to(Vector { x: 50.0, y: -450.0 }, 300.0)
   player.wait(1.0)
-  expect not player.room.matchstick.has_fire()
+  expect not player.room().matchstick.has_fire()
   player.use_match(player.wick(0), 0.2)
   player.wait(0.5)
-  expect player.changes == [] and not player.room.matchstick.has_fire()
+  expect player.changes == [] and not player.room().matchstick.has_fire()
 }
 
 test "a candle is carried, drops to the table beside its neighbor, and stays alight" {
   var player = Player()
   player.lift(0, Vector { x: -25.0, y: -200.0 }, speed: each(400.0, 9_000.0))
   player.wait(1.5)
-  expect player.room.candles[0].footing.position.y.round() == -200.0
+  expect player.room().candles[0].footing.position.y.round() == -200.0
   player.release()
   player.wait(1.0)
   expect player.places() == [0.0, -292.0, -162.0, -32.0, 97.0]
-  expect player.room.candles[0].footing.position.y.round() == 0.0
+  expect player.room().candles[0].footing.position.y.round() == 0.0
   expect player.changes == []
 }
 
@@ -204,10 +203,10 @@ test "a press on a candle picks it up, even at the edge of a neighbor's flame" {
   var player = Player()
   player.move_candle(4, 0.0)
   place = Vector { x: -9.0, y: -132.0 }
-  expect player.room.candles[4].is_within_pinch(place)
+  expect player.room().candles[4].is_within_pinch(place)
   player.jump_to(place)
   player.press()
-  expect player.hand.grip is :carrying(3, _)
+  expect player.game.hand.grip is :carrying(3, _)
 }
 
 test "one long, quick carry can blow a candle out" {
@@ -222,10 +221,10 @@ test "one long, quick carry can blow a candle out" {
 test "a candle can't be carried off the table, and is put down if the hand is called away" {
   var player = Player()
   player.lift(4, Vector { x: 2_000.0, y: -2_000.0 }, speed: 2_000.0)
-  expect player.room.candles[4].footing.position.y.round() == -300.0
+  expect player.room().candles[4].footing.position.y.round() == -300.0
   player.jump_to(Vector { y: -500.0 })
   player.wait(1.5)
-  expect player.room.candles[4].footing.position.distance_to(Vector { x: 506.0 }) < 0.5
+  expect player.room().candles[4].footing.position.distance_to(Vector { x: 506.0 }) < 0.5
 }
 
 test "one candle's flame relights another down its smoke" {
@@ -334,7 +333,7 @@ fn reach_of_move(edit player: Player, middle: Vector, speed: F64) -> Int {
   for _ in 0..10 {
     for y in -300..=300 by 4 {
       places = [0.0, 50.0, 100.0, 150.0].map(x => middle + Vector { x, y: F64(y) })
-      if places.any(place => player.room.air.stirring_at(place).length() > 25.0) {
+      if places.any(place => player.room().air.stirring_at(place).length() > 25.0) {
         reach = max(reach, y.abs())
       }
     }

@@ -46,7 +46,7 @@ test "one quick swipe blows out a whole huddle, and its tatters don't light it a
   var player = Player()
   player.move_candle(0, -300.0)
   player.move_candle(2, -280.0)
-  expect player.room.largest_huddle() == 3
+  expect player.room().largest_huddle() == 3
   player.jump_to(player.wick(1) + Vector { x: -200.0, y: -15.0 })
   player.stroke_to(player.wick(1) + Vector { x: 120.0, y: -15.0 }, each(1_800.0, 5_000.0))
   player.wait(3.0)
@@ -74,7 +74,7 @@ test "a flame beside a candle that's out has nothing to share" {
   player.wait(9.0)
   player.move_candle(2, player.wick(1).x + 20.0)
   expect player.places()[1..3] == [-292.0, -260.0]
-  expect player.lit() == [true, false, true, true, true] and player.room.largest_huddle() == 1
+  expect player.lit() == [true, false, true, true, true] and player.room().largest_huddle() == 1
 }
 
 test "a shared flame pulses two or three times in a second, and never faster" {

@@ -2,49 +2,38 @@
 import math { tau }
 import ./candle { Change }
 import ./duel { Duel }
-import ./hand { Hand }
+import ./game { Game }
 import ./room { Room }
-import ./tricks { Progress }
+import ./tricks { Trick }
 import ./vector { Vector }
 
 pub data Player {
-  room: Room,
-  hand: Hand = Hand(),
-  changes: List<Change> = [],
-  progress: Progress = Progress(),
-  duel: Duel? = none,
-  is_slow: Bool = false,
+  game: Game,
   frame_seconds: F64,
   pointer: Vector = Vector {},
+  // All that has happened to the candles.
+  changes: List<Change> = [],
 }
 
 // The flames have had time to grow.
 pub fn Player.new(frames_per_second: Int = 60, half_width: F64 = 540.0) -> Player {
-  var player = Player { room: Room(half_width), frame_seconds: 1.0 / F64(frames_per_second) }
+  var player = Player { game: Game(half_width), frame_seconds: 1.0 / F64(frames_per_second) }
   player.wait(0.5)
   player
 }
 
 // A duel has just begun.
 pub fn Player.dueling(frames_per_second: Int = 60, half_width: F64 = 540.0) -> Player {
-  var room = Room(half_width)
-  duel = Duel.begin(edit room)
-  Player { room, duel, frame_seconds: 1.0 / F64(frames_per_second) }
+  var game = Game(half_width)
+  game.begin_duel()
+  Player { game, frame_seconds: 1.0 / F64(frames_per_second) }
 }
 
-pub fn Player.game(self) -> Duel { @duel else panic("there's no duel") }
+pub fn Player.room(self) -> edit Room { @game.room }
+pub fn Player.duel(self) -> Duel { @game.duel else panic("there's no duel") }
+pub fn Player.tricks(self) -> List<Trick> { @game.progress.done }
 
-pub fn Player.frame(edit self) {
-  if edit @duel is some(duel) {
-    @changes.append(duel.advance(edit @room, edit @hand, @frame_seconds, @is_slow))
-    return
-  }
-
-  @hand.advance(edit @room, @frame_seconds)
-  changes = @room.advance(@frame_seconds)
-  _ = @progress.watch(@room, changes)
-  @changes.append(changes)
-}
+pub fn Player.frame(edit self) { @changes.append(@game.advance(@frame_seconds).changes) }
 
 pub fn Player.wait(edit self, seconds: F64) {
   for _ in 0..(seconds / @frame_seconds).round().to_int_clamped(0, 100_000) { @frame() }
@@ -52,8 +41,8 @@ pub fn Player.wait(edit self, seconds: F64) {
 
 // Waits until the villain starts drawing breath, and returns the candle that he's after.
 pub fn Player.wait_for_breath(edit self) -> Int {
-  while @game().ending is none {
-    if @game().attack.phase is :drawing_breath(target, _, _, _) { return target }
+  while @duel().ending is none {
+    if @duel().attack.phase is :drawing_breath(target, _, _, _) { return target }
     @frame()
   }
 
@@ -63,37 +52,29 @@ pub fn Player.wait_for_breath(edit self) -> Int {
 // Waits until he blows, and returns the candle that he blew at.
 pub fn Player.wait_for_blow(edit self) -> Int {
   target = @wait_for_breath()
-  while @game().attack.phase is :drawing_breath(_, _, _, _) { @frame() }
+  while @duel().attack.phase is :drawing_breath(_, _, _, _) { @frame() }
   target
 }
 
 // Keeps the first candle alight until this second of the duel, by carrying it round and round,
 // clear of the others' smoke. It's still in the hand afterward.
 pub fn Player.dodge_until(edit self, second: F64) {
-  @jump_to(@room.candles[0].footing.position)
+  @jump_to(@room().candles[0].footing.position)
   @press()
-  middle = Vector { x: @room.half_width - 135.0, y: -240.0 }
+  middle = Vector { x: @room().half_width - 135.0, y: -240.0 }
   @stroke_to(middle, 450.0)
-  while @game().ending is none and F64(@game().ticks) < second * 60.0 {
-    angle = 1.6 * @room.air.seconds
-    @hand.move_to(middle + Vector { x: 100.0 * angle.cos(), y: 60.0 * angle.sin() }, :pointer(1))
+  while @duel().ending is none and F64(@duel().ticks) < second * 60.0 {
+    angle = 1.6 * @room().air.seconds
+    @game.move_hand(middle + Vector { x: 100.0 * angle.cos(), y: 60.0 * angle.sin() }, :pointer(1))
     @frame()
   }
 }
 
-pub fn Player.resize(edit self, half_width: F64) {
-  @hand.vanish(edit @room)
-  if half_width == @room.half_width { return }
-  if edit @duel is some(duel) {
-    duel.resize(edit @room, half_width)
-  } else {
-    @room.resize(half_width)
-  }
-}
+pub fn Player.resize(edit self, half_width: F64) { @game.resize(half_width) }
 
 pub fn Player.jump_to(edit self, place: Vector) {
-  @hand.leave(edit @room)
-  @hand.move_to(place, :pointer(1))
+  @game.leave()
+  @game.move_hand(place, :pointer(1))
   @pointer = place
   @frame()
 }
@@ -101,7 +82,7 @@ pub fn Player.jump_to(edit self, place: Vector) {
 pub fn Player.stroke_to(edit self, place: Vector, speed: F64) {
   while @pointer.distance_to(place) > 0.01 {
     @pointer += (place - @pointer).limited_to(speed * @frame_seconds)
-    @hand.move_to(@pointer, :pointer(1))
+    @game.move_hand(@pointer, :pointer(1))
     @frame()
   }
 }
@@ -118,7 +99,7 @@ pub fn Player.circle(
   for frame in 1..=(seconds / @frame_seconds).round().to_int_clamped(0, 100_000) {
     angle = tau * turns_a_second * F64(frame) * @frame_seconds
     @pointer = middle + Vector { x: angle.cos(), y: angle.sin() } * radius
-    @hand.move_to(@pointer, :pointer(1))
+    @game.move_hand(@pointer, :pointer(1))
     @frame()
   }
 }
@@ -128,11 +109,11 @@ pub fn Player.circle(
 pub fn Player.flick(edit self, middle: Vector, length: F64, speed: F64) {
   @jump_to(middle - Vector { x: length / 2.0 })
   @stroke_to(middle + Vector { x: length / 2.0 }, speed)
-  @hand.leave(edit @room)
+  @game.leave()
 }
 
-pub fn Player.press(edit self) { @hand.press(@room) }
-pub fn Player.release(edit self) { @hand.release(edit @room) }
+pub fn Player.press(edit self) { @game.press() }
+pub fn Player.release(edit self) { @game.release() }
 
 pub fn Player.tap(edit self, place: Vector) {
   @jump_to(place)
@@ -146,7 +127,7 @@ pub fn Player.strike(edit self, place: Vector) {
   @jump_to(place)
   @press()
   for _ in 0..1_000 {
-    if @room.matchstick.has_fire() { return }
+    if @room().matchstick.has_fire() { return }
     @frame()
   }
 
@@ -171,7 +152,7 @@ pub fn Player.bring_match_beside(edit self, index: Int) {
 
 // Takes a candle by its holder, and keeps hold of it once its foot is at `place`.
 pub fn Player.lift(edit self, index: Int, place: Vector, speed: F64 = 400.0) {
-  @jump_to(@room.candles[index].footing.position)
+  @jump_to(@room().candles[index].footing.position)
   @press()
   @stroke_to(place, speed)
 }
@@ -183,17 +164,17 @@ pub fn Player.move_candle(edit self, index: Int, x: F64) {
 }
 
 pub fn Player.places(self) -> List<F64> {
-  @room.candles.map(candle => candle.footing.position.x.round())
+  @room().candles.map(candle => candle.footing.position.x.round())
 }
 
-pub fn Player.wick(self, index: Int) -> Vector { @room.candles[index].source() }
-pub fn Player.lit(self) -> List<Bool> { @room.candles.map(candle => candle.wick.is_lit) }
+pub fn Player.wick(self, index: Int) -> Vector { @room().candles[index].source() }
+pub fn Player.lit(self) -> List<Bool> { @room().candles.map(candle => candle.wick.is_lit) }
 
 pub fn Player.flame_tip(self, index: Int) -> Vector {
-  @room.candles[index].trail.flames().first() else panic("the candle has no flame")
+  @room().candles[index].trail.flames().first() else panic("the candle has no flame")
 }
 
 // Where the flame is painted for candle `index`, or for the match, which comes after the candles.
 pub fn Player.painted_flame(self, index: Int) -> List<Vector> {
-  @room.trails()[index].filter(puff => puff.is_burning).map(puff => puff.position)
+  @room().trails()[index].filter(puff => puff.is_burning).map(puff => puff.position)
 }

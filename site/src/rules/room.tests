@@ -46,7 +46,7 @@ test "turning a phone takes a candle's smoke along with it" {
   var player = Player()
   player.tap(player.wick(0))
   player.wait(2.0)
-  player.room.resize(235.0)
+  player.resize(235.0)
   player.use_match(player.wick(0) - Vector { y: 75.0 }, 0.3)
   player.wait(1.0)
   expect player.changes is [:pinched, :caught(leap)] and leap > 55.0
@@ -55,11 +55,11 @@ test "turning a phone takes a candle's smoke along with it" {
 test "a window that's slowly narrowed merges no flames, and the row comes back as it's widened" {
   var player = Player()
   for step in 1..=610 {
-    player.room.resize(235.0 + F64((step - 305).abs()))
+    player.resize(235.0 + F64((step - 305).abs()))
     player.wait(player.frame_seconds)
   }
 
-  expect player.progress.done == []
+  expect player.tricks() == []
   expect player.places() == [-421.0, -292.0, -162.0, -32.0, 97.0]
 }
 
@@ -68,9 +68,9 @@ test "a huddle is still a huddle after a phone is turned, and turned back" {
   player.move_candle(1, -389.0)
   player.move_candle(2, -357.0)
   for half_width in [235.0, 540.0] {
-    player.room.resize(half_width)
+    player.resize(half_width)
     player.wait(1.0)
-    expect player.room.largest_huddle() == 3
+    expect player.room().largest_huddle() == 3
   }
 
   expect player.places() == [-421.0, -389.0, -357.0, -32.0, 97.0]
@@ -78,12 +78,12 @@ test "a huddle is still a huddle after a phone is turned, and turned back" {
 
 test "a candle that's moved after a phone is turned keeps its place through two more turns" {
   var player = Player()
-  player.room.resize(235.0)
+  player.resize(235.0)
   player.move_candle(4, 150.0)
   expect player.places() == [-183.0, -127.0, -71.0, -14.0, 150.0]
-  player.room.resize(540.0)
+  player.resize(540.0)
   expect player.places()[4] == 345.0
-  player.room.resize(235.0)
+  player.resize(235.0)
   expect player.places() == [-183.0, -127.0, -71.0, -14.0, 150.0]
 }
 
@@ -119,11 +119,11 @@ test "smoke doesn't light the smoke that it mingles with, while other candles bu
   player.lift(1, Vector { x: player.wick(0).x, y: -60.0 })
   player.wait(1.0)
 
-  (lower, upper) = (player.room.candles[0].trail.puffs, player.room.candles[1].trail.puffs)
+  (lower, upper) = (player.room().candles[0].trail.puffs, player.room().candles[1].trail.puffs)
   places = upper.map(puff => puff.position)
   expect lower.any(puff => puff.is_rich() and puff.is_touched_by(places))
   expect player.changes == [Change.pinched, :pinched]
-  expect player.room.candles[..2].all(candle => not candle.has_fire())
+  expect player.room().candles[..2].all(candle => not candle.has_fire())
 }
 
 test "a flame's tip can be pinched, but not the air above it" {
@@ -155,15 +155,12 @@ fn perform(edit player: Player, gesture: Gesture) {
     :reach_for_flame(index, pace) => {
       player.stroke_to(player.wick(index) - Vector { y: 20.0 }, 600.0 * F64(pace))
     }
-    :reach_for_holder(index) => player.jump_to(player.room.candles[index].footing.position)
+    :reach_for_holder(index) => player.jump_to(player.room().candles[index].footing.position)
     :press => player.press()
     :release => player.release()
     :come_back(x, up) => player.jump_to(Vector { x: F64(x), y: F64(-up) })
     :pause(pace) => player.wait(0.1 * F64(pace))
-    :resize(pace) => {
-      player.hand.leave(edit player.room)
-      player.room.resize(235.0 + 43.0 * F64(pace - 1))
-    }
+    :resize(pace) => player.resize(235.0 + 43.0 * F64(pace - 1))
   }
 }
 
@@ -173,10 +170,10 @@ test "after any gestures, the candles stand apart on the table, and the air sett
   set_time_limit(180s)
   var player = Player(frames_per_second: 20)
   for gesture in gestures { perform(edit player, gesture) }
-  player.hand.leave(edit player.room)
+  player.game.leave()
   player.wait(2.5)
 
-  room = player.room
+  room = player.room()
   places = player.places().sorted()
   expect places[0] > -room.half_width and places[4] < room.half_width
   for i in 1..5 { expect places[i] - places[i - 1] >= 32.0 }
@@ -248,11 +245,9 @@ test "on a row of any size, a breath blows out one flame, which stays out, and w
       var expected = player.lit()
       expected[index] = false
       was_lit = player.lit()[index]
-      aim = player.room.candles[index].heart()
-      player.room.blow(
-        aim - Vector { x: if is_from_left { 80.0 } else { -80.0 }, y: F64(slope) },
-        aim,
-      )
+      aim = player.room().candles[index].heart()
+      player.room()
+        .blow(aim - Vector { x: if is_from_left { 80.0 } else { -80.0 }, y: F64(slope) }, aim)
       player.wait(0.2)
       expect player.lit() == expected
 
@@ -291,9 +286,7 @@ test "a swipe that missed every flame isn't brought down on one by a resize" (
   resized.resize(F64(to))
   player.wait(1.0)
   resized.wait(1.0)
-  if player.progress.done.is_empty() {
-    expect resized.changes == [] and resized.progress.done == []
-  }
+  if player.tricks().is_empty() { expect resized.changes == [] and resized.tricks() == [] }
 }
 
 test "a breath blows out its own flame and no other, however soon the table is resized" (
@@ -303,8 +296,8 @@ test "a breath blows out its own flame and no other, however soon the table is r
   delay: Ticks,
 ) {
   var player = Player(half_width: F64(from))
-  aim = player.room.candles[index].heart()
-  player.room.blow(aim + Vector { x: 80.0 }, aim)
+  aim = player.room().candles[index].heart()
+  player.room().blow(aim + Vector { x: 80.0 }, aim)
   player.wait(F64(delay) * tick_seconds)
   player.resize(F64(to))
   player.wait(1.0)
@@ -322,29 +315,29 @@ test "a candle that's held at any height is set down by a resize, and no trick i
   set_time_limit(180s)
   var player = Player(frames_per_second: 20, half_width: F64(from))
   var untouched = copy player
-  player.lift(index, player.room.candles[index].footing.position - Vector { y: F64(lift) })
+  player.lift(index, player.room().candles[index].footing.position - Vector { y: F64(lift) })
   player.wait(0.5)
   player.resize(F64(to))
   untouched.resize(F64(to))
   player.wait(2.0)
-  expect player.changes == [] and player.progress.done == []
+  expect player.changes == [] and player.tricks() == []
   expect player.places() == untouched.places()
-  expect player.room.candles[index].footing.position.y.abs() < 0.1
+  expect player.room().candles[index].footing.position.y.abs() < 0.1
 }
 
 test "a jump through a flame blows it out if the pointer then leaves, and not if there's a resize" {
   var player = Player()
   start = player.wick(1) + Vector { x: -60.0, y: -20.0 }
   player.jump_to(start)
-  player.hand.move_to(start + Vector { x: 120.0 }, :pointer(1))
+  player.game.move_hand(start + Vector { x: 120.0 }, :pointer(1))
 
   var left = copy player, resized = copy player
-  left.hand.leave(edit left.room)
+  left.game.leave()
   left.wait(2.0)
-  expect left.lit() == [true, false, true, true, true] and left.progress.done == [:lean, :blow_out]
+  expect left.lit() == [true, false, true, true, true] and left.tricks() == [:lean, :blow_out]
   resized.resize(each(540.0, 235.0))
   resized.wait(2.0)
-  expect resized.room.lit_count() == 5 and resized.progress.done == []
+  expect resized.room().lit_count() == 5 and resized.tricks() == []
 }
 
 test "a candle that's held above a neighbor merges with it when a resize lets go" {
@@ -356,11 +349,11 @@ test "a candle that's held above a neighbor merges with it when a resize lets go
   player.lift(2, Vector { x: -162.0, y: -200.0 })
   player.stroke_to(Vector { x: -280.0, y: -200.0 }, 400.0)
   player.wait(1.0)
-  expect player.progress.done == []
+  expect player.tricks() == []
   player.resize(half_width)
   player.wait(2.0)
-  expect player.places() == places and player.room.lit_count() == 5
-  expect player.progress.done == [:merge]
+  expect player.places() == places and player.room().lit_count() == 5
+  expect player.tricks() == [:merge]
 }
 
 test "a resize puts out a duel's match, and the press that goes on strikes no other" {
@@ -368,8 +361,8 @@ test "a resize puts out a duel's match, and the press that goes on strikes no ot
   player.strike(Vector { y: -450.0 })
   player.wait(0.5)
   player.resize(each(540.0, 235.0))
-  expect not player.room.matchstick.has_fire()
-  player.hand.move_to(Vector { x: 1.0, y: -450.0 }, :pointer(1))
+  expect not player.room().matchstick.has_fire()
+  player.game.move_hand(Vector { x: 1.0, y: -450.0 }, :pointer(1))
   player.wait(2.0)
-  expect not player.room.matchstick.has_fire() and player.game().matchbox.left == 4
+  expect not player.room().matchstick.has_fire() and player.duel().matchbox.left == 4
 }

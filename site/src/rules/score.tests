@@ -39,13 +39,13 @@ test "relighting the smoke that he left earns a point, and relighting it after a
   var player = Player.dueling(half_width: each(235.0, 540.0))
   expect player.wait_for_blow() == 4
   light_smoke(edit player, 4, 1.5)
-  expect player.lit()[4] and player.game().score.total() == 1
-  expect player.game().score.points[0].candle == 4 and player.game().matchbox.left == 4
+  expect player.lit()[4] and player.duel().score.total() == 1
+  expect player.duel().score.points[0].candle == 4 and player.duel().matchbox.left == 4
   player.tap(player.wick(4))
   _ = player.wait_for_blow()
   light_smoke(edit player, 4, 1.5)
   expect player.changes.last() is some(change) and tricks.is_relight(change)
-  expect player.lit()[4] and player.game().score.total() == 1
+  expect player.lit()[4] and player.duel().score.total() == 1
 }
 
 test "lighting the wick itself, 10 seconds after his breath, earns nothing" {
@@ -53,7 +53,7 @@ test "lighting the wick itself, 10 seconds after his breath, earns nothing" {
   expect player.wait_for_blow() == 4
   player.wait(10.0)
   player.use_match(player.wick(4), 0.6)
-  expect player.lit()[4] and player.game().score.total() == 0
+  expect player.lit()[4] and player.duel().score.total() == 0
 }
 
 fn after_he_blows_out_the_stub(seconds: F64) -> Player {
@@ -67,7 +67,7 @@ fn after_he_blows_out_the_stub(seconds: F64) -> Player {
 test "a match that's brought up beside the smoking stub lights it, and earns nothing" {
   var player = after_he_blows_out_the_stub(each(0.5, 1.0, 1.5))
   player.bring_match_beside(4)
-  expect player.lit()[4] and player.game().score.total() == 0
+  expect player.lit()[4] and player.duel().score.total() == 0
 }
 
 test "a match that's struck close to the smoking stub earns nothing, and one high above it does" {
@@ -75,7 +75,7 @@ test "a match that's struck close to the smoking stub earns nothing, and one hig
     each((0.5, -14.0, 2.0, 0), (1.25, -14.0, -14.0, 0), (1.0, 0.0, -50.0, 1), (1.0, 0.0, -80.0, 1))
   var player = after_he_blows_out_the_stub(seconds)
   player.use_match(player.wick(4) + Vector { x, y }, 1.0)
-  expect player.lit()[4] and player.game().score.total() == total
+  expect player.lit()[4] and player.duel().score.total() == total
 }
 
 test "a match that's brought down the stub's smoke earns a point, unless it outruns the fire" {
@@ -84,15 +84,15 @@ test "a match that's brought down the stub's smoke earns a point, unless it outr
   player.strike(player.wick(4) - Vector { y: 90.0 })
   player.stroke_to(player.wick(4) - Vector { y: 20.0 }, speed)
   player.wait(1.0)
-  expect player.lit()[4] and player.game().score.total() == total
+  expect player.lit()[4] and player.duel().score.total() == total
 }
 
 // Lights each wick that's out, from the wick itself, and leaves the hand and the duel out of it.
 fn light_the_row(edit player: Player) {
   for index in 0..5 {
-    player.room.hold_match(player.wick(index), Vector {}, player.wick(index))
-    _ = player.room.advance(0.6)
-    player.room.put_match_away()
+    player.room().hold_match(player.wick(index), Vector {}, player.wick(index))
+    _ = player.room().advance(0.6)
+    player.room().put_match_away()
   }
 }
 
@@ -100,20 +100,20 @@ test "after second 60, a match 50 above any wick, 1.5 seconds after his breath, 
   set_time_limit(180s)
   var late = Player.dueling(half_width: each(235.0, 540.0))
   late.dodge_until(60.0)
-  late.stroke_to(Vector { x: (-0.78 * late.room.half_width).round() }, 400.0)
+  late.stroke_to(Vector { x: (-0.78 * late.room().half_width).round() }, 400.0)
   late.release()
   light_the_row(edit late)
-  expect late.room.lit_count() == 5 and late.room.largest_huddle() == 1
+  expect late.room().lit_count() == 5 and late.room().largest_huddle() == 1
 
   var targets = Set<Int>()
-  while late.room.lit_count() > 0 {
+  while late.room().lit_count() > 0 {
     target = late.wait_for_blow()
     late.wait(0.1)
     if late.lit()[target] { continue }
     var player = copy late
     light_smoke(edit player, target, 1.4)
-    expect player.lit()[target] and player.game().score.total() == late.game().score.total() + 1
-    expect player.room.villain.marks == late.room.villain.marks
+    expect player.lit()[target] and player.duel().score.total() == late.duel().score.total() + 1
+    expect player.room().villain.marks == late.room().villain.marks
     targets.add(target)
   }
 
@@ -126,10 +126,10 @@ test "a candle that he blew out earns nothing once midnight has come" {
   player.dodge_until(86.0)
   player.release()
   while player.lit()[0] { player.frame() }
-  expect player.game().score.is_at_stake[0]
-  while player.game().ending is none { player.frame() }
-  score = player.game().score
+  expect player.duel().score.is_at_stake[0]
+  while player.duel().ending is none { player.frame() }
+  score = player.duel().score
   light_smoke(edit player, 0, 1.0)
   expect player.changes.last() is some(change) and tricks.is_relight(change)
-  expect player.game().score == score and player.game().ending == :lost_at_midnight
+  expect player.duel().score == score and player.duel().ending == :lost_at_midnight
 }

@@ -7,7 +7,7 @@ fn tricks_from_a_stroke(speed: F64) -> List<Trick> {
   player.jump_to(middle - Vector { x: 200.0 })
   player.stroke_to(middle + Vector { x: 55.0 }, speed)
   player.wait(2.0)
-  player.progress.done
+  player.tricks()
 }
 
 test "the faster the stroke, the more it does" {
@@ -23,9 +23,9 @@ test "a slow wave there and back leans a flame, whenever it begins, and nothing 
   middle = player.wick(1) - Vector { y: 30.0 }
   player.jump_to(middle - Vector { x: 70.0 })
   for aside in [70.0, -70.0] { player.stroke_to(middle + Vector { x: aside }, 150.0) }
-  expect player.room.candles.all(candle => candle.wick.heat == 10_000)
+  expect player.room().candles.all(candle => candle.wick.heat == 10_000)
   player.wait(2.0)
-  expect player.progress.done == [:lean]
+  expect player.tricks() == [:lean]
 }
 
 test "a move that's well above the flames ticks nothing, though the finger has circled first" {
@@ -34,13 +34,13 @@ test "a move that's well above the flames ticks nothing, though the finger has c
   player.circle(Vector { y: -450.0 }, each(10.0, 15.0))
   player.stroke_to(player.pointer + Vector { x: 100.0 }, 100.0 / 0.15)
   player.wait(2.0)
-  expect player.progress.done == [] and player.room.lit_count() == 5
+  expect player.tricks() == [] and player.room().lit_count() == 5
 }
 
 test "nothing is ticked on a table that's left alone for a minute" {
   var player = Player(half_width: each(235.0, 540.0))
   player.wait(60.0)
-  expect player.progress.done == []
+  expect player.tricks() == []
 }
 
 test "a pinch isn't a blow, and lighting the wick itself isn't relighting the smoke" {
@@ -49,13 +49,13 @@ test "a pinch isn't a blow, and lighting the wick itself isn't relighting the sm
   player.wait(2.0)
   player.use_match(player.wick(0), 0.3)
   player.wait(2.0)
-  expect player.lit()[0] and player.progress.done == []
+  expect player.lit()[0] and player.tricks() == []
   player.tap(player.wick(0))
   player.wait(2.0)
   player.use_match(player.wick(0) - Vector { y: 70.0 }, 0.3)
   player.wait(2.0)
-  expect player.progress.done == [:relight]
-  expect player.progress.suggestion(player.room, none) == :lean
+  expect player.tricks() == [:relight]
+  expect player.game.progress.suggestion(player.room(), none) == :lean
 }
 
 test "a match that's brought up beside a smoking wick isn't relighting the smoke" {
@@ -63,19 +63,33 @@ test "a match that's brought up beside a smoking wick isn't relighting the smoke
   player.tap(player.wick(1))
   player.wait(each(0.5, 1.0, 1.5))
   player.bring_match_beside(1)
-  expect player.lit()[1] and not player.progress.done.has(:relight)
+  expect player.lit()[1] and not player.tricks().has(:relight)
+}
+
+test "in slow motion a match is struck as soon as ever, and its fire takes its time down the smoke" {
+  var player = Player()
+  player.game.toggle_slow_motion()
+  player.tap(player.wick(1))
+  player.wait(6.0)
+  player.jump_to(player.wick(1) - Vector { y: 80.0 })
+  player.press()
+  player.wait(1.0)
+  expect player.room().matchstick.has_fire() and player.room().lit_count() == 4
+  expect player.tricks() == []
+  player.wait(1.5)
+  expect player.room().lit_count() == 5 and player.tricks() == [:relight]
 }
 
 test "merging takes two flames, and darkness takes all five" {
   var player = Player()
   player.move_candle(0, -300.0)
-  expect player.progress.done == [:merge]
+  expect player.tricks() == [:merge]
   for index in 2..5 { player.tap(player.wick(index)) }
   player.wait(1.0)
-  expect player.progress.done == [:merge]
+  expect player.tricks() == [:merge]
   player.tap(player.wick(0).toward(player.wick(1), 0.5) - Vector { y: 30.0 })
   player.wait(3.0)
-  expect player.progress.done == [:merge, :darkness] and player.room.lit_count() == 0
+  expect player.tricks() == [:merge, :darkness] and player.room().lit_count() == 0
 }
 
 test "in the dark the hint says how to get a light, and at the end how to get more wax" {
@@ -83,22 +97,24 @@ test "in the dark the hint says how to get a light, and at the end how to get mo
   var player = Player(frames_per_second: 20)
   for index in 0..5 { player.tap(player.wick(index)) }
   player.wait(0.2)
-  expect player.progress.hint(player.room, none).starts_with("Press and hold to strike a match.")
-  expect not player.progress.hint(player.room, none).contains("challenge the villain")
-  expect player.progress.hint(player.room, :merge) == "Drag one tall candle up against another."
+  expect player.game.progress.hint(player.room(), none)
+    .starts_with("Press and hold to strike a match.")
+  expect not player.game.progress.hint(player.room(), none).contains("challenge the villain")
+  expect player.game.progress.hint(player.room(), :merge)
+    == "Drag one tall candle up against another."
 
   player = Player(frames_per_second: 20)
   player.wait(480.0)
   expect player.changes == List.filled(5, Change.lost_fuel)
-  expect player.progress.hint(player.room, none).starts_with("The wax is all gone.")
+  expect player.game.progress.hint(player.room(), none).starts_with("The wax is all gone.")
 }
 
 // The fourth candle, which is the last alight, was pinched 15 seconds ago with this much wax.
 fn after_pinching_the_last(units: Int) -> Player {
   var player = Player()
-  while player.room.candles[3].wax.remaining() > units { _ = player.room.advance(1.0 / 60.0) }
+  while player.room().candles[3].wax.remaining() > units { _ = player.room().advance(1.0 / 60.0) }
   expect player.lit() == [false, false, false, true, false]
-  player.room.pinch(player.wick(3))
+  player.room().pinch(player.wick(3))
   player.wait(15.0)
   player
 }
@@ -106,15 +122,16 @@ fn after_pinching_the_last(units: Int) -> Player {
 test "the hint doesn't ask for a match when the last candle is left with too little for a flame" {
   set_time_limit(120s)
   player = after_pinching_the_last(2_736)
-  expect player.room.candles[3].wax.remaining() == 3
-  expect player.progress.hint(player.room, none)
+  expect player.room().candles[3].wax.remaining() == 3
+  expect player.game.progress.hint(player.room(), none)
     == "The wax is all gone. Press the round arrow for fresh candles."
 }
 
 test "the hint asks for a match while the last candle has the wax for one to light it" {
   set_time_limit(120s)
   var player = after_pinching_the_last(10_000)
-  expect player.progress.hint(player.room, none).starts_with("Press and hold to strike a match.")
+  expect player.game.progress.hint(player.room(), none)
+    .starts_with("Press and hold to strike a match.")
   player.use_match(player.wick(3) + Vector { x: 25.0 }, 1.0)
   expect player.lit()[3]
 }
@@ -146,7 +163,7 @@ test "a wave across any part of a flame, at 150 or more, ticks Lean" (
     player.jump_to(middle - half)
     player.stroke_to(middle + half, speed)
     player.wait(0.3)
-    expect player.progress.done.has(:lean)
+    expect player.tricks().has(:lean)
   }
 }
 
@@ -158,20 +175,20 @@ test "flames that lean in to each other never tick Lean" (crowd: Crowd, gap: Gap
   var player = Player(frames_per_second: 20)
   for i in 1..crowd { player.move_candle(i, -421.0 + F64(i * gap)) }
   player.wait(8.0)
-  expect player.room.largest_huddle() == crowd and not player.progress.done.has(:lean)
+  expect player.room().largest_huddle() == crowd and not player.tricks().has(:lean)
 }
 
 test "once every trick is done, the hint offers the duel, even in the dark that the last one left" {
   var player = Player()
-  player.progress = Progress { done: Trick.all.filter(trick => trick != :darkness) }
-  expect player.progress.hint(player.room, none).starts_with("Put out every flame")
+  player.game.progress = Progress { done: Trick.all.filter(trick => trick != :darkness) }
+  expect player.game.progress.hint(player.room(), none).starts_with("Put out every flame")
   for index in 0..5 { player.tap(player.wick(index)) }
   player.wait(0.2)
-  for room in [player.room, Room(540.0)] {
-    expect player.progress.hint(room, none).contains("challenge the villain")
+  for room in [player.room(), Room(540.0)] {
+    expect player.game.progress.hint(room, none).contains("challenge the villain")
   }
 
-  expect player.progress.hint(player.room, :lean) == "Wave slowly through a flame."
+  expect player.game.progress.hint(player.room(), :lean) == "Wave slowly through a flame."
 }
 
 type Aside = Int where -40 <= it <= 40

@@ -21,11 +21,11 @@ test "he gloats as candles go out, and cowers before a shared flame" {
   var player = Player()
   for index in [0, 4] { player.tap(player.wick(index)) }
   player.wait(3.0)
-  expect player.room.villain.glee.is_near(0.4, 0.01) and player.room.villain.fright == 0.0
+  expect player.room().villain.glee.is_near(0.4, 0.01) and player.room().villain.fright == 0.0
   player.move_candle(1, -180.0)
   player.move_candle(3, -140.0)
   player.wait(3.0)
-  expect player.room.villain.fright > 0.8 and player.room.villain.glee < 0.1
+  expect player.room().villain.fright > 0.8 and player.room().villain.glee < 0.1
 }
 
 test "a swipe sets him swaying, and he comes to rest" {
@@ -33,25 +33,25 @@ test "a swipe sets him swaying, and he comes to rest" {
   player.jump_to(Vector { x: 150.0, y: -190.0 })
   player.stroke_to(Vector { x: 350.0, y: -190.0 }, 3_000.0)
   player.wait(0.2)
-  expect 0.05 < player.room.villain.sway < 0.5
+  expect 0.05 < player.room().villain.sway < 0.5
   player.wait(4.0)
-  expect player.room.villain.sway.abs() < 0.01
+  expect player.room().villain.sway.abs() < 0.01
 }
 
 test "he can be slid along the table, but not off it" {
   var player = Player()
-  player.jump_to(player.room.villain.feet() + Vector { x: 10.0, y: -100.0 })
+  player.jump_to(player.room().villain.feet() + Vector { x: 10.0, y: -100.0 })
   player.press()
   player.stroke_to(Vector { x: 410.0, y: -300.0 }, 500.0)
   player.wait(0.5)
-  expect player.room.villain.x.round() == 400.0
+  expect player.room().villain.x.round() == 400.0
   player.stroke_to(Vector { x: 2_000.0 }, 3_000.0)
-  expect player.room.villain.x == 506.0
+  expect player.room().villain.x == 506.0
 }
 
 test "a candle that stands in front of him can still be pinched out and lit" {
   var player = Player()
-  player.move_candle(4, player.room.villain.x)
+  player.move_candle(4, player.room().villain.x)
   player.tap(player.wick(4))
   player.wait(1.0)
   player.use_match(player.wick(4), 0.5)
@@ -60,7 +60,7 @@ test "a candle that stands in front of him can still be pinched out and lit" {
 
 fn behind_the_stub() -> Player {
   var player = Player()
-  player.room.move_villain(97.0)
+  player.room().move_villain(97.0)
   player
 }
 
@@ -76,29 +76,29 @@ fn drag_from(edit player: Player, place: Vector) {
 test "he's picked up by his hat, above the flame that he stands behind" {
   var player = behind_the_stub()
   drag_from(edit player, Vector { x: 97.0, y: -250.0 })
-  expect player.room.villain.x == 297.0 and player.room.lit_count() == 5
+  expect player.room().villain.x == 297.0 and player.room().lit_count() == 5
 }
 
 test "he's picked up by his hand, his mustache or his cape" {
   (x, y) = each((-76.0, -142.0), (-52.0, -175.0), (60.0, -112.0))
   var player = Player()
-  player.room.move_villain(250.0)
+  player.room().move_villain(250.0)
   drag_from(edit player, Vector { x: 250.0 + x, y })
-  expect player.room.villain.x.round() == 450.0
+  expect player.room().villain.x.round() == 450.0
 }
 
 test "a tap on the flame in front of him pinches it, and a press on its smoke strikes a match" {
   var player = behind_the_stub()
   player.tap(player.wick(4) - Vector { y: 30.0 })
   player.wait(2.0)
-  expect player.changes == [Change.pinched] and player.room.villain.x == 97.0
+  expect player.changes == [Change.pinched] and player.room().villain.x == 97.0
   player.jump_to(player.wick(4) - Vector { y: 90.0 })
   player.press()
   player.wait(0.6)
-  expect player.room.matchstick.has_fire()
+  expect player.room().matchstick.has_fire()
   player.release()
   player.wait(1.0)
-  expect player.room.lit_count() == 5 and player.room.villain.x == 97.0
+  expect player.room().lit_count() == 5 and player.room().villain.x == 97.0
 }
 
 test "flames that lean into one another throw one sharp shadow" {
@@ -140,13 +140,13 @@ test "a press on him takes him, unless it's after a candle, a flame, a wick or w
 ) {
   set_time_limit(180s)
   var player = Player(frames_per_second: 20)
-  player.room.move_villain(player.wick(index).x + F64(aside))
+  player.room().move_villain(player.wick(index).x + F64(aside))
   if out_for is some(tenths) {
     player.tap(player.wick(index))
     player.wait(0.1 + 0.1 * F64(tenths))
   }
 
-  room = player.room
+  room = player.room()
   for height in 1..269 {
     place = Vector { x: room.villain.x + F64(across), y: F64(-height) }
     var hand = Hand()

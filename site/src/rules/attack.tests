@@ -1,12 +1,12 @@
 import ./candle { Change }
-import ./player { Player }
+import ./player { Player, changes_in }
 
 // The villain in a room, with no duel around him.
 data Siege { room: Room, attack: Attack = Attack(5), now: Int = 0, changes: List<Change> = [] }
 
 fn Siege.tick(edit self) -> Int? {
   @now += 1
-  @changes.append(@room.advance(tick_seconds))
+  @changes.append(changes_in(@room.advance(tick_seconds)))
   @attack.tick(edit @room, @now, [])
 }
 
@@ -154,7 +154,7 @@ test "a match on his chest scorches him in half a second, and not again until he
   player.use_match(chest(player), 2.0)
   expect marks(player) == 1 and player.room().villain.fright > 0.9
   while player.duel().attack.phase is :cowering(_) { player.frame() }
-  expect player.duel().ticks == scorched_at + 240 and player.changes == []
+  expect player.duel().ticks == scorched_at + 240 and player.changes() == []
 
   expect player.wait_for_breath() == 4
   player.use_match(chest(player), 0.8)

@@ -1,7 +1,7 @@
 import ./candle { Change }
 import ./player { Player }
 import ./puff { Puff }
-import ./room { Room }
+import ./room { Report, Room }
 import ./tricks
 import ./wax { Wax }
 import ./wick { Wick }
@@ -64,7 +64,7 @@ test "a finger that comes to rest nearer to a second wick lights that first, unl
 fn let_go_cold(edit player: Player, indexes: [Int]) {
   for index in indexes { player.tap(player.wick(index)) }
   player.wait(25.0)
-  player.changes.clear()
+  player.reports.clear()
 }
 
 fn with_second_cold(half_width: F64 = 540.0) -> Player {
@@ -80,7 +80,7 @@ test "a match that's held near a cold wick lights it within a second, and ticks 
     var player = copy cold
     player.strike(player.wick(1) + Vector { x, y })
     player.wait(1.0)
-    expect player.room().lit_count() == 5 and player.changes == [Change.caught(0.0)]
+    expect player.room().lit_count() == 5 and player.changes() == [Change.caught(0.0)]
     expect not player.tricks().has(:relight)
   }
 }
@@ -95,7 +95,7 @@ test "a match that's further off, or only passing, leaves a cold wick out" {
   player.strike(wick + Vector { x: -80.0, y: -25.0 })
   player.stroke_to(wick + Vector { x: 80.0, y: -25.0 }, 400.0)
   player.wait(2.0)
-  expect player.changes == []
+  expect player.changes() == []
 }
 
 test "a match between two cold wicks lights the nearer within a second, and both within two" {
@@ -104,7 +104,7 @@ test "a match between two cold wicks lights the nearer within a second, and both
   let_go_cold(edit player, [1, 2])
   player.strike(Vector { x: -267.0, y: player.wick(2).y - 5.0 })
   for _ in 0..60 {
-    if player.changes.is_empty() { player.frame() }
+    if player.changes().is_empty() { player.frame() }
   }
 
   expect player.lit() == [true, false, true, true, true]
@@ -123,8 +123,9 @@ test "a finger that trembles between two cold wicks lights each with a flame tha
   for tick in 1..120 {
     aside = if tick / period % 2 == 0 { 2.0 } else { -2.0 }
     player.game.move_hand(place + Vector { x: aside }, :pointer(1))
+    player.reports.clear()
     player.frame()
-    for (index, _) in player.room().news {
+    for index in wicks_in(player.reports) {
       flames = player.painted_flame(5) + player.painted_flame(3 - index)
       expect flames.any(flame => flame.distance_to(player.wick(index)) <= 13.0)
     }
@@ -219,7 +220,7 @@ test "a wick that he blows out beside a held match is lit within a second, in sp
   player.strike(player.wick(4) + Vector { x: -25.0 })
   while player.lit()[4] { player.frame() }
   player.wait(1.0)
-  expect player.changes == [Change.blown_out, :caught(0.0)] and player.duel().score.total() == 0
+  expect player.changes() == [Change.blown_out, :caught(0.0)] and player.duel().score.total() == 0
 }
 
 test "a match that's drawn slowly across a cold wick still lights it by touch" {
@@ -250,7 +251,7 @@ test "a candle that has burned away stays out, and doesn't keep the match from o
   var player = Player(frames_per_second: 10)
   while player.room().candles[4].wax.remaining() > 0 { player.frame() }
   player.tap(player.wick(3))
-  player.changes.clear()
+  player.reports.clear()
 
   // The two wicks can only be this close while the spent candle is off the table.
   player.room().carry(4, player.wick(3) + Vector { x: 40.0, y: 71.0 })
@@ -258,7 +259,7 @@ test "a candle that has burned away stays out, and doesn't keep the match from o
   player.strike(player.wick(3) + Vector { x: 25.0 })
   expect player.pointer.distance_to(player.wick(4)).is_near(15.0, 1.0)
   player.wait(2.0)
-  expect player.changes == [Change.pinched, :caught(0.0)]
+  expect player.changes() == [Change.pinched, :caught(0.0)]
   expect player.lit() == [true, true, true, true, false]
 }
 
@@ -272,18 +273,14 @@ type Gale = Int where -1_800 <= it <= 1_800
 const far_away = Vector { y: -900.0 }
 
 // The match is in the room's own hands, so it can be anywhere, and stirs no air.
-fn hold(edit room: Room, head: Vector, finger: Vector, ticks: Int) -> List<(Int, Change)> {
-  var news = List<(Int, Change)>()
+fn hold(edit room: Room, head: Vector, finger: Vector, ticks: Int) -> List<Report> {
+  var reports = List<Report>()
   room.hold_match(head, Vector {}, finger)
-  for _ in 0..ticks {
-    _ = room.advance(room.until_tick)
-    news.extend(room.news)
-  }
-
-  news
+  for _ in 0..ticks { reports.append(room.advance(room.until_tick)) }
+  reports
 }
 
-fn wicks_in(news: [(Int, Change)]) -> List<Int> { news.map(((index, _)) => index) }
+fn wicks_in(reports: [Report]) -> List<Int> { reports.map(report => report.index) }
 
 // All that fire can change in each candle, apart from what it would count for.
 fn without_leaps(room: Room) -> List<(Wax, Wick, List<Puff>)> {
@@ -344,13 +341,13 @@ test "of two cold wicks side by side, the close ones light, nearest first and as
       rest = close
         .filter(i => not touched.has(i))
         .sorted_by(i => if is_tie { wicks[i].x } else { distances[i] })
-      news = hold(edit room, finger, finger, 60)
-      expect wicks_in(news).filter(i => close.has(i)) == touched + rest
-      expect news.all(((i, change)) => not close.has(i) or not tricks.is_relight(change))
+      reports = hold(edit room, finger, finger, 60)
+      expect wicks_in(reports).filter(i => close.has(i)) == touched + rest
+      expect reports.all(it => not close.has(it.index) or not tricks.is_relight(it.change))
 
       // A wick that isn't close is lit only if the flame's tip would have lit it anyway.
       usual = wicks_in(early + hold(edit plain, finger, far_away, 48))
-      expect news.all(((i, _)) => close.has(i) or usual.has(i))
+      expect wicks_in(reports).all(i => close.has(i) or usual.has(i))
     }
   }
 }

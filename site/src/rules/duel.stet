@@ -1,11 +1,10 @@
 // A duel with the villain, which lasts until midnight or until the room has been dark too long.
 import ./attack { Attack }
-import ./candle { Change }
 import ./clock { ticks_per_second }
 import ./hand { Hand }
 import ./laws
 import ./matchbox { Matchbox }
-import ./room { Room }
+import ./room { Report, Room }
 import ./score { Score }
 
 const midnight = 90 * ticks_per_second
@@ -63,7 +62,7 @@ pub fn Duel.advance(
   edit hand: Hand,
   seconds: F64,
   is_slow: Bool,
-) -> List<Change> {
+) -> List<Report> {
   // Nothing that happens after the end changes the result or the score.
   claim if old @ending is not none {
     @ending == old @ending
@@ -82,7 +81,7 @@ pub fn Duel.advance(
   @move_hand(edit room, edit hand, seconds)
 
   // The duel looks at the room after each tick, so the frame rate makes no difference to it.
-  var changes = List<Change>(), left = clock.room_seconds(seconds, is_slow)
+  var reports = List<Report>(), left = clock.room_seconds(seconds, is_slow)
   while left >= room.until_tick {
     invariant if old @ending is not none {
       @ending == old @ending and identical(@score, old @score)
@@ -90,14 +89,15 @@ pub fn Duel.advance(
 
     step = room.until_tick
     left -= step
-    changes.append(room.advance(step))
+    latest = room.advance(step)
     @matchbox.tick()
     if @matchbox.has_burnt_out() { hand.drop_match(edit room) }
-    @tick(edit room, hand)
+    @tick(edit room, hand, latest)
+    reports.append(latest)
   }
 
-  changes.append(room.advance(left))
-  changes
+  reports.append(room.advance(left))
+  reports
 }
 
 fn Duel.move_hand(edit self, edit room: Room, edit hand: Hand, seconds: F64) {
@@ -110,7 +110,8 @@ fn Duel.move_hand(edit self, edit room: Room, edit hand: Hand, seconds: F64) {
   if hand.grip is :holding_match and not had_match { @matchbox.strike() }
 }
 
-fn Duel.tick(edit self, edit room: Room, hand: Hand) {
+// `reports` are those of the tick that the room has just had.
+fn Duel.tick(edit self, edit room: Room, hand: Hand, reports: [Report]) {
   // The duel's own turn touches no candle and no match.
   claim identical(room.candles, old room.candles)
     and identical(room.matchstick, old room.matchstick)
@@ -132,7 +133,7 @@ fn Duel.tick(edit self, edit room: Room, hand: Hand) {
 
   if @ending is not none { return }
   @ticks += 1
-  for (candle, change) in room.news { @score.note_change(candle, change, @ticks) }
+  for report in reports { @score.note_change(report.index, report.change, @ticks) }
   @dark_since = if room.lit_count() > 0 { none } else { @dark_since else @ticks }
   @ending = verdict(@ticks, @dark_since)
   if @ending is not none {

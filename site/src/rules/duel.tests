@@ -2,6 +2,7 @@ import ./ledger { Ledger }
 import ./player { Player }
 import ./tricks
 import ./vector { Vector }
+import ./candle { Change }
 
 test "left alone, he blows out the row from the stub on, and wins 3 seconds after the last" {
   var player = Player.dueling(half_width: each(235.0, 540.0))
@@ -15,7 +16,7 @@ test "left alone, he blows out the row from the stub on, and wins 3 seconds afte
   player.wait(5.0)
   duel = player.duel()
   expect duel.ending == :lost_to_darkness and duel.ticks == went_out + 180 and duel.ticks < 30 * 60
-  expect player.changes == List.filled(5, Change.blown_out)
+  expect player.changes() == List.filled(5, Change.blown_out)
   expect duel.score.total() == 0 and duel.score.breaths == 5 and duel.matchbox.left == 5
   expect player.room().villain.marks.is_empty()
   wax = Ledger.of(player.room().candles)
@@ -54,7 +55,7 @@ test "a candle that's snatched up as he draws breath stays lit, and he goes on t
   player.lift(4, Vector { x: place.x, y: -200.0 })
   expect player.wait_for_blow() == 4
   expect player.room().air.wind_at(place).length() > 1_000.0
-  expect player.wait_for_breath() == 3 and player.changes == []
+  expect player.wait_for_breath() == 3 and player.changes() == []
 }
 
 test "he can't be dragged, and a press on him strikes a match" {
@@ -177,8 +178,8 @@ test "whatever the player does, points stay within his breaths, and he stays on 
     make(edit player, move)
     (duel, villain) = (player.duel(), player.room().villain)
     expect duel.score.total() <= duel.score.breaths
-    expect duel.score.total() <= player.changes.count(tricks.is_relight)
-    expect duel.score.total() <= player.changes.count(change => change is :blown_out)
+    expect duel.score.total() <= player.changes().count(tricks.is_relight)
+    expect duel.score.total() <= player.changes().count(change => change is :blown_out)
 
     // No breath can follow another by less than 2.6 seconds.
     expect duel.score.breaths <= 1 + duel.ticks / 156

@@ -1,10 +1,9 @@
 // The whole game, apart from the page. The page plays it through these methods, and so do the
 // tests.
-import ./candle { Change }
 import ./clock
 import ./duel { Duel }
 import ./hand { Guide, Hand }
-import ./room { Room }
+import ./room { Report, Room }
 import ./tricks { Progress, Trick }
 import ./vector { Vector }
 
@@ -18,7 +17,7 @@ pub data Game {
 }
 
 // What happened to the candles in a frame, and the tricks that it ticked.
-pub data Outcome { changes: List<Change>, tricks: List<Trick> = [] }
+pub data Outcome { reports: List<Report>, tricks: List<Trick> = [] }
 
 pub fn Game.new(half_width: F64) -> Game { Game { room: Room(half_width) } }
 
@@ -55,12 +54,12 @@ pub fn Game.resize(edit self, half_width: F64) {
 // Lets a frame pass, which lasts for `seconds` of ours.
 pub fn Game.advance(edit self, seconds: F64) -> Outcome {
   if edit @duel is some(duel) {
-    return Outcome { changes: duel.advance(edit @room, edit @hand, seconds, @is_slow) }
+    return Outcome { reports: duel.advance(edit @room, edit @hand, seconds, @is_slow) }
   }
 
   // The hand keeps its own pace in slow motion, so a gesture does what it always does.
   @hand.advance(edit @room, seconds)
-  changes = @room.advance(clock.room_seconds(seconds, @is_slow))
-  tricks = @progress.watch(@room, changes)
-  Outcome { changes, tricks }
+  reports = @room.advance(clock.room_seconds(seconds, @is_slow))
+  tricks = @progress.watch(@room, reports)
+  Outcome { reports, tricks }
 }

@@ -1,5 +1,5 @@
 import ./candle { Change }
-import ./player { Player }
+import ./player { Player, changes_in }
 
 fn swipe_past_first_candle(speed: F64, height: F64, frames_per_second: Int) -> Player {
   var player = Player(frames_per_second: frames_per_second)
@@ -15,7 +15,7 @@ test "a slow wave leans a flame the way that it goes, and the flame stands up ag
   expect player.flame_tip(0).x > player.wick(0).x + 20.0
   player.wait(2.0)
   expect player.flame_tip(0).x.is_near(player.wick(0).x, 4.0)
-  expect player.changes == []
+  expect player.changes() == []
 }
 
 test "a brisk wave makes a flame gutter, and it recovers" {
@@ -23,14 +23,14 @@ test "a brisk wave makes a flame gutter, and it recovers" {
   player.wait(0.1)
   expect player.room().candles[0].wick.thirst() < 16
   player.wait(2.0)
-  expect player.room().candles[0].wick.thirst() == 22 and player.changes == []
+  expect player.room().candles[0].wick.thirst() == 22 and player.changes() == []
 }
 
 test "a quick swipe blows out the candle that it crosses, and no other" {
   var player = swipe_past_first_candle(each(1_600.0, 6_000.0), each(0.0, 25.0), each(30, 60, 144))
   player.wait(2.0)
   expect player.lit() == [false, true, true, true, true]
-  expect player.changes == [Change.blown_out]
+  expect player.changes() == [Change.blown_out]
 }
 
 test "on a phone's table, a candle that a flick blows out stays out" {
@@ -40,7 +40,7 @@ test "on a phone's table, a candle that a flick blows out stays out" {
   var player = Player(half_width: 235.0)
   player.flick(player.wick(index) - Vector { y: 20.0 }, direction * length, speed)
   player.wait(10.0)
-  expect player.changes.all(change => change is :blown_out)
+  expect player.changes().all(change => change is :blown_out)
   expect not player.tricks().has(:relight)
   if length == 200.0 { expect not player.lit()[index] }
 }
@@ -50,7 +50,7 @@ test "on a phone's table, a swipe takes one flame, whether or not the finger has
   player.circle(Vector { x: -140.0, y: -237.0 }, each(0.0, 8.0, 10.0))
   player.stroke_to(player.pointer + Vector { x: 140.0 }, 2_800.0)
   player.wait(1.0)
-  expect player.changes == [Change.blown_out]
+  expect player.changes() == [Change.blown_out]
 }
 
 test "on a phone's table, the stub's smoke doesn't wander into the tall flame beside it" {
@@ -58,7 +58,7 @@ test "on a phone's table, the stub's smoke doesn't wander into the tall flame be
   player.wait(2.0)
   player.flick(player.wick(4) - Vector { y: 20.0 }, 200.0, 2_500.0)
   player.wait(10.0)
-  expect player.changes == [Change.blown_out]
+  expect player.changes() == [Change.blown_out]
 }
 
 test "blowing out a second candle doesn't relight the first" {
@@ -68,7 +68,7 @@ test "blowing out a second candle doesn't relight the first" {
     player.wait(2.0)
   }
 
-  expect player.changes == [Change.blown_out, :blown_out]
+  expect player.changes() == [Change.blown_out, :blown_out]
 }
 
 test "on a phone's table, a match lights the white smoke of a candle that was blown out" {
@@ -78,14 +78,14 @@ test "on a phone's table, a match lights the white smoke of a candle that was bl
   expect player.lit() == [true, false, true, true, true]
   player.use_match(player.wick(1) - Vector { y: 50.0 }, 0.3)
   player.wait(1.0)
-  expect player.changes is [:blown_out, :caught(_)] and player.tricks().has(:relight)
+  expect player.changes() is [:blown_out, :caught(_)] and player.tricks().has(:relight)
   expect player.room().lit_count() == 5
 }
 
 test "a quick swipe well above the flames blows nothing out" {
   var player = swipe_past_first_candle(6_000.0, 120.0, 60)
   player.wait(2.0)
-  expect player.changes == []
+  expect player.changes() == []
 }
 
 test "a hand that leaves and comes back on the other side hasn't crossed the flames" {
@@ -143,7 +143,7 @@ test "a tap anywhere along a flame pinches it, however it leans and wherever the
   player.press()
   player.release()
   player.wait(0.1)
-  expect player.changes.has(:pinched) and not player.lit()[0]
+  expect player.changes().has(:pinched) and not player.lit()[0]
 }
 
 test "a match in the smoke of a candle that was blown out relights it from far above" {
@@ -151,7 +151,7 @@ test "a match in the smoke of a candle that was blown out relights it from far a
   player.wait(each(1.5, 3.5))
   player.use_match(player.wick(0) - Vector { y: 75.0 }, 0.3)
   player.wait(1.0)
-  expect player.changes is [:blown_out, :caught(leap)] and leap > 55.0
+  expect player.changes() is [:blown_out, :caught(leap)] and leap > 55.0
 }
 
 test "a match does nothing beside the smoke, or once the smoke is stale" {
@@ -161,7 +161,7 @@ test "a match does nothing beside the smoke, or once the smoke is stale" {
   player.wait(delay)
   player.use_match(player.wick(0) + Vector { x: aside, y: -75.0 }, 1.0)
   player.wait(1.0)
-  expect player.changes == [Change.pinched]
+  expect player.changes() == [Change.pinched]
 }
 
 test "a match can be carried briskly into smoke without cutting it" {
@@ -184,7 +184,7 @@ test "a press that moves off strikes no match, and one that strikes a match pinc
   expect not player.room().matchstick.has_fire()
   player.use_match(player.wick(0), 0.2)
   player.wait(0.5)
-  expect player.changes == [] and not player.room().matchstick.has_fire()
+  expect player.changes() == [] and not player.room().matchstick.has_fire()
 }
 
 test "a candle is carried, drops to the table beside its neighbor, and stays alight" {
@@ -196,7 +196,7 @@ test "a candle is carried, drops to the table beside its neighbor, and stays ali
   player.wait(1.0)
   expect player.places() == [0.0, -292.0, -162.0, -32.0, 97.0]
   expect player.room().candles[0].footing.position.y.round() == 0.0
-  expect player.changes == []
+  expect player.changes() == []
 }
 
 test "a press on a candle picks it up, even at the edge of a neighbor's flame" {
@@ -215,7 +215,7 @@ test "one long, quick carry can blow a candle out" {
   player.wait(0.4)
   player.release()
   player.wait(2.0)
-  expect player.changes == [Change.blown_out]
+  expect player.changes() == [Change.blown_out]
 }
 
 test "a candle can't be carried off the table, and is put down if the hand is called away" {
@@ -234,7 +234,7 @@ test "one candle's flame relights another down its smoke" {
   player.wait(0.7)
   player.stroke_to(Vector { x: -32.0, y: -200.0 }, 300.0)
   player.wait(1.5)
-  expect player.changes is [:pinched, :caught(leap)] and leap > 55.0
+  expect player.changes() is [:pinched, :caught(leap)] and leap > 55.0
 }
 
 type HalfWidth = Int where 235 <= it <= 540
@@ -276,7 +276,7 @@ test "on a fresh table of any size, no run of level swipes lights a candle" (
     var player = Player(half_width: width)
     for swipe in swipes { make_swipe(edit player, swipe) }
     player.wait(7.0)
-    expect player.changes.all(change => change is :blown_out)
+    expect player.changes().all(change => change is :blown_out)
   }
 }
 
@@ -288,7 +288,7 @@ test "on the narrowest table, no smoke finds a flame by itself, whatever the dra
     for index in [1, 4] {
       var smoking = copy room
       smoking.pinch(room.candles[index].source())
-      expect smoking.advance(4.0) == [:pinched]
+      expect changes_in(smoking.advance(4.0)) == [:pinched]
     }
   }
 }

@@ -48,10 +48,10 @@ test "with no match left, a held press neither strikes nor pinches, though a tap
   player.use_match(player.wick(3) - Vector { y: 50.0 }, 0.5)
   player.use_match(player.wick(0) - Vector { y: 20.0 }, 0.2)
   player.wait(0.2)
-  expect player.changes == [Change.blown_out, :blown_out] and counts(player) == (5, 0)
+  expect player.changes() == [Change.blown_out, :blown_out] and counts(player) == (5, 0)
   player.tap(player.wick(0))
   player.wait(0.1)
-  expect player.changes.last() == :pinched
+  expect player.changes().last() == :pinched
 }
 
 test "with no match left, a flame that's carried to his smoke still earns a point" {

@@ -3,7 +3,7 @@ import math { tau }
 import ./candle { Change }
 import ./duel { Duel }
 import ./game { Game }
-import ./room { Room }
+import ./room { Report, Room }
 import ./tricks { Trick }
 import ./vector { Vector }
 
@@ -12,7 +12,7 @@ pub data Player {
   frame_seconds: F64,
   pointer: Vector = Vector {},
   // All that has happened to the candles.
-  changes: List<Change> = [],
+  reports: List<Report> = [],
 }
 
 // The flames have had time to grow.
@@ -31,9 +31,10 @@ pub fn Player.dueling(frames_per_second: Int = 60, half_width: F64 = 540.0) -> P
 
 pub fn Player.room(self) -> edit Room { @game.room }
 pub fn Player.duel(self) -> Duel { @game.duel else panic("there's no duel") }
+pub fn Player.changes(self) -> List<Change> { changes_in(@reports) }
 pub fn Player.tricks(self) -> List<Trick> { @game.progress.done }
 
-pub fn Player.frame(edit self) { @changes.append(@game.advance(@frame_seconds).changes) }
+pub fn Player.frame(edit self) { @reports.append(@game.advance(@frame_seconds).reports) }
 
 pub fn Player.wait(edit self, seconds: F64) {
   for _ in 0..(seconds / @frame_seconds).round().to_int_clamped(0, 100_000) { @frame() }
@@ -178,3 +179,5 @@ pub fn Player.flame_tip(self, index: Int) -> Vector {
 pub fn Player.painted_flame(self, index: Int) -> List<Vector> {
   @room().trails()[index].filter(puff => puff.is_burning).map(puff => puff.position)
 }
+
+pub fn changes_in(reports: [Report]) -> List<Change> { reports.map(report => report.change) }

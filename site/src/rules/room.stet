@@ -34,6 +34,9 @@ const setting: List<(F64, Units)> = [
 const table_margin = 34.0
 const highest_lift = 300.0
 
+// Something that happened to the candle at `index`.
+pub data Report { index: Int, change: Change }
+
 pub type Room {
   pub readonly candles: List<Candle>,
   pub readonly air: Air = Air(),
@@ -41,8 +44,6 @@ pub type Room {
   pub readonly villain: Villain,
   // How far the table reaches to each side of x = 0.
   pub readonly half_width: F64,
-  // What happened in the latest tick, and the index of the candle that it happened to.
-  pub readonly news: List<(Int, Change)> = [],
   seating: Seating,
   // Where someone last left the villain, as a share of the table's reach.
   villain_left_at: F64? = none,
@@ -206,14 +207,14 @@ fn nearest_flame(candles: [Candle], place: Vector) -> Int {
 }
 
 // Lets time pass, and returns what happened to the candles.
-pub fn Room.advance(edit self, seconds: F64) -> List<Change> {
+pub fn Room.advance(edit self, seconds: F64) -> List<Report> {
   // A room with no fire in it stays dark, until someone strikes a match.
   claim if @has_fire() { old @has_fire() }
 
   // However long it is, all that happens is motion, and ticks that keep the laws.
   claim any history: laws.History { history.leads(old self, self) }
 
-  var changes = List<Change>(), left = seconds
+  var reports = List<Report>(), left = seconds
   spec var history = laws.History { rooms: [self] }
   while left >= @until_tick {
     invariant history.leads(old self, self)
@@ -222,14 +223,14 @@ pub fn Room.advance(edit self, seconds: F64) -> List<Change> {
     left -= @until_tick
     @until_tick = tick_seconds
     spec history = history.then(self)
-    changes.append(@tick())
+    reports.append(@tick())
     spec history = history.then(self)
   }
 
   @glide(left)
   @until_tick -= left
   prove history.then(self).leads(old self, self)
-  changes
+  reports
 }
 
 fn Room.glide(edit self, seconds: F64) {
@@ -240,30 +241,30 @@ fn Room.glide(edit self, seconds: F64) {
   for edit candle in @candles { candle.glide(seconds) }
 }
 
-fn Room.tick(edit self) -> List<Change> {
+fn Room.tick(edit self) -> List<Report> {
   claim if @has_fire() { old @has_fire() }
   claim laws.is_tick(old self, self)
 
   // A lighting is reported with the leap of the fire that has got to that wick.
-  claim every (i, change) in @news {
-    0 <= i < @candles.size
-      and if change is :caught(leap) { laws.has_leap_at_wick(@candles[i], leap) }
+  claim every report in result {
+    0 <= report.index < @candles.size
+      and if report.change is :caught(leap) { laws.has_leap_at_wick(@candles[report.index], leap) }
   }
 
   // Lighting a cold wick with a match that's held close is no trick, and so earns no point.
-  claim every (i, change) in @news {
-    0 <= i < @candles.size
-      and ((old @candles)[i].has_fire()
-        or not laws.is_close(@matchstick, (old @candles)[i])
-        or not tricks.is_relight(change))
+  claim every report in result {
+    0 <= report.index < @candles.size
+      and ((old @candles)[report.index].has_fire()
+        or not laws.is_close(@matchstick, (old @candles)[report.index])
+        or not tricks.is_relight(report.change))
   }
 
   @air.tick()
   wicks = @candles.map(candle => if candle.can_be_lit() { some(candle.source()) } else { none })
   @matchstick.tick(@air, wicks)
   prove every i, candle in @candles { laws.keeps_dip_law(@matchstick, i, candle) }
-  @news.clear()
   huddles = @huddles()
+  var reports = List<Report>()
   for i in 0..@candles.size {
     invariant if @has_fire() { old @has_fire() }
     invariant every k in 0..i {
@@ -279,15 +280,14 @@ fn Room.tick(edit self) -> List<Change> {
     flames = @flames_apart_from(i)
     contact = @matchstick.dip.contact(i)
     if @candles[i].tick(@air, flames, huddles[i], contact: contact) is some(change) {
-      @news.push((i, change))
+      reports.push(Report { index: i, change })
     }
   }
 
-  changes = @news.map(((_, change)) => change)
-  if changes.any(change => change is :caught(_)) { @villain.startle() }
+  if reports.any(report => report.change is :caught(_)) { @villain.startle() }
   dark_share = 1.0 - F64(@lit_count()) / F64(@candles.size)
   @villain.advance(tick_seconds, @air, dark_share, @largest_huddle())
-  changes
+  reports
 }
 
 fn Room.flames_apart_from(self, index: Int) -> List<Vector> {

@@ -1,5 +1,5 @@
 import ./ledger { Ledger }
-import ./player { Player }
+import ./player { Player, changes_in }
 
 test "the candles burn at the same pace on a slow screen and a fast one" {
   frames_per_second = each(20, 60, 144)
@@ -49,7 +49,7 @@ test "turning a phone takes a candle's smoke along with it" {
   player.resize(235.0)
   player.use_match(player.wick(0) - Vector { y: 75.0 }, 0.3)
   player.wait(1.0)
-  expect player.changes is [:pinched, :caught(leap)] and leap > 55.0
+  expect player.changes() is [:pinched, :caught(leap)] and leap > 55.0
 }
 
 test "a window that's slowly narrowed merges no flames, and the row comes back as it's widened" {
@@ -90,7 +90,7 @@ test "a candle that's moved after a phone is turned keeps its place through two 
 fn is_pinched_from(x: F64, y: F64) -> Bool {
   var room = Room(540.0)
   room.pinch(room.candles[2].source() + Vector { x, y })
-  room.advance(0.1) == [:pinched]
+  changes_in(room.advance(0.1)) == [:pinched]
 }
 
 test "a pinch has to be on the flame, or very near it" {
@@ -103,7 +103,7 @@ test "candles that are left alone are never chilled, and each burns to its last 
   set_time_limit(180s)
   var room = Room(540.0), changes = List<Change>()
   for _ in 0..460 {
-    changes.append(room.advance(1.0))
+    changes.append(changes_in(room.advance(1.0)))
     expect room.candles.all(candle => candle.wick.heat == 10_000 or candle.wax.remaining() <= 30)
   }
 
@@ -122,7 +122,7 @@ test "smoke doesn't light the smoke that it mingles with, while other candles bu
   (lower, upper) = (player.room().candles[0].trail.puffs, player.room().candles[1].trail.puffs)
   places = upper.map(puff => puff.position)
   expect lower.any(puff => puff.is_rich() and puff.is_touched_by(places))
-  expect player.changes == [Change.pinched, :pinched]
+  expect player.changes() == [Change.pinched, :pinched]
   expect player.room().candles[..2].all(candle => not candle.has_fire())
 }
 
@@ -257,7 +257,7 @@ test "on a row of any size, a breath blows out one flame, which stays out, and w
       rival.use_match(rival.wick(index) - Vector { y: 50.0 }, 0.2)
       rival.wait(0.5)
       if was_lit {
-        expect rival.changes.last() is some(:caught(leap)) and leap >= 30.0
+        expect rival.changes().last() is some(:caught(leap)) and leap >= 30.0
       }
 
       // This is the soonest that the villain can blow again.
@@ -265,7 +265,7 @@ test "on a row of any size, a breath blows out one flame, which stays out, and w
     }
 
     player.wait(4.0)
-    expect player.changes.all(change => change is :blown_out)
+    expect player.changes().all(change => change is :blown_out)
   }
 }
 
@@ -286,7 +286,7 @@ test "a swipe that missed every flame isn't brought down on one by a resize" (
   resized.resize(F64(to))
   player.wait(1.0)
   resized.wait(1.0)
-  if player.tricks().is_empty() { expect resized.changes == [] and resized.tricks() == [] }
+  if player.tricks().is_empty() { expect resized.changes() == [] and resized.tricks() == [] }
 }
 
 test "a breath blows out its own flame and no other, however soon the table is resized" (
@@ -320,7 +320,7 @@ test "a candle that's held at any height is set down by a resize, and no trick i
   player.resize(F64(to))
   untouched.resize(F64(to))
   player.wait(2.0)
-  expect player.changes == [] and player.tricks() == []
+  expect player.changes() == [] and player.tricks() == []
   expect player.places() == untouched.places()
   expect player.room().candles[index].footing.position.y.abs() < 0.1
 }

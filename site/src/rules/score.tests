@@ -44,7 +44,7 @@ test "relighting the smoke that he left earns a point, and relighting it after a
   player.tap(player.wick(4))
   _ = player.wait_for_blow()
   light_smoke(edit player, 4, 1.5)
-  expect player.changes.last() is some(change) and tricks.is_relight(change)
+  expect player.changes().last() is some(change) and tricks.is_relight(change)
   expect player.lit()[4] and player.duel().score.total() == 1
 }
 
@@ -130,6 +130,6 @@ test "a candle that he blew out earns nothing once midnight has come" {
   while player.duel().ending is none { player.frame() }
   score = player.duel().score
   light_smoke(edit player, 0, 1.0)
-  expect player.changes.last() is some(change) and tricks.is_relight(change)
+  expect player.changes().last() is some(change) and tricks.is_relight(change)
   expect player.duel().score == score and player.duel().ending == :lost_at_midnight
 }

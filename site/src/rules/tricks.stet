@@ -1,6 +1,6 @@
 // The things there are to try, and which of them someone has done.
 import ./candle { Change }
-import ./room { Room }
+import ./room { Report, Room }
 import ./wick { Wick, full_heat }
 
 pub table Trick | title: Str          | retort: Str {
@@ -69,9 +69,10 @@ pub fn Progress.hint(self, room: Room, asked_about: Trick?) -> Text {
   if Trick.all.all(trick => @done.has(trick)) { "{way_out} Or {offer}" } else { way_out }
 }
 
-// Looks at the room after `changes`, and returns the tricks that have just been done for the first
+// Looks at the room after `reports`, and returns the tricks that have just been done for the first
 // time.
-pub fn Progress.watch(edit self, room: Room, changes: [Change]) -> List<Trick> {
+pub fn Progress.watch(edit self, room: Room, reports: [Report]) -> List<Trick> {
+  changes = reports.map(report => report.change)
   has_guttered = @watch_healths(room)
   var fresh = List<Trick>()
   for trick in Trick.all {

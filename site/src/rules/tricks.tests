@@ -1,4 +1,4 @@
-import ./player { Player }
+import ./player { Player, changes_in }
 import ./vector { Vector }
 
 fn tricks_from_a_stroke(speed: F64) -> List<Trick> {
@@ -105,7 +105,7 @@ test "in the dark the hint says how to get a light, and at the end how to get mo
 
   player = Player(frames_per_second: 20)
   player.wait(480.0)
-  expect player.changes == List.filled(5, Change.lost_fuel)
+  expect player.changes() == List.filled(5, Change.lost_fuel)
   expect player.game.progress.hint(player.room(), none).starts_with("The wax is all gone.")
 }
 
@@ -221,7 +221,7 @@ test "wherever a match goes, a lighting counts just if its fire caught 30 away w
     var room = copy smoking, burnt = Set<Int>(), newest_start = -1_000, counts = false
     for tick, finger in route(room.candles[1].source(), stops) {
       room.hold_match(finger, Vector {}, finger)
-      changes = room.advance(room.until_tick)
+      changes = changes_in(room.advance(room.until_tick))
       wick = room.candles[1].source()
       for puff in room.candles[1].trail.puffs {
         born = tick - puff.age

@@ -55,7 +55,7 @@ test "a candle that stands in front of him can still be pinched out and lit" {
   player.tap(player.wick(4))
   player.wait(1.0)
   player.use_match(player.wick(4), 0.5)
-  expect player.changes is [:pinched, :caught(_)]
+  expect player.changes() is [:pinched, :caught(_)]
 }
 
 fn behind_the_stub() -> Player {
@@ -91,7 +91,7 @@ test "a tap on the flame in front of him pinches it, and a press on its smoke st
   var player = behind_the_stub()
   player.tap(player.wick(4) - Vector { y: 30.0 })
   player.wait(2.0)
-  expect player.changes == [Change.pinched] and player.room().villain.x == 97.0
+  expect player.changes() == [Change.pinched] and player.room().villain.x == 97.0
   player.jump_to(player.wick(4) - Vector { y: 90.0 })
   player.press()
   player.wait(0.6)

@@ -12,6 +12,7 @@ import ./rules/matchstick { Matchstick }
 import ./rules/room { Room }
 import ./rules/score { Score }
 import ./rules/trail { Trail }
+import ./rules/villain { Villain }
 import ./rules/wax { Wax }
 import ./rules/wick { Wick }
 import ./scoreboard { Result, Scoreboard }
@@ -40,6 +41,9 @@ claim never uses Trail.detach except [Room.advance]
 // Only the hand pinches a flame or strikes a match.
 claim never uses Candle.pinch except [Hand.release]
 claim never uses Matchstick.hold_at except [Hand.advance]
+
+// Only the room moves the villain, and it keeps him on the table.
+claim never uses Villain.move_to except [Room.new, Room.move_villain, Room.resize]
 
 // Nothing but a duel's own clock has the villain blow, or changes its score or its matches.
 claim never uses Air.blow except [Duel.advance]

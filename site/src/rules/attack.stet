@@ -96,7 +96,7 @@ pub fn Attack.tick(edit self, edit room: Room, now: Int, flames: [Vector]) -> In
 
 pub fn Attack.stop(edit self, edit room: Room) {
   @phase = :choosing
-  room.direct_villain(:idle)
+  room.villain.act(:idle)
 }
 
 // Resizes the table under him. A breath that he's drawing stays aimed at the same flame, or as far
@@ -121,7 +121,7 @@ fn Attack.feel(edit self, edit room: Room, now: Int, flames: [Vector]) {
   touch = if @is_safe { none } else { flames.last_where(place => room.villain.has_paper_at(place)) }
   @singed_ticks = if touch is none { 0 } else { @singed_ticks + 1 }
   if touch is some(place) and @singed_ticks >= scorching_ticks {
-    room.scorch_villain(place)
+    room.villain.scorch(place)
     @is_safe = true
     @phase = :cowering(now + cowering_ticks)
   }
@@ -176,18 +176,18 @@ fn place_beside(room: Room, aim: Vector) -> F64 {
 
 fn Attack.show(self, edit room: Room, now: Int) {
   match @phase {
-    :choosing => room.direct_villain(:idle)
-    :walking(target) => room.direct_villain(:walking, aim: room.candles[target].heart())
+    :choosing => room.villain.act(:idle)
+    :walking(target) => room.villain.act(:walking, aim: room.candles[target].heart())
     :drawing_breath(_, aim, from, until) =>
-      room.direct_villain(:drawing_breath(F64(now - from) / F64(until - from)), aim: aim)
+      room.villain.act(:drawing_breath(F64(now - from) / F64(until - from)), aim: aim)
     :gloating(aim, until) => {
       share = F64(gloating_ticks - (until - now)) / F64(blowing_ticks)
       if share < 1.0 {
-        room.direct_villain(:blowing(share), aim: aim)
+        room.villain.act(:blowing(share), aim: aim)
       } else {
-        room.direct_villain(:gloating)
+        room.villain.act(:gloating)
       }
     }
-    :cowering(_) => room.direct_villain(:cowering)
+    :cowering(_) => room.villain.act(:cowering)
   }
 }

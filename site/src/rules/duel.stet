@@ -33,7 +33,7 @@ pub type Duel {
 
 // `room` should be a fresh table.
 pub fn Duel.begin(edit room: Room) -> Duel {
-  room.challenge_villain()
+  room.villain.challenge()
   Duel { attack: Attack(room.candles.size), score: Score(room.candles.size) }
 }
 

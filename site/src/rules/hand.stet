@@ -1,4 +1,5 @@
 // The player's hand, which follows a pointer and acts on the room.
+import ./grasp
 import ./laws
 import ./room { Room }
 import ./vector { Vector }
@@ -58,9 +59,9 @@ pub fn Hand.press(edit self, room: Room) {
   claim if room.villain.is_dueling and old @grip is :open { @grip is not :sliding_villain(_) }
 
   if @position is none or @grip is not :open { return }
-  @grip = if room.candle_at(@target) is some(index) {
+  @grip = if grasp.candle_at(room, @target) is some(index) {
     :carrying(index, room.candles[index].footing.position - @target)
-  } else if room.has_villain_at(@target) {
+  } else if grasp.has_villain_at(room, @target) {
     :sliding_villain(room.villain.x - @target.x)
   } else {
     :pressing(@target, 0.0)
@@ -71,7 +72,7 @@ pub fn Hand.is_holding_something(self) -> Bool { @grip is :carrying(_, _) | :sli
 
 pub fn Hand.could_hold_something(self, room: Room) -> Bool {
   place = @position else return false
-  @grip is :open and (room.candle_at(place) is not none or room.has_villain_at(place))
+  @grip is :open and (grasp.candle_at(room, place) is not none or grasp.has_villain_at(room, place))
 }
 
 // The burning puffs of the match or the candle that it holds, from the flame's tip to its foot.

@@ -1,4 +1,4 @@
-// The row of candles, and the air that they share.
+// The row of candles and the air that they share, and how time passes for them.
 import ./air { Air }
 import ./candle { Candle, Change }
 import ./clock { tick_seconds }
@@ -8,31 +8,12 @@ import ./laws
 import ./matchstick { Matchstick }
 import ./puff { Puff }
 import ./seating { Seating }
+import ./setting
 import ./tricks
 import ./vector { Vector }
-import ./villain { Manner, Villain }
-import ./wax { Units }
+import ./villain { Villain }
 
-// The stub and the villain begin this share of the way from the table's middle to its end.
-const stub_share = 0.18
-const villain_share = 0.44
-
-// His hand is clear of the stub's flame when he stands this far from it.
-const villain_clearance = 110.0
-
-// Each candle's place, as such a share, and its wax. The stub is there so that people see one burn
-// out without a long wait.
-const setting: List<(F64, Units)> = [
-  (-0.78, 490_000),
-  (-0.54, 540_000),
-  (-0.3, 510_000),
-  (-0.06, 560_000),
-  (stub_share, 150_000),
-]
-
-// A candle stays this far from the table's ends, and can be lifted this high.
-const table_margin = 34.0
-const highest_lift = 300.0
+part carrying, respacing
 
 // Something that happened to the candle at `index`.
 pub data Report { index: Int, change: Change }
@@ -41,7 +22,7 @@ pub type Room {
   pub readonly candles: List<Candle>,
   pub readonly air: Air = Air(),
   pub readonly matchstick: Matchstick = Matchstick(),
-  pub readonly villain: Villain,
+  pub villain: Villain,
   // How far the table reaches to each side of x = 0.
   pub readonly half_width: F64,
   seating: Seating,
@@ -53,24 +34,10 @@ pub type Room {
   claim @candles.sum(candle => candle.wax.total) == 2_250_000
 
 pub fn Room.new(half_width: F64) -> Room {
-  candles = setting.map(((share, units)) => Candle((share * half_width).round(), units))
-  seating = Seating { places: places_of(candles), half_width }
-  var room = Room { candles, villain: Villain(0.0), half_width, seating }
-  room.place_villain()
-  room
-}
-
-// On a narrow table he begins further out, to be clear of the stub. His shadow doesn't go with him,
-// or it would leave the screen.
-fn Room.place_villain(edit self) {
-  usual = villain_share * @half_width
-  start = max(usual, stub_share * @half_width + villain_clearance)
-  @villain.move_to(if @villain_left_at is some(share) { share * @reach() } else { start })
-  @villain.set_shadow_back(start - usual)
-}
-
-fn places_of(candles: [Candle]) -> List<Int> {
-  candles.map(candle => footing.nearest_place(candle.footing.goal.x))
+  candles = setting.fresh_candles(half_width)
+  var villain = Villain(0.0)
+  setting.place_villain(edit villain, half_width)
+  Room { candles, villain, half_width, seating: Seating { places: places_of(candles), half_width } }
 }
 
 pub fn Room.has_fire(self) -> Bool {
@@ -126,84 +93,6 @@ pub fn Room.pinch(edit self, place: Vector) {
   for edit candle in @candles {
     if candle.is_within_pinch(place) { candle.pinch() }
   }
-}
-
-// The index of the nearest candle that a hand at `place` could pick up.
-pub fn Room.candle_at(self, place: Vector) -> Int? {
-  List
-    .filled_by(@candles.size, index => index)
-    .filter(index => @candles[index].covers(place))
-    .min_by(index => (@candles[index].footing.position.x - place.x).abs())
-}
-
-// Whether a hand at `place` could take him. A flame, a wick or white smoke that's in front of him
-// is what a hand there is after.
-pub fn Room.has_villain_at(self, place: Vector) -> Bool {
-  not @villain.is_dueling
-    and @villain.covers(place)
-    and not @candles.any(it => it.is_within_pinch(place) or it.has_white_smoke_at(place))
-}
-
-pub fn Room.reach(self) -> F64 { @half_width - table_margin }
-
-pub fn Room.carry(edit self, index: Int, foot: Vector) {
-  goal = Vector { x: foot.x.clamp(-@reach(), @reach()), y: foot.y.clamp(-highest_lift, 0.0) }
-  @candles[index].send_to(goal)
-}
-
-// Stands a candle on the table, as near to where it was being carried as there's room.
-pub fn Room.put_down(edit self, index: Int) {
-  // Later tables are laid from the row as it now stands, on the table as it now is.
-  claim @seating.places == places_of(@candles) and identical(@seating.half_width, @half_width)
-
-  var places = places_of(@candles)
-  wanted = places.remove(index)
-  place = footing.free_place(wanted, places, @reach().to_int_clamped(0, 9_999))
-    else panic("the table is too short for its candles")
-  @candles[index].send_to(Vector { x: F64(place) })
-  @seating = Seating { places: places_of(@candles), half_width: @half_width }
-}
-
-// Has a candle that was put down stand in its place at once.
-pub fn Room.land(edit self, index: Int) {
-  edit candle = @candles[index]
-  goal = candle.footing.goal
-  candle.shift(goal - candle.footing.position)
-  candle.send_to(goal)
-}
-
-pub fn Room.move_villain(edit self, x: F64) {
-  @villain.move_to(x.clamp(-@reach(), @reach()))
-  @villain_left_at = @villain.x / @reach()
-}
-
-pub fn Room.challenge_villain(edit self) { @villain.challenge() }
-pub fn Room.scorch_villain(edit self, place: Vector) { @villain.scorch(place) }
-
-pub fn Room.direct_villain(edit self, manner: Manner, aim: Vector? = none) {
-  @villain.act(manner, aim)
-}
-
-// Keeps the candles in view when the window changes its shape.
-pub fn Room.resize(edit self, half_width: F64) {
-  claim laws.is_motion(old self, self)
-
-  // No wind that a hand made is left for them to be moved into.
-  claim every gust in @air.gusts { gust.is_breath }
-
-  @half_width = half_width
-  @place_villain()
-  places = @seating.places_on(half_width, @reach().to_int_clamped(0, 9_999))
-  shifts =
-    List.filled_by(@candles.size, i => Vector { x: F64(places[i]) - @candles[i].footing.goal.x })
-  @air.make_way(place => shifts[nearest_flame(@candles, place)])
-  for i, edit candle in @candles { candle.shift(shifts[i]) }
-}
-
-// The index of the candle whose flame is nearest to `place`, or would be if it were lit.
-fn nearest_flame(candles: [Candle], place: Vector) -> Int {
-  indexes = List.filled_by(candles.size, index => index)
-  indexes.min_by(i => candles[i].heart().distance_to(place)) else panic("the table has no candles")
 }
 
 // Lets time pass, and returns what happened to the candles.

@@ -54,7 +54,7 @@ pub fn Villain.set_shadow_back(edit self, distance: F64) { @shadow_setback = dis
 pub fn Villain.challenge(edit self) { @is_dueling = true }
 pub fn Villain.startle(edit self) { @fright = 1.0 }
 
-pub fn Villain.act(edit self, manner: Manner, aim: Vector?) {
+pub fn Villain.act(edit self, manner: Manner, aim: Vector? = none) {
   @manner = manner
   @aim = aim
   if aim is some(place) {

@@ -1,4 +1,5 @@
 import ./candle { Change }
+import ./grasp
 import ./hand { Hand }
 import ./lighting { Lighting }
 import ./player { Player }
@@ -158,7 +159,7 @@ test "a press on him takes him, unless it's after a candle, a flame, a wick or w
     (side, up) = ((place.x - player.wick(index).x).abs(), player.wick(index).y - place.y)
     is_by_dead_wick = out_for is not none and side < 22.0 and -12.0 < up < 101.0
     would_pinch = is_by_dead_wick and (up < 70.0 or (side < 3.0 and up < 80.0))
-    if room.candle_at(place) is not none
+    if grasp.candle_at(room, place) is not none
         or is_pinching(room, place)
         or would_pinch
         or is_near_white_smoke(room, place) {

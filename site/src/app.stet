@@ -39,7 +39,7 @@ claim never uses Trail.tick except [Room.advance]
 claim never uses Trail.detach except [Room.advance]
 
 // Only the hand pinches a flame or strikes a match.
-claim never uses Candle.pinch except [Hand.release]
+claim never uses Candle.pinch except [Hand.pinch_or_let_go]
 claim never uses Matchstick.hold_at except [Hand.advance]
 
 // Only the room moves the villain, and it keeps him on the table.

@@ -48,7 +48,7 @@ pub fn space_down(event: KeyEvent) {
   play.press()
 }
 
-pub fn let_go() { @arrows = Set<Text>() }
+pub fn release_arrows() { @arrows = Set<Text>() }
 
 pub fn steer(seconds: F64, camera: Camera) {
   if @arrows.is_empty() {

@@ -56,7 +56,7 @@ fn measure() {
   @camera = measured
 
   // An arrow that was moving the hand would bring it straight back, among the flames.
-  if play.game.hand.position is not none { keyboard.let_go() }
+  if play.game.hand.position is not none { keyboard.release_arrows() }
   play.resize(measured.table_half_width())
 }
 
@@ -84,20 +84,20 @@ fn release(event: PointerEvent) {
 }
 
 fn leave(event: PointerEvent) {
-  if not is_ignored(event) { let_go() }
+  if not is_ignored(event) { call_hand_away() }
 }
 
-pub fn let_go() {
-  keyboard.let_go()
+pub fn call_hand_away() {
+  keyboard.release_arrows()
   @held_pointer = none
   play.leave()
 }
 
 // A button or a key that's let go in another window is never reported.
-task let_go_on_blur {
+task call_hand_away_on_blur {
   loop {
     await Window.wait_for(["blur"])
-    let_go()
+    call_hand_away()
   }
 }
 

@@ -31,7 +31,7 @@ pub fn run(command: Command) {
     :slow_motion => play.toggle_slow_motion()
     :workings => play.toggle_workings()
     :help => {
-      stage.let_go()
+      stage.call_hand_away()
       @shows_help = true
     }
   }

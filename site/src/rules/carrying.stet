@@ -5,6 +5,9 @@ part of room
 const table_margin = 34.0
 const highest_lift = 300.0
 
+// How a candle that's put down gets to its place. One that falls from a height gutters.
+pub type Landing = falling | at_once
+
 pub fn Room.reach(self) -> F64 { @half_width - table_margin }
 
 pub fn Room.carry(edit self, index: Int, foot: Vector) {
@@ -13,7 +16,7 @@ pub fn Room.carry(edit self, index: Int, foot: Vector) {
 }
 
 // Stands a candle on the table, as near to where it was being carried as there's room.
-pub fn Room.put_down(edit self, index: Int) {
+pub fn Room.put_down(edit self, index: Int, landing: Landing = :falling) {
   // Later tables are laid from the row as it now stands, on the table as it now is.
   claim @seating.places == places_of(@candles) and identical(@seating.half_width, @half_width)
 
@@ -21,16 +24,11 @@ pub fn Room.put_down(edit self, index: Int) {
   wanted = places.remove(index)
   place = footing.free_place(wanted, places, @reach().to_int_clamped(0, 9_999))
     else panic("the table is too short for its candles")
-  @candles[index].send_to(Vector { x: F64(place) })
-  @seating = Seating { places: places_of(@candles), half_width: @half_width }
-}
-
-// Has a candle that was put down stand in its place at once.
-pub fn Room.land(edit self, index: Int) {
   edit candle = @candles[index]
-  goal = candle.footing.goal
-  candle.shift(goal - candle.footing.position)
+  goal = Vector { x: F64(place) }
+  if landing == :at_once { candle.shift(goal - candle.footing.position) }
   candle.send_to(goal)
+  @seating = Seating { places: places_of(@candles), half_width: @half_width }
 }
 
 pub fn Room.move_villain(edit self, x: F64) {

@@ -37,12 +37,12 @@ pub fn Game.toggle_slow_motion(edit self) { @is_slow = not @is_slow }
 
 pub fn Game.move_hand(edit self, place: Vector, guide: Guide) { @hand.move_to(place, guide) }
 pub fn Game.press(edit self) { @hand.press(@room) }
-pub fn Game.release(edit self) { @hand.release(edit @room) }
-pub fn Game.leave(edit self) { @hand.leave(edit @room) }
+pub fn Game.release(edit self) { @hand.pinch_or_let_go(edit @room) }
+pub fn Game.leave(edit self) { @hand.leave_stirring(edit @room) }
 
 // The window has changed its size, though the table may keep its length.
 pub fn Game.resize(edit self, half_width: F64) {
-  @hand.vanish(edit @room)
+  @hand.leave_without_stirring(edit @room)
   if half_width == @room.half_width { return }
   if edit @duel is some(duel) {
     duel.resize(edit @room, half_width)

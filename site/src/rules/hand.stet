@@ -1,7 +1,7 @@
 // The player's hand, which follows a pointer and acts on the room.
 import ./grasp
 import ./laws
-import ./room { Room }
+import ./room { Landing, Room }
 import ./vector { Vector }
 
 // Pointers report in jumps, so the hand trails by this many seconds, which evens out its speed.
@@ -84,29 +84,19 @@ pub fn Hand.flames(self, room: Room) -> List<Vector> {
   }
 }
 
-pub fn Hand.release(edit self, edit room: Room) {
+// The press has ended. If it was a tap, it pinches, which no other way of letting go does.
+pub fn Hand.pinch_or_let_go(edit self, edit room: Room) {
   claim laws.are_only_moved_or_pinched(old room.candles, room.candles)
   claim old @grip is :pressing(_, _) or laws.have_only_moved(old room.candles, room.candles)
   claim @grip is :open and not room.matchstick.has_fire()
 
   if @grip is :pressing(start, _) { room.pinch(start) }
-  @open(edit room)
+  @let_go(edit room, :falling)
 }
 
-fn Hand.open(edit self, edit room: Room) {
-  room.put_match_away()
-  if @grip is :carrying(index, to_foot) {
-    room.carry(index, @target + to_foot)
-    room.put_down(index)
-  }
-
-  if @grip is :sliding_villain(to_stick) { room.move_villain(@target.x + to_stick) }
-  @grip = :open
-}
-
-// Ends whatever the hand was doing, without finishing it. A stroke's last stretch still stirs the
-// air, since a quick swipe often ends between two frames.
-pub fn Hand.leave(edit self, edit room: Room) {
+// The hand is called away. A stroke's last stretch still stirs the air, since a quick swipe often
+// ends between two frames.
+pub fn Hand.leave_stirring(edit self, edit room: Room) {
   claim laws.have_only_moved(old room.candles, room.candles)
   claim @grip is :open and @position is none and not room.matchstick.has_fire()
 
@@ -114,19 +104,28 @@ pub fn Hand.leave(edit self, edit room: Room) {
     room.stir(from, @target, (@target - from) / (lag * 2.0))
   }
 
-  @open(edit room)
+  @let_go(edit room, :falling)
   @position = none
 }
 
-// Leaves without disturbing a flame. It stirs no air, and a candle that it held doesn't fall.
-pub fn Hand.vanish(edit self, edit room: Room) {
+// The hand is taken away, and disturbs no flame, not even that of a candle that it held.
+pub fn Hand.leave_without_stirring(edit self, edit room: Room) {
   claim laws.have_only_moved(old room.candles, room.candles) and identical(room.air, old room.air)
   claim @grip is :open and @position is none and not room.matchstick.has_fire()
 
-  grip = @grip
-  @open(edit room)
-  if grip is :carrying(index, _) { room.land(index) }
+  @let_go(edit room, :at_once)
   @position = none
+}
+
+fn Hand.let_go(edit self, edit room: Room, landing: Landing) {
+  room.put_match_away()
+  if @grip is :carrying(index, to_foot) {
+    room.carry(index, @target + to_foot)
+    room.put_down(index, landing: landing)
+  }
+
+  if @grip is :sliding_villain(to_stick) { room.move_villain(@target.x + to_stick) }
+  @grip = :open
 }
 
 // The press goes on, but does no more than an open hand would.

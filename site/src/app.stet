@@ -6,6 +6,7 @@ import ./play
 import ./rules/air { Air }
 import ./rules/candle { Candle }
 import ./rules/duel { Duel }
+import ./rules/game { Game }
 import ./rules/hand { Hand }
 import ./rules/matchbox { Matchbox }
 import ./rules/matchstick { Matchstick }
@@ -43,7 +44,10 @@ claim never uses Candle.pinch except [Hand.pinch_or_let_go]
 claim never uses Matchstick.hold_at except [Hand.advance]
 
 // Only the room moves the villain, and it keeps him on the table.
-claim never uses Villain.move_to except [Room.new, Room.move_villain, Room.resize]
+claim never uses Villain.move_to except [Room.new, Room.move_villain, Room.respace]
+
+// The table changes its length only by the steps in resize.stet.
+claim never uses Room.respace except [Game.resize]
 
 // Nothing but a duel's own clock has the villain blow, or changes its score or its matches.
 claim never uses Air.blow except [Duel.advance]

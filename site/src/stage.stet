@@ -24,11 +24,11 @@ fn animate(canvas: HTMLCanvasElement) {
   easel = scene.Easel.of(canvas) else return
   @mounted = canvas
   var last_frame = await Window.next_frame()
-  measure()
+  handle_any_resize()
   play.set_table(@camera.table_half_width())
   loop {
     now = await Window.next_frame()
-    measure()
+    handle_any_resize()
 
     // A hidden tab gets no frames, so a long gap counts as a short one.
     seconds = (now - last_frame).clamp(1.0, 100.0) / 1000.0
@@ -47,11 +47,14 @@ fn animate(canvas: HTMLCanvasElement) {
   }
 }
 
-// Once the canvas has another size, each pixel is another place in the room.
-fn measure() {
-  canvas = @mounted else return
-  (width, height) = (max(canvas.client_width, 1), max(canvas.client_height, 1))
-  measured = Camera { width: F64(width), height: F64(height) }
+fn camera_for(canvas: HTMLCanvasElement) -> Camera {
+  Camera { width: F64(max(canvas.client_width, 1)), height: F64(max(canvas.client_height, 1)) }
+}
+
+// If the canvas has another size, the page and the game catch up with it. rules/resize.stet has all
+// that the game does.
+fn handle_any_resize() {
+  measured = camera_for(@mounted else return)
   if measured == @camera { return }
   @camera = measured
 
@@ -64,7 +67,7 @@ fn is_ignored(event: PointerEvent) -> Bool { @held_pointer is some(id) and id !=
 
 fn follow(event: PointerEvent) {
   // A move can come between a resize and the next frame.
-  measure()
+  handle_any_resize()
   if not is_ignored(event) {
     play.move_hand(@camera.to_room(Vector { x: event.x, y: event.y }), :pointer(event.id))
   }

@@ -63,13 +63,14 @@ pub fn Air.blow(edit self, mouth: Vector, aim: Vector) {
   })
 }
 
-// The candles are about to be shifted, and a breath at `place` goes with its own by
-// `shift_at(place)`. A hand's wind is stilled, since it's wide enough to come down on flames that
-// it had missed.
-pub fn Air.make_way(edit self, shift_at: fn(Vector) -> Vector) {
+pub fn Air.still_hand_wind(edit self) {
   claim every gust in @gusts { gust.is_breath }
 
   @gusts.retain(gust => gust.is_breath)
+}
+
+// Moves a gust that's at `place` by `shift_at(place)`.
+pub fn Air.shift(edit self, shift_at: fn(Vector) -> Vector) {
   for edit gust in @gusts { gust.position += shift_at(gust.position) }
 }
 

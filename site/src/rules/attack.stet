@@ -99,18 +99,13 @@ pub fn Attack.stop(edit self, edit room: Room) {
   room.villain.act(:idle)
 }
 
-// Resizes the table under him. A breath that he's drawing stays aimed at the same flame, or as far
-// from it as the flame had been snatched, in proportion.
-pub fn Attack.resize(edit self, edit room: Room, half_width: F64, now: Int) {
+// The table has changed its length since `before`. A breath that he's drawing stays aimed at the
+// same flame, or as far from it as the flame had been snatched, in proportion.
+pub fn Attack.aim_again(edit self, edit room: Room, before: Room, now: Int) {
   claim laws.is_motion(old room, room)
 
-  :drawing_breath(target, aim, from, until) = @phase else {
-    room.resize(half_width)
-    return
-  }
-
-  miss = (aim.x - room.candles[target].heart().x) * half_width / room.half_width
-  room.resize(half_width)
+  :drawing_breath(target, aim, from, until) = @phase else return
+  miss = (aim.x - before.candles[target].heart().x) * room.half_width / before.half_width
   moved = Vector { ..aim, x: room.candles[target].heart().x + miss }
   room.move_villain(place_beside(room, moved))
   @phase = :drawing_breath(target, moved, from, until)

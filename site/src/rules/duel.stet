@@ -51,8 +51,8 @@ pub fn Duel.hint(self) -> Str {
   }
 }
 
-pub fn Duel.resize(edit self, edit room: Room, half_width: F64) {
-  @attack.resize(edit room, half_width, @ticks)
+pub fn Duel.aim_again(edit self, edit room: Room, before: Room) {
+  @attack.aim_again(edit room, before, @ticks)
 }
 
 // Lets a frame pass for the hand, the room and the duel, and returns what happened to the candles.

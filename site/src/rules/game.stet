@@ -3,9 +3,12 @@
 import ./clock
 import ./duel { Duel }
 import ./hand { Guide, Hand }
+import ./laws
 import ./room { Report, Room }
 import ./tricks { Progress, Trick }
 import ./vector { Vector }
+
+part resize
 
 pub data Game {
   room: Room,
@@ -39,17 +42,6 @@ pub fn Game.move_hand(edit self, place: Vector, guide: Guide) { @hand.move_to(pl
 pub fn Game.press(edit self) { @hand.press(@room) }
 pub fn Game.release(edit self) { @hand.pinch_or_let_go(edit @room) }
 pub fn Game.leave(edit self) { @hand.leave_stirring(edit @room) }
-
-// The window has changed its size, though the table may keep its length.
-pub fn Game.resize(edit self, half_width: F64) {
-  @hand.leave_without_stirring(edit @room)
-  if half_width == @room.half_width { return }
-  if edit @duel is some(duel) {
-    duel.resize(edit @room, half_width)
-  } else {
-    @room.resize(half_width)
-  }
-}
 
 // Lets a frame pass, which lasts for `seconds` of ours.
 pub fn Game.advance(edit self, seconds: F64) -> Outcome {

@@ -1,12 +1,12 @@
 // Moving everything on the table when the table changes its length.
 part of room
 
-// Keeps the candles in view when the window changes its shape.
-pub fn Room.resize(edit self, half_width: F64) {
-  claim laws.is_motion(old self, self)
-
-  // No wind that a hand made is left for them to be moved into.
+// Each candle goes to its new place at once, with its smoke and any breath that's at it.
+pub fn Room.respace(edit self, half_width: F64) {
+  // There's no wind that a hand made for them to be moved into.
+  proved require every gust in @air.gusts { gust.is_breath }
   claim every gust in @air.gusts { gust.is_breath }
+  claim laws.is_motion(old self, self)
 
   @half_width = half_width
   setting.place_villain(edit @villain, half_width)
@@ -14,7 +14,7 @@ pub fn Room.resize(edit self, half_width: F64) {
   places = @seating.places_on(half_width, @reach().to_int_clamped(0, 9_999))
   shifts =
     List.filled_by(@candles.size, i => Vector { x: F64(places[i]) - @candles[i].footing.goal.x })
-  @air.make_way(place => shifts[nearest_flame(@candles, place)])
+  @air.shift(place => shifts[nearest_flame(@candles, place)])
   for i, edit candle in @candles { candle.shift(shifts[i]) }
 }
 

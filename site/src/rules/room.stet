@@ -69,6 +69,7 @@ pub fn Room.stir(edit self, from: Vector, to: Vector, velocity: Vector) {
 }
 
 pub fn Room.blow(edit self, mouth: Vector, aim: Vector) { @air.blow(mouth, aim) }
+pub fn Room.still_hand_wind(edit self) { @air.still_hand_wind() }
 
 pub fn Room.hold_match(edit self, head: Vector, velocity: Vector, finger: Vector) {
   @matchstick.hold_at(head, velocity, finger)

@@ -27,7 +27,7 @@ test "a table that shrinks keeps every candle on it, and none on top of another"
   room.put_down(0)
   room.carry(1, Vector { x: -540.0 })
   room.put_down(1)
-  room.resize(235.0)
+  room.respace(235.0)
   _ = room.advance(2.0)
   places = room.candles.map(candle => candle.footing.position.x.round()).sorted()
   expect places[0] >= -201.0 and places[4] <= 201.0
@@ -37,7 +37,7 @@ test "a table that shrinks keeps every candle on it, and none on top of another"
 
 test "turning a phone spills no wax and chills no flame" {
   var room = Room(540.0)
-  room.resize(235.0)
+  room.respace(235.0)
   expect room.advance(0.3) == []
   expect room.candles.all(candle => candle.wax.dripped == 0 and candle.wick.heat > 9_900)
 }
@@ -207,7 +207,7 @@ test "resizing keeps the candles' order and huddles, and going back restores eve
   var room = Room(F64(first))
   room.move_villain(F64(villain_x))
   for (resized_to, index, x) in moves {
-    if resized_to is some(half_width) { room.resize(F64(half_width)) }
+    if resized_to is some(half_width) { room.respace(F64(half_width)) }
     room.carry(index, Vector { x: F64(x) })
     room.put_down(index)
   }
@@ -216,7 +216,7 @@ test "resizing keeps the candles' order and huddles, and going back restores eve
   for _ in 0..300 { room.glide(tick_seconds) }
   arranged = copy room
   for half_width in others {
-    room.resize(F64(half_width))
+    room.respace(F64(half_width))
     for _ in 0..60 { room.glide(tick_seconds) }
     expect row_of(room) == row_of(arranged)
     places = places_in(room).sorted()
@@ -224,7 +224,7 @@ test "resizing keeps the candles' order and huddles, and going back restores eve
     for i in 1..5 { expect places[i] - places[i - 1] >= 32.0 }
   }
 
-  room.resize(arranged.half_width)
+  room.respace(arranged.half_width)
   expect places_in(room) == places_in(arranged)
   expect room.villain.x.is_near(arranged.villain.x, 0.001)
 }

@@ -178,7 +178,7 @@ test "on a fresh table of any size, he's clear of every flame, and his shadow is
 ) {
   set_time_limit(180s)
   var room = Room(F64(first)), lighting = Lighting()
-  room.resize(F64(half_width))
+  room.respace(F64(half_width))
   for _ in 0..40 {
     _ = room.advance(0.25)
     for candle in room.candles {

@@ -2,11 +2,11 @@
 import ./air { Air }
 import ./dip { Contact }
 import ./drips { Drips }
-import ./fire
+import ./fire { Destination }
 import ./footing { Footing }
 import ./huddle { Huddle }
 import ./laws
-import ./puff { Puff, first_air, spoiling_air }
+import ./puff { Origin, Puff, first_air, spoiling_air }
 import ./trail { Trail }
 import ./vector { Vector }
 import ./wax { Units, Wax }
@@ -58,9 +58,8 @@ const melting_heat = 1_500
 // In each tick, a wick can soak up one unit in this many from the pool.
 const soak_ratio = 30
 
-// What happened to a candle in a tick. `leap` is how far from the wick the fire that lit it began,
-// or 0 if that began while a match was held close.
-pub type Change = blown_out | pinched | lost_fuel | caught(leap: F64)
+// What happened to a candle in a tick. A lighting has the origin of the fire that got to the wick.
+pub type Change = blown_out | pinched | lost_fuel | caught(Origin)
 
 pub type Candle {
   pub readonly wax: Wax,
@@ -158,8 +157,8 @@ pub fn Candle.tick(
   claim laws.keeps_vapor_law(old self, self)
   claim laws.keeps_fire_law(old self, self, flames)
   claim laws.keeps_lighting_law(old self, self)
-  claim laws.keeps_leap_law(old self, self, flames, contact != :far)
-  claim laws.keeps_laws(old self, self, air, flames, contact != :far)
+  claim laws.keeps_leap_law(old self, self, flames, contact.is_close())
+  claim laws.keeps_laws(old self, self, air, flames, contact.is_close())
 
   // Each change is reported, with its true cause.
   claim match result {
@@ -180,17 +179,14 @@ pub fn Candle.tick(
   }
 
   // A wick is only ever lit by fire that has reached the very end of its trail.
-  claim if @wick.is_lit and not old @wick.is_lit { @trail.leap_at_source() is not none }
-  claim if result is some(:caught(leap)) { laws.has_leap_at_wick(self, leap) }
-
-  // A match that's held close makes no leap. Only fire that was on the smoke already can.
-  claim if result is some(:caught(leap)) and contact != :far and not old @has_fire() { leap == 0.0 }
+  claim if @wick.is_lit and not old @wick.is_lit { @trail.origin_at_source() is not none }
+  claim if result is some(:caught(origin)) { laws.has_origin_at_wick(self, origin) }
 
   // Fire never comes from nowhere.
   claim if @has_fire() { old @has_fire() or not flames.is_empty() }
 
   (was_lit, was_pinched) = (@wick.is_lit, @is_pinched)
-  @trail.tick(air, huddle: huddle, wick: @source())
+  @trail.tick(air, @source(), huddle: huddle)
   is_heated = was_lit or flames.any(flame => flame.distance_to(@source()) < warming_reach)
   wind = @wind(air)
   @exchange_heat(wind, is_heated)
@@ -223,28 +219,28 @@ pub fn Candle.tick(
   // Nothing has spread yet.
   prove every i, puff in @trail.puffs { puff.is_burning == laws.burns_already(old self, self, i) }
   spec unburnt = @trail.puffs
-  wick = if contact == :far { some(@source()) } else { none }
-  @trail.burn(flames, wick)
+  destination = Destination { wick: @source(), is_match_close: contact.is_close() }
+  @trail.burn(flames, destination)
   prove every i, puff in unburnt {
     puff.starts_fire(flames) == laws.is_start(old self, self, flames, i)
   }
 
   prove every i, puff in unburnt {
     identical(
-      if puff.is_burning { puff.leap } else { fire.leap_from(puff, wick) },
-      laws.leap_at_start(old self, self, contact != :far, i),
+      if puff.is_burning { puff.origin } else { destination.origin_of_fire_at(puff.position) },
+      laws.origin_at_start(old self, self, contact.is_close(), i),
     )
   }
 
   // The fire is settled too, and lighting the wick won't change it.
   prove laws.keeps_fire_law(old self, self, flames)
-  prove laws.keeps_leap_law(old self, self, flames, contact != :far)
+  prove laws.keeps_leap_law(old self, self, flames, contact.is_close())
   if has_died { return cause_of_death(has_heat, was_pinched) }
 
   if was_lit or fuel < least_fuel { return none }
-  leap = try @trail.leap_at_source()
+  origin = try @trail.origin_at_source()
   @wick.kindle()
-  :caught(leap)
+  :caught(origin)
 }
 
 // A match that's put to the wick heats it, and melts enough wax for a flame, all at once.

@@ -61,7 +61,7 @@ test "a flame touched to fresh smoke runs down it, and takes a while to arrive" 
   var (candle, air) = smoking()
   expect run(edit candle, edit air, 1, flames: [smoke_of_age(candle, 70)]) == []
   expect run(edit candle, edit air, 20) == []
-  expect run(edit candle, edit air, 20) is [:caught(leap)] and 80.0 < leap < 120.0
+  expect run(edit candle, edit air, 20) is [:caught(:leap(leap))] and 80.0 < leap < 120.0
   expect run(edit candle, edit air, 120) == [] and candle.wick.is_lit
 }
 
@@ -96,7 +96,7 @@ test "a candle that's left out stops smoking, its pool sets, and a flame at its 
   var (candle, air) = smoking()
   expect run(edit candle, edit air, 1_200) == []
   expect candle.trail.puffs.is_empty() and candle.wax.melted == 0
-  expect run(edit candle, edit air, 30, flames: [candle.source()]) is [:caught(leap)]
+  expect run(edit candle, edit air, 30, flames: [candle.source()]) is [:caught(:leap(leap))]
     and leap < 15.0
   expect run(edit candle, edit air, 120) == [] and candle.wick.thirst() == 22
 }

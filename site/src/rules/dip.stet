@@ -21,6 +21,8 @@ const hair = 0.1
 // is `waiting` while it's another's turn.
 pub type Contact = far | passing | waiting | dipping | touching
 
+pub fn Contact.is_close(self) -> Bool { self != :far }
+
 // The wick that a match is dipping to, and for how many ticks it has been.
 data Target { index: Int, place: Vector, ticks: Int = 0 }
 

@@ -80,7 +80,7 @@ test "a match that's held near a cold wick lights it within a second, and ticks 
     var player = copy cold
     player.strike(player.wick(1) + Vector { x, y })
     player.wait(1.0)
-    expect player.room().lit_count() == 5 and player.changes() == [Change.caught(0.0)]
+    expect player.room().lit_count() == 5 and player.changes() == [Change.caught(:close_match)]
     expect not player.tricks().has(:relight)
   }
 }
@@ -220,7 +220,8 @@ test "a wick that he blows out beside a held match is lit within a second, in sp
   player.strike(player.wick(4) + Vector { x: -25.0 })
   while player.lit()[4] { player.frame() }
   player.wait(1.0)
-  expect player.changes() == [Change.blown_out, :caught(0.0)] and player.duel().score.total() == 0
+  expect player.changes() == [Change.blown_out, :caught(:close_match)]
+    and player.duel().score.total() == 0
 }
 
 test "a match that's drawn slowly across a cold wick still lights it by touch" {
@@ -259,7 +260,7 @@ test "a candle that has burned away stays out, and doesn't keep the match from o
   player.strike(player.wick(3) + Vector { x: 25.0 })
   expect player.pointer.distance_to(player.wick(4)).is_near(15.0, 1.0)
   player.wait(2.0)
-  expect player.changes() == [Change.pinched, :caught(0.0)]
+  expect player.changes() == [Change.pinched, :caught(:close_match)]
   expect player.lit() == [true, true, true, true, false]
 }
 
@@ -283,9 +284,9 @@ fn hold(edit room: Room, head: Vector, finger: Vector, ticks: Int) -> List<Repor
 fn wicks_in(reports: [Report]) -> List<Int> { reports.map(report => report.index) }
 
 // All that fire can change in each candle, apart from what it would count for.
-fn without_leaps(room: Room) -> List<(Wax, Wick, List<Puff>)> {
+fn without_origins(room: Room) -> List<(Wax, Wick, List<Puff>)> {
   room.candles.map(candle => {
-    (candle.wax, candle.wick, candle.trail.puffs.map(puff => Puff { ..puff, leap: 0.0 }))
+    (candle.wax, candle.wick, candle.trail.puffs.map(puff => Puff { ..puff, origin: :own_flame }))
   })
 }
 
@@ -316,7 +317,7 @@ test "in any wind a close wick is lit within a second, and a passing match does 
   var plain = copy room
   expect wicks_in(hold(edit room, finger, finger, 12))
     == wicks_in(hold(edit plain, finger, far_away, 12))
-  expect without_leaps(room) == without_leaps(plain)
+  expect without_origins(room) == without_origins(plain)
   _ = hold(edit room, finger, finger, 48)
   expect room.candles[index].wick.is_lit
 }

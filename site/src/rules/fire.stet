@@ -1,18 +1,24 @@
 // The two ways in which vapor catches fire. `puffs` is always one trail, from its oldest puff to
 // its newest.
-import ./puff { Puff }
+import ./puff { Origin, Puff }
 import ./vector { Vector }
 
-// The leap of a fire that begins at this puff. `wick` is none if the fire is to make no leap.
-pub fn leap_from(puff: Puff, wick: Vector?) -> F64 {
-  if wick is some(place) { puff.position.distance_to(place) } else { 0.0 }
+// The wick that a fire runs down to, as it is in this tick.
+pub data Destination { wick: Vector, is_match_close: Bool }
+
+pub fn Destination.origin_of_fire_at(self, place: Vector) -> Origin {
+  if @is_match_close { :close_match } else { :leap(place.distance_to(@wick)) }
 }
 
 // Lights the rich vapor that one of `flames` touches.
-pub fn touch(edit puffs: [Puff], flames: [Vector], wick: Vector?) {
+pub fn touch(edit puffs: [Puff], flames: [Vector], destination: Destination) {
   claim every i, was in old puffs {
     if not was.is_burning and was.is_rich() and was.is_touched_by(flames) {
-      identical(puffs[i], Puff { ..was, is_burning: true, leap: leap_from(was, wick) })
+      identical(puffs[i], Puff {
+        ..was,
+        is_burning: true,
+        origin: destination.origin_of_fire_at(was.position),
+      })
     } else {
       identical(puffs[i], was)
     }
@@ -21,7 +27,7 @@ pub fn touch(edit puffs: [Puff], flames: [Vector], wick: Vector?) {
   for edit puff in puffs {
     if not puff.is_burning and puff.is_rich() and puff.is_touched_by(flames) {
       puff.is_burning = true
-      puff.leap = leap_from(puff, wick)
+      puff.origin = destination.origin_of_fire_at(puff.position)
     }
   }
 }
@@ -37,11 +43,11 @@ fn spread_once(edit puffs: [Puff]) {
     identical(puffs[i], Puff {
       ..was,
       is_burning: was.is_burning or (was.is_rich() and is_next_to_fire(old puffs, i)),
-      leap: puffs[i].leap,
+      origin: puffs[i].origin,
     })
   }
 
-  claim keeps_leaps(old puffs, puffs, 1)
+  claim keeps_origins(old puffs, puffs, 1)
 
   // A puff that has only just caught mustn't pass the fire on until the next call.
   var was_last_burning = false
@@ -54,7 +60,7 @@ fn spread_once(edit puffs: [Puff]) {
       i + 1 < puffs.size and puffs[i + 1].is_burning and puffs[i].is_linked_to(puffs[i + 1])
     if not was_burning and (from_above or from_below) and puffs[i].is_rich() {
       puffs[i].is_burning = true
-      puffs[i].leap = puffs[if from_below { i + 1 } else { i - 1 }].leap
+      puffs[i].origin = puffs[if from_below { i + 1 } else { i - 1 }].origin
     }
 
     was_last_burning = was_burning
@@ -79,13 +85,13 @@ pub spec fn is_on_way(k: Int, source: Int, target: Int) -> Bool {
   source < k <= target or target <= k < source
 }
 
-// Each burning puff has the leap of a fire that got to it without passing another.
-spec fn keeps_leaps(before: [Puff], after: [Puff], links: Int) -> Bool {
+// Each burning puff has the origin of a fire that got to it without passing another.
+spec fn keeps_origins(before: [Puff], after: [Puff], links: Int) -> Bool {
   every i, puff in after {
     not puff.is_burning or any source, was in before {
       was.is_burning
         and reaches(before, source, i, links)
-        and identical(puff.leap, was.leap)
+        and identical(puff.origin, was.origin)
         and every k, other in before { not (other.is_burning and is_on_way(k, source, i)) }
     }
   }
@@ -94,7 +100,7 @@ spec fn keeps_leaps(before: [Puff], after: [Puff], links: Int) -> Bool {
 // Moves the fire on by `links` links.
 pub fn spread(edit puffs: [Puff], links: Size) {
   claim every i, was in old puffs {
-    identical(puffs[i], Puff { ..was, is_burning: puffs[i].is_burning, leap: puffs[i].leap })
+    identical(puffs[i], Puff { ..was, is_burning: puffs[i].is_burning, origin: puffs[i].origin })
   }
 
   // Fire never jumps a gap or crosses lean vapor, and nothing else stops it.
@@ -103,12 +109,12 @@ pub fn spread(edit puffs: [Puff], links: Size) {
       == any source, was in old puffs { was.is_burning and reaches(old puffs, source, i, links) }
   }
 
-  claim keeps_leaps(old puffs, puffs, links)
+  claim keeps_origins(old puffs, puffs, links)
 
   for done in 0..links {
-    invariant keeps_leaps(old puffs, puffs, done)
+    invariant keeps_origins(old puffs, puffs, done)
     invariant every i, was in old puffs {
-      identical(puffs[i], Puff { ..was, is_burning: puffs[i].is_burning, leap: puffs[i].leap })
+      identical(puffs[i], Puff { ..was, is_burning: puffs[i].is_burning, origin: puffs[i].origin })
     }
 
     invariant every i, puff in puffs {

@@ -52,21 +52,27 @@ test "vapor doesn't light itself" {
   expect after_spreading("", 9) == ""
 }
 
+fn wick_at(y: F64, is_match_close: Bool = false) -> Destination {
+  Destination { wick: Vector { y }, is_match_close }
+}
+
 test "a flame lights just the rich vapor that it touches" {
   // The puffs are at 16, 32, 48, 64 and 80.
   var puffs = trail_of("ooo.o")
-  touch(edit puffs, [Vector { x: 13.5, y: 16.0 }, Vector { y: 64.0 }], Vector { y: 80.0 })
+  touch(edit puffs, [Vector { x: 13.5, y: 16.0 }, Vector { y: 64.0 }], wick_at(80.0))
   expect picture_of(puffs) == "ooo.o"
-  touch(edit puffs, [Vector { y: 40.0 }], Vector { y: 80.0 })
+  touch(edit puffs, [Vector { y: 40.0 }], wick_at(80.0))
   expect picture_of(puffs) == "o**.o"
-  expect puffs.map(puff => puff.leap) == [0.0, 48.0, 32.0, 0.0, 0.0]
+  expect puffs.map(puff => puff.origin)
+    == [:own_flame, :leap(48.0), :leap(32.0), :own_flame, :own_flame]
 }
 
-test "each fire keeps its own leap, whatever catches behind it" {
+test "each fire keeps its own origin, whatever catches behind it" {
   var puffs = trail_of("oooooo")
-  touch(edit puffs, [Vector { y: 64.0 }], none)
-  touch(edit puffs, [Vector { y: 16.0 }], Vector { y: 96.0 })
+  touch(edit puffs, [Vector { y: 64.0 }], wick_at(96.0, is_match_close: true))
+  touch(edit puffs, [Vector { y: 16.0 }], wick_at(96.0))
   spread(edit puffs, 3)
   expect picture_of(puffs) == "******"
-  expect puffs.map(puff => puff.leap) == [80.0, 80.0, 0.0, 0.0, 0.0, 0.0]
+  expect puffs.map(puff => puff.origin)
+    == List.filled(2, Origin.leap(80.0)) + List.filled(4, Origin.close_match)
 }

@@ -151,7 +151,7 @@ test "a match in the smoke of a candle that was blown out relights it from far a
   player.wait(each(1.5, 3.5))
   player.use_match(player.wick(0) - Vector { y: 75.0 }, 0.3)
   player.wait(1.0)
-  expect player.changes() is [:blown_out, :caught(leap)] and leap > 55.0
+  expect player.changes() is [:blown_out, :caught(:leap(leap))] and leap > 55.0
 }
 
 test "a match does nothing beside the smoke, or once the smoke is stale" {
@@ -234,7 +234,7 @@ test "one candle's flame relights another down its smoke" {
   player.wait(0.7)
   player.stroke_to(Vector { x: -32.0, y: -200.0 }, 300.0)
   player.wait(1.5)
-  expect player.changes() is [:pinched, :caught(leap)] and leap > 55.0
+  expect player.changes() is [:pinched, :caught(:leap(leap))] and leap > 55.0
 }
 
 type HalfWidth = Int where 235 <= it <= 540

@@ -5,6 +5,7 @@ import ./air { Air }
 import ./candle { Candle }
 import ./fire
 import ./matchstick { Matchstick }
+import ./puff { Origin }
 import ./room { Room }
 import ./vector { Vector }
 
@@ -80,20 +81,21 @@ pub spec fn keeps_fire_law(was: Candle, now: Candle, flames: [Vector]) -> Bool {
   }
 }
 
-// A puff that burns on keeps its leap, and the wick's own flame has none. A fire that has just
-// caught has its distance from the wick, unless a match is held close to that.
-pub spec fn leap_at_start(was: Candle, now: Candle, is_match_close: Bool, i: Int) -> F64 {
+// A puff that burns on keeps its origin, and a new one that burns is the wick's own flame. A fire
+// that has just caught has leapt its distance from the wick, unless a match is held close to that.
+pub spec fn origin_at_start(was: Candle, now: Candle, is_match_close: Bool, i: Int) -> Origin {
   require 0 <= i < now.trail.puffs.size
 
   lasting = was.trail.lasting()
   if burns_already(was, now, i) {
-    return if i < lasting.size { lasting[i].leap } else { 0.0 }
+    return if i < lasting.size { lasting[i].origin } else { :own_flame }
   }
 
-  if is_match_close { 0.0 } else { now.trail.puffs[i].position.distance_to(now.source()) }
+  if is_match_close { return :close_match }
+  :leap(now.trail.puffs[i].position.distance_to(now.source()))
 }
 
-// A fire takes its leap along with it, and never past the start of another.
+// A fire takes its origin along with it, and never past the start of another.
 pub spec fn keeps_leap_law(
   was: Candle,
   now: Candle,
@@ -105,7 +107,7 @@ pub spec fn keeps_leap_law(
     not puff.is_burning or any source, _ in puffs {
       is_start(was, now, flames, source)
         and fire.reaches(puffs, source, i, links_per_tick)
-        and identical(puff.leap, leap_at_start(was, now, is_match_close, source))
+        and identical(puff.origin, origin_at_start(was, now, is_match_close, source))
         and every k, _ in puffs {
           not (is_start(was, now, flames, k) and fire.is_on_way(k, source, i))
         }
@@ -113,9 +115,11 @@ pub spec fn keeps_leap_law(
   }
 }
 
-// Whether this is the leap of the fire that's at the candle's wick.
-pub spec fn has_leap_at_wick(candle: Candle, leap: F64) -> Bool {
-  candle.trail.puffs.last() is some(newest) and newest.is_burning and identical(newest.leap, leap)
+// Whether this is the origin of the fire that's at the candle's wick.
+pub spec fn has_origin_at_wick(candle: Candle, origin: Origin) -> Bool {
+  candle.trail.puffs.last() is some(newest)
+    and newest.is_burning
+    and identical(newest.origin, origin)
 }
 
 // A wick that's out lights just when the vapor that's leaving it burns, and is enough for a flame.

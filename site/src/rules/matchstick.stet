@@ -62,9 +62,10 @@ pub fn Matchstick.tick(edit self, air: Air, wicks: [Vector?]) {
   offset = @dip.offset
   @dip.tick(@finger, wicks)
   @trail.shift(@dip.offset - offset)
-  @trail.tick(air)
+  source = head + @dip.offset
+  @trail.tick(air, source)
   @trail.feed(Puff {
-    position: head + @dip.offset,
+    position: source,
     velocity: @velocity * 0.6 + Vector { y: -70.0 },
     fuel: steady_fuel + max(flare_ticks - @ticks_alight, 0) / 2,
     is_burning: true,

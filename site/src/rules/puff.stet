@@ -27,6 +27,15 @@ pub const spoiling_air = 1_000
 // Smoke has faded from sight at this age, in ticks.
 pub const oldest_age = 280
 
+// Where a fire began.
+pub type Origin =
+  // It's the flame of the wick or the match that gave the vapor off.
+  | own_flame
+  // It caught the smoke while a match was held close to the wick.
+  | close_match
+  // It caught the smoke this far from the wick, with no match close.
+  | leap(distance: F64)
+
 pub data Puff {
   position: Vector,
   velocity: Vector = Vector {},
@@ -34,8 +43,8 @@ pub data Puff {
   air: Int = first_air,
   age: Int = 0,
   is_burning: Bool = false,
-  // How far from the wick the fire that's burning it caught the smoke, or 0 if that's no trick.
-  leap: F64 = 0.0,
+  // That of the fire that's burning it, if one is.
+  origin: Origin = :own_flame,
   // False if the wick paused, or its flame was torn off, just before this puff left it.
   follows_on: Bool = true,
 }
@@ -89,10 +98,11 @@ pub spec fn Puff.is_gone_after_tick(self) -> Bool {
 }
 
 // A burning puff uses one unit of fuel in each tick, so a flame is as tall as its wick is generous.
-// Smoke keeps its fuel and takes in air, the faster the harder the wind blows.
-pub fn Puff.tick(edit self, air: Air, huddle: Huddle, wick: Vector? = none) {
+// Smoke keeps its fuel and takes in air, the faster the harder the wind blows. `source` is where
+// its trail begins.
+pub fn Puff.tick(edit self, air: Air, source: Vector, huddle: Huddle) {
   claim @is_aged_from(old self) and @is_burning == old @burns_on()
-  claim identical(@leap, old @leap)
+  claim identical(@origin, old @origin)
 
   // Lean vapor never turns rich again.
   claim if @is_rich() { old @is_rich() }
@@ -108,7 +118,7 @@ pub fn Puff.tick(edit self, air: Air, huddle: Huddle, wick: Vector? = none) {
     @velocity = @velocity.toward(push + Vector { y: -340.0 }, 0.085)
   } else {
     @air += 2 + (wind.length() / 22.0).to_int_clamped(0, 100)
-    if wick is some(place) and (@position.x - place.x).abs() > widest_stray { @air += spoiling_air }
+    if (@position.x - source.x).abs() > widest_stray { @air += spoiling_air }
     @velocity = @velocity.toward(wind + Vector { y: -92.0 } + @wandering(air), 0.12)
   }
 }

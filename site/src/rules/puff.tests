@@ -1,7 +1,7 @@
 // For how many ticks an ember's freshest puff is rich, if it stays where it is.
 fn ticks_rich(air: Air) -> Int {
   var puff = Puff { position: Vector {}, fuel: 8 }
-  while puff.is_rich() { puff.tick(air, Huddle {}) }
+  while puff.is_rich() { puff.tick(air, Vector {}, Huddle {}) }
   puff.age - 1
 }
 

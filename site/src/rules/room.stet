@@ -9,7 +9,6 @@ import ./matchstick { Matchstick }
 import ./puff { Puff }
 import ./seating { Seating }
 import ./setting
-import ./tricks
 import ./vector { Vector }
 import ./villain { Villain }
 
@@ -135,18 +134,12 @@ fn Room.tick(edit self) -> List<Report> {
   claim if @has_fire() { old @has_fire() }
   claim laws.is_tick(old self, self)
 
-  // A lighting is reported with the leap of the fire that has got to that wick.
+  // A lighting is reported with the origin of the fire that has got to that wick.
   claim every report in result {
     0 <= report.index < @candles.size
-      and if report.change is :caught(leap) { laws.has_leap_at_wick(@candles[report.index], leap) }
-  }
-
-  // Lighting a cold wick with a match that's held close is no trick, and so earns no point.
-  claim every report in result {
-    0 <= report.index < @candles.size
-      and ((old @candles)[report.index].has_fire()
-        or not laws.is_close(@matchstick, (old @candles)[report.index])
-        or not tricks.is_relight(report.change))
+      and if report.change is :caught(origin) {
+        laws.has_origin_at_wick(@candles[report.index], origin)
+      }
   }
 
   @air.tick()

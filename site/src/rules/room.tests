@@ -49,7 +49,7 @@ test "turning a phone takes a candle's smoke along with it" {
   player.resize(235.0)
   player.use_match(player.wick(0) - Vector { y: 75.0 }, 0.3)
   player.wait(1.0)
-  expect player.changes() is [:pinched, :caught(leap)] and leap > 55.0
+  expect player.changes() is [:pinched, :caught(:leap(leap))] and leap > 55.0
 }
 
 test "a window that's slowly narrowed merges no flames, and the row comes back as it's widened" {
@@ -257,7 +257,7 @@ test "on a row of any size, a breath blows out one flame, which stays out, and w
       rival.use_match(rival.wick(index) - Vector { y: 50.0 }, 0.2)
       rival.wait(0.5)
       if was_lit {
-        expect rival.changes().last() is some(:caught(leap)) and leap >= 30.0
+        expect rival.changes().last() is some(:caught(:leap(leap))) and leap >= 30.0
       }
 
       // This is the soonest that the villain can blow again.

@@ -38,7 +38,8 @@ pub fn Score.note_change(edit self, candle: Int, change: Change, tick: Int) {
   claim @breaths == old @breaths
 
   // A point is a candle that's at stake, and is lit from 30 away or more.
-  spec earns = (old @is_at_stake)[candle] and change is :caught(leap) and leap >= 30.0
+  spec earns =
+    (old @is_at_stake)[candle] and change is :caught(:leap(distance)) and distance >= 30.0
   claim @points.size == old @points.size + (if earns { 1 } else { 0 })
 
   // It's at stake from being blown out within a second of his breath at it, until it's next lit.

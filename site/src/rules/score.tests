@@ -10,20 +10,21 @@ fn total_after(candle: Int, changes: [(Change, Int)]) -> Int {
 }
 
 test "a point takes his own candle, blown out within a second, and then lit from 30 away" {
-  expect total_after(2, [(:blown_out, 160), (:caught(30.0), 900)]) == 1
-  expect total_after(2, [(:blown_out, 161), (:caught(30.0), 900)]) == 0
-  expect total_after(2, [(:blown_out, 102), (:caught(29.9), 900)]) == 0
-  expect total_after(3, [(:blown_out, 102), (:caught(50.0), 900)]) == 0
-  expect total_after(2, [(each(Change.pinched, :lost_fuel), 102), (:caught(50.0), 900)]) == 0
+  expect total_after(2, [(:blown_out, 160), (:caught(:leap(30.0)), 900)]) == 1
+  expect total_after(2, [(:blown_out, 161), (:caught(:leap(30.0)), 900)]) == 0
+  expect total_after(2, [(:blown_out, 102), (:caught(:leap(29.9)), 900)]) == 0
+  expect total_after(2, [(:blown_out, 102), (:caught(:close_match), 900)]) == 0
+  expect total_after(3, [(:blown_out, 102), (:caught(:leap(50.0)), 900)]) == 0
+  expect total_after(2, [(each(Change.pinched, :lost_fuel), 102), (:caught(:leap(50.0)), 900)]) == 0
 }
 
 test "only the next lighting counts, even if the candle is blown out again within the second" {
   (first_leap, total) = each((50.0, 1), (5.0, 0))
   again = [
     (Change.blown_out, 102),
-    (:caught(first_leap), 130),
+    (:caught(:leap(first_leap)), 130),
     (:blown_out, 150),
-    (:caught(50.0), 300),
+    (:caught(:leap(50.0)), 300),
   ]
   expect total_after(2, again) == total
 }

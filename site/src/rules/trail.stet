@@ -1,8 +1,8 @@
 // The chain of puffs that rises from one wick or match.
 import ./air { Air }
-import ./fire
+import ./fire { Destination }
 import ./huddle { Huddle }
-import ./puff { Puff }
+import ./puff { Origin, Puff }
 import ./vector { Vector }
 
 // Smoke gains one link in each tick, so fire has to be faster than that to get down it.
@@ -25,10 +25,10 @@ pub fn Trail.has_fire(self) -> Bool { @puffs.any(puff => puff.is_burning) }
 
 pub spec fn Trail.fuel(self) -> Int { @puffs.sum(puff => puff.fuel) }
 
-// The leap of the fire that's burning at its source, if one is.
-pub fn Trail.leap_at_source(self) -> F64? {
+// The origin of the fire that's burning at its source, if one is.
+pub fn Trail.origin_at_source(self) -> Origin? {
   if @is_attached and @puffs.last() is some(newest) and newest.is_burning {
-    newest.leap
+    newest.origin
   } else {
     none
   }
@@ -72,7 +72,7 @@ pub spec fn Trail.lasting(self) -> [Puff] {
   @puffs[(@puffs.find_where(puff => not puff.is_gone_after_tick()) else @puffs.size)..]
 }
 
-pub fn Trail.tick(edit self, air: Air, huddle: Huddle = Huddle {}, wick: Vector? = none) {
+pub fn Trail.tick(edit self, air: Air, source: Vector, huddle: Huddle = Huddle {}) {
   claim if @has_fire() { old @has_fire() }
   claim @is_attached == old @is_attached
 
@@ -81,10 +81,10 @@ pub fn Trail.tick(edit self, air: Air, huddle: Huddle = Huddle {}, wick: Vector?
   claim every i, was in old @lasting() {
     @puffs[i].is_aged_from(was)
       and @puffs[i].is_burning == was.burns_on()
-      and identical(@puffs[i].leap, was.leap)
+      and identical(@puffs[i].origin, was.origin)
   }
 
-  for edit puff in @puffs { puff.tick(air, huddle, wick: wick) }
+  for edit puff in @puffs { puff.tick(air, source, huddle) }
   @puffs.remove_range(0, @puffs.find_where(puff => not puff.is_gone()) else @puffs.size)
 }
 
@@ -97,19 +97,18 @@ pub fn Trail.feed(edit self, puff: Puff) {
 }
 
 pub fn Trail.detach(edit self) {
-  claim identical(@puffs, old @puffs) and @leap_at_source() is none
+  claim identical(@puffs, old @puffs) and @origin_at_source() is none
 
   @is_attached = false
 }
 
-// Lets other flames light it, and moves its own fire along. The leap of a new fire is measured to
-// `wick`, and is 0 if that's none.
-pub fn Trail.burn(edit self, flames: [Vector], wick: Vector?) {
+// Lets other flames light it, and moves its own fire along.
+pub fn Trail.burn(edit self, flames: [Vector], destination: Destination) {
   claim if @has_fire() { old @has_fire() or not flames.is_empty() }
 
   claim @is_attached == old @is_attached and @puffs.size == old @puffs.size
   claim every i, was in old @puffs {
-    identical(@puffs[i], Puff { ..was, is_burning: @puffs[i].is_burning, leap: @puffs[i].leap })
+    identical(@puffs[i], Puff { ..was, is_burning: @puffs[i].is_burning, origin: @puffs[i].origin })
   }
 
   // A puff burns now just if a short, unbroken, rich path joins it to one that was burning or that
@@ -120,18 +119,21 @@ pub fn Trail.burn(edit self, flames: [Vector], wick: Vector?) {
     }
   }
 
-  // It has the leap of that one, and no other fire began on the way.
+  // It has the origin of that one, and no other fire began on the way.
   claim every i, puff in @puffs {
     not puff.is_burning or any source, was in old @puffs {
       was.starts_fire(flames)
         and fire.reaches(@puffs, source, i, links_per_tick)
-        and identical(puff.leap, if was.is_burning { was.leap } else { fire.leap_from(was, wick) })
+        and identical(
+          puff.origin,
+          if was.is_burning { was.origin } else { destination.origin_of_fire_at(was.position) },
+        )
         and every k, other in old @puffs {
           not (other.starts_fire(flames) and fire.is_on_way(k, source, i))
         }
     }
   }
 
-  fire.touch(edit @puffs, flames, wick)
+  fire.touch(edit @puffs, flames, destination)
   fire.spread(edit @puffs, links_per_tick)
 }

@@ -11,12 +11,13 @@ fn smoke(fuels: [Int]) -> Trail {
 fn burning(trail: Trail) -> List<Bool> { trail.puffs.map(puff => puff.is_burning) }
 
 test "a spent puff stays until it's the oldest, and fire can't cross it" {
+  foot = Vector { y: 30.0 }
   var trail = smoke([0, 8, 0, 8, 0])
-  trail.tick(Air())
+  trail.tick(Air(), foot)
   expect trail.puffs.map(puff => puff.fuel) == [8, 0, 8, 0]
 
   // The rich puffs are close enough to be linked, if nothing lay between them.
   expect trail.puffs[0].is_linked_to(trail.puffs[2])
-  trail.burn([Vector { y: -6.0 }], none)
+  trail.burn([Vector { y: -6.0 }], Destination { wick: foot, is_match_close: false })
   expect burning(trail) == [true, false, false, false]
 }

@@ -24,7 +24,9 @@ table how_to(trick: Trick) -> Str {
 // Fire that comes this far has plainly come down the smoke.
 const least_leap = 30.0
 
-pub fn is_relight(change: Change) -> Bool { change is :caught(leap) and leap >= least_leap }
+pub fn is_relight(change: Change) -> Bool {
+  change is :caught(:leap(distance)) and distance >= least_leap
+}
 
 // A wave at 150 units a second stirs the air more than this, wherever it crosses a flame.
 const leaning_wind = 25.0

@@ -58,6 +58,9 @@ const melting_heat = 1_500
 // In each tick, a wick can soak up one unit in this many from the pool.
 const soak_ratio = 30
 
+// The least wax from which a wick can soak up the fuel for a flame, since it rounds up.
+const least_wax = (least_fuel - 1) * soak_ratio + 1
+
 // What happened to a candle in a tick. A lighting has the origin of the fire that got to the wick.
 pub type Change = blown_out | pinched | lost_fuel | caught(Origin)
 
@@ -76,7 +79,7 @@ pub type Candle {
   // There's never more fuel in the air than has left the wick.
   claim @trail.fuel() <= @wax.vapor
   // A flame's pool never runs dry while there's wax to melt.
-  claim if @wick.is_lit { @wax.melted >= soak_ratio - 1 or @wax.solid == 0 }
+  claim if @wick.is_lit { @wax.melted >= least_wax - least_fuel or @wax.solid == 0 }
 
 // A candle that has been burning for long enough to fill its pool.
 pub fn Candle.new(x: F64, units: Units) -> Candle {
@@ -92,7 +95,7 @@ pub fn Candle.has_fire(self) -> Bool { @wick.is_lit or @trail.has_fire() }
 pub fn Candle.source(self) -> Vector { @footing.up(holder_height + @height() + wick_length * 0.7) }
 
 // Whether it's out, and has the wax to feed a flame.
-pub fn Candle.can_be_lit(self) -> Bool { not @wick.is_lit and @wax.remaining() > soak_ratio }
+pub fn Candle.can_be_lit(self) -> Bool { not @wick.is_lit and @wax.remaining() >= least_wax }
 
 // Where a wind does its flame the most harm.
 pub fn Candle.heart(self) -> Vector { @source() - Vector { y: flame_middle } }
@@ -150,25 +153,8 @@ pub fn Candle.tick(
   huddle: Huddle,
   contact: Contact = :far,
 ) -> Change? {
-  claim @wax.total == old @wax.total
-  claim @wax.vapor >= old @wax.vapor and @wax.dripped >= old @wax.dripped
-
-  claim laws.keeps_flame_law(old self, self, air)
-  claim laws.keeps_vapor_law(old self, self)
-  claim laws.keeps_fire_law(old self, self, flames)
-  claim laws.keeps_lighting_law(old self, self)
-  claim laws.keeps_leap_law(old self, self, flames, contact.is_close())
   claim laws.keeps_laws(old self, self, air, flames, contact.is_close())
-
-  // Each change is reported, with its true cause.
-  claim match result {
-    none => @wick.is_lit == old @wick.is_lit
-    some(:caught(_)) => @wick.is_lit and not old @wick.is_lit
-    some(cause) => old @wick.is_lit
-      and not @wick.is_lit
-      and (cause is :pinched) == old @is_pinched
-      and (cause is :lost_fuel) == (laws.heat_left(old self, air) >= flame_heat)
-  }
+  claim laws.is_true_report(old self, self, air, result)
 
   // A pinch lasts for one tick.
   claim not @is_pinched
@@ -180,67 +166,109 @@ pub fn Candle.tick(
 
   // A wick is only ever lit by fire that has reached the very end of its trail.
   claim if @wick.is_lit and not old @wick.is_lit { @trail.origin_at_source() is not none }
-  claim if result is some(:caught(origin)) { laws.has_origin_at_wick(self, origin) }
 
   // Fire never comes from nowhere.
   claim if @has_fire() { old @has_fire() or not flames.is_empty() }
 
-  (was_lit, was_pinched) = (@wick.is_lit, @is_pinched)
-  @trail.tick(air, @source(), huddle: huddle)
-  is_heated = was_lit or flames.any(flame => flame.distance_to(@source()) < warming_reach)
-  wind = @wind(air)
-  @exchange_heat(wind, is_heated)
-  is_touched = contact == :touching and not was_lit
-  if is_touched { @take_match() }
-  has_heat = @wick.is_lit
-
-  // This is what tells a lack of heat from a lack of fuel.
-  prove if was_lit { has_heat == (laws.heat_left(old self, air) >= flame_heat) }
-  fuel = @draw_fuel(huddle.vigor(@source(), air.seconds), wind, is_heated)
-  @wick.feed(fuel)
-
-  // A flame's fate is settled here, whatever the trail does next.
-  prove laws.keeps_flame_law(old self, self, air)
-
-  // The last of a dying flame is torn off, or it would light the smoke that follows it.
-  has_died = was_lit and not @wick.is_lit
-  if has_died { @trail.detach() }
-  @unsettled_ticks = if @is_unsettled_by(air, flames) {
-    settling_ticks
-  } else {
-    max(@unsettled_ticks - 1, 0)
-  }
-
-  @trail.feed(@new_puff(fuel, wind, is_touched))
-
-  // The vapor is settled too. From here on, only which puffs burn can change.
-  prove laws.keeps_vapor_law(old self, self)
-
-  // Nothing has spread yet.
-  prove every i, puff in @trail.puffs { puff.is_burning == laws.burns_already(old self, self, i) }
+  (fuel, death) = @make_vapor(air, flames, huddle, contact)
   spec unburnt = @trail.puffs
-  destination = Destination { wick: @source(), is_match_close: contact.is_close() }
+  is_match_close = contact.is_close()
+  destination = Destination { wick: @source(), is_match_close }
   @trail.burn(flames, destination)
+
+  // The fire is settled here, and lighting the wick won't change it.
   prove every i, puff in unburnt {
     puff.starts_fire(flames) == laws.is_start(old self, self, flames, i)
   }
 
   prove every i, puff in unburnt {
     identical(
-      if puff.is_burning { puff.origin } else { destination.origin_of_fire_at(puff.position) },
-      laws.origin_at_start(old self, self, contact.is_close(), i),
+      destination.origin_from(puff),
+      laws.origin_at_start(old self, self, is_match_close, i),
     )
   }
 
-  // The fire is settled too, and lighting the wick won't change it.
   prove laws.keeps_fire_law(old self, self, flames)
-  prove laws.keeps_leap_law(old self, self, flames, contact.is_close())
-  if has_died { return cause_of_death(has_heat, was_pinched) }
+  prove laws.keeps_leap_law(old self, self, flames, is_match_close)
+  if death is not none { death } else { @catch_fire(fuel) }
+}
 
-  if was_lit or fuel < least_fuel { return none }
+// Ages the trail, feeds the wick, and adds the vapor that leaves it. Returns how many units that
+// is, and why the flame died, if it did.
+fn Candle.make_vapor(
+  edit self,
+  air: Air,
+  flames: [Vector],
+  huddle: Huddle,
+  contact: Contact,
+) -> (Units, Change?) {
+  claim laws.keeps_wax_law(old self, self) and result.0 == laws.vapor_made(old self, self)
+  claim laws.keeps_flame_law(old self, self, air) and laws.keeps_vapor_law(old self, self)
+  claim laws.is_true_report(old self, self, air, result.1) and result.1 is not some(:caught(_))
+  claim not @is_pinched
+  claim if @wick.is_lit { result.0 >= least_fuel }
+  claim if result.0 >= least_fuel { @wax.melted >= least_wax - least_fuel }
+
+  // No fire has caught or spread yet.
+  claim if @has_fire() { old @has_fire() }
+  claim every i, puff in @trail.puffs {
+    puff.is_burning == laws.burns_already(old self, self, i)
+      and if puff.is_burning {
+        identical(puff.origin, laws.origin_at_start(old self, self, contact.is_close(), i))
+      }
+  }
+
+  @trail.tick(air, @source(), huddle: huddle)
+  exposure = @exposure(air, flames, huddle, contact)
+  (fuel, death) = @feed_wick(exposure)
+
+  // The last of a dying flame is torn off, or it would light the smoke that follows it.
+  if death is not none { @trail.detach() }
+  @watch_air(air, flames)
+  @trail.feed(@new_puff(fuel, exposure))
+  (fuel, death)
+}
+
+// Settles a flame's fate, whatever the trail does next.
+fn Candle.feed_wick(edit self, exposure: Exposure) -> (Units, Change?) {
+  (was_lit, was_pinched) = (@wick.is_lit, @is_pinched)
+  @exchange_heat(exposure)
+  if exposure.has_match_on { @take_match() }
+  had_heat = @wick.is_lit
+  fuel = @draw_fuel(exposure)
+  @wick.feed(fuel)
+  has_died = was_lit and not @wick.is_lit
+  (fuel, if has_died { some(cause_of_death(had_heat, was_pinched)) } else { none })
+}
+
+// Lights a wick that's out, if fire has got to it and it has just given the fuel for a flame.
+fn Candle.catch_fire(edit self, fuel: Units) -> Change? {
+  proved require fuel < least_fuel or @wax.melted >= least_wax - least_fuel
+
+  if @wick.is_lit or fuel < least_fuel { return none }
   origin = try @trail.origin_at_source()
   @wick.kindle()
   :caught(origin)
+}
+
+// What the room does to a wick in one tick.
+data Exposure {
+  wind: Vector,
+  // How many times its usual wax it draws.
+  vigor: F64,
+  // Whether its own flame warms it, or another that's near.
+  is_heated: Bool,
+  // Whether it's out, and a match has dipped right to it.
+  has_match_on: Bool,
+}
+
+fn Candle.exposure(self, air: Air, flames: [Vector], huddle: Huddle, contact: Contact) -> Exposure {
+  Exposure {
+    wind: @wind(air),
+    vigor: huddle.vigor(@source(), air.seconds),
+    is_heated: @wick.is_lit or flames.any(flame => flame.distance_to(@source()) < warming_reach),
+    has_match_on: contact == :touching and not @wick.is_lit,
+  }
 }
 
 // A match that's put to the wick heats it, and melts enough wax for a flame, all at once.
@@ -250,20 +278,29 @@ fn Candle.take_match(edit self) {
 }
 
 // Melts, spills and soaks up a tick's wax. Returns how many units left the wick as vapor.
-fn Candle.draw_fuel(edit self, vigor: F64, wind: Vector, is_heated: Bool) -> Units {
+fn Candle.draw_fuel(edit self, exposure: Exposure) -> Units {
   claim identical(self, Candle { ..old self, wax: @wax, drips: @drips })
   claim @wax.total == old @wax.total and @wax.dripped >= old @wax.dripped
   claim @wax.vapor == old @wax.vapor + result
   claim if @wick.is_lit {
-    (result >= least_fuel) == (old @wax.remaining() > soak_ratio)
+    (result >= least_fuel) == (old @wax.remaining() >= least_wax)
   }
 
-  claim if result >= least_fuel { @wax.melted >= soak_ratio - 1 }
+  claim if result >= least_fuel { @wax.melted >= least_wax - least_fuel }
 
-  thirst = @thirst(vigor)
-  if is_heated or @wick.heat >= melting_heat { @melt(thirst, wind) } else { @wax.harden(8) }
-  @overflow(wind)
+  thirst = @thirst(exposure.vigor)
+  is_melting = exposure.is_heated or @wick.heat >= melting_heat
+  if is_melting { @melt(thirst, exposure.wind) } else { @wax.harden(8) }
+  @overflow(exposure.wind)
   @wax.evaporate(min(thirst, @wax.melted.ceil_div(soak_ratio)))
+}
+
+fn Candle.watch_air(edit self, air: Air, flames: [Vector]) {
+  @unsettled_ticks = if @is_unsettled_by(air, flames) {
+    settling_ticks
+  } else {
+    max(@unsettled_ticks - 1, 0)
+  }
 }
 
 // Whether this is an ember, and a wind could throw one of `flames` into its smoke.
@@ -284,12 +321,12 @@ fn Candle.thinning(self, wind: Vector) -> Int {
 }
 
 // Vapor that leaves the wick inside a match's flame has no time to be thinned.
-fn Candle.new_puff(self, fuel: Units, wind: Vector, is_touched: Bool) -> Puff {
+fn Candle.new_puff(self, fuel: Units, exposure: Exposure) -> Puff {
   Puff {
     position: @source(),
     velocity: @footing.velocity * 0.75 + Vector { y: -70.0 },
     fuel,
-    air: first_air + (if is_touched { 0 } else { @thinning(wind) }),
+    air: first_air + (if exposure.has_match_on { 0 } else { @thinning(exposure.wind) }),
     is_burning: @wick.is_lit,
   }
 }
@@ -306,12 +343,12 @@ fn Candle.wind(self, air: Air) -> Vector { air.wind_at(@heart()) - @footing.velo
 // How much heat the wind would take from a flame in a tick.
 pub spec fn Candle.chill(self, air: Air) -> Heat { wind_chill(@wind(air).length()) }
 
-fn Candle.exchange_heat(edit self, wind: Vector, is_heated: Bool) {
-  if is_heated {
+fn Candle.exchange_heat(edit self, exposure: Exposure) {
+  if exposure.is_heated {
     @wick.warm(if @wick.is_lit { 90 } else { 300 })
   }
 
-  @wick.cool(if @wick.is_lit { wind_chill(wind.length()) } else { 5 })
+  @wick.cool(if @wick.is_lit { wind_chill(exposure.wind.length()) } else { 5 })
   if @is_pinched and @wick.is_lit { @wick.cool(full_heat) }
   @is_pinched = false
 }

@@ -10,6 +10,12 @@ pub fn Destination.origin_of_fire_at(self, place: Vector) -> Origin {
   if @is_match_close { :close_match } else { :leap(place.distance_to(@wick)) }
 }
 
+// The origin of a fire that starts from this puff, whether it burns already or has just been
+// touched.
+pub spec fn Destination.origin_from(self, puff: Puff) -> Origin {
+  if puff.is_burning { puff.origin } else { @origin_of_fire_at(puff.position) }
+}
+
 // Lights the rich vapor that one of `flames` touches.
 pub fn touch(edit puffs: [Puff], flames: [Vector], destination: Destination) {
   claim every i, was in old puffs {

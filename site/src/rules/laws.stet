@@ -2,7 +2,7 @@
 // of candle.stet, room.stet and hand.stet name it. `was` is a thing before a change, and `now` is
 // the same one after it. Keep these apart from the code that they judge, however alike they look.
 import ./air { Air }
-import ./candle { Candle }
+import ./candle { Candle, Change }
 import ./fire
 import ./matchstick { Matchstick }
 import ./puff { Origin }
@@ -23,6 +23,13 @@ const dregs = 30
 
 // How many units left the wick.
 pub spec fn vapor_made(was: Candle, now: Candle) -> Int { now.wax.vapor - was.wax.vapor }
+
+// No wax is made or lost, and what has burned or dripped never comes back.
+pub spec fn keeps_wax_law(was: Candle, now: Candle) -> Bool {
+  now.wax.total == was.wax.total
+    and now.wax.vapor >= was.wax.vapor
+    and now.wax.dripped >= was.wax.dripped
+}
 
 // Only fingers and the wind take a flame's heat.
 pub spec fn heat_left(was: Candle, air: Air) -> Int {
@@ -128,7 +135,20 @@ pub spec fn keeps_lighting_law(was: Candle, now: Candle) -> Bool {
   was.wick.is_lit or now.wick.is_lit == (is_reached and vapor_made(was, now) >= least_fuel)
 }
 
-// All that a tick owes a candle. Wax that has burned or dripped never comes back.
+// Each change is reported: a lighting with the origin of its fire, and a death with its true cause.
+pub spec fn is_true_report(was: Candle, now: Candle, air: Air, change: Change?) -> Bool {
+  match change {
+    none => now.wick.is_lit == was.wick.is_lit
+    some(:caught(origin)) =>
+      now.wick.is_lit and not was.wick.is_lit and has_origin_at_wick(now, origin)
+    some(cause) => was.wick.is_lit
+      and not now.wick.is_lit
+      and (cause is :pinched) == was.is_pinched
+      and (cause is :lost_fuel) == (heat_left(was, air) >= flame_heat)
+  }
+}
+
+// All that a tick owes a candle.
 pub spec fn keeps_laws(
   was: Candle,
   now: Candle,
@@ -138,9 +158,7 @@ pub spec fn keeps_laws(
 ) -> Bool {
   opaque
 
-  now.wax.total == was.wax.total
-    and now.wax.vapor >= was.wax.vapor
-    and now.wax.dripped >= was.wax.dripped
+  keeps_wax_law(was, now)
     and keeps_flame_law(was, now, air)
     and keeps_vapor_law(was, now)
     and keeps_fire_law(was, now, flames)

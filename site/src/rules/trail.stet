@@ -124,10 +124,7 @@ pub fn Trail.burn(edit self, flames: [Vector], destination: Destination) {
     not puff.is_burning or any source, was in old @puffs {
       was.starts_fire(flames)
         and fire.reaches(@puffs, source, i, links_per_tick)
-        and identical(
-          puff.origin,
-          if was.is_burning { was.origin } else { destination.origin_of_fire_at(was.position) },
-        )
+        and identical(puff.origin, destination.origin_from(was))
         and every k, other in old @puffs {
           not (other.starts_fire(flames) and fire.is_on_way(k, source, i))
         }

@@ -1,3 +1,4 @@
+import ./drawn { HalfWidth }
 import ./candle { Change }
 import ./player { Player, changes_in }
 
@@ -115,7 +116,6 @@ test "he catches up with a candle that's carried to and fro" {
     and (aim.x - siege.room.villain.x).abs().is_near(100.0, 14.0)
 }
 
-type HalfWidth = Int where 235 <= it <= 540
 type Second = Int where 0 <= it <= 70
 type Percent = Int where -100 <= it <= 100
 
@@ -135,13 +135,12 @@ test "from anywhere on a table of any size, he blows out each candle with one br
   }
 }
 
-fn chest(player: Player) -> Vector { player.room().villain.feet() - Vector { y: 100.0 } }
 fn marks(player: Player) -> Int { player.room().villain.marks.size }
 
 test "a match on his chest scorches him in half a second, and not again until he has blown" {
   var player = Player.dueling(half_width: each(235.0, 540.0))
   _ = player.wait_for_breath()
-  player.jump_to(chest(player))
+  player.jump_to(player.villain_chest())
   player.press()
   while not player.room().matchstick.has_fire() { player.frame() }
   player.wait(0.45)
@@ -151,15 +150,15 @@ test "a match on his chest scorches him in half a second, and not again until he
   expect player.room().villain.marks[0].distance_to(Vector { y: -100.0 }) < 1.0
   player.release()
 
-  player.use_match(chest(player), 2.0)
+  player.use_match(player.villain_chest(), 2.0)
   expect marks(player) == 1 and player.room().villain.fright > 0.9
   while player.duel().attack.phase is :cowering(_) { player.frame() }
   expect player.duel().ticks == scorched_at + 240 and player.changes() == []
 
   expect player.wait_for_breath() == 4
-  player.use_match(chest(player), 0.8)
+  player.use_match(player.villain_chest(), 0.8)
   expect marks(player) == 1 and player.wait_for_blow() == 4
-  player.use_match(chest(player), 0.55)
+  player.use_match(player.villain_chest(), 0.55)
   expect marks(player) == 2 and player.duel().attack.phase is :cowering(_)
 }
 
@@ -167,7 +166,7 @@ test "a breath doesn't restart the half second that scorches him" {
   var player = Player.dueling()
   _ = player.wait_for_breath()
   player.wait(0.8)
-  player.strike(chest(player))
+  player.strike(player.villain_chest())
   began = player.duel().ticks
   while marks(player) == 0 { player.frame() }
   expect player.duel().score.breaths == 1 and player.duel().ticks == began + 29
@@ -176,7 +175,7 @@ test "a breath doesn't restart the half second that scorches him" {
 test "touches that are each shorter than half a second don't add up" {
   var player = Player.dueling()
   _ = player.wait_for_breath()
-  for _ in 0..4 { player.use_match(chest(player), 0.35) }
+  for _ in 0..4 { player.use_match(player.villain_chest(), 0.35) }
   expect marks(player) == 0 and player.duel().matchbox.struck == 4
 }
 

@@ -24,7 +24,7 @@ fn score(points: Int) -> Player {
     }
 
     player.wait(1.1)
-    player.use_match(player.wick(target) - Vector { y: 50.0 }, 0.3)
+    player.use_match(player.wick(target) - Vector { y: 50.0 }, 0.25)
   }
 
   player.wait(0.5)

@@ -1,3 +1,4 @@
+import ./drawn { HalfWidth, Which }
 import ./candle { Change }
 import ./player { Player }
 import ./puff { Puff }
@@ -264,8 +265,6 @@ test "a candle that has burned away stays out, and doesn't keep the match from o
   expect player.lit() == [true, true, true, true, false]
 }
 
-type HalfWidth = Int where 235 <= it <= 540
-type Which = Int where 0 <= it <= 4
 type Tenths = Int where 1 <= it <= 100
 type Offset = Int where -32 <= it <= 32
 type Gale = Int where -1_800 <= it <= 1_800

@@ -1,3 +1,4 @@
+import ./drawn { HalfWidth, Which }
 import ./ledger { Ledger }
 import ./player { Player }
 import ./tricks
@@ -61,7 +62,7 @@ test "a candle that's snatched up as he draws breath stays lit, and he goes on t
 test "he can't be dragged, and a press on him strikes a match" {
   var player = Player.dueling()
   _ = player.wait_for_breath()
-  (chest, x) = (player.room().villain.feet() - Vector { y: 100.0 }, player.room().villain.x)
+  (chest, x) = (player.villain_chest(), player.room().villain.x)
   player.jump_to(chest)
   expect not player.game.hand.could_hold_something(player.room())
   player.press()
@@ -128,10 +129,8 @@ test "a phone that's turned as he draws breath keeps the time, and he still blow
   expect player.lit() == List.filled_by(5, index => index < target)
 }
 
-type Which = Int where 0 <= it <= 4
 type Tenths = Int where 0 <= it <= 25
 type Height = Int where 0 <= it <= 90
-type HalfWidth = Int where 235 <= it <= 540
 
 type Move =
   | wait_for_his_blow
@@ -154,13 +153,12 @@ fn make(edit player: Player, move: Move) {
     }
     :pause(tenths) => player.wait(0.1 * F64(tenths))
     :hold_match(index, height, tenths) =>
-      player.use_match(player.wick(index) - Vector { y: F64(height) }, 0.15 * F64(tenths))
+      player.try_match(player.wick(index) - Vector { y: F64(height) }, 0.15 * F64(tenths))
     :light_his_smoke => {
       player.wait(1.0)
-      player.use_match(player.wick(player.lit().find(false) else 0) - Vector { y: 50.0 }, 0.4)
+      player.try_match(player.wick(player.lit().find(false) else 0) - Vector { y: 50.0 }, 0.4)
     }
-    :singe(tenths) =>
-      player.use_match(player.room().villain.feet() - Vector { y: 100.0 }, 0.1 * F64(tenths))
+    :singe(tenths) => player.try_match(player.villain_chest(), 0.1 * F64(tenths))
     :pinch(index) => player.tap(player.wick(index))
     :swipe(index) => player.flick(player.wick(index) - Vector { y: 20.0 }, 140.0, 2_500.0)
     :stand_beside(index, other) => player.move_candle(index, player.wick(other).x)

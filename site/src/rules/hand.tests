@@ -1,3 +1,4 @@
+import ./drawn { HalfWidth, HuddleGap, Which }
 import ./candle { Change }
 import ./player { Player, changes_in }
 
@@ -116,14 +117,13 @@ test "a tap high on a shared flame pinches it out" {
 }
 
 type Crowd = Int where 1 <= it <= 4
-type Gap = Int where 32 <= it <= 48
 type Breeze = Int where -400 <= it <= 400
 type Aside = Int where -100 <= it <= 100
 type Percent = Int where 0 <= it <= 99
 
 test "a tap anywhere along a flame pinches it, however it leans and wherever the villain is" (
   crowd: Crowd,
-  gap: Gap,
+  gap: HuddleGap,
   breeze: Breeze,
   villain_aside: Aside,
   along: Percent,
@@ -237,8 +237,6 @@ test "one candle's flame relights another down its smoke" {
   expect player.changes() is [:pinched, :caught(:leap(leap))] and leap > 55.0
 }
 
-type HalfWidth = Int where 235 <= it <= 540
-type Which = Int where 0 <= it <= 4
 type Tenths = Int where 0 <= it <= 40
 type Length = Int where 100 <= it <= 600
 type Speed = Int where 1_500 <= it <= 8_000

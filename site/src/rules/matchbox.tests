@@ -45,8 +45,8 @@ fn out_of_matches() -> Player {
 test "with no match left, a held press neither strikes nor pinches, though a tap still pinches" {
   var player = out_of_matches()
   player.wait(1.0)
-  player.use_match(player.wick(3) - Vector { y: 50.0 }, 0.5)
-  player.use_match(player.wick(0) - Vector { y: 20.0 }, 0.2)
+  player.try_match(player.wick(3) - Vector { y: 50.0 }, 0.5)
+  player.try_match(player.wick(0) - Vector { y: 20.0 }, 0.2)
   player.wait(0.2)
   expect player.changes() == [Change.blown_out, :blown_out] and counts(player) == (5, 0)
   player.tap(player.wick(0))

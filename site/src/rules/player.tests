@@ -123,23 +123,33 @@ pub fn Player.tap(edit self, place: Vector) {
   @release()
 }
 
-// Returns as soon as the match is alight, and keeps hold of it.
-pub fn Player.strike(edit self, place: Vector) {
+// Presses and holds, until a match is alight or it's plain that none will be.
+pub fn Player.try_to_strike(edit self, place: Vector) {
   @jump_to(place)
   @press()
-  for _ in 0..1_000 {
-    if @room().matchstick.has_fire() { return }
-    @frame()
-  }
+  while @game.hand.grip is :pressing(_, _) { @frame() }
 
-  panic("that press strikes no match")
+  // A match's flame appears in the frame after it's struck.
+  @frame()
+}
+
+// Returns as soon as the match is alight, and keeps hold of it.
+pub fn Player.strike(edit self, place: Vector) {
+  @try_to_strike(place)
+  if not @room().matchstick.has_fire() { panic("that press strikes no match") }
 }
 
 // Holds a match at `place` for `seconds`, once it's alight.
 pub fn Player.use_match(edit self, place: Vector, seconds: F64) {
-  @jump_to(place)
-  @press()
-  @wait(0.34 + seconds)
+  @strike(place)
+  @wait(seconds)
+  @release()
+}
+
+// Does the same, though there may be no match left, or a candle in the way.
+pub fn Player.try_match(edit self, place: Vector, seconds: F64) {
+  @try_to_strike(place)
+  @wait(seconds)
   @release()
 }
 
@@ -168,6 +178,7 @@ pub fn Player.places(self) -> List<F64> {
   @room().candles.map(candle => candle.footing.position.x.round())
 }
 
+pub fn Player.villain_chest(self) -> Vector { @room().villain.feet() - Vector { y: 100.0 } }
 pub fn Player.wick(self, index: Int) -> Vector { @room().candles[index].source() }
 pub fn Player.lit(self) -> List<Bool> { @room().candles.map(candle => candle.wick.is_lit) }
 

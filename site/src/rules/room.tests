@@ -1,3 +1,4 @@
+import ./drawn { HalfWidth, Which }
 import ./ledger { Ledger }
 import ./player { Player, changes_in }
 
@@ -22,24 +23,26 @@ test "a table that's left alone for 3,600 ticks has just this much wax in each s
 }
 
 test "a table that shrinks keeps every candle on it, and none on top of another" {
-  var room = Room(540.0)
-  room.carry(0, Vector { x: -32.0 })
-  room.put_down(0)
-  room.carry(1, Vector { x: -540.0 })
-  room.put_down(1)
-  room.respace(235.0)
-  _ = room.advance(2.0)
-  places = room.candles.map(candle => candle.footing.position.x.round()).sorted()
+  var player = Player()
+  for index, x in [-32.0, -540.0] {
+    player.room().carry(index, Vector { x })
+    player.room().put_down(index)
+  }
+
+  player.resize(235.0)
+  player.wait(2.0)
+  places = player.places().sorted()
   expect places[0] >= -201.0 and places[4] <= 201.0
   for i in 1..5 { expect places[i] - places[i - 1] >= 32.0 }
-  expect room.lit_count() == 5
+  expect player.room().lit_count() == 5
 }
 
 test "turning a phone spills no wax and chills no flame" {
-  var room = Room(540.0)
-  room.respace(235.0)
-  expect room.advance(0.3) == []
-  expect room.candles.all(candle => candle.wax.dripped == 0 and candle.wick.heat > 9_900)
+  var player = Player()
+  player.resize(235.0)
+  player.wait(0.3)
+  expect player.changes() == []
+  expect player.room().candles.all(candle => candle.wax.dripped == 0 and candle.wick.heat > 9_900)
 }
 
 test "turning a phone takes a candle's smoke along with it" {
@@ -137,7 +140,6 @@ test "a flame's tip can be pinched, but not the air above it" {
 type Across = Int where -700 <= it <= 700
 type Up = Int where -60 <= it <= 600
 type Pace = Int where 1 <= it <= 8
-type Which = Int where 0 <= it <= 4
 
 type Gesture =
   | stroke(Across, Up, Pace)
@@ -191,12 +193,6 @@ fn row_of(room: Room) -> List<(Int, Int)> {
     .sorted_by(((index, _)) => room.candles[index].footing.position.x)
 }
 
-fn places_in(room: Room) -> List<F64> {
-  room.candles.map(candle => candle.footing.position.x.round())
-}
-
-type HalfWidth = Int where 235 <= it <= 540
-
 test "resizing keeps the candles' order and huddles, and going back restores every place" (
   first: HalfWidth,
   moves: [(HalfWidth?, Which, Across); 4],
@@ -204,29 +200,29 @@ test "resizing keeps the candles' order and huddles, and going back restores eve
   villain_x: Across,
 ) {
   set_time_limit(180s)
-  var room = Room(F64(first))
-  room.move_villain(F64(villain_x))
+  var player = Player(half_width: F64(first))
+  player.room().move_villain(F64(villain_x))
   for (resized_to, index, x) in moves {
-    if resized_to is some(half_width) { room.respace(F64(half_width)) }
-    room.carry(index, Vector { x: F64(x) })
-    room.put_down(index)
+    if resized_to is some(half_width) { player.resize(F64(half_width)) }
+    player.room().carry(index, Vector { x: F64(x) })
+    player.room().put_down(index)
   }
 
   // Without ticks, no flame goes out on the way.
-  for _ in 0..300 { room.glide(tick_seconds) }
-  arranged = copy room
+  for _ in 0..300 { player.room().glide(tick_seconds) }
+  arranged = copy player
   for half_width in others {
-    room.respace(F64(half_width))
-    for _ in 0..60 { room.glide(tick_seconds) }
-    expect row_of(room) == row_of(arranged)
-    places = places_in(room).sorted()
-    expect -room.reach() <= places[0] and places[4] <= room.reach()
+    player.resize(F64(half_width))
+    for _ in 0..60 { player.room().glide(tick_seconds) }
+    expect row_of(player.room()) == row_of(arranged.room())
+    (places, reach) = (player.places().sorted(), player.room().reach())
+    expect -reach <= places[0] and places[4] <= reach
     for i in 1..5 { expect places[i] - places[i - 1] >= 32.0 }
   }
 
-  room.respace(arranged.half_width)
-  expect places_in(room) == places_in(arranged)
-  expect room.villain.x.is_near(arranged.villain.x, 0.001)
+  player.resize(arranged.room().half_width)
+  expect player.places() == arranged.places()
+  expect player.room().villain.x.is_near(arranged.room().villain.x, 0.001)
 }
 
 type Tenths = Int where 0 <= it <= 60
@@ -254,7 +250,7 @@ test "on a row of any size, a breath blows out one flame, which stays out, and w
       // The match is alight 1.5 seconds after the breath.
       player.wait(0.9)
       var rival = copy player
-      rival.use_match(rival.wick(index) - Vector { y: 50.0 }, 0.2)
+      rival.use_match(rival.wick(index) - Vector { y: 50.0 }, 0.15)
       rival.wait(0.5)
       if was_lit {
         expect rival.changes().last() is some(:caught(:leap(leap))) and leap >= 30.0

@@ -1,3 +1,4 @@
+import ./hand { strike_seconds }
 import ./player { Player }
 import ./vector { Vector }
 
@@ -31,7 +32,8 @@ test "only the next lighting counts, even if the candle is blown out again withi
 
 // Has a match alight 50 above a wick, `delay` seconds from now.
 fn light_smoke(edit player: Player, index: Int, delay: F64) {
-  player.wait(delay - 0.33)
+  // The hand takes a frame to arrive, another to strike, and a third for the flame to appear.
+  player.wait(delay - strike_seconds - 3.0 * player.frame_seconds)
   player.use_match(player.wick(index) - Vector { y: 50.0 }, 0.2)
   player.wait(0.4)
 }

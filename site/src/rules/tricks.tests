@@ -1,3 +1,4 @@
+import ./drawn { HalfWidth, HuddleGap, Which }
 import ./player { Player, changes_in }
 import ./vector { Vector }
 
@@ -136,8 +137,6 @@ test "the hint asks for a match while the last candle has the wax for one to lig
   expect player.lit()[3]
 }
 
-type HalfWidth = Int where 235 <= it <= 540
-type Which = Int where 0 <= it <= 4
 type Tenths = Int where 0 <= it <= 70
 type Percent = Int where 0 <= it <= 100
 type Slant = Int where -40 <= it <= 40
@@ -168,9 +167,8 @@ test "a wave across any part of a flame, at 150 or more, ticks Lean" (
 }
 
 type Crowd = Int where 2 <= it <= 4
-type Gap = Int where 32 <= it <= 48
 
-test "flames that lean in to each other never tick Lean" (crowd: Crowd, gap: Gap) {
+test "flames that lean in to each other never tick Lean" (crowd: Crowd, gap: HuddleGap) {
   set_time_limit(180s)
   var player = Player(frames_per_second: 20)
   for i in 1..crowd { player.move_candle(i, -421.0 + F64(i * gap)) }

@@ -1,4 +1,6 @@
+import ./drawn { HalfWidth, Which }
 import ./candle { Change }
+import ./game { Game }
 import ./grasp
 import ./hand { Hand }
 import ./lighting { Lighting }
@@ -114,7 +116,6 @@ test "flames that lean into one another throw one sharp shadow" {
   expect shadows[0].feet.distance_to(shadows[1].feet) < 12.0
 }
 
-type Which = Int where 0 <= it <= 4
 type Aside = Int where -60 <= it <= 60
 type Across = Int where -41 <= it <= 41
 type Tenths = Int where 0 <= it <= 120
@@ -170,15 +171,14 @@ test "a press on him takes him, unless it's after a candle, a flame, a wick or w
   }
 }
 
-type HalfWidth = Int where 235 <= it <= 540
-
 test "on a fresh table of any size, he's clear of every flame, and his shadow is in view" (
   first: HalfWidth,
   half_width: HalfWidth,
 ) {
   set_time_limit(180s)
-  var room = Room(F64(first)), lighting = Lighting()
-  room.respace(F64(half_width))
+  var game = Game(F64(first)), lighting = Lighting()
+  game.resize(F64(half_width))
+  edit room = game.room
   for _ in 0..40 {
     _ = room.advance(0.25)
     for candle in room.candles {

@@ -9,7 +9,7 @@ test "five candles are burning when the page opens" {
   set_time_limit(120s)
   guest = sit_down()
   expect guest.flames() == [true, true, true, true, true]
-  expect guest.description() == "A row of candles, with 5 of 5 lit"
+  expect guest.lit_count() == 5
 }
 
 test "a slow wave leans a flame, and leaves it burning" {
@@ -29,7 +29,7 @@ test "a quick swipe blows out the candle that it crosses" {
   guest.swipe(beside(above(wick(1), 20.0), -65.0), beside(above(wick(1), 20.0), 55.0))
   wait(1s)
   expect guest.flames() == [true, false, true, true, true]
-  expect guest.description() == "A row of candles, with 4 of 5 lit"
+  expect guest.lit_count() == 4
 }
 
 test "a click pinches a flame out, and a second click changes nothing" {
@@ -45,7 +45,7 @@ test "a finger that's lifted and put down elsewhere blows nothing out on the way
   set_time_limit(120s)
   guest = sit_down()
   for place in [beside(wick(0), -60.0), beside(wick(3), 60.0)] {
-    guest.tab.finger_down(canvas, guest.pixel(place).x, guest.pixel(place).y)
+    guest.touch(place)
     wait(100ms)
     guest.tab.finger_up()
   }
@@ -59,24 +59,22 @@ test "a finger that comes down far from the mouse blows nothing out on the way" 
   guest = sit_down()
   guest.point_at(beside(wick(0), -60.0))
   wait(100ms)
-  place = guest.pixel(beside(wick(3), 60.0))
-  guest.tab.finger_down(canvas, place.x, place.y)
+  guest.touch(beside(wick(3), 60.0))
   guest.tab.finger_up()
   wait(500ms)
-  expect guest.description() == "A row of candles, with 5 of 5 lit"
+  expect guest.lit_count() == 5
 }
 
 test "a second finger is ignored, and a touch that's interrupted pinches nothing" {
   set_time_limit(120s)
   guest = sit_down()
-  (first, second) = (guest.pixel(wick(0)), guest.pixel(wick(3)))
-  guest.tab.finger_down(canvas, first.x, first.y)
-  guest.tab.finger_down(canvas, second.x, second.y, finger: 2)
+  guest.touch(wick(0))
+  guest.touch(wick(3), finger: 2)
   guest.tab.finger_up(finger: 2)
   guest.tab.cancel_touch()
   wait(500ms)
   expect guest.flames() == [true, true, true, true, true]
-  guest.tab.finger_down(canvas, second.x, second.y)
+  guest.touch(wick(3))
   guest.tab.finger_up()
   wait(500ms)
   expect guest.flames() == [true, true, true, false, true]
@@ -85,17 +83,16 @@ test "a second finger is ignored, and a touch that's interrupted pinches nothing
 test "two fingers that stay down after the first has lifted blow out nothing between them" {
   set_time_limit(120s)
   guest = sit_down()
-  first = guest.pixel(Vector { x: 400.0, y: -100.0 })
-  (left, right) = (guest.pixel(beside(wick(0), -70.0)), guest.pixel(beside(wick(3), 70.0)))
-  guest.tab.finger_down(canvas, first.x, first.y)
-  guest.tab.finger_down(canvas, left.x, left.y, finger: 2)
-  guest.tab.finger_down(canvas, right.x, right.y, finger: 3)
+  (left, right) = (beside(wick(0), -70.0), beside(wick(3), 70.0))
+  guest.touch(Vector { x: 400.0, y: -100.0 })
+  guest.touch(left, finger: 2)
+  guest.touch(right, finger: 3)
   guest.tab.finger_up()
-  guest.tab.finger_move(canvas, left.x, left.y - 20.0, finger: 2)
+  guest.tab.finger_move(canvas, guest.pixel(left).x, guest.pixel(left).y - 20.0, finger: 2)
   wait(200ms)
-  guest.tab.finger_move(canvas, right.x, right.y - 20.0, finger: 3)
+  guest.tab.finger_move(canvas, guest.pixel(right).x, guest.pixel(right).y - 20.0, finger: 3)
   wait(1s)
-  expect guest.description() == "A row of candles, with 5 of 5 lit"
+  expect guest.lit_count() == 5
 }
 
 test "a match held to fresh smoke sends fire down it, to the wick" {
@@ -109,7 +106,7 @@ test "a match held to fresh smoke sends fire down it, to the wick" {
   // On its way down, the fire is seen between the match and a wick that's still out.
   halfway = above(wick(1), 55.0)
   expect guest.glimpses_flame_at(halfway)
-  expect guest.description() == "A row of candles, with 4 of 5 lit"
+  expect guest.lit_count() == 4
   guest.tab.pointer_up()
   wait(2s)
   expect guest.flames() == [true, true, true, true, true]
@@ -119,7 +116,7 @@ test "a match goes out when the touch is interrupted" {
   set_time_limit(120s)
   guest = sit_down()
   head = above(wick(2), 200.0)
-  guest.tab.finger_down(canvas, guest.pixel(head).x, guest.pixel(head).y)
+  guest.touch(head)
   wait(800ms)
   expect guest.sees_flame_at(above(head, 14.0))
   guest.tab.cancel_touch()
@@ -151,7 +148,7 @@ test "the wall is warm by candlelight, and blue once the last flame is out" {
   expect guest.color_at(wall).r > 2 * guest.color_at(wall).b
   for index in 0..5 { guest.click(above(wick(index), 20.0)) }
   wait(800ms)
-  expect guest.description() == "A row of candles, with 0 of 5 lit"
+  expect guest.lit_count() == 0
   expect guest.color_at(wall).r < guest.color_at(wall).b
 }
 

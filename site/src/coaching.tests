@@ -4,17 +4,14 @@ import ./rules/vector { Vector }
 
 with test_tabs
 
-fn hint(guest: Guest) -> Text { guest.tab.texts(css(".hint")).join("") }
-fn done(guest: Guest) -> List<Text> { guest.tab.texts(css(".tricks .done")) }
-
 test "doing what the hint says ticks the trick off, draws a retort, and brings the next hint" {
   set_time_limit(120s)
   guest = sit_down()
-  expect hint(guest) == "Wave slowly through a flame." and done(guest) == []
+  expect guest.hint() == "Wave slowly through a flame." and guest.tricks() == []
   guest.wave(beside(above(wick(1), 20.0), -60.0), beside(above(wick(1), 20.0), 50.0))
-  expect done(guest) == ["Lean"]
+  expect guest.tricks() == ["Lean"]
   expect guest.tab.has_text(css(".retort"), "You're making my shadow seasick.")
-  expect hint(guest).starts_with("Wave a little faster")
+  expect guest.hint().starts_with("Wave a little faster")
   guest.tab.set_frame_rate(4)
   wait(6s)
   expect guest.tab.count(css(".retort q")) == 0
@@ -24,13 +21,13 @@ test "a trick that's asked about keeps its hint until it's done" {
   set_time_limit(120s)
   guest = sit_down()
   guest.tab.click(role(:button, "Merge"))
-  expect hint(guest) == "Drag one tall candle up against another."
+  expect guest.hint() == "Drag one tall candle up against another."
   guest.drag(above(wick(2), -100.0), -115.0)
-  expect done(guest) == ["Merge"] and hint(guest) == "Wave slowly through a flame."
+  expect guest.tricks() == ["Merge"] and guest.hint() == "Wave slowly through a flame."
   guest.tab.click(role(:button, "Merge, done"))
-  expect hint(guest) == "Drag one tall candle up against another."
+  expect guest.hint() == "Drag one tall candle up against another."
   guest.tab.click(role(:button, "Merge, done"))
-  expect hint(guest) == "Wave slowly through a flame."
+  expect guest.hint() == "Wave slowly through a flame."
 }
 
 test "on a phone, a flick of a finger blows a candle out, and nothing relights it" {
@@ -43,7 +40,7 @@ test "on a phone, a flick of a finger blows a candle out, and nothing relights i
   wait(each(0ms, 1500ms))
   guest.tab.set_frame_rate(60)
   wait(100ms)
-  guest.tab.finger_down(canvas, x - 45.0, y)
+  guest.touch(beside(flame, -45.0 / guest.camera.scale()))
   for across in [-15.0, 15.0, 45.0] {
     guest.tab.finger_move(canvas, x + across, y)
     wait(50ms / 3)
@@ -54,8 +51,8 @@ test "on a phone, a flick of a finger blows a candle out, and nothing relights i
   for delay in [300ms, 3s] {
     wait(delay)
     expect not guest.sees_flame_at(flame)
-    expect guest.description() == "A row of candles, with 4 of 5 lit"
+    expect guest.lit_count() == 4
   }
 
-  expect done(guest) == ["Lean", "Blow out"]
+  expect guest.tricks() == ["Lean", "Blow out"]
 }

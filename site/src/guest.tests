@@ -44,6 +44,10 @@ pub fn Guest.point_at(self, place: Vector) {
   @tab.point_at(canvas, @pixel(place).x, @pixel(place).y)
 }
 
+pub fn Guest.touch(self, place: Vector, finger: Int = 1) {
+  @tab.finger_down(canvas, @pixel(place).x, @pixel(place).y, finger: finger)
+}
+
 // Takes the mouse there in a straight line, too slowly to blow anything out.
 pub fn Guest.wave(self, from: Vector, to: Vector) {
   moves = (from.distance_to(to) / 15.0).ceil().to_int_clamped(1, 1_000)
@@ -107,10 +111,25 @@ pub fn Guest.flames(self) -> List<Bool> {
   List.filled_by(5, index => @sees_flame_at(above(wick(index), 20.0)))
 }
 
-pub fn Guest.description(self) -> Text { @tab.name_of(canvas) }
+// How many candles the canvas tells a screen reader are lit.
+pub fn Guest.lit_count(self) -> Int {
+  description = @tab.name_of(canvas)
+  List.filled_by(6, count => "A row of candles, with {count} of 5 lit").find(description)
+    else panic("the canvas has another description")
+}
+
+pub fn Guest.hint(self) -> Text { @tab.texts(css(".hint")).join("") }
+
+// The tricks that are ticked.
+pub fn Guest.tricks(self) -> List<Text> { @tab.texts(css(".tricks .done")) }
 
 // The time left, the score and the matches.
 pub fn Guest.scoreboard(self) -> List<Text> { @tab.texts(css(".scoreboard dd")) }
+
+// The solid, melted, dripped and vapor figures.
+pub fn Guest.wax_figures(self) -> List<Int> {
+  ["Solid wax", "Melted", "Dripped", "Vapor"].map(name => @wax(name))
+}
 
 // The figure that the page gives for one state of the wax.
 pub fn Guest.wax(self, name: Str) -> Int {

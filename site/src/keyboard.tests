@@ -39,9 +39,9 @@ test "Space held close to a wick lights it, as the help says, and slow motion sl
   guest.tab.press("s")
   guest.tab.key_down("space")
   wait(1100ms)
-  expect guest.description() == "A row of candles, with 4 of 5 lit"
+  expect guest.lit_count() == 4
   wait(1400ms)
-  expect guest.description() == "A row of candles, with 5 of 5 lit"
+  expect guest.lit_count() == 5
 }
 
 test "Shift and an arrow sweep out the tall candles" {
@@ -68,7 +68,7 @@ test "opening the help lets go of a match, and closing it returns to the table" 
   wait(100ms)
   expect not guest.sees_flame_at(Vector { x: -100.0, y: -414.0 })
   guest.click(above(wick(0), 20.0))
-  expect guest.description() == "A row of candles, with 4 of 5 lit"
+  expect guest.lit_count() == 4
 }
 
 test "a mouse that takes over from the arrows blows out nothing that lies between them" {
@@ -77,5 +77,5 @@ test "a mouse that takes over from the arrows blows out nothing that lies betwee
   hold(guest, "right", 100ms)
   guest.point_at(Vector { x: -500.0, y: -240.0 })
   wait(1s)
-  expect guest.description() == "A row of candles, with 5 of 5 lit"
+  expect guest.lit_count() == 5
 }

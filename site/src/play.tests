@@ -12,17 +12,13 @@ fn sit_at_small_table() -> Guest {
   guest
 }
 
-fn touch(guest: Guest, place: Vector) {
-  guest.tab.finger_down(canvas, guest.pixel(place).x, guest.pixel(place).y)
-}
-
 // Relights his first few candles, and then carries the first round and round until midnight.
 fn win(guest: Guest, points: Int, has_slow_moment: Bool = false) {
   guest.tab.press("d")
   for index in reverse 5 - points..5 {
-    expect becomes_true(6s, () => guest.description().contains("4 of 5"))
+    expect becomes_true(6s, () => guest.lit_count() == 4)
     wait(1s)
-    touch(guest, above(wick(index), 50.0))
+    guest.touch(above(wick(index), 50.0))
     wait(800ms)
     guest.tab.finger_up()
     wait(700ms)
@@ -53,7 +49,7 @@ fn lose(guest: Guest) {
   guest.tab.press("d")
   wait(200ms)
   for index in 0..5 {
-    touch(guest, wick(index))
+    guest.touch(wick(index))
     guest.tab.finger_up()
   }
 

@@ -4,8 +4,6 @@ import ./rules/vector { Vector }
 
 with test_tabs
 
-fn hint(guest: Guest) -> Text { guest.tab.texts(css(".hint")).join("") }
-
 // Whether all of it is in the window, with nothing scrolled.
 fn is_in_view(guest: Guest, target: Str, width: Int, height: Int) -> Bool {
   boxes = guest.tab.bounding_boxes(target)
@@ -28,7 +26,7 @@ test "a duel that's left alone is lost, ticks no trick, and can be read in a win
   expect is_in_view(guest, css(".scoreboard div"), width, height)
   wait(2500ms)
   expect guest.scoreboard()[0] == "1:28" and guest.tab.count(css(".result")) == 0
-  expect guest.description() == "A row of candles, with 4 of 5 lit"
+  expect guest.lit_count() == 4
 
   wait(22s)
   expect guest.tab.texts(css(".result h2")) == ["You lose: the dark came early"]
@@ -37,12 +35,12 @@ test "a duel that's left alone is lost, ticks no trick, and can be read in a win
   expect guest.tab.stored_keys(:local) == []
   expect is_in_view(guest, css(".result, .result button"), width, height)
   expect not guest.tab.overflows_horizontally(css("html"))
-  expect ["Solid wax", "Melted", "Dripped", "Vapor"].sum(name => guest.wax(name)) == 2_250_000
+  expect guest.wax_figures().sum() == 2_250_000
 
   guest.tab.click("Back to the table")
   wait(200ms)
-  expect guest.description() == "A row of candles, with 5 of 5 lit"
-  expect guest.tab.count(css(".tricks li")) == 6 and guest.tab.count(css(".tricks .done")) == 0
+  expect guest.lit_count() == 5
+  expect guest.tab.count(css(".tricks li")) == 6 and guest.tricks() == []
   expect guest.tab.count(css(".result, .scoreboard, .retort q")) == 0
 }
 
@@ -103,7 +101,7 @@ test "the keyboard alone can earn a point, see the duel out, and play again" {
   guest.tab.press("enter")
   wait(200ms)
   expect guest.scoreboard() == ["1:30", "0", "5"] and guest.tab.count(css(".result")) == 0
-  expect guest.description() == "A row of candles, with 5 of 5 lit" and guest.tab.is_focused(canvas)
+  expect guest.lit_count() == 5 and guest.tab.is_focused(canvas)
 }
 
 test "a finger earns a point and uses up the matches, and turning the phone keeps it all" {
@@ -112,13 +110,13 @@ test "a finger earns a point and uses up the matches, and turning the phone keep
   guest.tab.tap(role(:button, "Challenge the villain"))
   wait(2700ms)
   for place in [Vector { x: 42.0, y: -164.0 }] + List.filled(4, Vector { y: -480.0 }) {
-    expect hint(guest).starts_with("Keep a flame alive")
-    guest.tab.finger_down(canvas, guest.pixel(place).x, guest.pixel(place).y)
+    expect guest.hint().starts_with("Keep a flame alive")
+    guest.touch(place)
     wait(700ms)
     guest.tab.finger_up()
   }
 
-  expect hint(guest) == "No matches left. Carry a flame to the white smoke."
+  expect guest.hint() == "No matches left. Carry a flame to the white smoke."
   expect guest.scoreboard() == ["1:24", "1", "0"]
   guest.tab.resize(800, 360)
   wait(200ms)
@@ -136,8 +134,8 @@ test "fresh candles abandon a duel, and bring back the tricks as they were" {
   wait(1s)
   guest.tab.press("f")
   wait(300ms)
-  expect guest.tab.texts(css(".tricks .done")) == ["Lean"] and guest.tab.count(css(".result")) == 0
-  expect hint(guest) == "Drag one tall candle up against another."
+  expect guest.tricks() == ["Lean"] and guest.tab.count(css(".result")) == 0
+  expect guest.hint() == "Drag one tall candle up against another."
   guest.point_at(Vector { x: 238.0, y: -150.0 })
   guest.tab.pointer_down()
   wait(100ms)
@@ -157,7 +155,7 @@ test "a new duel forgets the score and the press, but keeps slow motion" {
   guest.tab.press("d")
   wait(2s)
   expect guest.scoreboard() == ["1:30", "0", "5"]
-  expect guest.description() == "A row of candles, with 5 of 5 lit"
+  expect guest.lit_count() == 5
   expect guest.tab.attribute(role(:button, "Slow motion"), "aria-pressed") == "true"
 }
 
@@ -196,7 +194,7 @@ test "a hidden tab pauses the duel, and slow motion slows its clock" {
   guest.tab.show()
   wait(100ms)
   expect guest.scoreboard()[0] == "1:29" and guest.wax("Vapor") - vapor < 3_000
-  expect guest.description() == "A row of candles, with 5 of 5 lit"
+  expect guest.lit_count() == 5
   guest.tab.press("s")
   wait(4s)
   expect guest.scoreboard()[0] == "1:28"

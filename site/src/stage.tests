@@ -32,7 +32,7 @@ test "losing the focus lets go of an arrow, which would otherwise sweep out the 
   guest.tab.key_down("left")
   if is_interrupted { look_away(guest) }
   wait(1s)
-  expect guest.description() == "A row of candles, with {lit} of 5 lit"
+  expect guest.lit_count() == lit
 }
 
 test "losing the focus puts a candle down, and it doesn't follow the mouse afterward" {
@@ -56,17 +56,14 @@ test "a click that loses the focus pinches nothing, and doesn't lock a finger ou
   guest.point_at(wick(0))
   guest.tab.pointer_down()
   look_away(guest)
-  guest.tab.finger_down(canvas, guest.pixel(wick(3)).x, guest.pixel(wick(3)).y)
+  guest.touch(wick(3))
   guest.tab.finger_up()
   guest.tab.pointer_up()
   wait(500ms)
   expect guest.flames() == [true, true, true, false, true]
 }
 
-fn is_undisturbed(guest: Guest) -> Bool {
-  guest.description() == "A row of candles, with 5 of 5 lit"
-    and guest.tab.count(css(".tricks .done")) == 0
-}
+fn is_undisturbed(guest: Guest) -> Bool { guest.lit_count() == 5 and guest.tricks() == [] }
 
 test "a mouse that rests while a wide window is resized stirs nothing as it next moves" {
   set_time_limit(240s)

@@ -40,7 +40,7 @@ test "the puffs are shown in place of the flames, which go on burning" {
   wait(200ms)
   expect guest.color_at(above(wick(1), 25.0)).b < 110
   expect guest.color_at(above(wick(1), 25.0)).r > 180
-  expect guest.description() == "A row of candles, with 5 of 5 lit"
+  expect guest.lit_count() == 5
   guest.tab.click("Show the puffs and the air")
   wait(200ms)
   expect guest.color_at(above(wick(1), 25.0)).b > 150

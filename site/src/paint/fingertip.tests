@@ -12,15 +12,15 @@ test "on a phone, a finger 15 pixels above a cold wick is seen to dip its match 
   guest.tab.set_frame_rate(10)
   wait(25s)
   guest.tab.set_frame_rate(20)
-  guest.tab.finger_down(canvas, guest.pixel(place).x, guest.pixel(place).y - 15.0)
+  guest.touch(above(place, 15.0 / guest.camera.scale()))
   wait(500ms)
   expect not guest.sees_flame_at(above(place, 14.0))
-  expect guest.description() == "A row of candles, with 4 of 5 lit"
+  expect guest.lit_count() == 4
   wait(250ms)
   expect guest.sees_flame_at(above(place, 14.0))
   wait(750ms)
-  expect guest.description() == "A row of candles, with 5 of 5 lit"
-  expect guest.tab.texts(css(".tricks .done")) == []
+  expect guest.lit_count() == 5
+  expect guest.tricks() == []
 }
 
 test "a match goes over to the wick with its flame, and comes back to the mouse" {
@@ -36,11 +36,11 @@ test "a match goes over to the wick with its flame, and comes back to the mouse"
   guest.tab.pointer_down()
   wait(500ms)
   expect guest.color_at(stick).g > 150
-  expect guest.description() == "A row of candles, with 4 of 5 lit"
+  expect guest.lit_count() == 4
   wait(250ms)
   expect guest.sees_flame_at(above(wick(1), 14.0)) and not guest.sees_flame_at(above(finger, 14.0))
   expect guest.color_at(stick).g < 120 and guest.color_at(beside(stick, -27.0)).g > 150
   wait(600ms)
   expect guest.sees_flame_at(above(finger, 14.0)) and guest.color_at(stick).g > 150
-  expect guest.description() == "A row of candles, with 5 of 5 lit"
+  expect guest.lit_count() == 5
 }

@@ -21,7 +21,7 @@ test "a scorch mark stays on his chest for that duel, and no longer" {
   wait(1s)
   guest.tab.pointer_up()
   wait(2s)
-  expect guest.description() == "A row of candles, with 5 of 5 lit"
+  expect guest.lit_count() == 5
   wait(2500ms)
   expect charring(guest, 202.0) > 15
   guest.tab.press("f")

@@ -1,5 +1,5 @@
 import test_tabs { css, role, wait }
-import ./guest { Guest, above, beside, canvas, sit_down, wick }
+import ./guest { above, beside, canvas, sit_down, wick }
 import ./rules/vector { Vector }
 
 with test_tabs

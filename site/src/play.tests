@@ -1,5 +1,5 @@
 import test_tabs { becomes_true, css, wait }
-import ./guest { Guest, above, canvas, sit_down, wick }
+import ./guest { Guest, above, sit_down, wick }
 import ./rules/vector { Vector }
 
 with test_tabs

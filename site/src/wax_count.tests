@@ -1,5 +1,5 @@
 import test_tabs { wait }
-import ./guest { Guest, above, sit_down, wick }
+import ./guest { above, sit_down, wick }
 
 with test_tabs
 

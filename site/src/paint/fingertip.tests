@@ -1,5 +1,5 @@
-import test_tabs { css, wait }
-import ../guest { above, beside, canvas, sit_down, wick }
+import test_tabs { wait }
+import ../guest { above, beside, sit_down, wick }
 import ../rules/vector { Vector }
 
 with test_tabs

@@ -1,5 +1,5 @@
-import ./drawn { HalfWidth }
 import ./candle { Change }
+import ./drawn { HalfWidth }
 import ./player { Player, changes_in }
 
 // The villain in a room, with no duel around him.

@@ -1,5 +1,5 @@
-import ./drawn { HalfWidth, Which }
 import ./candle { Change }
+import ./drawn { HalfWidth, Which }
 import ./player { Player }
 import ./puff { Puff }
 import ./room { Report, Room }
@@ -299,7 +299,7 @@ fn dark_room(half_width: F64, index: Int, other: Int, seconds: F64) -> Room {
   room
 }
 
-test "in any wind a close wick is lit within a second, and a passing match does what it always did" (
+test "in any wind, a match lights only what it touches as it passes, and a close wick within a second" (
   half_width: HalfWidth,
   index: Which,
   pause: Tenths,

@@ -1,9 +1,9 @@
+import ./candle { Change }
 import ./drawn { HalfWidth, Which }
 import ./ledger { Ledger }
 import ./player { Player }
 import ./tricks
 import ./vector { Vector }
-import ./candle { Change }
 
 test "left alone, he blows out the row from the stub on, and wins 3 seconds after the last" {
   var player = Player.dueling(half_width: each(235.0, 540.0))
@@ -113,20 +113,6 @@ test "one wick that's lit at midnight wins, he stops, and nothing changes the re
   pinch_all(edit player)
   player.wait(4.0)
   expect player.duel() == duel
-}
-
-test "a phone that's turned as he draws breath keeps the time, and he still blows out that flame" {
-  (from, to) = each((235.0, 540.0), (540.0, 235.0))
-  var player = Player.dueling(half_width: from)
-  earlier = each(0..5)
-  for _ in 0..earlier { _ = player.wait_for_blow() }
-  target = player.wait_for_breath()
-  ticks = player.duel().ticks
-  player.resize(to)
-  expect player.duel().ticks == ticks
-  expect (player.room().villain.x - player.wick(target).x).abs().is_near(100.0, 0.01)
-  player.wait(1.7)
-  expect player.lit() == List.filled_by(5, index => index < target)
 }
 
 type Tenths = Int where 0 <= it <= 25

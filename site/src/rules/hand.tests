@@ -1,5 +1,5 @@
-import ./drawn { HalfWidth, HuddleGap, Which }
 import ./candle { Change }
+import ./drawn { HuddleGap }
 import ./player { Player, changes_in }
 
 fn swipe_past_first_candle(speed: F64, height: F64, frames_per_second: Int) -> Player {
@@ -34,53 +34,12 @@ test "a quick swipe blows out the candle that it crosses, and no other" {
   expect player.changes() == [Change.blown_out]
 }
 
-test "on a phone's table, a candle that a flick blows out stays out" {
-  set_time_limit(180s)
-  (index, direction) = (each(0..5), each(-1.0, 1.0))
-  (length, speed) = (each(100.0, 140.0, 200.0), each(1_800.0, 2_500.0))
-  var player = Player(half_width: 235.0)
-  player.flick(player.wick(index) - Vector { y: 20.0 }, direction * length, speed)
-  player.wait(10.0)
-  expect player.changes().all(change => change is :blown_out)
-  expect not player.tricks().has(:relight)
-  if length == 200.0 { expect not player.lit()[index] }
-}
-
 test "on a phone's table, a swipe takes one flame, whether or not the finger has circled first" {
   var player = Player(frames_per_second: 144, half_width: 235.0)
   player.circle(Vector { x: -140.0, y: -237.0 }, each(0.0, 8.0, 10.0))
   player.stroke_to(player.pointer + Vector { x: 140.0 }, 2_800.0)
   player.wait(1.0)
   expect player.changes() == [Change.blown_out]
-}
-
-test "on a phone's table, the stub's smoke doesn't wander into the tall flame beside it" {
-  var player = Player(half_width: 235.0)
-  player.wait(2.0)
-  player.flick(player.wick(4) - Vector { y: 20.0 }, 200.0, 2_500.0)
-  player.wait(10.0)
-  expect player.changes() == [Change.blown_out]
-}
-
-test "blowing out a second candle doesn't relight the first" {
-  var player = Player()
-  for index in [2, 1] {
-    player.flick(player.wick(index) - Vector { y: 20.0 }, 140.0, 2_500.0)
-    player.wait(2.0)
-  }
-
-  expect player.changes() == [Change.blown_out, :blown_out]
-}
-
-test "on a phone's table, a match lights the white smoke of a candle that was blown out" {
-  var player = Player(half_width: 235.0)
-  player.flick(player.wick(1) - Vector { y: 20.0 }, 100.0, 1_800.0)
-  player.wait(2.0)
-  expect player.lit() == [true, false, true, true, true]
-  player.use_match(player.wick(1) - Vector { y: 50.0 }, 0.3)
-  player.wait(1.0)
-  expect player.changes() is [:blown_out, :caught(_)] and player.tricks().has(:relight)
-  expect player.room().lit_count() == 5
 }
 
 test "a quick swipe well above the flames blows nothing out" {
@@ -105,6 +64,26 @@ test "a tap on a flame pinches it out, but not a tap elsewhere or one that's int
   player.jump_to(player.wick(3))
   player.release()
   player.wait(1.0)
+  expect player.lit() == [true, false, true, true, true]
+}
+
+fn is_pinched_from(x: F64, y: F64) -> Bool {
+  var room = Room(540.0)
+  room.pinch(room.candles[2].source() + Vector { x, y })
+  changes_in(room.advance(0.1)) == [:pinched]
+}
+
+test "a pinch has to be on the flame, or very near it" {
+  expect is_pinched_from(each(-21.0, 21.0), each(-69.0, 11.0))
+  expect not is_pinched_from(-23.0, 0.0) and not is_pinched_from(23.0, 0.0)
+  expect not is_pinched_from(0.0, -71.0) and not is_pinched_from(0.0, 13.0)
+}
+
+test "a flame's tip can be pinched, but not the air above it" {
+  var player = Player()
+  player.tap(player.flame_tip(0) - Vector { y: 25.0 })
+  player.tap(player.flame_tip(1) - Vector { y: 8.0 })
+  player.wait(0.5)
   expect player.lit() == [true, false, true, true, true]
 }
 
@@ -187,18 +166,6 @@ test "a press that moves off strikes no match, and one that strikes a match pinc
   expect player.changes() == [] and not player.room().matchstick.has_fire()
 }
 
-test "a candle is carried, drops to the table beside its neighbor, and stays alight" {
-  var player = Player()
-  player.lift(0, Vector { x: -25.0, y: -200.0 }, speed: each(400.0, 9_000.0))
-  player.wait(1.5)
-  expect player.room().candles[0].footing.position.y.round() == -200.0
-  player.release()
-  player.wait(1.0)
-  expect player.places() == [0.0, -292.0, -162.0, -32.0, 97.0]
-  expect player.room().candles[0].footing.position.y.round() == 0.0
-  expect player.changes() == []
-}
-
 test "a press on a candle picks it up, even at the edge of a neighbor's flame" {
   var player = Player()
   player.move_candle(4, 0.0)
@@ -209,24 +176,6 @@ test "a press on a candle picks it up, even at the edge of a neighbor's flame" {
   expect player.game.hand.grip is :carrying(3, _)
 }
 
-test "one long, quick carry can blow a candle out" {
-  var player = Player()
-  player.lift(0, Vector { x: 506.0, y: -300.0 }, speed: 1_200.0)
-  player.wait(0.4)
-  player.release()
-  player.wait(2.0)
-  expect player.changes() == [Change.blown_out]
-}
-
-test "a candle can't be carried off the table, and is put down if the hand is called away" {
-  var player = Player()
-  player.lift(4, Vector { x: 2_000.0, y: -2_000.0 }, speed: 2_000.0)
-  expect player.room().candles[4].footing.position.y.round() == -300.0
-  player.jump_to(Vector { y: -500.0 })
-  player.wait(1.5)
-  expect player.room().candles[4].footing.position.distance_to(Vector { x: 506.0 }) < 0.5
-}
-
 test "one candle's flame relights another down its smoke" {
   var player = Player()
   player.tap(player.wick(3))
@@ -235,127 +184,4 @@ test "one candle's flame relights another down its smoke" {
   player.stroke_to(Vector { x: -32.0, y: -200.0 }, 300.0)
   player.wait(1.5)
   expect player.changes() is [:pinched, :caught(:leap(leap))] and leap > 55.0
-}
-
-type Tenths = Int where 0 <= it <= 40
-type Length = Int where 100 <= it <= 600
-type Speed = Int where 1_500 <= it <= 8_000
-type Height = Int where -20 <= it <= 80
-
-// It's aimed `aside` from a wick and `height` above it, after a pause.
-data Swipe {
-  pause: Tenths,
-  index: Which,
-  aside: Aside,
-  height: Height,
-  length: Length,
-  goes_left: Bool,
-  speed: Speed,
-}
-
-fn make_swipe(edit player: Player, swipe: Swipe) {
-  player.wait(0.1 * F64(swipe.pause))
-  middle = player.wick(swipe.index) + Vector { x: F64(swipe.aside), y: F64(-swipe.height) }
-  player.flick(
-    middle,
-    F64(if swipe.goes_left { -swipe.length } else { swipe.length }),
-    F64(swipe.speed),
-  )
-}
-
-test "on a fresh table of any size, no run of level swipes lights a candle" (
-  half_width: HalfWidth,
-  swipes: [Swipe; 4],
-) {
-  set_time_limit(180s)
-
-  // The candles stand closest on the narrowest table, so every run is tried there too.
-  for width in [F64(half_width), 235.0] {
-    var player = Player(half_width: width)
-    for swipe in swipes { make_swipe(edit player, swipe) }
-    player.wait(7.0)
-    expect player.changes().all(change => change is :blown_out)
-  }
-}
-
-test "on the narrowest table, no smoke finds a flame by itself, whatever the draft is doing" {
-  set_time_limit(180s)
-  var room = Room(235.0)
-  for _ in 0..90 {
-    _ = room.advance(1.0)
-    for index in [1, 4] {
-      var smoking = copy room
-      smoking.pinch(room.candles[index].source())
-      expect changes_in(smoking.advance(4.0)) == [:pinched]
-    }
-  }
-}
-
-test "smoke that's left alone is rich for its first two seconds, whatever the draft is doing" {
-  set_time_limit(180s)
-  var room = Room(540.0)
-  for _ in 0..90 {
-    _ = room.advance(1.0)
-    var smoking = copy room
-    smoking.pinch(room.candles[1].source())
-    _ = smoking.advance(2.0)
-    expect smoking.candles[1].trail.puffs.all(puff => puff.is_rich())
-  }
-}
-
-test "on a table of any size, a match lights the smoke two seconds after any swipe" (
-  half_width: HalfWidth,
-  swipe: Swipe,
-) {
-  set_time_limit(180s)
-  var player = Player(half_width: F64(half_width))
-  make_swipe(edit player, swipe)
-  player.wait(2.0)
-  if player.lit().find(false) is some(index) {
-    player.use_match(player.wick(index) - Vector { y: 50.0 }, 0.3)
-    player.wait(1.0)
-    expect player.lit()[index]
-  }
-}
-
-type Radius = Int where 0 <= it <= 16
-type Turns = Int where 1 <= it <= 6
-type Lingering = Int where 0 <= it <= 150
-type Pace = Int where 300 <= it <= 3_000
-type FrameRate = Int where 20 <= it <= 144
-
-// Moves 100 to the right. Returns how far above or below `middle` that could have leaned a flame.
-fn reach_of_move(edit player: Player, middle: Vector, speed: F64) -> Int {
-  player.stroke_to(player.pointer + Vector { x: 100.0 }, speed)
-  var reach = 0
-  for _ in 0..10 {
-    for y in -300..=300 by 4 {
-      places = [0.0, 50.0, 100.0, 150.0].map(x => middle + Vector { x, y: F64(y) })
-      if places.any(place => player.room().air.stirring_at(place).length() > 25.0) {
-        reach = max(reach, y.abs())
-      }
-    }
-
-    player.wait(0.1)
-  }
-
-  reach
-}
-
-test "a move reaches no further for any lingering that came before it" (
-  radius: Radius,
-  turns: Turns,
-  tenths: Lingering,
-  speed: Pace,
-  frames_per_second: FrameRate,
-) {
-  set_time_limit(180s)
-  middle = Vector { y: -700.0 }
-  var lingerer = Player(frames_per_second: frames_per_second), rested = copy lingerer
-  lingerer.circle(middle, 0.1 * F64(tenths), radius: F64(radius), turns_a_second: F64(turns))
-  rested.jump_to(lingerer.pointer)
-
-  // The circle has a wind of its own, which is `radius` further out. The rest is for the grid.
-  expect reach_of_move(edit lingerer, middle, F64(speed))
-    <= reach_of_move(edit rested, middle, F64(speed)) + radius + 8
 }

@@ -1,5 +1,5 @@
-import ./drawn { HalfWidth, Which }
 import ./candle { Change }
+import ./drawn { HalfWidth, Which }
 import ./game { Game }
 import ./grasp
 import ./hand { Hand }

@@ -117,14 +117,6 @@ dialog.help b {
   color: #ffcf8a;
 }
 
-main > footer {
-  display: grid;
-  grid-template-columns: 1fr 20rem;
-  align-items: center;
-  gap: 0.7rem 2rem;
-  padding: 0.6rem 1.5rem 0.9rem;
-}
-
 @media (max-width: 40rem) {
   .stage header {
     padding: 0.8rem 0.7rem 0 1rem;
@@ -133,14 +125,9 @@ main > footer {
   .toolbar {
     flex-direction: column;
   }
-
-  main > footer {
-    grid-template-columns: minmax(0, 1fr);
-    padding-inline: 1rem;
-  }
 }
 
-/* A phone on its side has no height to spare, so the tricks keep to one row that scrolls. */
+/* A phone on its side has no height to spare. */
 @media (max-height: 30rem) {
   .stage header {
     padding-block: 0.4rem;
@@ -148,19 +135,5 @@ main > footer {
 
   .toolbar {
     flex-direction: row;
-  }
-
-  main > footer {
-    grid-template-columns: minmax(0, 1fr) 17rem;
-    gap: 1rem;
-    padding-block: 0.2rem 0.3rem;
-  }
-}
-
-/* The tricks can scroll out of sight, but a duel's figures can't, so they get a row of their own. */
-@media (max-width: 30rem) and (max-height: 30rem) {
-  main > footer:has(.scoreboard) {
-    grid-template-columns: minmax(0, 1fr);
-    gap: 0.2rem;
   }
 }

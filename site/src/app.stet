@@ -1,8 +1,8 @@
 import widgets/shortcuts
-import ./coaching { Hint, Retort, TrickList }
+import ./coaching { Hint, Retort }
+import ./footer { Footer }
 import ./help { Help }
 import ./keyboard
-import ./play
 import ./rules/air { Air }
 import ./rules/candle { Candle }
 import ./rules/duel { Duel }
@@ -16,10 +16,9 @@ import ./rules/trail { Trail }
 import ./rules/villain { Villain }
 import ./rules/wax { Wax }
 import ./rules/wick { Wick }
-import ./scoreboard { Result, Scoreboard }
+import ./scoreboard { Result }
 import ./stage { Stage }
 import ./toolbar { Toolbar }
-import ./wax_count { WaxCount }
 
 // Wax, heat and fire change only as time passes, whatever handlers or tasks are added later. Only a
 // fresh table brings new wax and lit wicks.
@@ -74,10 +73,7 @@ view Page() {
       <Result/>
       <Retort/>
     </div>
-    <footer>
-      if play.game.duel is none { <TrickList/> } else { <Scoreboard/> }
-      <WaxCount/>
-    </footer>
+    <Footer/>
     if toolbar.shows_help { <Help on.close={toolbar.close_help()}/> }
   </main>
 }

@@ -8,7 +8,6 @@
 
 .tricks {
   display: flex;
-  flex-wrap: wrap;
   gap: 0.15rem 0.2rem;
   margin: 0;
   padding: 0;
@@ -23,11 +22,10 @@
   display: flex;
   align-items: center;
   gap: 0.35rem;
-  padding: 0.35rem 0.65rem;
+  padding-block: 0.35rem;
   border: 1px solid transparent;
   border-radius: 1rem;
   background: none;
-  font-size: 0.95rem;
   color: #b3a08a;
   white-space: nowrap;
   cursor: pointer;
@@ -65,23 +63,4 @@
 
 @keyframes appear {
   from { opacity: 0 }
-}
-
-@media (max-width: 40rem) {
-  .tricks {
-    justify-content: center;
-  }
-
-  .tricks button {
-    padding-inline: 0.55rem;
-    font-size: 0.875rem;
-  }
-}
-
-@media (max-height: 30rem) {
-  .tricks {
-    flex-wrap: nowrap;
-    justify-content: start;
-    overflow-x: auto;
-  }
 }

@@ -30,6 +30,21 @@ test "a trick that's asked about keeps its hint until it's done" {
   expect guest.hint() == "Wave slowly through a flame."
 }
 
+test "the README's example puts a candle out and relights it down its smoke" {
+  set_time_limit(120s)
+  (pause, height) = each((500ms, 60.0), (1s, 70.0), (2500ms, 80.0))
+  guest = sit_down()
+  flame = above(wick(1), 20.0)
+  guest.click(flame)
+  expect guest.lit_count() == 4
+  guest.wave(flame, above(wick(1), height))
+  wait(pause)
+  guest.tab.pointer_down()
+  wait(1500ms)
+  guest.tab.pointer_up()
+  expect guest.lit_count() == 5 and guest.tricks() == ["Relight the smoke"]
+}
+
 test "on a phone, a flick of a finger blows a candle out, and nothing relights it" {
   set_time_limit(120s)
   guest = sit_down(width: 390, height: 800)

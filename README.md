@@ -154,7 +154,7 @@ He walks 120 units a second and draws breath for 1.5 seconds. From second 30 tha
 
 `stet test` runs the tests, of which the page's need Chromium. `stet prove` proves the claims, and `stet release` writes the site to site/dist.
 
-- site/src/rules/ is the simulation, and has no vars, views or canvas. Begin with wax.stet, fire.stet and wick.stet, which hold the three rules of SPEC.md, and go on to candle.stet, room.stet and game.stet. laws.stet says what's proved of a whole candle and of the room, and never runs. resize.stet lists all that a resize does, and dip.stet takes a match to a wick. duel.stet runs a duel, with attack.stet, score.stet and matchbox.stet.
+- site/src/rules/ is the simulation, and has no vars, views or canvas. Begin with wax.stet, fire.stet and wick.stet, which hold the three rules of SPEC.md, and go on to candle.stet, room.stet and game.stet. laws.stet says what's proved of a whole candle and of the room, and lemmas.stet helps to prove it. Neither ever runs. resize.stet lists all that a resize does, and dip.stet takes a match to a wick. duel.stet runs a duel, with attack.stet, score.stet and matchbox.stet.
 - site/src/play.stet holds the state, stage.stet has the frame loop and the pointer, and paint/ paints a room, starting from scene.stet.
 - Tests are beside the code that they're about, and rules/breath.tests and rules/smoke.tests have those two subjects. The rules' tests play the page's own `Game` through player.tests, and share inputs from drawn.tests. The page's tests act through guest.tests.
 - `stet prove` writes proofs/found/, which has the proofs that took a long search. `stet accept` writes saved/, which records the layout of the best score.

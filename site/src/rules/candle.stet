@@ -6,6 +6,7 @@ import ./fire { Destination }
 import ./footing { Footing }
 import ./huddle { Huddle }
 import ./laws
+import ./lemmas
 import ./puff { Origin, Puff, first_air, spoiling_air }
 import ./trail { Trail }
 import ./vector { Vector }
@@ -171,25 +172,10 @@ pub fn Candle.tick(
   claim if @has_fire() { old @has_fire() or not flames.is_empty() }
 
   (fuel, death) = @make_vapor(air, flames, huddle, contact)
-  spec unburnt = @trail.puffs
-  is_match_close = contact.is_close()
-  destination = Destination { wick: @source(), is_match_close }
+  spec unburnt = self
+  destination = Destination { wick: @source(), is_match_close: contact.is_close() }
   @trail.burn(flames, destination)
-
-  // The fire is settled here, and lighting the wick won't change it.
-  prove every i, puff in unburnt {
-    puff.starts_fire(flames) == laws.is_start(old self, self, flames, i)
-  }
-
-  prove every i, puff in unburnt {
-    identical(
-      destination.origin_from(puff),
-      laws.origin_at_start(old self, self, is_match_close, i),
-    )
-  }
-
-  prove laws.keeps_fire_law(old self, self, flames)
-  prove laws.keeps_leap_law(old self, self, flames, is_match_close)
+  proof lemmas.burning_keeps_laws(old self, unburnt, self, flames, destination)
   if death is not none { death } else { @catch_fire(fuel) }
 }
 
@@ -211,12 +197,7 @@ fn Candle.make_vapor(
 
   // No fire has caught or spread yet.
   claim if @has_fire() { old @has_fire() }
-  claim every i, puff in @trail.puffs {
-    puff.is_burning == laws.burns_already(old self, self, i)
-      and if puff.is_burning {
-        identical(puff.origin, laws.origin_at_start(old self, self, contact.is_close(), i))
-      }
-  }
+  claim lemmas.has_not_spread(old self, self)
 
   @trail.tick(air, @source(), huddle: huddle)
   exposure = @exposure(air, flames, huddle, contact)

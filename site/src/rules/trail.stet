@@ -102,34 +102,46 @@ pub fn Trail.detach(edit self) {
   @is_attached = false
 }
 
+// Whether this is `was`, once `flames` have touched it and its fire has moved along.
+pub spec fn Trail.is_burnt_from(
+  self,
+  was: Trail,
+  flames: [Vector],
+  destination: Destination,
+) -> Bool {
+  @is_attached == was.is_attached
+    and @puffs.size == was.puffs.size
+    and (every i, puff in was.puffs {
+      identical(@puffs[i], Puff {
+        ..puff,
+        is_burning: @puffs[i].is_burning,
+        origin: @puffs[i].origin,
+      })
+    })
+    // A puff burns now just if a short, unbroken, rich path joins it to one that was burning or
+    // that a flame touched.
+    and (every i, puff in @puffs {
+      puff.is_burning == any source, start in was.puffs {
+        start.starts_fire(flames) and fire.reaches(@puffs, source, i, links_per_tick)
+      }
+    })
+    // It has the origin of that one, and no other fire began on the way.
+    and every i, puff in @puffs {
+      not puff.is_burning or any source, start in was.puffs {
+        start.starts_fire(flames)
+          and fire.reaches(@puffs, source, i, links_per_tick)
+          and identical(puff.origin, destination.origin_from(start))
+          and every k, other in was.puffs {
+            not (other.starts_fire(flames) and fire.is_on_way(k, source, i))
+          }
+      }
+    }
+}
+
 // Lets other flames light it, and moves its own fire along.
 pub fn Trail.burn(edit self, flames: [Vector], destination: Destination) {
   claim if @has_fire() { old @has_fire() or not flames.is_empty() }
-
-  claim @is_attached == old @is_attached and @puffs.size == old @puffs.size
-  claim every i, was in old @puffs {
-    identical(@puffs[i], Puff { ..was, is_burning: @puffs[i].is_burning, origin: @puffs[i].origin })
-  }
-
-  // A puff burns now just if a short, unbroken, rich path joins it to one that was burning or that
-  // a flame touched.
-  claim every i, puff in @puffs {
-    puff.is_burning == any source, was in old @puffs {
-      was.starts_fire(flames) and fire.reaches(@puffs, source, i, links_per_tick)
-    }
-  }
-
-  // It has the origin of that one, and no other fire began on the way.
-  claim every i, puff in @puffs {
-    not puff.is_burning or any source, was in old @puffs {
-      was.starts_fire(flames)
-        and fire.reaches(@puffs, source, i, links_per_tick)
-        and identical(puff.origin, destination.origin_from(was))
-        and every k, other in old @puffs {
-          not (other.starts_fire(flames) and fire.is_on_way(k, source, i))
-        }
-    }
-  }
+  claim @is_burnt_from(old self, flames, destination)
 
   fire.touch(edit @puffs, flames, destination)
   fire.spread(edit @puffs, links_per_tick)

@@ -47,7 +47,7 @@ pub fn Trail.flames(self) -> List<Vector> {
   claim result.is_empty() == not @has_fire()
   claim identical(result, @burning_places())
 
-  @puffs.filter(puff => puff.is_burning).map(puff => puff.position)
+  @puffs.filter_map(puff => if puff.is_burning { some(puff.position) } else { none })
 }
 
 // Whether this is `was`, apart from where its puffs are.

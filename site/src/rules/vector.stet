@@ -14,7 +14,8 @@ pub fn Vector.toward(self, other: Vector, share: F64) -> Vector { self + (other 
 
 // The same direction at another length. A vector of zero has no direction, and stays zero.
 pub fn Vector.with_length(self, length: F64) -> Vector {
-  if @length() == 0.0 { self } else { self * (length / @length()) }
+  was = @length()
+  if was == 0.0 { self } else { self * (length / was) }
 }
 
 pub fn Vector.limited_to(self, length: F64) -> Vector { @with_length(min(@length(), length)) }
